@@ -1,0 +1,101 @@
+// Shares a rise among a number of steps.
+import ./tape { Length, Mark }
+
+pub const most_steps = 200
+
+// A count includes the last step, onto the upper floor, so a stair has one tread fewer.
+pub type Count = Int where 2 <= it <= most_steps
+
+// The finished heights of a stair's steps, from the bottom up.
+pub type Steps {
+  pub readonly heights: List<Int>,
+  pub readonly shortest: Length,
+  pub readonly tallest: Length,
+}
+  claim 2 <= @heights.size <= most_steps
+  claim every height in @heights { @shortest <= height <= @tallest }
+  claim @heights.has(@shortest) and @heights.has(@tallest)
+
+pub fn Steps.count(self) -> Count { @heights.size }
+
+// How far above the finished lower floor someone stands after climbing this many steps.
+pub fn Steps.level(self, climbed: Int) -> Int { @heights[..climbed].sum() }
+
+// `drop` is how much less a notch's height is than the finished level of its tread.
+pub fn divide(rise: Length, count: Count, mark: Mark, drop: Int) -> Steps {
+  require rise >= mark
+  claim result.count() == count
+  claim result.heights.sum() == rise
+  claim every a in result.heights {
+    every b in result.heights { a - b <= mark }
+  }
+
+  // Every notch falls on a mark, so no rounding at the bench can spoil the two claims above.
+  claim every tread in 1..count { (result.heights[..tread].sum() - drop).floor_mod(mark) == 0 }
+
+  // Any part of a mark has to go in the first or the last step, as the rest lie between notches.
+  first_part = drop.floor_mod(mark)
+  last_part = (rise - first_part) % mark
+  whole_marks = (rise - first_part) / mark
+  base = whole_marks / count * mark
+  var first = base + first_part, last = base + last_part, spare = whole_marks % count
+
+  // An end step takes a spare mark only if each step in the middle takes one too.
+  if spare == count - 1 {
+    if first <= last { first += mark } else { last += mark }
+    spare -= 1
+  }
+
+  middle = spread(count - 2, base, mark, spare)
+  spec between = middle
+  heights = [first] + middle + [last]
+  prove (first - drop).floor_mod(mark) == 0
+  prove every tread in 1..count { heights[..tread].sum() == first + between[..tread - 1].sum() }
+  prove every tread in 1..count { (heights[..tread].sum() - drop).floor_mod(mark) == 0 } by {
+    whole_marks_add(first - drop, between[..tread - 1].sum(), mark)
+  }
+
+  shortest = heights.min() else panic("a stair has steps")
+  tallest = heights.max() else panic("a stair has steps")
+  Steps { heights, shortest, tallest }
+}
+
+// Makes `count` steps of one height, and adds a mark to `spare` evenly spaced ones.
+fn spread(count: Size, base: Int, mark: Mark, spare: Size) -> List<Int> {
+  require spare <= count and base % mark == 0
+  claim result.size == count and result.sum() == base * count + spare * mark
+  claim every height in result { base <= height <= base + mark }
+  claim if spare == count {
+    every height in result { height == base + mark }
+  }
+
+  claim every size in 0..=count { result[..size].sum().floor_mod(mark) == 0 }
+
+  var heights = List<Int>(), owed = count / 2, given = 0
+  for step in 0..count {
+    invariant heights.size == step and heights.sum() == base * step + given * mark
+    invariant 0 <= owed < max(count, 1) and given * count + owed == count / 2 + spare * step
+    invariant 0 <= given <= step
+    invariant if spare == count {
+      every height in heights { height == base + mark }
+    }
+
+    invariant every size in 0..=step { heights[..size].sum().floor_mod(mark) == 0 }
+
+    owed += spare
+    if owed >= count {
+      heights.push(base + mark)
+      owed -= count
+      given += 1
+    } else {
+      heights.push(base)
+    }
+  }
+
+  heights
+}
+
+proof fn whole_marks_add(a: Int, b: Int, mark: Mark) {
+  require a.floor_mod(mark) == 0 and b.floor_mod(mark) == 0
+  claim (a + b).floor_mod(mark) == 0
+}
