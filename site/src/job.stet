@@ -1,0 +1,51 @@
+// Everything that the carpenter has told us.
+import ./tape { Length, Tape, mm }
+
+// These ranges are far wider than any real stair needs. They keep the search for one short.
+pub const lowest_rise = 100 * mm
+pub const highest_rise = 8000 * mm
+pub const least_step = 50 * mm
+pub const greatest_step = 1000 * mm
+
+pub type Rise = Int where lowest_rise <= it <= highest_rise
+pub type StepLimit = Int where least_step <= it <= greatest_step
+
+pub data Job {
+  tape: Tape,
+
+  // From the finished lower floor to the finished upper one.
+  rise: Rise,
+  lower_flooring: Length,
+  upper_flooring: Length,
+
+  // Both are measured out from the edge of the upper floor.
+  room: Length,
+  ceiling: Ceiling?,
+
+  tread_thickness: Length,
+  riser_thickness: Length,
+  nosing: Length,
+  board_width: Length,
+
+  min_height: StepLimit,
+  max_height: StepLimit,
+  min_depth: StepLimit,
+  max_depth: StepLimit,
+  min_throat: Length,
+}
+
+// `thickness` is from the finished ceiling to the top of the upper subfloor.
+pub data Ceiling { opening: Length, thickness: Length, min_headroom: Length }
+
+// From one subfloor to the other.
+pub fn Job.floor_height(self) -> Int { @rise + @lower_flooring - @upper_flooring }
+
+// How far the ceiling is above the finished lower floor.
+pub fn Job.height_of(self, ceiling: Ceiling) -> Int { @rise - @upper_flooring - ceiling.thickness }
+
+// How much is cut off the stringer's foot. Each tread will raise its step, and the flooring will
+// raise the floor round the stringer, which stands on the subfloor.
+pub fn Job.drop(self) -> Int { @tread_thickness - @lower_flooring }
+
+// How far a nosing stands out from the upright cut of its notch.
+pub fn Job.overhang(self) -> Int { @riser_thickness + @nosing }

@@ -1,0 +1,54 @@
+// Jobs for the other tests to share.
+import ./job { Ceiling, Job }
+import ./tape { Tape, mm }
+
+pub const ceiling = Ceiling { opening: 3000 * mm, thickness: 250 * mm, min_headroom: 2000 * mm }
+
+// With 15 steps that are 240 deep, each is 180 high and 300 along the board, which is easy to check
+// by hand. No two thicknesses are alike, so that mixing them up changes an answer.
+pub const house = Job {
+  tape: :millimeter,
+  rise: 2700 * mm,
+  lower_flooring: 10 * mm,
+  upper_flooring: 20 * mm,
+  room: 4000 * mm,
+  ceiling,
+  tread_thickness: 40 * mm,
+  riser_thickness: 15 * mm,
+  nosing: 25 * mm,
+  board_width: 280 * mm,
+  min_height: 160 * mm,
+  max_height: 200 * mm,
+  min_depth: 220 * mm,
+  max_depth: 300 * mm,
+  min_throat: 120 * mm,
+}
+
+// Generated changes to the house, in odd amounts so that most lengths fall between two marks.
+pub data Variation {
+  tape: Tape,
+  rise: u8,
+  room: u8,
+  opening: u8?,
+  tread: u8,
+  board: u8,
+  limits: u8,
+}
+
+pub fn Variation.job(self) -> Job {
+  tenth = mm / 10
+  Job {
+    ..house,
+    tape: @tape,
+    rise: 2400 * mm + Int(@rise) * 27 * tenth,
+    room: 4500 * mm - Int(@room) * 73 * tenth,
+    ceiling: @opening.map(less => Ceiling {
+      ..ceiling,
+      opening: 3600 * mm - Int(less) * 51 * tenth,
+    }),
+    tread_thickness: 18 * mm + Int(@tread) * tenth,
+    board_width: 300 * mm - Int(@board) * 2 * tenth,
+    max_height: 200 * mm - Int(@limits) * tenth,
+    min_depth: 220 * mm + Int(@limits) * 3 * tenth,
+  }
+}

@@ -1,0 +1,75 @@
+// The geometry of one straight stair.
+//
+// Heights are above the finished lower floor. A distance "out" is from the edge of the upper floor
+// toward the foot of the stair.
+import ./job { Ceiling, Job }
+import ./steps { Count, Steps, divide }
+import ./tape { longest }
+
+// From one nosing to the next.
+pub type Depth = Int where 0 < it <= longest
+
+pub type Stair { pub readonly job: Job, pub readonly steps: Steps, pub depth: Depth }
+  // The finished steps add up exactly to the rise, and differ by at most one mark on the tape.
+  claim @steps.heights.sum() == @job.rise
+  claim every a in @steps.heights {
+    every b in @steps.heights { a - b <= @job.tape.mark }
+  }
+
+pub fn Stair.new(job: Job, count: Count, depth: Depth) -> Stair {
+  claim result.job == job and result.count() == count and result.depth == depth
+
+  Stair { job, steps: divide(job.rise, count, job.tape.mark, job.drop()), depth }
+}
+
+pub fn Stair.count(self) -> Count { @steps.count() }
+
+pub fn Stair.treads(self) -> Int { @count() - 1 }
+
+// How far out a step's nosing is. The bottom step is 1, and the last is the upper floor itself.
+pub fn Stair.nosing_out(self, step: Int) -> Int { (@count() - step) * @depth + @job.overhang() }
+
+pub fn Stair.floor_needed(self) -> Int { @nosing_out(1) }
+
+pub fn Stair.average_height(self) -> Int { @job.rise / @count() }
+
+// Two step heights and a depth, which should come to about one walking pace.
+pub fn Stair.stride(self) -> Int { 2 * @average_height() + @depth }
+
+// In radians above the level.
+pub fn Stair.pitch(self) -> F64 { F64(@job.rise).atan2(F64(@count() * @depth)) }
+
+// The height of the line that joins the nosings, rounded up to a tick. In front of the stair, it's
+// the floor's.
+pub fn Stair.nosing_line(self, out: Int) -> Int {
+  past_top = out - @job.overhang()
+  if past_top <= 0 { return @job.rise }
+  if out > @floor_needed() { return 0 }
+  step = @count() - past_top / @depth
+  @steps.level(step) - @steps.heights[step - 1] * (past_top % @depth) / @depth
+}
+
+// The stair falls away under a level ceiling, so the tightest place is the end of the opening.
+pub fn Stair.headroom(self, ceiling: Ceiling) -> Int {
+  @job.height_of(ceiling) - @nosing_line(ceiling.opening)
+}
+
+// The wood that's left behind the deepest notch, measured square to the board's edge.
+pub fn Stair.throat(self) -> Int {
+  @job.board_width - @across_board(@steps.tallest, @steps.tallest)
+}
+
+// How high the level cut for a tread is above the subfloor.
+pub fn Stair.notch_height(self, tread: Int) -> Int { @steps.level(tread) - @job.drop() }
+
+// Whether the cut down the front of the stringer reaches the subfloor before it leaves the board.
+pub fn Stair.has_foot(self) -> Bool {
+  front = @notch_height(1)
+  front > 0 and @across_board(front, @steps.shortest) < @job.board_width
+}
+
+// How far an upright cut reaches across a board that slopes by `step_height` in each depth. Both
+// roundings make the answer larger, so the wood that's left is never overstated.
+fn Stair.across_board(self, cut: Int, step_height: Int) -> Int {
+  (cut * @depth).ceil_div((step_height * step_height + @depth * @depth).isqrt())
+}

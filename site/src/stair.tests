@@ -1,0 +1,57 @@
+import ./samples { Variation, ceiling, house }
+import ./tape { mm }
+
+const stair = Stair(house, 15, 240 * mm)
+
+test "the floor that's needed runs to the front of the first nosing" {
+  expect stair.floor_needed() == (14 * 240 + 15 + 25) * mm
+}
+
+test "headroom is measured plumb from the nosing line to the end of the opening" {
+  // The opening ends 2960 past the top nosing, where the line has fallen by three quarters of that.
+  expect stair.headroom(ceiling) == (2220 - 20 - 250) * mm
+}
+
+test "an opening that ends in front of the stair is measured from the floor" {
+  expect stair.headroom(Ceiling { ..ceiling, opening: 3400 * mm }) == (2430 - 180) * mm
+  expect stair.headroom(Ceiling { ..ceiling, opening: 3401 * mm }) == 2430 * mm
+}
+
+test "with no opening, the stair runs into the ceiling" {
+  expect stair.headroom(Ceiling { ..ceiling, opening: 0 }) == -270 * mm
+}
+
+test "a notch of 180 by 240 reaches 144 into the board" {
+  expect stair.throat() == (280 - 144) * mm
+  expect stair.pitch().to_degrees().to_fixed(2) == "36.87"
+  expect stair.stride() == 600 * mm
+}
+
+test "notches are lowered by the tread and raised by the lower flooring" {
+  expect (stair.notch_height(1), stair.notch_height(14)) == (150 * mm, 2490 * mm)
+}
+
+test "a stringer has no foot under a very thick tread, or in very deep flooring" {
+  expect stair.has_foot()
+  expect not Stair(Job { ..house, tread_thickness: 190 * mm }, 15, 240 * mm).has_foot()
+  expect Stair(Job { ..house, lower_flooring: 209 * mm }, 15, 240 * mm).has_foot()
+  expect not Stair(Job { ..house, lower_flooring: 210 * mm }, 15, 240 * mm).has_foot()
+}
+
+test "nowhere under the ceiling is tighter than the headroom" (variation: Variation, more: u8) {
+  job = variation.job()
+  above = job.ceiling else return
+  varied = Stair(job, 12 + Int(more) % 7, (200 + Int(more)) * mm)
+  highest_allowed = job.height_of(above) - varied.headroom(above)
+  for step in 1..=varied.count() {
+    if varied.nosing_out(step) >= above.opening {
+      expect varied.steps.level(step) <= highest_allowed
+    }
+
+    expect varied.nosing_line(varied.nosing_out(step)) == varied.steps.level(step)
+  }
+
+  for further in 0..100 {
+    expect varied.nosing_line(above.opening + further * 17 * mm) <= highest_allowed
+  }
+}
