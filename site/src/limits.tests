@@ -1,0 +1,35 @@
+import ./job { Ceiling, Job }
+import ./samples { ceiling, house }
+import ./tape { mm }
+
+// The house, with one limit set `excess` tighter than its 15 steps of 180 by 240 can meet.
+fn tightened(limit: Limit, excess: Int) -> Job {
+  match limit {
+    :min_height => Job { ..house, min_height: 180 * mm + excess }
+    :max_height => Job { ..house, max_height: 180 * mm - excess }
+    :min_depth => Job { ..house, min_depth: 240 * mm + excess }
+    :max_depth => Job { ..house, max_depth: 240 * mm - excess }
+    :room => Job { ..house, room: 3400 * mm - excess }
+    :headroom => Job { ..house, ceiling: Ceiling { ..ceiling, min_headroom: 1950 * mm + excess } }
+    :throat => Job { ..house, min_throat: 136 * mm + excess }
+    :foot => Job { ..house, tread_thickness: (189 + excess) * mm }
+  }
+}
+
+test "a limit may be met exactly, but not passed by a tick" (limit: Limit) {
+  for excess in 0..=1 {
+    var job = tightened(limit, excess)
+    if limit != :headroom { job.ceiling = none }
+    expect broken_by(Stair(job, 15, 240 * mm)) == List.filled(excess, limit)
+  }
+}
+
+test "it's the tallest and shortest steps that count, and not the average" {
+  // Fourteen steps average 192.86, so some are 192 and some 193.
+  job = Job { ..house, min_height: 192 * mm + mm / 2, max_height: 193 * mm - mm / 10 }
+  expect broken_by(Stair(job, 14, 240 * mm)) == [:min_height, :max_height]
+}
+
+test "every limit that's broken is named" {
+  expect broken_by(Stair(house, 18, 310 * mm)) == [:min_height, :max_depth, :room, :headroom]
+}
