@@ -42,6 +42,12 @@ pub fn Stair.pitch(self) -> F64 { F64(@job.rise).atan2(F64(@count() * @depth)) }
 // The height of the line that joins the nosings, rounded up to a tick. In front of the stair, it's
 // the floor's.
 pub fn Stair.nosing_line(self, out: Int) -> Int {
+  claim every other in 1..=@count() {
+    if (@count() - other) * @depth + @job.overhang() >= out {
+      @steps.heights[..other].sum() <= result
+    }
+  }
+
   past_top = out - @job.overhang()
   if past_top <= 0 { return @job.rise }
   if out > @floor_needed() { return 0 }
@@ -51,12 +57,19 @@ pub fn Stair.nosing_line(self, out: Int) -> Int {
 
 // The stair falls away under a level ceiling, so the tightest place is the end of the opening.
 pub fn Stair.headroom(self, ceiling: Ceiling) -> Int {
+  // Nobody who stands on a step that reaches under the ceiling has less room than this.
+  claim every step in 1..=@count() {
+    if (@count() - step) * @depth + @job.riser_thickness + @job.nosing >= ceiling.opening {
+      @steps.heights[..step].sum() + result + ceiling.thickness + @job.upper_flooring <= @job.rise
+    }
+  }
+
   @job.height_of(ceiling) - @nosing_line(ceiling.opening)
 }
 
 // The wood that's left behind the deepest notch, measured square to the board's edge.
 pub fn Stair.throat(self) -> Int {
-  @job.board_width - @across_board(@steps.tallest, @steps.tallest)
+  @job.board_width - across_board(@steps.tallest, @steps.tallest, @depth)
 }
 
 // How high the level cut for a tread is above the subfloor.
@@ -65,11 +78,22 @@ pub fn Stair.notch_height(self, tread: Int) -> Int { @steps.level(tread) - @job.
 // Whether the cut down the front of the stringer reaches the subfloor before it leaves the board.
 pub fn Stair.has_foot(self) -> Bool {
   front = @notch_height(1)
-  front > 0 and @across_board(front, @steps.shortest) < @job.board_width
+  front > 0 and across_board(front, @steps.shortest, @depth) < @job.board_width
 }
 
-// How far an upright cut reaches across a board that slopes by `step_height` in each depth. Both
-// roundings make the answer larger, so the wood that's left is never overstated.
-fn Stair.across_board(self, cut: Int, step_height: Int) -> Int {
-  (cut * @depth).ceil_div((step_height * step_height + @depth * @depth).isqrt())
+// How far an upright cut reaches across a board that slopes by `height` in each `depth`.
+fn across_board(cut: Size, height: Size, depth: Depth) -> Int {
+  // By Pythagoras, it's never less than the true reach, so the wood that's left isn't overstated.
+  claim result * result * (height * height + depth * depth) >= (cut * depth) * (cut * depth)
+
+  slope = (height * height + depth * depth).isqrt()
+  reach = (cut * depth).ceil_div(slope)
+  proof squares_keep_order(cut * depth, reach * slope)
+  prove reach * reach * (height * height + depth * depth) >= reach * reach * (slope * slope)
+  reach
+}
+
+proof fn squares_keep_order(small: Int, large: Int) {
+  require 0 <= small <= large
+  claim small * small <= large * large
 }
