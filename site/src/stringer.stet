@@ -1,0 +1,59 @@
+// Lays out the notched board that carries a stair's treads.
+import ./stair { Stair }
+
+// Where to mark one step. All but `step_height` are running totals, so that errors don't build up.
+pub data LayoutMark {
+  step: Int,
+
+  // From the board's lower end, along its top edge, to where the step's upright cut meets it.
+  along_edge: Int,
+
+  // From the front of the stringer to that cut.
+  run: Int,
+
+  // From the subfloor to the level cut. The last step has none, since it's onto the upper floor.
+  notch_height: Int?,
+  step_height: Int,
+  finished_level: Int,
+}
+
+pub fn layout_marks(stair: Stair) -> List<LayoutMark> {
+  var marks = List<LayoutMark>()
+
+  // The stringer's front corner at the floor lies on the board's lower end.
+  var along_edge = F64(stair.notch_height(1)) * stair.pitch().sin()
+  for index, step_height in stair.steps.heights {
+    step = index + 1
+    if step > 1 { along_edge += F64(step_height).hypot(F64(stair.depth)) }
+    marks.push(LayoutMark {
+      step,
+      along_edge: stair.job.tape.round(along_edge.to_int_clamped()),
+      run: index * stair.depth,
+      notch_height: if step < stair.count() { stair.notch_height(step) } else { none },
+      step_height,
+      finished_level: stair.steps.level(step),
+    })
+  }
+
+  marks
+}
+
+// The shortest board that has room for every mark.
+pub fn board_length(stair: Stair) -> Int { layout_marks(stair)[stair.treads()].along_edge }
+
+// The corners of the stringer as it stands, each as its run from the front and its height above the
+// subfloor.
+pub fn outline(stair: Stair) -> List<(Int, Int)> {
+  var corners: List<(Int, Int)> = [(0, 0)]
+  for tread in 1..=stair.treads() {
+    height = stair.notch_height(tread)
+    corners.extend([((tread - 1) * stair.depth, height), (tread * stair.depth, height)])
+  }
+
+  // The board's lower edge, if it went on, would pass this far below the front corner.
+  below_front = F64(stair.job.board_width) / stair.pitch().cos() - F64(stair.notch_height(1))
+  run = stair.treads() * stair.depth
+  back = (F64(run) * stair.pitch().tan() - below_front).round().to_int_clamped(0)
+  heel = (below_front / stair.pitch().tan()).round().to_int_clamped(0, run)
+  corners + [(run, back), (heel, 0)]
+}
