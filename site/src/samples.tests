@@ -1,4 +1,6 @@
 // Jobs for the other tests to share.
+import ./entries { Entries }
+import ./field { Field }
 import ./job { Ceiling, Job }
 import ./tape { Tape, mm }
 
@@ -22,6 +24,16 @@ pub const house = Job {
   min_depth: 220 * mm,
   max_depth: 300 * mm,
   min_throat: 120 * mm,
+}
+
+pub fn house_entries() -> Entries {
+  lengths: [(Field, Int)] = [
+    (:floor_height, 2690), (:lower_flooring, 10), (:upper_flooring, 20), (:room, 4000),
+    (:opening, 3000), (:floor_thickness, 250), (:tread_thickness, 40), (:riser_thickness, 15),
+    (:nosing, 25), (:board_width, 280), (:min_height, 160), (:max_height, 200), (:min_depth, 220),
+    (:max_depth, 300), (:min_headroom, 2000), (:min_throat, 120),
+  ]
+  Entries { tape: :millimeter, typed: Map.of(lengths, ((field, length)) => (field, "{length}")) }
 }
 
 // Generated changes to the house, in odd amounts so that most lengths fall between two marks.

@@ -1,0 +1,107 @@
+// What has been typed into the form, and how it becomes a job.
+import json { Json }
+import unicode
+import ./field { Field }
+import ./job { Ceiling, Job, Rise, StepLimit, greatest_step, highest_rise, least_step, lowest_rise }
+import ./reading { read_length }
+import ./tape { Length, Tape }
+
+// A field that hasn't been typed in shows its example.
+pub data Entries { tape: Tape = :sixteenth, typed: Map<Field, Text> = Map() }
+pub Entries is Json
+
+pub data Mistake { key field: Field, message: Text }
+pub type Outcome = job(Job) | mistakes(List<Mistake>)
+
+pub fn Entries.text(self, field: Field) -> Text { @typed.get(field) else field.example(@tape.unit) }
+
+fn Entries.length(self, field: Field) -> Length? { read_length(@text(field), @tape.unit) }
+
+pub fn Entries.needs(self, field: Field) -> Bool {
+  field is not :opening | :floor_thickness | :min_headroom or not @text(:opening).is_blank()
+}
+
+// An untouched example gives way to the new tape's own. Otherwise every length stays exactly as it
+// was, so a bare number is given the unit that it was typed in.
+pub fn Entries.change_tape(edit self, tape: Tape) {
+  if tape.unit != @tape.unit and not @typed.is_empty() {
+    for field in Field.all {
+      text = @text(field)
+      is_bare = @length(field) is some(length) and read_length(text, tape.unit) != length
+      @typed[field] = if is_bare {
+        "{unicode.trim(text)} {@tape.unit.symbol}"
+      } else {
+        without_needless_unit(text, tape)
+      }
+    }
+  }
+
+  @tape = tape
+}
+
+fn without_needless_unit(text: Str, tape: Tape) -> Text {
+  text.strip_suffix(" {tape.unit.symbol}") else text
+}
+
+pub fn Entries.outcome(self) -> Outcome {
+  unreadable = Field.all.filter_map(field => Mistake { field, message: try @complaint(field) })
+  if not unreadable.is_empty() { return :mistakes(unreadable) }
+
+  total = @known(:floor_height) + @known(:upper_flooring) - @known(:lower_flooring)
+  rise = Rise.of(total) else {
+    message = "With the flooring, the rise has to be {@range_text(lowest_rise, highest_rise)}."
+    return :mistakes([Mistake { field: :floor_height, message }])
+  }
+
+  :job(@job(rise))
+}
+
+fn Entries.complaint(self, field: Field) -> Text? {
+  if not @needs(field) { return none }
+  length = @length(field) else return "Enter a length, such as {field.example(@tape.unit)}."
+  is_step_limit = field is :min_height | :max_height | :min_depth | :max_depth
+  if is_step_limit and StepLimit.of(length) is none {
+    return "This has to be {@range_text(least_step, greatest_step)}."
+  }
+
+  minimum = try @length(try minimum_for(field))
+  if length < minimum { "This is less than your minimum." } else { none }
+}
+
+table minimum_for(field: Field) -> Field? {
+  :max_height => :min_height
+  :max_depth  => :min_depth
+  else        => none
+}
+
+fn Entries.range_text(self, low: Int, high: Int) -> Text {
+  "from {@tape.show(@tape.round_up(low))} to {@tape.show(@tape.round_down(high))}"
+}
+
+fn Entries.known(self, field: Field) -> Length {
+  @length(field) else panic("the field was checked")
+}
+
+fn Entries.job(self, rise: Rise) -> Job {
+  Job {
+    tape: @tape,
+    rise,
+    lower_flooring: @known(:lower_flooring),
+    upper_flooring: @known(:upper_flooring),
+    room: @known(:room),
+    ceiling: @length(:opening).map(opening => Ceiling {
+      opening,
+      thickness: @known(:floor_thickness),
+      min_headroom: @known(:min_headroom),
+    }),
+    tread_thickness: @known(:tread_thickness),
+    riser_thickness: @known(:riser_thickness),
+    nosing: @known(:nosing),
+    board_width: @known(:board_width),
+    min_height: @known(:min_height),
+    max_height: @known(:max_height),
+    min_depth: @known(:min_depth),
+    max_depth: @known(:max_depth),
+    min_throat: @known(:min_throat),
+  }
+}

@@ -1,0 +1,46 @@
+import ./samples { house, house_entries }
+
+fn mistakes_with(field: Field, text: Str) -> List<(Field, Text)> {
+  var entries = house_entries()
+  entries.typed[field] = text
+  :mistakes(mistakes) = entries.outcome() else return []
+  mistakes.map(mistake => (mistake.field, mistake.message))
+}
+
+test "each field goes to its place in the job" { expect house_entries().outcome() == :job(house) }
+
+test "every tape's example is a job" (tape: Tape) { expect Entries { tape }.outcome() is :job(_) }
+
+test "a field that can't be read is named" (field: Field) {
+  expect mistakes_with(field, "tall").map(it => it.0) == [field]
+}
+
+test "only the opening may be left blank" (field: Field) {
+  expect mistakes_with(field, " ").is_empty() == (field == :opening)
+}
+
+test "with no opening, the ceiling's other fields aren't read" {
+  var entries = house_entries()
+  entries.typed[:opening] = ""
+  entries.typed[:min_headroom] = "tall"
+  expect entries.outcome() == :job(Job { ..house, ceiling: none })
+}
+
+test "lengths that make no stair are explained" {
+  expect mistakes_with(:floor_height, "89")
+    == [(:floor_height, "With the flooring, the rise has to be from 100 mm to 8000 mm.")]
+  expect mistakes_with(:min_height, "0") == [(:min_height, "This has to be from 50 mm to 1000 mm.")]
+  expect mistakes_with(:min_depth, "301") == [(:max_depth, "This is less than your minimum.")]
+  expect mistakes_with(:min_depth, "300").is_empty()
+}
+
+test "changing the tape changes no length" (tapes: List<Tape>) {
+  var entries = house_entries()
+  for tape in tapes {
+    entries.change_tape(tape)
+    expect entries.outcome() == :job(Job { ..house, tape })
+  }
+
+  entries.change_tape(:millimeter)
+  expect entries == house_entries()
+}
