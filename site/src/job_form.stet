@@ -1,0 +1,55 @@
+import ./field { Field, Group, hint }
+import ./session
+import ./tape { Tape }
+
+pub view JobForm() {
+  <aside class="job-form" aria-label="Measurements">
+    <fieldset>
+      <legend>"Your tape's smallest mark"</legend>
+      <div class="segmented full">
+        for tape in Tape.all {
+          <button aria-pressed={tape == session.entered.tape} on.click={session.change_tape(tape)}>
+            {tape.show(tape.mark)}
+          </button>
+        }
+      </div>
+      <small class="full muted">
+        match session.entered.tape.unit {
+          :inches => `Write lengths as 106 1/2, 8' 10.5" or 18 mm.`
+          :millimeters => `Write lengths as 2650, 2.65 m or 3/4".`
+        }
+      </small>
+    </fieldset>
+    for group in Group.all {
+      <fieldset>
+        <legend>{group.title}</legend>
+        for field in Field.all if field.group == group { <LengthField field={field}/> }
+      </fieldset>
+    }
+  </aside>
+}
+
+view LengthField(field: Field) {
+  live mistake: Text? = match session.outcome {
+    :mistakes(mistakes) => mistakes.first_where(it => it.field == field)?.message
+    :job(_) => none
+  }
+
+  <div class="field" class.full={field is :floor_height | :room}>
+    <label for="field-{field.name}">{field.label}</label>
+    <input
+      id="field-{field.name}"
+      autocomplete="off"
+      autocapitalize="off"
+      spellcheck="false"
+      aria-describedby="note-{field.name}"
+      aria-invalid={@mistake is not none}
+      disabled={not session.entered.needs(field)}
+      value={session.entered.text(field)}
+      on.input={session.enter(field, value)}
+    />
+    <small id="note-{field.name}" class={if @mistake is none { "muted" } else { "danger" }}>
+      if @mistake is some(message) { {message} } else { {hint(field) else ""} }
+    </small>
+  </div>
+}

@@ -1,0 +1,23 @@
+// Puts a stair's figures into words. Clearances are rounded down to the tape and shortfalls are
+// rounded up, so that neither looks better than it is.
+import ./limits { Limit, check }
+import ./stair { Stair }
+
+pub fn step_heights(stair: Stair) -> Text {
+  tape = stair.job.tape
+  (shortest, tallest) = (tape.show(stair.steps.shortest), tape.show(stair.steps.tallest))
+  if shortest == tallest { return tallest }
+  "{shortest.strip_suffix(tape.unit.suffix) else shortest} to {tallest}"
+}
+
+pub fn pitch(stair: Stair) -> Text { "{stair.pitch().to_degrees().to_fixed(1)}°" }
+
+// Says how a stair misses a limit that it breaks.
+pub fn shortfall(stair: Stair, limit: Limit) -> Text {
+  made = check(stair, limit) else {
+    return if stair.notch_height(1) <= 0 { "tread too thick" } else { "board too narrow" }
+  }
+
+  amount = stair.job.tape.show(stair.job.tape.round_up(-made.margin()))
+  if limit.is_maximum { "{amount} over" } else { "{amount} under" }
+}
