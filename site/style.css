@@ -46,8 +46,51 @@ body { background: var(--paper); }
 }
 
 h1 { font-size: 1.9rem; font-weight: 700; }
-h2 { font-size: 1.3rem; font-weight: 700; }
+h2 { font: 700 1.3rem/1.5 var(--font-heading); }
 main, main section { display: grid; grid-template-columns: minmax(0, 1fr); gap: 0.85rem; }
 main { gap: 2rem; }
 .caution { font-size: 0.85rem; }
 .mistakes { padding: 2rem; border: 1px dashed var(--input); border-radius: 12px; }
+
+/* The drawings. Their sizes are in the units of a picture that's 960 wide. */
+.sheet {
+  container-type: inline-size;
+  overflow: hidden;
+  border: 1px solid var(--border);
+  border-radius: 12px;
+}
+
+.drawing {
+  --ink: light-dark(#3d352a, #d9d0c1);
+  --faint: light-dark(#b5aa98, #665d50);
+  --signal: light-dark(#17754a, #5fd39a);
+  display: block;
+  width: 100%;
+  background: var(--card);
+  font-size: 16px;
+
+  text { fill: var(--ink); text-anchor: middle; }
+  line { stroke: var(--ink); }
+  pattern rect { fill: light-dark(#ebe5d9, #302b24); }
+  pattern line { stroke: var(--faint); }
+  .broken { --signal: light-dark(#c2271d, #ff8275); }
+  .structure { fill: url(#hatching); stroke: var(--ink); }
+  .stringer { fill: #edcb94; stroke: #8a5d25; stroke-linejoin: round; }
+  .tread, .flooring { fill: light-dark(#7a4519, #b5732f); }
+  .riser { fill: #b98545; }
+  .step-number { fill: #6b4516; font-size: 11px; }
+  .person { fill: var(--faint); opacity: 0.75; }
+  .clear-space polygon { fill: var(--signal); opacity: 0.07; }
+  .clear-space line { stroke: var(--signal); stroke-dasharray: 6 5; opacity: 0.7; }
+  .headroom line { stroke: var(--signal); stroke-width: 2.5; }
+  .headroom :is(circle, text) { fill: var(--signal); font-size: 1.15em; font-weight: 700; }
+  .room-end line { stroke-dasharray: 3 4; }
+  .room-end text { font-size: 13px; text-anchor: start; }
+  .room-end.broken line { stroke: var(--signal); stroke-width: 2; }
+  .room-end.broken text { fill: var(--signal); }
+  :is(.dimension, .headroom, .room-end) text { stroke: var(--card); stroke-width: 4; stroke-linejoin: round; paint-order: stroke; }
+}
+
+@container (max-width: 560px) {
+  .drawing { font-size: 26px; }
+}

@@ -1,5 +1,6 @@
 import widgets/toasts
 import ./choice { stair_to_show }
+import ./chosen_stair { ChosenStair }
 import ./entries { Mistake }
 import ./job { Job }
 import ./job_form { JobForm }
@@ -32,6 +33,7 @@ view Results(job: Job) {
   live stair = stair_to_show(@plan, session.chosen)
 
   <Options plan={@plan} shown={@stair}/>
+  <ChosenStair plan={@plan} stair={@stair}/>
   <p class="caution muted">
     "The example limits aren't a building code, so enter the ones that apply where you build. "
     "This page checks the shape of one straight flight, and not its strength, landings or rails."

@@ -10,11 +10,11 @@ pub table Group | title: Str {
 }
 
 pub table Field   | group: Group | label: Str              | in_inches: Str | in_millimeters: Str {
-  floor_height    | :floors      | "Height between floors" | `8' 10 1/2"`   | "2650"
+  floor_height    | :floors      | "Height between floors" | `8' 9 1/2"`    | "2650"
   lower_flooring  | :floors      | "Flooring below"        | "1/2"          | "10"
   upper_flooring  | :floors      | "Flooring above"        | "3/4"          | "18"
   room            | :space       | "Floor space"           | "13'"          | "4000"
-  opening         | :space       | "Ceiling opening"       | `10' 10"`      | "3200"
+  opening         | :space       | "Ceiling opening"       | "11'"          | "3300"
   floor_thickness | :space       | "Upper floor depth"     | "11"           | "250"
   tread_thickness | :materials   | "Tread thickness"       | "1"            | "32"
   riser_thickness | :materials   | "Riser thickness"       | "3/4"          | "12"

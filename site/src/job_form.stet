@@ -15,7 +15,7 @@ pub view JobForm() {
       </div>
       <small class="full muted">
         match session.entered.tape.unit {
-          :inches => `Write lengths as 106 1/2, 8' 10.5" or 18 mm.`
+          :inches => `Write lengths as 105 1/2, 8' 9.5" or 18 mm.`
           :millimeters => `Write lengths as 2650, 2.65 m or 3/4".`
         }
       </small>

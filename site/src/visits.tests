@@ -1,5 +1,5 @@
-// Ways to open the page, for the page tests to share.
-import test_tabs { BrowserTab, open_tab }
+// Helpers for the page tests.
+import test_tabs { BrowserTab, css, open_tab }
 import ./samples { house_entries }
 
 // Types in the house from samples.tests.
@@ -8,4 +8,17 @@ pub fn open_house() -> BrowserTab {
   tab.click("1 mm")
   for field, text in house_entries().typed { tab.type(field.label, text) }
   tab
+}
+
+pub fn number(tab: BrowserTab, selector: Str, attribute: Str) -> F64 {
+  tab.attribute(css(selector), attribute)?.to_float() else panic("{selector} has no {attribute}")
+}
+
+// The corners of a polygon in a drawing.
+pub fn corners(tab: BrowserTab, selector: Str) -> List<(F64, F64)> {
+  points = tab.attribute(css(selector), "points") else panic("{selector} has no points")
+  points.words().list().filter_map(point => {
+    (x, y) = point.cut(',')
+    (try x.to_float(), try y?.to_float())
+  })
 }

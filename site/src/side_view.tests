@@ -1,0 +1,60 @@
+import test_tabs { css }
+import ./visits { corners, number, open_house }
+
+with test_tabs
+
+test "the drawing is labeled with the chosen stair's figures" {
+  tab = open_house()
+  tab.click(css("#steps-15"))
+  expect tab.is_visible("15 steps at 37.6°")
+  expect tab.texts(css(".side-view .dimension"))
+    == ["2700 mm rise", "3316 mm of floor", "3000 mm opening"]
+
+  // 2960 × 180 ÷ 234 − 270 is 2006.9, and a clearance is rounded down.
+  expect tab.texts(css(".headroom")) == ["2006 mm headroom"]
+  expect tab.count(css(".tread")) == 14 and tab.count(css(".side-view .broken")) == 0
+}
+
+test "the drawing is to scale" {
+  tab = open_house()
+  tab.click(css("#steps-15"))
+
+  // Everything is measured from the stringer's front corner, which is on the subfloor.
+  outline = corners(tab, ".side-view .stringer")
+  (front, subfloor) = outline[0]
+  scale = (outline[28].0 - front) / (14.0 * 234.0)
+  runs = [
+    (number(tab, ".headroom line", "x1"), 276.0),
+    (number(tab, ".ceiling", "x") + number(tab, ".ceiling", "width"), 276.0),
+    (number(tab, ".room-end line", "x1"), -724.0),
+    (number(tab, ".stringer + .riser + .tread", "x"), -40.0),
+  ]
+  for (x, run) in runs { expect ((x - front) / scale).is_near(run, 0.2) }
+
+  heights = [
+    (outline[28].1, 2490.0),
+    (number(tab, ".stringer + .riser + .tread", "y"), 190.0),
+    (number(tab, ".headroom line", "y1"), 433.1),
+    (number(tab, ".headroom line", "y2"), 2440.0),
+    (number(tab, ".ceiling", "y") + number(tab, ".ceiling", "height"), 2440.0),
+  ]
+  for (y, height) in heights { expect ((subfloor - y) / scale).is_near(height, 0.2) }
+}
+
+test "a stair that doesn't fit can be looked at, under a warning" {
+  tab = open_house()
+  tab.click(css("#steps-17"))
+  expect tab.texts(css(".chosen .alert"))
+    == ["This stair doesn't fit. Min step height: 2 mm under. Min headroom: 133 mm under."]
+  expect tab.count(css(".headroom.broken")) == 1
+  expect tab.texts(css("#steps-14 .outcome")) == ["Recommended"]
+  tab.click("Back to the recommended stair")
+  expect tab.count(css(".alert")) == 0 and tab.count(css(".tread")) == 13
+}
+
+test "with no ceiling, there's no headroom to mark" {
+  tab = open_house()
+  tab.type("Ceiling opening", "")
+  expect tab.count(css(".headroom, .ceiling")) == 0 and tab.is_disabled("Min headroom")
+  expect tab.texts(css("#steps-15 .size")) == ["180 mm high", "270 mm deep"]
+}
