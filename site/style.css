@@ -5,9 +5,27 @@
 :root {
   --font-heading: Charter, "Bitstream Charter", "Iowan Old Style", Cambria, "DejaVu Serif", serif;
   --radius: 7px;
-  --paper: light-dark(#f7f3ea, #171512);
   --tape: #f7c928;
   --tape-ink: #2a2208;
+  --paper: #f7f3ea;
+  --ink: #3d352a;
+  --faint: #b5aa98;
+  --masonry: #ebe5d9;
+  --hardwood: #7a4519;
+  --kept: #17754a;
+  --broken: #c2271d;
+}
+
+@media screen and (prefers-color-scheme: dark) {
+  :root {
+    --paper: #171512;
+    --ink: #d9d0c1;
+    --faint: #665d50;
+    --masonry: #302b24;
+    --hardwood: #b5732f;
+    --kept: #5fd39a;
+    --broken: #ff8275;
+  }
 }
 
 body { background: var(--paper); }
@@ -51,6 +69,11 @@ main, main section { display: grid; grid-template-columns: minmax(0, 1fr); gap: 
 main { gap: 2rem; }
 .caution { font-size: 0.85rem; }
 .mistakes { padding: 2rem; border: 1px dashed var(--input); border-radius: 12px; }
+.chosen header { min-height: 2.25rem; }
+.depth-slider { display: grid; grid-template-columns: auto 1fr 5rem; gap: 1rem; align-items: center; }
+.depth-slider input { width: 100%; }
+.depth-slider output { font-weight: 700; text-align: end; white-space: nowrap; }
+.verdict { display: inline-flex; gap: 0.35rem; align-items: center; }
 
 /* The drawings. Their sizes are in the units of a picture that's 960 wide. */
 .sheet {
@@ -61,9 +84,7 @@ main { gap: 2rem; }
 }
 
 .drawing {
-  --ink: light-dark(#3d352a, #d9d0c1);
-  --faint: light-dark(#b5aa98, #665d50);
-  --signal: light-dark(#17754a, #5fd39a);
+  --signal: var(--kept);
   display: block;
   width: 100%;
   background: var(--card);
@@ -71,12 +92,12 @@ main { gap: 2rem; }
 
   text { fill: var(--ink); text-anchor: middle; }
   line { stroke: var(--ink); }
-  pattern rect { fill: light-dark(#ebe5d9, #302b24); }
+  pattern rect { fill: var(--masonry); }
   pattern line { stroke: var(--faint); }
-  .broken { --signal: light-dark(#c2271d, #ff8275); }
+  .broken { --signal: var(--broken); }
   .structure { fill: url(#hatching); stroke: var(--ink); }
   .stringer { fill: #edcb94; stroke: #8a5d25; stroke-linejoin: round; }
-  .tread, .flooring { fill: light-dark(#7a4519, #b5732f); }
+  .tread, .flooring { fill: var(--hardwood); }
   .riser { fill: #b98545; }
   .step-number { fill: #6b4516; font-size: 11px; }
   .person { fill: var(--faint); opacity: 0.75; }

@@ -1,4 +1,5 @@
 import widgets/toasts
+import ./checks { Checks }
 import ./choice { stair_to_show }
 import ./chosen_stair { ChosenStair }
 import ./entries { Mistake }
@@ -34,6 +35,7 @@ view Results(job: Job) {
 
   <Options plan={@plan} shown={@stair}/>
   <ChosenStair plan={@plan} stair={@stair}/>
+  <Checks stair={@stair}/>
   <p class="caution muted">
     "The example limits aren't a building code, so enter the ones that apply where you build. "
     "This page checks the shape of one straight flight, and not its strength, landings or rails."

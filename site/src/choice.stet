@@ -1,13 +1,19 @@
 // A stair that the carpenter has picked in place of the recommended one.
 import json { Json }
-import ./plan { Plan }
+import ./plan { Plan, depth_range }
 import ./stair { Stair }
 
-pub data Choice { count: Int }
+// With no depth of its own, the stair follows the plan's.
+pub data Choice { count: Int, depth: Int? = none }
 pub Choice is Json
 
-// A choice outlasts changes to the job, and is passed over while the plan doesn't offer it.
+// A choice outlasts changes to the job. Its count is passed over while the plan doesn't list it,
+// and its depth while that's off the tape or outside the limits.
 pub fn stair_to_show(plan: Plan, choice: Choice?) -> Stair {
   wanted = choice else return plan.nearest()
-  plan.options.first_where(option => option.count() == wanted.count) else plan.nearest()
+  var stair = plan.options.first_where(it => it.count() == wanted.count) else return plan.nearest()
+  depth = wanted.depth else return stair
+  (shallowest, deepest) = depth_range(plan.job)
+  if shallowest <= depth <= deepest and depth % plan.job.tape.mark == 0 { stair.depth = depth }
+  stair
 }

@@ -1,7 +1,8 @@
 // The stair that's being looked at, with its drawing.
 import extra/zoomable { Zoomable }
+import ./choice { Choice }
 import ./limits { broken_by }
-import ./plan { Plan }
+import ./plan { Plan, depth_range }
 import ./session
 import ./side_view { SideView }
 import ./stair { Stair }
@@ -17,9 +18,33 @@ pub view ChosenStair(plan: Plan, stair: Stair) {
         </button>
       }
     </header>
-    <Warning stair={stair}/>
     <Zoomable label="Side view" class="sheet"><SideView stair={stair}/></Zoomable>
+    <DepthSlider stair={stair}/>
+
+    // This comes last, so that the slider doesn't jump when it appears.
+    <Warning stair={stair}/>
   </section>
+}
+
+view DepthSlider(stair: Stair) {
+  tape = stair.job.tape
+  (shallowest, deepest) = depth_range(stair.job)
+
+  if shallowest < deepest {
+    <div class="depth-slider screen-only">
+      <label for="depth">"Step depth"</label>
+      <input
+        id="depth"
+        type="range"
+        min={shallowest / tape.mark}
+        max={deepest / tape.mark}
+        aria-valuetext={tape.show(stair.depth)}
+        value={stair.depth / tape.mark}
+        on.input={session.choose(Choice { count: stair.count(), depth: value * tape.mark })}
+      />
+      <output for="depth">{tape.show(stair.depth)}</output>
+    </div>
+  }
 }
 
 pub view Warning(stair: Stair) {

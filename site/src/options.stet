@@ -26,7 +26,7 @@ pub view Options(plan: Plan, shown: Stair) {
         <Option
           stair={option}
           is_recommended={plan.recommended == option}
-          is_shown={option.count() == shown.count()}
+          is_shown={option == shown}
         />
       }
     </div>

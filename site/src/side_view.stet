@@ -139,7 +139,7 @@ view Dimensions(stair: Stair, frame: Frame) {
     <Dimension
       from={frame.at(stair.floor_needed(), 0).moved(0.0, 58.0)}
       to={frame.origin.moved(0.0, 58.0)}
-      label="{job.tape.show(job.tape.round_up(stair.floor_needed()))} of floor"
+      label="{job.tape.show(stair.floor_needed())} of floor"
     />
     if job.ceiling is some(ceiling) {
       <Dimension

@@ -22,3 +22,10 @@ pub fn corners(tab: BrowserTab, selector: Str) -> List<(F64, F64)> {
     (try x.to_float(), try y?.to_float())
   })
 }
+
+// Each row of a table, with bars between its cells.
+pub fn rows(tab: BrowserTab, selector: Str) -> List<Text> {
+  cells = tab.texts(css("{selector} tbody tr > *"))
+  width = tab.count(css("{selector} thead th"))
+  List.filled_by(cells.size / width, row => cells[row * width..(row + 1) * width].join(" | "))
+}

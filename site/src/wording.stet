@@ -2,6 +2,7 @@
 // rounded up, so that neither looks better than it is.
 import ./limits { Limit, check }
 import ./stair { Stair }
+import ./tape { Tape }
 
 pub fn step_heights(stair: Stair) -> Text {
   tape = stair.job.tape
@@ -20,4 +21,8 @@ pub fn shortfall(stair: Stair, limit: Limit) -> Text {
 
   amount = stair.job.tape.show(stair.job.tape.round_up(-made.margin()))
   if limit.is_maximum { "{amount} over" } else { "{amount} under" }
+}
+
+pub fn spare(tape: Tape, margin: Int) -> Text {
+  if margin < tape.mark { "at the limit" } else { "{tape.show(tape.round_down(margin))} to spare" }
 }
