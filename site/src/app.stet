@@ -8,6 +8,7 @@ import ./job_form { JobForm }
 import ./options { Options }
 import ./plan { Plan }
 import ./session
+import ./working { Working }
 
 view Page() {
   <div class="tape-edge"></div>
@@ -36,6 +37,7 @@ view Results(job: Job) {
   <Options plan={@plan} shown={@stair}/>
   <ChosenStair plan={@plan} stair={@stair}/>
   <Checks stair={@stair}/>
+  <Working stair={@stair}/>
   <p class="caution muted">
     "The example limits aren't a building code, so enter the ones that apply where you build. "
     "This page checks the shape of one straight flight, and not its strength, landings or rails."

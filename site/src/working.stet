@@ -1,0 +1,124 @@
+// The arithmetic behind the chosen stair, written out so that it can be checked with a pencil.
+import ./job { Ceiling }
+import ./plan { ideal_height, ideal_stride }
+import ./stair { Stair }
+
+data Sum { key title: Text, figures: Text, reason: Text }
+
+pub view Working(stair: Stair) {
+  <section class="working">
+    <h2>"The working"</h2>
+    <dl>
+      for sum in sums(stair) {
+        <div>
+          <dt>{sum.title}</dt>
+          <dd class="figures">{sum.figures}</dd>
+          <dd class="reason muted">{sum.reason}</dd>
+        </div>
+      }
+    </dl>
+  </section>
+}
+
+fn sums(stair: Stair) -> List<Sum> {
+  var all: List<Sum> = [total_rise(stair), step_heights(stair), stride(stair), floor_needed(stair)]
+  if stair.job.ceiling is some(ceiling) {
+    all.extend([ceiling_height(stair, ceiling), headroom(stair, ceiling)])
+  }
+
+  all + [first_cut(stair), throat(stair)]
+}
+
+fn total_rise(stair: Stair) -> Sum {
+  (job, tape) = (stair.job, stair.job.tape)
+  Sum {
+    title: "Total rise",
+    figures: "{tape.show(job.floor_height())} + {tape.show(job.upper_flooring)}"
+      + " − {tape.show(job.lower_flooring)} = {tape.show(job.rise)}",
+    reason: "The height between floors, plus the flooring above, less the flooring below.",
+  }
+}
+
+fn step_heights(stair: Stair) -> Sum {
+  tape = stair.job.tape
+  var counts = Map<Int, Int>()
+  for height in stair.steps.heights.sorted() { counts.get_or_insert(height, 0) += 1 }
+  terms = counts.map((height, count) => "{count} × {tape.show(height)}")
+  Sum {
+    title: "Step heights",
+    figures: "{terms.join(" + ")} = {tape.show(stair.job.rise)}",
+    reason: if counts.size == 1 {
+      "The rise divides evenly, so every step is the same."
+    } else {
+      "Every notch falls on a mark, and no two steps differ by more than {tape.show(tape.mark)}."
+    },
+  }
+}
+
+fn stride(stair: Stair) -> Sum {
+  tape = stair.job.tape
+  Sum {
+    title: "Stride",
+    figures: "2 × {tape.show(stair.job.rise)} ÷ {stair.count()} + {tape.show(stair.depth)}"
+      + " ≈ {tape.show(tape.round(stair.stride()))}",
+    reason: "Two heights and a depth. Stairs that fit are ranked by how near this is to "
+      + "{tape.show(ideal_stride(tape.unit))}, and a step to {tape.show(ideal_height(tape.unit))} high.",
+  }
+}
+
+fn floor_needed(stair: Stair) -> Sum {
+  (job, tape) = (stair.job, stair.job.tape)
+  Sum {
+    title: "Floor needed",
+    figures: "{stair.treads()} × {tape.show(stair.depth)} + {tape.show(job.riser_thickness)}"
+      + " + {tape.show(job.nosing)} = {tape.show(stair.floor_needed())}",
+    reason: "The treads, plus the first riser and nosing. The last step needs no tread.",
+  }
+}
+
+fn ceiling_height(stair: Stair, ceiling: Ceiling) -> Sum {
+  (job, tape) = (stair.job, stair.job.tape)
+  Sum {
+    title: "Ceiling height",
+    figures: "{tape.show(job.floor_height())} − {tape.show(ceiling.thickness)}"
+      + " − {tape.show(job.lower_flooring)} = {tape.show(job.height_of(ceiling))}",
+    reason: "The height between floors, less the upper floor's depth and the flooring below.",
+  }
+}
+
+fn headroom(stair: Stair, ceiling: Ceiling) -> Sum {
+  Sum {
+    title: "Tightest headroom",
+    figures: clearance(stair, stair.job.height_of(ceiling), stair.headroom(ceiling)),
+    reason: if ceiling.opening > stair.floor_needed() {
+      "The opening clears the whole stair, so the ceiling is only over the floor in front of it."
+    } else {
+      "The ceiling, less the line of the nosings under the end of the opening, rounded down."
+    },
+  }
+}
+
+fn first_cut(stair: Stair) -> Sum {
+  (job, tape) = (stair.job, stair.job.tape)
+  Sum {
+    title: "First notch",
+    figures: "{tape.show(stair.steps.level(1))} − {tape.show(job.tread_thickness)}"
+      + " + {tape.show(job.lower_flooring)} = {tape.show(stair.notch_height(1))}",
+    reason: "The first step, less its tread, plus the flooring that's laid round the stringer.",
+  }
+}
+
+fn throat(stair: Stair) -> Sum {
+  Sum {
+    title: "Throat",
+    figures: clearance(stair, stair.job.board_width, stair.throat()),
+    reason: "The stringer's width, less the deepest notch square to its edge, rounded down.",
+  }
+}
+
+// Writes the subtraction that leaves `left` of `whole`, with the answer rounded down to the tape.
+fn clearance(stair: Stair, whole: Int, left: Int) -> Text {
+  tape = stair.job.tape
+  rounded = tape.round_down(left)
+  "{tape.show(whole)} − {tape.show(whole - rounded)} = {tape.show(rounded)}"
+}
