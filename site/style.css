@@ -67,13 +67,28 @@ h1 { font-size: 1.9rem; font-weight: 700; }
 h2 { font: 700 1.3rem/1.5 var(--font-heading); }
 main, main section { display: grid; grid-template-columns: minmax(0, 1fr); gap: 0.85rem; }
 main { gap: 2rem; }
-.caution { font-size: 0.85rem; }
+.footnote { font-size: 0.85rem; }
 .mistakes { padding: 2rem; border: 1px dashed var(--input); border-radius: 12px; }
 .chosen header { min-height: 2.25rem; }
 .depth-slider { display: grid; grid-template-columns: auto 1fr 5rem; gap: 1rem; align-items: center; }
 .depth-slider input { width: 100%; }
 .depth-slider output { font-weight: 700; text-align: end; white-space: nowrap; }
 .verdict { display: inline-flex; gap: 0.35rem; align-items: center; }
+.ledger { border: 1px solid var(--border); border-radius: 12px; }
+.ledger :is(th, td) { height: auto; padding: 0.45rem clamp(0.4rem, 1.5vw, 1rem); }
+td.along-edge { background: color-mix(in srgb, var(--tape) 22%, transparent); font-weight: 700; }
+
+.instructions {
+  display: grid;
+  grid-template-columns: repeat(auto-fit, minmax(min(20rem, 100%), 1fr));
+  gap: 0.6rem 3rem;
+  margin: 0;
+  padding-inline-start: 1.5rem;
+
+  li { margin: 0; }
+  li::marker { color: var(--primary-text); font-weight: 700; }
+  b { white-space: nowrap; }
+}
 
 /* The drawings. Their sizes are in the units of a picture that's 960 wide. */
 .sheet {
@@ -100,6 +115,10 @@ main { gap: 2rem; }
   .tread, .flooring { fill: var(--hardwood); }
   .riser { fill: #b98545; }
   .step-number { fill: #6b4516; font-size: 11px; }
+  .waste { fill: var(--masonry); stroke: var(--faint); }
+  .tape { fill: var(--tape); }
+  .reading, .caption { font-size: 16px; text-anchor: start; }
+  .caption { font-weight: 700; }
   .person { fill: var(--faint); opacity: 0.75; }
   .clear-space polygon { fill: var(--signal); opacity: 0.07; }
   .clear-space line { stroke: var(--signal); stroke-dasharray: 6 5; opacity: 0.7; }

@@ -2,6 +2,7 @@ import widgets/toasts
 import ./checks { Checks }
 import ./choice { stair_to_show }
 import ./chosen_stair { ChosenStair }
+import ./cutting { Cutting }
 import ./entries { Mistake }
 import ./job { Job }
 import ./job_form { JobForm }
@@ -38,7 +39,8 @@ view Results(job: Job) {
   <ChosenStair plan={@plan} stair={@stair}/>
   <Checks stair={@stair}/>
   <Working stair={@stair}/>
-  <p class="caution muted">
+  <Cutting stair={@stair}/>
+  <p class="footnote muted">
     "The example limits aren't a building code, so enter the ones that apply where you build. "
     "This page checks the shape of one straight flight, and not its strength, landings or rails."
   </p>

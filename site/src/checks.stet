@@ -44,7 +44,7 @@ pub view Checks(stair: Stair) {
 
   <section class="checks">
     <h2>"Against your limits"</h2>
-    <data_table.Table table={@table} label="Limits" cards={false}>
+    <data_table.Table table={@table} label="Limits" cards={false} class="ledger">
       view cell(row, field) {
         if field == "verdict" {
           <span class="verdict" class.danger={row.is_broken} class.success={not row.is_broken}>

@@ -1,4 +1,5 @@
 // Lays out the notched board that carries a stair's treads.
+import fields
 import ./stair { Stair }
 
 // Where to mark one step. All but `step_height` are running totals, so that errors don't build up.
@@ -16,6 +17,8 @@ pub data LayoutMark {
   step_height: Int,
   finished_level: Int,
 }
+
+pub LayoutMark is fields.Fields
 
 pub fn layout_marks(stair: Stair) -> List<LayoutMark> {
   var marks = List<LayoutMark>()

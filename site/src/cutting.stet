@@ -1,0 +1,86 @@
+// What the carpenter takes to the bench.
+import extra/data_table
+import extra/zoomable { Zoomable }
+import ./board_view { BoardView }
+import ./chosen_stair { Warning }
+import ./stair { Stair }
+import ./steps { most_steps }
+import ./stringer { board_length, layout_marks }
+
+// The table has no buttons for paging, so its one page has to hold the longest stair.
+const every_row = data_table.Query { page_size: most_steps }
+
+pub view Cutting(stair: Stair) {
+  <section class="cutting">
+    <h2>"Marking the stringer"</h2>
+    <Warning stair={stair}/>
+    if stair.has_foot() and stair.throat() > 0 {
+      <Instructions stair={stair}/>
+      <Zoomable label="Stringer" class="sheet"><BoardView stair={stair}/></Zoomable>
+      <MarkTable stair={stair}/>
+      <p class="footnote muted">
+        "Marks along the edge are rounded to your tape, but the notches fall exactly on it. "
+        "Notch height and run check the cut stringer as it stands, up from the subfloor and back "
+        "from its front. Step height and level are finished sizes, with the treads and flooring laid."
+      </p>
+    } else {
+      <p>"This stringer can't be cut from this board, so there are no marks to give."</p>
+    }
+  </section>
+}
+
+view Instructions(stair: Stair) {
+  (job, tape) = (stair.job, stair.job.tape)
+
+  <ol class="instructions">
+    <li>
+      "Take a board " <b>{tape.show(job.board_width)}</b> " wide and at least "
+      <b>{tape.show(board_length(stair))}</b> " long. Hook the tape on its squared end, "
+      "and tick every mark along the edge without moving it."
+    </li>
+    <li>
+      "From each tick, lay the square for a level cut of " <b>{tape.show(stair.depth)}</b>
+      " and an upright cut of the next step's height, up to its tick. "
+      "Carry the last upright line right across the board."
+    </li>
+    <li>
+      "Go down " <b>{tape.show(stair.notch_height(1))}</b> " from the first tick, and cut the foot "
+      "level there. That already allows for the tread and the flooring, so take no more off."
+    </li>
+    <li>
+      "Stand the stringer on the subfloor. Its top level cut should be "
+      <b>{tape.show(job.floor_height() - stair.notch_height(stair.treads()))}</b>
+      " below the top of the upper subfloor."
+    </li>
+  </ol>
+}
+
+view MarkTable(stair: Stair) {
+  live columns = [
+    data_table.column("step", "Step", sortable: false),
+    data_table.column("along_edge", "Along the edge", sortable: false, cell_class: "along-edge"),
+    data_table.column("notch_height", "Notch height", sortable: false),
+    data_table.column("run", "Run", sortable: false),
+    data_table.column("step_height", "Step height", sortable: false),
+    data_table.column("finished_level", "Step level", sortable: false),
+  ]
+  live table = data_table.table(layout_marks(stair), mark => "{mark.step}", @columns, every_row)
+
+  <data_table.Table table={@table} label="Layout marks" cards={false} class="ledger pin-first">
+    view cell(mark, field) {
+      tape = stair.job.tape
+      match field {
+        "along_edge" => "{tape.show(mark.along_edge)}"
+        "notch_height" => if mark.notch_height is some(height) {
+          {tape.show(height)}
+        } else {
+          "upper floor"
+        }
+        "run" => "{tape.show(mark.run)}"
+        "step_height" => "{tape.show(mark.step_height)}"
+        "finished_level" => "{tape.show(mark.finished_level)}"
+        else => "{mark.step}"
+      }
+    }
+  </data_table.Table>
+}

@@ -1,0 +1,56 @@
+import test_tabs { css }
+import ./visits { corners, number, open_house, rows }
+
+with test_tabs
+
+test "the marks and instructions for four steps that aren't quite equal" {
+  tab = open_house()
+  tab.type("Height between floors", "711")
+  tab.type("Step depth", "240")
+  expect rows(tab, ".cutting") == [
+    "1 | 90 mm | 150 mm | 0 mm | 180 mm | 180 mm",
+    "2 | 391 mm | 331 mm | 240 mm | 181 mm | 361 mm",
+    "3 | 691 mm | 511 mm | 480 mm | 180 mm | 541 mm",
+    "4 | 991 mm | upper floor | 720 mm | 180 mm | 721 mm",
+  ]
+  expect tab.texts(css(".instructions b")) == ["280 mm", "991 mm", "240 mm", "150 mm", "200 mm"]
+  expect tab.texts(css(".reading")) == ["90 mm", "391 mm", "691 mm", "991 mm"]
+  expect tab.texts(css(".board-view .dimension")) == ["150 mm", "240 mm", "181 mm", "135 mm"]
+}
+
+test "each tick on the drawn tape meets the tip of its notch" {
+  tab = open_house()
+  outline = corners(tab, ".whole .stringer")
+  for step in 1..=13 {
+    (x, y) = outline[2 * step - 1]
+    expect x.is_near(number(tab, "#mark-{step} line", "x1"), 0.3)
+    expect y.is_near(number(tab, "#mark-{step} line", "y1"), 0.3)
+  }
+}
+
+test "the longest stair has a row for every step" {
+  tab = open_house()
+  tab.type("Height between floors", "7990")
+  tab.type("Min step height", "50")
+  tab.click(css("#steps-161"))
+  expect tab.count(css(".cutting tbody tr")) == 161
+}
+
+test "a weak stringer's marks come with a warning, and a severed one has none" {
+  tab = open_house()
+  tab.click(css("#steps-15"))
+  tab.type("Step depth", "240")
+  tab.type("Ceiling opening", "")
+  tab.type("Stringer width", "200")
+  expect tab.texts(css(".cutting .alert")) == ["This stair doesn't fit. Min throat: 64 mm under."]
+  expect tab.count(css(".cutting tbody tr")) == 15
+  tab.type("Stringer width", "144")
+  expect tab.count(css(".cutting tbody tr, .board-view")) == 0
+}
+
+test "a tread that's thicker than its step is named" {
+  tab = open_house()
+  tab.type("Tread thickness", "400")
+  expect tab.is_visible("No stair fits")
+  expect tab.texts(css("#steps-14 .breach")) == ["Stringer foot: tread too thick"]
+}
