@@ -134,3 +134,13 @@ td.along-edge { background: color-mix(in srgb, var(--tape) 22%, transparent); fo
 @container (max-width: 560px) {
   .drawing { font-size: 26px; }
 }
+
+@media print {
+  .job-form, .options, .screen-only, .tape-edge, .sheet button { display: none !important; }
+  :root { font-size: 12px; }
+  body { background: none; }
+  .page, main, main section { display: block; padding: 0; }
+  main > *, main section > * + * { margin-top: 1rem; }
+  .sheet, .checks { break-inside: avoid; }
+  .cutting { break-before: page; }
+}

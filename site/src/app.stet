@@ -1,3 +1,5 @@
+import icons { Icon }
+import widgets/dialog
 import widgets/toasts
 import ./checks { Checks }
 import ./choice { stair_to_show }
@@ -14,12 +16,7 @@ import ./working { Working }
 view Page() {
   <div class="tape-edge"></div>
   <div class="page">
-    <header class="masthead">
-      <hgroup>
-        <h1>"Stairs That Fit"</h1>
-        <p>"Find the steps that suit your space, and the marks to cut them by."</p>
-      </hgroup>
-    </header>
+    <Masthead/>
     <JobForm/>
     <main>
       match session.outcome {
@@ -28,7 +25,26 @@ view Page() {
       }
     </main>
   </div>
+  <dialog.ConfirmDialog/>
   <toasts.ToastList/>
+}
+
+view Masthead() {
+  <header class="masthead">
+    <hgroup>
+      <h1>"Stairs That Fit"</h1>
+      <p>"Find the steps that suit your space, and the marks to cut them by."</p>
+    </hgroup>
+    <div class="row screen-only">
+      <button class="ghost" on.click={session.start_over()}>
+        <Icon name={icons.rotate_ccw}/>"Start over"
+      </button>
+      <button class="ghost" on.click={session.copy_link()}>
+        <Icon name={icons.link}/>"Copy link"
+      </button>
+      <button class="primary" on.click={Window.print()}><Icon name={icons.printer}/>"Print"</button>
+    </div>
+  </header>
 }
 
 view Results(job: Job) {

@@ -1,4 +1,5 @@
 import test_tabs { css, open_tab }
+import ./samples { house_entries }
 import ./visits { open_house }
 
 with test_tabs
@@ -10,7 +11,9 @@ test "the page opens on an example that fits, whichever tape is chosen" {
 }
 
 test "each step count is listed with its size, and with any limit that it breaks" {
-  tab = open_house()
+  tab = open_tab("/")
+  tab.click("1 mm")
+  for field, text in house_entries().typed { tab.type(field.label, text) }
   expect tab.is_visible("3 step counts fit")
   expect tab.texts(css(".option .count"))
     == ["13 steps", "14 steps", "15 steps", "16 steps", "17 steps"]

@@ -1,6 +1,9 @@
 // The page's state, which the browser keeps between visits.
+import browser
 import json { Json }
+import router
 import storage
+import widgets/dialog
 import widgets/toasts
 import ./choice { Choice }
 import ./entries { Entries }
@@ -29,3 +32,51 @@ pub fn change_tape(tape: Tape) {
 }
 
 pub fn choose(choice: Choice?) { @work.change(it => it.choice = choice) }
+
+pub action start_over() {
+  skip if running
+
+  if await may_replace_work("Start over from the example?") {
+    @work.set(Work { entries: Entries { tape: @entered.tape } })
+  }
+}
+
+pub action copy_link() {
+  skip if running
+
+  query: Href = "?job={json.encode(@work.value)}"
+  if await Clipboard.write("{window.location.origin}{window.location.pathname}{query}") {
+    toasts.show("A link to this stair has been copied.", kind: :success)
+  } else {
+    toasts.show("This browser wouldn't copy the link.", kind: :error)
+  }
+}
+
+task open_link {
+  sent = router.query("job") else return
+
+  // Otherwise a reload would undo whatever is changed after the link is opened.
+  router.replace("/")
+  shared = json.try_decode<Work>(sent) else {
+    toasts.show(
+      "That link is damaged, so this isn't the stair that was sent.",
+      kind: :error,
+      duration: 0s,
+    )
+    return
+  }
+
+  if shared != @work.value and await may_replace_work("Open the stair in this link?") {
+    @work.set(shared)
+  }
+}
+
+fn may_replace_work(question: Str) -> Bool {
+  if @entered.typed.is_empty() { return true }
+  await dialog.confirm(
+    question,
+    detail: "It will replace the measurements that you've entered.",
+    accept: "Replace them",
+    decline: "Keep mine",
+  )
+}

@@ -1,12 +1,13 @@
 // Helpers for the page tests.
-import test_tabs { BrowserTab, css, open_tab }
+import json
+import test_tabs { BrowserTab, css, open_blank_tab }
 import ./samples { house_entries }
 
-// Types in the house from samples.tests.
+// Opens the page with the house from samples.tests already entered.
 pub fn open_house() -> BrowserTab {
-  tab = open_tab("/")
-  tab.click("1 mm")
-  for field, text in house_entries().typed { tab.type(field.label, text) }
+  tab = open_blank_tab()
+  tab.store(:local, "stairs-that-fit", "\{\"entries\": {json.encode(house_entries())}}")
+  tab.visit("/")
   tab
 }
 
