@@ -73,10 +73,15 @@ main { gap: 2rem; }
 .depth-slider { display: grid; grid-template-columns: auto 1fr 5rem; gap: 1rem; align-items: center; }
 .depth-slider input { width: 100%; }
 .depth-slider output { font-weight: 700; text-align: end; white-space: nowrap; }
-.verdict { display: inline-flex; gap: 0.35rem; align-items: center; }
-.ledger { border: 1px solid var(--border); border-radius: 12px; }
-.ledger :is(th, td) { height: auto; padding: 0.45rem clamp(0.4rem, 1.5vw, 1rem); }
+.verdict { display: inline-flex; gap: 0.35rem; align-items: center; vertical-align: top; }
+.ledger { margin-inline: 0; padding: 0; border: 1px solid var(--border); border-radius: 12px; }
+.ledger :is(th, td) { height: auto; padding: 0.45rem 1rem; }
 td.along-edge { background: color-mix(in srgb, var(--tape) 22%, transparent); font-weight: 700; }
+
+@media screen and (max-width: 640px) {
+  .ledger :is(th, td) { padding: 0.45rem 0.3rem; font-size: 0.8rem; }
+  .ledger th, .ledger th * { white-space: normal; }
+}
 
 .instructions {
   display: grid;
@@ -132,7 +137,8 @@ td.along-edge { background: color-mix(in srgb, var(--tape) 22%, transparent); fo
 }
 
 @container (max-width: 560px) {
-  .drawing { font-size: 26px; }
+  /* The padding keeps the zoom buttons off a small drawing. */
+  .drawing { padding-bottom: 2.25rem; font-size: 26px; }
 }
 
 @media print {

@@ -18,7 +18,7 @@ view Page() {
   <div class="page">
     <Masthead/>
     <JobForm/>
-    <main>
+    <main id="results">
       match session.outcome {
         :job(job) => <Results job={job}/>
         :mistakes(mistakes) => <Mistakes mistakes={mistakes}/>

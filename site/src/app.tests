@@ -88,3 +88,32 @@ test "the page still calculates when the browser can't save" {
   tab.type("Nosing", "30")
   expect tab.texts(css("#steps-14 .breach")) == ["Floor space: 55 mm over"]
 }
+
+test "no length, however absurd, breaks the page" {
+  set_time_limit(2m)
+  tab = open_house()
+  for field, usual in house_entries().typed {
+    for text in ["0", "0.001", "100", "1 m", "30 m"] {
+      tab.type(field.label, text)
+      expect tab.count(css(".cutting, .mistakes")) == 1
+      expect tab.count(css("[points*=NaN], [points*=inf], [transform*=NaN]")) == 0
+    }
+
+    tab.type(field.label, usual)
+  }
+}
+
+test "the page survives random use" {
+  set_time_limit(2m)
+  open_tab("/").run_random_steps(60)
+}
+
+test "on a phone, nothing runs off the side, and a button leads past the form" {
+  set_time_limit(2m)
+  tab = open_tab("/")
+  tab.resize(390, 800)
+  expect not tab.overflows_horizontally(css("html"))
+  expect not tab.overflows_horizontally(css(".cutting .ledger"))
+  tab.click("See the stair ↓")
+  expect tab.bounding_box(css(".options")).y < 100.0
+}

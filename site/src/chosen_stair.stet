@@ -19,6 +19,12 @@ pub view ChosenStair(plan: Plan, stair: Stair) {
       }
     </header>
     <Zoomable label="Side view" class="sheet"><SideView stair={stair}/></Zoomable>
+    if stair.job.ceiling is not none {
+      <p class="footnote muted">
+        "The shaded band is the headroom that you asked for. It's checked against the ceiling "
+        "round the opening, and not against a roof or another flight above."
+      </p>
+    }
     <DepthSlider stair={stair}/>
 
     // This comes last, so that the slider doesn't jump when it appears.

@@ -6,7 +6,8 @@ import ./job { Ceiling, Job, Rise, StepLimit, greatest_step, highest_rise, least
 import ./reading { read_length }
 import ./tape { Length, Tape }
 
-// A field that hasn't been typed in shows its example.
+// A field that hasn't been typed in shows its example, so changing an example changes saved jobs
+// and links too.
 pub data Entries { tape: Tape = :sixteenth, typed: Map<Field, Text> = Map() }
 pub Entries is Json
 

@@ -14,8 +14,8 @@ pub table Field   | group: Group | label: Str              | in_inches: Str | in
   lower_flooring  | :floors      | "Flooring below"        | "1/2"          | "10"
   upper_flooring  | :floors      | "Flooring above"        | "3/4"          | "18"
   room            | :space       | "Floor space"           | "13'"          | "4000"
-  opening         | :space       | "Ceiling opening"       | "11'"          | "3300"
-  floor_thickness | :space       | "Upper floor depth"     | "11"           | "250"
+  opening         | :space       | "Ceiling opening"       | `10' 11"`      | "3300"
+  floor_thickness | :space       | "Upper floor depth"     | "10"           | "250"
   tread_thickness | :materials   | "Tread thickness"       | "1"            | "32"
   riser_thickness | :materials   | "Riser thickness"       | "3/4"          | "12"
   nosing          | :materials   | "Nosing"                | "1"            | "20"

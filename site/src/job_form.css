@@ -21,13 +21,15 @@ legend { margin-bottom: 0.45rem; font: 700 1.02rem var(--font-heading); }
 .field { display: grid; gap: 0.15rem; min-width: 0; }
 .full { grid-column: 1 / -1; }
 label { font-size: 0.84rem; }
-input { width: 100%; min-width: 0; font-variant-numeric: tabular-nums; }
+input { width: 100%; min-width: 0; font-variant-numeric: tabular-nums; scroll-margin-bottom: 5rem; }
 small { font-size: 0.75rem; line-height: 1.3; }
 .segmented { display: flex; width: 100%; }
 .segmented button { flex: 1; }
 .segmented button[aria-pressed="true"] { background: var(--tape); color: var(--tape-ink); }
+.see-stair { position: sticky; bottom: 0.75rem; justify-self: end; box-shadow: 0 2px 10px #0005; }
 
 /* The form stays beside the drawing, so that a change can be watched as it's typed. */
 @media screen and (min-width: 900px) {
   .job-form { position: sticky; top: 1rem; max-height: calc(100dvh - 2rem); overflow-y: auto; }
+  .see-stair { display: none; }
 }

@@ -26,6 +26,9 @@ pub view JobForm() {
         for field in Field.all if field.group == group { <LengthField field={field}/> }
       </fieldset>
     }
+    <button class="primary see-stair" on.click={Window.scroll_to("results")}>
+      "See the stair ↓"
+    </button>
   </aside>
 }
 

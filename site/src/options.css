@@ -1,6 +1,6 @@
 .option-list {
   display: grid;
-  grid-template-columns: repeat(auto-fit, minmax(10.25rem, 1fr));
+  grid-template-columns: repeat(auto-fit, minmax(9.25rem, 1fr));
   gap: 0.6rem;
 }
 

@@ -88,7 +88,7 @@ view Floors(stair: Stair, frame: Frame) {
       />
       <Block class="flooring" from={frame.left(deck)} to={frame.at(ceiling.opening, job.rise)}/>
     } else {
-      <Block class="structure" from={frame.right(deck)} to={frame.at(0, 0)}/>
+      <Block class="structure" from={frame.right(deck)} to={frame.at(0, -job.lower_flooring)}/>
     }
     <Block class="flooring" from={frame.right(deck)} to={frame.at(job.overhang(), job.rise)}/>
   </g>
