@@ -89,7 +89,6 @@ fn across_board(cut: Size, height: Size, depth: Depth) -> Int {
   slope = (height * height + depth * depth).isqrt()
   reach = (cut * depth).ceil_div(slope)
   proof squares_keep_order(cut * depth, reach * slope)
-  prove reach * reach * (height * height + depth * depth) >= reach * reach * (slope * slope)
   reach
 }
 

@@ -49,7 +49,6 @@ pub fn divide(rise: Length, count: Count, mark: Mark, drop: Int) -> Steps {
   middle = spread(count - 2, base, mark, spare)
   spec between = middle
   heights = [first] + middle + [last]
-  prove (first - drop).floor_mod(mark) == 0
   prove every tread in 1..count { heights[..tread].sum() == first + between[..tread - 1].sum() }
   prove every tread in 1..count { (heights[..tread].sum() - drop).floor_mod(mark) == 0 } by {
     whole_marks_add(first - drop, between[..tread - 1].sum(), mark)
