@@ -39,3 +39,10 @@ test "a depth that was set by hand stays until the limits or the tape rule it ou
   tab.type("Min step depth", "225")
   expect tab.texts(css("output")) == ["244 mm"]
 }
+
+test "a depth that was set by hand gives way to a lower maximum" {
+  tab = open_house()
+  tab.type("Step depth", "250")
+  tab.type("Max step depth", "249")
+  expect tab.texts(css("output")) == ["244 mm"] and tab.value("Step depth") == "244"
+}

@@ -58,3 +58,16 @@ test "with no ceiling, there's no headroom to mark" {
   expect tab.count(css(".headroom, .ceiling")) == 0 and tab.is_disabled("Min headroom")
   expect tab.texts(css("#steps-15 .size")) == ["180 mm high", "270 mm deep"]
 }
+
+test "the end of the floor space is marked when the stair passes it" {
+  tab = open_house()
+  tab.type("Floor space", "2850")
+  expect tab.texts(css(".side-view .broken")) == ["End of floor space"]
+}
+
+test "picking the recommended stair follows the recommendation as the job changes" {
+  tab = open_house()
+  tab.click(css("#steps-14"))
+  tab.type("Max step height", "190")
+  expect tab.is_visible("15 steps at 37.6°") and tab.count(css(".alert")) == 0
+}
