@@ -1,5 +1,6 @@
 import ./job { greatest_step, highest_rise, least_step, lowest_rise }
-import ./samples { Variation, house }
+import ./samples { house }
+import ./variations { Variation }
 
 test "each count gets the best depth that the headroom leaves it" {
   plan = Plan(house)
@@ -35,9 +36,9 @@ test "the extreme jobs have options" {
 test "trying every count and depth finds nothing better" (variation: Variation) {
   job = variation.job()
   var working_counts = Set<Int>(), discomforts = List<Int>()
-  for count in 10..=22 {
+  for count in 2..=job.rise / job.min_height + 3 {
     var stair = Stair(job, count, mm)
-    for marks in 215 * mm / job.tape.mark..=305 * mm / job.tape.mark {
+    for marks in job.min_depth / job.tape.mark - 2..=job.max_depth / job.tape.mark + 2 {
       stair.depth = marks * job.tape.mark
       if not broken_by(stair).is_empty() { continue }
       _ = working_counts.add(count)

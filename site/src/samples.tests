@@ -2,7 +2,7 @@
 import ./entries { Entries }
 import ./field { Field }
 import ./job { Ceiling, Job }
-import ./tape { Tape, mm }
+import ./tape { mm }
 
 pub const ceiling = Ceiling { opening: 3000 * mm, thickness: 250 * mm, min_headroom: 2000 * mm }
 
@@ -34,33 +34,4 @@ pub fn house_entries() -> Entries {
     (:max_depth, 300), (:min_headroom, 2000), (:min_throat, 120),
   ]
   Entries { tape: :millimeter, typed: Map.of(lengths, ((field, length)) => (field, "{length}")) }
-}
-
-// Generated changes to the house, in odd amounts so that most lengths fall between two marks.
-pub data Variation {
-  tape: Tape,
-  rise: u8,
-  room: u8,
-  opening: u8?,
-  tread: u8,
-  board: u8,
-  limits: u8,
-}
-
-pub fn Variation.job(self) -> Job {
-  tenth = mm / 10
-  Job {
-    ..house,
-    tape: @tape,
-    rise: 2400 * mm + Int(@rise) * 27 * tenth,
-    room: 4500 * mm - Int(@room) * 73 * tenth,
-    ceiling: @opening.map(less => Ceiling {
-      ..ceiling,
-      opening: 3600 * mm - Int(less) * 51 * tenth,
-    }),
-    tread_thickness: 18 * mm + Int(@tread) * tenth,
-    board_width: 300 * mm - Int(@board) * 2 * tenth,
-    max_height: 200 * mm - Int(@limits) * tenth,
-    min_depth: 220 * mm + Int(@limits) * 3 * tenth,
-  }
 }

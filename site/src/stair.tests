@@ -1,5 +1,6 @@
-import ./samples { Variation, ceiling, house }
+import ./samples { ceiling, house }
 import ./tape { mm }
+import ./variations { Variation }
 
 const stair = Stair(house, 15, 240 * mm)
 
@@ -38,10 +39,9 @@ test "a stringer has no foot under a very thick tread, or in very deep flooring"
   expect not Stair(Job { ..house, lower_flooring: 210 * mm }, 15, 240 * mm).has_foot()
 }
 
-test "nowhere under the ceiling is tighter than the headroom" (variation: Variation, more: u8) {
-  job = variation.job()
+test "nowhere under the ceiling is tighter than the headroom" (variation: Variation) {
+  (job, varied) = (variation.job(), variation.stair())
   above = job.ceiling else return
-  varied = Stair(job, 12 + Int(more) % 7, (200 + Int(more)) * mm)
   highest_allowed = job.height_of(above) - varied.headroom(above)
   for step in 1..=varied.count() {
     if varied.nosing_out(step) >= above.opening {

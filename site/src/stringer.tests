@@ -1,6 +1,8 @@
 import ./job { Job }
-import ./samples { Variation, house }
+import ./samples { house }
+import ./steps { Count }
 import ./tape { mm }
+import ./variations { Variation }
 
 const three_steps = Stair(Job { ..house, rise: 540 * mm }, 3, 240 * mm)
 
@@ -18,9 +20,9 @@ test "the outline of three steps" {
   expect outline(three_steps).map(((run, height)) => (run / mm, height / mm)) == corners
 }
 
-test "a stair that's built from the marks has even steps" (variation: Variation, more: u8) {
+test "a stair that's built from the marks has even steps" (variation: Variation, count: Count) {
   job = variation.job()
-  marks = layout_marks(Stair(job, 2 + Int(more) % 20, job.tape.round(250 * mm)))
+  marks = layout_marks(each(variation.stair(), Stair(job, count, job.tape.round(250 * mm))))
 
   // Heights are from the subfloor here, as they would be on site.
   var underfoot: Int = job.lower_flooring, built = List<Int>()

@@ -1,0 +1,87 @@
+// Generated jobs, from a doorstep to the tallest flight that the page takes.
+import random { Rng }
+import ./job { Ceiling, Job }
+import ./limits { Limit, broken_by }
+import ./plan { Plan }
+import ./stair { Stair }
+import ./tape { Tape, mm }
+
+// The rises are in millimeters.
+pub table Flight | lowest: Int | highest: Int {
+  porch          | 100         | 900
+  split_level    | 900         | 2400
+  storey         | 2400        | 3100
+  tall           | 3100        | 8000
+}
+
+// Lengths that are on marks often meet a limit exactly, and the others test the rounding.
+pub data Variation { flight: Flight, tape: Tape, is_on_marks: Bool, seed: u32 }
+
+type Dice { rng: Rng, grain: Int }
+
+// A length from `low` to `high` millimeters.
+fn Dice.length(edit self, low: Int, high: Int) -> Int {
+  least = (low * mm).ceil_div(@grain)
+  (least + @rng.below(high * mm / @grain - least + 1)) * @grain
+}
+
+// The size of a part that many stairs don't have.
+fn Dice.length_or_zero(edit self, high: Int) -> Int {
+  if @rng.chance(0.25) { 0 } else { @length(0, high) }
+}
+
+// The space and the limits are near to what the rise needs, so that each of them often decides.
+pub fn Variation.job(self) -> Job {
+  var dice = Dice { rng: random.new(@seed), grain: if @is_on_marks { @tape.mark } else { 1 } }
+  rise = dice.length(@flight.lowest, @flight.highest)
+  (min_height, min_depth) = (dice.length(110, 185), dice.length(180, 300))
+  ceiling = Ceiling {
+    opening: dice.length(0, min(rise / mm * 2, 5000)),
+    thickness: dice.length(0, min(rise / mm / 3, 400)),
+    min_headroom: dice.length(0, min(rise / mm, 2200)),
+  }
+
+  Job {
+    tape: @tape,
+    rise,
+    lower_flooring: dice.length_or_zero(80),
+    upper_flooring: dice.length_or_zero(80),
+    room: dice.length(rise / mm, rise / mm * 2 + 400),
+    ceiling: if dice.rng.chance(0.6) { ceiling } else { none },
+    tread_thickness: if dice.rng.chance(0.1) { dice.length(130, 250) } else { dice.length(0, 60) },
+    riser_thickness: dice.length_or_zero(25),
+    nosing: dice.length_or_zero(40),
+    board_width: dice.length(180, 320),
+    min_height,
+    max_height: min_height + dice.length(0, 80),
+    min_depth,
+    max_depth: min_depth + dice.length(0, 90),
+    min_throat: dice.length(50, 130),
+  }
+}
+
+// A stair for the job, which needn't fit.
+pub fn Variation.stair(self) -> Stair {
+  job = @job()
+  var dice = Dice { rng: random.stream(@seed, 1), grain: @tape.mark }
+  Stair(job, max(job.rise / dice.length(120, 230), 2), dice.length(170, 460))
+}
+
+// Without this, the tests on generated jobs could pass by never meeting a stair that fits.
+test "the generated jobs have every kind of stair, and miss each limit" {
+  flight = each(Flight.porch, Flight.split_level, Flight.storey, Flight.tall)
+  plans = List.filled_by(200, seed => {
+    tape = Tape.all[seed % Tape.all.size]
+    Plan(Variation { flight, tape, is_on_marks: seed % 3 == 0, seed: u32(seed) }.job())
+  })
+
+  solved = plans.filter_map(plan => plan.recommended?.job)
+  expect 30 <= solved.size <= 170
+  expect solved.any(job => job.riser_thickness == 0) and solved.any(job => job.nosing == 0)
+  expect solved.any(job => job.lower_flooring > job.tread_thickness)
+  expect solved.any(job => job.upper_flooring > job.tread_thickness)
+  expect solved.any(job => job.ceiling is none) and solved.any(job => job.ceiling is not none)
+  for limit in [Limit.min_height, :max_height, :room, :headroom, :throat, :foot] {
+    expect plans.any(plan => plan.options.any(stair => broken_by(stair) == [limit]))
+  }
+}
