@@ -1,6 +1,8 @@
 import ./job { Ceiling, Job }
+import ./model { Model }
 import ./samples { ceiling, house }
 import ./tape { mm }
+import ./variations { Variation }
 
 // The house, with one limit set `excess` tighter than its 15 steps of 180 by 240 can meet.
 fn tightened(limit: Limit, excess: Int) -> Job {
@@ -32,4 +34,8 @@ test "it's the tallest and shortest steps that count, and not the average" {
 
 test "every limit that's broken is named" {
   expect broken_by(Stair(house, 18, 310 * mm)) == [:min_height, :max_depth, :room, :headroom]
+}
+
+test "the limits that are named are those that the built stair breaks" (variation: Variation) {
+  expect broken_by(variation.stair()) == Model(variation.stair()).broken()
 }

@@ -1,4 +1,5 @@
 import ./job { greatest_step, highest_rise, least_step, lowest_rise }
+import ./model { Model, all_that_fit }
 import ./samples { house }
 import ./variations { Variation }
 
@@ -33,22 +34,23 @@ test "the extreme jobs have options" {
   expect not Plan(job).options.is_empty()
 }
 
+test "a count is listed when its steps are exactly at a limit on height" {
+  job = Job { ..house, min_height: each(150, 180) * mm, max_height: each(180, 225) * mm }
+  roomy = Job { ..job, ceiling: none, room: 5000 * mm, board_width: 300 * mm }
+  fitting = Plan(roomy).options.filter(stair => broken_by(stair).is_empty())
+  expect fitting.first()?.steps.tallest == job.max_height
+  expect fitting.last()?.steps.shortest == job.min_height
+}
+
 test "trying every count and depth finds nothing better" (variation: Variation) {
   job = variation.job()
-  var working_counts = Set<Int>(), discomforts = List<Int>()
-  for count in 2..=job.rise / job.min_height + 3 {
-    var stair = Stair(job, count, mm)
-    for marks in job.min_depth / job.tape.mark - 2..=job.max_depth / job.tape.mark + 2 {
-      stair.depth = marks * job.tape.mark
-      if not broken_by(stair).is_empty() { continue }
-      _ = working_counts.add(count)
-      discomforts.push(discomfort(stair))
-    }
+  (plan, found) = (Plan(job), all_that_fit(job))
+  expect found.all(model => plan.options.any(stair => stair.count() == model.count()))
+  expect plan.recommended.map(stair => Model(stair)) == found.min_by(model => model.discomfort())
+  for stair in plan.options {
+    best = found.filter(model => model.count() == stair.count()).min_by(model => model.discomfort())
+    expect broken_by(stair) == Model(stair).broken()
+    expect broken_by(stair).is_empty() == (best is not none)
+    if best is some(model) { expect stair.depth == model.depth }
   }
-
-  plan = Plan(job)
-  listed =
-    plan.options.filter(stair => broken_by(stair).is_empty()).map(stair => Int(stair.count()))
-  expect Set.of(listed) == working_counts
-  expect plan.recommended.map(discomfort) == discomforts.min()
 }

@@ -86,9 +86,18 @@ fn across_board(cut: Size, height: Size, depth: Depth) -> Int {
   // By Pythagoras, it's never less than the true reach, so the wood that's left isn't overstated.
   claim result * result * (height * height + depth * depth) >= (cut * depth) * (cut * depth)
 
-  slope = (height * height + depth * depth).isqrt()
-  reach = (cut * depth).ceil_div(slope)
-  proof squares_keep_order(cut * depth, reach * slope)
+  (area, slope_squared) = (cut * depth, height * height + depth * depth)
+  slope = slope_squared.isqrt()
+  var reach = area.ceil_div(slope)
+  proof squares_keep_order(area, reach * slope)
+
+  // The slope was rounded down, which can make that a tick or so too far.
+  while reach > 0 and i128((reach - 1) * (reach - 1)) * slope_squared >= i128(area) * area {
+    invariant reach * reach * slope_squared >= area * area
+
+    reach -= 1
+  }
+
   reach
 }
 

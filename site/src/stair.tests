@@ -1,3 +1,4 @@
+import ./model { Model }
 import ./samples { ceiling, house }
 import ./tape { mm }
 import ./variations { Variation }
@@ -28,6 +29,12 @@ test "a notch of 180 by 240 reaches 144 into the board" {
   expect stair.stride() == 600 * mm
 }
 
+test "the throat is rounded only once" {
+  // A notch of 146 by 342 reaches 5,371,050.9 ticks into the board.
+  shallow = Stair(Job { ..house, rise: 1460 * mm }, 10, 342 * mm)
+  expect shallow.throat() == 280 * mm - 5_371_051
+}
+
 test "notches are lowered by the tread and raised by the lower flooring" {
   expect (stair.notch_height(1), stair.notch_height(14)) == (150 * mm, 2490 * mm)
 }
@@ -53,5 +60,14 @@ test "nowhere under the ceiling is tighter than the headroom" (variation: Variat
 
   for further in 0..100 {
     expect varied.nosing_line(above.opening + further * 17 * mm) <= highest_allowed
+  }
+}
+
+test "the headroom and the throat are the built stair's, to a tick" (variation: Variation) {
+  varied = variation.stair()
+  model = Model(varied)
+  expect F64(varied.throat()).is_near(model.throat(), 1.0)
+  if varied.job.ceiling is some(above) {
+    expect F64(varied.headroom(above)).is_near(model.headroom(above), 1.0)
   }
 }

@@ -1,0 +1,95 @@
+// A slow, plain stair builder, written from README.md, for other tests to compare with.
+//
+// It takes only the notch heights from the real code, and measures what they'd build. Don't have it
+// call anything else there, or one slip would be in both. Heights are from the lower subfloor.
+import ./job { Ceiling, Job }
+import ./limits { Limit }
+import ./stair { Stair }
+import ./stringer { layout_marks }
+import ./tape { inch, mm }
+
+// `surfaces` has the finished lower floor, each tread and the finished upper floor.
+pub data Model { job: Job, surfaces: List<Int>, depth: Int }
+
+pub fn Model.new(stair: Stair) -> Model {
+  job = stair.job
+  treads = layout_marks(stair).filter_map(mark => (try mark.notch_height) + job.tread_thickness)
+  floor: Int = job.lower_flooring
+  Model { job, surfaces: [floor] + treads + [floor + job.rise], depth: stair.depth }
+}
+
+pub fn Model.count(self) -> Int { @surfaces.size - 1 }
+
+fn Model.heights(self) -> List<Int> {
+  List.filled_by(@count(), below => @surfaces[below + 1] - @surfaces[below])
+}
+
+fn Model.first_nosing(self) -> Int { (@count() - 1) * @depth + @job.riser_thickness + @job.nosing }
+
+// Walks up the line of the nosings for as long as the ceiling is overhead.
+pub fn Model.headroom(self, ceiling: Ceiling) -> F64 {
+  overhead = @surfaces[@count()] - @job.upper_flooring - ceiling.thickness
+  var ahead = @first_nosing() - ceiling.opening
+  if ahead < 0 { return F64(overhead - @surfaces[0]) }
+
+  var underfoot = F64(@surfaces[1])
+  for height in @heights()[1..] {
+    walked = min(ahead, @depth)
+    underfoot += F64(height * walked) / F64(@depth)
+    ahead -= walked
+  }
+
+  F64(overhead) - underfoot
+}
+
+// How far an upright cut goes into a board that's pitched for a step of this height.
+fn Model.reach(self, cut: Int, height: Int) -> F64 {
+  F64(cut) * F64(@depth) / F64(height * height + @depth * @depth).sqrt()
+}
+
+pub fn Model.throat(self) -> F64 {
+  var deepest = 0.0
+  for height in @heights() { deepest = max(deepest, @reach(height, height)) }
+  F64(@job.board_width) - deepest
+}
+
+fn Model.has_foot(self) -> Bool {
+  front = @surfaces[1] - @job.tread_thickness
+  front > 0 and @heights().all(height => F64(@job.board_width) - @reach(front, height) >= 1.0)
+}
+
+pub fn Model.broken(self) -> List<Limit> {
+  job = @job
+  Limit.all.filter(limit => match limit {
+    :min_height => @heights().any(height => height < job.min_height)
+    :max_height => @heights().any(height => height > job.max_height)
+    :min_depth => @depth < job.min_depth
+    :max_depth => @depth > job.max_depth
+    :room => @first_nosing() > job.room
+    :headroom => job.ceiling is some(ceiling) and @headroom(ceiling) < F64(ceiling.min_headroom)
+    :throat => @throat() < F64(job.min_throat)
+    :foot => not @has_foot()
+  })
+}
+
+pub fn Model.discomfort(self) -> Int {
+  (pace, step) = if @job.tape == :millimeter { (630 * mm, 175 * mm) } else { (25 * inch, 7 * inch) }
+  height = @heights().sum() / @count()
+  (height + height + @depth - pace).abs() + (height - step).abs()
+}
+
+// Tries every step count, with every depth on the tape from under the least to over the greatest.
+pub fn all_that_fit(job: Job) -> List<Model> {
+  var found = List<Model>()
+  for count in 2..=200 {
+    // This only saves time, by passing over the counts whose steps are an inch out.
+    if not (job.min_height - inch <= job.rise / count <= job.max_height + inch) { continue }
+    var model = Model(Stair(job, count, mm))
+    for marks in job.min_depth / job.tape.mark - 2..=job.max_depth / job.tape.mark + 2 {
+      model.depth = marks * job.tape.mark
+      if model.broken().is_empty() { found.push(model) }
+    }
+  }
+
+  found
+}
