@@ -16,6 +16,13 @@ pub type Stair { pub readonly job: Job, pub readonly steps: Steps, pub depth: De
     every b in @steps.heights { a - b <= @job.tape.mark }
   }
 
+  // Every tread's underside is a whole number of marks above the subfloor.
+  claim every tread in 1..@steps.heights.size {
+    (@job.lower_flooring + @steps.heights[..tread].sum() - @job.tread_thickness).floor_mod(
+      @job.tape.mark
+    ) == 0
+  }
+
 pub fn Stair.new(job: Job, count: Count, depth: Depth) -> Stair {
   claim result.job == job and result.count() == count and result.depth == depth
 

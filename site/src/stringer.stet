@@ -1,5 +1,6 @@
 // Lays out the notched board that carries a stair's treads.
 import fields
+import ./job { Job }
 import ./stair { Stair }
 
 // Where to mark one step. All but `step_height` are running totals, so that errors don't build up.
@@ -21,11 +22,45 @@ pub data LayoutMark {
 pub LayoutMark is fields.Fields
 
 pub fn layout_marks(stair: Stair) -> List<LayoutMark> {
+  spec job = stair.job
+  claim result.size == stair.count()
+  claim every index, mark in result { mark.step == index + 1 and mark.run == index * stair.depth }
+
+  // Every step but the last has a notch, and every notch falls on a mark of the tape.
+  claim every index, mark in result { (mark.notch_height is none) == (index == result.size - 1) }
+  claim every mark in result {
+    if mark.notch_height is some(height) { height.floor_mod(job.tape.mark) == 0 }
+  }
+
+  // Cut those notches, and lay the treads and the flooring. The steps are then the ones that are
+  // printed, and that were held to the limits.
+  claim every index, mark in result {
+    built_step(job, result, index) == mark.step_height == stair.steps.heights[index]
+      and underfoot(job, mark) == job.lower_flooring + mark.finished_level
+  }
+
+  // So they add up to the rise, and differ by at most one mark.
+  claim range_list(0, result.size).sum(index => built_step(job, result, index)) == job.rise
+  claim every a in 0..result.size {
+    every b in 0..result.size {
+      built_step(job, result, a) - built_step(job, result, b) <= job.tape.mark
+    }
+  }
+
   var marks = List<LayoutMark>()
 
   // The stringer's front corner at the floor lies on the board's lower end.
   var along_edge = F64(stair.notch_height(1)) * stair.pitch().sin()
   for index, step_height in stair.steps.heights {
+    invariant marks.size == index
+    invariant every at, mark in marks {
+      level = stair.steps.heights[..at + 1].sum()
+      mark.step_height == stair.steps.heights[at]
+        and mark.finished_level == level
+        and (mark.notch_height is none) == (at == stair.count() - 1)
+        and underfoot(job, mark) == job.lower_flooring + level
+    }
+
     step = index + 1
     if step > 1 { along_edge += F64(step_height).hypot(F64(stair.depth)) }
     marks.push(LayoutMark {
@@ -39,6 +74,21 @@ pub fn layout_marks(stair: Stair) -> List<LayoutMark> {
   }
 
   marks
+}
+
+// How far above the subfloor a step is, once it has its tread or its flooring.
+spec fn underfoot(job: Job, mark: LayoutMark) -> Int {
+  match mark.notch_height {
+    some(height) => height + job.tread_thickness
+    none => job.floor_height() + job.upper_flooring
+  }
+}
+
+spec fn built_step(job: Job, marks: [LayoutMark], index: Int) -> Int {
+  require 0 <= index < marks.size
+
+  below = if index == 0 { job.lower_flooring } else { underfoot(job, marks[index - 1]) }
+  underfoot(job, marks[index]) - below
 }
 
 // The shortest board that has room for every mark.
