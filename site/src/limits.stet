@@ -1,4 +1,5 @@
 // Holds a stair to the carpenter's limits.
+import ./clearances { can_stand, has_throat }
 import ./stair { Stair }
 
 pub table Limit | label: Str        | is_maximum: Bool | depends_on_depth: Bool {
@@ -64,14 +65,15 @@ pub spec fn keeps(stair: Stair, limit: Limit) -> Bool {
     :max_height => every height in stair.steps.heights { height <= job.max_height }
     :min_depth => stair.depth >= job.min_depth
     :max_depth => stair.depth <= job.max_depth
-    :room => (stair.count() - 1) * stair.depth + job.riser_thickness + job.nosing <= job.room
+    :room =>
+      (stair.steps.heights.size - 1) * stair.depth + job.riser_thickness + job.nosing <= job.room
     :headroom => if job.ceiling is some(ceiling) {
       stair.headroom(ceiling) >= ceiling.min_headroom
     } else {
       true
     }
-    :throat => stair.throat() >= job.min_throat
-    :foot => stair.has_foot()
+    :throat => has_throat(stair, job.min_throat)
+    :foot => can_stand(stair)
   }
 }
 

@@ -2,9 +2,12 @@
 //
 // Heights are above the finished lower floor. A distance "out" is from the edge of the upper floor
 // toward the foot of the stair.
+import ./clearances { can_stand, has_throat, reaches_at_most }
 import ./job { Ceiling, Job }
 import ./steps { Count, Steps, divide }
-import ./tape { longest }
+import ./tape { Length, longest }
+
+part proofs/stair
 
 // From one nosing to the next.
 pub type Depth = Int where 0 < it <= longest
@@ -76,6 +79,18 @@ pub fn Stair.headroom(self, ceiling: Ceiling) -> Int {
 
 // The wood that's left behind the deepest notch, measured square to the board's edge.
 pub fn Stair.throat(self) -> Int {
+  claim every wood: Length { has_throat(self, wood) == (wood <= result) }
+
+  prove every reach: Length {
+    every height in @steps.heights {
+      if reaches_at_most(@steps.tallest, @steps.tallest, @depth, reach) {
+        reaches_at_most(height, height, @depth, reach)
+      }
+    }
+  } by {
+    lower_notch_reaches_less(height, @steps.tallest, @depth, reach)
+  }
+
   @job.board_width - across_board(@steps.tallest, @steps.tallest, @depth)
 }
 
@@ -84,7 +99,17 @@ pub fn Stair.notch_height(self, tread: Int) -> Int { @steps.level(tread) - @job.
 
 // Whether the cut down the front of the stringer reaches the subfloor before it leaves the board.
 pub fn Stair.has_foot(self) -> Bool {
+  claim result == can_stand(self)
+
   front = @notch_height(1)
+  prove every height in @steps.heights {
+    if reaches_at_most(front, @steps.shortest, @depth, @job.board_width - 1) {
+      reaches_at_most(front, height, @depth, @job.board_width - 1)
+    }
+  } by {
+    steeper_cut_reaches_less(front, @steps.shortest, height, @depth, @job.board_width - 1)
+  }
+
   front > 0 and across_board(front, @steps.shortest, @depth) < @job.board_width
 }
 
@@ -92,6 +117,11 @@ pub fn Stair.has_foot(self) -> Bool {
 fn across_board(cut: Size, height: Size, depth: Depth) -> Int {
   // By Pythagoras, it's never less than the true reach, so the wood that's left isn't overstated.
   claim result * result * (height * height + depth * depth) >= (cut * depth) * (cut * depth)
+
+  // Nor is it a whole tick more.
+  claim every other: Int {
+    reaches_at_most(cut, height, depth, other) == (result <= other)
+  }
 
   (area, slope_squared) = (cut * depth, height * height + depth * depth)
   slope = slope_squared.isqrt()
@@ -105,10 +135,11 @@ fn across_board(cut: Size, height: Size, depth: Depth) -> Int {
     reach -= 1
   }
 
-  reach
-}
+  prove every other: Int {
+    reaches_at_most(cut, height, depth, other) == (reach <= other)
+  } by {
+    is_least_reach(cut, height, depth, reach, other)
+  }
 
-proof fn squares_keep_order(small: Int, large: Int) {
-  require 0 <= small <= large
-  claim small * small <= large * large
+  reach
 }
