@@ -1,8 +1,39 @@
-// What it means to have enough wood, for the claims to hold the code to.
+// What it means to have enough headroom or wood, for the claims to hold the code to.
 //
 // These use only a stair's step heights, depth and job, and never divide or round. Don't have them
 // call the code that they judge.
+import ./job { Ceiling }
 import ./stair { Stair }
+
+// There's this much room everywhere under the ceiling, both over the floor and over each point of
+// the line from one nosing to the next.
+pub spec fn has_headroom(stair: Stair, ceiling: Ceiling, room: Int) -> Bool {
+  highest = stair.job.rise - stair.job.upper_flooring - ceiling.thickness - room
+  highest >= 0 and stays_under(stair, ceiling.opening, highest)
+}
+
+// No point of the nosings' line that's at least this far out is above `highest`.
+pub spec fn stays_under(stair: Stair, out: Int, highest: Int) -> Bool {
+  every tread in 1..stair.steps.heights.size {
+    every back in 0..=stair.depth {
+      if point_out(stair, tread, back) >= out {
+        point_height_times_depth(stair, tread, back) <= highest * stair.depth
+      }
+    }
+  }
+}
+
+// These two place the point of that line that's `back` behind a tread's nosing.
+pub spec fn point_out(stair: Stair, tread: Int, back: Int) -> Int {
+  cut = (stair.steps.heights.size - tread) * stair.depth
+  cut + stair.job.riser_thickness + stair.job.nosing - back
+}
+
+pub spec fn point_height_times_depth(stair: Stair, tread: Int, back: Int) -> Int {
+  require 1 <= tread < stair.steps.heights.size
+
+  stair.steps.heights[..tread].sum() * stair.depth + stair.steps.heights[tread] * back
+}
 
 // The notch for any of the steps leaves this much wood behind it.
 pub spec fn has_throat(stair: Stair, wood: Int) -> Bool {

@@ -1,5 +1,5 @@
 // Holds a stair to the carpenter's limits.
-import ./clearances { can_stand, has_throat }
+import ./clearances { can_stand, has_headroom, has_throat }
 import ./stair { Stair }
 
 pub table Limit | label: Str        | is_maximum: Bool | depends_on_depth: Bool {
@@ -68,7 +68,7 @@ pub spec fn keeps(stair: Stair, limit: Limit) -> Bool {
     :room =>
       (stair.steps.heights.size - 1) * stair.depth + job.riser_thickness + job.nosing <= job.room
     :headroom => if job.ceiling is some(ceiling) {
-      stair.headroom(ceiling) >= ceiling.min_headroom
+      has_headroom(stair, ceiling, ceiling.min_headroom)
     } else {
       true
     }

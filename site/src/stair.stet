@@ -2,7 +2,10 @@
 //
 // Heights are above the finished lower floor. A distance "out" is from the edge of the upper floor
 // toward the foot of the stair.
-import ./clearances { can_stand, has_throat, reaches_at_most }
+import ./clearances {
+  can_stand, has_headroom, has_throat, point_height_times_depth, point_out, reaches_at_most,
+  stays_under,
+}
 import ./job { Ceiling, Job }
 import ./steps { Count, Steps, divide }
 import ./tape { Length, longest }
@@ -58,11 +61,22 @@ pub fn Stair.nosing_line(self, out: Int) -> Int {
     }
   }
 
+  // From here to the foot of the stair, the line is never higher, and it does get this high.
+  claim result >= 0 and stays_under(self, out, result)
+  claim if result > 0 { not stays_under(self, out, result - 1) }
+
   past_top = out - @job.overhang()
-  if past_top <= 0 { return @job.rise }
+  if past_top <= 0 {
+    proof line_is_highest_at(self, out, @count() - 1, @depth, @job.rise)
+    return @job.rise
+  }
+
   if out > @floor_needed() { return 0 }
   step = @count() - past_top / @depth
-  @steps.level(step) - @steps.heights[step - 1] * (past_top % @depth) / @depth
+  height = @steps.level(step) - @steps.heights[step - 1] * (past_top % @depth) / @depth
+  spec back = if step == 1 { 0 } else { @depth - past_top % @depth }
+  proof line_is_highest_at(self, out, max(step - 1, 1), back, height)
+  height
 }
 
 // The stair falls away under a level ceiling, so the tightest place is the end of the opening.
@@ -73,6 +87,9 @@ pub fn Stair.headroom(self, ceiling: Ceiling) -> Int {
       @steps.heights[..step].sum() + result + ceiling.thickness + @job.upper_flooring <= @job.rise
     }
   }
+
+  // There's this much between the nosings too, and somewhere there isn't a tick more.
+  claim every room: Int { has_headroom(self, ceiling, room) == (room <= result) }
 
   @job.height_of(ceiling) - @nosing_line(ceiling.opening)
 }

@@ -41,3 +41,49 @@ proof fn steeper_cut_reaches_less(cut: Int, low: Int, high: Int, depth: Int, rea
   squares_keep_order(low, high)
   mul_monotonic(low * low, high * high, reach * reach)
 }
+
+// Of the points that are at least `out`, the one that's nearest to the top is the highest.
+proof fn line_is_highest_at(stair: Stair, out: Int, tread: Int, back: Int, height: Int) {
+  require 1 <= tread < stair.steps.heights.size and 0 <= back <= stair.depth
+  require point_out(stair, tread, back) == max(out, stair.job.riser_thickness + stair.job.nosing)
+  require (height - 1) * stair.depth < point_height_times_depth(stair, tread, back)
+  require point_height_times_depth(stair, tread, back) <= height * stair.depth
+  claim stays_under(stair, out, height) and not stays_under(stair, out, height - 1)
+
+  prove every lower in 1..stair.steps.heights.size {
+    every lower_back in 0..=stair.depth {
+      if point_out(stair, lower, lower_back) >= out {
+        point_height_times_depth(stair, lower, lower_back) <= height * stair.depth
+      }
+    }
+  } by {
+    line_climbs(stair, lower, lower_back, tread, back)
+  }
+}
+
+proof fn line_climbs(stair: Stair, lower: Int, lower_back: Int, upper: Int, upper_back: Int) {
+  require 1 <= lower < stair.steps.heights.size and 0 <= lower_back <= stair.depth
+  require 1 <= upper < stair.steps.heights.size and 0 <= upper_back <= stair.depth
+  require point_out(stair, lower, lower_back) >= point_out(stair, upper, upper_back)
+  claim point_height_times_depth(stair, lower, lower_back)
+    <= point_height_times_depth(stair, upper, upper_back)
+
+  heights = stair.steps.heights
+  if lower < upper {
+    prove heights[..lower].sum() + heights[lower] <= heights[..upper].sum()
+    mul_monotonic(heights[..lower].sum() + heights[lower], heights[..upper].sum(), stair.depth)
+    mul_monotonic(lower_back, stair.depth, heights[lower])
+    mul_nonnegative(heights[upper], upper_back)
+  } else if lower == upper {
+    mul_monotonic(lower_back, upper_back, heights[lower])
+  } else {
+    // The back of one tread is the same point as the next one's nosing.
+    mul_monotonic(1, lower - upper, stair.depth)
+    prove lower == upper + 1 and lower_back == 0 and upper_back == stair.depth
+    multiply_both_sides(
+      heights[..lower].sum(),
+      heights[..upper].sum() + heights[upper],
+      stair.depth,
+    )
+  }
+}
