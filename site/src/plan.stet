@@ -1,6 +1,6 @@
 // Finds the stairs that are worth considering for a job, and recommends one.
 import ./job { Job }
-import ./limits { Limit, breaks, broken_by, fits }
+import ./limits { Limit, breaks, broken_by, fits, keeps }
 import ./stair { Depth, Stair }
 import ./steps { Count }
 import ./tape { Unit, inch, mm }
@@ -29,6 +29,65 @@ pub type Plan {
   claim if @recommended is none {
     every stair in @options { not fits(stair) }
   }
+  // It's one of the options, and no other that fits is more comfortable.
+  claim if @recommended is some(best) {
+    @options.has(best) and every stair in @options {
+      if fits(stair) { is_as_good(best, stair) }
+    }
+  }
+  // Each option is for this job, and has a depth on its tape. Their counts go up one at a time.
+  claim not @options.is_empty() and every index, stair in @options {
+    stair.job == @job
+      and @job.tape.has_mark_at(stair.depth)
+      and stair.count() == @options[0].count() + index
+  }
+  // Every count that could share the rise within the limits on height is listed.
+  claim every count: Count {
+    if count * @job.min_height <= @job.rise <= count * @job.max_height {
+      any stair in @options { stair.count() == count }
+    }
+  }
+  // If any depth on the tape would make a count fit, it's listed with the best of them.
+  claim every stair in @options { has_best_depth(stair) }
+
+// The carpenter is never told that a count doesn't fit, or that no stair does, when one would.
+pub proof fn no_stair_is_missed(plan: Plan, count: Count, depth: Depth) {
+  spec other = Stair(plan.job, count, depth)
+  claim if plan.job.tape.has_mark_at(depth) and fits(other) {
+    any stair in plan.options { stair.count() == count and is_as_good(stair, other) }
+  }
+
+  claim if plan.job.tape.has_mark_at(depth) and fits(other) {
+    plan.recommended is some(best) and is_as_good(best, other)
+  }
+
+  if fits(other) {
+    sum_bounds(other.steps.heights, height => height, plan.job.min_height, plan.job.max_height)
+  }
+}
+
+spec fn has_best_depth(stair: Stair) -> Bool {
+  every depth: Depth {
+    other = Stair(stair.job, stair.count(), depth)
+    if stair.job.tape.has_mark_at(depth) and fits(other) { is_as_good(stair, other) }
+  }
+}
+
+spec fn is_as_good(stair: Stair, other: Stair) -> Bool {
+  fits(stair) and distance_from_ideal(stair) <= distance_from_ideal(other)
+}
+
+// README.md's rule for comfort, stated apart from the code that ranks by it.
+spec fn distance_from_ideal(stair: Stair) -> Int {
+  (pace, step) = if stair.job.tape == :millimeter {
+    (630 * mm, 175 * mm)
+  } else {
+    (25 * inch, 7 * inch)
+  }
+
+  height = stair.job.rise / stair.steps.heights.size
+  (2 * height + stair.depth - pace).abs() + (height - step).abs()
+}
 
 pub fn Plan.new(job: Job) -> Plan {
   claim result.job == job
@@ -65,11 +124,27 @@ pub fn depth_range(job: Job) -> (Depth, Depth) {
 // least that's allowed, which shows by how little the stair misses.
 fn design(job: Job, count: Count) -> Stair {
   claim result.job == job and result.count() == count
+  claim job.tape.has_mark_at(result.depth) and has_best_depth(result)
 
   (shallowest, deepest) = depth_range(job)
   var stair = Stair(job, count, shallowest)
   var best_depth = shallowest, least_discomfort = Int.max_value()
   while stair.depth <= deepest {
+    invariant stair == Stair(job, count, stair.depth)
+    invariant job.tape.has_mark_at(stair.depth) and job.tape.has_mark_at(best_depth)
+    invariant shallowest <= stair.depth and shallowest <= best_depth
+    invariant if least_discomfort < Int.max_value() {
+      best = Stair(job, count, best_depth)
+      depth_suits(best) and least_discomfort == distance_from_ideal(best)
+    }
+
+    invariant every depth: Depth {
+      tried = Stair(job, count, depth)
+      if depth < stair.depth and job.tape.has_mark_at(depth) and fits(tried) {
+        least_discomfort <= distance_from_ideal(tried)
+      }
+    }
+
     if discomfort(stair) < least_discomfort and depth_works(stair) {
       (best_depth, least_discomfort) = (stair.depth, discomfort(stair))
     }
@@ -81,11 +156,19 @@ fn design(job: Job, count: Count) -> Stair {
   stair
 }
 
+spec fn depth_suits(stair: Stair) -> Bool {
+  every limit: Limit { limit is :min_height | :max_height or keeps(stair, limit) }
+}
+
 fn depth_works(stair: Stair) -> Bool {
+  claim result == depth_suits(stair)
+
   not Limit.all.any(limit => limit.depends_on_depth and breaks(stair, limit))
 }
 
 fn discomfort(stair: Stair) -> Int {
+  claim result == distance_from_ideal(stair)
+
   unit = stair.job.tape.unit
   (stair.stride() - ideal_stride(unit)).abs() + (stair.average_height() - ideal_height(unit)).abs()
 }

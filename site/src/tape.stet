@@ -26,11 +26,25 @@ pub table Tape  | mark: Mark | unit: Unit {
   millimeter    | mm         | :millimeters
 }
 
-pub fn Tape.round_down(self, length: Int) -> Int { length.floor_div(@mark) * @mark }
+pub spec fn Tape.has_mark_at(self, length: Int) -> Bool { length.floor_mod(@mark) == 0 }
 
-pub fn Tape.round_up(self, length: Int) -> Int { @round_down(length + @mark - 1) }
+pub fn Tape.round_down(self, length: Int) -> Int {
+  claim @has_mark_at(result) and length - @mark < result <= length
 
-pub fn Tape.round(self, length: Int) -> Int { @round_down(length + @mark / 2) }
+  length.floor_div(@mark) * @mark
+}
+
+pub fn Tape.round_up(self, length: Int) -> Int {
+  claim @has_mark_at(result) and length <= result < length + @mark
+
+  @round_down(length + @mark - 1)
+}
+
+pub fn Tape.round(self, length: Int) -> Int {
+  claim @has_mark_at(result) and -@mark <= 2 * (result - length) <= @mark
+
+  @round_down(length + @mark / 2)
+}
 
 // Writes a length in the tape's unit. One that can't be written exactly begins with "≈".
 pub fn Tape.show(self, length: Int) -> Text {
