@@ -10,6 +10,18 @@ pub Choice is Json
 // A choice outlasts changes to the job. Its count is passed over while the plan doesn't list it,
 // and its depth while that's off the tape or outside the limits.
 pub fn stair_to_show(plan: Plan, choice: Choice?) -> Stair {
+  claim never panics
+
+  // Whatever was saved or came in a link, the marks are for today's job, and are on its tape.
+  claim result.job == plan.job and plan.job.tape.has_mark_at(result.depth)
+  claim if choice is none and plan.recommended is some(best) { result == best }
+  claim every option in plan.options {
+    if choice is some(picked) and picked.count == option.count() {
+      result.steps == option.steps
+        and (result.depth == option.depth or picked.depth == result.depth)
+    }
+  }
+
   wanted = choice else return plan.nearest()
   var stair = plan.options.first_where(it => it.count() == wanted.count) else return plan.nearest()
   depth = wanted.depth else return stair

@@ -45,6 +45,15 @@ fn without_needless_unit(text: Str, tape: Tape) -> Text {
 }
 
 pub fn Entries.outcome(self) -> Outcome {
+  // The limits that a stair is held to are the ones that were typed, and so is all the rest.
+  claim if result is :job(job) {
+    job.tape == @tape and every field: Field {
+      if @needs(field) {
+        read_length(@text(field), @tape.unit) == length_in(job, field)
+      }
+    }
+  }
+
   unreadable = Field.all.filter_map(field => Mistake { field, message: try @complaint(field) })
   if not unreadable.is_empty() { return :mistakes(unreadable) }
 
@@ -55,6 +64,28 @@ pub fn Entries.outcome(self) -> Outcome {
   }
 
   :job(@job(rise))
+}
+
+// Where each field's length should end up, stated apart from the code that puts it there.
+spec fn length_in(job: Job, field: Field) -> Int? {
+  match field {
+    :floor_height => job.lower_flooring + job.rise - job.upper_flooring
+    :lower_flooring => job.lower_flooring
+    :upper_flooring => job.upper_flooring
+    :room => job.room
+    :opening => (try job.ceiling).opening
+    :floor_thickness => (try job.ceiling).thickness
+    :tread_thickness => job.tread_thickness
+    :riser_thickness => job.riser_thickness
+    :nosing => job.nosing
+    :board_width => job.board_width
+    :min_height => job.min_height
+    :max_height => job.max_height
+    :min_depth => job.min_depth
+    :max_depth => job.max_depth
+    :min_headroom => (try job.ceiling).min_headroom
+    :min_throat => job.min_throat
+  }
 }
 
 fn Entries.complaint(self, field: Field) -> Text? {

@@ -91,6 +91,8 @@ spec fn distance_from_ideal(stair: Stair) -> Int {
 
 pub fn Plan.new(job: Job) -> Plan {
   claim result.job == job
+  claim never panics
+  claim terminates
 
   // The counts whose steps could be of an allowed height, and one more each way to show why not.
   fewest = (job.rise - 1) / max(job.min_height, job.max_height)

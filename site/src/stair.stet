@@ -31,6 +31,8 @@ pub type Stair { pub readonly job: Job, pub readonly steps: Steps, pub depth: De
 
 pub fn Stair.new(job: Job, count: Count, depth: Depth) -> Stair {
   claim result.job == job and result.count() == count and result.depth == depth
+  claim never panics
+  claim terminates
 
   Stair { job, steps: divide(job.rise, count, job.tape.mark, job.drop()), depth }
 }
@@ -131,7 +133,11 @@ pub fn Stair.has_foot(self) -> Bool {
 }
 
 // How far an upright cut reaches across a board that slopes by `height` in each `depth`.
-fn across_board(cut: Size, height: Size, depth: Depth) -> Int {
+fn across_board(cut: Size, height: Length, depth: Depth) -> Int {
+  require cut <= 2 * longest
+  claim 0 <= result <= cut
+  claim never panics
+
   // By Pythagoras, it's never less than the true reach, so the wood that's left isn't overstated.
   claim result * result * (height * height + depth * depth) >= (cut * depth) * (cut * depth)
 
@@ -143,6 +149,8 @@ fn across_board(cut: Size, height: Size, depth: Depth) -> Int {
   (area, slope_squared) = (cut * depth, height * height + depth * depth)
   slope = slope_squared.isqrt()
   var reach = area.ceil_div(slope)
+  prove slope >= depth
+  prove reach <= cut
   proof squares_keep_order(area, reach * slope)
 
   // The slope was rounded down, which can make that a tick or so too far.

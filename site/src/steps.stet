@@ -1,5 +1,5 @@
 // Shares a rise among a number of steps.
-import ./tape { Length, Mark }
+import ./tape { Length, Mark, longest }
 
 pub const most_steps = 200
 
@@ -19,7 +19,14 @@ pub type Steps {
 pub fn Steps.count(self) -> Count { @heights.size }
 
 // How far above the finished lower floor someone stands after climbing this many steps.
-pub fn Steps.level(self, climbed: Int) -> Int { @heights[..climbed].sum() }
+pub fn Steps.level(self, climbed: Int) -> Int {
+  require 0 <= climbed <= @heights.size
+  claim 0 <= result <= most_steps * longest
+  claim never panics
+
+  prove every size in 0..=climbed { 0 <= @heights[..size].sum() <= size * longest }
+  @heights[..climbed].sum()
+}
 
 // `drop` is how much less a notch's height is than the finished level of its tread.
 pub fn divide(rise: Length, count: Count, mark: Mark, drop: Int) -> Steps {
@@ -54,6 +61,9 @@ pub fn divide(rise: Length, count: Count, mark: Mark, drop: Int) -> Steps {
     whole_marks_add(first - drop, between[..tread - 1].sum(), mark)
   }
 
+  prove every height in heights { height >= 0 }
+  prove heights.sum() == rise
+  prove every height in heights { height <= rise }
   shortest = heights.min() else panic("a stair has steps")
   tallest = heights.max() else panic("a stair has steps")
   Steps { heights, shortest, tallest }
