@@ -48,11 +48,13 @@ pub fn Entries.outcome(self) -> Outcome {
   // The limits that a stair is held to are the ones that were typed, and so is all the rest.
   claim if result is :job(job) {
     job.tape == @tape and every field: Field {
-      if @needs(field) {
-        read_length(@text(field), @tape.unit) == length_in(job, field)
-      }
+      is_unused = job.ceiling is none and field is :floor_thickness | :min_headroom
+      is_unused or read_length(@text(field), @tape.unit) == length_in(job, field)
     }
   }
+
+  // Headroom goes unchecked only if the opening was left blank, and not if it was mistyped.
+  claim if result is :job(job) and job.ceiling is none { @text(:opening).is_blank() }
 
   unreadable = Field.all.filter_map(field => Mistake { field, message: try @complaint(field) })
   if not unreadable.is_empty() { return :mistakes(unreadable) }
