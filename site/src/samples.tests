@@ -35,3 +35,21 @@ pub fn house_entries() -> Entries {
   ]
   Entries { tape: :millimeter, typed: Map.of(lengths, ((field, length)) => (field, "{length}")) }
 }
+
+// The table of marks for the example that the page opens on.
+pub const example_marks: List<Text> = [
+  `1 | 4 1/4" | 7" | 0" | 7 1/2" | 7 1/2"`,
+  `2 | 16 3/4" | 14 9/16" | 10" | 7 9/16" | 15 1/16"`,
+  `3 | 29 5/16" | 22 1/8" | 20" | 7 9/16" | 22 5/8"`,
+  `4 | 41 13/16" | 29 11/16" | 30" | 7 9/16" | 30 3/16"`,
+  `5 | 54 3/8" | 37 1/4" | 40" | 7 9/16" | 37 3/4"`,
+  `6 | 66 15/16" | 44 13/16" | 50" | 7 9/16" | 45 5/16"`,
+  `7 | 79 7/16" | 52 3/8" | 60" | 7 9/16" | 52 7/8"`,
+  `8 | 92" | 59 15/16" | 70" | 7 9/16" | 60 7/16"`,
+  `9 | 104 1/2" | 67 1/2" | 80" | 7 9/16" | 68"`,
+  `10 | 117 1/16" | 75 1/16" | 90" | 7 9/16" | 75 9/16"`,
+  `11 | 129 5/8" | 82 5/8" | 100" | 7 9/16" | 83 1/8"`,
+  `12 | 142 1/8" | 90 3/16" | 110" | 7 9/16" | 90 11/16"`,
+  `13 | 154 11/16" | 97 3/4" | 120" | 7 9/16" | 98 1/4"`,
+  `14 | 167 3/16" | upper floor | 130" | 7 1/2" | 105 3/4"`,
+]
