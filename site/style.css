@@ -149,4 +149,7 @@ td.along-edge { background: color-mix(in srgb, var(--tape) 22%, transparent); fo
   main > *, main section > * + * { margin-top: 1rem; }
   .sheet, .checks { break-inside: avoid; }
   .cutting { break-before: page; }
+
+  /* A drawing that's zoomed in on the screen would otherwise lose its figures on paper. */
+  .sheet .zoomable-picture { translate: none !important; scale: none !important; transition: none; }
 }

@@ -1,0 +1,105 @@
+// The printed sheet, which is what goes to the saw. These run in Chromium, with its print styles.
+import test_tabs { BrowserTab, css, open_tab, wait }
+import ./samples { example_marks }
+import ./visits { open_house, rows }
+
+with test_tabs
+
+fn put_on_paper(tab: BrowserTab) {
+  // This is A4 with margins of 15 mm, which is narrower than US Letter.
+  tab.resize(680, 1009)
+  tab.set_printing(true)
+}
+
+// Whether everything that matches lies wholly inside the frame, where it can't be cut off.
+fn is_inside(tab: BrowserTab, selector: Str, frame: Str) -> Bool {
+  outer = tab.bounding_box(css(frame))
+  tab.bounding_boxes(css("{frame} {selector}")).all(inner => {
+    outer.x <= inner.x
+      and inner.x + inner.width <= outer.x + outer.width
+      and outer.y <= inner.y
+      and inner.y + inner.height <= outer.y + outer.height
+  })
+}
+
+fn expect_no_mark_cut_off(tab: BrowserTab) {
+  expect not tab.overflows_horizontally(css("html"))
+  expect is_inside(tab, "tbody tr > *", ".cutting .ledger")
+  expect is_inside(tab, ".ledger", ".cutting") and is_inside(tab, ".cutting", "main")
+  expect is_inside(tab, "text", ".cutting .sheet")
+}
+
+test "the sheet has every mark, limit and instruction, and no controls" {
+  set_time_limit(2m)
+  tab = open_tab("/")
+  wanted = css(".instructions li, .drawing text, .checks tr, .figures, .cutting th, .footnote")
+  on_screen = tab.texts(wanted)
+  put_on_paper(tab)
+  expect rows(tab, ".cutting") == example_marks
+  expect tab.texts(wanted) == on_screen and on_screen.has(`86 7/8" headroom`)
+  expect tab.texts(css("button, input, .alert")).is_empty()
+  expect_no_mark_cut_off(tab)
+}
+
+test "a tall flight in thirty-seconds, whose figures are the widest, fits the paper" {
+  set_time_limit(2m)
+  tab = open_tab("/")
+  tab.click(`1/32"`)
+  tab.type("Height between floors", "300 1/32")
+  on_screen = rows(tab, ".cutting")
+  put_on_paper(tab)
+  expect rows(tab, ".cutting") == on_screen and on_screen.size == 40
+  expect tab.texts(css(".reading")) == tab.texts(css("td.along-edge"))
+  expect_no_mark_cut_off(tab)
+}
+
+test "the longest stair is printed down to its last mark" {
+  set_time_limit(2m)
+  tab = open_house()
+  tab.type("Height between floors", "7990")
+  tab.type("Max step height", "50")
+  tab.type("Min step height", "50")
+  tab.click(css("#steps-161"))
+  on_screen = rows(tab, ".cutting")
+  put_on_paper(tab)
+  expect rows(tab, ".cutting") == on_screen and on_screen.size == 161
+  expect_no_mark_cut_off(tab)
+}
+
+test "a stair that doesn't fit says so under its drawing, and again above its marks" {
+  set_time_limit(2m)
+  tab = open_tab("/")
+  tab.click(css("#steps-13"))
+  put_on_paper(tab)
+  warning = `This stair doesn't fit. Max step height: 7/16" over. Min throat: 1/8" under.`
+  expect tab.texts(css(".chosen .alert")) == [warning]
+
+  // The marks start a new page, which may be the only one that's taken to the saw.
+  expect tab.texts(css(".cutting .alert")) == [warning]
+  expect tab.bounding_box(css(".cutting .alert")).y < tab.bounding_box(css(".instructions")).y
+  expect rows(tab, ".cutting").size == 13
+}
+
+test "a depth that was slid too far keeps its warning, though the slider isn't printed" {
+  set_time_limit(2m)
+  tab = open_tab("/")
+  tab.click(css("#steps-15"))
+  tab.type("Step depth", "161")
+  put_on_paper(tab)
+  expect tab.texts(css(".cutting .alert")) == [`This stair doesn't fit. Min headroom: 3/16" under.`]
+}
+
+test "a drawing that was zoomed in on is printed whole" {
+  set_time_limit(2m)
+  tab = open_tab("/")
+  for section in [".chosen", ".cutting"] {
+    tab.click(css("{section} button[aria-label='Zoom in']"))
+    tab.press("left")
+    wait(1s)
+    expect not is_inside(tab, ".drawing", "{section} .sheet")
+  }
+
+  put_on_paper(tab)
+  expect is_inside(tab, ".drawing", ".chosen .sheet")
+  expect_no_mark_cut_off(tab)
+}
