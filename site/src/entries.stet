@@ -18,8 +18,12 @@ pub fn Entries.text(self, field: Field) -> Text { @typed.get(field) else field.e
 
 fn Entries.length(self, field: Field) -> Length? { read_length(@text(field), @tape.unit) }
 
+// The form disables a field that isn't needed.
 pub fn Entries.needs(self, field: Field) -> Bool {
-  field is not :opening | :floor_thickness | :min_headroom or not @text(:opening).is_blank()
+  // The opening can always be typed in, and that brings back the rest.
+  claim if field == :opening or not @text(:opening).is_blank() { result }
+
+  field is not :floor_thickness | :min_headroom or not @text(:opening).is_blank()
 }
 
 // An untouched example gives way to the new tape's own. Otherwise every length stays exactly as it
@@ -91,7 +95,7 @@ spec fn length_in(job: Job, field: Field) -> Int? {
 }
 
 fn Entries.complaint(self, field: Field) -> Text? {
-  if not @needs(field) { return none }
+  if not @needs(field) or (field == :opening and @text(field).is_blank()) { return none }
   length = @length(field) else return "Enter a length, such as {field.example(@tape.unit)}."
   is_step_limit = field is :min_height | :max_height | :min_depth | :max_depth
   if is_step_limit and StepLimit.of(length) is none {

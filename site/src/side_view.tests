@@ -59,6 +59,14 @@ test "with no ceiling, there's no headroom to mark" {
   expect tab.texts(css("#steps-15 .size")) == ["180 mm high", "270 mm deep"]
 }
 
+test "an opening that was cleared can be typed again, and its headroom is checked" {
+  tab = open_house()
+  tab.type("Ceiling opening", "")
+  tab.type("Ceiling opening", "2000")
+  expect tab.is_visible("No stair fits") and tab.count(css(".headroom.broken")) == 1
+  expect tab.is_enabled("Min headroom") and tab.is_enabled("Upper floor depth")
+}
+
 test "the end of the floor space is marked when the stair passes it" {
   tab = open_house()
   tab.type("Floor space", "2850")
