@@ -1,4 +1,5 @@
 import ./job { Job }
+import ./model { Model }
 import ./samples { house }
 import ./steps { Count }
 import ./tape { mm }
@@ -47,4 +48,41 @@ test "rounding doesn't build up along the edge" {
 
   // Each is 324.4996 here, and the first is at 83.21. Rounded steps would come to 4619.
   expect board_length(Stair(house, 15, 270 * mm)) == 4626 * mm
+}
+
+test "each tick along the edge is at the tip of its notch" (variation: Variation) {
+  stair = variation.stair()
+  (job, marks) = (stair.job, layout_marks(stair))
+  (rise, run) = (F64(job.rise), F64(marks.size * stair.depth))
+
+  // The tape runs from tip to tip. It starts square across the board from the stringer's toe.
+  tips = Model(stair).surfaces[1..].map(surface => F64(surface - job.tread_thickness))
+  var exact = tips[0] * rise / (rise * rise + run * run).sqrt()
+  for index, mark in marks {
+    if index > 0 {
+      climb = tips[index] - tips[index - 1]
+      exact += (climb * climb + F64(stair.depth * stair.depth)).sqrt()
+    }
+
+    // The code drops any part of a 25 nm tick before it rounds to the tape.
+    expect F64(mark.along_edge).is_near(exact, F64(job.tape.mark / 2 + 1))
+  }
+
+  expect board_length(stair) == marks.map(mark => mark.along_edge).max()
+}
+
+test "a stringer that's given marks lies within its board" (variation: Variation) {
+  stair = variation.stair()
+  if not stair.has_foot() or stair.throat() <= 0 { return }
+  (rise, run) = (F64(stair.job.rise), F64(stair.count() * stair.depth))
+  slope = (rise * rise + run * run).sqrt()
+
+  // The outline has one pitch, and steps.tests lets each tread be two marks off that either way.
+  drift = F64(4 * stair.job.tape.mark)
+  for (back, up) in outline(stair) {
+    along = (F64(back) * run + F64(up) * rise) / slope
+    across = (F64(back) * rise + F64(stair.notch_height(1) - up) * run) / slope
+    expect 0.0 <= along <= F64(board_length(stair) + stair.job.tape.mark / 2 + 1)
+    expect -drift <= across <= F64(stair.job.board_width) + drift
+  }
 }

@@ -1,0 +1,87 @@
+// Types generated jobs into the page, and holds what it shows to the model.
+import test_tabs { BrowserTab, css, open_tab }
+import ./job { Job }
+import ./model { Model, all_that_fit }
+import ./reading { read_length }
+import ./tape { Tape }
+import ./variations { Flight, Variation }
+
+with test_tabs
+
+fn enter(tab: BrowserTab, job: Job) {
+  var lengths: List<(Str, Int)> = [
+    ("Height between floors", job.lower_flooring + job.rise - job.upper_flooring),
+    ("Flooring below", job.lower_flooring),
+    ("Flooring above", job.upper_flooring),
+    ("Floor space", job.room),
+    ("Tread thickness", job.tread_thickness),
+    ("Riser thickness", job.riser_thickness),
+    ("Nosing", job.nosing),
+    ("Stringer width", job.board_width),
+    ("Min throat", job.min_throat),
+    ("Min step height", job.min_height),
+    ("Max step height", job.max_height),
+    ("Min step depth", job.min_depth),
+    ("Max step depth", job.max_depth),
+  ]
+  if job.ceiling is some(ceiling) {
+    lengths.push(("Ceiling opening", ceiling.opening))
+    lengths.push(("Upper floor depth", ceiling.thickness))
+    lengths.push(("Min headroom", ceiling.min_headroom))
+  } else {
+    tab.type("Ceiling opening", "")
+  }
+
+  for (label, length) in lengths { tab.type(label, job.tape.show(length)) }
+}
+
+// The lengths in one column of a table, counting from 1.
+fn column(tab: BrowserTab, section: Str, number: Int) -> List<Int> {
+  cells = tab.texts(css("{section} tbody tr > :nth-child({number})"))
+  cells.filter_map(text => Int(try read_length(text, :inches)))
+}
+
+fn expect_to_show(tab: BrowserTab, model: Model) {
+  (job, count) = (model.job, model.count())
+  expect tab.texts(css("#steps-{count} .outcome")) == ["Recommended"]
+  expect tab.count(css(".alert, .checks .danger, .broken")) == 0
+  treads = column(tab, ".cutting", 3).map(notch => notch + job.tread_thickness)
+  expect treads == model.surfaces[1..count]
+  expect column(tab, ".cutting", 4) == List.filled_by(count, index => index * model.depth)
+
+  var clearances: List<F64> = [model.throat()]
+  if job.ceiling is some(ceiling) { clearances.insert(0, model.headroom(ceiling)) }
+  expect column(tab, ".checks", 3)[5..]
+    == clearances.map(exact => exact.floor().to_int_clamped() / job.tape.mark * job.tape.mark)
+}
+
+test "the page shows the model's stairs, for each kind of flight on each tape" {
+  set_time_limit(2m)
+  (flight, tape) = (each(0..Flight.all.size), each(0..Tape.all.size))
+  tab = open_tab("/")
+  tab.click(Tape.all[tape].show(Tape.all[tape].mark))
+
+  // Jobs are tried until one has a stair that fits.
+  var seed = u32(100 * (flight * Tape.all.size + tape))
+  loop {
+    job = Variation {
+      flight: Flight.all[flight],
+      tape: Tape.all[tape],
+      is_on_marks: true,
+      seed,
+    }.job()
+
+    enter(tab, job)
+    found = all_that_fit(job)
+    expect Set.of(tab.texts(css(".option:not(.misfit) .count")))
+      == Set.of(found.map(model => "{model.count()} steps"))
+    expect tab.is_visible("No stair fits") == found.is_empty()
+    if found.min_by(model => model.discomfort()) is some(best) {
+      expect_to_show(tab, best)
+      break
+    }
+
+    expect tab.count(css(".best")) == 0 and tab.count(css(".alert")) == 2
+    seed += 1
+  }
+}
