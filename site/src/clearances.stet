@@ -8,6 +8,8 @@ import ./stair { Stair }
 // There's this much room everywhere under the ceiling, both over the floor and over each point of
 // the line from one nosing to the next.
 pub spec fn has_headroom(stair: Stair, ceiling: Ceiling, room: Int) -> Bool {
+  opaque
+
   highest = stair.job.rise - stair.job.upper_flooring - ceiling.thickness - room
   highest >= 0 and stays_under(stair, ceiling.opening, highest)
 }
@@ -37,6 +39,8 @@ pub spec fn point_height_times_depth(stair: Stair, tread: Int, back: Int) -> Int
 
 // The notch for any of the steps leaves this much wood behind it.
 pub spec fn has_throat(stair: Stair, wood: Int) -> Bool {
+  opaque
+
   every height in stair.steps.heights {
     reaches_at_most(height, height, stair.depth, stair.job.board_width - wood)
   }
@@ -45,6 +49,8 @@ pub spec fn has_throat(stair: Stair, wood: Int) -> Bool {
 // The first tread clears the subfloor, and the cut down from it ends inside the board, whichever of
 // the steps the board is pitched for.
 pub spec fn can_stand(stair: Stair) -> Bool {
+  opaque
+
   front = stair.job.lower_flooring + stair.steps.heights[0] - stair.job.tread_thickness
   front > 0 and every height in stair.steps.heights {
     reaches_at_most(front, height, stair.depth, stair.job.board_width - 1)

@@ -5,6 +5,8 @@ import ./stair { Depth, Stair }
 import ./steps { Count }
 import ./tape { Unit, inch, mm }
 
+part proofs/plan
+
 // The trade's rules of thumb. They only rank the stairs that fit, and never rule one out.
 pub table ideal_stride(unit: Unit) -> Int {
   :millimeters => 630 * mm
@@ -47,28 +49,39 @@ pub type Plan {
       any stair in @options { stair.count() == count }
     }
   }
+  // Any other stair with the same count differs only in its depth.
+  claim every stair in @options { has_usual_steps(stair) }
   // If any depth on the tape would make a count fit, it's listed with the best of them.
   claim every stair in @options { has_best_depth(stair) }
 
 // The carpenter is never told that a count doesn't fit, or that no stair does, when one would.
 pub proof fn no_stair_is_missed(plan: Plan, count: Count, depth: Depth) {
-  spec other = Stair(plan.job, count, depth)
-  claim if plan.job.tape.has_mark_at(depth) and fits(other) {
-    any stair in plan.options { stair.count() == count and is_as_good(stair, other) }
+  require plan.job.tape.has_mark_at(depth)
+  claim if Stair(plan.job, count, depth) returns other {
+    if fits(other) {
+      is_listed = any stair in plan.options { stair.count() == count and is_as_good(stair, other) }
+      is_listed and plan.recommended is some(best) and is_as_good(best, other)
+    }
   }
 
-  claim if plan.job.tape.has_mark_at(depth) and fits(other) {
-    plan.recommended is some(best) and is_as_good(best, other)
+  prove every other: Stair {
+    if fits(other) {
+      other.count() * other.job.min_height <= other.job.rise <= other.count() * other.job.max_height
+    }
+  } by {
+    sum_bounds(other.steps.heights, height => height, other.job.min_height, other.job.max_height)
   }
+}
 
-  if fits(other) {
-    sum_bounds(other.steps.heights, height => height, plan.job.min_height, plan.job.max_height)
+spec fn has_usual_steps(stair: Stair) -> Bool {
+  every depth: Depth {
+    if Stair(stair.job, stair.count(), depth) returns other { other == stair.at_depth(depth) }
   }
 }
 
 spec fn has_best_depth(stair: Stair) -> Bool {
   every depth: Depth {
-    other = Stair(stair.job, stair.count(), depth)
+    other = stair.at_depth(depth)
     if stair.job.tape.has_mark_at(depth) and fits(other) { is_as_good(stair, other) }
   }
 }
@@ -99,7 +112,15 @@ pub fn Plan.new(job: Job) -> Plan {
   most = job.rise / min(job.min_height, job.max_height) + 1
 
   var options = List<Stair>()
-  for count in max(fewest, 2)..=max(most, 2) { options.push(design(job, count)) }
+  for count in max(fewest, 2)..=max(most, 2) {
+    invariant options.size == count - max(fewest, 2)
+    invariant every index, stair in options { stair.count() == max(fewest, 2) + index }
+    invariant every stair in options { stair.job == job and job.tape.has_mark_at(stair.depth) }
+    invariant every stair in options { has_usual_steps(stair) and has_best_depth(stair) }
+
+    options.push(design(job, count))
+  }
+
   fitting = options.filter(stair => broken_by(stair).is_empty())
   Plan { job, options, recommended: fitting.min_by(discomfort) }
 }
@@ -126,22 +147,33 @@ pub fn depth_range(job: Job) -> (Depth, Depth) {
 // least that's allowed, which shows by how little the stair misses.
 fn design(job: Job, count: Count) -> Stair {
   claim result.job == job and result.count() == count
-  claim job.tape.has_mark_at(result.depth) and has_best_depth(result)
+  claim job.tape.has_mark_at(result.depth)
+  claim has_usual_steps(result)
+  claim has_best_depth(result)
 
   (shallowest, deepest) = depth_range(job)
   var stair = Stair(job, count, shallowest)
+  spec first = stair
   var best_depth = shallowest, least_discomfort = Int.max_value()
+  prove every depth: Depth {
+    if job.tape.has_mark_at(depth) and fits(first.at_depth(depth)) {
+      shallowest <= depth <= deepest
+    }
+  } by {
+    fitting_depth_is_in_range(first.at_depth(depth), shallowest, deepest)
+  }
+
   while stair.depth <= deepest {
-    invariant stair == Stair(job, count, stair.depth)
+    invariant stair == first.at_depth(stair.depth)
     invariant job.tape.has_mark_at(stair.depth) and job.tape.has_mark_at(best_depth)
     invariant shallowest <= stair.depth and shallowest <= best_depth
     invariant if least_discomfort < Int.max_value() {
-      best = Stair(job, count, best_depth)
+      best = first.at_depth(best_depth)
       depth_suits(best) and least_discomfort == distance_from_ideal(best)
     }
 
     invariant every depth: Depth {
-      tried = Stair(job, count, depth)
+      tried = first.at_depth(depth)
       if depth < stair.depth and job.tape.has_mark_at(depth) and fits(tried) {
         least_discomfort <= distance_from_ideal(tried)
       }
@@ -155,6 +187,16 @@ fn design(job: Job, count: Count) -> Stair {
   }
 
   stair.depth = best_depth
+  prove every depth: Depth {
+    if job.tape.has_mark_at(depth) and fits(stair.at_depth(depth)) {
+      is_as_good(stair, stair.at_depth(depth))
+    }
+  } by {
+    prove stair.at_depth(depth) == first.at_depth(depth)
+    fitting_depth_is_in_range(stair.at_depth(depth), shallowest, deepest)
+    heights_fit_at_any_depth(stair.at_depth(depth), stair)
+  }
+
   stair
 }
 

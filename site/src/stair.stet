@@ -37,6 +37,8 @@ pub fn Stair.new(job: Job, count: Count, depth: Depth) -> Stair {
   Stair { job, steps: divide(job.rise, count, job.tape.mark, job.drop()), depth }
 }
 
+pub spec fn Stair.at_depth(self, depth: Depth) -> Stair { Stair { ..self, depth } }
+
 pub fn Stair.count(self) -> Count { @steps.count() }
 
 pub fn Stair.treads(self) -> Int { @count() - 1 }
