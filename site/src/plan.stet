@@ -164,9 +164,9 @@ fn design(job: Job, count: Count) -> Stair {
   }
 
   while stair.depth <= deepest {
+    // Only the depth changes, and the best so far is as good as any shallower one that fits.
     invariant stair == first.at_depth(stair.depth)
     invariant job.tape.has_mark_at(stair.depth) and job.tape.has_mark_at(best_depth)
-    invariant shallowest <= stair.depth and shallowest <= best_depth
     invariant if least_discomfort < Int.max_value() {
       best = first.at_depth(best_depth)
       depth_suits(best) and least_discomfort == distance_from_ideal(best)

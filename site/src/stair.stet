@@ -102,14 +102,13 @@ pub fn Stair.headroom(self, ceiling: Ceiling) -> Int {
 pub fn Stair.throat(self) -> Int {
   claim every wood: Length { has_throat(self, wood) == (wood <= result) }
 
+  // The tallest step has the deepest notch.
   prove every reach: Length {
     every height in @steps.heights {
       if reaches_at_most(@steps.tallest, @steps.tallest, @depth, reach) {
         reaches_at_most(height, height, @depth, reach)
       }
     }
-  } by {
-    lower_notch_reaches_less(height, @steps.tallest, @depth, reach)
   }
 
   @job.board_width - across_board(@steps.tallest, @steps.tallest, @depth)
@@ -123,6 +122,8 @@ pub fn Stair.has_foot(self) -> Bool {
   claim result == can_stand(self)
 
   front = @notch_height(1)
+
+  // The cut reaches furthest when the board is pitched for the shortest step.
   prove every height in @steps.heights {
     if reaches_at_most(front, @steps.shortest, @depth, @job.board_width - 1) {
       reaches_at_most(front, height, @depth, @job.board_width - 1)

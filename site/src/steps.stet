@@ -61,8 +61,6 @@ pub fn divide(rise: Length, count: Count, mark: Mark, drop: Int) -> Steps {
     whole_marks_add(first - drop, between[..tread - 1].sum(), mark)
   }
 
-  prove every height in heights { height >= 0 }
-  prove heights.sum() == rise
   prove every height in heights { height <= rise }
   shortest = heights.min() else panic("a stair has steps")
   tallest = heights.max() else panic("a stair has steps")

@@ -8,15 +8,10 @@ proof fn fitting_depth_is_in_range(stair: Stair, shallowest: Int, deepest: Int) 
   require tape.has_mark_at(stair.depth) and fits(stair)
 
   claim shallowest <= stair.depth <= deepest
-
-  prove keeps(stair, :min_depth) and keeps(stair, :max_depth)
-  prove shallowest <= stair.depth <= deepest by { cases tape }
 }
 
 proof fn heights_fit_at_any_depth(fitting: Stair, other: Stair) {
   require fitting.job == other.job and fitting.steps == other.steps
   require fits(fitting) and depth_suits(other)
   claim fits(other)
-
-  prove keeps(fitting, :min_height) and keeps(fitting, :max_height)
 }

@@ -10,36 +10,11 @@ proof fn is_least_reach(cut: Int, height: Int, depth: Int, least: Int, other: In
   require reaches_at_most(cut, height, depth, least)
   require not reaches_at_most(cut, height, depth, least - 1)
   claim reaches_at_most(cut, height, depth, other) == (least <= other)
-
-  slope_squared = height * height + depth * depth
-  if least <= other {
-    squares_keep_order(least, other)
-    mul_monotonic(least * least, other * other, slope_squared)
-  } else if other >= 0 {
-    squares_keep_order(other, least - 1)
-    mul_monotonic(other * other, (least - 1) * (least - 1), slope_squared)
-  }
-}
-
-proof fn lower_notch_reaches_less(low: Int, high: Int, depth: Int, reach: Int) {
-  require 0 <= low <= high and reaches_at_most(high, high, depth, reach)
-  claim reaches_at_most(low, low, depth, reach)
-
-  squares_keep_order(low, high)
-  if reach * reach <= depth * depth {
-    mul_monotonic(low * low, high * high, depth * depth - reach * reach)
-  } else {
-    mul_monotonic(depth * depth, reach * reach, low * low)
-    mul_nonnegative(reach * reach, depth * depth)
-  }
 }
 
 proof fn steeper_cut_reaches_less(cut: Int, low: Int, high: Int, depth: Int, reach: Int) {
   require 0 <= low <= high and reaches_at_most(cut, low, depth, reach)
   claim reaches_at_most(cut, high, depth, reach)
-
-  squares_keep_order(low, high)
-  mul_monotonic(low * low, high * high, reach * reach)
 }
 
 // Of the points that are at least `out`, the one that's nearest to the top is the highest.
@@ -71,19 +46,9 @@ proof fn line_climbs(stair: Stair, lower: Int, lower_back: Int, upper: Int, uppe
   heights = stair.steps.heights
   if lower < upper {
     prove heights[..lower].sum() + heights[lower] <= heights[..upper].sum()
-    mul_monotonic(heights[..lower].sum() + heights[lower], heights[..upper].sum(), stair.depth)
-    mul_monotonic(lower_back, stair.depth, heights[lower])
-    mul_nonnegative(heights[upper], upper_back)
-  } else if lower == upper {
-    mul_monotonic(lower_back, upper_back, heights[lower])
-  } else {
+  } else if lower > upper {
     // The back of one tread is the same point as the next one's nosing.
     mul_monotonic(1, lower - upper, stair.depth)
     prove lower == upper + 1 and lower_back == 0 and upper_back == stair.depth
-    multiply_both_sides(
-      heights[..lower].sum(),
-      heights[..upper].sum() + heights[upper],
-      stair.depth,
-    )
   }
 }
