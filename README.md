@@ -16,24 +16,31 @@ It's written in Stet, whose pages are experimental. It has been tried only in Ch
 
 ## The rules that it keeps
 
-**Proved,** for any job that the calculation finishes:
+### Proved
 
-- The finished step heights add up exactly to the total rise, and no two differ by more than one mark on the tape.
-- The rise is shared so that every notch falls on a mark, even if the rise or a thickness is between two marks.
-- The recommended stair keeps every limit, and one is recommended whenever a listed stair fits.
-- A stair's list of broken limits has just those that it breaks. The limits on height apply to each step, and not to the average.
-- No step that reaches under the ceiling has less clearance than the headroom that's worked out.
-- The formula for how far a notch reaches into the board never understates it.
+Lengths are held in ticks of 25 nanometers, and "exact" below means to the tick.
 
-**Only tested:**
+| What's proved | Where the proof stops |
+|-|-|
+| Each length in the form reaches its own place in the job, and the rise allows for both floorings. Headroom goes unchecked only if the opening is blank. | Reading a length from its text is only tested. So is that a good form is accepted. |
+| Cut the notches in the table of marks, and lay the treads and flooring. The steps add up exactly to the rise, differ by at most one mark, and are the ones that were held to the limits. Every notch height is on a mark, even if the rise or a thickness is between two. | The marks along the board's edge, the board's length and the outline use floats, and are only tested. |
+| The recommended stair keeps every limit. A stair's list of broken limits has just those that it breaks. The limits on height apply to each step, and not to the average. | The amounts that are shown as over, under or to spare are only tested. |
+| The headroom is exactly the least under the ceiling, over the floor and over every point of the nosings' line, including those between two nosings. | It's measured as "What it assumes" says. |
+| The throat is exactly the wood that's left by a notch for the tallest step. A stringer is given a foot just when its first notch clears the subfloor and its front cut ends inside the board. | Each notch is taken to have both tips on the board's edge. |
+| No stair that fits is missed. If a step count fits with any depth on the tape, it's listed with the most comfortable such depth, and the most comfortable of them all is recommended. | This is for the page's own way of sharing the rise. Putting the taller steps elsewhere in the flight, or using a depth between two marks, isn't tried. |
+| The stair that's picked to be shown is for the current job, with a depth on its tape, whatever choice was saved or sent. With no choice, it's the recommended one. | No proof says what a view draws. |
+| Planning always ends, and never panics, for any job. | That reading the form, laying out the marks and drawing don't panic is only tested. No proof covers running out of memory. |
 
-- Reading and writing lengths, and turning the form into a job, which includes adding the flooring to the rise.
-- That every workable step count is listed, and that the most comfortable stair is recommended. This is compared with a search of counts and depths on generated jobs.
-- Headroom between two nosings, that it isn't understated, and which notch the throat and the foot are measured at. The proofs about limits take those three figures as given.
-- The allowance for treads and flooring, and the stringer's marks. A test builds the stair from the marks and measures its steps.
-- All that the page shows and draws, saving, and links. That no input makes it panic is tested with absurd lengths and random use.
+### Only tested
 
-The print layout has been looked at, but has no test.
+- **Generated jobs** have rises from 100 mm to 8 m, on every tape, and every length varies. They include open risers, and flooring that's thicker than the tread. Plans, limits, headroom and throat are compared with a plain model, which takes only the notch heights from the real code. Some of these jobs are also typed into the page and read back.
+- **What the page shows** is compared with figures that were worked out apart from it, in inches and in millimeters: the cards, the limits, the headroom, the working and the marks. That includes writing lengths and which way each is rounded. The drawings' scale is tested on one job.
+- **The printed sheet** has every mark with none cut off, keeps a stair's warning above its marks, and shows a zoomed drawing whole. This is tested with Chromium's print styles at the width of A4. Where the pages break isn't tested.
+- **Saving, links and two tabs** have page tests, and the page is tried with absurd lengths and random use.
+
+### Checked as it runs
+
+The form refuses a length that can't be read or is out of range, and a maximum that's under its minimum. A damaged link is refused too.
 
 ## What it assumes
 
@@ -41,12 +48,15 @@ The print layout has been looked at, but has no test.
 - The height between floors is from subfloor to subfloor. Floor space and the opening are measured out from the upper floor's edge. The floor that a stair needs ends at its first nosing, so take any landing off the floor space yourself.
 - Headroom is measured plumb from the line of the nosings to the end of the opening, or from the floor if the opening clears the stair. A roof or a flight above isn't checked, and nor are strength, width or rails. The example limits aren't a building code.
 - Each count gets the allowed depth on the tape that brings two heights and a depth nearest to 25" (630 mm). Stairs that fit are ranked by that, and by how near a step is to 7" (175 mm). A count that no depth suits is shown with the least one. About one count on each side of the allowed heights is listed too, to show why it fails.
+- The throat is measured for the tallest step, and the foot for a board that's pitched for the shortest, wherever in the flight those come. Both err on the safe side.
 - A stringer that couldn't stand, because its tread is thicker than its first step or its foot runs off the board, breaks a limit of its own, "Stringer foot".
 - No entry is rounded, even when the tape is changed. One that can't be held exactly, such as 7 1/3, is refused. Clearances are shown rounded down, shortfalls up, and marks along the board's edge to the nearest mark.
 - A rise can be from 100 mm to 8 m, a limit on a step from 50 mm to 1 m, and any other length up to 30 m.
 
 ## The code
 
-It's in site/src. The rules have no vars or views: `steps`, `stair`, `limits` and `plan` have the claims, and `tape`, `reading`, `job`, `field`, `entries`, `choice` and `stringer` have the rest. `session` holds the state, and the other files are views and their wording.
+It's in site/src. The rules have no vars or views: `tape`, `entries`, `steps`, `stair`, `limits`, `plan`, `choice` and `stringer` have the claims, and `reading`, `job` and `field` have the rest. Their lemmas are mostly in site/src/proofs. `session` holds the state, and the other files are views and their wording.
+
+`clearances` says what enough headroom and wood mean, for the claims, and model.tests is the tests' plain model. Both repeat the rules on purpose, so don't have them share code with what they check.
 
 The page uses Stet's look, data tables, zoomable pictures, dialog, toasts and icons. The step counts are buttons and not a data table or tabs, since they're choices to compare side by side, and none is selected once the depth has been set by hand. Hints are under their fields and not in tooltips, so that they can be read on a phone.
