@@ -79,3 +79,13 @@ test "picking the recommended stair follows the recommendation as the job change
   tab.type("Max step height", "190")
   expect tab.is_visible("15 steps at 37.6°") and tab.count(css(".alert")) == 0
 }
+
+test "an opening that's half typed isn't cleared by a change of tape" {
+  tab = open_house()
+  tab.click(`1/8"`)
+
+  // This is what's left of "3000 mm" once its number has been deleted.
+  tab.type("Ceiling opening", " mm")
+  tab.click("1 mm")
+  expect tab.is_visible("Waiting for 1 measurement") and tab.count(css(".best")) == 0
+}
