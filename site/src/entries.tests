@@ -44,3 +44,28 @@ test "changing the tape changes no length" (tapes: List<Tape>) {
   entries.change_tape(:millimeter)
   expect entries == house_entries()
 }
+
+// What lengths are written with, so that generated text is often a length, or most of one.
+const numbers: [Str] = ["", " ", "0", "7", "7.5", "7 1/2", "7 3/", "½", "2650", "8'", "8' 9"]
+const units: [Str] = ["", " ", "mm", " mm", " MM", " m", " in", `"`, " mm mm", " in mm"]
+
+test "changing the tape keeps each length, and leaves anything else as it was typed" (
+  field: Field,
+  from: Tape,
+  to: Tape,
+) {
+  for number in numbers {
+    for unit in units {
+      before = Entries { tape: from, typed: Map.of([field], it => (it, "{number}{unit}")) }
+      var after = copy before
+      after.change_tape(to)
+      expect after.tape == to
+      for other in Field.all {
+        match before.length(other) {
+          some(length) => expect after.length(other) == length
+          none => expect after.text(other) == before.text(other)
+        }
+      }
+    }
+  }
+}
