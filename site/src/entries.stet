@@ -27,12 +27,13 @@ pub fn Entries.needs(self, field: Field) -> Bool {
 }
 
 // An untouched example gives way to the new tape's own. Otherwise every length stays exactly as it
-// was, so a bare number is given the unit that it was typed in.
+// was, so a bare number is given the unit that it was typed in. What isn't a length is left alone.
 pub fn Entries.change_tape(edit self, tape: Tape) {
   if tape.unit != @tape.unit and not @typed.is_empty() {
     for field in Field.all {
+      length = @length(field) else continue
       text = @text(field)
-      is_bare = @length(field) is some(length) and read_length(text, tape.unit) != length
+      is_bare = read_length(text, tape.unit) != length
       @typed[field] = if is_bare {
         "{unicode.trim(text)} {@tape.unit.symbol}"
       } else {
