@@ -54,3 +54,14 @@ test "a tread that's thicker than its step is named" {
   expect tab.is_visible("No stair fits")
   expect tab.texts(css("#steps-14 .breach")) == ["Stringer foot: tread too thick"]
 }
+
+test "a stringer that's cut right through doesn't fit, even if no throat is asked for" {
+  tab = open_house()
+  tab.type("Ceiling opening", "")
+  tab.type("Min throat", "0")
+  tab.type("Min step depth", "240")
+
+  // A notch of 180 by 240 reaches exactly this far.
+  tab.type("Stringer width", "144")
+  expect tab.texts(css("#steps-15 .outcome")) == ["Min throat: no wood left"]
+}
