@@ -14,7 +14,7 @@ pub view Cutting(stair: Stair) {
   <section class="cutting">
     <h2>"Marking the stringer"</h2>
     <Warning stair={stair}/>
-    if stair.has_foot() and stair.throat() > 0 {
+    if stair.can_be_cut() {
       <Instructions stair={stair}/>
       <Zoomable label="Stringer" class="sheet"><BoardView stair={stair}/></Zoomable>
       <MarkTable stair={stair}/>

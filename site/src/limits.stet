@@ -54,6 +54,9 @@ pub fn broken_by(stair: Stair) -> List<Limit> {
   claim every limit: Limit { result.has(limit) == not keeps(stair, limit) }
   claim result.is_empty() == fits(stair)
 
+  // However loose the limits are, a stair that's said to fit has marks to cut it by.
+  claim if result.is_empty() { stair.can_be_cut() }
+
   Limit.all.filter(limit => breaks(stair, limit))
 }
 

@@ -135,6 +135,9 @@ pub fn Stair.has_foot(self) -> Bool {
   front > 0 and across_board(front, @steps.shortest, @depth) < @job.board_width
 }
 
+// Marks are given only for a stringer that stands, and is still in one piece.
+pub fn Stair.can_be_cut(self) -> Bool { @has_foot() and @throat() > 0 }
+
 // How far an upright cut reaches across a board that slopes by `height` in each `depth`.
 fn across_board(cut: Size, height: Length, depth: Depth) -> Int {
   require cut <= 2 * longest

@@ -73,7 +73,7 @@ test "each tick along the edge is at the tip of its notch" (variation: Variation
 
 test "a stringer that's given marks lies within its board" (variation: Variation) {
   stair = variation.stair()
-  if not stair.has_foot() or stair.throat() <= 0 { return }
+  if not stair.can_be_cut() { return }
   (rise, run) = (F64(stair.job.rise), F64(stair.count() * stair.depth))
   slope = (rise * rise + run * run).sqrt()
 
