@@ -46,6 +46,9 @@ pub fn breaks(stair: Stair, limit: Limit) -> Bool {
   claim result == not keeps(stair, limit)
 
   if limit == :foot { return not stair.has_foot() }
+
+  // Some wood has to be left, even if none was asked for.
+  if limit == :throat and stair.job.min_throat == 0 { return stair.throat() <= 0 }
   check(stair, limit) is some(made) and made.margin() < 0
 }
 
@@ -75,7 +78,7 @@ pub spec fn keeps(stair: Stair, limit: Limit) -> Bool {
     } else {
       true
     }
-    :throat => has_throat(stair, job.min_throat)
+    :throat => has_throat(stair, max(job.min_throat, 1))
     :foot => can_stand(stair)
   }
 }

@@ -67,7 +67,7 @@ pub fn Model.broken(self) -> List<Limit> {
     :max_depth => @depth > job.max_depth
     :room => @first_nosing() > job.room
     :headroom => job.ceiling is some(ceiling) and @headroom(ceiling) < F64(ceiling.min_headroom)
-    :throat => @throat() < F64(job.min_throat)
+    :throat => @throat() < F64(max(job.min_throat, 1))
     :foot => not @has_foot()
   })
 }

@@ -19,6 +19,7 @@ pub fn shortfall(stair: Stair, limit: Limit) -> Text {
     return if stair.notch_height(1) <= 0 { "tread too thick" } else { "board too narrow" }
   }
 
+  if limit == :throat and made.margin() == 0 { return "no wood left" }
   amount = stair.job.tape.show(stair.job.tape.round_up(-made.margin()))
   if limit.is_maximum { "{amount} over" } else { "{amount} under" }
 }
