@@ -103,3 +103,18 @@ test "the same porch steps, to a thirty-second" {
     `3 | 30 7/32" | upper floor | 21 11/16" | 7 1/16" | 21 1/4"`,
   ]
 }
+
+test "a clearance that keeps a limit between two marks isn't shown as under it" {
+  // The example has 86.933 of headroom, and 5.218 of throat.
+  tab = open_tab("/")
+  tab.type("Min headroom", "86 29/32")
+  tab.type("Min throat", "132 mm")
+  expect rows(tab, ".checks")[5..] == [
+    `Min headroom | 86 29/32" | 86 29/32" | at the limit`,
+    `Min throat | ≈5.197" | ≈5.197" | at the limit`,
+  ]
+  expect tab.texts(css(".headroom")) == [`86 29/32" headroom`]
+  expect tab.texts(css(".board-view .dimension"))[3] == `≈5.197"`
+  expect tab.texts(css(".figures"))[5] == `95" − 8 3/32" = 86 29/32"`
+  expect tab.texts(css(".figures"))[7] == `11 1/4" − ≈6.053" = ≈5.197"`
+}
