@@ -2,6 +2,7 @@
 import ./drawing { Block, Dimension, Line, Point, points_text }
 import ./stair { Stair }
 import ./stringer { board_length, layout_marks, outline }
+import ./wording { shown_throat }
 
 const margin = 40.0
 const tape_width = 18.0
@@ -99,6 +100,6 @@ view FirstCuts(stair: Stair, bench: Bench) {
   <Dimension
     from={Point { ..corner, y: bench.at(0, stair.job.board_width).y }}
     to={corner}
-    label={tape.show(tape.round_down(stair.throat()))}
+    label={tape.show(shown_throat(stair))}
   />
 }

@@ -5,6 +5,7 @@ import ./limits { breaks }
 import ./stair { Stair }
 import ./stringer
 import ./tape { mm }
+import ./wording { shown_headroom }
 
 const person_height = 1800 * mm
 const least_margin = 90.0
@@ -195,7 +196,7 @@ view Headroom(stair: Stair, ceiling: Ceiling, frame: Frame) {
     <circle cx={low.x} cy={low.y} r="5"/>
     <circle cx={high.x} cy={high.y} r="5"/>
     <text y="-12" transform="translate({low.x} {(low.y + high.y) / 2.0}) rotate(-90)">
-      "{tape.show(tape.round_down(stair.headroom(ceiling)))} headroom"
+      "{tape.show(shown_headroom(stair, ceiling))} headroom"
     </text>
   </g>
 }

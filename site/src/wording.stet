@@ -1,5 +1,6 @@
 // Puts a stair's figures into words. Clearances are rounded down to the tape and shortfalls are
 // rounded up, so that neither looks better than it is.
+import ./job { Ceiling }
 import ./limits { Limit, check }
 import ./stair { Stair }
 import ./tape { Tape }
@@ -12,6 +13,23 @@ pub fn step_heights(stair: Stair) -> Text {
 }
 
 pub fn pitch(stair: Stair) -> Text { "{stair.pitch().to_degrees().to_fixed(1)}°" }
+
+pub fn shown_headroom(stair: Stair, ceiling: Ceiling) -> Int {
+  shown_clearance(stair.job.tape, stair.headroom(ceiling), ceiling.min_headroom)
+}
+
+pub fn shown_throat(stair: Stair) -> Int {
+  shown_clearance(stair.job.tape, stair.throat(), stair.job.min_throat)
+}
+
+pub fn shown_clearance(tape: Tape, actual: Int, least: Int) -> Int {
+  claim actual - tape.mark < result <= actual
+
+  // Whoever compares the figure with the limit comes to the same verdict as the page.
+  claim (result >= least) == (actual >= least)
+
+  tape.round_down(actual)
+}
 
 // Says how a stair misses a limit that it breaks.
 pub fn shortfall(stair: Stair, limit: Limit) -> Text {

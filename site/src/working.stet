@@ -2,6 +2,7 @@
 import ./job { Ceiling }
 import ./plan { ideal_height, ideal_stride }
 import ./stair { Stair }
+import ./wording { shown_headroom, shown_throat }
 
 data Sum { key title: Text, figures: Text, reason: Text }
 
@@ -89,7 +90,7 @@ fn ceiling_height(stair: Stair, ceiling: Ceiling) -> Sum {
 fn headroom(stair: Stair, ceiling: Ceiling) -> Sum {
   Sum {
     title: "Tightest headroom",
-    figures: clearance(stair, stair.job.height_of(ceiling), stair.headroom(ceiling)),
+    figures: clearance(stair, stair.job.height_of(ceiling), shown_headroom(stair, ceiling)),
     reason: if ceiling.opening > stair.floor_needed() {
       "The opening clears the whole stair, so the ceiling is only over the floor in front of it."
     } else {
@@ -111,14 +112,13 @@ fn first_cut(stair: Stair) -> Sum {
 fn throat(stair: Stair) -> Sum {
   Sum {
     title: "Throat",
-    figures: clearance(stair, stair.job.board_width, stair.throat()),
+    figures: clearance(stair, stair.job.board_width, shown_throat(stair)),
     reason: "The stringer's width, less the deepest notch square to its edge, rounded down.",
   }
 }
 
-// Writes the subtraction that leaves `left` of `whole`, with the answer rounded down to the tape.
+// Writes the subtraction that leaves `left` of `whole`.
 fn clearance(stair: Stair, whole: Int, left: Int) -> Text {
   tape = stair.job.tape
-  rounded = tape.round_down(left)
-  "{tape.show(whole)} − {tape.show(whole - rounded)} = {tape.show(rounded)}"
+  "{tape.show(whole)} − {tape.show(whole - left)} = {tape.show(left)}"
 }
