@@ -22,13 +22,15 @@ pub fn shown_throat(stair: Stair) -> Int {
   shown_clearance(stair.job.tape, stair.throat(), stair.job.min_throat)
 }
 
+// Rounds down to the tape, but not past a limit that's kept.
 pub fn shown_clearance(tape: Tape, actual: Int, least: Int) -> Int {
   claim actual - tape.mark < result <= actual
 
   // Whoever compares the figure with the limit comes to the same verdict as the page.
   claim (result >= least) == (actual >= least)
 
-  tape.round_down(actual)
+  rounded = tape.round_down(actual)
+  if actual < least { rounded } else { max(rounded, least) }
 }
 
 // Says how a stair misses a limit that it breaks.
