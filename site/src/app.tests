@@ -38,6 +38,19 @@ test "nothing is recommended until the shortfall that's named is made up" {
   expect tab.texts(css("#steps-14 .outcome")) == ["Recommended"]
 }
 
+test "a rise that suits a single step isn't said to suit no count" {
+  tab = open_house()
+  tab.type("Ceiling opening", "")
+  tab.type("Height between floors", "190")
+  expect tab.texts(css(".options hgroup > *")) == [
+    "No stair of two or more steps fits",
+    "A single step would be within your limits on height. It needs no stringer, so it isn't "
+      + "drawn or checked here.",
+  ]
+  tab.type("Height between floors", "191")
+  expect tab.is_visible("No stair fits") and not tab.screen().contains("A single step")
+}
+
 test "a half-typed length hides the answer, and says what to mend" {
   tab = open_tab("/")
   tab.type("Max step height", "7 3/")
