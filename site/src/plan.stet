@@ -44,7 +44,7 @@ pub type Plan {
       and stair.count() == @options[0].count() + index
   }
   // Every count that could share the rise within the limits on height is listed.
-  claim every count: Count {
+  claim every count: Int {
     if count * @job.min_height <= @job.rise <= count * @job.max_height {
       any stair in @options { stair.count() == count }
     }
