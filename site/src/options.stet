@@ -16,9 +16,17 @@ pub view Options(plan: Plan, shown: Stair) {
         <p>
           "The recommended stair has {best.count()} steps, counting the one onto the upper floor."
         </p>
+      } else if plan.allows_one_step {
+        <h2>"No stair of two or more steps fits"</h2>
       } else {
         <h2 class="danger">"No stair fits"</h2>
         <p>"Every step count breaks a limit. Pick one to see where it goes wrong."</p>
+      }
+      if plan.allows_one_step {
+        <p>
+          "A single step would be within your limits on height. "
+          "It needs no stringer, so it isn't drawn or checked here."
+        </p>
       }
     </hgroup>
     <div class="option-list">

@@ -24,6 +24,9 @@ pub type Plan {
   // One stair for each step count, from the fewest steps to the most.
   pub readonly options: List<Stair>,
   pub readonly recommended: Stair?,
+
+  // Whether the rise is within the limits on height. One step has no stringer, so it's no option.
+  pub readonly allows_one_step: Bool,
 }
   // A stair that breaks any of this job's limits is never recommended.
   claim if @recommended is some(stair) { stair.job == @job and fits(stair) }
@@ -43,10 +46,10 @@ pub type Plan {
       and @job.tape.has_mark_at(stair.depth)
       and stair.count() == @options[0].count() + index
   }
-  // Every count that could share the rise within the limits on height is listed.
+  // Every count that could share the rise within the limits on height is accounted for.
   claim every count: Int {
     if count * @job.min_height <= @job.rise <= count * @job.max_height {
-      any stair in @options { stair.count() == count }
+      (count == 1 and @allows_one_step) or any stair in @options { stair.count() == count }
     }
   }
   // Any other stair with the same count differs only in its depth.
@@ -122,7 +125,8 @@ pub fn Plan.new(job: Job) -> Plan {
   }
 
   fitting = options.filter(stair => broken_by(stair).is_empty())
-  Plan { job, options, recommended: fitting.min_by(discomfort) }
+  allows_one_step = job.min_height <= job.rise <= job.max_height
+  Plan { job, options, recommended: fitting.min_by(discomfort), allows_one_step }
 }
 
 // The recommended stair, or else the one that comes nearest to fitting.
