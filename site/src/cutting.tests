@@ -65,3 +65,11 @@ test "a stringer that's cut right through doesn't fit, even if no throat is aske
   tab.type("Stringer width", "144")
   expect tab.texts(css("#steps-15 .outcome")) == ["Min throat: no wood left"]
 }
+
+test "a top cut that's over the upper subfloor is said to be above it" {
+  // There are 16 steps, and the last is 183 high. Its flooring is 260 thick, and the tread is 40.
+  tab = open_house()
+  tab.type("Ceiling opening", "")
+  tab.type("Flooring above", "260")
+  expect tab.has_text(css(".instructions"), "be 37 mm above the top of the upper subfloor.")
+}
