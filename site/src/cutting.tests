@@ -1,4 +1,6 @@
-import test_tabs { css }
+import test_tabs { BrowserTab, css }
+import ./reading { read_length }
+import ./tape { mm }
 import ./visits { corners, number, open_house, rows }
 
 with test_tabs
@@ -72,4 +74,26 @@ test "a top cut that's over the upper subfloor is said to be above it" {
   tab.type("Ceiling opening", "")
   tab.type("Flooring above", "260")
   expect tab.has_text(css(".instructions"), "be 37 mm above the top of the upper subfloor.")
+}
+
+test "a stringer that's placed as instructed gives the top step that's in the table" (
+  flooring: u8,
+  tread: u8,
+) {
+  set_time_limit(2m)
+  (upper_flooring, tread_thickness) = (Int(flooring) * 2, Int(tread) / 4)
+  tab = open_house()
+  tab.type("Flooring above", "{upper_flooring}")
+  tab.type("Tread thickness", "{tread_thickness}")
+
+  gap = lengths(tab, ".instructions b")[4]
+  top_cut = if tab.has_text(css(".instructions"), "above the top") { gap } else { -gap }
+  expect lengths(tab, ".cutting tbody tr > :nth-child(5)").last()
+    == (upper_flooring - tread_thickness) * mm - top_cut
+}
+
+fn lengths(tab: BrowserTab, selector: Str) -> List<Int> {
+  tab.texts(css(selector)).map(text => {
+    Int(read_length(text, :millimeters) else panic("{text} can't be measured"))
+  })
 }
