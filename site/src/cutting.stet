@@ -31,6 +31,7 @@ pub view Cutting(stair: Stair) {
 
 view Instructions(stair: Stair) {
   (job, tape) = (stair.job, stair.job.tape)
+  top_cut = stair.notch_height(stair.treads()) - job.floor_height()
 
   <ol class="instructions">
     <li>
@@ -49,8 +50,8 @@ view Instructions(stair: Stair) {
     </li>
     <li>
       "Stand the stringer on the subfloor. Its top level cut should be "
-      <b>{tape.show(job.floor_height() - stair.notch_height(stair.treads()))}</b>
-      " below the top of the upper subfloor."
+      <b>{tape.show(top_cut.abs())}</b>
+      " {if top_cut > 0 { "above" } else { "below" }} the top of the upper subfloor."
     </li>
   </ol>
 }
