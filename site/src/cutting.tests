@@ -97,3 +97,8 @@ fn lengths(tab: BrowserTab, selector: Str) -> List<Int> {
     Int(read_length(text, :millimeters) else panic("{text} can't be measured"))
   })
 }
+
+test "the instructions say where the upper floor's nosing goes" {
+  // The riser is 15 thick, and the nosing is 25.
+  expect open_house().has_text(css(".instructions"), "nosing 40 mm out from")
+}
