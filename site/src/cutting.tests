@@ -1,5 +1,6 @@
 import test_tabs { BrowserTab, css }
 import ./reading { read_length }
+import ./samples { house }
 import ./tape { mm }
 import ./visits { corners, number, open_house, rows }
 
@@ -79,17 +80,22 @@ test "a top cut that's over the upper subfloor is said to be above it" {
 test "a stringer that's placed as instructed gives the top step that's in the table" (
   flooring: u8,
   tread: u8,
+  riser: u8,
 ) {
   set_time_limit(2m)
   (upper_flooring, tread_thickness) = (Int(flooring) * 2, Int(tread) / 4)
   tab = open_house()
   tab.type("Flooring above", "{upper_flooring}")
   tab.type("Tread thickness", "{tread_thickness}")
+  tab.type("Riser thickness", "{riser}")
 
   gap = lengths(tab, ".instructions b")[4]
   top_cut = if tab.has_text(css(".instructions"), "above the top") { gap } else { -gap }
   expect lengths(tab, ".cutting tbody tr > :nth-child(5)").last()
     == (upper_flooring - tread_thickness) * mm - top_cut
+
+  // Its top tread is as deep as the rest if the floor's nosing stands out as far as theirs do.
+  expect lengths(tab, ".instructions b").get(5) == Int(riser) * mm + house.nosing
 }
 
 fn lengths(tab: BrowserTab, selector: Str) -> List<Int> {
