@@ -53,6 +53,10 @@ view Instructions(stair: Stair) {
       <b>{tape.show(top_cut.abs())}</b>
       " {if top_cut > 0 { "above" } else { "below" }} the top of the upper subfloor."
     </li>
+    <li>
+      "Finish the upper floor with its nosing " <b>{tape.show(job.overhang())}</b>
+      " out from the edge that the stringer meets, so that the top tread is as deep as the rest."
+    </li>
   </ol>
 }
 

@@ -16,7 +16,8 @@ test "the marks and instructions for four steps that aren't quite equal" {
     "3 | 691 mm | 511 mm | 480 mm | 180 mm | 541 mm",
     "4 | 991 mm | upper floor | 720 mm | 180 mm | 721 mm",
   ]
-  expect tab.texts(css(".instructions b")) == ["280 mm", "991 mm", "240 mm", "150 mm", "200 mm"]
+  expect tab.texts(css(".instructions b"))
+    == ["280 mm", "991 mm", "240 mm", "150 mm", "200 mm", "40 mm"]
   expect tab.texts(css(".reading")) == ["90 mm", "391 mm", "691 mm", "991 mm"]
   expect tab.texts(css(".board-view .dimension")) == ["150 mm", "240 mm", "181 mm", "135 mm"]
 }

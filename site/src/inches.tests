@@ -73,7 +73,8 @@ test "the example's marks and instructions" {
   tab = open_tab("/")
   expect rows(tab, ".cutting") == example_marks
   expect tab.texts(css(".reading")) == tab.texts(css("td.along-edge"))
-  expect tab.texts(css(".instructions b")) == [`11 1/4"`, `167 3/16"`, `10"`, `7"`, `7 3/4"`]
+  expect tab.texts(css(".instructions b"))
+    == [`11 1/4"`, `167 3/16"`, `10"`, `7"`, `7 3/4"`, `1 3/4"`]
 }
 
 // Three open steps that rise 21 1/4, from paving that's 25/32 thicker than their treads.
