@@ -39,6 +39,13 @@ test "a damaged link says so" {
   expect tab.is_visible("That link is damaged, so this isn't the stair that was sent.")
 }
 
+test "a link that has lost a letter from a name isn't taken for another stair" {
+  name = each("entries", "tape", "typed", "nosing", "choice", "count", "depth")
+  link = link_to_house().replace("%22{name}%22", "%22{name[1..]}%22")
+  tab = open_tab(link, browser: "phone")
+  expect tab.is_visible("That link is damaged, so this isn't the stair that was sent.")
+}
+
 test "starting over asks first, and keeps the tape" {
   tab = open_house()
   tab.click("Start over")
