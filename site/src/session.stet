@@ -57,7 +57,7 @@ task open_link {
 
   // Otherwise a reload would undo whatever is changed after the link is opened.
   router.replace("/")
-  shared = json.try_decode<Work>(sent) else {
+  shared = json.decode_strict<Work>(sent) catch _ {
     toasts.show(
       "That link is damaged, so this isn't the stair that was sent.",
       kind: :error,
