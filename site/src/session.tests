@@ -1,4 +1,4 @@
-import test_tabs { css, open_tab }
+import test_tabs { css, open_blank_tab, open_tab }
 import ./visits { open_house, rows }
 
 with test_tabs
@@ -54,4 +54,13 @@ test "starting over asks first, and keeps the tape" {
   tab.click("Start over")
   tab.click("Replace them")
   expect tab.value("Height between floors") == "2650"
+}
+
+test "a saved job that can't be read isn't quietly replaced by the example" {
+  warning = "Your saved job couldn't be read, so this is the example."
+  expect not open_house().is_visible(warning)
+  tab = open_blank_tab(browser: "phone")
+  tab.store(:local, "stairs-that-fit", each(`{"entries`, `{"entries": {"tape": "cubit"}}`))
+  tab.visit("/")
+  expect tab.is_visible(warning)
 }
