@@ -52,6 +52,16 @@ pub action copy_link() {
   }
 }
 
+task warn_of_lost_work {
+  run while @work.is_unreadable
+
+  toasts.show(
+    "Your saved job couldn't be read, so this is the example.",
+    kind: :error,
+    duration: 0s,
+  )
+}
+
 task open_link {
   sent = router.query("job") else return
 
