@@ -11,6 +11,14 @@ test "each field goes to its place in the job" { expect house_entries().outcome(
 
 test "every tape's example is a job" (tape: Tape) { expect Entries { tape }.outcome() is :job(_) }
 
+// Saved jobs and links leave out the fields that weren't typed in, so they rely on these lengths.
+test "a field that was saved untouched keeps its length" {
+  expect Field.all.map(field => Entries { tape: :millimeter }.text(field)).join(", ")
+    == "2650, 10, 18, 4000, 3300, 250, 32, 12, 20, 295, 160, 200, 240, 300, 2000, 125"
+  expect Field.all.map(field => Entries {}.text(field)).join(", ")
+    == `8' 9 1/2", 1/2, 3/4, 13', 10' 11", 10, 1, 3/4, 1, 11 1/4, 6 1/2, 7 3/4, 10, 12, 6' 8", 5`
+}
+
 test "a field that can't be read is named" (field: Field) {
   expect mistakes_with(field, "tall").map(it => it.0) == [field]
 }
