@@ -19,7 +19,8 @@ pub view Cutting(stair: Stair) {
       <Zoomable label="Stringer" class="sheet"><BoardView stair={stair}/></Zoomable>
       <MarkTable stair={stair}/>
       <p class="footnote muted">
-        "Marks along the edge are rounded to your tape, but the notches fall exactly on it. "
+        "Marks along the edge are rounded to your tape, and can leave a notch up to a mark out, "
+        "so trim or shim each one to its height. "
         "Notch height and run check the cut stringer as it stands, up from the subfloor and back "
         "from its front. Step height and level are finished sizes, with the treads and flooring laid."
       </p>

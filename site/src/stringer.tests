@@ -71,6 +71,21 @@ test "each tick along the edge is at the tip of its notch" (variation: Variation
   expect board_length(stair) == marks.map(mark => mark.along_edge).max()
 }
 
+test "a stringer that's cut through its ticks has each notch within a mark of its height" (
+  variation: Variation,
+) {
+  stair = variation.stair()
+  tips = layout_marks(stair).filter_map(mark => (mark.along_edge, try mark.notch_height))
+  (first, last) = (tips[0], tips[tips.size - 1])
+
+  // The edge is straight, so once its first and last tips are at their heights, the rest follow.
+  (length, climb) = (last.0 - first.0, last.1 - first.1)
+  for (along, height) in tips {
+    expect ((along - first.0) * climb - (height - first.1) * length).abs()
+      <= stair.job.tape.mark * length
+  }
+}
+
 test "a stringer that's given marks lies within its board" (variation: Variation) {
   stair = variation.stair()
   if not stair.can_be_cut() { return }
