@@ -54,3 +54,15 @@ test "trying every count and depth finds nothing better" (variation: Variation) 
     if best is some(model) { expect stair.depth == model.depth }
   }
 }
+
+test "a count isn't blamed for a limit that another depth would keep" (variation: Variation) {
+  job = variation.job()
+  for stair in Plan(job).options {
+    var model = Model(stair)
+    for marks in job.min_depth.ceil_div(job.tape.mark)..=job.max_depth / job.tape.mark {
+      model.depth = marks * job.tape.mark
+      broken = model.broken()
+      expect broken_by(stair).all(limit => broken.has(limit))
+    }
+  }
+}
