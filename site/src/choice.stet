@@ -17,8 +17,11 @@ pub fn stair_to_show(plan: Plan, choice: Choice?) -> Stair {
   claim if choice is none and plan.recommended is some(best) { result == best }
   claim every option in plan.options {
     if choice is some(picked) and picked.count == option.count() {
+      is_allowed = picked.depth is some(own)
+        and plan.job.tape.has_mark_at(own)
+        and plan.job.min_depth <= own <= plan.job.max_depth
       result.steps == option.steps
-        and (result.depth == option.depth or picked.depth == result.depth)
+        and if is_allowed { picked.depth == result.depth } else { result.depth == option.depth }
     }
   }
 

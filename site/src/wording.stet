@@ -25,6 +25,7 @@ pub fn shown_throat(stair: Stair) -> Int {
 // Rounds down to the tape, but not past a limit that's kept.
 pub fn shown_clearance(tape: Tape, actual: Int, least: Int) -> Int {
   claim actual - tape.mark < result <= actual
+  claim tape.has_mark_at(result) or result == least
 
   // Whoever compares the figure with the limit comes to the same verdict as the page.
   claim (result >= least) == (actual >= least)
