@@ -75,7 +75,10 @@ test "the page shows the model's stairs, for each kind of flight on each tape" {
     found = all_that_fit(job)
     expect Set.of(tab.texts(css(".option:not(.misfit) .count")))
       == Set.of(found.map(model => "{model.count()} steps"))
-    expect tab.is_visible("No stair fits") == found.is_empty()
+    is_one_step = job.min_height <= job.rise <= job.max_height
+    expect tab.has_text(css(".options"), "A single step would") == is_one_step
+    refusal = if is_one_step { "No stair of two or more steps fits" } else { "No stair fits" }
+    expect tab.is_visible(refusal) == found.is_empty()
     if found.min_by(model => model.discomfort()) is some(best) {
       expect_to_show(tab, best)
       break
