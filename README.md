@@ -19,7 +19,7 @@ It's written in Stet, whose pages are experimental. It has been tried only in Ch
 The spec doesn't settle these. The first three could hurt someone, so please answer them before a release.
 
 1. **Should headroom be checked a little past the first nosing?** Today it's measured from the floor as soon as the opening clears that nosing. Give the example a height of 91" and an opening of 111 13/16", and it's recommended with 80 1/2" of headroom. With 1/16" less opening, it has 72 15/16". Carrying the nosings' line on down to the floor would be safer, but would refuse some stairs that pass by the usual measure.
-2. **Should a stringer need a least bearing at each end?** Today any foot counts, however small. In 150 mm of flooring it can be 69 mm long, and in 220 mm under 1 mm. At the top, nothing checks that the upper floor is deep enough for the stringer to meet it. Each could be another limit in the form.
+2. **Should a stringer need a least bearing at each end?** Today any foot counts, however small. In 150 mm of flooring it can be 69 mm long, and in 220 mm under 1 mm. A very thick first tread can rest on 1 mm of wood. At the top, nothing checks that the upper floor is deep enough for the stringer to meet it. Each could be another limit in the form.
 3. **Is it enough that the steps are even once the notches are trimmed to their heights?** Cut exactly through the marks along the edge, a notch can be up to a mark out, and the sheet says to trim or shim it. Without that, steps differed by more than one mark in 44% of 7,530 generated stairs, and by 1.7 at most. Doing better would mean measuring between marks.
 4. **Should other ways of sharing the rise be tried before "No stair fits"?** Today every notch is on a mark, and the taller steps are spread evenly. So 14 steps of exactly 7 3/4" break a maximum of 7 3/4" if the treads are 23/32" and the tape is in sixteenths. Putting the taller steps at the top would have given enough headroom to 6 of 12,470 generated jobs that had no stair, but takes the notches further off the board's edge.
 5. **Should a link carry a checksum?** Today one with a changed digit opens as another job.
@@ -37,7 +37,7 @@ Lengths are held in ticks of 25 nanometers, and "exact" below means to the tick.
 | The recommended stair keeps every limit. A stair's list of broken limits has just those that it breaks. The limits on height apply to each step, and not to the average. A stair that fits has a stringer that can be cut. | The amounts that are shown as over, under or to spare are only tested. |
 | Rounding the headroom or the throat never overstates it, or puts it on the other side of its limit. | Writing the figure, and that the views use it, are only tested. |
 | The headroom is exactly the least under the ceiling, over the floor and over every point of the nosings' line, including those between two nosings. | It's measured as "What it assumes" says. |
-| The throat is exactly the wood that's left by a notch for the tallest step. A stringer is given a foot just when its first notch clears the subfloor and its front cut ends inside the board. | Each notch is taken to have both tips on the board's edge. |
+| The throat is exactly the wood that's left by a notch for the tallest step. A stringer is given a foot just when its first notch clears the subfloor and its front cut ends inside the board. | Each notch is taken to have both tips on the board's edge. The throat is measured to the other edge, even at a low notch where cutting the foot takes some of that wood away. |
 | No stair that fits is missed. If a step count fits with any depth on the tape, it's listed with the most comfortable such depth, and the most comfortable of them all is recommended. A rise that suits a single step is noted. | This is for the page's own way of sharing the rise. Putting the taller steps elsewhere in the flight, or a notch or a depth between two marks, isn't tried. A single step is held only to the limits on height. |
 | The stair that's picked to be shown is for the current job, with a depth on its tape, whatever choice was saved or sent. With no choice, it's the recommended one. | No proof says what a view draws. |
 | Planning always ends, and never panics, for any job. | That reading the form, laying out the marks and drawing don't panic is only tested. No proof covers running out of memory. |
