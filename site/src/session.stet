@@ -56,7 +56,7 @@ task warn_of_lost_work {
   run while @work.is_unreadable
 
   toasts.show(
-    "Your saved job couldn't be read, so this is the example.",
+    "Your saved job couldn't be read, so this isn't that stair.",
     kind: :error,
     duration: 0s,
   )

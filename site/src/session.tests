@@ -57,7 +57,7 @@ test "starting over asks first, and keeps the tape" {
 }
 
 test "a saved job that can't be read isn't quietly replaced by the example" {
-  warning = "Your saved job couldn't be read, so this is the example."
+  warning = "Your saved job couldn't be read, so this isn't that stair."
   expect not open_house().is_visible(warning)
   tab = open_blank_tab(browser: "phone")
   tab.store(:local, "stairs-that-fit", each(`{"entries`, `{"entries": {"tape": "cubit"}}`))
