@@ -16,13 +16,10 @@ It's written in Stet, whose pages are experimental. It has been tried only in Ch
 
 ## Questions for the owner
 
-The spec doesn't settle these. The first three could hurt someone, so please answer them before a release.
+The spec doesn't settle these. They could hurt someone, so please answer them before a release.
 
 1. **Should headroom be checked a little past the first nosing?** Today it's measured from the floor as soon as the opening clears that nosing. Give the example a height of 91" and an opening of 111 13/16", and it's recommended with 80 1/2" of headroom. With 1/16" less opening, it has 72 15/16". Carrying the nosings' line on down to the floor would be safer, but would refuse some stairs that pass by the usual measure.
 2. **Should a stringer need a least bearing at each end?** Today any foot counts, however small. In 150 mm of flooring it can be 69 mm long, and in 220 mm under 1 mm. A very thick first tread can rest on 1 mm of wood. At the top, nothing checks that the upper floor is deep enough for the stringer to meet it. Each could be another limit in the form.
-3. **Is it enough that the steps are even once the notches are trimmed to their heights?** Cut exactly through the marks along the edge, a notch can be up to a mark out, and the sheet says to trim or shim it. Without that, steps differed by more than one mark in 44% of 7,530 generated stairs, and by 1.7 at most. Doing better would mean measuring between marks.
-4. **Should other ways of sharing the rise be tried before "No stair fits"?** Today every notch is on a mark, and the taller steps are spread evenly. So 14 steps of exactly 7 3/4" break a maximum of 7 3/4" if the treads are 23/32" and the tape is in sixteenths. Putting the taller steps at the top would have given enough headroom to 6 of 12,470 generated jobs that had no stair, but takes the notches further off the board's edge.
-5. **Should a link carry a checksum?** Today one with a changed digit opens as another job.
 
 ## The rules that it keeps
 
@@ -59,10 +56,13 @@ The form refuses a length that can't be read or is out of range, and a maximum t
 - The height between floors is from subfloor to subfloor. Floor space and the opening are measured out from the upper floor's edge. The floor that a stair needs ends at its first nosing, so take any landing off the floor space yourself.
 - Headroom is measured plumb from the line of the nosings to the end of the opening, or from the floor if the opening clears the stair. A roof or a flight above isn't checked, and nor are strength, width or rails. The example limits aren't a building code.
 - Each count gets the allowed depth on the tape that brings two heights and a depth nearest to 25" (630 mm). Stairs that fit are ranked by that, and by how near a step is to 7" (175 mm). A count that no depth suits is shown with the least one. About one count on each side of the allowed heights is listed too, to show why it fails.
+- Notches stay on marks, and the taller steps are spread evenly. No other way of sharing the rise is tried before "No stair fits". So 14 steps of exactly 7 3/4" break a maximum of 7 3/4" if the treads are 23/32" and the tape is in sixteenths.
+- The notch heights govern. The marks along the edge are rounded, which can leave a notch up to a mark out, so the sheet says to trim or shim each one to its height.
 - The throat is measured for the tallest step, and the foot for a board that's pitched for the shortest, wherever in the flight those come. Both err on the safe side.
 - A stringer that couldn't stand, because its tread is thicker than its first step or its foot runs off the board, breaks a limit of its own, "Stringer foot". One that's cut right through breaks "Min throat", even if that's 0.
 - No entry is rounded, even when the tape is changed. One that can't be held exactly, such as 7 1/3, is refused. Clearances are shown rounded down, though not past a limit that they keep. Shortfalls are rounded up, and marks along the board's edge to the nearest mark.
 - A rise can be from 100 mm to 8 m, a limit on a step from 50 mm to 1 m, and any other length up to 30 m.
+- A link carries no checksum, so one with a changed digit opens as another job.
 
 ## The code
 
