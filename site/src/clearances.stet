@@ -6,7 +6,7 @@ import ./job { Ceiling }
 import ./stair { Stair }
 
 // There's this much room everywhere under the ceiling, both over the floor and over each point of
-// the line from one nosing to the next.
+// the line from one nosing to the next, and from the first one down to the floor.
 pub spec fn has_headroom(stair: Stair, ceiling: Ceiling, room: Int) -> Bool {
   opaque
 
@@ -16,7 +16,7 @@ pub spec fn has_headroom(stair: Stair, ceiling: Ceiling, room: Int) -> Bool {
 
 // No point of the nosings' line that's at least this far out is above `highest`.
 pub spec fn stays_under(stair: Stair, out: Int, highest: Int) -> Bool {
-  every tread in 1..stair.steps.heights.size {
+  every tread in 0..stair.steps.heights.size {
     every back in 0..=stair.depth {
       if point_out(stair, tread, back) >= out {
         point_height_times_depth(stair, tread, back) <= highest * stair.depth
@@ -25,14 +25,15 @@ pub spec fn stays_under(stair: Stair, out: Int, highest: Int) -> Bool {
   }
 }
 
-// These two place the point of that line that's `back` behind a tread's nosing.
+// These two place the point of that line that's `back` behind a tread's nosing. The floor is
+// tread 0, with its nosing one depth in front of the first.
 pub spec fn point_out(stair: Stair, tread: Int, back: Int) -> Int {
   cut = (stair.steps.heights.size - tread) * stair.depth
   cut + stair.job.riser_thickness + stair.job.nosing - back
 }
 
 pub spec fn point_height_times_depth(stair: Stair, tread: Int, back: Int) -> Int {
-  require 1 <= tread < stair.steps.heights.size
+  require 0 <= tread < stair.steps.heights.size
 
   stair.steps.heights[..tread].sum() * stair.depth + stair.steps.heights[tread] * back
 }

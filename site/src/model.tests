@@ -26,14 +26,13 @@ fn Model.heights(self) -> List<Int> {
 
 fn Model.first_nosing(self) -> Int { (@count() - 1) * @depth + @job.riser_thickness + @job.nosing }
 
-// Walks up the line of the nosings for as long as the ceiling is overhead.
+// Starts on the floor a step away from the stair, and walks up the line of the nosings for as long
+// as the ceiling is overhead.
 pub fn Model.headroom(self, ceiling: Ceiling) -> F64 {
   overhead = @surfaces[@count()] - @job.upper_flooring - ceiling.thickness
-  var ahead = @first_nosing() - ceiling.opening
-  if ahead < 0 { return F64(overhead - @surfaces[0]) }
-
-  var underfoot = F64(@surfaces[1])
-  for height in @heights()[1..] {
+  var ahead = max(@first_nosing() + @depth - ceiling.opening, 0)
+  var underfoot = F64(@surfaces[0])
+  for height in @heights() {
     walked = min(ahead, @depth)
     underfoot += F64(height * walked) / F64(@depth)
     ahead -= walked

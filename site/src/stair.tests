@@ -71,3 +71,16 @@ test "the headroom and the throat are the built stair's, to a tick" (variation: 
     expect F64(varied.headroom(above)).is_near(model.headroom(above), 1.0)
   }
 }
+
+test "a little more opening never buys a lot more headroom" (variation: Variation) {
+  varied = variation.stair()
+
+  // The line bends only at the nosings, and where it meets the floor.
+  for step in -1..=varied.count() {
+    opening = varied.nosing_out(step)
+    if opening + mm > longest { continue }  // The form refuses such an opening.
+    gained = varied.headroom(Ceiling { ..ceiling, opening: opening + mm })
+      - varied.headroom(Ceiling { ..ceiling, opening: max(opening - mm, 0) })
+    expect 0 <= gained <= (2 * mm * varied.steps.tallest).ceil_div(varied.depth)
+  }
+}
