@@ -18,8 +18,7 @@ It's written in Stet, whose pages are experimental. It has been tried only in Ch
 
 The spec doesn't settle these. They could hurt someone, so please answer them before a release.
 
-1. **Should headroom be checked a little past the first nosing?** Today it's measured from the floor as soon as the opening clears that nosing. Give the example a height of 91" and an opening of 111 13/16", and it's recommended with 80 1/2" of headroom. With 1/16" less opening, it has 72 15/16". Carrying the nosings' line on down to the floor would be safer, but would refuse some stairs that pass by the usual measure.
-2. **Should a stringer need a least bearing at each end?** Today any foot counts, however small. In 150 mm of flooring it can be 69 mm long, and in 220 mm under 1 mm. A very thick first tread can rest on 1 mm of wood. At the top, nothing checks that the upper floor is deep enough for the stringer to meet it. Each could be another limit in the form.
+1. **Should a stringer need a least bearing at each end?** Today any foot counts, however small. In 150 mm of flooring it can be 69 mm long, and in 220 mm under 1 mm. A very thick first tread can rest on 1 mm of wood. At the top, nothing checks that the upper floor is deep enough for the stringer to meet it. Each could be another limit in the form.
 
 ## The rules that it keeps
 
@@ -33,7 +32,7 @@ Lengths are held in ticks of 25 nanometers, and "exact" below means to the tick.
 | Cut the notches in the table of marks, and lay the treads and flooring. The steps add up exactly to the rise, differ by at most one mark, and are the ones that were held to the limits. Every notch height is on a mark, even if the rise or a thickness is between two. | The marks along the board's edge, the board's length and the outline use floats, and are only tested. |
 | The recommended stair keeps every limit. A stair's list of broken limits has just those that it breaks. The limits on height apply to each step, and not to the average. A stair that fits has a stringer that can be cut. | The amounts that are shown as over, under or to spare are only tested. |
 | Rounding the headroom or the throat never overstates it, or puts it on the other side of its limit. | Writing the figure, and that the views use it, are only tested. |
-| The headroom is exactly the least under the ceiling, over the floor and over every point of the nosings' line, including those between two nosings. | It's measured as "What it assumes" says. |
+| The headroom is exactly the least under the ceiling, over the floor and over every point of the nosings' line, between two nosings and right down to the floor. | It's measured as "What it assumes" says. |
 | The throat is exactly the wood that's left by a notch for the tallest step. A stringer is given a foot just when its first notch clears the subfloor and its front cut ends inside the board. | Each notch is taken to have both tips on the board's edge. The throat is measured to the other edge, even at a low notch where cutting the foot takes some of that wood away. |
 | No stair that fits is missed. If a step count fits with any depth on the tape, it's listed with the most comfortable such depth, and the most comfortable of them all is recommended. A rise that suits a single step is noted. | This is for the page's own way of sharing the rise. Putting the taller steps elsewhere in the flight, or a notch or a depth between two marks, isn't tried. A single step is held only to the limits on height. |
 | The stair that's picked to be shown is for the current job, with a depth on its tape, whatever choice was saved or sent. With no choice, it's the recommended one. | No proof says what a view draws. |
@@ -54,7 +53,7 @@ The form refuses a length that can't be read or is out of range, and a maximum t
 
 - A step count includes the last step, onto the upper floor, so there's one tread fewer. The stringer stands on the lower subfloor, and ends against the edge of the upper one, which gets a riser and a nosing like the other steps. A single step has no stringer, so it's mentioned but not drawn.
 - The height between floors is from subfloor to subfloor. Floor space and the opening are measured out from the upper floor's edge. The floor that a stair needs ends at its first nosing, so take any landing off the floor space yourself.
-- Headroom is measured plumb from the line of the nosings to the end of the opening, or from the floor if the opening clears the stair. A roof or a flight above isn't checked, and nor are strength, width or rails. The example limits aren't a building code.
+- Headroom is measured plumb from the line of the nosings to the end of the opening. That line runs on from the first nosing to the finished floor, one step depth further out, and only beyond that is headroom measured from the floor. A roof or a flight above isn't checked, and nor are strength, width or rails. The example limits aren't a building code.
 - Each count gets the allowed depth on the tape that brings two heights and a depth nearest to 25" (630 mm). Stairs that fit are ranked by that, and by how near a step is to 7" (175 mm). A count that no depth suits is shown with the least one. About one count on each side of the allowed heights is listed too, to show why it fails.
 - Notches stay on marks, and the taller steps are spread evenly. No other way of sharing the rise is tried before "No stair fits". So 14 steps of exactly 7 3/4" break a maximum of 7 3/4" if the treads are 23/32" and the tape is in sixteenths.
 - The notch heights govern. The marks along the edge are rounded, which can leave a notch up to a mark out, so the sheet says to trim or shim each one to its height.

@@ -126,7 +126,7 @@ td.along-edge { background: color-mix(in srgb, var(--tape) 22%, transparent); fo
   .caption { font-weight: 700; }
   .person { fill: var(--faint); opacity: 0.75; }
   .clear-space polygon { fill: var(--signal); opacity: 0.07; }
-  .clear-space line { stroke: var(--signal); stroke-dasharray: 6 5; opacity: 0.7; }
+  .clear-space polyline { fill: none; stroke: var(--signal); stroke-dasharray: 6 5; opacity: 0.7; }
   .headroom line { stroke: var(--signal); stroke-width: 2.5; }
   .headroom :is(circle, text) { fill: var(--signal); font-size: 1.15em; font-weight: 700; }
   .room-end line { stroke-dasharray: 3 4; }

@@ -1,6 +1,6 @@
-// Headroom where the opening ends in front of the first nosing. The figures are the owner's.
+// Headroom where the opening ends in front of the first nosing.
 import test_tabs { BrowserTab, css, open_tab }
-import ./visits { rows }
+import ./visits { corners, number, open_house, rows }
 
 with test_tabs
 
@@ -41,4 +41,36 @@ test "the millimeter example's opening ends over the line, 18 mm past the first 
   tab.click("1 mm")
   expect tab.texts(css("#steps-14 .outcome, .headroom, output"))
     == ["Recommended", "2214 mm headroom", "250 mm"]
+}
+
+test "the working says whether the line or the floor is under the end of the opening" {
+  tab = open_low_house("111 13/16")
+  expect tab.texts(css(".figures"))[5] == `80 1/2" − 7 9/16" = 72 15/16"`
+  expect tab.texts(css(".reason"))[5].contains("The line runs on to the floor")
+  tab.type("Ceiling opening", "121 3/4")
+  expect tab.texts(css(".figures"))[5] == `80 1/2" − 0" = 80 1/2"`
+  expect tab.texts(css(".reason"))[5].contains("only over the floor")
+}
+
+test "the band and the marker follow the line down to the floor, and then the floor" {
+  (opening, line) = each((3520, 90), (3900, 0))
+  tab = open_house()
+  tab.type("Ceiling opening", "{opening}")
+  tab.click(css("#steps-15"))
+  tab.type("Step depth", "240")
+
+  // The stringer's front corner is 3360 out, and 10 under the finished floor.
+  outline = corners(tab, ".side-view .stringer")
+  (front, subfloor) = outline[0]
+  scale = (outline[28].0 - front) / 3360.0
+  marker = (number(tab, ".headroom line", "x1"), number(tab, ".headroom line", "y1"))
+  drawn = (corners(tab, ".clear-space polygon") + [marker]).map(((x, y)) => {
+    (run, height) = (((x - front) / scale).round(), ((subfloor - y) / scale).round())
+    (3360 - run.to_int_clamped(), height.to_int_clamped() - 10)
+  })
+
+  end = max(opening, 3640)
+  expect drawn[..4] == [(40, 4700), (3400, 2180), (3640, 2000), (end, 2000)]
+  expect drawn[4..8] == [(end, 0), (3640, 0), (3400, 180), (40, 2700)]
+  expect drawn[8..] == [(opening, line)]
 }

@@ -20,7 +20,7 @@ type Frame { origin: Point, scale: F64 }
 fn Frame.new(stair: Stair) -> Frame {
   // The end of a much longer room is left out, or the stair would be tiny.
   room = min(stair.job.room, stair.floor_needed() * 3 / 2)
-  across = F64(max(max(stair.floor_needed(), room), stair.job.ceiling?.opening else 0))
+  across = F64(max(max(stair.line_end(), room), stair.job.ceiling?.opening else 0))
   up = F64(stair.job.rise)
   scale = min((drawing.width - 2.0 * least_margin) / across, tallest_picture / up)
   Frame {
@@ -163,13 +163,18 @@ view Dimensions(stair: Stair, frame: Frame) {
 // The space over the nosings that has to stay clear, and someone passing through it, for scale.
 view ClearSpace(stair: Stair, ceiling: Ceiling, frame: Frame) {
   <g>
-    bottom = frame.at(stair.floor_needed(), stair.steps.level(1))
-    top = frame.at(stair.job.overhang(), stair.job.rise)
-    lift = -F64(ceiling.min_headroom) * frame.scale
+    // It goes on over the floor if the opening does, so that it always reaches the tightest place.
+    underfoot = [
+      frame.at(max(ceiling.opening, stair.line_end()), 0),
+      frame.at(stair.line_end(), 0),
+      frame.at(stair.floor_needed(), stair.steps.level(1)),
+      frame.at(stair.job.overhang(), stair.job.rise),
+    ]
+    overhead = underfoot.map(point => point.moved(0.0, -F64(ceiling.min_headroom) * frame.scale))
     <g class="clear-space" class.broken={breaks(stair, :headroom)}>
-      <polygon points={points_text([bottom, top, top.moved(0.0, lift), bottom.moved(0.0, lift)])}/>
-      <Line from={bottom} to={top}/>
-      <Line from={bottom.moved(0.0, lift)} to={top.moved(0.0, lift)}/>
+      <polygon points={points_text(overhead.reversed() + underfoot)}/>
+      <polyline points={points_text(underfoot)}/>
+      <polyline points={points_text(overhead)}/>
     </g>
 
     // The person stands a little way up from the tightest place, so as not to hide its mark.

@@ -48,6 +48,9 @@ pub fn Stair.nosing_out(self, step: Int) -> Int { (@count() - step) * @depth + @
 
 pub fn Stair.floor_needed(self) -> Int { @nosing_out(1) }
 
+// The nosings' line is carried on, and meets the floor one depth in front of the first nosing.
+pub fn Stair.line_end(self) -> Int { @floor_needed() + @depth }
+
 pub fn Stair.average_height(self) -> Int { @job.rise / @count() }
 
 // Two step heights and a depth, which should come to about one walking pace.
@@ -56,8 +59,8 @@ pub fn Stair.stride(self) -> Int { 2 * @average_height() + @depth }
 // In radians above the level.
 pub fn Stair.pitch(self) -> F64 { F64(@job.rise).atan2(F64(@count() * @depth)) }
 
-// The height of the line that joins the nosings, rounded up to a tick. In front of the stair, it's
-// the floor's.
+// The height of the line that joins the nosings, rounded up to a tick. Beyond its end, it's the
+// floor's.
 pub fn Stair.nosing_line(self, out: Int) -> Int {
   claim every other in 1..=@count() {
     if (@count() - other) * @depth + @job.overhang() >= out {
@@ -75,11 +78,17 @@ pub fn Stair.nosing_line(self, out: Int) -> Int {
     return @job.rise
   }
 
-  if out > @floor_needed() { return 0 }
+  if out >= @line_end() { return 0 }
   step = @count() - past_top / @depth
   height = @steps.level(step) - @steps.heights[step - 1] * (past_top % @depth) / @depth
-  spec back = if step == 1 { 0 } else { @depth - past_top % @depth }
-  proof line_is_highest_at(self, out, max(step - 1, 1), back, height)
+  proof line_is_highest_at(self, out, step - 1, @depth - past_top % @depth, height)
+  prove every other in 1..=@count() {
+    if (@count() - other) * @depth >= past_top {
+      other < step or (other == step and past_top % @depth == 0)
+    }
+  }
+
+  prove @steps.heights[..step - 1].sum() <= height
   height
 }
 

@@ -14,9 +14,9 @@ test "headroom is measured plumb from the nosing line to the end of the opening"
   expect stair.headroom(ceiling) == (2220 - 20 - 250) * mm
 }
 
-test "an opening that ends in front of the stair is measured from the floor" {
-  expect stair.headroom(Ceiling { ..ceiling, opening: 3400 * mm }) == (2430 - 180) * mm
-  expect stair.headroom(Ceiling { ..ceiling, opening: 3401 * mm }) == 2430 * mm
+test "the line runs on from the first nosing, and meets the floor one depth further out" {
+  (opening, line) = each((3400, 180), (3404, 177), (3636, 3), (3640, 0), (3641, 0))
+  expect stair.headroom(Ceiling { ..ceiling, opening: opening * mm }) == (2430 - line) * mm
 }
 
 test "with no opening, the stair runs into the ceiling" {

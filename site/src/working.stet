@@ -91,8 +91,11 @@ fn headroom(stair: Stair, ceiling: Ceiling) -> Sum {
   Sum {
     title: "Tightest headroom",
     figures: clearance(stair, stair.job.height_of(ceiling), shown_headroom(stair, ceiling)),
-    reason: if ceiling.opening > stair.floor_needed() {
-      "The opening clears the whole stair, so the ceiling is only over the floor in front of it."
+    reason: if ceiling.opening >= stair.line_end() {
+      "The opening clears the whole line of the nosings, so the ceiling is only over the floor."
+    } else if ceiling.opening > stair.floor_needed() {
+      "The ceiling, less the line of the nosings under the end of the opening, rounded down. "
+        + "The line runs on to the floor, one step depth past the first nosing."
     } else {
       "The ceiling, less the line of the nosings under the end of the opening, rounded down."
     },

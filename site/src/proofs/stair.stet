@@ -19,13 +19,13 @@ proof fn steeper_cut_reaches_less(cut: Int, low: Int, high: Int, depth: Int, rea
 
 // Of the points that are at least `out`, the one that's nearest to the top is the highest.
 proof fn line_is_highest_at(stair: Stair, out: Int, tread: Int, back: Int, height: Int) {
-  require 1 <= tread < stair.steps.heights.size and 0 <= back <= stair.depth
+  require 0 <= tread < stair.steps.heights.size and 0 <= back <= stair.depth
   require point_out(stair, tread, back) == max(out, stair.job.riser_thickness + stair.job.nosing)
   require (height - 1) * stair.depth < point_height_times_depth(stair, tread, back)
   require point_height_times_depth(stair, tread, back) <= height * stair.depth
   claim stays_under(stair, out, height) and not stays_under(stair, out, height - 1)
 
-  prove every lower in 1..stair.steps.heights.size {
+  prove every lower in 0..stair.steps.heights.size {
     every lower_back in 0..=stair.depth {
       if point_out(stair, lower, lower_back) >= out {
         point_height_times_depth(stair, lower, lower_back) <= height * stair.depth
@@ -37,8 +37,8 @@ proof fn line_is_highest_at(stair: Stair, out: Int, tread: Int, back: Int, heigh
 }
 
 proof fn line_climbs(stair: Stair, lower: Int, lower_back: Int, upper: Int, upper_back: Int) {
-  require 1 <= lower < stair.steps.heights.size and 0 <= lower_back <= stair.depth
-  require 1 <= upper < stair.steps.heights.size and 0 <= upper_back <= stair.depth
+  require 0 <= lower < stair.steps.heights.size and 0 <= lower_back <= stair.depth
+  require 0 <= upper < stair.steps.heights.size and 0 <= upper_back <= stair.depth
   require point_out(stair, lower, lower_back) >= point_out(stair, upper, upper_back)
   claim point_height_times_depth(stair, lower, lower_back)
     <= point_height_times_depth(stair, upper, upper_back)
