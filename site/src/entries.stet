@@ -92,6 +92,7 @@ spec fn length_in(job: Job, field: Field) -> Int? {
     :max_depth => job.max_depth
     :min_headroom => (try job.ceiling).min_headroom
     :min_throat => job.min_throat
+    :min_foot_length => job.min_foot_length
   }
 }
 
@@ -142,5 +143,6 @@ fn Entries.job(self, rise: Rise) -> Job {
     min_depth: @known(:min_depth),
     max_depth: @known(:max_depth),
     min_throat: @known(:min_throat),
+    min_foot_length: @known(:min_foot_length),
   }
 }

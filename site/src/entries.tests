@@ -14,9 +14,10 @@ test "every tape's example is a job" (tape: Tape) { expect Entries { tape }.outc
 // Saved jobs and links leave out the fields that weren't typed in, so they rely on these lengths.
 test "a field that was saved untouched keeps its length" {
   expect Field.all.map(field => Entries { tape: :millimeter }.text(field)).join(", ")
-    == "2650, 10, 18, 4000, 3300, 250, 32, 12, 20, 295, 160, 200, 240, 300, 2000, 125"
+    == "2650, 10, 18, 4000, 3300, 250, 32, 12, 20, 295, 160, 200, 240, 300, 2000, 125, 90"
   expect Field.all.map(field => Entries {}.text(field)).join(", ")
     == `8' 9 1/2", 1/2, 3/4, 13', 10' 11", 10, 1, 3/4, 1, 11 1/4, 6 1/2, 7 3/4, 10, 12, 6' 8", 5`
+      + ", 3 1/2"
 }
 
 test "a field that can't be read is named" (field: Field) {

@@ -26,6 +26,7 @@ pub table Field   | group: Group | label: Str              | in_inches: Str | in
   max_depth       | :limits      | "Max step depth"        | "12"           | "300"
   min_headroom    | :limits      | "Min headroom"          | `6' 8"`        | "2000"
   min_throat      | :limits      | "Min throat"            | "5"            | "125"
+  min_foot_length | :limits      | "Min foot length"       | "3 1/2"        | "90"
 }
 
 pub Field is Json
@@ -48,5 +49,6 @@ pub table hint(field: Field) -> Str? {
   :board_width                       => "The board's actual size"
   :min_depth                         => "Nosing to nosing"
   :min_throat                        => "Wood behind a notch"
+  :min_foot_length => "Cut that stands on the subfloor"
   else                               => none
 }

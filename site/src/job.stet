@@ -32,6 +32,7 @@ pub data Job {
   min_depth: StepLimit,
   max_depth: StepLimit,
   min_throat: Length,
+  min_foot_length: Length,
 }
 
 // `thickness` is from the finished ceiling to the top of the upper subfloor.

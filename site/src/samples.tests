@@ -24,6 +24,7 @@ pub const house = Job {
   min_depth: 220 * mm,
   max_depth: 300 * mm,
   min_throat: 120 * mm,
+  min_foot_length: 100 * mm,
 }
 
 pub fn house_entries() -> Entries {
@@ -31,7 +32,7 @@ pub fn house_entries() -> Entries {
     (:floor_height, 2690), (:lower_flooring, 10), (:upper_flooring, 20), (:room, 4000),
     (:opening, 3000), (:floor_thickness, 250), (:tread_thickness, 40), (:riser_thickness, 15),
     (:nosing, 25), (:board_width, 280), (:min_height, 160), (:max_height, 200), (:min_depth, 220),
-    (:max_depth, 300), (:min_headroom, 2000), (:min_throat, 120),
+    (:max_depth, 300), (:min_headroom, 2000), (:min_throat, 120), (:min_foot_length, 100),
   ]
   Entries { tape: :millimeter, typed: Map.of(lengths, ((field, length)) => (field, "{length}")) }
 }

@@ -57,6 +57,7 @@ pub fn Variation.job(self) -> Job {
     min_depth,
     max_depth: min_depth + dice.length(0, 90),
     min_throat: dice.length(50, 130),
+    min_foot_length: dice.length_or_zero(250),
   }
 }
 

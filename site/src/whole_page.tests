@@ -19,6 +19,7 @@ fn enter(tab: BrowserTab, job: Job) {
     ("Nosing", job.nosing),
     ("Stringer width", job.board_width),
     ("Min throat", job.min_throat),
+    ("Min foot length", job.min_foot_length),
     ("Min step height", job.min_height),
     ("Max step height", job.max_height),
     ("Min step depth", job.min_depth),
