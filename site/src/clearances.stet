@@ -58,6 +58,26 @@ pub spec fn can_stand(stair: Stair) -> Bool {
   }
 }
 
+// The stringer stands on a level cut that's at least this long, whichever of the steps the board is
+// pitched for.
+pub spec fn has_foot_length(stair: Stair, length: Int) -> Bool {
+  opaque
+
+  if length <= 0 { return true }
+  front = stair.job.lower_flooring + stair.steps.heights[0] - stair.job.tread_thickness
+  run = (stair.steps.heights.size - 1) * stair.depth
+  can_stand(stair) and length <= run and every height in stair.steps.heights {
+    ends_in_board(front, length, height, stair.depth, stair.job.board_width)
+  }
+}
+
+// Going `down` from the board's edge and then `back` on the level reaches
+// (down × depth + back × height) ÷ √(height² + depth²) across it. Both sides are squared here.
+pub spec fn ends_in_board(down: Int, back: Int, height: Int, depth: Int, width: Int) -> Bool {
+  area = down * depth + back * height
+  area * area <= width * width * (height * height + depth * depth)
+}
+
 // An upright cut reaches cut × depth ÷ √(height² + depth²) across a board that slopes by `height`
 // in each `depth`. Both sides are squared here.
 pub spec fn reaches_at_most(cut: Int, height: Int, depth: Int, reach: Int) -> Bool {

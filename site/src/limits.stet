@@ -1,5 +1,5 @@
 // Holds a stair to the carpenter's limits.
-import ./clearances { can_stand, has_headroom, has_throat }
+import ./clearances { can_stand, has_foot_length, has_headroom, has_throat }
 import ./stair { Stair }
 
 pub table Limit | label: Str        | is_maximum: Bool | depends_on_depth: Bool {
@@ -10,6 +10,7 @@ pub table Limit | label: Str        | is_maximum: Bool | depends_on_depth: Bool 
   room          | "Floor space"     | true             | true
   headroom      | "Min headroom"    | false            | true
   throat        | "Min throat"      | false            | true
+  foot_length   | "Min foot length" | false            | true
 
   // Nobody enters this one, but a stringer with no foot can't be built.
   foot          | "Stringer foot"   | false            | true
@@ -36,7 +37,7 @@ pub fn check(stair: Stair, limit: Limit) -> Check? {
       (stair.headroom(ceiling), ceiling.min_headroom)
     }
     :throat => (stair.throat(), job.min_throat)
-    :foot => return none
+    :foot_length | :foot => return none
   }
 
   Check { limit, actual, allowed }
@@ -79,6 +80,7 @@ pub spec fn keeps(stair: Stair, limit: Limit) -> Bool {
       true
     }
     :throat => has_throat(stair, max(job.min_throat, 1))
+    :foot_length => has_foot_length(stair, job.min_foot_length)
     :foot => can_stand(stair)
   }
 }

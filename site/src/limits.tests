@@ -14,7 +14,9 @@ fn tightened(limit: Limit, excess: Int) -> Job {
     :room => Job { ..house, room: 3400 * mm - excess }
     :headroom => Job { ..house, ceiling: Ceiling { ..ceiling, min_headroom: 1950 * mm + excess } }
     :throat => Job { ..house, min_throat: 136 * mm + excess }
-    :foot => Job { ..house, tread_thickness: (189 + excess) * mm }
+    // The foot is (280 × 300 − 150 × 240) ÷ 180.
+    :foot_length => Job { ..house, min_foot_length: 800 * mm / 3 + excess }
+    :foot => Job { ..house, tread_thickness: (189 + excess) * mm, min_foot_length: 0 }
   }
 }
 

@@ -57,6 +57,18 @@ fn Model.has_foot(self) -> Bool {
   front > 0 and @heights().all(height => F64(@job.board_width) - @reach(front, height) >= 1.0)
 }
 
+pub fn Model.foot_length(self) -> F64 {
+  if not @has_foot() { return 0.0 }
+  front = @surfaces[1] - @job.tread_thickness
+  var least = F64((@count() - 1) * @depth)
+  for height in @heights() {
+    slope = F64(height * height + @depth * @depth).sqrt()
+    least = min(least, (F64(@job.board_width) * slope - F64(front * @depth)) / F64(height))
+  }
+
+  least
+}
+
 pub fn Model.broken(self) -> List<Limit> {
   job = @job
   Limit.all.filter(limit => match limit {
@@ -67,6 +79,7 @@ pub fn Model.broken(self) -> List<Limit> {
     :room => @first_nosing() > job.room
     :headroom => job.ceiling is some(ceiling) and @headroom(ceiling) < F64(ceiling.min_headroom)
     :throat => @throat() < F64(max(job.min_throat, 1))
+    :foot_length => @foot_length() < F64(job.min_foot_length)
     :foot => not @has_foot()
   })
 }
