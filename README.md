@@ -14,12 +14,6 @@ It's written in Stet, whose pages are experimental. It has been tried only in Ch
     stet test --thorough --scripts    # runs the tests
     stet release                      # writes the site to site/dist
 
-## Questions for the owner
-
-The spec doesn't settle these. They could hurt someone, so please answer them before a release.
-
-1. **Should a stringer need a least bearing at each end?** Today any foot counts, however small. In 150 mm of flooring it can be 69 mm long, and in 220 mm under 1 mm. A very thick first tread can rest on 1 mm of wood. At the top, nothing checks that the upper floor is deep enough for the stringer to meet it. Each could be another limit in the form.
-
 ## The rules that it keeps
 
 ### Proved
@@ -31,9 +25,10 @@ Lengths are held in ticks of 25 nanometers, and "exact" below means to the tick.
 | Each length in the form reaches its own place in the job, and the rise allows for both floorings. Headroom goes unchecked only if the opening is blank. | Reading a length from its text is only tested. So is that a good form is accepted, and that a change of tape keeps what's in it. |
 | Cut the notches in the table of marks, and lay the treads and flooring. The steps add up exactly to the rise, differ by at most one mark, and are the ones that were held to the limits. Every notch height is on a mark, even if the rise or a thickness is between two. | The marks along the board's edge, the board's length and the outline use floats, and are only tested. |
 | The recommended stair keeps every limit. A stair's list of broken limits has just those that it breaks. The limits on height apply to each step, and not to the average. A stair that fits has a stringer that can be cut. | The amounts that are shown as over, under or to spare are only tested. |
-| Rounding the headroom or the throat never overstates it, or puts it on the other side of its limit. | Writing the figure, and that the views use it, are only tested. |
+| Rounding the headroom, the throat or the foot never overstates it, or puts it on the other side of its limit. | Writing the figure, and that the views use it, are only tested. |
 | The headroom is exactly the least under the ceiling, over the floor and over every point of the nosings' line, between two nosings and right down to the floor. | It's measured as "What it assumes" says. |
 | The throat is exactly the wood that's left by a notch for the tallest step. A stringer is given a foot just when its first notch clears the subfloor and its front cut ends inside the board. | Each notch is taken to have both tips on the board's edge. The throat is measured to the other edge, even at a low notch where cutting the foot takes some of that wood away. |
+| The foot's length is exactly what the formula under "What it assumes" gives, rounded down. So a stair whose foot is shorter than "Min foot length" is never recommended, and that limit is named. | The foot in the drawings is for the average step, uses floats, and is only tested. |
 | No stair that fits is missed. If a step count fits with any depth on the tape, it's listed with the most comfortable such depth, and the most comfortable of them all is recommended. A rise that suits a single step is noted. | This is for the page's own way of sharing the rise. Putting the taller steps elsewhere in the flight, or a notch or a depth between two marks, isn't tried. A single step is held only to the limits on height. |
 | The stair that's picked to be shown is for the current job, with a depth on its tape, whatever choice was saved or sent. With no choice, it's the recommended one. | No proof says what a view draws. |
 | Planning always ends, and never panics, for any job. | That reading the form, laying out the marks and drawing don't panic is only tested. No proof covers running out of memory. |
@@ -54,11 +49,12 @@ The form refuses a length that can't be read or is out of range, and a maximum t
 - A step count includes the last step, onto the upper floor, so there's one tread fewer. The stringer stands on the lower subfloor, and ends against the edge of the upper one, which gets a riser and a nosing like the other steps. A single step has no stringer, so it's mentioned but not drawn.
 - The height between floors is from subfloor to subfloor. Floor space and the opening are measured out from the upper floor's edge. The floor that a stair needs ends at its first nosing, so take any landing off the floor space yourself.
 - Headroom is measured plumb from the line of the nosings to the end of the opening. That line runs on from the first nosing to the finished floor, one step depth further out, and only beyond that is headroom measured from the floor. A roof or a flight above isn't checked, and nor are strength, width or rails. The example limits aren't a building code.
-- Each count gets the allowed depth on the tape that brings two heights and a depth nearest to 25" (630 mm). Stairs that fit are ranked by that, and by how near a step is to 7" (175 mm). A count that no depth suits is shown with the least one. About one count on each side of the allowed heights is listed too, to show why it fails.
+- Each count gets the allowed depth on the tape that brings two heights and a depth nearest to 25" (630 mm). Stairs that fit are ranked by that, and by how near a step is to 7" (175 mm). A count that no depth suits is shown with the least one, and with the limits that it breaks there. About one count on each side of the allowed heights is listed too, to show why it fails.
 - Notches stay on marks, and the taller steps are spread evenly. No other way of sharing the rise is tried before "No stair fits". So 14 steps of exactly 7 3/4" break a maximum of 7 3/4" if the treads are 23/32" and the tape is in sixteenths.
 - The notch heights govern. The marks along the edge are rounded, which can leave a notch up to a mark out, so the sheet says to trim or shim each one to its height.
-- The throat is measured for the tallest step, and the foot for a board that's pitched for the shortest, wherever in the flight those come. Both err on the safe side.
-- A stringer that couldn't stand, because its tread is thicker than its first step or its foot runs off the board, breaks a limit of its own, "Stringer foot". One that's cut right through breaks "Min throat", even if that's 0.
+- The throat is measured for the tallest step, and whether the stringer stands for a board that's pitched for the shortest, wherever in the flight those come. Both err on the safe side.
+- The foot is the level cut that stands on the subfloor. For a step height h, it's (stringer width × √(h² + depth²) − first notch height × depth) ÷ h. The least over the stair's step heights is taken, and never more than the stringer's whole run. "Min foot length" may be 0, and a saved job or a link that lacks it gets the example's. No limit covers how much wood is left under the first tread.
+- A stringer that couldn't stand, because its tread is thicker than its first step or its foot runs off the board, has a foot of 0. It also breaks a limit of its own, "Stringer foot". One that's cut right through breaks "Min throat", even if that's 0.
 - No entry is rounded, even when the tape is changed. One that can't be held exactly, such as 7 1/3, is refused. Clearances are shown rounded down, though not past a limit that they keep. Shortfalls are rounded up, and marks along the board's edge to the nearest mark.
 - A rise can be from 100 mm to 8 m, a limit on a step from 50 mm to 1 m, and any other length up to 30 m.
 - A link carries no checksum, so one with a changed digit opens as another job.

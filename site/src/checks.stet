@@ -13,7 +13,7 @@ fn row_for(stair: Stair, made: Check) -> CheckRow {
   tape = stair.job.tape
   is_broken = breaks(stair, made.limit)
   actual = match made.limit {
-    :headroom | :throat => wording.shown_clearance(tape, made.actual, made.allowed)
+    :headroom | :throat | :foot_length => wording.shown_clearance(tape, made.actual, made.allowed)
     else => made.actual
   }
 

@@ -4,7 +4,7 @@ import ./visits { open_house, rows }
 with test_tabs
 
 test "the recommended stair is set beside each limit" {
-  // A notch of 193 by 244 reaches 151.4 into the board.
+  // A notch of 193 by 244 reaches 151.4 into the board, and the first is 162 high.
   expect rows(open_house(), ".checks") == [
     "Min step height | 160 mm | 192 mm | 32 mm to spare",
     "Max step height | 200 mm | 193 mm | 7 mm to spare",
@@ -13,6 +13,7 @@ test "the recommended stair is set beside each limit" {
     "Floor space | 4000 mm | 3212 mm | 788 mm to spare",
     "Min headroom | 2000 mm | 2070 mm | 70 mm to spare",
     "Min throat | 120 mm | 128 mm | 8 mm to spare",
+    "Min foot length | 100 mm | 246 mm | 146 mm to spare",
   ]
 }
 

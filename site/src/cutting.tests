@@ -56,13 +56,15 @@ test "a tread that's thicker than its step is named" {
   tab = open_house()
   tab.type("Tread thickness", "400")
   expect tab.is_visible("No stair fits")
-  expect tab.texts(css("#steps-14 .breach")) == ["Stringer foot: tread too thick"]
+  expect tab.texts(css("#steps-14 .breach"))
+    == ["Min foot length: 100 mm under", "Stringer foot: tread too thick"]
 }
 
 test "a stringer that's cut right through doesn't fit, even if no throat is asked for" {
   tab = open_house()
   tab.type("Ceiling opening", "")
   tab.type("Min throat", "0")
+  tab.type("Min foot length", "0")
   tab.type("Min step depth", "240")
 
   // A notch of 180 by 240 reaches exactly this far.

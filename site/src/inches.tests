@@ -33,6 +33,7 @@ test "the example is set beside each limit" {
     `Floor space | 156" | 131 3/4" | 24 1/4" to spare`,
     `Min headroom | 80" | 86 7/8" | 6 7/8" to spare`,
     `Min throat | 5" | 5 3/16" | 3/16" to spare`,
+    `Min foot length | 3 1/2" | 9 3/8" | 5 7/8" to spare`,
   ]
 }
 
@@ -106,13 +107,15 @@ test "the same porch steps, to a thirty-second" {
 }
 
 test "a clearance that keeps a limit between two marks isn't shown as under it" {
-  // The example has 86.933 of headroom, and 5.218 of throat.
+  // The example has 86.933 of headroom, 5.218 of throat and 9.395 of foot.
   tab = open_tab("/")
   tab.type("Min headroom", "86 29/32")
   tab.type("Min throat", "132 mm")
+  tab.type("Min foot length", "9 25/64")
   expect rows(tab, ".checks")[5..] == [
     `Min headroom | 86 29/32" | 86 29/32" | at the limit`,
     `Min throat | ≈5.197" | ≈5.197" | at the limit`,
+    `Min foot length | 9 25/64" | 9 25/64" | at the limit`,
   ]
   expect tab.texts(css(".headroom")) == [`86 29/32" headroom`]
   expect tab.texts(css(".board-view .dimension"))[3] == `≈5.197"`

@@ -37,7 +37,8 @@ pub fn check(stair: Stair, limit: Limit) -> Check? {
       (stair.headroom(ceiling), ceiling.min_headroom)
     }
     :throat => (stair.throat(), job.min_throat)
-    :foot_length | :foot => return none
+    :foot_length => (stair.foot_length(), job.min_foot_length)
+    :foot => return none
   }
 
   Check { limit, actual, allowed }

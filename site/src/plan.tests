@@ -62,7 +62,12 @@ test "a count isn't blamed for a limit that another depth would keep" (variation
     for marks in job.min_depth.ceil_div(job.tape.mark)..=job.max_depth / job.tape.mark {
       model.depth = marks * job.tape.mark
       broken = model.broken()
-      expect broken_by(stair).all(limit => broken.has(limit))
+
+      // Deeper steps can lengthen the foot, but that's no help if they break something else.
+      is_too_deep = broken.any(limit => limit is :room | :headroom | :throat)
+      for limit in broken_by(stair) {
+        expect broken.has(limit) or (limit == :foot_length and is_too_deep)
+      }
     }
   }
 }

@@ -98,7 +98,7 @@ view Floors(stair: Stair, frame: Frame) {
 view Flight(stair: Stair, frame: Frame) {
   <g>
     job = stair.job
-    front = stair.treads() * stair.depth
+    front = stair.run()
     corners = stringer.outline(stair)
       .map(((run, height)) => frame.at(front - run, height - job.lower_flooring))
     <polygon class="stringer" points={points_text(corners)}/>

@@ -3,8 +3,8 @@
 // Heights are above the finished lower floor. A distance "out" is from the edge of the upper floor
 // toward the foot of the stair.
 import ./clearances {
-  can_stand, has_headroom, has_throat, point_height_times_depth, point_out, reaches_at_most,
-  stays_under,
+  can_stand, ends_in_board, has_foot_length, has_headroom, has_throat, point_height_times_depth,
+  point_out, reaches_at_most, stays_under,
 }
 import ./job { Ceiling, Job }
 import ./steps { Count, Steps, divide }
@@ -42,6 +42,9 @@ pub spec fn Stair.at_depth(self, depth: Depth) -> Stair { Stair { ..self, depth 
 pub fn Stair.count(self) -> Count { @steps.count() }
 
 pub fn Stair.treads(self) -> Int { @count() - 1 }
+
+// From the front of the stringer to its back.
+pub fn Stair.run(self) -> Int { @treads() * @depth }
 
 // How far out a step's nosing is. The bottom step is 1, and the last is the upper floor itself.
 pub fn Stair.nosing_out(self, step: Int) -> Int { (@count() - step) * @depth + @job.overhang() }
@@ -144,6 +147,39 @@ pub fn Stair.has_foot(self) -> Bool {
   front > 0 and across_board(front, @steps.shortest, @depth) < @job.board_width
 }
 
+// The level cut that stands on the subfloor, rounded down to a tick.
+pub fn Stair.foot_length(self) -> Int {
+  claim every length: Int { has_foot_length(self, length) == (length <= result) }
+
+  if not @has_foot() { return 0 }
+
+  // A taller step shortens the foot in thin flooring, but lengthens it in deep.
+  var least = @run()
+  for at, height in @steps.distinct {
+    invariant 0 <= least <= @run()
+    invariant every other in @steps.distinct[..at] {
+      every length in 0..=least {
+        ends_in_board(@notch_height(1), length, other, @depth, @job.board_width)
+      }
+    }
+
+    invariant every length: Int {
+      if has_foot_length(self, length) { length <= least }
+    }
+
+    least = min(least, @foot_length_for(height))
+  }
+
+  least
+}
+
+// The foot's length if the board is pitched for a step of this height.
+pub fn Stair.foot_length_for(self, height: Length) -> Int {
+  proved require can_stand(self) and @steps.heights.has(height)
+
+  level_cut(@notch_height(1), height, @depth, @job.board_width, @run())
+}
+
 // Marks are given only for a stringer that stands, and is still in one piece.
 pub fn Stair.can_be_cut(self) -> Bool { @has_foot() and @throat() > 0 }
 
@@ -182,4 +218,42 @@ fn across_board(cut: Size, height: Length, depth: Depth) -> Int {
   }
 
   reach
+}
+
+// How far a level cut that starts `down` from a board's edge goes before it leaves the board, up to
+// `most`.
+fn level_cut(down: Size, height: Length, depth: Depth, width: Length, most: Size) -> Int {
+  require down <= 2 * longest
+  proved require reaches_at_most(down, height, depth, width - 1)
+  claim 0 <= result <= most
+  claim every other in 0..=most {
+    ends_in_board(down, other, height, depth, width) == (other <= result)
+  }
+
+  claim never panics
+
+  if height == 0 { return most }
+  slope_squared = height * height + depth * depth
+  slope = slope_squared.isqrt() + 1
+  proof rounded_slope_overshoots(down, height, depth, width, slope)
+  var length = min((width * slope - down * depth) / height, most)
+
+  // The slope was rounded up, which can make that a tick or so too long.
+  while length > 0 {
+    invariant 0 <= length <= most and down * depth + length * height <= width * slope
+    invariant length == most or not ends_in_board(down, length + 1, height, depth, width)
+
+    area = down * depth + length * height
+    if i128(area) * area <= i128(width * width) * slope_squared { break }
+    length -= 1
+  }
+
+  prove every other in 0..=most {
+    ends_in_board(down, other, height, depth, width) == (other <= length)
+  } by {
+    shorter_cut_ends_in_board(down, other, length, height, depth, width)
+    shorter_cut_ends_in_board(down, length + 1, other, height, depth, width)
+  }
+
+  length
 }

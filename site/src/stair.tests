@@ -46,6 +46,13 @@ test "a stringer has no foot under a very thick tread, or in very deep flooring"
   expect not Stair(Job { ..house, lower_flooring: 210 * mm }, 15, 240 * mm).has_foot()
 }
 
+test "a foot is no longer than the stringer's run, and is 0 if the stringer can't stand" {
+  expect Stair(Job { ..house, rise: 360 * mm }, 2, 240 * mm).foot_length() == 240 * mm
+  expect Stair(Job { ..house, tread_thickness: 190 * mm }, 15, 240 * mm).foot_length() == 0
+  expect Stair(Job { ..house, lower_flooring: 207 * mm }, 15, 240 * mm).foot_length() == 4 * mm
+  expect Stair(Job { ..house, lower_flooring: 213 * mm }, 15, 240 * mm).foot_length() == 0
+}
+
 test "nowhere under the ceiling is tighter than the headroom" (variation: Variation) {
   (job, varied) = (variation.job(), variation.stair())
   above = job.ceiling else return
@@ -63,10 +70,13 @@ test "nowhere under the ceiling is tighter than the headroom" (variation: Variat
   }
 }
 
-test "the headroom and the throat are the built stair's, to a tick" (variation: Variation) {
+test "the headroom, the throat and the foot are the built stair's, to a tick" (
+  variation: Variation,
+) {
   varied = variation.stair()
   model = Model(varied)
   expect F64(varied.throat()).is_near(model.throat(), 1.0)
+  expect F64(varied.foot_length()).is_near(model.foot_length(), 1.0)
   if varied.job.ceiling is some(above) {
     expect F64(varied.headroom(above)).is_near(model.headroom(above), 1.0)
   }

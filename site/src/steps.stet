@@ -11,10 +11,14 @@ pub type Steps {
   pub readonly heights: List<Int>,
   pub readonly shortest: Length,
   pub readonly tallest: Length,
+
+  // Each height once. There are only a few, however long the stair is.
+  pub readonly distinct: List<Int>,
 }
   claim 2 <= @heights.size <= most_steps
   claim every height in @heights { @shortest <= height <= @tallest }
   claim @heights.has(@shortest) and @heights.has(@tallest)
+  claim every height: Int { @distinct.has(height) == @heights.has(height) }
 
 pub fn Steps.count(self) -> Count { @heights.size }
 
@@ -64,7 +68,9 @@ pub fn divide(rise: Length, count: Count, mark: Mark, drop: Int) -> Steps {
   prove every height in heights { height <= rise }
   shortest = heights.min() else panic("a stair has steps")
   tallest = heights.max() else panic("a stair has steps")
-  Steps { heights, shortest, tallest }
+  var distinct = List<Int>()
+  for height in heights { distinct.push_unique(height) }
+  Steps { heights, shortest, tallest, distinct }
 }
 
 // Makes `count` steps of one height, and adds a mark to `spare` evenly spaced ones.

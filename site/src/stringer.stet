@@ -105,7 +105,7 @@ pub fn outline(stair: Stair) -> List<(Int, Int)> {
 
   // The board's lower edge, if it went on, would pass this far below the front corner.
   below_front = F64(stair.job.board_width) / stair.pitch().cos() - F64(stair.notch_height(1))
-  run = stair.treads() * stair.depth
+  run = stair.run()
   back = (F64(run) * stair.pitch().tan() - below_front).round().to_int_clamped(0)
   heel = (below_front / stair.pitch().tan()).round().to_int_clamped(0, run)
   corners + [(run, back), (heel, 0)]

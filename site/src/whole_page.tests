@@ -50,7 +50,7 @@ fn expect_to_show(tab: BrowserTab, model: Model) {
   expect treads == model.surfaces[1..count]
   expect column(tab, ".cutting", 4) == List.filled_by(count, index => index * model.depth)
 
-  var clearances: List<F64> = [model.throat()]
+  var clearances: List<F64> = [model.throat(), model.foot_length()]
   if job.ceiling is some(ceiling) { clearances.insert(0, model.headroom(ceiling)) }
   expect column(tab, ".checks", 3)[5..]
     == clearances.map(exact => exact.floor().to_int_clamped() / job.tape.mark * job.tape.mark)

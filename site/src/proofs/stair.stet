@@ -17,6 +17,40 @@ proof fn steeper_cut_reaches_less(cut: Int, low: Int, high: Int, depth: Int, rea
   claim reaches_at_most(cut, high, depth, reach)
 }
 
+proof fn shorter_cut_ends_in_board(
+  down: Int,
+  short: Int,
+  long: Int,
+  height: Int,
+  depth: Int,
+  width: Int,
+) {
+  require down >= 0 and height >= 0 and depth >= 0
+  claim if 0 <= short <= long and ends_in_board(down, long, height, depth, width) {
+    ends_in_board(down, short, height, depth, width)
+  }
+
+  if 0 <= short <= long {
+    squares_keep_order(down * depth + short * height, down * depth + long * height)
+  }
+}
+
+// A level cut that's worked out from too long a slope is no shorter than the true one.
+proof fn rounded_slope_overshoots(down: Int, height: Int, depth: Int, width: Int, slope: Int) {
+  require down >= 0 and height > 0 and depth > 0 and slope > 0
+  require slope * slope >= height * height + depth * depth
+  require reaches_at_most(down, height, depth, width - 1)
+  claim ends_in_board(down, 0, height, depth, width) and down * depth <= width * slope
+  claim not ends_in_board(down, (width * slope - down * depth) / height + 1, height, depth, width)
+
+  squares_keep_order(width - 1, width)
+  mul_monotonic((width - 1) * (width - 1), width * width, height * height + depth * depth)
+  mul_monotonic(height * height + depth * depth, slope * slope, width * width)
+  if down * depth > width * slope { squares_keep_order(width * slope + 1, down * depth) }
+  length = (width * slope - down * depth) / height + 1
+  squares_keep_order(width * slope + 1, down * depth + length * height)
+}
+
 // Of the points that are at least `out`, the one that's nearest to the top is the highest.
 proof fn line_is_highest_at(stair: Stair, out: Int, tread: Int, back: Int, height: Int) {
   require 0 <= tread < stair.steps.heights.size and 0 <= back <= stair.depth
