@@ -53,6 +53,7 @@ test "the example's headroom is rounded down wherever it's shown" {
     `95" − 8 1/8" = 86 7/8"`,
     `7 1/2" − 1" + 1/2" = 7"`,
     `11 1/4" − 6 1/16" = 5 3/16"`,
+    `(11 1/4" × √((7 9/16")² + (10")²) − 7" × 10") ÷ 7 9/16" = 9 3/8"`,
   ]
 }
 
@@ -121,4 +122,5 @@ test "a clearance that keeps a limit between two marks isn't shown as under it" 
   expect tab.texts(css(".board-view .dimension"))[3] == `≈5.197"`
   expect tab.texts(css(".figures"))[5] == `95" − 8 3/32" = 86 29/32"`
   expect tab.texts(css(".figures"))[7] == `11 1/4" − ≈6.053" = ≈5.197"`
+  expect tab.texts(css(".figures"))[8].ends_with(` = 9 25/64"`)
 }

@@ -22,6 +22,10 @@ pub fn shown_throat(stair: Stair) -> Int {
   shown_clearance(stair.job.tape, stair.throat(), stair.job.min_throat)
 }
 
+pub fn shown_foot_length(stair: Stair) -> Int {
+  shown_clearance(stair.job.tape, stair.foot_length(), stair.job.min_foot_length)
+}
+
 // Rounds down to the tape, but not past a limit that's kept.
 pub fn shown_clearance(tape: Tape, actual: Int, least: Int) -> Int {
   claim actual - tape.mark < result <= actual

@@ -2,7 +2,7 @@
 import ./job { Ceiling }
 import ./plan { ideal_height, ideal_stride }
 import ./stair { Stair }
-import ./wording { shown_headroom, shown_throat }
+import ./wording { shown_foot_length, shown_headroom, shown_throat }
 
 data Sum { key title: Text, figures: Text, reason: Text }
 
@@ -27,7 +27,7 @@ fn sums(stair: Stair) -> List<Sum> {
     all.extend([ceiling_height(stair, ceiling), headroom(stair, ceiling)])
   }
 
-  all + [first_cut(stair), throat(stair)]
+  all + [first_cut(stair), throat(stair), foot_length(stair)]
 }
 
 fn total_rise(stair: Stair) -> Sum {
@@ -117,6 +117,33 @@ fn throat(stair: Stair) -> Sum {
     title: "Throat",
     figures: clearance(stair, stair.job.board_width, shown_throat(stair)),
     reason: "The stringer's width, less the deepest notch square to its edge, rounded down.",
+  }
+}
+
+fn foot_length(stair: Stair) -> Sum {
+  (title, tape) = ("Foot length", stair.job.tape)
+  (depth, length) = (tape.show(stair.depth), tape.show(shown_foot_length(stair)))
+  if not stair.has_foot() {
+    return Sum { title, figures: length, reason: "This stringer can't stand, so it has no foot." }
+  }
+
+  if stair.foot_length() == stair.run() {
+    return Sum {
+      title,
+      figures: "{stair.treads()} × {depth} = {length}",
+      reason: "The stringer's whole run stands on the subfloor.",
+    }
+  }
+
+  worst =
+    stair.steps.distinct.min_by(it => stair.foot_length_for(it)) else panic("a stair has steps")
+  height = tape.show(worst)
+  Sum {
+    title,
+    figures: "({tape.show(stair.job.board_width)} × √(({height})² + ({depth})²)"
+      + " − {tape.show(stair.notch_height(1))} × {depth}) ÷ {height} = {length}",
+    reason: "The level cut on the subfloor, from the stringer's width and its first notch. "
+      + "It's for the step height that makes it shortest, rounded down.",
   }
 }
 
