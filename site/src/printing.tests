@@ -89,6 +89,15 @@ test "a depth that was slid too far keeps its warning, though the slider isn't p
   expect tab.texts(css(".cutting .alert")) == [`This stair doesn't fit. Min headroom: 3/16" under.`]
 }
 
+test "a stringer that misses the upper floor says so by the side view, and in the instructions" {
+  set_time_limit(2m)
+  tab = open_tab("/")
+  tab.type("Upper floor depth", each("6 1/4", "7 3/4"))
+  put_on_paper(tab)
+  expect tab.has_text(css(".chosen"), "needs a hanger board or a post")
+  expect tab.has_text(css(".instructions"), "needs a hanger board or a post")
+}
+
 test "a drawing that was zoomed in on is printed whole" {
   set_time_limit(2m)
   tab = open_tab("/")
