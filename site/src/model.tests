@@ -69,6 +69,12 @@ pub fn Model.foot_length(self) -> F64 {
   least
 }
 
+pub fn Model.ends_under_ceiling(self) -> Bool {
+  ceiling = @job.ceiling else return false
+  @surfaces[@count() - 1] - @job.tread_thickness
+    <= @surfaces[@count()] - @job.upper_flooring - ceiling.thickness
+}
+
 pub fn Model.broken(self) -> List<Limit> {
   job = @job
   Limit.all.filter(limit => match limit {

@@ -1,5 +1,6 @@
 // Whether the stringer's top meets the edge of the upper floor.
 import test_tabs { BrowserTab, css, open_tab }
+import ./visits { open_house }
 
 with test_tabs
 
@@ -32,4 +33,34 @@ test "with no ceiling, the carpenter is told to check the edge" {
   expect placing(tab)
     .ends_with("subfloor. Check that the upper floor's edge reaches down to the stringer.")
   expect not placing(tab).contains("ceiling") and not tab.screen().contains("hanger board")
+}
+
+// The top notch in the table of marks, in millimeters above the lower subfloor.
+fn top_notch(tab: BrowserTab) -> Int {
+  cell = tab.texts(css(".cutting tbody tr:nth-last-child(2) > :nth-child(3)"))[0]
+  cell.strip_suffix(" mm")?.to_int() else panic("{cell} can't be measured")
+}
+
+test "there's a warning just when the top notch is no higher than the ceiling" {
+  set_time_limit(2m)
+  tab = open_house()
+  tab.type("Flooring below", each("0", "70"))
+  tab.type("Flooring above", each("0", "90"))
+  tab.type("Tread thickness", each("18", "60"))
+  for gap in [-50, -1, 0, 1, 50] {
+    // With a count picked, the notches stay where they are as the ceiling moves.
+    tab.click(css(".option:last-child"))
+    ceiling = top_notch(tab) - gap
+    tab.type("Upper floor depth", "{2690 - ceiling}")
+    place = if gap > 0 {
+      "{gap} mm above the ceiling."
+    } else if gap < 0 {
+      "{-gap} mm below the ceiling. {warning}"
+    } else {
+      "level with the ceiling. {warning}"
+    }
+
+    expect placing(tab).ends_with("That's {place}")
+    expect tab.has_text(css(".chosen"), warning) == (top_notch(tab) <= ceiling)
+  }
 }

@@ -45,7 +45,9 @@ fn column(tab: BrowserTab, section: Str, number: Int) -> List<Int> {
 fn expect_to_show(tab: BrowserTab, model: Model) {
   (job, count) = (model.job, model.count())
   expect tab.texts(css("#steps-{count} .outcome")) == ["Recommended"]
-  expect tab.count(css(".alert, .checks .danger, .broken")) == 0
+  expect tab.count(css(".alert.danger, .checks .danger, .broken")) == 0
+  expect tab.count(css(".alert")) == if model.ends_under_ceiling() { 1 } else { 0 }
+  expect tab.has_text(css(".instructions"), "hanger board") == model.ends_under_ceiling()
   treads = column(tab, ".cutting", 3).map(notch => notch + job.tread_thickness)
   expect treads == model.surfaces[1..count]
   expect column(tab, ".cutting", 4) == List.filled_by(count, index => index * model.depth)
@@ -85,7 +87,7 @@ test "the page shows the model's stairs, for each kind of flight on each tape" {
       break
     }
 
-    expect tab.count(css(".best")) == 0 and tab.count(css(".alert")) == 2
+    expect tab.count(css(".best")) == 0 and tab.count(css(".alert.danger")) == 2
     seed += 1
   }
 }
