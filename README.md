@@ -29,6 +29,7 @@ Lengths are held in ticks of 25 nanometers, and "exact" below means to the tick.
 | The headroom is exactly the least under the ceiling, over the floor and over every point of the nosings' line, between two nosings and right down to the floor. | It's measured as "What it assumes" says. |
 | The throat is exactly the wood that's left by a notch for the tallest step. A stringer is given a foot just when its first notch clears the subfloor and its front cut ends inside the board. | Each notch is taken to have both tips on the board's edge. The throat is measured to the other edge, even at a low notch where cutting the foot takes some of that wood away. |
 | The foot's length is exactly what the formula under "What it assumes" gives, rounded down. So a stair whose foot is shorter than "Min foot length" is never recommended, and that limit is named. | The foot in the drawings is for the average step, uses floats, and is only tested. |
+| A stringer is found to miss the upper floor just when its top level cut is at or under the ceiling. | That the page then says so, and the distance that it gives, are only tested. |
 | No stair that fits is missed. If a step count fits with any depth on the tape, it's listed with the most comfortable such depth, and the most comfortable of them all is recommended. A rise that suits a single step is noted. | This is for the page's own way of sharing the rise. Putting the taller steps elsewhere in the flight, or a notch or a depth between two marks, isn't tried. A single step is held only to the limits on height. |
 | The stair that's picked to be shown is for the current job, with a depth on its tape, whatever choice was saved or sent. With no choice, it's the recommended one. | No proof says what a view draws. |
 | Planning always ends, and never panics, for any job. | That reading the form, laying out the marks and drawing don't panic is only tested. No proof covers running out of memory. |
@@ -55,6 +56,7 @@ The form refuses a length that can't be read or is out of range, and a maximum t
 - The throat is measured for the tallest step, and whether the stringer stands for a board that's pitched for the shortest, wherever in the flight those come. Both err on the safe side.
 - The foot is the level cut that stands on the subfloor. For a step height h, it's (stringer width × √(h² + depth²) − first notch height × depth) ÷ h. The least over the stair's step heights is taken, and never more than the stringer's whole run. "Min foot length" may be 0, and a saved job or a link that lacks it gets the example's. No limit covers how much wood is left under the first tread.
 - A stringer that couldn't stand, because its tread is thicker than its first step or its foot runs off the board, has a foot of 0. It also breaks a limit of its own, "Stringer foot". One that's cut right through breaks "Min throat", even if that's 0.
+- If the top level cut is level with the ceiling or below it, the stringer misses the upper floor's edge. The page and the sheet then say that it needs a hanger board or a post, by the side view and in the instructions. That isn't a limit, and changes no recommendation. With no ceiling, the instructions say to check the edge.
 - No entry is rounded, even when the tape is changed. One that can't be held exactly, such as 7 1/3, is refused. Clearances are shown rounded down, though not past a limit that they keep. Shortfalls are rounded up, and marks along the board's edge to the nearest mark.
 - A rise can be from 100 mm to 8 m, a limit on a step from 50 mm to 1 m, and any other length up to 30 m.
 - A link carries no checksum, so one with a changed digit opens as another job.

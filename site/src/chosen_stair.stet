@@ -6,6 +6,7 @@ import ./plan { Plan, depth_range }
 import ./session
 import ./side_view { SideView }
 import ./stair { Stair }
+import ./stringer { misses_upper_floor }
 import ./wording
 
 pub view ChosenStair(plan: Plan, stair: Stair) {
@@ -19,6 +20,7 @@ pub view ChosenStair(plan: Plan, stair: Stair) {
       }
     </header>
     <Zoomable label="Side view" class="sheet"><SideView stair={stair}/></Zoomable>
+    if misses_upper_floor(stair) { <p class="alert warning">{wording.missed_floor}</p> }
     if stair.job.ceiling is not none {
       <p class="footnote muted">
         "The shaded band is the headroom that you asked for. It's checked against the ceiling "

@@ -5,7 +5,8 @@ import ./board_view { BoardView }
 import ./chosen_stair { Warning }
 import ./stair { Stair }
 import ./steps { most_steps }
-import ./stringer { board_length, layout_marks }
+import ./stringer { board_length, layout_marks, misses_upper_floor, top_cut_above }
+import ./wording
 
 // The table has no buttons for paging, so its one page has to hold the longest stair.
 const every_row = data_table.Query { page_size: most_steps }
@@ -52,13 +53,29 @@ view Instructions(stair: Stair) {
     <li>
       "Stand the stringer on the subfloor. Its top level cut should be "
       <b>{tape.show(top_cut.abs())}</b>
-      " {if top_cut > 0 { "above" } else { "below" }} the top of the upper subfloor."
+      " {if top_cut > 0 { "above" } else { "below" }} the top of the upper subfloor. "
+      <UpperEdge stair={stair}/>
     </li>
     <li>
       "Finish the upper floor with its nosing " <b>{tape.show(job.overhang())}</b>
       " out from the edge that the stringer meets, so that the top tread is as deep as the rest."
     </li>
   </ol>
+}
+
+view UpperEdge(stair: Stair) {
+  if stair.job.ceiling is some(ceiling) {
+    gap = top_cut_above(stair, ceiling)
+    if gap == 0 {
+      "That's level with the ceiling."
+    } else {
+      "That's " <b>{stair.job.tape.show(gap.abs())}</b>
+      " {if gap > 0 { "above" } else { "below" }} the ceiling."
+    }
+    if misses_upper_floor(stair) { " " <strong>{wording.missed_floor}</strong> }
+  } else {
+    "Check that the upper floor's edge reaches down to the stringer."
+  }
 }
 
 view MarkTable(stair: Stair) {

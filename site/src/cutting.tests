@@ -17,7 +17,7 @@ test "the marks and instructions for four steps that aren't quite equal" {
     "4 | 991 mm | upper floor | 720 mm | 180 mm | 721 mm",
   ]
   expect tab.texts(css(".instructions b"))
-    == ["280 mm", "991 mm", "240 mm", "150 mm", "200 mm", "40 mm"]
+    == ["280 mm", "991 mm", "240 mm", "150 mm", "200 mm", "50 mm", "40 mm"]
   expect tab.texts(css(".reading")) == ["90 mm", "391 mm", "691 mm", "991 mm"]
   expect tab.texts(css(".board-view .dimension")) == ["150 mm", "240 mm", "181 mm", "135 mm"]
 }
@@ -98,7 +98,7 @@ test "a stringer that's placed as instructed gives the top step that's in the ta
     == (upper_flooring - tread_thickness) * mm - top_cut
 
   // Its top tread is as deep as the rest if the floor's nosing stands out as far as theirs do.
-  expect lengths(tab, ".instructions b").get(5) == Int(riser) * mm + house.nosing
+  expect lengths(tab, ".instructions b").last() == Int(riser) * mm + house.nosing
 }
 
 fn lengths(tab: BrowserTab, selector: Str) -> List<Int> {

@@ -76,7 +76,7 @@ test "the example's marks and instructions" {
   expect rows(tab, ".cutting") == example_marks
   expect tab.texts(css(".reading")) == tab.texts(css("td.along-edge"))
   expect tab.texts(css(".instructions b"))
-    == [`11 1/4"`, `167 3/16"`, `10"`, `7"`, `7 3/4"`, `1 3/4"`]
+    == [`11 1/4"`, `167 3/16"`, `10"`, `7"`, `7 3/4"`, `2 1/4"`, `1 3/4"`]
 }
 
 // Three open steps that rise 21 1/4, from paving that's 25/32 thicker than their treads.

@@ -1,6 +1,6 @@
 // Lays out the notched board that carries a stair's treads.
 import fields
-import ./job { Job }
+import ./job { Ceiling, Job }
 import ./stair { Stair }
 
 // Where to mark one step. All but `step_height` are running totals, so that errors don't build up.
@@ -89,6 +89,22 @@ spec fn built_step(job: Job, marks: [LayoutMark], index: Int) -> Int {
 
   below = if index == 0 { job.lower_flooring } else { underfoot(job, marks[index - 1]) }
   underfoot(job, marks[index]) - below
+}
+
+// How far the top level cut is above the ceiling, which is the underside of the upper floor.
+pub fn top_cut_above(stair: Stair, ceiling: Ceiling) -> Int {
+  stair.notch_height(stair.treads()) - (stair.job.floor_height() - ceiling.thickness)
+}
+
+// With no ceiling, the upper floor's depth isn't known, so this is false.
+pub fn misses_upper_floor(stair: Stair) -> Bool {
+  // Going down from the finished upper floor, its edge ends before any of the stringer is reached.
+  spec job = stair.job
+  spec to_stringer = stair.steps.heights[stair.steps.heights.size - 1] + job.tread_thickness
+  claim result
+    == (job.ceiling is some(ceiling) and job.upper_flooring + ceiling.thickness <= to_stringer)
+
+  stair.job.ceiling is some(ceiling) and top_cut_above(stair, ceiling) <= 0
 }
 
 // The shortest board that has room for every mark.

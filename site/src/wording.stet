@@ -5,6 +5,9 @@ import ./limits { Limit, check }
 import ./stair { Stair }
 import ./tape { Tape }
 
+pub const missed_floor =
+  "The stringer misses the upper floor's edge, and needs a hanger board or a post."
+
 pub fn step_heights(stair: Stair) -> Text {
   tape = stair.job.tape
   (shortest, tallest) = (tape.show(stair.steps.shortest), tape.show(stair.steps.tallest))
