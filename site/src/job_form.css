@@ -28,8 +28,11 @@ small { font-size: 0.75rem; line-height: 1.3; }
 .segmented button[aria-pressed="true"] { background: var(--tape); color: var(--tape-ink); }
 .see-stair { position: sticky; bottom: 0.75rem; justify-self: end; box-shadow: 0 2px 10px #0005; }
 
-/* The form stays beside the drawing, so that a change can be watched as it's typed. */
 @media screen and (min-width: 900px) {
-  .job-form { position: sticky; top: 1rem; max-height: calc(100dvh - 2rem); overflow-y: auto; }
   .see-stair { display: none; }
+}
+
+/* Where all of it fits, the form stays beside the results, so that a change can be watched. */
+@media screen and (min-width: 900px) and (min-height: 76rem) {
+  .job-form { position: sticky; top: 1rem; }
 }
