@@ -1,4 +1,4 @@
-import test_tabs { css }
+import test_tabs { BrowserTab, css, open_tab }
 import ./visits { corners, number, open_house }
 
 with test_tabs
@@ -88,4 +88,25 @@ test "an opening that's half typed isn't cleared by a change of tape" {
   tab.type("Ceiling opening", " mm")
   tab.click("1 mm")
   expect tab.is_visible("Waiting for 1 measurement") and tab.count(css(".best")) == 0
+}
+
+fn overlap(tab: BrowserTab, selector: Str, other: Str) -> Bool {
+  others = tab.bounding_boxes(css(other))
+  tab.bounding_boxes(css(selector)).any(box => others.any(it => it.overlaps(box)))
+}
+
+test "the end of a floor space that's overrun isn't drawn across the steps" {
+  set_time_limit(2m)
+  tab = open_tab("/")
+  tab.type("Floor space", "110")
+  expect not overlap(tab, ".room-end > *", ".tread")
+}
+
+test "the zoom buttons don't cover the floor's dimension under a low deck" {
+  set_time_limit(2m)
+  tab = open_tab("/")
+  tab.resize(1280, 800)
+  tab.type("Height between floors", "42")
+  tab.type("Ceiling opening", "")
+  expect not overlap(tab, ".chosen .sheet button", ".side-view .dimension")
 }
