@@ -1,4 +1,4 @@
-import test_tabs { BrowserTab, css, open_tab }
+import test_tabs { BrowserTab, css, open_blank_tab, open_tab }
 import ./visits { corners, number, open_house }
 
 with test_tabs
@@ -109,4 +109,22 @@ test "the zoom buttons don't cover the floor's dimension under a low deck" {
   tab.type("Height between floors", "42")
   tab.type("Ceiling opening", "")
   expect not overlap(tab, ".chosen .sheet button", ".side-view .dimension")
+}
+
+test "wherever the floor space ends, its label is clear, and the buttons cover no drawing" {
+  set_time_limit(2m)
+  (width, has_touch) = each((390, true), (768, true), (1280, false))
+  tab = open_blank_tab()
+  if has_touch { tab.add_touch_screen() }
+  tab.resize(width, 800)
+  tab.visit("/")
+  for (room, flooring) in [
+    ("0", "1/2"), ("66", "1/2"), ("131", "1/2"), ("140", "1/2"), ("60", "6"),
+  ] {
+    tab.type("Floor space", room)
+    tab.type("Flooring below", flooring)
+    drawn = ".side-view :is(.tread, .riser, .stringer, .flooring, .dimension > *)"
+    expect not overlap(tab, ".room-end text", drawn)
+    expect not overlap(tab, ".sheet button", ".drawing :is(line, text, polygon)")
+  }
 }
