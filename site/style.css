@@ -131,14 +131,18 @@ td.along-edge { background: color-mix(in srgb, var(--tape) 22%, transparent); fo
   .headroom :is(circle, text) { fill: var(--signal); font-size: 1.15em; font-weight: 700; }
   .room-end line { stroke-dasharray: 3 4; }
   .room-end text { font-size: 13px; text-anchor: start; }
-  .room-end.broken line { stroke: var(--signal); stroke-width: 2; }
-  .room-end.broken text { fill: var(--signal); }
+  .room-end.broken line { stroke: var(--signal); stroke-width: 3; stroke-dasharray: none; }
+  .room-end.broken text { fill: var(--signal); font-size: min(1em, 20px); text-anchor: middle; }
   :is(.dimension, .headroom, .room-end) text { stroke: var(--card); stroke-width: 4; stroke-linejoin: round; paint-order: stroke; }
 }
 
+/* This keeps the zoom buttons off the drawing. */
+@media screen {
+  .drawing { padding-bottom: 3rem; }
+}
+
 @container (max-width: 560px) {
-  /* The padding keeps the zoom buttons off a small drawing. */
-  .drawing { padding-bottom: 2.25rem; font-size: 26px; }
+  .drawing { font-size: 26px; }
 }
 
 @media print {

@@ -10,7 +10,7 @@ import ./wording { shown_headroom }
 const person_height = 1800 * mm
 const least_margin = 90.0
 const space_above = 100.0
-const space_below = 80.0
+const space_below = 96.0
 const tallest_picture = 430.0
 
 // Places the stair in the picture. `origin` is on the finished lower floor, under the upper one's
@@ -21,10 +21,13 @@ fn Frame.new(stair: Stair) -> Frame {
   // The end of a much longer room is left out, or the stair would be tiny.
   room = min(stair.job.room, stair.floor_needed() * 3 / 2)
   across = F64(max(max(stair.line_end(), room), stair.job.ceiling?.opening else 0))
-  up = F64(stair.job.rise)
+  up = F64(stair.job.rise + stair.job.lower_flooring)
   scale = min((drawing.width - 2.0 * least_margin) / across, tallest_picture / up)
   Frame {
-    origin: Point { x: (drawing.width + across * scale) / 2.0, y: space_above + up * scale },
+    origin: Point {
+      x: (drawing.width + across * scale) / 2.0,
+      y: space_above + F64(stair.job.rise) * scale,
+    },
     scale,
   }
 }
@@ -42,7 +45,7 @@ pub view SideView(stair: Stair) {
 
   <svg
     class="drawing side-view"
-    viewBox="0 0 {drawing.width} {@frame.origin.y + space_below}"
+    viewBox="0 0 {drawing.width} {@frame.at(0, -stair.job.lower_flooring).y + space_below}"
     role="img"
     aria-label="The stair of {stair.count()} steps, from the side"
   >
@@ -138,8 +141,8 @@ view Dimensions(stair: Stair, frame: Frame) {
       label="{job.tape.show(job.rise)} rise"
     />
     <Dimension
-      from={frame.at(stair.floor_needed(), 0).moved(0.0, 58.0)}
-      to={frame.origin.moved(0.0, 58.0)}
+      from={frame.at(stair.floor_needed(), -job.lower_flooring).moved(0.0, 84.0)}
+      to={frame.at(0, -job.lower_flooring).moved(0.0, 84.0)}
       label="{job.tape.show(stair.floor_needed())} of floor"
     />
     if job.ceiling is some(ceiling) {
@@ -149,15 +152,26 @@ view Dimensions(stair: Stair, frame: Frame) {
         label="{job.tape.show(ceiling.opening)} opening"
       />
     }
-
-    end = frame.at(job.room, 0)
-    <g class="room-end" class.broken={breaks(stair, :room)}>
-      <Line from={end} to={end.moved(0.0, -130.0)}/>
-      <text x="8" y="-8" transform="translate({end.x} {end.y}) rotate(-90)">
-        "End of floor space"
-      </text>
-    </g>
+    <RoomEnd stair={stair} frame={frame}/>
   </g>
+}
+
+view RoomEnd(stair: Stair, frame: Frame) {
+  (end, label) = (frame.at(stair.job.room, 0), "End of floor space")
+
+  if breaks(stair, :room) {
+    // The steps are in the way, so it's marked under the floor.
+    under = frame.at(stair.job.room, -stair.job.lower_flooring).moved(0.0, 25.0)
+    <g class="room-end broken">
+      <Line from={end} to={under}/>
+      <text x={under.x} y={under.y + 17.0}>{label}</text>
+    </g>
+  } else {
+    <g class="room-end">
+      <Line from={end} to={end.moved(0.0, -130.0)}/>
+      <text x="8" y="-8" transform="translate({end.x} {end.y}) rotate(-90)">{label}</text>
+    </g>
+  }
 }
 
 // The space over the nosings that has to stay clear, and someone passing through it, for scale.

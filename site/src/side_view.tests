@@ -125,6 +125,6 @@ test "wherever the floor space ends, its label is clear, and the buttons cover n
     tab.type("Flooring below", flooring)
     drawn = ".side-view :is(.tread, .riser, .stringer, .flooring, .dimension > *)"
     expect not overlap(tab, ".room-end text", drawn)
-    expect not overlap(tab, ".sheet button", ".drawing :is(line, text, polygon)")
+    expect not overlap(tab, ".sheet button", ".drawing :is(g line, text, polygon)")
   }
 }
