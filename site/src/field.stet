@@ -49,6 +49,6 @@ pub table hint(field: Field) -> Str? {
   :board_width                       => "The board's actual size"
   :min_depth                         => "Nosing to nosing"
   :min_throat                        => "Wood behind a notch"
-  :min_foot_length                   => "Cut that stands on the subfloor"
+  :min_foot_length                   => "Level cut on the subfloor"
   else                               => none
 }
