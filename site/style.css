@@ -106,10 +106,12 @@ td.along-edge { background: color-mix(in srgb, var(--tape) 22%, transparent); fo
 .drawing {
   --signal: var(--kept);
   display: block;
-  width: 100%;
+  width: 100cqw;
+  overflow: hidden;
   background: var(--card);
   font-size: 16px;
 
+  svg { display: block; width: 100%; }
   text { fill: var(--ink); text-anchor: middle; }
   line { stroke: var(--ink); }
   pattern rect { fill: var(--masonry); }
@@ -143,6 +145,7 @@ td.along-edge { background: color-mix(in srgb, var(--tape) 22%, transparent); fo
 
 @container (max-width: 560px) {
   .drawing { font-size: 26px; }
+  .drawing .lower-end { width: 200%; max-width: none; font-size: 19px; }
 }
 
 @media print {

@@ -30,24 +30,34 @@ fn Bench.laid(self, stair: Stair, run: Int, height: Int) -> Point {
 }
 
 pub view BoardView(stair: Stair) {
-  width = stair.job.board_width
-  whole = Bench(stair, 135.0, board_length(stair), 110.0)
-  below_whole = whole.at(0, width).y
-  enlarged = Bench(stair, below_whole + 75.0, stair.depth * 3, 230.0)
+  <div class="drawing board-view" role="img" aria-label="The stringer, marked out on its board">
+    <WholeBoard stair={stair}/>
+    <LowerEnd stair={stair}/>
+  </div>
+}
+
+view WholeBoard(stair: Stair) {
+  bench = Bench(stair, 135.0, board_length(stair), 110.0)
+
+  <svg class="whole" viewBox="0 0 {drawing.width} {bench.at(0, stair.job.board_width).y + 20.0}">
+    <Board stair={stair} bench={bench}/>
+    <TapeMarks stair={stair} bench={bench}/>
+  </svg>
+}
+
+view LowerEnd(stair: Stair) {
+  // The figures end at the second mark. That stays in the left half, which is all that a phone
+  // shows.
+  length = max(stair.depth * 3, layout_marks(stair)[1].along_edge * 21 / 10)
+  bench = Bench(stair, 55.0, length, 230.0)
 
   <svg
-    class="drawing board-view"
-    viewBox="0 0 {drawing.width} {enlarged.at(0, width).y + 60.0}"
-    role="img"
-    aria-label="The stringer, marked out on its board"
+    class="lower-end"
+    viewBox="0 0 {drawing.width} {bench.at(0, stair.job.board_width).y + 40.0}"
   >
-    <g class="whole">
-      <Board stair={stair} bench={whole}/>
-      <TapeMarks stair={stair} bench={whole}/>
-    </g>
-    <text class="caption" x={margin} y={below_whole + 58.0}>"The lower end, enlarged"</text>
-    <Board stair={stair} bench={enlarged}/>
-    <FirstCuts stair={stair} bench={enlarged}/>
+    <text class="caption" x={margin} y="38">"The lower end, enlarged"</text>
+    <Board stair={stair} bench={bench}/>
+    <FirstCuts stair={stair} bench={bench}/>
   </svg>
 }
 
