@@ -124,3 +124,21 @@ test "a clearance that keeps a limit between two marks isn't shown as under it" 
   expect tab.texts(css(".figures"))[7] == `11 1/4" − ≈6.053" = ≈5.197"`
   expect tab.texts(css(".figures"))[8].ends_with(` = 9 25/64"`)
 }
+
+fn open_with_metric_treads() -> BrowserTab {
+  tab = open_tab("/")
+  tab.type("Tread thickness", "27 mm")
+  tab.click(css("#steps-14"))
+  tab
+}
+
+test "with 27 mm treads, the marks and the sum of the steps are still in fractions" {
+  tab = open_with_metric_treads()
+  expect rows(tab, ".cutting")[..2] == [
+    `1 | 4 3/16" | 6 15/16" | 0" | ≈7 1/2" | ≈7 1/2"`,
+    `2 | 16 3/4" | 14 1/2" | 10" | 7 9/16" | ≈15 1/16"`,
+  ]
+
+  // In each term, just one of the steps is off its mark.
+  expect tab.texts(css(".figures"))[1] == `2 × ≈7 1/2" + 12 × ≈7 9/16" = 105 3/4"`
+}
