@@ -142,3 +142,15 @@ test "with 27 mm treads, the marks and the sum of the steps are still in fractio
   // In each term, just one of the steps is off its mark.
   expect tab.texts(css(".figures"))[1] == `2 × ≈7 1/2" + 12 × ≈7 9/16" = 105 3/4"`
 }
+
+test "no inch tape has a decimal in its marks or its sum, or the same figure twice in the sum" {
+  tab = open_tab("/")
+  tab.click(each(`1/8"`, `1/16"`, `1/32"`))
+  tab.type(each("Tread thickness", "Flooring below", "Flooring above"), each("18 mm", "1.1"))
+  sum = tab.texts(css(".figures"))[1]
+  expect sum.contains("≈") and not sum.contains(".")
+  expect tab.has_text(css(".cutting tbody"), "≈") and not tab.has_text(css(".cutting tbody"), ".")
+  terms = sum.cut_text(" = ").0.replace("≈", "")
+  figures = terms.split_text(" + ").list().map(term => term.cut_text(" × ").1)
+  expect figures.all(figure => figures.count(other => other == figure) == 1)
+}
