@@ -58,6 +58,7 @@ The form refuses a length that can't be read or is out of range, and a maximum t
 - A stringer that couldn't stand, because its tread is thicker than its first step or its foot runs off the board, has a foot of 0. It also breaks a limit of its own, "Stringer foot". One that's cut right through breaks "Min throat", even if that's 0.
 - If the top level cut is level with the ceiling or below it, the stringer misses the upper floor's edge. The page and the sheet then say that it needs a hanger board or a post, by the side view and in the instructions. That isn't a limit, and changes no recommendation. With no ceiling, the instructions say to check the edge.
 - No entry is rounded, even when the tape is changed. One that can't be held exactly, such as 7 1/3, is refused. Clearances are shown rounded down, though not past a limit that they keep. Shortfalls are rounded up, and marks along the board's edge to the nearest mark.
+- In the table of marks and the sum of step heights, a length that would need decimal inches is written as "≈" and the nearest mark. The sum counts together the steps that show the same figure, with "≈" if any of them isn't exact.
 - A rise can be from 100 mm to 8 m, a limit on a step from 50 mm to 1 m, and any other length up to 30 m.
 - A link carries no checksum, so one with a changed digit opens as another job.
 

@@ -100,8 +100,8 @@ view MarkTable(stair: Stair) {
           "upper floor"
         }
         "run" => "{tape.show(mark.run)}"
-        "step_height" => "{tape.show(mark.step_height)}"
-        "finished_level" => "{tape.show(mark.finished_level)}"
+        "step_height" => "{tape.show_readable(mark.step_height)}"
+        "finished_level" => "{tape.show_readable(mark.finished_level)}"
         else => "{mark.step}"
       }
     }

@@ -154,3 +154,18 @@ test "no inch tape has a decimal in its marks or its sum, or the same figure twi
   figures = terms.split_text(" + ").list().map(term => term.cut_text(" × ").1)
   expect figures.all(figure => figures.count(other => other == figure) == 1)
 }
+
+test "steps that only show the same figure aren't said to be the same" {
+  tab = open_with_metric_treads()
+  tab.type("Height between floors", "104.76")
+  expect tab.texts(css(".figures"))[1] == `14 × ≈7 1/2" = ≈105"`
+  expect tab.texts(css(".reason"))[1].ends_with(`no two steps differ by more than 1/16".`)
+}
+
+test "the table of marks still fits a phone when its figures are approximate" {
+  set_time_limit(2m)
+  tab = open_with_metric_treads()
+  tab.resize(390, 800)
+  expect not tab.overflows_horizontally(css("html"))
+  expect not tab.overflows_horizontally(css(".cutting .ledger"))
+}

@@ -59,6 +59,16 @@ pub fn Tape.show(self, length: Int) -> Text {
   "{about}{sign}{decimal(digits, @unit.places)}{@unit.suffix}"
 }
 
+// No tape has decimal inches, so a length that `show` would write in them goes to the nearest mark.
+pub fn Tape.readable(self, length: Int) -> Int {
+  if @unit == :inches and length % (inch / 64) != 0 { @round(length) } else { length }
+}
+
+pub fn Tape.show_readable(self, length: Int) -> Text {
+  figure = @readable(length)
+  if figure == length { @show(length) } else { "≈{@show(figure)}" }
+}
+
 fn mixed_fraction(sixty_fourths: Int) -> Text {
   whole = sixty_fourths / 64
   var numerator = sixty_fourths % 64, denominator = 64

@@ -18,6 +18,14 @@ test "a length that can't be written exactly says so" {
   expect Tape.millimeter.show(inch / 16) == "≈1.59 mm"
 }
 
+test "only a length that would be in decimal inches gives way to the nearest mark" {
+  expect Tape.eighth.show_readable(inch * 73 / 10) == `≈7 1/4"`
+  expect Tape.sixteenth.show_readable(inch * 73 / 10) == `≈7 5/16"`
+  expect Tape.thirty_second.show_readable(18 * mm) == `≈23/32"`
+  expect Tape.eighth.show_readable(inch * 23 / 32) == `23/32"`
+  expect Tape.millimeter.show_readable(inch / 16) == "≈1.59 mm"
+}
+
 test "rounding finds the marks on either side" (tape: Tape, ticks: i32) {
   length = Int(ticks)
   (below, above) = (tape.round_down(length), tape.round_up(length))

@@ -42,13 +42,20 @@ fn total_rise(stair: Stair) -> Sum {
 
 fn step_heights(stair: Stair) -> Sum {
   tape = stair.job.tape
-  var counts = Map<Int, Int>()
-  for height in stair.steps.heights.sorted() { counts.get_or_insert(height, 0) += 1 }
-  terms = counts.map((height, count) => "{count} × {tape.show(height)}")
+  var groups = Map<Int, List<Int>>()
+  for height in stair.steps.heights.sorted_by(it => tape.readable(it)) {
+    groups.get_or_insert(tape.readable(height), []).push(height)
+  }
+
+  terms = groups.map((figure, heights) => {
+    about = if heights.all(height => height == figure) { "" } else { "≈" }
+    "{heights.size} × {about}{tape.show(figure)}"
+  })
+
   Sum {
     title: "Step heights",
-    figures: "{terms.join(" + ")} = {tape.show(stair.job.rise)}",
-    reason: if counts.size == 1 {
+    figures: "{terms.join(" + ")} = {tape.show_readable(stair.job.rise)}",
+    reason: if stair.steps.distinct.size == 1 {
       "The rise divides evenly, so every step is the same."
     } else {
       "Every notch falls on a mark, and no two steps differ by more than {tape.show(tape.mark)}."
