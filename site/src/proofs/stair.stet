@@ -29,10 +29,6 @@ proof fn shorter_cut_ends_in_board(
   claim if 0 <= short <= long and ends_in_board(down, long, height, depth, width) {
     ends_in_board(down, short, height, depth, width)
   }
-
-  if 0 <= short <= long {
-    squares_keep_order(down * depth + short * height, down * depth + long * height)
-  }
 }
 
 // A level cut that's worked out from too long a slope is no shorter than the true one.
@@ -43,10 +39,6 @@ proof fn rounded_slope_overshoots(down: Int, height: Int, depth: Int, width: Int
   claim ends_in_board(down, 0, height, depth, width) and down * depth <= width * slope
   claim not ends_in_board(down, (width * slope - down * depth) / height + 1, height, depth, width)
 
-  squares_keep_order(width - 1, width)
-  mul_monotonic((width - 1) * (width - 1), width * width, height * height + depth * depth)
-  mul_monotonic(height * height + depth * depth, slope * slope, width * width)
-  if down * depth > width * slope { squares_keep_order(width * slope + 1, down * depth) }
   length = (width * slope - down * depth) / height + 1
   squares_keep_order(width * slope + 1, down * depth + length * height)
 }
