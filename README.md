@@ -36,9 +36,10 @@ Lengths are held in ticks of 25 nanometers, and "exact" below means to the tick.
 
 ### Only tested
 
-- **Generated jobs** have rises from 100 mm to 8 m, on every tape, and every length varies. They include open risers, and flooring that's thicker than the tread. Plans, limits, headroom and throat are compared with a plain model, which takes only the notch heights from the real code. Some of these jobs are also typed into the page and read back.
+- **Generated jobs** have rises from 100 mm to 8 m, on every tape, and every length varies. They include open risers, and flooring that's thicker than the tread. Plans, limits, headroom, throat and foot are compared with a plain model, which takes only the notch heights from the real code. Some of these jobs are also typed into the page and read back.
 - **What the page shows** is compared with figures that were worked out apart from it, in inches and in millimeters: the cards, the limits, the headroom, the working and the marks. That includes writing lengths and which way each is rounded. The drawings' scale is tested on one job.
-- **The printed sheet** has every mark with none cut off, keeps a stair's warning above its marks, and shows a zoomed drawing whole. This is tested with Chromium's print styles at the width of A4. Where the pages break isn't tested.
+- **The layout** is measured in Chromium at a few sizes. Scrolling the page reaches the last field, "End of floor space" is clear of the steps, the zoom buttons are clear of the drawings, and the lower end's figures can be read on a phone.
+- **The printed sheet** has every mark with none cut off, keeps a stair's warning above its marks, says when a hanger board is needed, and shows a zoomed drawing whole. This is tested with Chromium's print styles at the width of A4. Where the pages break isn't tested.
 - **Saving, links and two tabs** have page tests, and the page is tried with absurd lengths and random use.
 
 ### Checked as it runs
