@@ -124,6 +124,11 @@ pub fn Plan.new(job: Job) -> Plan {
     options.push(design(job, count))
   }
 
+  prove every count: Int {
+    if count * job.min_height <= job.rise <= count * job.max_height { fewest <= count <= most }
+  }
+
+  prove every count in max(fewest, 2)..=most { options[count - max(fewest, 2)].count() == count }
   fitting = options.filter(stair => broken_by(stair).is_empty())
   allows_one_step = job.min_height <= job.rise <= job.max_height
   Plan { job, options, recommended: fitting.min_by(discomfort), allows_one_step }
