@@ -1,11 +1,11 @@
 # Stairs That Fit
 
-A calculator for one straight flight of stairs. It runs in the browser, with no server.
+A calculator for a stair that's straight, or makes a quarter turn at a landing. It runs in the browser, with no server.
 
-1. Pick your tape, and type over the example: the height between floors, the space, the materials and your limits. A length can be written as `105 1/2`, `8' 9.5"`, `2650 mm` or `2.65 m` on any tape.
+1. Pick your tape and the stair's shape, and type over the example: the height between floors, the space, the materials and your limits. A length can be written as `105 1/2`, `8' 9.5"`, `2650 mm` or `2.65 m` on any tape.
 2. Pick a step count. Each one says that it fits, or names the limits that it breaks and by how much.
-3. Check the side view, where the tightest headroom is marked. A slider changes the step depth.
-4. Follow the working, and lay out the stringer from its cumulative marks. You can print them, or send a link. The browser remembers the job.
+3. Check the side view, where the tightest headroom is marked. A slider changes the step depth. A turn also has a plan, and a slider that moves its landing.
+4. Follow the working, and lay out each stringer from its cumulative marks. You can print them, or send a link. The browser remembers the job.
 
 It's written in Stet, whose pages are experimental. It has been tried only in Chromium.
 
@@ -49,8 +49,8 @@ The form refuses a length that can't be read or is out of range, and a maximum t
 ## What it assumes
 
 - A step count includes the last step, onto the upper floor, so there's one tread fewer. The stringer stands on the lower subfloor, and ends against the edge of the upper one, which gets a riser and a nosing like the other steps. A single step has no stringer, so it's mentioned but not drawn.
-- The height between floors is from subfloor to subfloor. Floor space and the opening are measured out from the upper floor's edge. The floor that a stair needs ends at its first nosing, so take any landing off the floor space yourself.
-- Headroom is measured plumb from the line of the nosings to the end of the opening. That line runs on from the first nosing to the finished floor, one step depth further out, and only beyond that is headroom measured from the floor. A roof or a flight above isn't checked, and nor are strength, width or rails. The example limits aren't a building code.
+- The height between floors is from subfloor to subfloor. Floor space and the opening are measured out from the upper floor's edge. The floor that a stair needs ends at its first nosing, so take any room for stepping off it out of the space yourself.
+- Headroom is measured plumb from the line of the nosings to the end of the opening. That line runs on from the first nosing to the finished floor, one step depth further out, and only beyond that is headroom measured from the floor. A roof or a flight above isn't checked, and nor are strength, rails or whether the stair is wide enough. The example limits aren't a building code.
 - Each count gets the allowed depth on the tape that brings two heights and a depth nearest to 25" (630 mm). Stairs that fit are ranked by that, and by how near a step is to 7" (175 mm). A count that no depth suits is shown with the least one, and with the limits that it breaks there. About one count on each side of the allowed heights is listed too, to show why it fails.
 - Notches stay on marks, and the taller steps are spread evenly. No other way of sharing the rise is tried before "No stair fits". So 14 steps of exactly 7 3/4" break a maximum of 7 3/4" if the treads are 23/32" and the tape is in sixteenths.
 - The notch heights govern. The marks along the edge are rounded, which can leave a notch up to a mark out, so the sheet says to trim or shim each one to its height.
@@ -60,8 +60,20 @@ The form refuses a length that can't be read or is out of range, and a maximum t
 - If the top level cut is level with the ceiling or below it, the stringer misses the upper floor's edge. The page and the sheet then say that it needs a hanger board or a post, by the side view and in the instructions. That isn't a limit, and changes no recommendation. With no ceiling, the instructions say to check the edge.
 - No entry is rounded, even when the tape is changed. One that can't be held exactly, such as 7 1/3, is refused. Clearances are shown rounded down, though not past a limit that they keep. Shortfalls are rounded up, and marks along the board's edge to the nearest mark.
 - In the table of marks and the sum of step heights, a length that would need decimal inches is written as "≈" and the nearest mark. The sum counts together the steps that show the same figure, with "≈" if any of them isn't exact.
-- A rise can be from 100 mm to 8 m, a limit on a step from 50 mm to 1 m, and any other length up to 30 m.
+- A length is never split across lines.
+- A rise can be from 100 mm to 8 m, a limit on a step from 50 mm to 1 m, a stair's width from 300 mm to 3 m, and any other length up to 30 m.
 - A link carries no checksum, so one with a changed digit opens as another job.
+
+### A turn
+
+- It goes left or right as one climbs. The example is straight, and so is a saved job or a link that names no shape. Only a turn has "Stair width", "Side space" and "Side opening". The last two run along the lower flight, from the wall on the upper flight's outer side. The side opening can't be less than the width, and is ignored with no ceiling.
+- The landing is one of the steps, numbered from the bottom. Each flight has at least two steps, counting its last, so no count under four is listed. The step heights are the straight stair's, in the same order, and both flights have one depth.
+- The landing is a square of the stair's width, which starts at the upper flight's first nosing. It's boarded with tread stock, on a deck whose top is at that step's notch height. The lower stringer meets the deck's edge a width from the wall, and the upper one stands on the deck. So the deck's length is width + riser thickness + nosing + the upper stringer's exact foot, rounded up to a mark.
+- A flight's length is its treads' depths, plus riser thickness and nosing. "Floor space" has to hold the upper flight and a width, and "Side space" the lower flight and a width.
+- If the ceiling opening ends short of the landing's far edge, headroom is measured under that end, from the upper nosings' line carried down to the landing, and from the landing beyond that. Otherwise it's measured under the end of the side opening, from the lower flight.
+- Each stringer is held to the limits on throat and foot by its own flight's steps and run, and the worse figure counts. Its notch heights are from what it stands on, while step numbers and levels run through the whole stair. The note on a hanger board is about the upper stringer. The lower one's instructions say to check the deck's edge.
+- Each count gets the most comfortable depth that suits with some landing, and then the suitable landing that's nearest to half the count, the lower on a tie. If nothing suits, it gets the least depth, and the landing whose shortfalls, as shown, total least, with ties settled likewise. A broken limit that shows no amount, such as "Stringer foot", adds nothing to that total.
+- Moving either slider fixes both the depth and the landing as they're shown, until a card is picked. They're saved and linked, with the shape. A landing that the count can't have is passed over.
 
 ## The code
 
