@@ -67,6 +67,7 @@ h1 { font-size: 1.9rem; font-weight: 700; }
 h2 { font: 700 1.3rem/1.5 var(--font-heading); }
 main, main section { display: grid; grid-template-columns: minmax(0, 1fr); gap: 0.85rem; }
 main { gap: 2rem; }
+.unbroken, .cutting td { white-space: nowrap; }
 .footnote { font-size: 0.85rem; }
 .mistakes { padding: 2rem; border: 1px dashed var(--input); border-radius: 12px; }
 .chosen header { min-height: 2.25rem; }

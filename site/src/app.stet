@@ -10,6 +10,7 @@ import ./job { Job }
 import ./job_form { JobForm }
 import ./options { Options }
 import ./plan { Plan }
+import ./prose { Prose }
 import ./session
 import ./working { Working }
 
@@ -75,7 +76,7 @@ view Mistakes(mistakes: [Mistake]) {
           <button class="link" on.click={Window.focus("field-{mistake.field.name}")}>
             "{mistake.field.label}:"
           </button>
-          " {mistake.message}"
+          " "<Prose text={mistake.message}/>
         </li>
       }
     </ul>

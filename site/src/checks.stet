@@ -3,6 +3,7 @@ import fields
 import icons { Icon }
 import extra/data_table
 import ./limits { Check, Limit, breaks, check }
+import ./prose { Prose }
 import ./stair { Stair }
 import ./wording
 
@@ -49,10 +50,10 @@ pub view Checks(stair: Stair) {
         if field == "verdict" {
           <span class="verdict" class.danger={row.is_broken} class.success={not row.is_broken}>
             <Icon name={if row.is_broken { icons.x } else { icons.check }}/>
-            {row.verdict}
+            <span><Prose text={row.verdict}/></span>
           </span>
         } else {
-          {@table.cell_text(row, field)}
+          <Prose text={@table.cell_text(row, field)}/>
         }
       }
     </data_table.Table>

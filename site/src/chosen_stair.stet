@@ -3,6 +3,7 @@ import extra/zoomable { Zoomable }
 import ./choice { Choice }
 import ./limits { broken_by }
 import ./plan { Plan, depth_range }
+import ./prose { Prose }
 import ./session
 import ./side_view { SideView }
 import ./stair { Stair }
@@ -60,7 +61,7 @@ pub view Warning(stair: Stair) {
 
   if not @breaches.is_empty() {
     <p class="alert danger">
-      <span><b>"This stair doesn't fit."</b>" {@breaches.join(" ")}"</span>
+      <span><b>"This stair doesn't fit."</b>" "<Prose text={@breaches.join(" ")}/></span>
     </p>
   }
 }

@@ -1,4 +1,5 @@
 import ./field { Field, Group, hint }
+import ./prose { Prose }
 import ./session
 import ./tape { Tape }
 
@@ -15,8 +16,8 @@ pub view JobForm() {
       </div>
       <small class="full muted">
         match session.entered.tape.unit {
-          :inches => `Write lengths as 105 1/2, 8' 9.5" or 18 mm.`
-          :millimeters => `Write lengths as 2650, 2.65 m or 3/4".`
+          :inches => <Prose text={`Write lengths as 105 1/2, 8' 9.5" or 18 mm.`}/>
+          :millimeters => <Prose text={`Write lengths as 2650, 2.65 m or 3/4".`}/>
         }
       </small>
     </fieldset>
@@ -52,7 +53,7 @@ view LengthField(field: Field) {
       on.input={session.enter(field, value)}
     />
     <small id="note-{field.name}" class={if @mistake is none { "muted" } else { "danger" }}>
-      if @mistake is some(message) { {message} } else { {hint(field) else ""} }
+      if @mistake is some(message) { <Prose text={message}/> } else { {hint(field) else ""} }
     </small>
   </div>
 }

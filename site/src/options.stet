@@ -3,6 +3,7 @@ import icons { Icon }
 import ./choice { Choice }
 import ./limits { broken_by }
 import ./plan { Plan }
+import ./prose { Prose }
 import ./session
 import ./stair { Stair }
 import ./wording
@@ -52,8 +53,8 @@ view Option(stair: Stair, is_recommended: Bool, is_shown: Bool) {
     on.click={session.choose(if is_recommended { none } else { Choice { count: stair.count() } })}
   >
     <span class="count"><b>"{stair.count()}"</b>" steps"</span>
-    <span class="size">"{wording.step_heights(stair)} high"</span>
-    <span class="size">"{stair.job.tape.show(stair.depth)} deep"</span>
+    <span class="size"><Prose text="{wording.step_heights(stair)} high"/></span>
+    <span class="size"><Prose text="{stair.job.tape.show(stair.depth)} deep"/></span>
     <span class="outcome">
       if is_recommended {
         <span class="best"><Icon name={icons.star}/>"Recommended"</span>
@@ -62,7 +63,7 @@ view Option(stair: Stair, is_recommended: Bool, is_shown: Bool) {
       }
       for limit in @broken {
         <span class="breach danger">
-          <b>"{limit.label}:"</b>" "<span>{wording.shortfall(stair, limit)}</span>
+          <b>"{limit.label}:"</b>" "<span><Prose text={wording.shortfall(stair, limit)}/></span>
         </span>
       }
     </span>

@@ -1,6 +1,7 @@
 // The arithmetic behind the chosen stair, written out so that it can be checked with a pencil.
 import ./job { Ceiling }
 import ./plan { ideal_height, ideal_stride }
+import ./prose { Prose }
 import ./stair { Stair }
 import ./wording { shown_foot_length, shown_headroom, shown_throat }
 
@@ -13,8 +14,8 @@ pub view Working(stair: Stair) {
       for sum in sums(stair) {
         <div>
           <dt>{sum.title}</dt>
-          <dd class="figures">{sum.figures}</dd>
-          <dd class="reason muted">{sum.reason}</dd>
+          <dd class="figures"><Prose text={sum.figures}/></dd>
+          <dd class="reason muted"><Prose text={sum.reason}/></dd>
         </div>
       }
     </dl>
