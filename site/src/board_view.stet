@@ -1,7 +1,7 @@
 // The stringer as it's marked out on its board, whole and with the lower end enlarged.
 import ./drawing { Block, Dimension, Line, Point, points_text }
-import ./stair { Stair }
-import ./stringer { board_length, layout_marks, outline }
+import ./flight { Flight }
+import ./stringer { board_length, marks_for, outline }
 import ./wording { shown_throat }
 
 const margin = 40.0
@@ -11,9 +11,10 @@ const tape_width = 18.0
 type Bench { origin: Point, scale: F64 }
 
 // Makes the board as large as it can be, with `length` of it in the picture.
-fn Bench.new(stair: Stair, top: F64, length: Int, tallest: F64) -> Bench {
-  by_length = (drawing.width - 2.0 * margin) / F64(max(length, stair.depth))
-  scale = min(by_length, tallest / F64(max(stair.job.board_width, stair.steps.tallest)))
+fn Bench.new(flight: Flight, top: F64, length: Int, tallest: F64) -> Bench {
+  by_length = (drawing.width - 2.0 * margin) / F64(max(length, flight.stair.depth))
+  scale =
+    min(by_length, tallest / F64(max(flight.stair.job.board_width, flight.stair.steps.tallest)))
   Bench { origin: Point { x: margin, y: top }, scale }
 }
 
@@ -22,94 +23,97 @@ fn Bench.at(self, along: Int, across: Int) -> Point {
 }
 
 // Where a point of the standing stringer is once the board is laid flat.
-fn Bench.laid(self, stair: Stair, run: Int, height: Int) -> Point {
-  (sine, cosine) = (stair.pitch().sin(), stair.pitch().cos())
+fn Bench.laid(self, flight: Flight, run: Int, height: Int) -> Point {
+  (sine, cosine) = (flight.pitch().sin(), flight.pitch().cos())
   along = F64(run) * cosine + F64(height) * sine
-  across = F64(run) * sine + F64(stair.notch_height(1) - height) * cosine
+  across = F64(run) * sine + F64(flight.first_notch() - height) * cosine
   @origin.moved(along * @scale, across * @scale)
 }
 
-pub view BoardView(stair: Stair) {
+pub view BoardView(flight: Flight) {
   <div class="drawing board-view" role="img" aria-label="The stringer, marked out on its board">
-    <WholeBoard stair={stair}/>
-    <LowerEnd stair={stair}/>
+    <WholeBoard flight={flight}/>
+    <LowerEnd flight={flight}/>
   </div>
 }
 
-view WholeBoard(stair: Stair) {
-  bench = Bench(stair, 135.0, board_length(stair), 110.0)
+view WholeBoard(flight: Flight) {
+  bench = Bench(flight, 135.0, board_length(flight), 110.0)
 
-  <svg class="whole" viewBox="0 0 {drawing.width} {bench.at(0, stair.job.board_width).y + 20.0}">
-    <Board stair={stair} bench={bench}/>
-    <TapeMarks stair={stair} bench={bench}/>
+  <svg
+    class="whole"
+    viewBox="0 0 {drawing.width} {bench.at(0, flight.stair.job.board_width).y + 20.0}"
+  >
+    <Board flight={flight} bench={bench}/>
+    <TapeMarks flight={flight} bench={bench}/>
   </svg>
 }
 
-view LowerEnd(stair: Stair) {
+view LowerEnd(flight: Flight) {
   // The figures end at the second mark. That stays in the left half, which is all that a phone
   // shows.
-  length = max(stair.depth * 3, layout_marks(stair)[1].along_edge * 21 / 10)
-  bench = Bench(stair, 55.0, length, 230.0)
+  length = max(flight.stair.depth * 3, marks_for(flight)[1].along_edge * 21 / 10)
+  bench = Bench(flight, 55.0, length, 230.0)
 
   <svg
     class="lower-end"
-    viewBox="0 0 {drawing.width} {bench.at(0, stair.job.board_width).y + 40.0}"
+    viewBox="0 0 {drawing.width} {bench.at(0, flight.stair.job.board_width).y + 40.0}"
   >
     <text class="caption" x={margin} y="38">"The lower end, enlarged"</text>
-    <Board stair={stair} bench={bench}/>
-    <FirstCuts stair={stair} bench={bench}/>
+    <Board flight={flight} bench={bench}/>
+    <FirstCuts flight={flight} bench={bench}/>
   </svg>
 }
 
-view Board(stair: Stair, bench: Bench) {
-  corners = outline(stair).map(((run, height)) => bench.laid(stair, run, height))
+view Board(flight: Flight, bench: Bench) {
+  corners = outline(flight).map(((run, height)) => bench.laid(flight, run, height))
 
   <Block
     class="waste"
     from={bench.origin}
-    to={bench.at(board_length(stair), stair.job.board_width)}
+    to={bench.at(board_length(flight), flight.stair.job.board_width)}
   />
   <polygon class="stringer" points={points_text(corners)}/>
 }
 
-view TapeMarks(stair: Stair, bench: Bench) {
+view TapeMarks(flight: Flight, bench: Bench) {
   <Block
     class="tape"
     from={bench.origin.moved(0.0, -tape_width)}
-    to={bench.at(board_length(stair), 0)}
+    to={bench.at(board_length(flight), 0)}
   />
-  for mark in layout_marks(stair) key mark.step {
+  for mark in marks_for(flight) key mark.step {
     point = bench.at(mark.along_edge, 0)
     <g id="mark-{mark.step}" class="tape-mark">
       <Line from={point} to={point.moved(0.0, -tape_width - 6.0)}/>
 
       // The labels would run together on a very long stair.
-      if F64(stair.depth) * bench.scale > 14.0 {
+      if F64(flight.stair.depth) * bench.scale > 14.0 {
         <text class="step-number" x={point.x - 9.0} y={point.y - 5.0}>"{mark.step}"</text>
         <text class="reading" x="30" y="5" transform="translate({point.x} {point.y}) rotate(-75)">
-          {stair.job.tape.show(mark.along_edge)}
+          {flight.stair.job.tape.show(mark.along_edge)}
         </text>
       }
     </g>
   }
 }
 
-view FirstCuts(stair: Stair, bench: Bench) {
-  tape = stair.job.tape
-  (first, second) = (stair.notch_height(1), stair.steps.heights[1])
-  tip = bench.laid(stair, 0, first)
-  corner = bench.laid(stair, stair.depth, first)
+view FirstCuts(flight: Flight, bench: Bench) {
+  tape = flight.stair.job.tape
+  (first, second) = (flight.first_notch(), flight.heights()[1])
+  tip = bench.laid(flight, 0, first)
+  corner = bench.laid(flight, flight.stair.depth, first)
 
-  <Dimension from={bench.laid(stair, 0, 0)} to={tip} label={tape.show(first)}/>
-  <Dimension from={tip} to={corner} label={tape.show(stair.depth)}/>
+  <Dimension from={bench.laid(flight, 0, 0)} to={tip} label={tape.show(first)}/>
+  <Dimension from={tip} to={corner} label={tape.show(flight.stair.depth)}/>
   <Dimension
     from={corner}
-    to={bench.laid(stair, stair.depth, first + second)}
+    to={bench.laid(flight, flight.stair.depth, first + second)}
     label={tape.show(second)}
   />
   <Dimension
-    from={Point { ..corner, y: bench.at(0, stair.job.board_width).y }}
+    from={Point { ..corner, y: bench.at(0, flight.stair.job.board_width).y }}
     to={corner}
-    label={tape.show(shown_throat(stair))}
+    label={tape.show(shown_throat(flight))}
   />
 }

@@ -1,7 +1,8 @@
 // What it means to have enough headroom or wood, for the claims to hold the code to.
 //
 // These use only a stair's step heights, depth and job, and never divide or round. Don't have them
-// call the code that they judge.
+// call the code that they judge. A flight climbs from step `bottom`, where 0 is the floor, to
+// `top`.
 import ./job { Ceiling }
 import ./stair { Stair }
 
@@ -11,14 +12,16 @@ pub spec fn has_headroom(stair: Stair, ceiling: Ceiling, room: Int) -> Bool {
   opaque
 
   highest = stair.job.rise - stair.job.upper_flooring - ceiling.thickness - room
-  highest >= 0 and stays_under(stair, ceiling.opening, highest)
+  highest >= 0 and stays_under(stair, 0, stair.steps.heights.size, ceiling.opening, highest)
 }
 
 // No point of the nosings' line that's at least this far out is above `highest`.
-pub spec fn stays_under(stair: Stair, out: Int, highest: Int) -> Bool {
-  every tread in 0..stair.steps.heights.size {
+pub spec fn stays_under(stair: Stair, bottom: Int, top: Int, out: Int, highest: Int) -> Bool {
+  require 0 <= bottom < top <= stair.steps.heights.size
+
+  every tread in bottom..top {
     every back in 0..=stair.depth {
-      if point_out(stair, tread, back) >= out {
+      if point_out(stair, top, tread, back) >= out {
         point_height_times_depth(stair, tread, back) <= highest * stair.depth
       }
     }
@@ -27,8 +30,8 @@ pub spec fn stays_under(stair: Stair, out: Int, highest: Int) -> Bool {
 
 // These two place the point of that line that's `back` behind a tread's nosing. The floor is
 // tread 0, with its nosing one depth in front of the first.
-pub spec fn point_out(stair: Stair, tread: Int, back: Int) -> Int {
-  cut = (stair.steps.heights.size - tread) * stair.depth
+pub spec fn point_out(stair: Stair, top: Int, tread: Int, back: Int) -> Int {
+  cut = (top - tread) * stair.depth
   cut + stair.job.riser_thickness + stair.job.nosing - back
 }
 
@@ -39,36 +42,52 @@ pub spec fn point_height_times_depth(stair: Stair, tread: Int, back: Int) -> Int
 }
 
 // The notch for any of the steps leaves this much wood behind it.
-pub spec fn has_throat(stair: Stair, wood: Int) -> Bool {
+pub spec fn has_throat(stair: Stair, bottom: Int, top: Int, wood: Int) -> Bool {
   opaque
 
-  every height in stair.steps.heights {
+  require 0 <= bottom < top <= stair.steps.heights.size
+
+  every height in stair.steps.heights[bottom..top] {
     reaches_at_most(height, height, stair.depth, stair.job.board_width - wood)
   }
 }
 
 // The first tread clears the subfloor, and the cut down from it ends inside the board, whichever of
 // the steps the board is pitched for.
-pub spec fn can_stand(stair: Stair) -> Bool {
+pub spec fn can_stand(stair: Stair, bottom: Int, top: Int) -> Bool {
   opaque
 
-  front = stair.job.lower_flooring + stair.steps.heights[0] - stair.job.tread_thickness
-  front > 0 and every height in stair.steps.heights {
+  require 0 <= bottom < top <= stair.steps.heights.size
+
+  front = front_cut(stair, bottom)
+  front > 0 and every height in stair.steps.heights[bottom..top] {
     reaches_at_most(front, height, stair.depth, stair.job.board_width - 1)
   }
 }
 
 // The stringer stands on a level cut that's at least this long, whichever of the steps the board is
 // pitched for.
-pub spec fn has_foot_length(stair: Stair, length: Int) -> Bool {
+pub spec fn has_foot_length(stair: Stair, bottom: Int, top: Int, length: Int) -> Bool {
   opaque
 
+  require 0 <= bottom < top <= stair.steps.heights.size
+
   if length <= 0 { return true }
-  front = stair.job.lower_flooring + stair.steps.heights[0] - stair.job.tread_thickness
-  run = (stair.steps.heights.size - 1) * stair.depth
-  can_stand(stair) and length <= run and every height in stair.steps.heights {
-    ends_in_board(front, length, height, stair.depth, stair.job.board_width)
-  }
+  front = front_cut(stair, bottom)
+  run = (top - bottom - 1) * stair.depth
+  can_stand(stair, bottom, top)
+    and length <= run
+    and every height in stair.steps.heights[bottom..top] {
+      ends_in_board(front, length, height, stair.depth, stair.job.board_width)
+    }
+}
+
+// A landing is boarded with tread stock, which takes the place of the flooring.
+spec fn front_cut(stair: Stair, bottom: Int) -> Int {
+  require 0 <= bottom < stair.steps.heights.size
+
+  flooring = if bottom == 0 { stair.job.lower_flooring } else { stair.job.tread_thickness }
+  flooring + stair.steps.heights[bottom] - stair.job.tread_thickness
 }
 
 // Going `down` from the board's edge and then `back` on the level reaches

@@ -15,9 +15,9 @@ pub view Cutting(stair: Stair) {
   <section class="cutting">
     <h2>"Marking the stringer"</h2>
     <Warning stair={stair}/>
-    if stair.can_be_cut() {
+    if stair.top_flight().can_be_cut() {
       <Instructions stair={stair}/>
-      <Zoomable label="Stringer" class="sheet"><BoardView stair={stair}/></Zoomable>
+      <Zoomable label="Stringer" class="sheet"><BoardView flight={stair.top_flight()}/></Zoomable>
       <MarkTable stair={stair}/>
       <p class="footnote muted">
         "Marks along the edge are rounded to your tape, and can leave a notch up to a mark out, "
@@ -33,12 +33,13 @@ pub view Cutting(stair: Stair) {
 
 view Instructions(stair: Stair) {
   (job, tape) = (stair.job, stair.job.tape)
-  top_cut = stair.notch_height(stair.treads()) - job.floor_height()
+  top_cut = stair.notch_height(stair.count() - 1) - job.floor_height()
 
   <ol class="instructions">
     <li>
       "Take a board " <b>{tape.show(job.board_width)}</b> " wide and at least "
-      <b>{tape.show(board_length(stair))}</b> " long. Hook the tape on its squared end, "
+      <b>{tape.show(board_length(stair.top_flight()))}</b>
+      " long. Hook the tape on its squared end, "
       "and tick every mark along the edge without moving it."
     </li>
     <li>

@@ -60,29 +60,28 @@ pub fn broken_by(stair: Stair) -> List<Limit> {
   claim result.is_empty() == fits(stair)
 
   // However loose the limits are, a stair that's said to fit has marks to cut it by.
-  claim if result.is_empty() { stair.can_be_cut() }
+  claim if result.is_empty() { stair.top_flight().can_be_cut() }
 
   Limit.all.filter(limit => breaks(stair, limit))
 }
 
 // What each limit means, stated apart from the code that checks it.
 pub spec fn keeps(stair: Stair, limit: Limit) -> Bool {
-  job = stair.job
+  (job, count) = (stair.job, stair.steps.heights.size)
   match limit {
     :min_height => every height in stair.steps.heights { height >= job.min_height }
     :max_height => every height in stair.steps.heights { height <= job.max_height }
     :min_depth => stair.depth >= job.min_depth
     :max_depth => stair.depth <= job.max_depth
-    :room =>
-      (stair.steps.heights.size - 1) * stair.depth + job.riser_thickness + job.nosing <= job.room
+    :room => (count - 1) * stair.depth + job.riser_thickness + job.nosing <= job.room
     :headroom => if job.ceiling is some(ceiling) {
       has_headroom(stair, ceiling, ceiling.min_headroom)
     } else {
       true
     }
-    :throat => has_throat(stair, max(job.min_throat, 1))
-    :foot_length => has_foot_length(stair, job.min_foot_length)
-    :foot => can_stand(stair)
+    :throat => has_throat(stair, 0, count, max(job.min_throat, 1))
+    :foot_length => has_foot_length(stair, 0, count, job.min_foot_length)
+    :foot => can_stand(stair, 0, count)
   }
 }
 

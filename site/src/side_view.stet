@@ -20,7 +20,7 @@ type Frame { origin: Point, scale: F64 }
 fn Frame.new(stair: Stair) -> Frame {
   // The end of a much longer room is left out, or the stair would be tiny.
   room = min(stair.job.room, stair.floor_needed() * 3 / 2)
-  across = F64(max(max(stair.line_end(), room), stair.job.ceiling?.opening else 0))
+  across = F64(max(max(stair.top_flight().line_end(), room), stair.job.ceiling?.opening else 0))
   up = F64(stair.job.rise + stair.job.lower_flooring)
   scale = min((drawing.width - 2.0 * least_margin) / across, tallest_picture / up)
   Frame {
@@ -53,7 +53,7 @@ pub view SideView(stair: Stair) {
       <ClearSpace stair={stair} ceiling={ceiling} frame={@frame}/>
     }
     <Floors stair={stair} frame={@frame}/>
-    <Flight stair={stair} frame={@frame}/>
+    <Steps stair={stair} frame={@frame}/>
     <Dimensions stair={stair} frame={@frame}/>
     if stair.job.ceiling is some(ceiling) {
       <Headroom stair={stair} ceiling={ceiling} frame={@frame}/>
@@ -98,15 +98,15 @@ view Floors(stair: Stair, frame: Frame) {
   </g>
 }
 
-view Flight(stair: Stair, frame: Frame) {
+view Steps(stair: Stair, frame: Frame) {
   <g>
     job = stair.job
-    front = stair.run()
-    corners = stringer.outline(stair)
+    front = stair.top_flight().run()
+    corners = stringer.outline(stair.top_flight())
       .map(((run, height)) => frame.at(front - run, height - job.lower_flooring))
     <polygon class="stringer" points={points_text(corners)}/>
     for step in 1..=stair.count() {
-      cut = stair.nosing_out(step) - job.overhang()
+      cut = stair.top_flight().nosing_out(step) - job.overhang()
       (below, level) = (stair.steps.level(step - 1), stair.steps.level(step))
       <Block
         class="riser"
@@ -114,7 +114,7 @@ view Flight(stair: Stair, frame: Frame) {
         to={frame.at(cut + job.riser_thickness, level)}
       />
       if step < stair.count() {
-        nosing = frame.at(stair.nosing_out(step), level)
+        nosing = frame.at(stair.top_flight().nosing_out(step), level)
         <Block
           class="tread"
           from={nosing}
@@ -179,8 +179,8 @@ view ClearSpace(stair: Stair, ceiling: Ceiling, frame: Frame) {
   <g>
     // It goes on over the floor if the opening does, so that it always reaches the tightest place.
     underfoot = [
-      frame.at(max(ceiling.opening, stair.line_end()), 0),
-      frame.at(stair.line_end(), 0),
+      frame.at(max(ceiling.opening, stair.top_flight().line_end()), 0),
+      frame.at(stair.top_flight().line_end(), 0),
       frame.at(stair.floor_needed(), stair.steps.level(1)),
       frame.at(stair.job.overhang(), stair.job.rise),
     ]
@@ -192,8 +192,8 @@ view ClearSpace(stair: Stair, ceiling: Ceiling, frame: Frame) {
     </g>
 
     // The person stands a little way up from the tightest place, so as not to hide its mark.
-    step = (stair.count() - ceiling.opening / stair.depth + 1).clamp(1, stair.treads())
-    feet = frame.at(stair.nosing_out(step) - stair.depth / 2, stair.steps.level(step))
+    step = (stair.count() - ceiling.opening / stair.depth + 1).clamp(1, stair.top_flight().treads())
+    feet = frame.at(stair.top_flight().nosing_out(step) - stair.depth / 2, stair.steps.level(step))
     size = F64(person_height) * frame.scale
     if size < feet.y { <Person feet={feet} size={size}/> }
   </g>
@@ -209,7 +209,7 @@ view Person(feet: Point, size: F64) {
 view Headroom(stair: Stair, ceiling: Ceiling, frame: Frame) {
   <g class="headroom" class.broken={breaks(stair, :headroom)}>
     tape = stair.job.tape
-    low = frame.at(ceiling.opening, stair.nosing_line(ceiling.opening))
+    low = frame.at(ceiling.opening, stair.top_flight().nosing_line(ceiling.opening))
     high = frame.at(ceiling.opening, stair.job.height_of(ceiling))
     <Line from={low} to={high}/>
     <circle cx={low.x} cy={low.y} r="5"/>

@@ -58,15 +58,16 @@ test "nowhere under the ceiling is tighter than the headroom" (variation: Variat
   above = job.ceiling else return
   highest_allowed = job.height_of(above) - varied.headroom(above)
   for step in 1..=varied.count() {
-    if varied.nosing_out(step) >= above.opening {
+    if varied.top_flight().nosing_out(step) >= above.opening {
       expect varied.steps.level(step) <= highest_allowed
     }
 
-    expect varied.nosing_line(varied.nosing_out(step)) == varied.steps.level(step)
+    expect varied.top_flight().nosing_line(varied.top_flight().nosing_out(step))
+      == varied.steps.level(step)
   }
 
   for further in 0..100 {
-    expect varied.nosing_line(above.opening + further * 17 * mm) <= highest_allowed
+    expect varied.top_flight().nosing_line(above.opening + further * 17 * mm) <= highest_allowed
   }
 }
 
@@ -87,7 +88,7 @@ test "a little more opening never buys a lot more headroom" (variation: Variatio
 
   // The line bends only at the nosings, and where it meets the floor.
   for step in -1..=varied.count() {
-    opening = varied.nosing_out(step)
+    opening = varied.top_flight().nosing_out(step)
     if opening + mm > longest { continue }  // The form refuses such an opening.
     gained = varied.headroom(Ceiling { ..ceiling, opening: opening + mm })
       - varied.headroom(Ceiling { ..ceiling, opening: max(opening - mm, 0) })

@@ -1,5 +1,6 @@
 // Lays out the notched board that carries a stair's treads.
 import fields
+import ./flight { Flight }
 import ./job { Ceiling, Job }
 import ./stair { Stair }
 
@@ -93,7 +94,7 @@ spec fn built_step(job: Job, marks: [LayoutMark], index: Int) -> Int {
 
 // How far the top level cut is above the ceiling, which is the underside of the upper floor.
 pub fn top_cut_above(stair: Stair, ceiling: Ceiling) -> Int {
-  stair.notch_height(stair.treads()) - (stair.job.floor_height() - ceiling.thickness)
+  stair.notch_height(stair.count() - 1) - (stair.job.floor_height() - ceiling.thickness)
 }
 
 // With no ceiling, the upper floor's depth isn't known, so this is false.
@@ -107,22 +108,26 @@ pub fn misses_upper_floor(stair: Stair) -> Bool {
   stair.job.ceiling is some(ceiling) and top_cut_above(stair, ceiling) <= 0
 }
 
-// The shortest board that has room for every mark.
-pub fn board_length(stair: Stair) -> Int { layout_marks(stair)[stair.treads()].along_edge }
+pub fn marks_for(flight: Flight) -> List<LayoutMark> {
+  layout_marks(flight.stair)[flight.bottom..flight.top]
+}
 
-// The corners of the stringer as it stands, each as its run from the front and its height above the
-// subfloor.
-pub fn outline(stair: Stair) -> List<(Int, Int)> {
+// The shortest board that has room for every mark.
+pub fn board_length(flight: Flight) -> Int { marks_for(flight)[flight.treads()].along_edge }
+
+// The corners of the stringer as it stands, each as its run from the front and its height above its
+// foot.
+pub fn outline(flight: Flight) -> List<(Int, Int)> {
+  (depth, run, pitch) = (flight.stair.depth, flight.run(), flight.pitch())
   var corners: List<(Int, Int)> = [(0, 0)]
-  for tread in 1..=stair.treads() {
-    height = stair.notch_height(tread)
-    corners.extend([((tread - 1) * stair.depth, height), (tread * stair.depth, height)])
+  for tread in 1..=flight.treads() {
+    height = flight.notch_height(flight.bottom + tread)
+    corners.extend([((tread - 1) * depth, height), (tread * depth, height)])
   }
 
   // The board's lower edge, if it went on, would pass this far below the front corner.
-  below_front = F64(stair.job.board_width) / stair.pitch().cos() - F64(stair.notch_height(1))
-  run = stair.run()
-  back = (F64(run) * stair.pitch().tan() - below_front).round().to_int_clamped(0)
-  heel = (below_front / stair.pitch().tan()).round().to_int_clamped(0, run)
+  below_front = F64(flight.stair.job.board_width) / pitch.cos() - F64(flight.first_notch())
+  back = (F64(run) * pitch.tan() - below_front).round().to_int_clamped(0)
+  heel = (below_front / pitch.tan()).round().to_int_clamped(0, run)
   corners + [(run, back), (heel, 0)]
 }

@@ -13,12 +13,13 @@ test "the marks for three steps of 180 by 240" {
   expect marks.map(mark => mark.run) == [0, 240 * mm, 480 * mm]
   expect marks.map(mark => mark.notch_height) == [some(150 * mm), some(330 * mm), none]
   expect marks.map(mark => mark.finished_level) == [180 * mm, 360 * mm, 540 * mm]
-  expect board_length(three_steps) == 690 * mm
+  expect board_length(three_steps.top_flight()) == 690 * mm
 }
 
 test "the outline of three steps" {
   corners = [(0, 0), (0, 150), (240, 150), (240, 330), (480, 330), (480, 160), (266, 0)]
-  expect outline(three_steps).map(((run, height)) => (run / mm, height / mm)) == corners
+  expect outline(three_steps.top_flight()).map(((run, height)) => (run / mm, height / mm))
+    == corners
 }
 
 test "a stair that's built from the marks has even steps" (variation: Variation, count: Count) {
@@ -44,10 +45,10 @@ test "a stair that's built from the marks has even steps" (variation: Variation,
 
 test "rounding doesn't build up along the edge" {
   // Each step is 308.058 along the edge, and the first mark is at 87.65.
-  expect board_length(Stair(house, 15, 250 * mm)) == 4400 * mm
+  expect board_length(Stair(house, 15, 250 * mm).top_flight()) == 4400 * mm
 
   // Each is 324.4996 here, and the first is at 83.21. Rounded steps would come to 4619.
-  expect board_length(Stair(house, 15, 270 * mm)) == 4626 * mm
+  expect board_length(Stair(house, 15, 270 * mm).top_flight()) == 4626 * mm
 }
 
 test "each tick along the edge is at the tip of its notch" (variation: Variation) {
@@ -68,7 +69,7 @@ test "each tick along the edge is at the tip of its notch" (variation: Variation
     expect F64(mark.along_edge).is_near(exact, F64(job.tape.mark / 2 + 1))
   }
 
-  expect board_length(stair) == marks.map(mark => mark.along_edge).max()
+  expect board_length(stair.top_flight()) == marks.map(mark => mark.along_edge).max()
 }
 
 test "a stringer that's cut through its ticks has each notch within a mark of its height" (
@@ -88,16 +89,16 @@ test "a stringer that's cut through its ticks has each notch within a mark of it
 
 test "a stringer that's given marks lies within its board" (variation: Variation) {
   stair = variation.stair()
-  if not stair.can_be_cut() { return }
+  if not stair.top_flight().can_be_cut() { return }
   (rise, run) = (F64(stair.job.rise), F64(stair.count() * stair.depth))
   slope = (rise * rise + run * run).sqrt()
 
   // The outline has one pitch, and steps.tests lets each tread be two marks off that either way.
   drift = F64(4 * stair.job.tape.mark)
-  for (back, up) in outline(stair) {
+  for (back, up) in outline(stair.top_flight()) {
     along = (F64(back) * run + F64(up) * rise) / slope
     across = (F64(back) * rise + F64(stair.notch_height(1) - up) * run) / slope
-    expect 0.0 <= along <= F64(board_length(stair) + stair.job.tape.mark / 2 + 1)
+    expect 0.0 <= along <= F64(board_length(stair.top_flight()) + stair.job.tape.mark / 2 + 1)
     expect -drift <= across <= F64(stair.job.board_width) + drift
   }
 }

@@ -1,5 +1,6 @@
 // Puts a stair's figures into words. Clearances are rounded down to the tape and shortfalls are
 // rounded up, so that neither looks better than it is.
+import ./flight { Flight }
 import ./job { Ceiling }
 import ./limits { Limit, check }
 import ./stair { Stair }
@@ -21,12 +22,12 @@ pub fn shown_headroom(stair: Stair, ceiling: Ceiling) -> Int {
   shown_clearance(stair.job.tape, stair.headroom(ceiling), ceiling.min_headroom)
 }
 
-pub fn shown_throat(stair: Stair) -> Int {
-  shown_clearance(stair.job.tape, stair.throat(), stair.job.min_throat)
+pub fn shown_throat(flight: Flight) -> Int {
+  shown_clearance(flight.stair.job.tape, flight.throat(), flight.stair.job.min_throat)
 }
 
-pub fn shown_foot_length(stair: Stair) -> Int {
-  shown_clearance(stair.job.tape, stair.foot_length(), stair.job.min_foot_length)
+pub fn shown_foot_length(flight: Flight) -> Int {
+  shown_clearance(flight.stair.job.tape, flight.foot_length(), flight.stair.job.min_foot_length)
 }
 
 // Rounds down to the tape, but not past a limit that's kept.

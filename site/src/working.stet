@@ -1,4 +1,5 @@
 // The arithmetic behind the chosen stair, written out so that it can be checked with a pencil.
+import ./flight { Flight }
 import ./job { Ceiling }
 import ./plan { ideal_height, ideal_stride }
 import ./prose { Prose }
@@ -28,7 +29,7 @@ fn sums(stair: Stair) -> List<Sum> {
     all.extend([ceiling_height(stair, ceiling), headroom(stair, ceiling)])
   }
 
-  all + [first_cut(stair), throat(stair), foot_length(stair)]
+  all + [first_cut(stair), throat(stair.top_flight()), foot_length(stair.top_flight())]
 }
 
 fn total_rise(stair: Stair) -> Sum {
@@ -79,7 +80,7 @@ fn floor_needed(stair: Stair) -> Sum {
   (job, tape) = (stair.job, stair.job.tape)
   Sum {
     title: "Floor needed",
-    figures: "{stair.treads()} × {tape.show(stair.depth)} + {tape.show(job.riser_thickness)}"
+    figures: "{stair.top_flight().treads()} × {tape.show(stair.depth)} + {tape.show(job.riser_thickness)}"
       + " + {tape.show(job.nosing)} = {tape.show(stair.floor_needed())}",
     reason: "The treads, plus the first riser and nosing. The last step needs no tread.",
   }
@@ -99,7 +100,7 @@ fn headroom(stair: Stair, ceiling: Ceiling) -> Sum {
   Sum {
     title: "Tightest headroom",
     figures: clearance(stair, stair.job.height_of(ceiling), shown_headroom(stair, ceiling)),
-    reason: if ceiling.opening >= stair.line_end() {
+    reason: if ceiling.opening >= stair.top_flight().line_end() {
       "The opening clears the whole line of the nosings, so the ceiling is only over the floor."
     } else if ceiling.opening > stair.floor_needed() {
       "The ceiling, less the line of the nosings under the end of the opening, rounded down. "
@@ -120,36 +121,37 @@ fn first_cut(stair: Stair) -> Sum {
   }
 }
 
-fn throat(stair: Stair) -> Sum {
+fn throat(flight: Flight) -> Sum {
   Sum {
     title: "Throat",
-    figures: clearance(stair, stair.job.board_width, shown_throat(stair)),
+    figures: clearance(flight.stair, flight.stair.job.board_width, shown_throat(flight)),
     reason: "The stringer's width, less the deepest notch square to its edge, rounded down.",
   }
 }
 
-fn foot_length(stair: Stair) -> Sum {
+fn foot_length(flight: Flight) -> Sum {
+  stair = flight.stair
   (title, tape) = ("Foot length", stair.job.tape)
-  (depth, length) = (tape.show(stair.depth), tape.show(shown_foot_length(stair)))
-  if not stair.has_foot() {
+  (depth, length) = (tape.show(stair.depth), tape.show(shown_foot_length(flight)))
+  if not flight.has_foot() {
     return Sum { title, figures: length, reason: "This stringer can't stand, so it has no foot." }
   }
 
-  if stair.foot_length() == stair.run() {
+  if flight.foot_length() == flight.run() {
     return Sum {
       title,
-      figures: "{stair.treads()} × {depth} = {length}",
+      figures: "{flight.treads()} × {depth} = {length}",
       reason: "The stringer's whole run stands on the subfloor.",
     }
   }
 
-  worst =
-    stair.steps.distinct.min_by(it => stair.foot_length_for(it)) else panic("a stair has steps")
+  worst = flight.distinct_heights().min_by(it => flight.foot_length_for(it))
+    else panic("a flight has steps")
   height = tape.show(worst)
   Sum {
     title,
     figures: "({tape.show(stair.job.board_width)} × √(({height})² + ({depth})²)"
-      + " − {tape.show(stair.notch_height(1))} × {depth}) ÷ {height} = {length}",
+      + " − {tape.show(flight.first_notch())} × {depth}) ÷ {height} = {length}",
     reason: "The level cut on the subfloor, from the stringer's width and its first notch. "
       + "It's for the step height that makes it shortest, rounded down.",
   }

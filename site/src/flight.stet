@@ -1,0 +1,248 @@
+// The geometry of one straight flight of a stair, and of the stringer under it.
+//
+// Steps are numbered, and levels are measured, through the whole stair. A distance "out" is from
+// the edge that the stringer's top meets, toward the foot of the flight.
+import ./clearances {
+  can_stand, ends_in_board, has_foot_length, has_throat, point_height_times_depth, point_out,
+  reaches_at_most, stays_under,
+}
+import ./stair { Depth, Stair }
+import ./tape { Length, longest }
+
+part proofs/flight
+
+// It climbs from step `bottom`, where 0 is the lower floor, to step `top`.
+pub type Flight { pub readonly stair: Stair, pub readonly bottom: Int, pub readonly top: Int }
+  claim 0 <= @bottom and @bottom + 2 <= @top <= @stair.steps.heights.size
+
+pub fn Flight.new(stair: Stair, bottom: Int, top: Int) -> Flight {
+  require 0 <= bottom <= top - 2 and top <= stair.count()
+
+  Flight { stair, bottom, top }
+}
+
+pub fn Flight.heights(self) -> [Int] { @stair.steps.heights[@bottom..@top] }
+
+// Each height once.
+pub fn Flight.distinct_heights(self) -> List<Int> {
+  claim every height: Int { result.has(height) == @heights().has(height) }
+
+  @stair.steps.distinct.filter(height => @heights().has(height))
+}
+
+pub fn Flight.count(self) -> Int { @top - @bottom }
+
+pub fn Flight.treads(self) -> Int { @count() - 1 }
+
+// From the front of the stringer to its back.
+pub fn Flight.run(self) -> Int { @treads() * @stair.depth }
+
+pub fn Flight.nosing_out(self, step: Int) -> Int {
+  (@top - step) * @stair.depth + @stair.job.overhang()
+}
+
+pub fn Flight.length(self) -> Int { @nosing_out(@bottom + 1) }
+
+// The nosings' line is carried on, and comes down one depth in front of the first nosing.
+pub fn Flight.line_end(self) -> Int { @nosing_out(@bottom) }
+
+// In radians above the level.
+pub fn Flight.pitch(self) -> F64 { F64(@heights().sum()).atan2(F64(@count() * @stair.depth)) }
+
+// The level of the line that joins the nosings, rounded up to a tick. Beyond its end, it's the
+// level that the flight starts from.
+pub fn Flight.nosing_line(self, out: Int) -> Int {
+  spec heights = @stair.steps.heights
+  claim every other in 1..=@top {
+    if (@top - other) * @stair.depth + @stair.job.overhang() >= out {
+      heights[..other].sum() <= result
+    }
+  }
+
+  // From here to the foot of the flight, the line is never higher, and it does get this high.
+  claim result >= heights[..@bottom].sum() and stays_under(@stair, @bottom, @top, out, result)
+  claim if result > heights[..@bottom].sum() {
+    not stays_under(@stair, @bottom, @top, out, result - 1)
+  }
+
+  steps = @stair.steps
+  depth = @stair.depth
+  past_top = out - @stair.job.overhang()
+  if past_top <= 0 {
+    proof line_is_highest_at(self, out, @top - 1, depth, heights[..@top].sum())
+    return steps.level(@top)
+  }
+
+  if out >= @line_end() { return steps.level(@bottom) }
+  step = @top - past_top / depth
+  height = steps.level(step) - steps.heights[step - 1] * (past_top % depth) / depth
+  proof line_is_highest_at(self, out, step - 1, depth - past_top % depth, height)
+  prove every other in 1..=@top {
+    if (@top - other) * depth >= past_top {
+      other < step or (other == step and past_top % depth == 0)
+    }
+  }
+
+  prove heights[..step - 1].sum() <= height
+  height
+}
+
+// The wood that's left behind the deepest notch, measured square to the board's edge.
+pub fn Flight.throat(self) -> Int {
+  claim every wood: Length { has_throat(@stair, @bottom, @top, wood) == (wood <= result) }
+
+  tallest = @distinct_heights().max() else panic("a flight has steps")
+  depth = @stair.depth
+
+  // The tallest step has the deepest notch.
+  prove every reach: Length {
+    every height in @heights() {
+      if reaches_at_most(tallest, tallest, depth, reach) {
+        reaches_at_most(height, height, depth, reach)
+      }
+    }
+  }
+
+  @stair.job.board_width - across_board(tallest, tallest, depth)
+}
+
+// How high the level cut for a tread is above what the stringer stands on. That's the subfloor, or
+// else a deck, whose top is where the notch for its step would be.
+pub fn Flight.notch_height(self, step: Int) -> Int {
+  @stair.notch_height(step) - if @bottom == 0 { 0 } else { @stair.notch_height(@bottom) }
+}
+
+pub fn Flight.first_notch(self) -> Int { @notch_height(@bottom + 1) }
+
+// Whether the cut down the front of the stringer reaches the subfloor before it leaves the board.
+pub fn Flight.has_foot(self) -> Bool {
+  claim result == can_stand(@stair, @bottom, @top)
+
+  (front, depth, width) = (@first_notch(), @stair.depth, @stair.job.board_width)
+  shortest = @distinct_heights().min() else panic("a flight has steps")
+
+  // The cut reaches furthest when the board is pitched for the shortest step.
+  prove every height in @heights() {
+    if reaches_at_most(front, shortest, depth, width - 1) {
+      reaches_at_most(front, height, depth, width - 1)
+    }
+  } by {
+    steeper_cut_reaches_less(front, shortest, height, depth, width - 1)
+  }
+
+  front > 0 and across_board(front, shortest, depth) < width
+}
+
+// The level cut that stands on the subfloor, rounded down to a tick.
+pub fn Flight.foot_length(self) -> Int {
+  claim every length: Int {
+    has_foot_length(@stair, @bottom, @top, length) == (length <= result)
+  }
+
+  if not @has_foot() { return 0 }
+
+  // A taller step shortens the foot in thin flooring, but lengthens it in deep.
+  var least = @run()
+  distinct = @distinct_heights()
+  for at, height in distinct {
+    invariant 0 <= least <= @run()
+    invariant every other in distinct[..at] {
+      every length in 0..=least {
+        ends_in_board(@first_notch(), length, other, @stair.depth, @stair.job.board_width)
+      }
+    }
+
+    invariant every length: Int {
+      if has_foot_length(@stair, @bottom, @top, length) { length <= least }
+    }
+
+    least = min(least, @foot_length_for(height))
+  }
+
+  least
+}
+
+// The foot's length if the board is pitched for a step of this height.
+pub fn Flight.foot_length_for(self, height: Length) -> Int {
+  proved require can_stand(@stair, @bottom, @top) and @heights().has(height)
+
+  level_cut(@first_notch(), height, @stair.depth, @stair.job.board_width, @run())
+}
+
+// Marks are given only for a stringer that stands, and is still in one piece.
+pub fn Flight.can_be_cut(self) -> Bool { @has_foot() and @throat() > 0 }
+
+// How far an upright cut reaches across a board that slopes by `height` in each `depth`.
+fn across_board(cut: Size, height: Length, depth: Depth) -> Int {
+  require cut <= 2 * longest
+  claim 0 <= result <= cut
+  claim never panics
+
+  // By Pythagoras, it's never less than the true reach, so the wood that's left isn't overstated.
+  claim result * result * (height * height + depth * depth) >= (cut * depth) * (cut * depth)
+
+  // Nor is it a whole tick more.
+  claim every other: Int {
+    reaches_at_most(cut, height, depth, other) == (result <= other)
+  }
+
+  (area, slope_squared) = (cut * depth, height * height + depth * depth)
+  slope = slope_squared.isqrt()
+  var reach = area.ceil_div(slope)
+  prove slope >= depth
+  prove reach <= cut
+  proof squares_keep_order(area, reach * slope)
+
+  // The slope was rounded down, which can make that a tick or so too far.
+  while reach > 0 and i128((reach - 1) * (reach - 1)) * slope_squared >= i128(area) * area {
+    invariant reach * reach * slope_squared >= area * area
+
+    reach -= 1
+  }
+
+  prove every other: Int {
+    reaches_at_most(cut, height, depth, other) == (reach <= other)
+  } by {
+    is_least_reach(cut, height, depth, reach, other)
+  }
+
+  reach
+}
+
+// How far a level cut that starts `down` from a board's edge goes before it leaves the board, up to
+// `most`.
+fn level_cut(down: Size, height: Length, depth: Depth, width: Length, most: Size) -> Int {
+  require down <= 2 * longest
+  proved require reaches_at_most(down, height, depth, width - 1)
+  claim 0 <= result <= most
+  claim every other in 0..=most {
+    ends_in_board(down, other, height, depth, width) == (other <= result)
+  }
+
+  claim never panics
+
+  if height == 0 { return most }
+  slope_squared = height * height + depth * depth
+  slope = slope_squared.isqrt() + 1
+  proof rounded_slope_overshoots(down, height, depth, width, slope)
+  var length = min((width * slope - down * depth) / height, most)
+
+  // The slope was rounded up, which can make that a tick or so too long.
+  while length > 0 {
+    invariant 0 <= length <= most and down * depth + length * height <= width * slope
+    invariant length == most or not ends_in_board(down, length + 1, height, depth, width)
+
+    area = down * depth + length * height
+    if i128(area) * area <= i128(width * width) * slope_squared { break }
+    length -= 1
+  }
+
+  prove every other in 0..=most {
+    ends_in_board(down, other, height, depth, width) == (other <= length)
+  } by {
+    shorter_cut_ends_in_board(down, other, length, height, depth, width)
+    shorter_cut_ends_in_board(down, length + 1, other, height, depth, width)
+  }
+
+  length
+}
