@@ -3,16 +3,45 @@
 // These use only a stair's step heights, depth and job, and never divide or round. Don't have them
 // call the code that they judge. A flight climbs from step `bottom`, where 0 is the floor, to
 // `top`.
-import ./job { Ceiling }
+import ./job { Ceiling, Turn }
 import ./stair { Stair }
 
-// There's this much room everywhere under the ceiling, both over the floor and over each point of
-// the line from one nosing to the next, and from the first one down to the floor.
+// There's this much room everywhere under the ceiling: over the floor, over a landing, and over
+// each point of the line from one nosing to the next, and from a flight's first one down to its
+// foot.
 pub spec fn has_headroom(stair: Stair, ceiling: Ceiling, room: Int) -> Bool {
   opaque
 
+  (count, landing) = (stair.steps.heights.size, stair.landing)
   highest = stair.job.rise - stair.job.upper_flooring - ceiling.thickness - room
-  highest >= 0 and stays_under(stair, 0, stair.steps.heights.size, ceiling.opening, highest)
+  if highest < 0 { return false }
+  turn = stair.job.turn else return stays_under(stair, 0, count, ceiling.opening, highest)
+
+  // The lower flight is in line with the landing, so what covers one's far edge covers the other's.
+  is_covered = ceiling.opening < point_out(stair, count, landing + 1, 0) + turn.width
+  clears_end = stays_under(stair, landing, count, ceiling.opening, highest)
+    and stair.steps.heights[..landing].sum() <= highest
+    and stays_under(stair, 0, landing, 0, highest)
+  (clears_end or not is_covered)
+    and stays_under(stair, 0, landing, turn.side_opening - turn.width, highest)
+}
+
+// Seen from above, a step of a turn lies within this far out from the upper floor's edge, and this
+// far from the wall.
+pub spec fn far_corner(stair: Stair, turn: Turn, step: Int) -> (Int, Int) {
+  (count, landing) = (stair.steps.heights.size, stair.landing)
+  if step > landing { return (point_out(stair, count, step, 0), turn.width) }
+  (
+    point_out(stair, count, landing + 1, 0) + turn.width,
+    point_out(stair, landing, step, 0) + turn.width,
+  )
+}
+
+pub spec fn is_under_ceiling(stair: Stair, ceiling: Ceiling, step: Int) -> Bool {
+  turn = stair.job.turn
+    else return point_out(stair, stair.steps.heights.size, step, 0) >= ceiling.opening
+  (out, side) = far_corner(stair, turn, step)
+  out > ceiling.opening or side > turn.side_opening
 }
 
 // No point of the nosings' line that's at least this far out is above `highest`.

@@ -6,9 +6,12 @@ pub const lowest_rise = 100 * mm
 pub const highest_rise = 8000 * mm
 pub const least_step = 50 * mm
 pub const greatest_step = 1000 * mm
+pub const narrowest = 300 * mm
+pub const widest = 3000 * mm
 
 pub type Rise = Int where lowest_rise <= it <= highest_rise
 pub type StepLimit = Int where least_step <= it <= greatest_step
+pub type Width = Int where narrowest <= it <= widest
 
 pub data Job {
   tape: Tape,
@@ -21,6 +24,9 @@ pub data Job {
   // Both are measured out from the edge of the upper floor.
   room: Length,
   ceiling: Ceiling?,
+
+  // A straight stair has none.
+  turn: Turn? = none,
 
   tread_thickness: Length,
   riser_thickness: Length,
@@ -37,6 +43,16 @@ pub data Job {
 
 // `thickness` is from the finished ceiling to the top of the upper subfloor.
 pub data Ceiling { opening: Length, thickness: Length, min_headroom: Length }
+
+// A quarter turn at a square landing. `side_room` and `side_opening` run along the lower flight,
+// from the wall on the upper flight's outer side.
+pub data Turn { goes_left: Bool, width: Width, side_room: Length, side_opening: Length }
+  where width <= side_opening
+
+// Each flight has at least two steps.
+pub fn Job.fewest_steps(self) -> Int {
+  if @turn is none { 2 } else { 4 }
+}
 
 // From one subfloor to the other.
 pub fn Job.floor_height(self) -> Int { @rise + @lower_flooring - @upper_flooring }

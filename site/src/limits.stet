@@ -1,5 +1,5 @@
 // Holds a stair to the carpenter's limits.
-import ./clearances { can_stand, has_foot_length, has_headroom, has_throat }
+import ./clearances { can_stand, far_corner, has_foot_length, has_headroom, has_throat }
 import ./stair { Stair }
 
 pub table Limit | label: Str        | is_maximum: Bool | depends_on_depth: Bool {
@@ -8,6 +8,7 @@ pub table Limit | label: Str        | is_maximum: Bool | depends_on_depth: Bool 
   min_depth     | "Min step depth"  | false            | true
   max_depth     | "Max step depth"  | true             | true
   room          | "Floor space"     | true             | true
+  side_room     | "Side space"      | true             | true
   headroom      | "Min headroom"    | false            | true
   throat        | "Min throat"      | false            | true
   foot_length   | "Min foot length" | false            | true
@@ -32,6 +33,10 @@ pub fn check(stair: Stair, limit: Limit) -> Check? {
     :min_depth => (stair.depth, job.min_depth)
     :max_depth => (stair.depth, job.max_depth)
     :room => (stair.floor_needed(), job.room)
+    :side_room => {
+      turn = try job.turn
+      (stair.side_needed(turn), turn.side_room)
+    }
     :headroom => {
       ceiling = try job.ceiling
       (stair.headroom(ceiling), ceiling.min_headroom)
@@ -60,29 +65,52 @@ pub fn broken_by(stair: Stair) -> List<Limit> {
   claim result.is_empty() == fits(stair)
 
   // However loose the limits are, a stair that's said to fit has marks to cut it by.
-  claim if result.is_empty() { stair.top_flight().can_be_cut() }
+  claim if result.is_empty() {
+    stair.first_flight().can_be_cut() and stair.top_flight().can_be_cut()
+  }
+
+  // No step of a turn that's said to fit is outside the space, and nor is any of its landing.
+  claim if result.is_empty() and stair.job.turn is some(turn) {
+    every step in 1..=stair.count() {
+      (out, side) = far_corner(stair, turn, step)
+      out <= stair.job.room and side <= turn.side_room
+    }
+  }
 
   Limit.all.filter(limit => breaks(stair, limit))
 }
 
 // What each limit means, stated apart from the code that checks it.
 pub spec fn keeps(stair: Stair, limit: Limit) -> Bool {
-  (job, count) = (stair.job, stair.steps.heights.size)
+  (job, count, landing) = (stair.job, stair.steps.heights.size, stair.landing)
   match limit {
     :min_height => every height in stair.steps.heights { height >= job.min_height }
     :max_height => every height in stair.steps.heights { height <= job.max_height }
     :min_depth => stair.depth >= job.min_depth
     :max_depth => stair.depth <= job.max_depth
-    :room => (count - 1) * stair.depth + job.riser_thickness + job.nosing <= job.room
+    :room => match job.turn {
+      some(turn) => flight_length(stair, count - landing) + turn.width <= job.room
+      none => flight_length(stair, count) <= job.room
+    }
+    :side_room => match job.turn {
+      some(turn) => flight_length(stair, landing) + turn.width <= turn.side_room
+      none => true
+    }
     :headroom => if job.ceiling is some(ceiling) {
       has_headroom(stair, ceiling, ceiling.min_headroom)
     } else {
       true
     }
-    :throat => has_throat(stair, 0, count, max(job.min_throat, 1))
-    :foot_length => has_foot_length(stair, 0, count, job.min_foot_length)
-    :foot => can_stand(stair, 0, count)
+    :throat => has_throat(stair, 0, landing, max(job.min_throat, 1))
+      and (job.turn is none or has_throat(stair, landing, count, max(job.min_throat, 1)))
+    :foot_length => has_foot_length(stair, 0, landing, job.min_foot_length)
+      and (job.turn is none or has_foot_length(stair, landing, count, job.min_foot_length))
+    :foot => can_stand(stair, 0, landing) and (job.turn is none or can_stand(stair, landing, count))
   }
+}
+
+spec fn flight_length(stair: Stair, steps: Int) -> Int {
+  (steps - 1) * stair.depth + stair.job.riser_thickness + stair.job.nosing
 }
 
 pub spec fn fits(stair: Stair) -> Bool {

@@ -1,6 +1,6 @@
-import ./job { Ceiling, Job }
+import ./job { Ceiling, Job, Turn }
 import ./model { Model }
-import ./samples { ceiling, house }
+import ./samples { ceiling, house, left_turn, turned_house }
 import ./tape { mm }
 import ./variations { Variation }
 
@@ -12,6 +12,8 @@ fn tightened(limit: Limit, excess: Int) -> Job {
     :min_depth => Job { ..house, min_depth: 240 * mm + excess }
     :max_depth => Job { ..house, max_depth: 240 * mm - excess }
     :room => Job { ..house, room: 3400 * mm - excess }
+    // The landing is step 7, so this is 6 × 240 + 40 + 900.
+    :side_room => Job { ..house, turn: Turn { ..left_turn, side_room: 2380 * mm - excess } }
     :headroom => Job { ..house, ceiling: Ceiling { ..ceiling, min_headroom: 1950 * mm + excess } }
     :throat => Job { ..house, min_throat: 136 * mm + excess }
     // The foot is (280 × 300 − 150 × 240) ÷ 180.
@@ -39,5 +41,13 @@ test "every limit that's broken is named" {
 }
 
 test "the limits that are named are those that the built stair breaks" (variation: Variation) {
-  expect broken_by(variation.stair()) == Model(variation.stair()).broken()
+  stair = each(variation.stair(), variation.turned_stair())
+  expect broken_by(stair) == Model(stair).broken()
+}
+
+test "the floor space has to hold a turn's whole landing" {
+  // The upper flight is 7 × 240 + 40 long.
+  job = Job { ..turned_house, room: 2620 * mm }
+  expect broken_by(Stair(job, 15, 240 * mm)).is_empty()
+  expect broken_by(Stair(Job { ..job, room: job.room - 1 }, 15, 240 * mm)) == [:room]
 }

@@ -8,14 +8,15 @@ import ./stair { Stair }
 import ./stringer { layout_marks }
 import ./tape { inch, mm }
 
-// `surfaces` has the finished lower floor, each tread and the finished upper floor.
-pub data Model { job: Job, surfaces: List<Int>, depth: Int }
+// `surfaces` has the finished lower floor, each tread or landing, and the finished upper floor.
+pub data Model { job: Job, surfaces: List<Int>, depth: Int, landing: Int? = none }
 
 pub fn Model.new(stair: Stair) -> Model {
   job = stair.job
   treads = layout_marks(stair).filter_map(mark => (try mark.notch_height) + job.tread_thickness)
   floor: Int = job.lower_flooring
-  Model { job, surfaces: [floor] + treads + [floor + job.rise], depth: stair.depth }
+  landing: Int? = if job.turn is none { none } else { stair.landing }
+  Model { job, surfaces: [floor] + treads + [floor + job.rise], depth: stair.depth, landing }
 }
 
 pub fn Model.count(self) -> Int { @surfaces.size - 1 }
@@ -24,21 +25,46 @@ fn Model.heights(self) -> List<Int> {
   List.filled_by(@count(), below => @surfaces[below + 1] - @surfaces[below])
 }
 
+// Each flight as a straight stair, whose heights are from what its stringer stands on.
+pub fn Model.flights(self) -> List<Model> {
+  landing = @landing else return [self]
+  deck = @surfaces[landing] - @job.tread_thickness
+  [
+    Model { job: @job, surfaces: @surfaces[..landing + 1], depth: @depth },
+    Model { job: @job, surfaces: @surfaces[landing..].map(it => it - deck), depth: @depth },
+  ]
+}
+
 fn Model.first_nosing(self) -> Int { (@count() - 1) * @depth + @job.riser_thickness + @job.nosing }
 
-// Starts on the floor a step away from the stair, and walks up the line of the nosings for as long
-// as the ceiling is overhead.
-pub fn Model.headroom(self, ceiling: Ceiling) -> F64 {
-  overhead = @surfaces[@count()] - @job.upper_flooring - ceiling.thickness
-  var ahead = max(@first_nosing() + @depth - ceiling.opening, 0)
-  var underfoot = F64(@surfaces[0])
+// The floor space that it takes, and then any side space.
+pub fn Model.spaces(self) -> List<Int> {
+  @flights().reversed().map(flight => flight.first_nosing() + (@job.turn?.width else 0))
+}
+
+// Starts a step away from a flight, and walks up the line of the nosings for as long as the ceiling
+// is overhead.
+fn Model.climb_under(self, opening: Int) -> F64 {
+  var ahead = max(@first_nosing() + @depth - opening, 0), climbed = 0.0
   for height in @heights() {
     walked = min(ahead, @depth)
-    underfoot += F64(height * walked) / F64(@depth)
+    climbed += F64(height * walked) / F64(@depth)
     ahead -= walked
   }
 
-  F64(overhead) - underfoot
+  climbed
+}
+
+pub fn Model.headroom(self, ceiling: Ceiling) -> F64 {
+  overhead = @surfaces[@count()] - @job.upper_flooring - ceiling.thickness
+  (some(turn), some(landing)) =
+    (@job.turn, @landing) else return F64(overhead - @surfaces[0]) - @climb_under(ceiling.opening)
+
+  if ceiling.opening < @spaces()[0] {
+    F64(overhead - @surfaces[landing]) - @flights()[1].climb_under(ceiling.opening)
+  } else {
+    F64(overhead - @surfaces[0]) - @flights()[0].climb_under(turn.side_opening - turn.width)
+  }
 }
 
 // How far an upright cut goes into a board that's pitched for a step of this height.
@@ -76,17 +102,18 @@ pub fn Model.ends_under_ceiling(self) -> Bool {
 }
 
 pub fn Model.broken(self) -> List<Limit> {
-  job = @job
+  (job, flights, spaces) = (@job, @flights(), @spaces())
   Limit.all.filter(limit => match limit {
     :min_height => @heights().any(height => height < job.min_height)
     :max_height => @heights().any(height => height > job.max_height)
     :min_depth => @depth < job.min_depth
     :max_depth => @depth > job.max_depth
-    :room => @first_nosing() > job.room
+    :room => spaces[0] > job.room
+    :side_room => job.turn is some(turn) and spaces[1] > turn.side_room
     :headroom => job.ceiling is some(ceiling) and @headroom(ceiling) < F64(ceiling.min_headroom)
-    :throat => @throat() < F64(max(job.min_throat, 1))
-    :foot_length => @foot_length() < F64(job.min_foot_length)
-    :foot => not @has_foot()
+    :throat => flights.any(it => it.throat() < F64(max(job.min_throat, 1)))
+    :foot_length => flights.any(it => it.foot_length() < F64(job.min_foot_length))
+    :foot => flights.any(it => not it.has_foot())
   })
 }
 

@@ -1,7 +1,7 @@
 // Jobs for the other tests to share.
 import ./entries { Entries }
 import ./field { Field }
-import ./job { Ceiling, Job }
+import ./job { Ceiling, Job, Turn }
 import ./tape { mm }
 
 pub const ceiling = Ceiling { opening: 3000 * mm, thickness: 250 * mm, min_headroom: 2000 * mm }
@@ -26,6 +26,15 @@ pub const house = Job {
   min_throat: 120 * mm,
   min_foot_length: 100 * mm,
 }
+
+pub const left_turn = Turn {
+  goes_left: true,
+  width: 900 * mm,
+  side_room: 2600 * mm,
+  side_opening: 2200 * mm,
+}
+
+pub const turned_house = Job { ..house, turn: left_turn }
 
 pub fn house_entries() -> Entries {
   lengths: [(Field, Int)] = [

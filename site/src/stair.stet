@@ -1,16 +1,24 @@
 // The geometry of a whole stair.
 //
 // Heights are above the finished lower floor.
-import ./clearances { has_headroom }
+import ./clearances { has_headroom, is_under_ceiling }
 import ./flight { Flight }
-import ./job { Ceiling, Job }
+import ./job { Ceiling, Job, Turn }
 import ./steps { Count, Steps, divide }
 import ./tape { Length, longest }
 
 // From one nosing to the next.
 pub type Depth = Int where 0 < it <= longest
 
-pub type Stair { pub readonly job: Job, pub readonly steps: Steps, pub depth: Depth }
+pub type Stair {
+  pub readonly job: Job,
+  pub readonly steps: Steps,
+  pub depth: Depth,
+
+  // The step that the first flight ends on. With no turn, that's the upper floor.
+  pub readonly landing: Int,
+}
+  claim can_land_at(@job, @steps.heights.size, @landing)
   // The finished steps add up exactly to the rise, and differ by at most one mark on the tape.
   claim @steps.heights.sum() == @job.rise
   claim every a in @steps.heights {
@@ -24,22 +32,53 @@ pub type Stair { pub readonly job: Job, pub readonly steps: Steps, pub depth: De
     ) == 0
   }
 
+pub spec fn can_land_at(job: Job, count: Int, step: Int) -> Bool {
+  if job.turn is none { step == count } else { step >= 2 and count - step >= 2 }
+}
+
+// A turn starts with its landing halfway up.
 pub fn Stair.new(job: Job, count: Count, depth: Depth) -> Stair {
+  require count >= job.fewest_steps()
   claim result.job == job and result.count() == count and result.depth == depth
   claim never panics
   claim terminates
 
-  Stair { job, steps: divide(job.rise, count, job.tape.mark, job.drop()), depth }
+  landing = if job.turn is none { count } else { count / 2 }
+  Stair { job, steps: divide(job.rise, count, job.tape.mark, job.drop()), depth, landing }
 }
 
 pub spec fn Stair.at_depth(self, depth: Depth) -> Stair { Stair { ..self, depth } }
 
+// The lowest and highest steps that the landing can be.
+pub fn Stair.landing_range(self) -> (Int, Int) {
+  if @job.turn is none { (@count(), @count()) } else { (2, @count() - 2) }
+}
+
+pub fn Stair.landing_at(self, landing: Int) -> Stair {
+  proved require can_land_at(@job, @steps.heights.size, landing)
+
+  Stair { ..self, landing }
+}
+
 pub fn Stair.count(self) -> Count { @steps.count() }
 
-// The flight that arrives at the upper floor.
-pub fn Stair.top_flight(self) -> Flight { Flight(self, 0, @count()) }
+// With no turn, these two are the same flight.
+pub fn Stair.first_flight(self) -> Flight { Flight(self, 0, @landing) }
 
-pub fn Stair.floor_needed(self) -> Int { @top_flight().length() }
+pub fn Stair.top_flight(self) -> Flight {
+  Flight(self, if @job.turn is none { 0 } else { @landing }, @count())
+}
+
+// From the bottom up.
+pub fn Stair.flights(self) -> List<Flight> {
+  if @job.turn is none { [@first_flight()] } else { [@first_flight(), @top_flight()] }
+}
+
+// Out from the upper floor's edge, to the first nosing or to a landing's far edge.
+pub fn Stair.floor_needed(self) -> Int { @top_flight().length() + (@job.turn?.width else 0) }
+
+// From the wall to the lower flight's first nosing.
+pub fn Stair.side_needed(self, turn: Turn) -> Int { @first_flight().length() + turn.width }
 
 pub fn Stair.average_height(self) -> Int { @job.rise / @count() }
 
@@ -49,11 +88,21 @@ pub fn Stair.stride(self) -> Int { 2 * @average_height() + @depth }
 // In radians above the level.
 pub fn Stair.pitch(self) -> F64 { F64(@job.rise).atan2(F64(@count() * @depth)) }
 
-// The stair falls away under a level ceiling, so the tightest place is the end of the opening.
+// The stair falls away under a level ceiling, so the tightest place is where it first passes under
+// an end of the opening. This gives the flight there, and how far out along it that end is.
+pub fn Stair.tightest_place(self, ceiling: Ceiling) -> (Flight, Int) {
+  if @job.turn is some(turn) and ceiling.opening >= @floor_needed() {
+    return (@first_flight(), turn.side_opening - turn.width)
+  }
+
+  (@top_flight(), ceiling.opening)
+}
+
 pub fn Stair.headroom(self, ceiling: Ceiling) -> Int {
-  // Nobody who stands on a step that reaches under the ceiling has less room than this.
+  // Nobody who stands on a step or a landing that reaches under the ceiling has less room than
+  // this.
   claim every step in 1..=@count() {
-    if (@count() - step) * @depth + @job.riser_thickness + @job.nosing >= ceiling.opening {
+    if is_under_ceiling(self, ceiling, step) {
       @steps.heights[..step].sum() + result + ceiling.thickness + @job.upper_flooring <= @job.rise
     }
   }
@@ -61,14 +110,21 @@ pub fn Stair.headroom(self, ceiling: Ceiling) -> Int {
   // There's this much between the nosings too, and somewhere there isn't a tick more.
   claim every room: Int { has_headroom(self, ceiling, room) == (room <= result) }
 
-  @job.height_of(ceiling) - @top_flight().nosing_line(ceiling.opening)
+  (flight, out) = @tightest_place(ceiling)
+  @job.height_of(ceiling) - flight.nosing_line(out)
 }
 
 // How high the level cut for a tread is above the lower subfloor.
 pub fn Stair.notch_height(self, tread: Int) -> Int { @steps.level(tread) - @job.drop() }
 
-pub fn Stair.throat(self) -> Int { @top_flight().throat() }
+pub fn Stair.throat(self) -> Int { @worst(flight => flight.throat()) }
 
-pub fn Stair.has_foot(self) -> Bool { @top_flight().has_foot() }
+pub fn Stair.foot_length(self) -> Int { @worst(flight => flight.foot_length()) }
 
-pub fn Stair.foot_length(self) -> Int { @top_flight().foot_length() }
+pub fn Stair.has_foot(self) -> Bool { @flights().all(flight => flight.has_foot()) }
+
+// Of two stringers, the one with the lower figure counts.
+fn Stair.worst(self, figure: fn(Flight) -> Int) -> Int {
+  first = figure(@first_flight())
+  if @job.turn is none { first } else { min(first, figure(@top_flight())) }
+}

@@ -1,5 +1,5 @@
 import ./model { Model }
-import ./samples { ceiling, house }
+import ./samples { ceiling, house, left_turn, turned_house }
 import ./tape { mm }
 import ./variations { Variation }
 
@@ -74,10 +74,13 @@ test "nowhere under the ceiling is tighter than the headroom" (variation: Variat
 test "the headroom, the throat and the foot are the built stair's, to a tick" (
   variation: Variation,
 ) {
-  varied = variation.stair()
+  varied = each(variation.stair(), variation.turned_stair())
   model = Model(varied)
-  expect F64(varied.throat()).is_near(model.throat(), 1.0)
-  expect F64(varied.foot_length()).is_near(model.foot_length(), 1.0)
+  for index, flight in varied.flights() {
+    expect F64(flight.throat()).is_near(model.flights()[index].throat(), 1.0)
+    expect F64(flight.foot_length()).is_near(model.flights()[index].foot_length(), 1.0)
+  }
+
   if varied.job.ceiling is some(above) {
     expect F64(varied.headroom(above)).is_near(model.headroom(above), 1.0)
   }
@@ -94,4 +97,34 @@ test "a little more opening never buys a lot more headroom" (variation: Variatio
       - varied.headroom(Ceiling { ..ceiling, opening: max(opening - mm, 0) })
     expect 0 <= gained <= (2 * mm * varied.steps.tallest).ceil_div(varied.depth)
   }
+}
+
+test "a turn's headroom is over the upper line, then the landing, and then the lower line" {
+  // The landing is step 7, from 1720 to 2620 out. The side opening ends 1260 past its nosing.
+  turned = Stair(turned_house, 15, 240 * mm)
+  (opening, underfoot) = each(
+    (0, 2700),
+    (1720 * mm, 1440),
+    (1840 * mm, 1350),
+    (1960 * mm, 1260),
+    (2620 * mm - 1, 1260),
+    (2620 * mm, 315),
+  )
+  expect turned.headroom(Ceiling { ..ceiling, opening }) == (2430 - underfoot) * mm
+}
+
+test "a side opening may end over the landing's nosing, or beyond the lower line" {
+  (side_opening, underfoot) = each((900, 1260), (940, 1260), (944, 1257), (2616, 3), (2700, 0))
+  job = Job { ..house, turn: Turn { ..left_turn, side_opening: side_opening * mm } }
+  expect Stair(job, 15, 240 * mm).headroom(ceiling) == (2430 - underfoot) * mm
+}
+
+test "either stringer may have the shorter foot, and each is held to its own run" {
+  // The upper one's first notch is a whole step, so its foot is (280 × 300 − 180 × 240) ÷ 180.
+  expect Stair(turned_house, 15, 240 * mm).foot_length() / mm == 226
+  expect Stair(Job { ..turned_house, lower_flooring: 207 * mm }, 15, 240 * mm).foot_length()
+    == 4 * mm
+  wide = Stair(Job { ..turned_house, board_width: 360 * mm }, 15, 240 * mm)
+  expect wide.landing_at(2).flights().map(it => it.foot_length() / mm) == [240, 360]
+  expect wide.landing_at(13).flights().map(it => it.foot_length() / mm) == [400, 240]
 }

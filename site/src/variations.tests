@@ -1,6 +1,6 @@
 // Generated jobs, from a doorstep to the tallest flight that the page takes.
 import random { Rng }
-import ./job { Ceiling, Job }
+import ./job { Ceiling, Job, Turn }
 import ./limits { Limit, broken_by }
 import ./plan { Plan }
 import ./stair { Stair }
@@ -66,6 +66,31 @@ pub fn Variation.stair(self) -> Stair {
   job = @job()
   var dice = Dice { rng: random.stream(@seed, 1), grain: @tape.mark }
   Stair(job, max(job.rise / dice.length(120, 230), 2), dice.length(170, 460))
+}
+
+// The same job with a turn, in spaces that are near to what half of its rise needs.
+pub fn Variation.turned_job(self) -> Job {
+  var job = @job()
+  var dice = Dice { rng: random.stream(@seed, 2), grain: if @is_on_marks { @tape.mark } else { 1 } }
+  width = dice.length(300, if dice.rng.chance(0.1) { 3000 } else { 1100 })
+  rise = job.rise / mm
+  job.room = width + dice.length(rise / 2, rise + 400)
+  if edit job.ceiling is some(ceiling) { ceiling.opening += width / 2 }
+  job.turn = Turn {
+    goes_left: dice.rng.chance(0.5),
+    width,
+    side_room: width + dice.length(rise / 3, rise + 400),
+    side_opening: width + dice.length_or_zero(rise + 100),
+  }
+
+  job
+}
+
+// A stair for that job, with its landing anywhere.
+pub fn Variation.turned_stair(self) -> Stair {
+  straight = @stair()
+  stair = Stair(@turned_job(), max(straight.count(), 4), straight.depth)
+  stair.landing_at(2 + Int(@seed) % (stair.count() - 3))
 }
 
 // Without this, the tests on generated jobs could pass by never meeting a stair that fits.

@@ -2,7 +2,7 @@ import ./limits { broken_by }
 import ./variations { Variation }
 
 test "no margin is made to look better than it is, or a whole mark worse" (variation: Variation) {
-  stair = variation.stair()
+  stair = each(variation.stair(), variation.turned_stair())
   tape = stair.job.tape
   for made in Limit.all.filter_map(limit => check(stair, limit)) {
     gap = (made.actual - made.allowed).abs()
