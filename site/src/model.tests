@@ -123,16 +123,43 @@ pub fn Model.discomfort(self) -> Int {
   (height + height + @depth - pace).abs() + (height - step).abs()
 }
 
-// Tries every step count, with every depth on the tape from under the least to over the greatest.
+// The same steps with each landing, from the nearest to halfway, and the lower of two first.
+pub fn Model.with_each_landing(self) -> List<Model> {
+  if @landing is none { return [self] }
+  List
+    .filled_by(@count() - 3, index => index + 2)
+    .sorted_by(step => ((2 * step - @count()).abs(), step))
+    .map(landing => Model { ..self, landing })
+}
+
+// In marks. The limits on height and depth are left out, since the landing doesn't change them.
+pub fn Model.total_shortfall(self) -> Int {
+  job = @job
+  var throat = 0.0, foot = 0.0
+  for flight in @flights() {
+    throat = max(throat, F64(job.min_throat) - flight.throat())
+    foot = max(foot, F64(job.min_foot_length) - flight.foot_length())
+  }
+
+  var gaps: List<F64> = [throat, foot, F64(@spaces()[0] - job.room)]
+  if job.turn is some(turn) { gaps.push(F64(@spaces()[1] - turn.side_room)) }
+  if job.ceiling is some(ceiling) { gaps.push(F64(ceiling.min_headroom) - @headroom(ceiling)) }
+  gaps.filter(gap => gap > 0.0).sum(gap => (gap / F64(job.tape.mark)).ceil().to_int_clamped())
+}
+
+// Tries every step count and landing, with every depth on the tape from under the least to over the
+// greatest.
 pub fn all_that_fit(job: Job) -> List<Model> {
   var found = List<Model>()
-  for count in 2..=200 {
+  for count in (if job.turn is none { 2 } else { 4 })..=200 {
     // This only saves time, by passing over the counts whose steps are an inch out.
     if not (job.min_height - inch <= job.rise / count <= job.max_height + inch) { continue }
     var model = Model(Stair(job, count, mm))
     for marks in job.min_depth / job.tape.mark - 2..=job.max_depth / job.tape.mark + 2 {
       model.depth = marks * job.tape.mark
-      if model.broken().is_empty() { found.push(model) }
+      if model.with_each_landing().first_where(it => it.broken().is_empty()) is some(fitting) {
+        found.push(fitting)
+      }
     }
   }
 

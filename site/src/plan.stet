@@ -1,9 +1,10 @@
 // Finds the stairs that are worth considering for a job, and recommends one.
 import ./job { Job }
 import ./limits { Limit, breaks, broken_by, fits, keeps }
-import ./stair { Depth, Stair }
+import ./stair { Depth, Stair, can_land_at }
 import ./steps { Count }
 import ./tape { Unit, inch, mm }
+import ./wording { total_shortfall }
 
 part proofs/plan
 
@@ -46,21 +47,28 @@ pub type Plan {
       and @job.tape.has_mark_at(stair.depth)
       and stair.count() == @options[0].count() + index
   }
-  // Every count that could share the rise within the limits on height is accounted for.
+  // Every count that could share the rise within the limits on height is accounted for, unless it's
+  // too few for a turn.
   claim every count: Int {
     if count * @job.min_height <= @job.rise <= count * @job.max_height {
-      (count == 1 and @allows_one_step) or any stair in @options { stair.count() == count }
+      (count == 1 and @allows_one_step)
+        or (@job.turn is not none and 2 <= count <= 3)
+        or any stair in @options { stair.count() == count }
     }
   }
-  // Any other stair with the same count differs only in its depth.
+  // Any other stair with the same count differs only in its depth and its landing.
   claim every stair in @options { has_usual_steps(stair) }
-  // If any depth on the tape would make a count fit, it's listed with the best of them.
+  // If any depth on the tape would make a count fit with any landing, it's listed with the best of
+  // them.
   claim every stair in @options { has_best_depth(stair) }
+  // Of the landings that fit at that depth, it has the nearest to halfway, or the lower of two.
+  claim every stair in @options { has_best_landing(stair) }
 
 // The carpenter is never told that a count doesn't fit, or that no stair does, when one would.
-pub proof fn no_stair_is_missed(plan: Plan, count: Count, depth: Depth) {
-  require plan.job.tape.has_mark_at(depth)
-  claim if Stair(plan.job, count, depth) returns other {
+pub proof fn no_stair_is_missed(plan: Plan, count: Count, depth: Depth, landing: Int) {
+  require plan.job.tape.has_mark_at(depth) and can_land_at(plan.job, count, landing)
+  claim if Stair(plan.job, count, depth) returns made {
+    other = made.landing_at(landing)
     if fits(other) {
       is_listed = any stair in plan.options { stair.count() == count and is_as_good(stair, other) }
       is_listed and plan.recommended is some(best) and is_as_good(best, other)
@@ -78,14 +86,28 @@ pub proof fn no_stair_is_missed(plan: Plan, count: Count, depth: Depth) {
 
 spec fn has_usual_steps(stair: Stair) -> Bool {
   every depth: Depth {
-    if Stair(stair.job, stair.count(), depth) returns other { other == stair.at_depth(depth) }
+    if Stair(stair.job, stair.count(), depth) returns other { other.steps == stair.steps }
   }
 }
 
 spec fn has_best_depth(stair: Stair) -> Bool {
   every depth: Depth {
-    other = stair.at_depth(depth)
-    if stair.job.tape.has_mark_at(depth) and fits(other) { is_as_good(stair, other) }
+    every landing: Int {
+      if stair.job.tape.has_mark_at(depth) and can_land_at(stair.job, stair.count(), landing) {
+        other = stair.at_depth(depth).landing_at(landing)
+        if fits(other) { is_as_good(stair, other) }
+      }
+    }
+  }
+}
+
+spec fn has_best_landing(stair: Stair) -> Bool {
+  every landing: Int {
+    if can_land_at(stair.job, stair.count(), landing) and fits(stair.landing_at(landing)) {
+      (own, other) =
+        ((2 * stair.landing - stair.count()).abs(), (2 * landing - stair.count()).abs())
+      own < other or (own == other and stair.landing <= landing)
+    }
   }
 }
 
@@ -113,13 +135,15 @@ pub fn Plan.new(job: Job) -> Plan {
   // The counts whose steps could be of an allowed height, and one more each way to show why not.
   fewest = (job.rise - 1) / max(job.min_height, job.max_height)
   most = job.rise / min(job.min_height, job.max_height) + 1
+  first = max(fewest, job.fewest_steps())
 
   var options = List<Stair>()
-  for count in max(fewest, 2)..=max(most, 2) {
-    invariant options.size == count - max(fewest, 2)
-    invariant every index, stair in options { stair.count() == max(fewest, 2) + index }
+  for count in first..=max(most, first) {
+    invariant options.size == count - first
+    invariant every index, stair in options { stair.count() == first + index }
     invariant every stair in options { stair.job == job and job.tape.has_mark_at(stair.depth) }
     invariant every stair in options { has_usual_steps(stair) and has_best_depth(stair) }
+    invariant every stair in options { has_best_landing(stair) }
 
     options.push(design(job, count))
   }
@@ -128,7 +152,7 @@ pub fn Plan.new(job: Job) -> Plan {
     if count * job.min_height <= job.rise <= count * job.max_height { fewest <= count <= most }
   }
 
-  prove every count in max(fewest, 2)..=most { options[count - max(fewest, 2)].count() == count }
+  prove every count in first..=most { options[count - first].count() == count }
   fitting = options.filter(stair => broken_by(stair).is_empty())
   allows_one_step = job.min_height <= job.rise <= job.max_height
   Plan { job, options, recommended: fitting.min_by(discomfort), allows_one_step }
@@ -152,61 +176,87 @@ pub fn depth_range(job: Job) -> (Depth, Depth) {
   (job.tape.round_up(job.min_depth), job.tape.round_down(job.max_depth))
 }
 
-// Gives the steps the most comfortable depth that there's room for. If there's none, they get the
-// least that's allowed, which shows by how little the stair misses.
 fn design(job: Job, count: Count) -> Stair {
+  require count >= job.fewest_steps()
   claim result.job == job and result.count() == count
   claim job.tape.has_mark_at(result.depth)
   claim has_usual_steps(result)
   claim has_best_depth(result)
+  claim has_best_landing(result)
 
-  (shallowest, deepest) = depth_range(job)
-  var stair = Stair(job, count, shallowest)
-  spec first = stair
-  var best_depth = shallowest, least_discomfort = Int.max_value()
-  prove every depth: Depth {
-    if job.tape.has_mark_at(depth) and fits(first.at_depth(depth)) {
-      shallowest <= depth <= deepest
+  var stair = Stair(job, count, job.min_depth)
+  stair.depth = best_depth(stair)
+  place_landing(stair)
+}
+
+// The most comfortable depth that there's room for. If there's none, it's the least that's allowed,
+// which shows by how little the stair misses.
+fn best_depth(given: Stair) -> Depth {
+  claim given.job.tape.has_mark_at(result)
+  claim every depth: Depth {
+    (best, other) = (given.at_depth(result), given.at_depth(depth))
+    if given.job.tape.has_mark_at(depth) and some_landing_suits(other) {
+      some_landing_suits(best) and distance_from_ideal(best) <= distance_from_ideal(other)
     }
-  } by {
-    fitting_depth_is_in_range(first.at_depth(depth), shallowest, deepest)
   }
 
+  tape = given.job.tape
+  (shallowest, deepest) = depth_range(given.job)
+  var stair = copy given, best = shallowest, least_discomfort = Int.max_value()
+  stair.depth = shallowest
   while stair.depth <= deepest {
-    // Only the depth changes, and the best so far is as good as any shallower one that fits.
-    invariant stair == first.at_depth(stair.depth)
-    invariant job.tape.has_mark_at(stair.depth) and job.tape.has_mark_at(best_depth)
+    // Only the depth changes, and the best so far is as good as any shallower one that suits.
+    invariant stair == given.at_depth(stair.depth)
+    invariant tape.has_mark_at(stair.depth) and tape.has_mark_at(best)
     invariant if least_discomfort < Int.max_value() {
-      best = first.at_depth(best_depth)
-      depth_suits(best) and least_discomfort == distance_from_ideal(best)
+      found = given.at_depth(best)
+      some_landing_suits(found) and least_discomfort == distance_from_ideal(found)
     }
 
     invariant every depth: Depth {
-      tried = first.at_depth(depth)
-      if depth < stair.depth and job.tape.has_mark_at(depth) and fits(tried) {
+      tried = given.at_depth(depth)
+      if depth < stair.depth and tape.has_mark_at(depth) and some_landing_suits(tried) {
         least_discomfort <= distance_from_ideal(tried)
       }
     }
 
-    if discomfort(stair) < least_discomfort and depth_works(stair) {
-      (best_depth, least_discomfort) = (stair.depth, discomfort(stair))
+    if discomfort(stair) < least_discomfort and some_landing_works(stair) {
+      (best, least_discomfort) = (stair.depth, discomfort(stair))
     }
 
-    stair.depth += job.tape.mark
+    stair.depth += tape.mark
   }
 
-  stair.depth = best_depth
-  prove every depth: Depth {
-    if job.tape.has_mark_at(depth) and fits(stair.at_depth(depth)) {
-      is_as_good(stair, stair.at_depth(depth))
-    }
-  } by {
-    prove stair.at_depth(depth) == first.at_depth(depth)
-    fitting_depth_is_in_range(stair.at_depth(depth), shallowest, deepest)
-    heights_fit_at_any_depth(stair.at_depth(depth), stair)
+  best
+}
+
+// Of the landings that suit the depth, or else of those that fall least short, takes the nearest to
+// halfway.
+fn place_landing(stair: Stair) -> Stair {
+  (lowest, highest) = stair.landing_range()
+  placings = List.filled_by(highest - lowest + 1, index => stair.landing_at(lowest + index))
+  if placings.filter(depth_works).min_by(off_center) is some(best) { return best }
+  placings.min_by(it => (total_shortfall(it), off_center(it))) else panic("a stair has a landing")
+}
+
+// This is measured from a quarter of a step under halfway, so that the lower one wins a tie.
+fn off_center(stair: Stair) -> Int { (4 * stair.landing - (2 * stair.count() - 1)).abs() }
+
+spec fn some_landing_suits(stair: Stair) -> Bool {
+  any landing: Int {
+    can_land_at(stair.job, stair.count(), landing) and depth_suits(stair.landing_at(landing))
+  }
+}
+
+fn some_landing_works(stair: Stair) -> Bool {
+  claim result == some_landing_suits(stair)
+
+  (lowest, highest) = stair.landing_range()
+  for landing in lowest..=highest {
+    if depth_works(stair.landing_at(landing)) { return true }
   }
 
-  stair
+  false
 }
 
 spec fn depth_suits(stair: Stair) -> Bool {

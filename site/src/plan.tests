@@ -1,6 +1,6 @@
 import ./job { greatest_step, highest_rise, least_step, lowest_rise }
 import ./model { Model, all_that_fit }
-import ./samples { house }
+import ./samples { house, turned_house }
 import ./variations { Variation }
 
 test "each count gets the best depth that the headroom leaves it" {
@@ -30,7 +30,13 @@ test "nothing is recommended if no mark lies between the limits on depth" {
 
 test "the extreme jobs have options" {
   step = each(least_step, greatest_step)
-  job = Job { ..house, rise: each(lowest_rise, highest_rise), min_height: step, max_height: step }
+  job = Job {
+    ..each(house, turned_house),
+    rise: each(lowest_rise, highest_rise),
+    min_height: step,
+    max_height: step,
+  }
+
   expect not Plan(job).options.is_empty()
 }
 
@@ -43,7 +49,15 @@ test "a count is listed when its steps are exactly at a limit on height" {
 }
 
 test "trying every count and depth finds nothing better" (variation: Variation) {
-  job = variation.job()
+  expect_nothing_better(variation.job())
+}
+
+test "trying every landing of a turn too finds nothing better" (variation: Variation) {
+  set_time_limit(2m)
+  expect_nothing_better(variation.turned_job())
+}
+
+fn expect_nothing_better(job: Job) {
   (plan, found) = (Plan(job), all_that_fit(job))
   expect found.all(model => plan.options.any(stair => stair.count() == model.count()))
   expect plan.recommended.map(stair => Model(stair)) == found.min_by(model => model.discomfort())
@@ -51,7 +65,7 @@ test "trying every count and depth finds nothing better" (variation: Variation) 
     best = found.filter(model => model.count() == stair.count()).min_by(model => model.discomfort())
     expect broken_by(stair) == Model(stair).broken()
     expect broken_by(stair).is_empty() == (best is not none)
-    if best is some(model) { expect stair.depth == model.depth }
+    if best is some(model) { expect Model(stair) == model }
   }
 }
 
@@ -69,5 +83,28 @@ test "a count isn't blamed for a limit that another depth would keep" (variation
         expect broken.has(limit) or (limit == :foot_length and is_too_deep)
       }
     }
+  }
+}
+
+test "a turn that nothing suits has the least depth, and the landing that falls least short" (
+  variation: Variation,
+) {
+  job = variation.turned_job()
+  for stair in Plan(job).options {
+    if not broken_by(stair).any(limit => limit.depends_on_depth) { continue }
+    expect stair.depth == job.min_depth.ceil_div(job.tape.mark) * job.tape.mark
+    expect Model(stair).with_each_landing().min_by(it => it.total_shortfall()) == Model(stair)
+  }
+}
+
+test "a turn has the straight stair's steps, for each count of four or more" (
+  variation: Variation,
+) {
+  turned = Plan(variation.turned_job()).options.map(stair => stair.steps)
+  straight = Plan(variation.job()).options.map(stair => stair.steps).filter(it => it.count() >= 4)
+  if straight.is_empty() {
+    expect turned.map(it => it.count()) == [4]
+  } else {
+    expect turned == straight
   }
 }

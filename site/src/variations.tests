@@ -111,3 +111,24 @@ test "the generated jobs have every kind of stair, and miss each limit" {
     expect plans.any(plan => plan.options.any(stair => broken_by(stair) == [limit]))
   }
 }
+
+test "the generated turns often fit, with landings high and low, and miss each limit" {
+  plans = List.filled_by(300, seed => {
+    (flight, tape) = (Flight.all[seed / 4 % Flight.all.size], Tape.all[seed % Tape.all.size])
+    Plan(Variation { flight, tape, is_on_marks: seed % 3 == 0, seed: u32(seed) }.turned_job())
+  })
+
+  solved = plans.filter_map(plan => plan.recommended)
+  expect 45 <= solved.size <= 255
+  expect solved.any(it => 2 * it.landing < it.count() - 1)
+  expect solved.any(it => 2 * it.landing > it.count() + 1)
+  for is_covered in [true, false] {
+    expect solved.any(
+      it => it.job.ceiling is some(above) and (above.opening < it.floor_needed()) == is_covered
+    )
+  }
+
+  for limit in [Limit.room, :side_room, :headroom, :throat, :foot_length, :foot] {
+    expect plans.any(plan => plan.options.any(stair => broken_by(stair) == [limit]))
+  }
+}

@@ -2,7 +2,7 @@
 // rounded up, so that neither looks better than it is.
 import ./flight { Flight }
 import ./job { Ceiling }
-import ./limits { Limit, check }
+import ./limits { Check, Limit, check }
 import ./stair { Stair }
 import ./tape { Tape }
 
@@ -42,6 +42,15 @@ pub fn shown_clearance(tape: Tape, actual: Int, least: Int) -> Int {
   if actual < least { rounded } else { max(rounded, least) }
 }
 
+fn shown_shortfall(tape: Tape, made: Check) -> Int { tape.round_up(max(-made.margin(), 0)) }
+
+// Adds up the amounts that are shown as over or under.
+pub fn total_shortfall(stair: Stair) -> Int {
+  Limit.all
+    .filter_map(limit => check(stair, limit))
+    .sum(made => shown_shortfall(stair.job.tape, made))
+}
+
 // Says how a stair misses a limit that it breaks.
 pub fn shortfall(stair: Stair, limit: Limit) -> Text {
   made = check(stair, limit) else {
@@ -49,7 +58,7 @@ pub fn shortfall(stair: Stair, limit: Limit) -> Text {
   }
 
   if limit == :throat and made.margin() == 0 { return "no wood left" }
-  amount = stair.job.tape.show(stair.job.tape.round_up(-made.margin()))
+  amount = stair.job.tape.show(shown_shortfall(stair.job.tape, made))
   if limit.is_maximum { "{amount} over" } else { "{amount} under" }
 }
 
