@@ -172,6 +172,21 @@ pub fn Flight.foot_length_for(self, height: Length) -> Int {
 // Marks are given only for a stringer that stands, and is still in one piece.
 pub fn Flight.can_be_cut(self) -> Bool { @has_foot() and @throat() > 0 }
 
+// Whether a stringer with this first notch would have a long enough foot, if it were pitched for a
+// step of this height and had the run.
+pub fn could_stand(stair: Stair, front: Int, height: Length) -> Bool {
+  spec job = stair.job
+  claim result
+    == (front > 0
+      and reaches_at_most(front, height, stair.depth, job.board_width - 1)
+      and ends_in_board(front, job.min_foot_length, height, stair.depth, job.board_width))
+
+  (depth, width, least) = (stair.depth, stair.job.board_width, stair.job.min_foot_length)
+  front > 0
+    and across_board(front, height, depth) < width
+    and level_cut(front, height, depth, width, least) == least
+}
+
 // How far an upright cut reaches across a board that slopes by `height` in each `depth`.
 fn across_board(cut: Size, height: Length, depth: Depth) -> Int {
   require cut <= 2 * longest

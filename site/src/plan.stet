@@ -1,10 +1,10 @@
 // Finds the stairs that are worth considering for a job, and recommends one.
 import ./job { Job }
-import ./limits { Limit, breaks, broken_by, fits, keeps }
+import ./landings { depth_suits, place_landing, some_landing_suits, some_landing_works }
+import ./limits { broken_by, fits }
 import ./stair { Depth, Stair, can_land_at }
 import ./steps { Count }
 import ./tape { Unit, inch, mm }
-import ./wording { total_shortfall }
 
 part proofs/plan
 
@@ -228,45 +228,6 @@ fn best_depth(given: Stair) -> Depth {
   }
 
   best
-}
-
-// Of the landings that suit the depth, or else of those that fall least short, takes the nearest to
-// halfway.
-fn place_landing(stair: Stair) -> Stair {
-  (lowest, highest) = stair.landing_range()
-  placings = List.filled_by(highest - lowest + 1, index => stair.landing_at(lowest + index))
-  if placings.filter(depth_works).min_by(off_center) is some(best) { return best }
-  placings.min_by(it => (total_shortfall(it), off_center(it))) else panic("a stair has a landing")
-}
-
-// This is measured from a quarter of a step under halfway, so that the lower one wins a tie.
-fn off_center(stair: Stair) -> Int { (4 * stair.landing - (2 * stair.count() - 1)).abs() }
-
-spec fn some_landing_suits(stair: Stair) -> Bool {
-  any landing: Int {
-    can_land_at(stair.job, stair.count(), landing) and depth_suits(stair.landing_at(landing))
-  }
-}
-
-fn some_landing_works(stair: Stair) -> Bool {
-  claim result == some_landing_suits(stair)
-
-  (lowest, highest) = stair.landing_range()
-  for landing in lowest..=highest {
-    if depth_works(stair.landing_at(landing)) { return true }
-  }
-
-  false
-}
-
-spec fn depth_suits(stair: Stair) -> Bool {
-  every limit: Limit { limit is :min_height | :max_height or keeps(stair, limit) }
-}
-
-fn depth_works(stair: Stair) -> Bool {
-  claim result == depth_suits(stair)
-
-  not Limit.all.any(limit => limit.depends_on_depth and breaks(stair, limit))
 }
 
 fn discomfort(stair: Stair) -> Int {
