@@ -1,11 +1,12 @@
 // A slow, plain stair builder, written from README.md, for other tests to compare with.
 //
-// It takes only the notch heights from the real code, and measures what they'd build. Don't have it
-// call anything else there, or one slip would be in both. Heights are from the lower subfloor.
+// It takes only the heights of the notches and the deck from the real code, and measures what
+// they'd build. Don't have it call anything else there, or one slip would be in both. Heights are
+// from the lower subfloor.
 import ./job { Ceiling, Job }
 import ./limits { Limit }
 import ./stair { Stair }
-import ./stringer { layout_marks }
+import ./stringer { deck_height, layout_marks }
 import ./tape { inch, mm }
 
 // `surfaces` has the finished lower floor, each tread or landing, and the finished upper floor.
@@ -13,10 +14,13 @@ pub data Model { job: Job, surfaces: List<Int>, depth: Int, landing: Int? = none
 
 pub fn Model.new(stair: Stair) -> Model {
   job = stair.job
-  treads = layout_marks(stair).filter_map(mark => (try mark.notch_height) + job.tread_thickness)
-  floor: Int = job.lower_flooring
-  landing: Int? = if job.turn is none { none } else { stair.landing }
-  Model { job, surfaces: [floor] + treads + [floor + job.rise], depth: stair.depth, landing }
+  var surfaces: List<Int> = [job.lower_flooring], standing_on = 0, landing: Int? = none
+  for mark in layout_marks(stair)[..stair.count() - 1] {
+    if mark.notch_height is none { (standing_on, landing) = (deck_height(stair), mark.step) }
+    surfaces.push(standing_on + (mark.notch_height else 0) + job.tread_thickness)
+  }
+
+  Model { job, surfaces: surfaces + [job.lower_flooring + job.rise], depth: stair.depth, landing }
 }
 
 pub fn Model.count(self) -> Int { @surfaces.size - 1 }

@@ -1,7 +1,7 @@
-// Lays out the notched board that carries a stair's treads.
+// Lays out the notched boards that carry a stair's treads, and the deck that carries its landing.
 import fields
 import ./flight { Flight }
-import ./job { Ceiling, Job }
+import ./job { Ceiling, Turn }
 import ./stair { Stair }
 
 // Where to mark one step. All but `step_height` are running totals, so that errors don't build up.
@@ -14,7 +14,8 @@ pub data LayoutMark {
   // From the front of the stringer to that cut.
   run: Int,
 
-  // From the subfloor to the level cut. The last step has none, since it's onto the upper floor.
+  // From what the stringer stands on to the level cut. A flight's last step has none, since it's
+  // onto the landing or the upper floor.
   notch_height: Int?,
   step_height: Int,
   finished_level: Int,
@@ -25,50 +26,62 @@ pub LayoutMark is fields.Fields
 pub fn layout_marks(stair: Stair) -> List<LayoutMark> {
   spec job = stair.job
   claim result.size == stair.count()
-  claim every index, mark in result { mark.step == index + 1 and mark.run == index * stair.depth }
+  claim every index, mark in result {
+    mark.step == index + 1
+      and mark.run
+        == (if index < stair.landing { index } else { index - stair.landing }) * stair.depth
+  }
 
-  // Every step but the last has a notch, and every notch falls on a mark of the tape.
-  claim every index, mark in result { (mark.notch_height is none) == (index == result.size - 1) }
+  // Every step but a flight's last has a notch, and every notch falls on a mark of the tape.
+  claim every mark in result {
+    (mark.notch_height is none) == (mark.step == stair.landing or mark.step == result.size)
+  }
+
   claim every mark in result {
     if mark.notch_height is some(height) { height.floor_mod(job.tape.mark) == 0 }
   }
 
-  // Cut those notches, and lay the treads and the flooring. The steps are then the ones that are
-  // printed, and that were held to the limits.
+  // Cut those notches, build any deck, and lay the treads and the flooring. The steps are then the
+  // ones that are printed, and that were held to the limits.
   claim every index, mark in result {
-    built_step(job, result, index) == mark.step_height == stair.steps.heights[index]
-      and underfoot(job, mark) == job.lower_flooring + mark.finished_level
+    built_step(stair, result, index) == mark.step_height == stair.steps.heights[index]
+      and underfoot(stair, mark) == job.lower_flooring + mark.finished_level
   }
 
   // So they add up to the rise, and differ by at most one mark.
-  claim range_list(0, result.size).sum(index => built_step(job, result, index)) == job.rise
+  claim range_list(0, result.size).sum(index => built_step(stair, result, index)) == job.rise
   claim every a in 0..result.size {
     every b in 0..result.size {
-      built_step(job, result, a) - built_step(job, result, b) <= job.tape.mark
+      built_step(stair, result, a) - built_step(stair, result, b) <= job.tape.mark
     }
   }
 
-  var marks = List<LayoutMark>()
-
-  // The stringer's front corner at the floor lies on the board's lower end.
-  var along_edge = F64(stair.notch_height(1)) * stair.pitch().sin()
+  var marks = List<LayoutMark>(), along_edge = 0.0
   for index, step_height in stair.steps.heights {
     invariant marks.size == index
     invariant every at, mark in marks {
       level = stair.steps.heights[..at + 1].sum()
       mark.step_height == stair.steps.heights[at]
         and mark.finished_level == level
-        and (mark.notch_height is none) == (at == stair.count() - 1)
-        and underfoot(job, mark) == job.lower_flooring + level
+        and (mark.notch_height is none) == (at + 1 == stair.landing or at + 1 == stair.count())
+        and mark.step == at + 1
+        and underfoot(stair, mark) == job.lower_flooring + level
     }
 
     step = index + 1
-    if step > 1 { along_edge += F64(step_height).hypot(F64(stair.depth)) }
+    flight = if index < stair.landing { stair.first_flight() } else { stair.top_flight() }
+    if index == flight.bottom {
+      // The front corner of a stringer's foot lies on its board's lower end.
+      along_edge = F64(flight.first_notch()) * flight.pitch().sin()
+    } else {
+      along_edge += F64(step_height).hypot(F64(stair.depth))
+    }
+
     marks.push(LayoutMark {
       step,
       along_edge: stair.job.tape.round(along_edge.to_int_clamped()),
-      run: index * stair.depth,
-      notch_height: if step < stair.count() { stair.notch_height(step) } else { none },
+      run: (index - flight.bottom) * stair.depth,
+      notch_height: if step < flight.top { flight.notch_height(step) } else { none },
       step_height,
       finished_level: stair.steps.level(step),
     })
@@ -78,18 +91,37 @@ pub fn layout_marks(stair: Stair) -> List<LayoutMark> {
 }
 
 // How far above the subfloor a step is, once it has its tread or its flooring.
-spec fn underfoot(job: Job, mark: LayoutMark) -> Int {
+spec fn underfoot(stair: Stair, mark: LayoutMark) -> Int {
+  job = stair.job
   match mark.notch_height {
+    some(height) if mark.step > stair.landing => deck_height(stair) + height + job.tread_thickness
     some(height) => height + job.tread_thickness
+    none if mark.step < stair.count() => deck_height(stair) + job.tread_thickness
     none => job.floor_height() + job.upper_flooring
   }
 }
 
-spec fn built_step(job: Job, marks: [LayoutMark], index: Int) -> Int {
+spec fn built_step(stair: Stair, marks: [LayoutMark], index: Int) -> Int {
   require 0 <= index < marks.size
 
-  below = if index == 0 { job.lower_flooring } else { underfoot(job, marks[index - 1]) }
-  underfoot(job, marks[index]) - below
+  below = if index == 0 { stair.job.lower_flooring } else { underfoot(stair, marks[index - 1]) }
+  underfoot(stair, marks[index]) - below
+}
+
+// From the lower subfloor to the top of the deck, before it's boarded.
+pub fn deck_height(stair: Stair) -> Int { stair.notch_height(stair.landing) }
+
+// From the landing's far edge toward the upper floor.
+pub fn deck_length(stair: Stair, turn: Turn) -> Int {
+  // It's under the whole landing and the upper stringer's whole foot, with less than a mark over.
+  spec heel = stair.top_flight().run() - stair.top_flight().foot_length()
+  claim if stair.job.turn == turn {
+    heel - stair.job.tape.mark < stair.floor_needed() - result <= heel
+  }
+
+  claim stair.job.tape.has_mark_at(result)
+
+  stair.job.tape.round_up(turn.width + stair.job.overhang() + stair.top_flight().foot_length())
 }
 
 // How far the top level cut is above the ceiling, which is the underside of the upper floor.
@@ -109,6 +141,9 @@ pub fn misses_upper_floor(stair: Stair) -> Bool {
 }
 
 pub fn marks_for(flight: Flight) -> List<LayoutMark> {
+  claim result.size == flight.count()
+  claim every index, mark in result { mark.step == flight.bottom + index + 1 }
+
   layout_marks(flight.stair)[flight.bottom..flight.top]
 }
 

@@ -1,6 +1,6 @@
 import ./job { Job }
 import ./model { Model }
-import ./samples { house }
+import ./samples { house, left_turn, turned_house }
 import ./steps { Count }
 import ./tape { mm }
 import ./variations { Variation }
@@ -52,12 +52,14 @@ test "rounding doesn't build up along the edge" {
 }
 
 test "each tick along the edge is at the tip of its notch" (variation: Variation) {
-  stair = variation.stair()
-  (job, marks) = (stair.job, layout_marks(stair))
-  (rise, run) = (F64(job.rise), F64(marks.size * stair.depth))
+  (stair, at) =
+    each((variation.stair(), 0), (variation.turned_stair(), 0), (variation.turned_stair(), 1))
+  (flight, surfaces) = (stair.flights()[at], Model(stair).flights()[at].surfaces)
+  (job, marks) = (stair.job, marks_for(flight))
+  (rise, run) = (F64(surfaces[marks.size] - surfaces[0]), F64(marks.size * stair.depth))
 
   // The tape runs from tip to tip. It starts square across the board from the stringer's toe.
-  tips = Model(stair).surfaces[1..].map(surface => F64(surface - job.tread_thickness))
+  tips = surfaces[1..].map(surface => F64(surface - job.tread_thickness))
   var exact = tips[0] * rise / (rise * rise + run * run).sqrt()
   for index, mark in marks {
     if index > 0 {
@@ -69,7 +71,7 @@ test "each tick along the edge is at the tip of its notch" (variation: Variation
     expect F64(mark.along_edge).is_near(exact, F64(job.tape.mark / 2 + 1))
   }
 
-  expect board_length(stair.top_flight()) == marks.map(mark => mark.along_edge).max()
+  expect board_length(flight) == marks.map(mark => mark.along_edge).max()
 }
 
 test "a stringer that's cut through its ticks has each notch within a mark of its height" (
@@ -101,4 +103,25 @@ test "a stringer that's given marks lies within its board" (variation: Variation
     expect 0.0 <= along <= F64(board_length(stair.top_flight()) + stair.job.tape.mark / 2 + 1)
     expect -drift <= across <= F64(stair.job.board_width) + drift
   }
+}
+
+test "the marks and the deck for a turn of five steps" {
+  stair = Stair(Job { ..turned_house, rise: 900 * mm }, 5, 240 * mm)
+  marks = layout_marks(stair)
+  expect marks.map(mark => mark.along_edge / mm) == [90, 390, 108, 408, 708]
+  expect marks.map(mark => mark.run / mm) == [0, 240, 0, 240, 480]
+  expect marks.map(mark => mark.notch_height)
+    == [some(150 * mm), none, some(180 * mm), some(360 * mm), none]
+  expect marks.map(mark => mark.finished_level / mm) == [180, 360, 540, 720, 900]
+
+  // The upper foot is 226.7 long.
+  expect (deck_height(stair), deck_length(stair, left_turn)) == (330 * mm, 1167 * mm)
+}
+
+test "a turn that's built from its marks and its deck has the straight stair's steps" (
+  variation: Variation,
+) {
+  turned = variation.turned_stair()
+  straight = Stair(variation.job(), turned.count(), turned.depth)
+  expect Model(turned).surfaces == Model(straight).surfaces
 }
