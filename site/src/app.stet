@@ -59,7 +59,11 @@ view Results(job: Job) {
   <Cutting stair={@stair}/>
   <p class="footnote muted">
     "The example limits aren't a building code, so enter the ones that apply where you build. "
-    "This page checks the shape of one straight flight, and not its strength, landings or rails."
+    if job.turn is none {
+      "This page checks the shape of one straight flight, and not its strength, landings or rails."
+    } else {
+      "This page checks the shape of the flights and the landing, and not their strength or rails."
+    }
   </p>
 }
 

@@ -1,14 +1,22 @@
 // What has been typed into the form, and how it becomes a job.
 import json { Json }
 import unicode
-import ./field { Field }
-import ./job { Ceiling, Job, Rise, StepLimit, greatest_step, highest_rise, least_step, lowest_rise }
+import ./field { Field, Shape }
+import ./job {
+  Ceiling, Job, Rise, StepLimit, Turn, Width, greatest_step, highest_rise, least_step, lowest_rise,
+  narrowest, widest,
+}
 import ./reading { read_length }
-import ./tape { Length, Tape }
+import ./tape { Length, Tape, longest }
 
 // A field that hasn't been typed in shows its example, so changing an example changes saved jobs
 // and links too.
-pub data Entries { tape: Tape = :sixteenth, typed: Map<Field, Text> = Map() }
+pub data Entries {
+  tape: Tape = :sixteenth,
+  shape: Shape = :straight,
+  typed: Map<Field, Text> = Map(),
+}
+
 pub Entries is Json
 
 pub data Mistake { key field: Field, message: Text }
@@ -18,12 +26,18 @@ pub fn Entries.text(self, field: Field) -> Text { @typed.get(field) else field.e
 
 fn Entries.length(self, field: Field) -> Length? { read_length(@text(field), @tape.unit) }
 
+// The form leaves out a field that the shape doesn't have.
+pub fn Entries.has(self, field: Field) -> Bool {
+  @shape != :straight or field is not :width | :side_room | :side_opening
+}
+
 // The form disables a field that isn't needed.
 pub fn Entries.needs(self, field: Field) -> Bool {
   // The opening can always be typed in, and that brings back the rest.
-  claim if field == :opening or not @text(:opening).is_blank() { result }
+  claim if field == :opening or (@has(field) and not @text(:opening).is_blank()) { result }
 
-  field is not :floor_thickness | :min_headroom or not @text(:opening).is_blank()
+  is_for_ceiling = field is :side_opening | :floor_thickness | :min_headroom
+  @has(field) and not (is_for_ceiling and @text(:opening).is_blank())
 }
 
 // An untouched example gives way to the new tape's own. Otherwise every length stays exactly as it
@@ -53,8 +67,17 @@ pub fn Entries.outcome(self) -> Outcome {
   // The limits that a stair is held to are the ones that were typed, and so is all the rest.
   claim if result is :job(job) {
     job.tape == @tape and every field: Field {
-      is_unused = job.ceiling is none and field is :floor_thickness | :min_headroom
+      is_unused = (job.ceiling is none
+          and field is :side_opening | :floor_thickness | :min_headroom)
+        or (@shape == :straight and field is :width | :side_room | :side_opening)
       is_unused or read_length(@text(field), @tape.unit) == length_in(job, field)
+    }
+  }
+
+  claim if result is :job(job) {
+    @shape == match job.turn {
+      some(turn) => if turn.goes_left { Shape.turn_left } else { Shape.turn_right }
+      none => Shape.straight
     }
   }
 
@@ -80,8 +103,11 @@ spec fn length_in(job: Job, field: Field) -> Int? {
     :lower_flooring => job.lower_flooring
     :upper_flooring => job.upper_flooring
     :room => job.room
+    :side_room => (try job.turn).side_room
     :opening => (try job.ceiling).opening
+    :side_opening => (try job.turn).side_opening
     :floor_thickness => (try job.ceiling).thickness
+    :width => (try job.turn).width
     :tread_thickness => job.tread_thickness
     :riser_thickness => job.riser_thickness
     :nosing => job.nosing
@@ -102,6 +128,14 @@ fn Entries.complaint(self, field: Field) -> Text? {
   is_step_limit = field is :min_height | :max_height | :min_depth | :max_depth
   if is_step_limit and StepLimit.of(length) is none {
     return "This has to be {@range_text(least_step, greatest_step)}."
+  }
+
+  if field == :width and Width.of(length) is none {
+    return "This has to be {@range_text(narrowest, widest)}."
+  }
+
+  if field == :side_opening and length < (try Width.of(try @length(:width))) {
+    return "This is less than the stair's width."
   }
 
   minimum = try @length(try minimum_for(field))
@@ -134,6 +168,7 @@ fn Entries.job(self, rise: Rise) -> Job {
       thickness: @known(:floor_thickness),
       min_headroom: @known(:min_headroom),
     }),
+    turn: @turn(),
     tread_thickness: @known(:tread_thickness),
     riser_thickness: @known(:riser_thickness),
     nosing: @known(:nosing),
@@ -144,5 +179,17 @@ fn Entries.job(self, rise: Rise) -> Job {
     max_depth: @known(:max_depth),
     min_throat: @known(:min_throat),
     min_foot_length: @known(:min_foot_length),
+  }
+}
+
+fn Entries.turn(self) -> Turn? {
+  if @shape == :straight { return none }
+  Turn {
+    goes_left: @shape == :turn_left,
+    width: @known(:width),
+    side_room: @known(:side_room),
+
+    // With no ceiling, it's open all the way.
+    side_opening: if @needs(:side_opening) { @known(:side_opening) } else { longest },
   }
 }

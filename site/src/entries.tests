@@ -1,23 +1,28 @@
-import ./samples { house, house_entries }
+import ./samples { house, house_entries, turned_house, turned_house_entries }
 
 fn mistakes_with(field: Field, text: Str) -> List<(Field, Text)> {
-  var entries = house_entries()
+  var entries = if house_entries().has(field) { house_entries() } else { turned_house_entries() }
   entries.typed[field] = text
   :mistakes(mistakes) = entries.outcome() else return []
   mistakes.map(mistake => (mistake.field, mistake.message))
 }
 
-test "each field goes to its place in the job" { expect house_entries().outcome() == :job(house) }
+test "each field goes to its place in the job" {
+  expect house_entries().outcome() == :job(house)
+  expect turned_house_entries().outcome() == :job(turned_house)
+}
 
-test "every tape's example is a job" (tape: Tape) { expect Entries { tape }.outcome() is :job(_) }
+test "every tape's example is a job" (tape: Tape, shape: Shape) {
+  expect Entries { tape, shape }.outcome() is :job(_)
+}
 
 // Saved jobs and links leave out the fields that weren't typed in, so they rely on these lengths.
 test "a field that was saved untouched keeps its length" {
   expect Field.all.map(field => Entries { tape: :millimeter }.text(field)).join(", ")
-    == "2650, 10, 18, 4000, 3300, 250, 32, 12, 20, 295, 160, 200, 240, 300, 2000, 125, 90"
+    == "2650, 10, 18, 4000, 2700, 3300, 2400, 250, 900, 32, 12, 20, 295, 160, 200, 240, 300, 2000, 125, 90"
   expect Field.all.map(field => Entries {}.text(field)).join(", ")
-    == `8' 9 1/2", 1/2, 3/4, 13', 10' 11", 10, 1, 3/4, 1, 11 1/4, 6 1/2, 7 3/4, 10, 12, 6' 8", 5`
-      + ", 3 1/2"
+    == `8' 9 1/2", 1/2, 3/4, 13', 9', 10' 11", 8', 10, 36, 1, 3/4, 1, 11 1/4, 6 1/2, 7 3/4, 10`
+      + `, 12, 6' 8", 5, 3 1/2`
 }
 
 test "a field that can't be read is named" (field: Field) {
@@ -43,15 +48,30 @@ test "lengths that make no stair are explained" {
   expect mistakes_with(:min_depth, "300").is_empty()
 }
 
-test "changing the tape changes no length" (tapes: List<Tape>) {
+test "a turn's width has a range, and has to fit in the side opening" {
+  expect mistakes_with(:width, each("299.999", "3000.001"))
+    == [(:width, "This has to be from 300 mm to 3000 mm.")]
+  expect mistakes_with(:width, "300").is_empty() and mistakes_with(:side_opening, "900").is_empty()
+  (field, text) = each((Field.side_opening, "899.999"), (Field.width, "3000"))
+  expect mistakes_with(field, text) == [(:side_opening, "This is less than the stair's width.")]
+}
+
+test "a straight stair doesn't read a turn's fields" {
   var entries = house_entries()
+  entries.typed[each(Field.width, Field.side_room, Field.side_opening)] = "wide"
+  expect entries.outcome() == :job(house)
+}
+
+test "changing the tape changes no length" (tapes: List<Tape>) {
+  var entries = turned_house_entries()
   for tape in tapes {
     entries.change_tape(tape)
-    expect entries.outcome() == :job(Job { ..house, tape })
+    expect entries.outcome() == :job(Job { ..turned_house, tape })
+    expect Entries { ..entries, shape: :straight }.outcome() == :job(Job { ..house, tape })
   }
 
   entries.change_tape(:millimeter)
-  expect entries == house_entries()
+  expect entries == turned_house_entries()
 }
 
 // What lengths are written with, so that generated text is often a length, or most of one.

@@ -2,6 +2,15 @@
 import json { Json }
 import ./tape { Unit }
 
+// A turn goes left or right as one climbs.
+pub table Shape | label: Str {
+  straight      | "Straight"
+  turn_left     | "Turn left"
+  turn_right    | "Turn right"
+}
+
+pub Shape is Json
+
 pub table Group | title: Str {
   floors        | "Floors"
   space         | "Space"
@@ -14,8 +23,11 @@ pub table Field   | group: Group | label: Str              | in_inches: Str | in
   lower_flooring  | :floors      | "Flooring below"        | "1/2"          | "10"
   upper_flooring  | :floors      | "Flooring above"        | "3/4"          | "18"
   room            | :space       | "Floor space"           | "13'"          | "4000"
+  side_room       | :space       | "Side space"            | "9'"           | "2700"
   opening         | :space       | "Ceiling opening"       | `10' 11"`      | "3300"
+  side_opening    | :space       | "Side opening"          | "8'"           | "2400"
   floor_thickness | :space       | "Upper floor depth"     | "10"           | "250"
+  width           | :space       | "Stair width"           | "36"           | "900"
   tread_thickness | :materials   | "Tread thickness"       | "1"            | "32"
   riser_thickness | :materials   | "Riser thickness"       | "3/4"          | "12"
   nosing          | :materials   | "Nosing"                | "1"            | "20"
@@ -42,6 +54,9 @@ pub table hint(field: Field) -> Str? {
   :floor_height                      => "Subfloor to subfloor"
   :lower_flooring or :upper_flooring => "0 if there's none to lay"
   :room                              => "Out from the edge of the upper floor"
+  :side_room                         => "Along the lower flight, from the wall beside the upper"
+  :side_opening                      => "From that same wall"
+  :width                             => "And the landing's"
   :opening                           => "Blank if there's no ceiling"
   :floor_thickness                   => "Ceiling to top of subfloor"
   :riser_thickness                   => "0 for open risers"

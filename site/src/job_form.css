@@ -33,6 +33,10 @@ small { font-size: 0.75rem; line-height: 1.3; }
 }
 
 /* Where all of it fits, the form stays beside the results, so that a change can be watched. */
-@media screen and (min-width: 900px) and (min-height: 76rem) {
+@media screen and (min-width: 900px) and (min-height: 82rem) {
+  .job-form:not(.turning) { position: sticky; top: 1rem; }
+}
+
+@media screen and (min-width: 900px) and (min-height: 95rem) {
   .job-form { position: sticky; top: 1rem; }
 }

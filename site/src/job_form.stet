@@ -1,10 +1,14 @@
-import ./field { Field, Group, hint }
+import ./field { Field, Group, Shape, hint }
 import ./prose { Prose }
 import ./session
 import ./tape { Tape }
 
 pub view JobForm() {
-  <aside class="job-form" aria-label="Measurements">
+  <aside
+    class="job-form"
+    class.turning={session.entered.shape != :straight}
+    aria-label="Measurements"
+  >
     <fieldset>
       <legend>"Your tape's smallest mark"</legend>
       <div class="segmented full">
@@ -21,10 +25,28 @@ pub view JobForm() {
         }
       </small>
     </fieldset>
+    <fieldset>
+      <legend>"Shape"</legend>
+      <div class="segmented full">
+        for shape in Shape.all {
+          <button
+            aria-pressed={shape == session.entered.shape}
+            on.click={session.change_shape(shape)}
+          >
+            {shape.label}
+          </button>
+        }
+      </div>
+      if session.entered.shape != :straight {
+        <small class="full muted">"A quarter turn at a square landing, as you climb."</small>
+      }
+    </fieldset>
     for group in Group.all {
       <fieldset>
         <legend>{group.title}</legend>
-        for field in Field.all if field.group == group { <LengthField field={field}/> }
+        for field in Field.all if field.group == group and session.entered.has(field) {
+          <LengthField field={field}/>
+        }
       </fieldset>
     }
     <button class="primary see-stair" on.click={Window.scroll_to("results")}>

@@ -4,8 +4,10 @@ with test_tabs
 
 test "scrolling the page brings every field into view, whatever the window's size" {
   set_time_limit(2m)
-  (width, height) = each((1280, 800), (900, 400), (1920, 1080), (2560, 1440))
+  (width, height) =
+    each((1280, 800), (900, 400), (1920, 1080), (2560, 1440), (1920, 1312), (2560, 1520))
   tab = open_tab("/")
+  tab.click(each("Straight", "Turn left"))
   tab.resize(width, height)
 
   // The wheel is turned over the results, just far enough to reach the last field.

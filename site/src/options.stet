@@ -17,11 +17,14 @@ pub view Options(plan: Plan, shown: Stair) {
         <p>
           "The recommended stair has {best.count()} steps, counting the one onto the upper floor."
         </p>
-      } else if plan.allows_one_step {
+      } else if plan.allows_one_step and plan.job.turn is none {
         <h2>"No stair of two or more steps fits"</h2>
       } else {
         <h2 class="danger">"No stair fits"</h2>
         <p>"Every step count breaks a limit. Pick one to see where it goes wrong."</p>
+        if plan.job.turn is not none and plan.options[0].count() == plan.job.fewest_steps() {
+          <p>"A turn takes at least four steps."</p>
+        }
       }
       if plan.allows_one_step {
         <p>
@@ -55,6 +58,7 @@ view Option(stair: Stair, is_recommended: Bool, is_shown: Bool) {
     <span class="count"><b>"{stair.count()}"</b>" steps"</span>
     <span class="size"><Prose text="{wording.step_heights(stair)} high"/></span>
     <span class="size"><Prose text="{stair.job.tape.show(stair.depth)} deep"/></span>
+    if stair.job.turn is not none { <span class="size">"Landing at step {stair.landing}"</span> }
     <span class="outcome">
       if is_recommended {
         <span class="best"><Icon name={icons.star}/>"Recommended"</span>

@@ -46,6 +46,14 @@ pub fn house_entries() -> Entries {
   Entries { tape: :millimeter, typed: Map.of(lengths, ((field, length)) => (field, "{length}")) }
 }
 
+pub fn turned_house_entries() -> Entries {
+  var entries = Entries { ..house_entries(), shape: :turn_left }
+  entries.typed[:width] = "900"
+  entries.typed[:side_room] = "2600"
+  entries.typed[:side_opening] = "2200"
+  entries
+}
+
 // The table of marks for the example that the page opens on.
 pub const example_marks: List<Text> = [
   `1 | 4 1/4" | 7" | 0" | 7 1/2" | 7 1/2"`,

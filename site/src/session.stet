@@ -7,7 +7,7 @@ import widgets/dialog
 import widgets/toasts
 import ./choice { Choice }
 import ./entries { Entries }
-import ./field { Field }
+import ./field { Field, Shape }
 import ./tape { Tape }
 
 data Work { entries: Entries = Entries {}, choice: Choice? = none }
@@ -31,13 +31,15 @@ pub fn change_tape(tape: Tape) {
   @work.change(it => it.entries.change_tape(tape))
 }
 
+pub fn change_shape(shape: Shape) { @work.change(it => it.entries.shape = shape) }
+
 pub fn choose(choice: Choice?) { @work.change(it => it.choice = choice) }
 
 pub action start_over() {
   skip if running
 
   if await may_replace_work("Start over from the example?") {
-    @work.set(Work { entries: Entries { tape: @entered.tape } })
+    @work.set(Work { entries: Entries { tape: @entered.tape, shape: :straight } })
   }
 }
 

@@ -1,6 +1,6 @@
 // Helpers for the page tests.
 import json
-import test_tabs { BrowserTab, css, open_blank_tab }
+import test_tabs { BrowserTab, css, open_blank_tab, open_tab }
 import ./samples { house_entries }
 
 // Opens the page with the house from samples.tests already entered.
@@ -8,6 +8,14 @@ pub fn open_house() -> BrowserTab {
   tab = open_blank_tab()
   tab.store(:local, "stairs-that-fit", "\{\"entries\": {json.encode(house_entries())}}")
   tab.visit("/")
+  tab
+}
+
+// Opens the example with a left turn, and types each text into the field with that label.
+pub fn open_turn(changes: [(Str, Str)]) -> BrowserTab {
+  tab = open_tab("/")
+  tab.click("Turn left")
+  for (label, text) in changes { tab.type(label, text) }
   tab
 }
 
