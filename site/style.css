@@ -71,9 +71,9 @@ main { gap: 2rem; }
 .footnote { font-size: 0.85rem; }
 .mistakes { padding: 2rem; border: 1px dashed var(--input); border-radius: 12px; }
 .chosen header { min-height: 2.25rem; }
-.depth-slider { display: grid; grid-template-columns: auto 1fr 5rem; gap: 1rem; align-items: center; }
-.depth-slider input { width: 100%; }
-.depth-slider output { font-weight: 700; text-align: end; white-space: nowrap; }
+.slider { display: grid; grid-template-columns: 5.5rem 1fr 5rem; gap: 1rem; align-items: center; }
+.slider input { width: 100%; }
+.slider output { font-weight: 700; text-align: end; white-space: nowrap; }
 .verdict { display: inline-flex; gap: 0.35rem; align-items: center; vertical-align: top; }
 .ledger { margin-inline: 0; padding: 0; border: 1px solid var(--border); border-radius: 12px; }
 .ledger :is(th, td) { height: auto; padding: 0.45rem 1rem; }

@@ -13,7 +13,12 @@ import ./wording
 pub view ChosenStair(plan: Plan, stair: Stair) {
   <section class="chosen">
     <header class="row">
-      <h2>"{stair.count()} steps at {wording.pitch(stair)}"</h2>
+      <h2>
+        "{stair.count()} steps at {wording.pitch(stair)}"
+        if stair.job.turn is some(turn) {
+          ", turning {wording.direction(turn)} at step {stair.landing}"
+        }
+      </h2>
       if plan.recommended is some(best) and best != stair {
         <button class="small end screen-only" on.click={session.choose(none)}>
           "Back to the recommended stair"
@@ -28,19 +33,27 @@ pub view ChosenStair(plan: Plan, stair: Stair) {
         "round the opening, and not against a roof or another flight above."
       </p>
     }
-    <DepthSlider stair={stair}/>
+    <Sliders stair={stair}/>
 
-    // This comes last, so that the slider doesn't jump when it appears.
+    // This comes last, so that the sliders don't jump when it appears.
     <Warning stair={stair}/>
   </section>
 }
 
-view DepthSlider(stair: Stair) {
+view Sliders(stair: Stair) {
   tape = stair.job.tape
   (shallowest, deepest) = depth_range(stair.job)
+  (lowest, highest) = stair.landing_range()
+
+  // Each slider leaves the other where it is.
+  shown = Choice {
+    count: stair.count(),
+    depth: stair.depth,
+    landing: if stair.job.turn is none { none } else { stair.landing },
+  }
 
   if shallowest < deepest {
-    <div class="depth-slider screen-only">
+    <div class="slider screen-only">
       <label for="depth">"Step depth"</label>
       <input
         id="depth"
@@ -49,9 +62,25 @@ view DepthSlider(stair: Stair) {
         max={deepest / tape.mark}
         aria-valuetext={tape.show(stair.depth)}
         value={stair.depth / tape.mark}
-        on.input={session.choose(Choice { count: stair.count(), depth: value * tape.mark })}
+        on.input={session.choose(Choice { ..shown, depth: value * tape.mark })}
       />
       <output for="depth">{tape.show(stair.depth)}</output>
+    </div>
+  }
+
+  if lowest < highest {
+    <div class="slider screen-only">
+      <label for="landing">"Landing"</label>
+      <input
+        id="landing"
+        type="range"
+        min={lowest}
+        max={highest}
+        aria-valuetext="Step {stair.landing}"
+        value={stair.landing}
+        on.input={session.choose(Choice { ..shown, landing: value })}
+      />
+      <output for="landing">"Step {stair.landing}"</output>
     </div>
   }
 }

@@ -1,5 +1,5 @@
 import test_tabs { css, open_blank_tab, open_tab }
-import ./visits { open_house, rows }
+import ./visits { link_from, open_house, rows }
 
 with test_tabs
 
@@ -7,12 +7,7 @@ fn link_to_house() -> Text {
   tab = open_house()
   tab.click(css("#steps-15"))
   tab.type("Step depth", "230")
-  tab.click("Copy link")
-  link = tab.copied() else panic("nothing was copied")
-
-  // The link has to name its site, though a test's tab is opened by the path alone.
-  (_, some(site_and_path)) = link.cut_text("://") else panic("the link has no site")
-  "/{site_and_path.cut('/').1 else ""}"
+  link_from(tab)
 }
 
 test "a link opens the same stair, and a reload keeps what's changed afterward" {

@@ -57,7 +57,7 @@ pub fn Stair.landing_range(self) -> (Int, Int) {
 pub fn Stair.landing_at(self, landing: Int) -> Stair {
   proved require can_land_at(@job, @steps.heights.size, landing)
 
-  Stair { ..self, landing }
+  Stair { ..copy self, landing }
 }
 
 pub fn Stair.count(self) -> Count { @steps.count() }

@@ -1,6 +1,6 @@
 // A stair that turns at a landing, as the page shows it. The figures are the owner's.
-import test_tabs { BrowserTab, css }
-import ./visits { open_turn, rows }
+import test_tabs { BrowserTab, css, open_blank_tab, open_tab }
+import ./visits { link_from, open_turn, rows }
 
 with test_tabs
 
@@ -53,6 +53,9 @@ test "an opening has to reach the landing's far edge to clear it" {
   expect figure(tab, "Min headroom") == `86 1/8"`
   tab.type("Ceiling opening", "97 11/16")
   expect tab.is_visible("No stair fits")
+  tab.click(css("#steps-14"))
+  tab.type("Landing", "7")
+  expect figure(tab, "Min headroom") == `42 1/8"`
 }
 
 test "a side opening of just the stair's width needs a low landing, and a smaller one is refused" {
@@ -99,4 +102,57 @@ test "steps from a deck turn halfway, and a lower deck lists only four" {
   expect tab.is_visible("No stair fits") and tab.is_visible("A turn takes at least four steps.")
   expect tab.count(css(".option")) == 1
   expect card(tab, 4).ends_with(`deep | Landing at step 2 | Min step height: 1 3/16" under`)
+}
+
+test "moving the landing keeps the depth, and names what that breaks" {
+  tab = open_turn([])
+  expect card(tab, 15) == `10 7/8" deep | Landing at step 7 | Recommended`
+  tab.type("Landing", "8")
+  expect tab.texts(css("output, .chosen .alert")) == [
+    `10 7/8"`,
+    "Step 8",
+    `This stair doesn't fit. Side space: 5 7/8" over. Min headroom: 3 5/8" under.`,
+  ]
+  tab.type("Landing", "6")
+  expect tab.count(css(".alert")) == 0 and figure(tab, "Min headroom") == `90 7/16"`
+  tab.type("Landing", "5")
+  expect tab.texts(css(".chosen .alert"))
+    == [`This stair doesn't fit. Min headroom: 20 1/4" under.`]
+  tab.type("Step depth", "160")
+  expect tab.texts(css("output")) == [`10"`, "Step 5"]
+  tab.click("Back to the recommended stair")
+  tab.type("Step depth", "192")
+  expect tab.texts(css("output")) == [`12"`, "Step 7"]
+}
+
+test "the shape and a chosen landing are saved and linked" {
+  tab = open_turn([])
+  tab.click("Turn right")
+  tab.type("Landing", "8")
+  sheet = tab.texts(css("main"))
+  expect tab.texts(css(".chosen h2")) == ["15 steps at 33.0°, turning right at step 8"]
+  expect open_tab(link_from(tab), browser: "phone").texts(css("main")) == sheet
+  tab.reload()
+  expect tab.texts(css("main")) == sheet
+  tab.click("Start over")
+  expect tab.attribute("Straight", "aria-pressed") == "true"
+}
+
+test "a landing that the count can't have is passed over, and a job with no shape is straight" {
+  (entries, landing, shown) = each(
+    (`{"shape":"turn_left"}`, 1, `10 7/8", Step 7`),
+    (`{"shape":"turn_left"}`, 2, `10 7/8", Step 2`),
+    (`{"shape":"turn_left"}`, 13, `10 7/8", Step 13`),
+    (`{"shape":"turn_left"}`, 14, `10 7/8", Step 7`),
+    (`{"tape":"sixteenth","typed":[]}`, 8, `10"`),
+  )
+  tab = open_blank_tab()
+  tab.store(
+    :local,
+    "stairs-that-fit",
+    "\{\"entries\":{entries},\"choice\":\{\"count\":15,\"landing\":{landing}}}",
+  )
+  tab.visit("/")
+  expect tab.texts(css("output")).join(", ") == shown
+    and tab.has_text(css(".chosen h2"), "15 steps")
 }

@@ -19,6 +19,15 @@ pub fn open_turn(changes: [(Str, Str)]) -> BrowserTab {
   tab
 }
 
+pub fn link_from(tab: BrowserTab) -> Text {
+  tab.click("Copy link")
+  link = tab.copied() else panic("nothing was copied")
+
+  // The link has to name its site, though a test's tab is opened by the path alone.
+  (_, some(site_and_path)) = link.cut_text("://") else panic("the link has no site")
+  "/{site_and_path.cut('/').1 else ""}"
+}
+
 pub fn number(tab: BrowserTab, selector: Str, attribute: Str) -> F64 {
   tab.attribute(css(selector), attribute)?.to_float() else panic("{selector} has no {attribute}")
 }

@@ -1,7 +1,7 @@
 // Puts a stair's figures into words. Clearances are rounded down to the tape and shortfalls are
 // rounded up, so that neither looks better than it is.
 import ./flight { Flight }
-import ./job { Ceiling }
+import ./job { Ceiling, Turn }
 import ./limits { Check, Limit, check }
 import ./stair { Stair }
 import ./tape { Tape }
@@ -17,6 +17,10 @@ pub fn step_heights(stair: Stair) -> Text {
 }
 
 pub fn pitch(stair: Stair) -> Text { "{stair.pitch().to_degrees().to_fixed(1)}°" }
+
+pub fn direction(turn: Turn) -> Str {
+  if turn.goes_left { "left" } else { "right" }
+}
 
 pub fn shown_headroom(stair: Stair, ceiling: Ceiling) -> Int {
   shown_clearance(stair.job.tape, stair.headroom(ceiling), ceiling.min_headroom)
