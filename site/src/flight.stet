@@ -21,6 +21,17 @@ pub fn Flight.new(stair: Stair, bottom: Int, top: Int) -> Flight {
   Flight { stair, bottom, top }
 }
 
+// What a flight's stringer is called, what it stands on and climbs to, and what it passes under.
+pub table Role | stringer: Str    | base: Str  | arrival: Str  | opening: Str {
+  only         | "stringer"       | "subfloor" | "upper floor" | "opening"
+  lower        | "lower stringer" | "subfloor" | "landing"     | "side opening"
+  upper        | "upper stringer" | "deck"     | "upper floor" | "opening"
+}
+
+pub fn Flight.role(self) -> Role {
+  if @bottom > 0 { :upper } else if @top < @stair.count() { :lower } else { :only }
+}
+
 pub fn Flight.heights(self) -> [Int] { @stair.steps.heights[@bottom..@top] }
 
 // Each height once.
@@ -114,7 +125,7 @@ pub fn Flight.notch_height(self, step: Int) -> Int {
 
 pub fn Flight.first_notch(self) -> Int { @notch_height(@bottom + 1) }
 
-// Whether the cut down the front of the stringer reaches the subfloor before it leaves the board.
+// Whether the cut down the front of the stringer reaches its foot before it leaves the board.
 pub fn Flight.has_foot(self) -> Bool {
   claim result == can_stand(@stair, @bottom, @top)
 
@@ -133,7 +144,7 @@ pub fn Flight.has_foot(self) -> Bool {
   front > 0 and across_board(front, shortest, depth) < width
 }
 
-// The level cut that stands on the subfloor, rounded down to a tick.
+// The level cut that stands on the subfloor or the deck, rounded down to a tick.
 pub fn Flight.foot_length(self) -> Int {
   claim every length: Int {
     has_foot_length(@stair, @bottom, @top, length) == (length <= result)

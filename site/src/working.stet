@@ -1,9 +1,10 @@
 // The arithmetic behind the chosen stair, written out so that it can be checked with a pencil.
 import ./flight { Flight }
-import ./job { Ceiling }
+import ./job { Ceiling, Turn }
 import ./plan { ideal_height, ideal_stride }
 import ./prose { Prose }
 import ./stair { Stair }
+import ./stringer
 import ./wording { shown_foot_length, shown_headroom, shown_throat }
 
 data Sum { key title: Text, figures: Text, reason: Text }
@@ -25,11 +26,20 @@ pub view Working(stair: Stair) {
 
 fn sums(stair: Stair) -> List<Sum> {
   var all: List<Sum> = [total_rise(stair), step_heights(stair), stride(stair), floor_needed(stair)]
+  if stair.job.turn is some(turn) { all.push(side_needed(stair, turn)) }
   if stair.job.ceiling is some(ceiling) {
     all.extend([ceiling_height(stair, ceiling), headroom(stair, ceiling)])
   }
 
-  all + [first_cut(stair), throat(stair.top_flight()), foot_length(stair.top_flight())]
+  for flight in stair.flights() {
+    whose = if stair.job.turn is none { "" } else { ", {flight.role().stringer}" }
+    for sum in [first_cut(flight), throat(flight), foot_length(flight)] {
+      all.push(Sum { ..sum, title: "{sum.title}{whose}" })
+    }
+  }
+
+  if stair.job.turn is some(turn) { all.extend([deck_height(stair), deck_length(stair, turn)]) }
+  all
 }
 
 fn total_rise(stair: Stair) -> Sum {
@@ -77,13 +87,30 @@ fn stride(stair: Stair) -> Sum {
 }
 
 fn floor_needed(stair: Stair) -> Sum {
-  (job, tape) = (stair.job, stair.job.tape)
   Sum {
     title: "Floor needed",
-    figures: "{stair.top_flight().treads()} × {tape.show(stair.depth)} + {tape.show(job.riser_thickness)}"
-      + " + {tape.show(job.nosing)} = {tape.show(stair.floor_needed())}",
-    reason: "The treads, plus the first riser and nosing. The last step needs no tread.",
+    figures: space_for(stair.top_flight(), stair.floor_needed()),
+    reason: if stair.job.turn is none {
+      "The treads, plus the first riser and nosing. The last step needs no tread."
+    } else {
+      "The upper flight's treads, plus its first riser and nosing, plus the landing."
+    },
   }
+}
+
+fn side_needed(stair: Stair, turn: Turn) -> Sum {
+  Sum {
+    title: "Side space needed",
+    figures: space_for(stair.first_flight(), stair.side_needed(turn)),
+    reason: "The lower flight's treads, plus its first riser and nosing, plus the landing.",
+  }
+}
+
+fn space_for(flight: Flight, needed: Int) -> Text {
+  (job, tape) = (flight.stair.job, flight.stair.job.tape)
+  landing = if job.turn is some(turn) { " + {tape.show(turn.width)}" } else { "" }
+  "{flight.treads()} × {tape.show(flight.stair.depth)} + {tape.show(job.riser_thickness)}"
+    + " + {tape.show(job.nosing)}{landing} = {tape.show(needed)}"
 }
 
 fn ceiling_height(stair: Stair, ceiling: Ceiling) -> Sum {
@@ -100,24 +127,40 @@ fn headroom(stair: Stair, ceiling: Ceiling) -> Sum {
   Sum {
     title: "Tightest headroom",
     figures: clearance(stair, stair.job.height_of(ceiling), shown_headroom(stair, ceiling)),
-    reason: if ceiling.opening >= stair.top_flight().line_end() {
-      "The opening clears the whole line of the nosings, so the ceiling is only over the floor."
-    } else if ceiling.opening > stair.floor_needed() {
-      "The ceiling, less the line of the nosings under the end of the opening, rounded down. "
-        + "The line runs on to the floor, one step depth past the first nosing."
-    } else {
-      "The ceiling, less the line of the nosings under the end of the opening, rounded down."
-    },
+    reason: headroom_reason(stair, ceiling),
   }
 }
 
-fn first_cut(stair: Stair) -> Sum {
-  (job, tape) = (stair.job, stair.job.tape)
+fn headroom_reason(stair: Stair, ceiling: Ceiling) -> Text {
+  (flight, out) = stair.tightest_place(ceiling)
+  opening = flight.role().opening
+  if out >= flight.line_end() {
+    return if flight.role() == :upper {
+      "The opening ends short of the landing's far edge, so this is the ceiling, less the landing."
+    } else {
+      "The {opening} clears the whole line of the nosings, so the ceiling is only over the floor."
+    }
+  }
+
+  under = "The ceiling, less the line of the nosings under the end of the {opening}, rounded down."
+  if out <= flight.length() { return under }
+  below = if flight.role() == :upper { "landing" } else { "floor" }
+  "{under} The line runs on to the {below}, one step depth past the first nosing."
+}
+
+fn first_cut(flight: Flight) -> Sum {
+  (job, tape) = (flight.stair.job, flight.stair.job.tape)
+  (covering, thickness) = if flight.role() == :upper {
+    ("tread stock", job.tread_thickness)
+  } else {
+    ("flooring", job.lower_flooring)
+  }
+
   Sum {
     title: "First notch",
-    figures: "{tape.show(stair.steps.level(1))} − {tape.show(job.tread_thickness)}"
-      + " + {tape.show(job.lower_flooring)} = {tape.show(stair.notch_height(1))}",
-    reason: "The first step, less its tread, plus the flooring that's laid round the stringer.",
+    figures: "{tape.show(flight.heights()[0])} − {tape.show(job.tread_thickness)}"
+      + " + {tape.show(thickness)} = {tape.show(flight.first_notch())}",
+    reason: "The first step, less its tread, plus the {covering} that's laid round the stringer.",
   }
 }
 
@@ -141,7 +184,7 @@ fn foot_length(flight: Flight) -> Sum {
     return Sum {
       title,
       figures: "{flight.treads()} × {depth} = {length}",
-      reason: "The stringer's whole run stands on the subfloor.",
+      reason: "The stringer's whole run stands on the {flight.role().base}.",
     }
   }
 
@@ -152,8 +195,30 @@ fn foot_length(flight: Flight) -> Sum {
     title,
     figures: "({tape.show(stair.job.board_width)} × √(({height})² + ({depth})²)"
       + " − {tape.show(flight.first_notch())} × {depth}) ÷ {height} = {length}",
-    reason: "The level cut on the subfloor, from the stringer's width and its first notch. "
+    reason: "The level cut on the {flight.role().base}, from the stringer's width and its first notch. "
       + "It's for the step height that makes it shortest, rounded down.",
+  }
+}
+
+fn deck_height(stair: Stair) -> Sum {
+  (job, tape) = (stair.job, stair.job.tape)
+  Sum {
+    title: "Deck height",
+    figures: "{tape.show(stair.steps.level(stair.landing))} − {tape.show(job.tread_thickness)}"
+      + " + {tape.show(job.lower_flooring)} = {tape.show(stringer.deck_height(stair))}",
+    reason: "The landing's level, less its tread stock, plus the flooring below.",
+  }
+}
+
+fn deck_length(stair: Stair, turn: Turn) -> Sum {
+  (job, tape) = (stair.job, stair.job.tape)
+  length = stringer.deck_length(stair, turn)
+  Sum {
+    title: "Deck length",
+    figures: "{tape.show(turn.width)} + {tape.show(job.riser_thickness)} + {tape.show(job.nosing)}"
+      + " + {tape.show(length - turn.width - job.overhang())} = {tape.show(length)}",
+    reason: "The landing, a riser, a nosing and the upper stringer's foot. "
+      + "The foot is rounded up here, so that all of it is on the deck.",
   }
 }
 

@@ -1,5 +1,5 @@
-import test_tabs { css, open_tab }
-import ./visits { open_house }
+import test_tabs { BrowserTab, css, open_tab }
+import ./visits { open_house, open_turn }
 
 with test_tabs
 
@@ -49,4 +49,46 @@ test "the foot is worked from the step that makes it shortest, unless it's the w
   tab.click("1 mm")
   tab.type(label, text)
   expect tab.texts(css(".figures")).last() == figures
+}
+
+fn titled_sums(tab: BrowserTab) -> List<Text> {
+  tab.texts(css(".working :is(dt, .figures)")).chunks(2).map(pair => pair.join(": "))
+}
+
+test "a turn's working has both spaces, both stringers and the deck" {
+  expect titled_sums(open_turn([("Floor space", "10'")]))[3..] == [
+    `Floor needed: 7 × 10 7/8" + 3/4" + 1" + 36" = 113 7/8"`,
+    `Side space needed: 6 × 10 7/8" + 3/4" + 1" + 36" = 103"`,
+    `Ceiling height: 105 1/2" − 10" − 1/2" = 95"`,
+    `Tightest headroom: 95" − 11 9/16" = 83 7/16"`,
+    `First notch, lower stringer: 7" − 1" + 1/2" = 6 1/2"`,
+    `Throat, lower stringer: 11 1/4" − 5 15/16" = 5 5/16"`,
+    `Foot length, lower stringer: (11 1/4" × √((7 1/16")² + (10 7/8")²) − 6 1/2" × 10 7/8")`
+      + ` ÷ 7 1/16" = 10 5/8"`,
+    `First notch, upper stringer: 7" − 1" + 1" = 7"`,
+    `Throat, upper stringer: 11 1/4" − 5 15/16" = 5 5/16"`,
+    `Foot length, upper stringer: (11 1/4" × √((7 1/16")² + (10 7/8")²) − 7" × 10 7/8")`
+      + ` ÷ 7 1/16" = 9 7/8"`,
+    `Deck height: 49 3/8" − 1" + 1/2" = 48 7/8"`,
+    `Deck length: 36" + 3/4" + 1" + 9 15/16" = 47 11/16"`,
+  ]
+}
+
+test "a least foot of 10 leaves the lower one longer" {
+  feet = titled_sums(open_turn([("Min foot length", "10")])).filter(it => it.starts_with("Foot"))
+  expect feet.size == 2 and feet[0].ends_with(`= 10 3/4"`) and feet[1].ends_with(`= 10"`)
+}
+
+test "the working says where a turn's headroom is tightest" {
+  // The landing is from 77 7/8" to 113 7/8" out.
+  tab = open_turn([("Landing", "6"), ("Landing", "7")])
+  for (opening, words) in [
+    ("60", "under the end of the opening, rounded down."),
+    ("80", "runs on to the landing, one step depth past the first nosing."),
+    ("100", "the ceiling, less the landing."),
+    ("120", "under the end of the side opening, rounded down."),
+  ] {
+    tab.type("Ceiling opening", opening)
+    expect tab.texts(css(".reason"))[6].ends_with(words)
+  }
 }
