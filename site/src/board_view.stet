@@ -31,7 +31,11 @@ fn Bench.laid(self, flight: Flight, run: Int, height: Int) -> Point {
 }
 
 pub view BoardView(flight: Flight) {
-  <div class="drawing board-view" role="img" aria-label="The stringer, marked out on its board">
+  <div
+    class="drawing board-view"
+    role="img"
+    aria-label="The {flight.role().stringer}, marked out on its board"
+  >
     <WholeBoard flight={flight}/>
     <LowerEnd flight={flight}/>
   </div>

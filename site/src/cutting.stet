@@ -3,27 +3,63 @@ import extra/data_table
 import extra/zoomable { Zoomable }
 import ./board_view { BoardView }
 import ./chosen_stair { Warning }
+import ./flight { Flight }
+import ./job { Turn }
 import ./stair { Stair }
 import ./steps { most_steps }
-import ./stringer { board_length, layout_marks, misses_upper_floor, top_cut_above }
+import ./stringer {
+  board_length, deck_height, deck_length, marks_for, misses_upper_floor, top_cut_above,
+}
 import ./wording
 
 // The table has no buttons for paging, so its one page has to hold the longest stair.
 const every_row = data_table.Query { page_size: most_steps }
 
 pub view Cutting(stair: Stair) {
-  <section class="cutting">
-    <h2>"Marking the stringer"</h2>
+  if stair.job.turn is some(turn) { <Deck stair={stair} turn={turn}/> }
+  for flight in stair.flights() key flight.role().name { <Stringer flight={flight}/> }
+}
+
+view Deck(stair: Stair, turn: Turn) {
+  tape = stair.job.tape
+
+  <section class="deck">
+    <h2>"Building the landing"</h2>
     <Warning stair={stair}/>
-    if stair.top_flight().can_be_cut() {
-      <Instructions stair={stair}/>
-      <Zoomable label="Stringer" class="sheet"><BoardView flight={stair.top_flight()}/></Zoomable>
-      <MarkTable stair={stair}/>
+    <ol class="instructions">
+      <li>
+        "Build a deck with its top " <b>{tape.show(deck_height(stair))}</b>
+        " above the lower subfloor, " <b>{tape.show(turn.width)}</b> " wide and "
+        <b>{tape.show(deck_length(stair, turn))}</b> " long."
+      </li>
+      <li>
+        "Set it lengthwise along the wall, with its far end "
+        <b>{tape.show(stair.floor_needed())}</b>
+        " out from the upper floor's edge. Board it with tread stock, round the upper stringer, "
+        "to make step {stair.landing}."
+      </li>
+    </ol>
+  </section>
+}
+
+view Stringer(flight: Flight) {
+  role = flight.role()
+
+  <section class="cutting flight-{role.name}">
+    <h2>"Marking the {role.stringer}"</h2>
+    <Warning stair={flight.stair}/>
+    if flight.can_be_cut() {
+      <Instructions flight={flight}/>
+      <Zoomable label={wording.titled("Stringer", flight)} class="sheet">
+        <BoardView flight={flight}/>
+      </Zoomable>
+      <MarkTable flight={flight}/>
       <p class="footnote muted">
         "Marks along the edge are rounded to your tape, and can leave a notch up to a mark out, "
         "so trim or shim each one to its height. "
-        "Notch height and run check the cut stringer as it stands, up from the subfloor and back "
+        "Notch height and run check the cut stringer as it stands, up from the {role.base} and back "
         "from its front. Step height and level are finished sizes, with the treads and flooring laid."
+        if role == :upper { " Levels are from the lower floor." }
       </p>
     } else {
       <p>"This stringer can't be cut from this board, so there are no marks to give."</p>
@@ -31,15 +67,21 @@ pub view Cutting(stair: Stair) {
   </section>
 }
 
-view Instructions(stair: Stair) {
+view Instructions(flight: Flight) {
+  (stair, role) = (flight.stair, flight.role())
   (job, tape) = (stair.job, stair.job.tape)
-  top_cut = stair.notch_height(stair.count() - 1) - job.floor_height()
+  (edge, edge_height) = if role == :lower {
+    ("deck", deck_height(stair))
+  } else {
+    ("upper subfloor", job.floor_height())
+  }
+
+  top_cut = stair.notch_height(flight.top - 1) - edge_height
 
   <ol class="instructions">
     <li>
       "Take a board " <b>{tape.show(job.board_width)}</b> " wide and at least "
-      <b>{tape.show(board_length(stair.top_flight()))}</b>
-      " long. Hook the tape on its squared end, "
+      <b>{tape.show(board_length(flight))}</b> " long. Hook the tape on its squared end, "
       "and tick every mark along the edge without moving it."
     </li>
     <li>
@@ -48,17 +90,21 @@ view Instructions(stair: Stair) {
       "Carry the last upright line right across the board."
     </li>
     <li>
-      "Go down " <b>{tape.show(stair.notch_height(1))}</b> " from the first tick, and cut the foot "
-      "level there. That already allows for the tread and the flooring, so take no more off."
+      "Go down " <b>{tape.show(flight.first_notch())}</b> " from the first tick, and cut the foot "
+      "level there. That already allows for the tread and the {role.covering}, so take no more off."
     </li>
     <li>
-      "Stand the stringer on the subfloor. Its top level cut should be "
+      "Stand the stringer on the {role.base}. Its top level cut should be "
       <b>{tape.show(top_cut.abs())}</b>
-      " {if top_cut > 0 { "above" } else { "below" }} the top of the upper subfloor. "
-      <UpperEdge stair={stair}/>
+      " {if top_cut > 0 { "above" } else { "below" }} the top of the {edge}. "
+      if role == :lower {
+        "Check that the deck's edge reaches down to the stringer."
+      } else {
+        <UpperEdge stair={stair}/>
+      }
     </li>
     <li>
-      "Finish the upper floor with its nosing " <b>{tape.show(job.overhang())}</b>
+      "Finish the {role.arrival} with its nosing " <b>{tape.show(job.overhang())}</b>
       " out from the edge that the stringer meets, so that the top tread is as deep as the rest."
     </li>
   </ol>
@@ -79,7 +125,7 @@ view UpperEdge(stair: Stair) {
   }
 }
 
-view MarkTable(stair: Stair) {
+view MarkTable(flight: Flight) {
   live columns = [
     data_table.column("step", "Step", sortable: false),
     data_table.column("along_edge", "Along the edge", sortable: false, cell_class: "along-edge"),
@@ -88,17 +134,22 @@ view MarkTable(stair: Stair) {
     data_table.column("step_height", "Step height", sortable: false),
     data_table.column("finished_level", "Step level", sortable: false),
   ]
-  live table = data_table.table(layout_marks(stair), mark => "{mark.step}", @columns, every_row)
+  live table = data_table.table(marks_for(flight), mark => "{mark.step}", @columns, every_row)
 
-  <data_table.Table table={@table} label="Layout marks" cards={false} class="ledger pin-first">
+  <data_table.Table
+    table={@table}
+    label={wording.titled("Layout marks", flight)}
+    cards={false}
+    class="ledger pin-first"
+  >
     view cell(mark, field) {
-      tape = stair.job.tape
+      tape = flight.stair.job.tape
       match field {
         "along_edge" => "{tape.show(mark.along_edge)}"
         "notch_height" => if mark.notch_height is some(height) {
           {tape.show(height)}
         } else {
-          "upper floor"
+          {flight.role().arrival}
         }
         "run" => "{tape.show(mark.run)}"
         "step_height" => "{tape.show_readable(mark.step_height)}"

@@ -2,7 +2,7 @@ import test_tabs { BrowserTab, css }
 import ./reading { read_length }
 import ./samples { house }
 import ./tape { mm }
-import ./visits { corners, number, open_house, rows }
+import ./visits { corners, number, open_house, open_turn, rows }
 
 with test_tabs
 
@@ -110,4 +110,78 @@ fn lengths(tab: BrowserTab, selector: Str) -> List<Int> {
 test "the instructions say where the upper floor's nosing goes" {
   // The riser is 15 thick, and the nosing is 25.
   expect open_house().has_text(css(".instructions"), "nosing 40 mm out from")
+}
+
+test "a turn has a deck, and marks and instructions for each stringer" {
+  tab = open_turn([("Floor space", "10'")])
+  expect tab.texts(css(".deck b")) == [`48 7/8"`, `36"`, `47 11/16"`, `113 7/8"`]
+  expect rows(tab, ".flight-lower") == [
+    `1 | 3 9/16" | 6 1/2" | 0" | 7" | 7"`,
+    `2 | 16 1/2" | 13 9/16" | 10 7/8" | 7 1/16" | 14 1/16"`,
+    `3 | 29 1/2" | 20 5/8" | 21 3/4" | 7 1/16" | 21 1/8"`,
+    `4 | 42 7/16" | 27 11/16" | 32 5/8" | 7 1/16" | 28 3/16"`,
+    `5 | 55 3/8" | 34 3/4" | 43 1/2" | 7 1/16" | 35 1/4"`,
+    `6 | 68 3/8" | 41 13/16" | 54 3/8" | 7 1/16" | 42 5/16"`,
+    `7 | 81 5/16" | landing | 65 1/4" | 7 1/16" | 49 3/8"`,
+  ]
+  expect rows(tab, ".flight-upper") == [
+    `8 | 3 13/16" | 7" | 0" | 7" | 56 3/8"`,
+    `9 | 16 3/4" | 14 1/16" | 10 7/8" | 7 1/16" | 63 7/16"`,
+    `10 | 29 3/4" | 21 1/8" | 21 3/4" | 7 1/16" | 70 1/2"`,
+    `11 | 42 11/16" | 28 3/16" | 32 5/8" | 7 1/16" | 77 9/16"`,
+    `12 | 55 11/16" | 35 1/4" | 43 1/2" | 7 1/16" | 84 5/8"`,
+    `13 | 68 5/8" | 42 5/16" | 54 3/8" | 7 1/16" | 91 11/16"`,
+    `14 | 81 5/8" | 49 3/8" | 65 1/4" | 7 1/16" | 98 3/4"`,
+    `15 | 94 9/16" | upper floor | 76 1/8" | 7" | 105 3/4"`,
+  ]
+  expect tab.texts(css(".flight-lower b"))
+    == [`11 1/4"`, `81 5/16"`, `10 7/8"`, `6 1/2"`, `7 1/16"`, `1 3/4"`]
+  expect tab.texts(css(".flight-upper b"))
+    == [`11 1/4"`, `94 9/16"`, `10 7/8"`, `7"`, `7 1/4"`, `2 3/4"`, `1 3/4"`]
+  expect tab.has_text(css(".flight-upper"), "Stand the stringer on the deck.")
+  expect tab.texts(css(".reading")) == tab.texts(css("td.along-edge"))
+  expect tab.texts(css(".flight-upper .dimension")) == [`7"`, `10 7/8"`, `7 1/16"`, `5 5/16"`]
+}
+
+fn notches(tab: BrowserTab, flight: Str) -> List<Text> {
+  tab.texts(css(".flight-{flight} tbody tr > :nth-child(3)"))
+}
+
+test "with the landing at step 2, the lower stringer has one notch" {
+  tab = open_turn([("Side opening", "36"), ("Min headroom", "79")])
+  expect tab.texts(css(".deck b"))[0] == `14 9/16"`
+  expect notches(tab, "lower") == [`7"`, "landing"]
+}
+
+test "a turn's deck and first notches in millimeters" {
+  tab = open_turn([])
+  tab.click("1 mm")
+  tab.type("Floor space", "2400")
+  expect tab.texts(css(".deck b"))[..3] == ["1497 mm", "900 mm", "1169 mm"]
+  expect notches(tab, "lower")[0] == "167 mm" and notches(tab, "upper")[0] == "190 mm"
+}
+
+test "the deck for a turn with open risers" {
+  tab = open_turn([
+    ("Height between floors", "42"),
+    ("Ceiling opening", ""),
+    ("Riser thickness", "0"),
+    ("Floor space", "60"),
+  ])
+  expect tab.texts(css(".deck b"))[..3] == [`20 5/8"`, `36"`, `46 13/16"`]
+}
+
+test "only the upper stringer can need a hanger board, and the lower one checks the deck's edge" {
+  tab = open_turn([("Upper floor depth", "6 1/4")])
+  for flight in ["lower", "upper"] {
+    section = css(".flight-{flight}")
+    expect tab.has_text(section, "hanger board") == (flight == "upper")
+    expect tab.has_text(section, "Check that the deck's edge reaches") == (flight == "lower")
+  }
+}
+
+test "a stringer that can't be cut has no marks, and the other's come with a warning" {
+  tab = open_turn([("Tread thickness", "9")])
+  expect notches(tab, "lower").is_empty() and not notches(tab, "upper").is_empty()
+  expect tab.has_text(css(".flight-upper .alert"), "Stringer foot: tread too thick.")
 }

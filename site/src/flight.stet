@@ -21,11 +21,12 @@ pub fn Flight.new(stair: Stair, bottom: Int, top: Int) -> Flight {
   Flight { stair, bottom, top }
 }
 
-// What a flight's stringer is called, what it stands on and climbs to, and what it passes under.
-pub table Role | stringer: Str    | base: Str  | arrival: Str  | opening: Str {
-  only         | "stringer"       | "subfloor" | "upper floor" | "opening"
-  lower        | "lower stringer" | "subfloor" | "landing"     | "side opening"
-  upper        | "upper stringer" | "deck"     | "upper floor" | "opening"
+// The words for a flight's stringer, for what it stands on and what's laid over that, and for where
+// it arrives.
+pub table Role | stringer: Str    | base: Str  | covering: Str | arrival: Str {
+  only         | "stringer"       | "subfloor" | "flooring"    | "upper floor"
+  lower        | "lower stringer" | "subfloor" | "flooring"    | "landing"
+  upper        | "upper stringer" | "deck"     | "boarding"    | "upper floor"
 }
 
 pub fn Flight.role(self) -> Role {

@@ -5,7 +5,7 @@ import ./plan { ideal_height, ideal_stride }
 import ./prose { Prose }
 import ./stair { Stair }
 import ./stringer
-import ./wording { shown_foot_length, shown_headroom, shown_throat }
+import ./wording { shown_foot_length, shown_headroom, shown_throat, titled }
 
 data Sum { key title: Text, figures: Text, reason: Text }
 
@@ -32,9 +32,8 @@ fn sums(stair: Stair) -> List<Sum> {
   }
 
   for flight in stair.flights() {
-    whose = if stair.job.turn is none { "" } else { ", {flight.role().stringer}" }
     for sum in [first_cut(flight), throat(flight), foot_length(flight)] {
-      all.push(Sum { ..sum, title: "{sum.title}{whose}" })
+      all.push(Sum { ..sum, title: titled(sum.title, flight) })
     }
   }
 
@@ -133,7 +132,7 @@ fn headroom(stair: Stair, ceiling: Ceiling) -> Sum {
 
 fn headroom_reason(stair: Stair, ceiling: Ceiling) -> Text {
   (flight, out) = stair.tightest_place(ceiling)
-  opening = flight.role().opening
+  opening = if flight.role() == :lower { "side opening" } else { "opening" }
   if out >= flight.line_end() {
     return if flight.role() == :upper {
       "The opening ends short of the landing's far edge, so this is the ceiling, less the landing."
@@ -150,17 +149,12 @@ fn headroom_reason(stair: Stair, ceiling: Ceiling) -> Text {
 
 fn first_cut(flight: Flight) -> Sum {
   (job, tape) = (flight.stair.job, flight.stair.job.tape)
-  (covering, thickness) = if flight.role() == :upper {
-    ("tread stock", job.tread_thickness)
-  } else {
-    ("flooring", job.lower_flooring)
-  }
-
+  thickness = if flight.role() == :upper { job.tread_thickness } else { job.lower_flooring }
   Sum {
     title: "First notch",
     figures: "{tape.show(flight.heights()[0])} − {tape.show(job.tread_thickness)}"
       + " + {tape.show(thickness)} = {tape.show(flight.first_notch())}",
-    reason: "The first step, less its tread, plus the {covering} that's laid round the stringer.",
+    reason: "The first step, less its tread, plus the {flight.role().covering} that's laid round the stringer.",
   }
 }
 

@@ -61,13 +61,13 @@ test "a turn's working has both spaces, both stringers and the deck" {
     `Side space needed: 6 × 10 7/8" + 3/4" + 1" + 36" = 103"`,
     `Ceiling height: 105 1/2" − 10" − 1/2" = 95"`,
     `Tightest headroom: 95" − 11 9/16" = 83 7/16"`,
-    `First notch, lower stringer: 7" − 1" + 1/2" = 6 1/2"`,
-    `Throat, lower stringer: 11 1/4" − 5 15/16" = 5 5/16"`,
-    `Foot length, lower stringer: (11 1/4" × √((7 1/16")² + (10 7/8")²) − 6 1/2" × 10 7/8")`
+    `First notch, lower flight: 7" − 1" + 1/2" = 6 1/2"`,
+    `Throat, lower flight: 11 1/4" − 5 15/16" = 5 5/16"`,
+    `Foot length, lower flight: (11 1/4" × √((7 1/16")² + (10 7/8")²) − 6 1/2" × 10 7/8")`
       + ` ÷ 7 1/16" = 10 5/8"`,
-    `First notch, upper stringer: 7" − 1" + 1" = 7"`,
-    `Throat, upper stringer: 11 1/4" − 5 15/16" = 5 5/16"`,
-    `Foot length, upper stringer: (11 1/4" × √((7 1/16")² + (10 7/8")²) − 7" × 10 7/8")`
+    `First notch, upper flight: 7" − 1" + 1" = 7"`,
+    `Throat, upper flight: 11 1/4" − 5 15/16" = 5 5/16"`,
+    `Foot length, upper flight: (11 1/4" × √((7 1/16")² + (10 7/8")²) − 7" × 10 7/8")`
       + ` ÷ 7 1/16" = 9 7/8"`,
     `Deck height: 49 3/8" − 1" + 1/2" = 48 7/8"`,
     `Deck length: 36" + 3/4" + 1" + 9 15/16" = 47 11/16"`,
