@@ -70,6 +70,7 @@ main { gap: 2rem; }
 .unbroken, .cutting td { white-space: nowrap; }
 .footnote { font-size: 0.85rem; }
 .mistakes { padding: 2rem; border: 1px dashed var(--input); border-radius: 12px; }
+.chosen h3 { margin-bottom: -0.5rem; font: 700 1.02rem var(--font-heading); break-after: avoid; }
 .chosen header { min-height: 2.25rem; }
 .slider { display: grid; grid-template-columns: 5.5rem 1fr 5rem; gap: 1rem; align-items: center; }
 .slider input { width: 100%; }
@@ -123,7 +124,7 @@ td.along-edge { background: color-mix(in srgb, var(--tape) 22%, transparent); fo
   .tread, .flooring { fill: var(--hardwood); }
   .riser { fill: #b98545; }
   .step-number { fill: #6b4516; font-size: 11px; }
-  .waste { fill: var(--masonry); stroke: var(--faint); }
+  .waste, .platform { fill: var(--masonry); stroke: var(--faint); }
   .tape { fill: var(--tape); }
   .reading, .caption { font-size: 16px; text-anchor: start; }
   .caption { font-weight: 700; }

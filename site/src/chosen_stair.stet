@@ -25,7 +25,13 @@ pub view ChosenStair(plan: Plan, stair: Stair) {
         </button>
       }
     </header>
-    <Zoomable label="Side view" class="sheet"><SideView stair={stair}/></Zoomable>
+    for flight in stair.flights() key flight.role().name {
+      title = wording.titled("Side view", flight)
+      if stair.job.turn is not none { <h3>{title}</h3> }
+      <Zoomable label={title} class="sheet">
+        <SideView flight={flight}/>
+      </Zoomable>
+    }
     if misses_upper_floor(stair) { <p class="alert warning">{wording.missed_floor}</p> }
     if stair.job.ceiling is not none {
       <p class="footnote muted">

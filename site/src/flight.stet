@@ -118,11 +118,14 @@ pub fn Flight.throat(self) -> Int {
   @stair.job.board_width - across_board(tallest, tallest, depth)
 }
 
-// How high the level cut for a tread is above what the stringer stands on. That's the subfloor, or
-// else a deck, whose top is where the notch for its step would be.
-pub fn Flight.notch_height(self, step: Int) -> Int {
-  @stair.notch_height(step) - if @bottom == 0 { 0 } else { @stair.notch_height(@bottom) }
+// A stringer stands on the lower subfloor, or else on a deck, whose top is where the notch for its
+// step would be.
+pub fn Flight.base_height(self) -> Int {
+  if @bottom == 0 { 0 } else { @stair.notch_height(@bottom) }
 }
+
+// How high the level cut for a tread is above what the stringer stands on.
+pub fn Flight.notch_height(self, step: Int) -> Int { @stair.notch_height(step) - @base_height() }
 
 pub fn Flight.first_notch(self) -> Int { @notch_height(@bottom + 1) }
 

@@ -1,7 +1,8 @@
-// The stair from the side, to scale, climbing from left to right.
+// A flight and any landing from the side, to scale, climbing from left to right.
 import ./drawing { Block, Dimension, Line, Point, points_text }
-import ./job { Ceiling }
-import ./limits { breaks }
+import ./flight { Flight }
+import ./job { Ceiling, Turn }
+import ./limits { Limit, breaks }
 import ./stair { Stair }
 import ./stringer
 import ./tape { mm }
@@ -13,14 +14,41 @@ const space_above = 100.0
 const space_below = 96.0
 const tallest_picture = 430.0
 
-// Places the stair in the picture. `origin` is on the finished lower floor, under the upper one's
-// edge.
+// What lies along a flight, measured out from the upper floor's edge, or for a lower flight, from
+// the wall. `start` is where the stringer's top is.
+data Span { start: Int, needed: Int, room: Int, opening: Int?, limit: Limit }
+
+fn Span.new(flight: Flight) -> Span {
+  (stair, job) = (flight.stair, flight.stair.job)
+  if job.turn is some(turn) and flight.role() == :lower {
+    return Span {
+      start: turn.width,
+      needed: stair.side_needed(turn),
+      room: turn.side_room,
+      opening: job.ceiling.map(_ => Int(turn.side_opening)),
+      limit: :side_room,
+    }
+  }
+
+  opening = job.ceiling.map(ceiling => Int(ceiling.opening))
+  Span { start: 0, needed: stair.floor_needed(), room: job.room, opening, limit: :room }
+}
+
+// How much of that has to be in the picture.
+fn extent(flight: Flight) -> Int {
+  span = Span(flight)
+
+  // The end of a much longer room is left out, or the stair would be tiny.
+  room = span.room.clamp(span.needed, span.needed * 3 / 2)
+  max(max(span.start + flight.line_end(), room), span.opening else 0)
+}
+
+// Places a flight in the picture. `origin` is on the finished lower floor, where its span begins.
 type Frame { origin: Point, scale: F64 }
 
+// Both flights of a turn are drawn to one scale.
 fn Frame.new(stair: Stair) -> Frame {
-  // The end of a much longer room is left out, or the stair would be tiny.
-  room = min(stair.job.room, stair.floor_needed() * 3 / 2)
-  across = F64(max(max(stair.top_flight().line_end(), room), stair.job.ceiling?.opening else 0))
+  across = F64(max(extent(stair.first_flight()), extent(stair.top_flight())))
   up = F64(stair.job.rise + stair.job.lower_flooring)
   scale = min((drawing.width - 2.0 * least_margin) / across, tallest_picture / up)
   Frame {
@@ -40,28 +68,43 @@ fn Frame.left(self, height: Int) -> Point { Point { ..@at(0, height), x: -2.0 } 
 
 fn Frame.right(self, height: Int) -> Point { Point { ..@at(0, height), x: drawing.width + 2.0 } }
 
-pub view SideView(stair: Stair) {
-  live frame = Frame(stair)
+pub view SideView(flight: Flight) {
+  live frame = Frame(flight.stair)
+
+  // This one measures out from the stringer's top, as the flight does.
+  live from_top = Frame { ..@frame, origin: @frame.at(Span(flight).start, 0) }
+
+  stair = flight.stair
+  subject = if flight.role() == :only { "stair" } else { "landing and {flight.role().name} flight" }
 
   <svg
-    class="drawing side-view"
+    class="drawing side-view side-{flight.role().name}"
     viewBox="0 0 {drawing.width} {@frame.at(0, -stair.job.lower_flooring).y + space_below}"
     role="img"
-    aria-label="The stair of {stair.count()} steps, from the side"
+    aria-label="The {subject} of {flight.count()} steps, from the side"
   >
+    if flight.bottom == 0 { <Hatching/> }
     if stair.job.ceiling is some(ceiling) {
-      <ClearSpace stair={stair} ceiling={ceiling} frame={@frame}/>
+      <ClearSpace flight={flight} ceiling={ceiling} frame={@from_top}/>
     }
-    <Floors stair={stair} frame={@frame}/>
-    <Steps stair={stair} frame={@frame}/>
-    <Dimensions stair={stair} frame={@frame}/>
-    if stair.job.ceiling is some(ceiling) {
-      <Headroom stair={stair} ceiling={ceiling} frame={@frame}/>
+    <Floors flight={flight} frame={@frame}/>
+    if stair.job.turn is some(turn) { <Landing flight={flight} turn={turn} frame={@frame}/> }
+    <Steps flight={flight} frame={@from_top}/>
+    <Dimensions flight={flight} frame={@frame}/>
+    if stair.job.ceiling is some(ceiling) and tightest_along(flight, ceiling) is some(out) {
+      <Headroom flight={flight} ceiling={ceiling} out={out} frame={@from_top}/>
     }
   </svg>
 }
 
-view Floors(stair: Stair, frame: Frame) {
+// How far out the stair's tightest headroom is, unless it's over the other flight.
+fn tightest_along(flight: Flight, ceiling: Ceiling) -> Int? {
+  (tightest, out) = flight.stair.tightest_place(ceiling)
+  if tightest.role() == flight.role() { out } else { none }
+}
+
+// One of these serves all the drawings.
+view Hatching() {
   <pattern
     id="hatching"
     width="8"
@@ -72,8 +115,11 @@ view Floors(stair: Stair, frame: Frame) {
     <rect width="8" height="8"/>
     <line x1="4" y1="0" x2="4" y2="8"/>
   </pattern>
+}
+
+view Floors(flight: Flight, frame: Frame) {
   <g>
-    job = stair.job
+    job = flight.stair.job
     subfloor = frame.left(-job.lower_flooring)
     <Block
       class="structure"
@@ -82,39 +128,66 @@ view Floors(stair: Stair, frame: Frame) {
     />
     <Block class="flooring" from={subfloor} to={frame.right(0)}/>
 
-    deck = job.rise - job.upper_flooring
-    if job.ceiling is some(ceiling) {
-      <Block class="structure" from={frame.right(deck)} to={frame.at(0, job.height_of(ceiling))}/>
-      <Block
-        class="structure ceiling"
-        from={frame.left(deck)}
-        to={frame.at(ceiling.opening, job.height_of(ceiling))}
-      />
-      <Block class="flooring" from={frame.left(deck)} to={frame.at(ceiling.opening, job.rise)}/>
+    top = job.rise - job.upper_flooring
+    underside = if job.ceiling is some(ceiling) {
+      job.height_of(ceiling)
     } else {
-      <Block class="structure" from={frame.right(deck)} to={frame.at(0, -job.lower_flooring)}/>
+      -job.lower_flooring
     }
-    <Block class="flooring" from={frame.right(deck)} to={frame.at(job.overhang(), job.rise)}/>
+    if Span(flight).opening is some(opening) {
+      <Block class="structure ceiling" from={frame.left(top)} to={frame.at(opening, underside)}/>
+      <Block class="flooring" from={frame.left(top)} to={frame.at(opening, job.rise)}/>
+    }
+    if flight.role() == :lower {
+      <Block
+        class="structure"
+        from={frame.at(0, job.rise).moved(16.0, 0.0)}
+        to={frame.at(0, -job.lower_flooring)}
+      />
+    } else {
+      <Block class="structure" from={frame.right(top)} to={frame.at(0, underside)}/>
+      <Block class="flooring" from={frame.right(top)} to={frame.at(job.overhang(), job.rise)}/>
+    }
   </g>
 }
 
-view Steps(stair: Stair, frame: Frame) {
+// How the deck is framed is up to the carpenter, so it's drawn as a plain box.
+view Landing(flight: Flight, turn: Turn, frame: Frame) {
+  <g class="landing">
+    (stair, job) = (flight.stair, flight.stair.job)
+    level = stair.steps.level(stair.landing)
+    (near, far, overhang): (Int, Int, Int) = if flight.role() == :lower {
+      (0, turn.width, job.overhang())
+    } else {
+      (stair.floor_needed() - stringer.deck_length(stair, turn), stair.floor_needed(), 0)
+    }
+
+    corner = frame.at(near, level - job.tread_thickness)
+    <Block class="platform" from={corner} to={frame.at(far, -job.lower_flooring)}/>
+    <Block class="flooring" from={corner} to={frame.at(far + overhang, level)}/>
+    if F64(far - near) * frame.scale > 110.0 {
+      <text x={frame.at((near + far) / 2, 0).x} y={corner.y + 28.0}>"Landing"</text>
+    }
+  </g>
+}
+
+view Steps(flight: Flight, frame: Frame) {
   <g>
-    job = stair.job
-    front = stair.top_flight().run()
-    corners = stringer.outline(stair.top_flight())
-      .map(((run, height)) => frame.at(front - run, height - job.lower_flooring))
+    (stair, job) = (flight.stair, flight.stair.job)
+    base = flight.base_height() - job.lower_flooring
+    corners =
+      stringer.outline(flight).map(((run, height)) => frame.at(flight.run() - run, base + height))
     <polygon class="stringer" points={points_text(corners)}/>
-    for step in 1..=stair.count() {
-      cut = stair.top_flight().nosing_out(step) - job.overhang()
+    for step in flight.bottom + 1..=flight.top {
+      cut = flight.nosing_out(step) - job.overhang()
       (below, level) = (stair.steps.level(step - 1), stair.steps.level(step))
       <Block
         class="riser"
         from={frame.at(cut, below)}
         to={frame.at(cut + job.riser_thickness, level)}
       />
-      if step < stair.count() {
-        nosing = frame.at(stair.top_flight().nosing_out(step), level)
+      if step < flight.top {
+        nosing = frame.at(flight.nosing_out(step), level)
         <Block
           class="tread"
           from={nosing}
@@ -131,9 +204,14 @@ view Steps(stair: Stair, frame: Frame) {
   </g>
 }
 
-view Dimensions(stair: Stair, frame: Frame) {
+view Dimensions(flight: Flight, frame: Frame) {
   <g>
-    job = stair.job
+    (job, span) = (flight.stair.job, Span(flight))
+    (space, hole) = if flight.role() == :lower {
+      ("side space", "side opening")
+    } else {
+      ("floor", "opening")
+    }
     top = frame.at(0, job.rise)
     <Dimension
       from={frame.origin.moved(55.0, 0.0)}
@@ -141,27 +219,27 @@ view Dimensions(stair: Stair, frame: Frame) {
       label="{job.tape.show(job.rise)} rise"
     />
     <Dimension
-      from={frame.at(stair.floor_needed(), -job.lower_flooring).moved(0.0, 84.0)}
+      from={frame.at(span.needed, -job.lower_flooring).moved(0.0, 84.0)}
       to={frame.at(0, -job.lower_flooring).moved(0.0, 84.0)}
-      label="{job.tape.show(stair.floor_needed())} of floor"
+      label="{job.tape.show(span.needed)} of {space}"
     />
-    if job.ceiling is some(ceiling) {
+    if span.opening is some(opening) {
       <Dimension
-        from={frame.at(ceiling.opening, job.rise).moved(0.0, -40.0)}
+        from={frame.at(opening, job.rise).moved(0.0, -40.0)}
         to={top.moved(0.0, -40.0)}
-        label="{job.tape.show(ceiling.opening)} opening"
+        label="{job.tape.show(opening)} {hole}"
       />
     }
-    <RoomEnd stair={stair} frame={frame}/>
+    <RoomEnd stair={flight.stair} span={span} frame={frame}/>
   </g>
 }
 
-view RoomEnd(stair: Stair, frame: Frame) {
-  (end, label) = (frame.at(stair.job.room, 0), "End of floor space")
+view RoomEnd(stair: Stair, span: Span, frame: Frame) {
+  (end, label) = (frame.at(span.room, 0), "End of {span.limit.label.lower_ascii()}")
 
-  if breaks(stair, :room) {
+  if breaks(stair, span.limit) {
     // The steps are in the way, so it's marked under the floor.
-    under = frame.at(stair.job.room, -stair.job.lower_flooring).moved(0.0, 25.0)
+    under = frame.at(span.room, -stair.job.lower_flooring).moved(0.0, 25.0)
     <g class="room-end broken">
       <Line from={end} to={under}/>
       <text x={under.x} y={under.y + 17.0}>{label}</text>
@@ -175,15 +253,10 @@ view RoomEnd(stair: Stair, frame: Frame) {
 }
 
 // The space over the nosings that has to stay clear, and someone passing through it, for scale.
-view ClearSpace(stair: Stair, ceiling: Ceiling, frame: Frame) {
+view ClearSpace(flight: Flight, ceiling: Ceiling, frame: Frame) {
   <g>
-    // It goes on over the floor if the opening does, so that it always reaches the tightest place.
-    underfoot = [
-      frame.at(max(ceiling.opening, stair.top_flight().line_end()), 0),
-      frame.at(stair.top_flight().line_end(), 0),
-      frame.at(stair.floor_needed(), stair.steps.level(1)),
-      frame.at(stair.job.overhang(), stair.job.rise),
-    ]
+    stair = flight.stair
+    underfoot = walking_line(flight).map(((out, step)) => frame.at(out, stair.steps.level(step)))
     overhead = underfoot.map(point => point.moved(0.0, -F64(ceiling.min_headroom) * frame.scale))
     <g class="clear-space" class.broken={breaks(stair, :headroom)}>
       <polygon points={points_text(overhead.reversed() + underfoot)}/>
@@ -192,11 +265,29 @@ view ClearSpace(stair: Stair, ceiling: Ceiling, frame: Frame) {
     </g>
 
     // The person stands a little way up from the tightest place, so as not to hide its mark.
-    step = (stair.count() - ceiling.opening / stair.depth + 1).clamp(1, stair.top_flight().treads())
-    feet = frame.at(stair.top_flight().nosing_out(step) - stair.depth / 2, stair.steps.level(step))
-    size = F64(person_height) * frame.scale
-    if size < feet.y { <Person feet={feet} size={size}/> }
+    if tightest_along(flight, ceiling) is some(out) {
+      step = (flight.top - out / stair.depth + 1).clamp(flight.bottom + 1, flight.top - 1)
+      feet = frame.at(flight.nosing_out(step) - stair.depth / 2, stair.steps.level(step))
+      size = F64(person_height) * frame.scale
+      if size < feet.y { <Person feet={feet} size={size}/> }
+    }
   </g>
+}
+
+// The corners of the line that's underfoot, each as how far out it is and the step it's level with.
+fn walking_line(flight: Flight) -> List<(Int, Int)> {
+  span = Span(flight)
+
+  // It crosses a landing. It goes on over the floor if the opening does, so that it always reaches
+  // the tightest place.
+  end = if flight.role() == :upper { span.needed } else { (span.opening else 0) - span.start }
+  var corners: List<(Int, Int)> = [(max(end, flight.line_end()), flight.bottom)]
+  for step in [flight.bottom, flight.bottom + 1, flight.top] {
+    corners.push((flight.nosing_out(step), step))
+  }
+
+  if flight.role() == :lower { corners.push((-span.start, flight.top)) }
+  corners
 }
 
 view Person(feet: Point, size: F64) {
@@ -206,11 +297,13 @@ view Person(feet: Point, size: F64) {
   </g>
 }
 
-view Headroom(stair: Stair, ceiling: Ceiling, frame: Frame) {
+view Headroom(flight: Flight, ceiling: Ceiling, out: Int, frame: Frame) {
+  stair = flight.stair
+
   <g class="headroom" class.broken={breaks(stair, :headroom)}>
     tape = stair.job.tape
-    low = frame.at(ceiling.opening, stair.top_flight().nosing_line(ceiling.opening))
-    high = frame.at(ceiling.opening, stair.job.height_of(ceiling))
+    low = frame.at(out, flight.nosing_line(out))
+    high = frame.at(out, stair.job.height_of(ceiling))
     <Line from={low} to={high}/>
     <circle cx={low.x} cy={low.y} r="5"/>
     <circle cx={high.x} cy={high.y} r="5"/>

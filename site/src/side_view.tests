@@ -1,5 +1,5 @@
 import test_tabs { BrowserTab, css, open_blank_tab, open_tab }
-import ./visits { corners, number, open_house }
+import ./visits { corners, number, open_house, open_turn }
 
 with test_tabs
 
@@ -126,5 +126,45 @@ test "wherever the floor space ends, its label is clear, and the buttons cover n
     drawn = ".side-view :is(.tread, .riser, .stringer, .flooring, .dimension > *)"
     expect not overlap(tab, ".room-end text", drawn)
     expect not overlap(tab, ".sheet button", ".drawing :is(g line, text, polygon)")
+  }
+}
+
+test "each flight of a turn has its own space and opening, and the tighter has the headroom" {
+  tab = open_turn([])
+  expect tab.texts(css(".side-lower :is(.dimension, .room-end, .headroom)")) == [
+    `105 3/4" rise`,
+    `103" of side space`,
+    `96" side opening`,
+    "End of side space",
+    `83 7/16" headroom`,
+  ]
+  expect tab.texts(css(".side-upper :is(.dimension, .room-end, .headroom)"))
+    == [`105 3/4" rise`, `113 7/8" of floor`, `131" opening`, "End of floor space"]
+  expect tab.texts(css(".side-view :is(.step-number, .landing)")).join(" ")
+    == "Landing 1 2 3 4 5 6 Landing 8 9 10 11 12 13 14"
+  tab.type("Landing", "8")
+  expect tab.texts(css(".side-view .room-end.broken")) == ["End of side space"]
+  tab.type("Landing", "5")
+  expect tab.texts(css(".side-upper .headroom.broken")) == [`59 3/4" headroom`]
+  expect tab.count(css(".headroom")) == 1
+}
+
+test "a turn's deck and tightest headroom are drawn to scale" {
+  // In inches, back and up from the stringer's toe: the deck's top corner, and the marker's foot.
+  (landing, flight, wanted) = each(
+    ("7", "lower", [(65.25, 48.875), (5.25, 12.05)]),
+    ("5", "upper", [(-37.75, 0.0), (-33.125, 1.0)]),
+  )
+  tab = open_turn([("Landing", landing)])
+  outline = corners(tab, ".side-{flight} .stringer")
+  (toe, scale) = (outline[0], (outline[12].0 - outline[0].0) / (6.0 * 10.875))
+  (deck, marker) = (".side-{flight} .platform", ".side-{flight} .headroom line")
+  drawn = [
+    (number(tab, deck, "x"), number(tab, deck, "y")),
+    (number(tab, marker, "x1"), number(tab, marker, "y1")),
+  ]
+  for index, (x, y) in drawn {
+    expect ((x - toe.0) / scale).is_near(wanted[index].0, 0.02)
+    expect ((toe.1 - y) / scale).is_near(wanted[index].1, 0.02)
   }
 }
