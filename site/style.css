@@ -137,7 +137,14 @@ td.along-edge { background: color-mix(in srgb, var(--tape) 22%, transparent); fo
   .room-end text { font-size: 13px; text-anchor: start; }
   .room-end.broken line { stroke: var(--signal); stroke-width: 3; stroke-dasharray: none; }
   .room-end.broken text { fill: var(--signal); font-size: min(1em, 20px); text-anchor: middle; }
-  :is(.dimension, .headroom, .room-end) text { stroke: var(--card); stroke-width: 4; stroke-linejoin: round; paint-order: stroke; }
+  .step rect { fill: #edcb94; stroke: #8a5d25; }
+  .step.level rect { fill: #d9a95f; }
+  .step-label { fill: #4a2f0c; stroke: #edcb94; stroke-width: 0.2em; paint-order: stroke; dominant-baseline: central; }
+  .space .room-end:not(.broken) line { stroke-width: 2.5; }
+  .opening rect { fill: none; stroke-width: 2; stroke-dasharray: 14 7; }
+  .opening :is(rect, line) { stroke: var(--primary-text); }
+  .opening text { fill: var(--primary-text); }
+  :is(.dimension, .headroom, .room-end) text, .way-up { stroke: var(--card); stroke-width: 4; stroke-linejoin: round; paint-order: stroke; }
 }
 
 /* This keeps the zoom buttons off the drawing. */
@@ -147,6 +154,7 @@ td.along-edge { background: color-mix(in srgb, var(--tape) 22%, transparent); fo
 
 @container (max-width: 560px) {
   .drawing { font-size: 26px; }
+  .plan-view { font-size: 32px; }
   .drawing .lower-end { width: 200%; max-width: none; font-size: 19px; }
 }
 

@@ -3,6 +3,7 @@ import extra/zoomable { Zoomable }
 import ./choice { Choice }
 import ./limits { broken_by }
 import ./plan { Plan, depth_range }
+import ./plan_view { PlanView }
 import ./prose { Prose }
 import ./session
 import ./side_view { SideView }
@@ -37,6 +38,15 @@ pub view ChosenStair(plan: Plan, stair: Stair) {
       <p class="footnote muted">
         "The shaded band is the headroom that you asked for. It's checked against the ceiling "
         "round the opening, and not against a roof or another flight above."
+      </p>
+    }
+    if stair.job.turn is some(turn) {
+      <h3>"Plan"</h3>
+      <Zoomable label="Plan" class="sheet"><PlanView stair={stair} turn={turn}/></Zoomable>
+      <p class="footnote muted">
+        "Step {stair.landing} is the landing, and step {stair.count()} is the upper floor. "
+        "The dotted lines are the ends of your space."
+        if stair.job.ceiling is not none { " The long dashes go round the opening." }
       </p>
     }
     <Sliders stair={stair}/>
