@@ -54,9 +54,9 @@ pub table hint(field: Field) -> Str? {
   :floor_height                      => "Subfloor to subfloor"
   :lower_flooring or :upper_flooring => "0 if there's none to lay"
   :room                              => "Out from the edge of the upper floor"
-  :side_room                         => "Along the lower flight, from the wall beside the upper"
+  :side_room                         => "Along the lower flight, from the upper flight's outer wall"
   :side_opening                      => "From that same wall"
-  :width                             => "And the landing's"
+  :width                             => "The landing is this square"
   :opening                           => "Blank if there's no ceiling"
   :floor_thickness                   => "Ceiling to top of subfloor"
   :riser_thickness                   => "0 for open risers"
