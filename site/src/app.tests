@@ -1,5 +1,5 @@
 import test_tabs { css, open_tab }
-import ./samples { house_entries }
+import ./samples { house_entries, turned_house_entries }
 import ./visits { open_house }
 
 with test_tabs
@@ -104,11 +104,13 @@ test "the page still calculates when the browser can't save" {
 
 test "no length, however absurd, breaks the page" {
   set_time_limit(2m)
+  entries = each(house_entries(), turned_house_entries())
   tab = open_house()
-  for field, usual in house_entries().typed {
+  tab.click(entries.shape.label)
+  for field, usual in entries.typed {
     for text in ["0", "0.001", "100", "1 m", "30 m"] {
       tab.type(field.label, text)
-      expect tab.count(css(".cutting, .mistakes")) == 1
+      expect tab.count(css(".flight-only, .flight-lower + .flight-upper, .mistakes")) == 1
       expect tab.count(css("[points*=NaN], [points*=inf], [transform*=NaN]")) == 0
     }
 
@@ -118,7 +120,9 @@ test "no length, however absurd, breaks the page" {
 
 test "the page survives random use" {
   set_time_limit(2m)
-  open_tab("/").run_random_steps(60)
+  tab = open_tab("/")
+  tab.click(each("Straight", "Turn right"))
+  tab.run_random_steps(60)
 }
 
 test "on a phone, nothing runs off the side, and a button leads past the form" {

@@ -1,7 +1,7 @@
 // The printed sheet, which is what goes to the saw. These run in Chromium, with its print styles.
 import test_tabs { BrowserTab, css, open_tab, wait }
 import ./samples { example_marks }
-import ./visits { open_house, rows }
+import ./visits { open_house, open_turn, rows }
 
 with test_tabs
 
@@ -111,4 +111,44 @@ test "a drawing that was zoomed in on is printed whole" {
   put_on_paper(tab)
   expect is_inside(tab, ".drawing", ".chosen .sheet")
   expect_no_mark_cut_off(tab)
+}
+
+fn expect_whole_turn(tab: BrowserTab) {
+  expect not tab.overflows_horizontally(css("html"))
+  for drawing in [".side-lower", ".side-upper", ".plan-view"] {
+    expect is_inside(tab, ":is(.dimension text, .headroom text, .step-label)", drawing)
+  }
+
+  for flight in [".flight-lower", ".flight-upper"] {
+    expect is_inside(tab, "tbody tr > *", "{flight} .ledger")
+    expect is_inside(tab, "text", "{flight} .sheet")
+  }
+}
+
+test "a turn's sheet has its drawings, its deck and both stringers, each under any warning" {
+  set_time_limit(2m)
+  tab = open_turn([("Landing", "8")])
+  wanted = css(".chosen h2, .instructions li, .drawing text, tbody tr, .figures, .footnote")
+  on_screen = tab.texts(wanted)
+  put_on_paper(tab)
+  expect tab.texts(wanted) == on_screen and tab.texts(css("button, input")).is_empty()
+  for section in [".chosen", ".deck", ".flight-lower", ".flight-upper"] {
+    expect tab.has_text(css("{section} .alert"), `Side space: 5 7/8" over.`)
+  }
+
+  expect_whole_turn(tab)
+}
+
+test "a turn's sheet fits a phone, where the plan's figures can be read and are apart" {
+  set_time_limit(2m)
+  (shape, tape) = each(("Turn left", `1/16"`), ("Turn right", "1 mm"))
+  tab = open_tab("/")
+  tab.click(tape)
+  tab.click(shape)
+  tab.resize(390, 800)
+  expect_whole_turn(tab)
+  figures = tab.bounding_boxes(css(".plan-view text"))
+  for index, box in figures {
+    expect box.height >= 13.0 and not figures[..index].any(other => other.overlaps(box))
+  }
 }

@@ -33,6 +33,13 @@ fn enter(tab: BrowserTab, job: Job) {
     tab.type("Ceiling opening", "")
   }
 
+  if job.turn is some(turn) {
+    tab.click(if turn.goes_left { "Turn left" } else { "Turn right" })
+    lengths.push(("Stair width", turn.width))
+    lengths.push(("Side space", turn.side_room))
+    if job.ceiling is not none { lengths.push(("Side opening", turn.side_opening)) }
+  }
+
   for (label, length) in lengths { tab.type(label, job.tape.show(length)) }
 }
 
@@ -90,4 +97,29 @@ test "the page shows the model's stairs, for each kind of flight on each tape" {
     expect tab.count(css(".best")) == 0 and tab.count(css(".alert.danger")) == 2
     seed += 1
   }
+}
+
+test "a turn that's built from the page's deck and marks is the model's best" {
+  set_time_limit(2m)
+  kind = each(0..Flight.all.size)
+  (flight, tape) = (Flight.all[kind], Tape.all[kind])
+  jobs = List.filled_by(
+    50,
+    seed => Variation { flight, tape, is_on_marks: true, seed: u32(seed) }.turned_job(),
+  )
+  job = jobs.first_where(it => not all_that_fit(it).is_empty()) else panic("no turn fits")
+  best = all_that_fit(job).min_by(model => model.discomfort()) else panic("no turn fits")
+  tab = open_tab("/")
+  tab.click(tape.show(tape.mark))
+  enter(tab, job)
+  expect tab.texts(css("#steps-{best.count()} .outcome")) == ["Recommended"]
+  expect tab.count(css(".alert.danger, .checks .danger, .broken")) == 0
+  expect column(tab, ".checks", 3)[4..6] == best.spaces()
+
+  deck =
+    Int(read_length(tab.texts(css(".deck b"))[0], :inches) else panic("the deck has no height"))
+  cuts = column(tab, ".flight-lower", 3)
+    + [deck]
+    + column(tab, ".flight-upper", 3).map(notch => deck + notch)
+  expect cuts.map(cut => cut + job.tread_thickness) == best.surfaces[1..best.count()]
 }
