@@ -111,8 +111,15 @@ pub spec fn has_foot_length(stair: Stair, bottom: Int, top: Int, length: Int) ->
     }
 }
 
+// What `can_stand` and the least foot length ask of the board for just one step height.
+pub spec fn stands_for(stair: Stair, front: Int, height: Int) -> Bool {
+  front > 0
+    and reaches_at_most(front, height, stair.depth, stair.job.board_width - 1)
+    and ends_in_board(front, stair.job.min_foot_length, height, stair.depth, stair.job.board_width)
+}
+
 // A landing is boarded with tread stock, which takes the place of the flooring.
-spec fn front_cut(stair: Stair, bottom: Int) -> Int {
+pub spec fn front_cut(stair: Stair, bottom: Int) -> Int {
   require 0 <= bottom < stair.steps.heights.size
 
   flooring = if bottom == 0 { stair.job.lower_flooring } else { stair.job.tread_thickness }

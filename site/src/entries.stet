@@ -183,6 +183,14 @@ fn Entries.job(self, rise: Rise) -> Job {
 }
 
 fn Entries.turn(self) -> Turn? {
+  claim (result is none) == (@shape == :straight)
+  claim if result is some(turn) {
+    turn.goes_left == (@shape == :turn_left)
+      and @length(:width) == turn.width
+      and @length(:side_room) == turn.side_room
+      and (@length(:opening) is none or @length(:side_opening) == turn.side_opening)
+  }
+
   if @shape == :straight { return none }
   Turn {
     goes_left: @shape == :turn_left,
@@ -190,6 +198,6 @@ fn Entries.turn(self) -> Turn? {
     side_room: @known(:side_room),
 
     // With no ceiling, it's open all the way.
-    side_opening: if @needs(:side_opening) { @known(:side_opening) } else { longest },
+    side_opening: if @length(:opening) is none { longest } else { @known(:side_opening) },
   }
 }

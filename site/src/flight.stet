@@ -3,11 +3,11 @@
 // Steps are numbered, and levels are measured, through the whole stair. A distance "out" is from
 // the edge that the stringer's top meets, toward the foot of the flight.
 import ./clearances {
-  can_stand, ends_in_board, has_foot_length, has_throat, point_height_times_depth, point_out,
-  reaches_at_most, stays_under,
+  can_stand, ends_in_board, front_cut, has_foot_length, has_throat, point_height_times_depth,
+  point_out, reaches_at_most, stands_for, stays_under,
 }
 import ./stair { Depth, Stair }
-import ./tape { Length, longest }
+import ./tape { Length, Mark, longest }
 
 part proofs/flight
 
@@ -38,7 +38,10 @@ pub fn Flight.heights(self) -> [Int] { @stair.steps.heights[@bottom..@top] }
 // Each height once.
 pub fn Flight.distinct_heights(self) -> List<Int> {
   claim every height: Int { result.has(height) == @heights().has(height) }
+  claim not result.is_empty() and every height in result { 0 <= height <= longest }
+  claim never panics
 
+  prove @heights().has(@heights()[0])
   @stair.steps.distinct.filter(height => @heights().has(height))
 }
 
@@ -102,6 +105,7 @@ pub fn Flight.nosing_line(self, out: Int) -> Int {
 // The wood that's left behind the deepest notch, measured square to the board's edge.
 pub fn Flight.throat(self) -> Int {
   claim every wood: Length { has_throat(@stair, @bottom, @top, wood) == (wood <= result) }
+  claim never panics
 
   tallest = @distinct_heights().max() else panic("a flight has steps")
   depth = @stair.depth
@@ -125,13 +129,25 @@ pub fn Flight.base_height(self) -> Int {
 }
 
 // How high the level cut for a tread is above what the stringer stands on.
-pub fn Flight.notch_height(self, step: Int) -> Int { @stair.notch_height(step) - @base_height() }
+pub fn Flight.notch_height(self, step: Int) -> Int {
+  claim if @bottom < step < @top { @stair.job.tape.has_mark_at(result) }
 
-pub fn Flight.first_notch(self) -> Int { @notch_height(@bottom + 1) }
+  (height, base) = (@stair.notch_height(step), @base_height())
+  proof whole_marks_subtract(height, base, @stair.job.tape.mark)
+  height - base
+}
+
+pub fn Flight.first_notch(self) -> Int {
+  claim result == front_cut(@stair, @bottom)
+  claim never panics
+
+  @notch_height(@bottom + 1)
+}
 
 // Whether the cut down the front of the stringer reaches its foot before it leaves the board.
 pub fn Flight.has_foot(self) -> Bool {
   claim result == can_stand(@stair, @bottom, @top)
+  claim never panics
 
   (front, depth, width) = (@first_notch(), @stair.depth, @stair.job.board_width)
   shortest = @distinct_heights().min() else panic("a flight has steps")
@@ -154,6 +170,9 @@ pub fn Flight.foot_length(self) -> Int {
     has_foot_length(@stair, @bottom, @top, length) == (length <= result)
   }
 
+  claim 0 <= result <= @run()
+  claim never panics
+
   if not @has_foot() { return 0 }
 
   // A taller step shortens the foot in thin flooring, but lengthens it in deep.
@@ -161,11 +180,7 @@ pub fn Flight.foot_length(self) -> Int {
   distinct = @distinct_heights()
   for at, height in distinct {
     invariant 0 <= least <= @run()
-    invariant every other in distinct[..at] {
-      every length in 0..=least {
-        ends_in_board(@first_notch(), length, other, @stair.depth, @stair.job.board_width)
-      }
-    }
+    invariant every other in distinct[..at] { reaches_back(self, other, least) }
 
     invariant every length: Int {
       if has_foot_length(@stair, @bottom, @top, length) { length <= least }
@@ -174,12 +189,19 @@ pub fn Flight.foot_length(self) -> Int {
     least = min(least, @foot_length_for(height))
   }
 
+  proof foot_is_at_least(self, least)
   least
 }
 
 // The foot's length if the board is pitched for a step of this height.
 pub fn Flight.foot_length_for(self, height: Length) -> Int {
   proved require can_stand(@stair, @bottom, @top) and @heights().has(height)
+  claim 0 <= result <= @run() and reaches_back(self, height, result)
+  claim every length: Int {
+    if has_foot_length(@stair, @bottom, @top, length) { length <= result }
+  }
+
+  claim never panics
 
   level_cut(@first_notch(), height, @stair.depth, @stair.job.board_width, @run())
 }
@@ -190,11 +212,9 @@ pub fn Flight.can_be_cut(self) -> Bool { @has_foot() and @throat() > 0 }
 // Whether a stringer with this first notch would have a long enough foot, if it were pitched for a
 // step of this height and had the run.
 pub fn could_stand(stair: Stair, front: Int, height: Length) -> Bool {
-  spec job = stair.job
-  claim result
-    == (front > 0
-      and reaches_at_most(front, height, stair.depth, job.board_width - 1)
-      and ends_in_board(front, job.min_foot_length, height, stair.depth, job.board_width))
+  require front <= 2 * longest
+  claim result == stands_for(stair, front, height)
+  claim never panics
 
   (depth, width, least) = (stair.depth, stair.job.board_width, stair.job.min_foot_length)
   front > 0

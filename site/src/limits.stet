@@ -1,6 +1,7 @@
 // Holds a stair to the carpenter's limits.
 import ./clearances { can_stand, far_corner, has_foot_length, has_headroom, has_throat }
 import ./stair { Stair }
+import ./tape { longest }
 
 pub table Limit | label: Str        | is_maximum: Bool | depends_on_depth: Bool {
   min_height    | "Min step height" | false            | false
@@ -26,6 +27,12 @@ pub fn Check.margin(self) -> Int {
 
 // This is none if the carpenter has given no figure for the limit.
 pub fn check(stair: Stair, limit: Limit) -> Check? {
+  claim if result is some(made) {
+    made.actual.abs() <= 1000 * longest and 0 <= made.allowed <= longest
+  }
+
+  claim never panics
+
   job = stair.job
   (actual, allowed): (Int, Int) = match limit {
     :min_height => (stair.steps.shortest, job.min_height)
@@ -51,6 +58,7 @@ pub fn check(stair: Stair, limit: Limit) -> Check? {
 
 pub fn breaks(stair: Stair, limit: Limit) -> Bool {
   claim result == not keeps(stair, limit)
+  claim never panics
 
   if limit == :foot { return not stair.has_foot() }
 

@@ -1,7 +1,7 @@
 // Finds the stairs that are worth considering for a job, and recommends one.
 import ./job { Job }
-import ./landings { depth_suits, place_landing, some_landing_suits, some_landing_works }
-import ./limits { broken_by, fits }
+import ./landings { depth_suits, place_landing, some_landing_suits, some_landing_works, suits_at }
+import ./limits { broken_by, fits, keeps }
 import ./stair { Depth, Stair, can_land_at }
 import ./steps { Count }
 import ./tape { Unit, inch, mm }
@@ -81,6 +81,19 @@ pub proof fn no_stair_is_missed(plan: Plan, count: Count, depth: Depth, landing:
     }
   } by {
     sum_bounds(other.steps.heights, height => height, other.job.min_height, other.job.max_height)
+  }
+
+  prove every stair in plan.options {
+    every other: Stair {
+      if other.job == stair.job
+          and other.steps == stair.steps
+          and other.depth == depth
+          and fits(other) {
+        is_as_good(stair, other)
+      }
+    }
+  } by {
+    prove stair.at_depth(depth).landing_at(other.landing) == other
   }
 }
 
@@ -183,10 +196,36 @@ fn design(job: Job, count: Count) -> Stair {
   claim has_usual_steps(result)
   claim has_best_depth(result)
   claim has_best_landing(result)
+  claim never panics
 
   var stair = Stair(job, count, job.min_depth)
+  spec first = stair
   stair.depth = best_depth(stair)
-  place_landing(stair)
+  best = place_landing(stair)
+  prove every other: Stair {
+    if other.job == job
+        and other.steps == best.steps
+        and job.tape.has_mark_at(other.depth)
+        and fits(other) {
+      is_as_good(best, other)
+    }
+  } by {
+    prove first.at_depth(other.depth).landing_at(other.landing) == other
+    prove suits_at(first.at_depth(other.depth), other.landing)
+    prove some_landing_suits(first.at_depth(other.depth))
+    prove some_landing_suits(stair)
+    heights_fit_at_any_depth(other, best)
+  }
+
+  prove every landing: Int {
+    if can_land_at(job, count, landing) and fits(best.landing_at(landing)) {
+      suits_at(stair, landing)
+    }
+  } by {
+    prove best.landing_at(landing) == stair.landing_at(landing)
+  }
+
+  best
 }
 
 // The most comfortable depth that there's room for. If there's none, it's the least that's allowed,
@@ -200,10 +239,20 @@ fn best_depth(given: Stair) -> Depth {
     }
   }
 
+  claim never panics
+
   tape = given.job.tape
   (shallowest, deepest) = depth_range(given.job)
   var stair = copy given, best = shallowest, least_discomfort = Int.max_value()
   stair.depth = shallowest
+  prove every depth: Depth {
+    if tape.has_mark_at(depth) and some_landing_suits(given.at_depth(depth)) {
+      shallowest <= depth <= deepest
+    }
+  } by {
+    fitting_depth_is_in_range(given.at_depth(depth), shallowest, deepest)
+  }
+
   while stair.depth <= deepest {
     // Only the depth changes, and the best so far is as good as any shallower one that suits.
     invariant stair == given.at_depth(stair.depth)

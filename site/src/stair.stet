@@ -1,11 +1,15 @@
 // The geometry of a whole stair.
 //
 // Heights are above the finished lower floor.
-import ./clearances { has_headroom, is_under_ceiling }
+import ./clearances {
+  has_headroom, is_under_ceiling, point_height_times_depth, point_out, stays_under,
+}
 import ./flight { Flight }
 import ./job { Ceiling, Job, Turn }
 import ./steps { Count, Steps, divide }
 import ./tape { Length, longest }
+
+part proofs/stair
 
 // From one nosing to the next.
 pub type Depth = Int where 0 < it <= longest
@@ -111,7 +115,14 @@ pub fn Stair.headroom(self, ceiling: Ceiling) -> Int {
   claim every room: Int { has_headroom(self, ceiling, room) == (room <= result) }
 
   (flight, out) = @tightest_place(ceiling)
-  @job.height_of(ceiling) - flight.nosing_line(out)
+  underfoot = flight.nosing_line(out)
+  prove every room: Int {
+    has_headroom(self, ceiling, room) == (room <= @job.height_of(ceiling) - underfoot)
+  } by {
+    is_tightest(self, ceiling, flight.bottom, flight.top, out, underfoot, room)
+  }
+
+  @job.height_of(ceiling) - underfoot
 }
 
 // How high the level cut for a tread is above the lower subfloor.

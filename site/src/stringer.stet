@@ -63,9 +63,15 @@ pub fn layout_marks(stair: Stair) -> List<LayoutMark> {
       level = stair.steps.heights[..at + 1].sum()
       mark.step_height == stair.steps.heights[at]
         and mark.finished_level == level
-        and (mark.notch_height is none) == (at + 1 == stair.landing or at + 1 == stair.count())
-        and mark.step == at + 1
         and underfoot(stair, mark) == job.lower_flooring + level
+    }
+
+    invariant every mark in marks {
+      match mark.notch_height {
+        some(height) =>
+          job.tape.has_mark_at(height) and mark.step != stair.landing and mark.step != stair.count()
+        none => mark.step == stair.landing or mark.step == stair.count()
+      }
     }
 
     step = index + 1
@@ -87,11 +93,17 @@ pub fn layout_marks(stair: Stair) -> List<LayoutMark> {
     })
   }
 
+  prove every index in 0..marks.size {
+    built_step(stair, marks, index) == stair.steps.heights[index]
+  }
+
   marks
 }
 
 // How far above the subfloor a step is, once it has its tread or its flooring.
 spec fn underfoot(stair: Stair, mark: LayoutMark) -> Int {
+  opaque
+
   job = stair.job
   match mark.notch_height {
     some(height) if mark.step > stair.landing => deck_height(stair) + height + job.tread_thickness

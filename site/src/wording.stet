@@ -4,7 +4,7 @@ import ./flight { Flight }
 import ./job { Ceiling, Turn }
 import ./limits { Check, Limit, check }
 import ./stair { Stair }
-import ./tape { Tape }
+import ./tape { Tape, longest }
 
 pub const missed_floor =
   "The stringer misses the upper floor's edge, and needs a hanger board or a post."
@@ -55,9 +55,16 @@ fn shown_shortfall(tape: Tape, made: Check) -> Int { tape.round_up(max(-made.mar
 
 // Adds up the amounts that are shown as over or under.
 pub fn total_shortfall(stair: Stair) -> Int {
-  Limit.all
-    .filter_map(limit => check(stair, limit))
-    .sum(made => shown_shortfall(stair.job.tape, made))
+  claim never panics
+
+  var total = 0
+  for index, limit in Limit.all {
+    invariant 0 <= total <= index * 2000 * longest
+
+    if check(stair, limit) is some(made) { total += shown_shortfall(stair.job.tape, made) }
+  }
+
+  total
 }
 
 // Says how a stair misses a limit that it breaks.

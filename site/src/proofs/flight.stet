@@ -92,3 +92,31 @@ proof fn line_climbs(
     prove lower == upper + 1 and lower_back == 0 and upper_back == stair.depth
   }
 }
+
+// Each level cut up to this long ends inside a board that's pitched for this height.
+spec fn reaches_back(flight: Flight, height: Int, most: Int) -> Bool {
+  stair = flight.stair
+  every length in 0..=most {
+    ends_in_board(
+      front_cut(stair, flight.bottom),
+      length,
+      height,
+      stair.depth,
+      stair.job.board_width,
+    )
+  }
+}
+
+proof fn foot_is_at_least(flight: Flight, least: Int) {
+  require can_stand(flight.stair, flight.bottom, flight.top) and least <= flight.run()
+  require every height in flight.heights() { reaches_back(flight, height, least) }
+  claim every length: Int {
+    if length <= least {
+      has_foot_length(flight.stair, flight.bottom, flight.top, length)
+    }
+  }
+}
+
+proof fn whole_marks_subtract(a: Int, b: Int, mark: Mark) {
+  claim if a.floor_mod(mark) == 0 and b.floor_mod(mark) == 0 { (a - b).floor_mod(mark) == 0 }
+}

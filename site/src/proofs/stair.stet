@@ -1,0 +1,71 @@
+part of stair
+
+// What's underfoot at the tightest place settles the headroom everywhere.
+proof fn is_tightest(
+  stair: Stair,
+  ceiling: Ceiling,
+  bottom: Int,
+  top: Int,
+  out: Int,
+  underfoot: Int,
+  room: Int,
+) {
+  spec count = stair.steps.heights.size
+  spec highest = stair.job.rise - stair.job.upper_flooring - ceiling.thickness - room
+
+  require match stair.job.turn {
+    none => bottom == 0 and top == count and out == ceiling.opening
+    some(turn) => if ceiling.opening < point_out(stair, count, stair.landing + 1, 0) + turn.width {
+      bottom == stair.landing and top == count and out == ceiling.opening
+    } else {
+      bottom == 0 and top == stair.landing and out == turn.side_opening - turn.width
+    }
+  }
+
+  require underfoot >= stair.steps.heights[..bottom].sum()
+  require stays_under(stair, bottom, top, out, underfoot)
+  require underfoot == stair.steps.heights[..bottom].sum()
+    or not stays_under(stair, bottom, top, out, underfoot - 1)
+
+  claim has_headroom(stair, ceiling, room) == (underfoot <= highest)
+
+  prove stair.steps.heights[..bottom].sum() >= 0
+  stays_under_higher(stair, bottom, top, out, underfoot, highest)
+  stays_under_higher(stair, bottom, top, out, highest, underfoot - 1)
+  if stair.job.turn is some(turn) {
+    stays_under_top(stair, stair.landing, 0, highest)
+    stays_under_top(stair, stair.landing, turn.side_opening - turn.width, highest)
+  }
+
+  unfold has_headroom(stair, ceiling, room)
+}
+
+proof fn stays_under_higher(stair: Stair, bottom: Int, top: Int, out: Int, low: Int, high: Int) {
+  require 0 <= bottom < top <= stair.steps.heights.size
+  claim if low <= high and stays_under(stair, bottom, top, out, low) {
+    stays_under(stair, bottom, top, out, high)
+  }
+
+  if low <= high { mul_monotonic(low, high, stair.depth) }
+}
+
+// No part of a flight is above its top step.
+proof fn stays_under_top(stair: Stair, top: Int, out: Int, highest: Int) {
+  spec heights = stair.steps.heights
+
+  require 0 < top <= heights.size
+
+  claim if heights[..top].sum() <= highest { stays_under(stair, 0, top, out, highest) }
+
+  if heights[..top].sum() <= highest {
+    prove every tread in 0..top {
+      every back in 0..=stair.depth {
+        point_height_times_depth(stair, tread, back) <= highest * stair.depth
+      }
+    } by {
+      prove heights[..tread].sum() + heights[tread] <= heights[..top].sum()
+      mul_monotonic(back, stair.depth, heights[tread])
+      mul_monotonic(heights[..tread].sum() + heights[tread], highest, stair.depth)
+    }
+  }
+}
