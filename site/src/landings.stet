@@ -1,8 +1,8 @@
 // Finds where a landing can go, once the steps have a depth. A straight stair's one "landing" is
 // the upper floor.
 import ./clearances {
-  can_stand, ends_in_board, front_cut, has_foot_length, has_headroom, has_throat,
-  point_height_times_depth, point_out, reaches_at_most, stands_for, stays_under,
+  can_stand, front_cut, has_foot_length, has_headroom, has_throat, point_height_times_depth,
+  point_out, reaches_at_most, stands_for, stays_under,
 }
 import ./flight { could_stand }
 import ./job { Ceiling, Turn }
@@ -53,7 +53,6 @@ pub fn some_landing_works(stair: Stair) -> Bool {
 
   job = stair.job
   prove stair.landing_at(stair.landing) == stair
-  prove suits_at(stair, stair.landing) == depth_suits(stair)
   turn = job.turn else return depth_works(stair)
 
   // A foot is no longer than its flight's run.
@@ -106,8 +105,6 @@ fn works_between(stair: Stair, from: Int, to: Int) -> Bool {
   claim never panics
 
   for landing in from..to {
-    invariant every lower in from..landing { not suits_at(stair, lower) }
-
     placed = stair.landing_at(landing)
 
     // A higher landing only makes these worse.

@@ -1,7 +1,7 @@
 // Finds the stairs that are worth considering for a job, and recommends one.
 import ./job { Job }
-import ./landings { depth_suits, place_landing, some_landing_suits, some_landing_works, suits_at }
-import ./limits { broken_by, fits, keeps }
+import ./landings { place_landing, some_landing_suits, some_landing_works, suits_at }
+import ./limits { broken_by, fits }
 import ./stair { Depth, Stair, can_land_at }
 import ./steps { Count }
 import ./tape { Unit, inch, mm }
@@ -212,17 +212,7 @@ fn design(job: Job, count: Count) -> Stair {
   } by {
     prove first.at_depth(other.depth).landing_at(other.landing) == other
     prove suits_at(first.at_depth(other.depth), other.landing)
-    prove some_landing_suits(first.at_depth(other.depth))
     prove some_landing_suits(stair)
-    heights_fit_at_any_depth(other, best)
-  }
-
-  prove every landing: Int {
-    if can_land_at(job, count, landing) and fits(best.landing_at(landing)) {
-      suits_at(stair, landing)
-    }
-  } by {
-    prove best.landing_at(landing) == stair.landing_at(landing)
   }
 
   best

@@ -7,7 +7,7 @@ import ./clearances {
 import ./flight { Flight }
 import ./job { Ceiling, Job, Turn }
 import ./steps { Count, Steps, divide }
-import ./tape { Length, longest }
+import ./tape { longest }
 
 part proofs/stair
 

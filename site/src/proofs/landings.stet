@@ -28,18 +28,6 @@ proof fn has_room_and_run(stair: Stair, turn: Turn) {
 
   claim far_edge(stair, turn, stair.landing) <= stair.job.room
   claim least.ceil_div(stair.depth) < min(stair.landing, count - stair.landing)
-
-  prove keeps(stair, :room) and keeps(stair, :foot_length)
-  run_holds_foot(stair, 0, stair.landing, least)
-  run_holds_foot(stair, stair.landing, count, least)
-}
-
-proof fn run_holds_foot(stair: Stair, bottom: Int, top: Int, length: Length) {
-  require 0 <= bottom < top <= stair.steps.heights.size
-  require has_foot_length(stair, bottom, top, length)
-  claim length.ceil_div(stair.depth) < top - bottom
-
-  prove length <= (top - bottom - 1) * stair.depth
 }
 
 proof fn board_suits_anywhere(suited: Stair, stair: Stair) {
@@ -52,11 +40,8 @@ proof fn board_suits_anywhere(suited: Stair, stair: Stair) {
 
   prove keeps(suited, :throat) and keeps(suited, :foot) and keeps(suited, :foot_length)
   throats_join(suited, suited.landing, wood)
-  throats_join(stair, stair.landing, wood)
-  stands_for_first_step(suited, 0, suited.landing)
   stands_for_first_step(suited, suited.landing, heights.size)
   prove stair.steps.distinct.has(heights[suited.landing])
-  prove stands_for(stair, heights[suited.landing], heights[suited.landing])
 }
 
 proof fn throats_join(stair: Stair, landing: Int, wood: Int) {
@@ -68,10 +53,6 @@ proof fn throats_join(stair: Stair, landing: Int, wood: Int) {
     == every height in heights {
       reaches_at_most(height, height, stair.depth, stair.job.board_width - wood)
     }
-
-  unfold has_throat(stair, 0, landing, wood)
-  unfold has_throat(stair, landing, heights.size, wood)
-  prove heights == heights[0..landing] + heights[landing..heights.size]
 }
 
 proof fn stands_for_first_step(stair: Stair, bottom: Int, top: Int) {
@@ -79,21 +60,6 @@ proof fn stands_for_first_step(stair: Stair, bottom: Int, top: Int) {
   require can_stand(stair, bottom, top)
   require has_foot_length(stair, bottom, top, stair.job.min_foot_length)
   claim stands_for(stair, front_cut(stair, bottom), stair.steps.heights[bottom])
-
-  unfold can_stand(stair, bottom, top)
-  unfold has_foot_length(stair, bottom, top, stair.job.min_foot_length)
-  prove stair.steps.heights[bottom..top][0] == stair.steps.heights[bottom]
-  upright_cut_ends_in_board(
-    front_cut(stair, bottom),
-    stair.steps.heights[bottom],
-    stair.depth,
-    stair.job.board_width,
-  )
-}
-
-proof fn upright_cut_ends_in_board(cut: Int, height: Int, depth: Int, width: Int) {
-  require reaches_at_most(cut, height, depth, width - 1)
-  claim ends_in_board(cut, 0, height, depth, width)
 }
 
 // A lower landing needs less side space. It has more headroom too, unless it's under the ceiling
@@ -103,12 +69,8 @@ proof fn lower_landing_is_clearer(low: Stair, high: Stair) {
   require low.job.turn is not none and is_covered(low, low.landing) == is_covered(low, high.landing)
   claim if depth_suits(high) { keeps(low, :side_room) and keeps(low, :headroom) }
 
-  if depth_suits(high) {
-    prove keeps(high, :side_room) and keeps(high, :headroom)
-    mul_monotonic(low.landing - 1, high.landing - 1, low.depth)
-    if low.job.turn is some(turn) and low.job.ceiling is some(ceiling) {
-      lower_landing_has_headroom(low, high, turn, ceiling)
-    }
+  if depth_suits(high) and low.job.turn is some(turn) and low.job.ceiling is some(ceiling) {
+    lower_landing_has_headroom(low, high, turn, ceiling)
   }
 }
 
@@ -120,11 +82,8 @@ proof fn lower_landing_has_headroom(low: Stair, high: Stair, turn: Turn, ceiling
   claim has_headroom(low, ceiling, ceiling.min_headroom)
 
   highest = low.job.rise - low.job.upper_flooring - ceiling.thickness - ceiling.min_headroom
-  unfold has_headroom(high, ceiling, ceiling.min_headroom)
-  unfold has_headroom(low, ceiling, ceiling.min_headroom)
   shorter_flight_stays_under(low, high, turn.side_opening - turn.width, highest)
   if ceiling.opening < far_edge(low, turn, low.landing) {
-    shorter_flight_stays_under(low, high, 0, highest)
     longer_flight_stays_under(low, high, ceiling.opening, highest)
     prove low.steps.heights[..low.landing].sum() <= low.steps.heights[..high.landing].sum()
   }
@@ -136,11 +95,6 @@ proof fn shorter_flight_stays_under(low: Stair, high: Stair, out: Int, highest: 
   claim stays_under(low, 0, low.landing, out, highest)
 
   mul_monotonic(low.landing, high.landing, low.depth)
-  prove every tread in 0..low.landing {
-    every back in 0..=low.depth {
-      point_out(low, low.landing, tread, back) <= point_out(high, high.landing, tread, back)
-    }
-  }
 }
 
 // The steps that the upper flight gains were in the lower one.
@@ -159,12 +113,5 @@ proof fn longer_flight_stays_under(low: Stair, high: Stair, out: Int, highest: I
         point_height_times_depth(low, tread, back) <= highest * low.depth
       }
     }
-  } by {
-    if tread < high.landing {
-      mul_monotonic(1, high.landing - tread, low.depth)
-      prove point_out(high, high.landing, tread, back) >= 0
-    }
-
-    prove point_height_times_depth(high, tread, back) <= highest * high.depth
   }
 }

@@ -29,15 +29,8 @@ proof fn is_tightest(
 
   claim has_headroom(stair, ceiling, room) == (underfoot <= highest)
 
-  prove stair.steps.heights[..bottom].sum() >= 0
-  stays_under_higher(stair, bottom, top, out, underfoot, highest)
   stays_under_higher(stair, bottom, top, out, highest, underfoot - 1)
-  if stair.job.turn is some(turn) {
-    stays_under_top(stair, stair.landing, 0, highest)
-    stays_under_top(stair, stair.landing, turn.side_opening - turn.width, highest)
-  }
-
-  unfold has_headroom(stair, ceiling, room)
+  if stair.job.turn is some(turn) { stays_under_top(stair, stair.landing, 0, highest) }
 }
 
 proof fn stays_under_higher(stair: Stair, bottom: Int, top: Int, out: Int, low: Int, high: Int) {
@@ -45,8 +38,6 @@ proof fn stays_under_higher(stair: Stair, bottom: Int, top: Int, out: Int, low: 
   claim if low <= high and stays_under(stair, bottom, top, out, low) {
     stays_under(stair, bottom, top, out, high)
   }
-
-  if low <= high { mul_monotonic(low, high, stair.depth) }
 }
 
 // No part of a flight is above its top step.
@@ -64,8 +55,6 @@ proof fn stays_under_top(stair: Stair, top: Int, out: Int, highest: Int) {
       }
     } by {
       prove heights[..tread].sum() + heights[tread] <= heights[..top].sum()
-      mul_monotonic(back, stair.depth, heights[tread])
-      mul_monotonic(heights[..tread].sum() + heights[tread], highest, stair.depth)
     }
   }
 }
