@@ -164,7 +164,7 @@ td.along-edge { background: color-mix(in srgb, var(--tape) 22%, transparent); fo
   body { background: none; }
   .page, main, main section { display: block; padding: 0; }
   main > *, main section > * + * { margin-top: 1rem; }
-  .sheet, .checks { break-inside: avoid; }
+  .sheet, .checks, .deck { break-inside: avoid; }
   .cutting { break-before: page; }
 
   /* A drawing that's zoomed in on the screen would otherwise lose its figures on paper. */

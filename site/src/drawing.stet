@@ -25,8 +25,8 @@ pub view Line(from: Point, to: Point, ...line) {
   <line x1={from.x} y1={from.y} x2={to.x} y2={to.y} .../>
 }
 
-// A dimension line, with a slash at each end and its label along it.
-pub view Dimension(from: Point, to: Point, label: Str) {
+// A dimension line, with a slash at each end and its label along it, `shift` past the middle.
+pub view Dimension(from: Point, to: Point, label: Str, shift: F64 = 0.0) {
   live degrees = (to.y - from.y).atan2(to.x - from.x).to_degrees()
   live middle = Point { x: (from.x + to.x) / 2.0, y: (from.y + to.y) / 2.0 }
 
@@ -34,6 +34,6 @@ pub view Dimension(from: Point, to: Point, label: Str) {
     <Line from={from} to={to}/>
     <Line from={from.moved(-5.0, 5.0)} to={from.moved(5.0, -5.0)}/>
     <Line from={to.moved(-5.0, 5.0)} to={to.moved(5.0, -5.0)}/>
-    <text y="-8" transform="translate({@middle.x} {@middle.y}) rotate({@degrees})">{label}</text>
+    <text x={shift} y="-8" transform="translate({@middle.x} {@middle.y}) rotate({@degrees})">{label}</text>
   </g>
 }

@@ -140,10 +140,11 @@ view Extents(frame: Frame, corner: Point, gap: F64, out: Str, side: Str) {
 
   <Dimension from={Point { ..start, x: left }} to={Point { ..start, x: right }} label={out}/>
 
-  // Its label goes on the side that's away from the stair.
+  // Its label goes on the side that's away from the stair, and far enough down not to be cut off.
   top = frame.origin.moved(-frame.hand * (floor_strip + 14.0 + gap), 0.0)
   bottom = Point { ..top, y: corner.y }
   (from, to) = if frame.hand > 0.0 { (bottom, top) } else { (top, bottom) }
 
-  <Dimension from={from} to={to} label={side}/>
+  drop = max(160.0 - (bottom.y - top.y) / 2.0, 0.0)
+  <Dimension from={from} to={to} label={side} shift={-frame.hand * drop}/>
 }

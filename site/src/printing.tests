@@ -141,14 +141,19 @@ test "a turn's sheet has its drawings, its deck and both stringers, each under a
 
 test "a turn's sheet fits a phone, where the plan's figures can be read and are apart" {
   set_time_limit(2m)
-  (shape, tape) = each(("Turn left", `1/16"`), ("Turn right", "1 mm"))
+  (shape, tape, side_opening) =
+    each(("Turn left", `1/16"`, "96"), ("Turn right", "1 mm", "2400"), ("Turn left", "1 mm", "900"))
   tab = open_tab("/")
   tab.click(tape)
   tab.click(shape)
+  tab.type("Side opening", side_opening)
   tab.resize(390, 800)
   expect_whole_turn(tab)
   figures = tab.bounding_boxes(css(".plan-view text"))
   for index, box in figures {
     expect box.height >= 13.0 and not figures[..index].any(other => other.overlaps(box))
   }
+
+  tab.type("Side space", "30 m")
+  expect is_inside(tab, "text", ".plan-view")
 }
