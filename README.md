@@ -22,29 +22,30 @@ Lengths are held in ticks of 25 nanometers, and "exact" below means to the tick.
 
 | What's proved | Where the proof stops |
 |-|-|
-| Each length in the form reaches its own place in the job, and the rise allows for both floorings. Headroom goes unchecked only if the opening is blank. | Reading a length from its text is only tested. So is that a good form is accepted, and that a change of tape keeps what's in it. |
-| Cut the notches in the table of marks, and lay the treads and flooring. The steps add up exactly to the rise, differ by at most one mark, and are the ones that were held to the limits. Every notch height is on a mark, even if the rise or a thickness is between two. | The marks along the board's edge, the board's length and the outline use floats, and are only tested. |
-| The recommended stair keeps every limit. A stair's list of broken limits has just those that it breaks. The limits on height apply to each step, and not to the average. A stair that fits has a stringer that can be cut. | The amounts that are shown as over, under or to spare are only tested. |
+| The shape and each length in the form reach their own places in the job, and the rise allows for both floorings. Headroom goes unchecked only if the opening is blank. | Reading a length from its text is only tested. So is that a good form is accepted, and that a change of tape keeps what's in it. |
+| Cut the notches in the tables of marks, build any deck to its height, and lay the treads and flooring. The steps add up exactly to the rise, differ by at most one mark, and are the ones that were held to the limits. Every notch height is on a mark, even if the rise or a thickness is between two. | The marks along the board's edge, the board's length and the outline use floats, and are only tested. |
+| The recommended stair keeps every limit. A stair's list of broken limits has just those that it breaks. The limits on height apply to each step, and not to the average. A stair that fits has stringers that can be cut. A turn that fits has every step, and its whole landing, inside both spaces. | The amounts that are shown as over, under or to spare are only tested. |
+| The deck's length is on a mark. It reaches from the landing's far edge to the back of the upper stringer's foot, and less than a mark further. | The deck's width, and the instruction that places it, are only tested. |
 | Rounding the headroom, the throat or the foot never overstates it, or puts it on the other side of its limit. | Writing the figure, and that the views use it, are only tested. |
-| The headroom is exactly the least under the ceiling, over the floor and over every point of the nosings' line, between two nosings and right down to the floor. | It's measured as "What it assumes" says. |
-| The throat is exactly the wood that's left by a notch for the tallest step. A stringer is given a foot just when its first notch clears the subfloor and its front cut ends inside the board. | Each notch is taken to have both tips on the board's edge. The throat is measured to the other edge, even at a low notch where cutting the foot takes some of that wood away. |
-| The foot's length is exactly what the formula under "What it assumes" gives, rounded down. So a stair whose foot is shorter than "Min foot length" is never recommended, and that limit is named. | The foot in the drawings is for the average step, uses floats, and is only tested. |
+| The headroom is exactly the least under the ceiling, over the floor, over any landing, and over every point of each flight's line of nosings, between two nosings and right down to the floor or the landing. | It's measured as "What it assumes" says. |
+| Each stringer's throat is exactly the wood that's left by a notch for its own tallest step. It's given a foot just when its first notch clears what it stands on and its front cut ends inside the board. | Each notch is taken to have both tips on the board's edge. The throat is measured to the other edge, even at a low notch where cutting the foot takes some of that wood away. |
+| The foot's length is exactly what the formula under "What it assumes" gives, rounded down. So a stair with a foot that's shorter than "Min foot length" is never recommended, and that limit is named. | The foot in the drawings is for the average step, uses floats, and is only tested. |
 | A stringer is found to miss the upper floor just when its top level cut is at or under the ceiling. | That the page then says so, and the distance that it gives, are only tested. |
-| No stair that fits is missed. If a step count fits with any depth on the tape, it's listed with the most comfortable such depth, and the most comfortable of them all is recommended. A rise that suits a single step is noted. | This is for the page's own way of sharing the rise. Putting the taller steps elsewhere in the flight, or a notch or a depth between two marks, isn't tried. A single step is held only to the limits on height. |
-| The stair that's picked to be shown is for the current job, with a depth on its tape, whatever choice was saved or sent. With no choice, it's the recommended one. | No proof says what a view draws. |
+| No stair that fits is missed. If a step count fits with any depth on the tape and any landing, it's listed with the most comfortable such depth, and with the landing nearest halfway that fits there, the lower on a tie. The most comfortable of them all is recommended. A rise that suits a single step is noted. | This is for the page's own way of sharing the rise. Putting the taller steps elsewhere in the flight, or a notch or a depth between two marks, isn't tried. A single step is held only to the limits on height. The depth and the landing of a count that doesn't fit are only tested. |
+| The stair that's picked to be shown is for the current job, with a depth on its tape and at least two steps in each flight, whatever choice was saved or sent. With no choice, it's the recommended one. | No proof says what a view draws. |
 | Planning always ends, and never panics, for any job. | That reading the form, laying out the marks and drawing don't panic is only tested. No proof covers running out of memory. |
 
 ### Only tested
 
-- **Generated jobs** have rises from 100 mm to 8 m, on every tape, and every length varies. They include open risers, and flooring that's thicker than the tread. Plans, limits, headroom, throat and foot are compared with a plain model, which takes only the notch heights from the real code. Some of these jobs are also typed into the page and read back.
-- **What the page shows** is compared with figures that were worked out apart from it, in inches and in millimeters: the cards, the limits, the headroom, the working and the marks. That includes writing lengths and which way each is rounded. The drawings' scale is tested on one job.
-- **The layout** is measured in Chromium at a few sizes. Scrolling the page reaches the last field, "End of floor space" is clear of the steps, the zoom buttons are clear of the drawings, and the lower end's figures can be read on a phone.
-- **The printed sheet** has every mark with none cut off, keeps a stair's warning above its marks, says when a hanger board is needed, and shows a zoomed drawing whole. This is tested with Chromium's print styles at the width of A4. Where the pages break isn't tested.
+- **Generated jobs** have rises from 100 mm to 8 m, on every tape, and every length varies. They include open risers, and flooring that's thicker than the tread. Straight and turned, their plans, landings, limits, headroom, throats and feet are compared with a plain model, which takes only the heights of the notches and the deck from the real code. Some of these jobs are also typed into the page and read back.
+- **What the page shows** is compared with figures that were worked out apart from it, in inches and in millimeters: the cards, the limits, the headroom, the working and the marks. That includes writing lengths and which way each is rounded. The drawings' scale is tested on one straight job and one turn, whose plan has to mirror when it turns the other way.
+- **The layout** is measured in Chromium at a few sizes. Scrolling the page reaches the last field, "End of floor space" is clear of the steps, the zoom buttons are clear of the drawings, and the lower end's figures and the example's plan can be read on a phone. No length in the working, a card or a warning takes two lines there.
+- **The printed sheet** has every mark with none cut off, keeps a stair's warning above its marks, says when a hanger board is needed, and shows a zoomed drawing whole. A turn's has its plan, its deck and both stringers. This is tested with Chromium's print styles at the width of A4. Where the pages break isn't tested.
 - **Saving, links and two tabs** have page tests, and the page is tried with absurd lengths and random use.
 
 ### Checked as it runs
 
-The form refuses a length that can't be read or is out of range, and a maximum that's under its minimum. A link that's cut short or has a damaged name is refused too, and the page says so if its saved job can't be read.
+The form refuses a length that can't be read or is out of range, a maximum that's under its minimum, and a side opening that's under the stair's width. A link that's cut short or has a damaged name is refused too, and the page says so if its saved job can't be read.
 
 ## What it assumes
 
@@ -67,17 +68,18 @@ The form refuses a length that can't be read or is out of range, and a maximum t
 ### A turn
 
 - It goes left or right as one climbs. The example is straight, and so is a saved job or a link that names no shape. Only a turn has "Stair width", "Side space" and "Side opening". The last two run along the lower flight, from the wall on the upper flight's outer side. The side opening can't be less than the width, and is ignored with no ceiling.
-- The landing is one of the steps, numbered from the bottom. Each flight has at least two steps, counting its last, so no count under four is listed. The step heights are the straight stair's, in the same order, and both flights have one depth.
+- The landing is one of the steps, numbered from the bottom. Each flight has at least two steps, counting its last, so no count under four is listed, though a rise that suits a single step is still noted. The step heights are the straight stair's, in the same order, and both flights have one depth.
 - The landing is a square of the stair's width, which starts at the upper flight's first nosing. It's boarded with tread stock, on a deck whose top is at that step's notch height. The lower stringer meets the deck's edge a width from the wall, and the upper one stands on the deck. So the deck's length is width + riser thickness + nosing + the upper stringer's exact foot, rounded up to a mark.
 - A flight's length is its treads' depths, plus riser thickness and nosing. "Floor space" has to hold the upper flight and a width, and "Side space" the lower flight and a width.
 - If the ceiling opening ends short of the landing's far edge, headroom is measured under that end, from the upper nosings' line carried down to the landing, and from the landing beyond that. Otherwise it's measured under the end of the side opening, from the lower flight.
 - Each stringer is held to the limits on throat and foot by its own flight's steps and run, and the worse figure counts. Its notch heights are from what it stands on, while step numbers and levels run through the whole stair. The note on a hanger board is about the upper stringer. The lower one's instructions say to check the deck's edge.
 - Each count gets the most comfortable depth that suits with some landing, and then the suitable landing that's nearest to half the count, the lower on a tie. If nothing suits, it gets the least depth, and the landing whose shortfalls, as shown, total least, with ties settled likewise. A broken limit that shows no amount, such as "Stringer foot", adds nothing to that total.
+- Each flight is drawn from its own side, with the landing, and the tightest headroom is marked on the one that has it. The deck is drawn as a plain box, since its framing isn't designed here. In the plan, a space or an opening that's over twice as long as the stair may run off the picture.
 - Moving either slider fixes both the depth and the landing as they're shown, until a card is picked. They're saved and linked, with the shape. A landing that the count can't have is passed over.
 
 ## The code
 
-It's in site/src. The rules have no vars or views: `tape`, `entries`, `steps`, `stair`, `limits`, `plan`, `choice`, `stringer` and `wording` have the claims, and `reading`, `job` and `field` have the rest. Their lemmas are mostly in site/src/proofs. `session` holds the state, and the other files are views.
+It's in site/src. The rules have no vars or views: `tape`, `entries`, `steps`, `stair`, `flight`, `limits`, `landings`, `plan`, `choice`, `stringer` and `wording` have the claims, and `reading`, `job` and `field` have the rest. Their lemmas are mostly in site/src/proofs. `session` holds the state, and the other files are views.
 
 `clearances` says what enough headroom and wood mean, for the claims, and model.tests is the tests' plain model. Both repeat the rules on purpose, so don't have them share code with what they check.
 
