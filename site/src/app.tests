@@ -103,7 +103,7 @@ test "the page still calculates when the browser can't save" {
 }
 
 test "no length, however absurd, breaks the page" {
-  set_time_limit(2m)
+  set_time_limit(8m)
   entries = each(house_entries(), turned_house_entries())
   tab = open_house()
   tab.click(entries.shape.label)

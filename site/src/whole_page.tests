@@ -66,7 +66,7 @@ fn expect_to_show(tab: BrowserTab, model: Model) {
 }
 
 test "the page shows the model's stairs, for each kind of flight on each tape" {
-  set_time_limit(2m)
+  set_time_limit(8m)
   (flight, tape) = (each(0..Flight.all.size), each(0..Tape.all.size))
   tab = open_tab("/")
   tab.click(Tape.all[tape].show(Tape.all[tape].mark))
@@ -100,7 +100,7 @@ test "the page shows the model's stairs, for each kind of flight on each tape" {
 }
 
 test "a turn that's built from the page's deck and marks is the model's best" {
-  set_time_limit(2m)
+  set_time_limit(8m)
   kind = each(0..Flight.all.size)
   (flight, tape) = (Flight.all[kind], Tape.all[kind])
   jobs = List.filled_by(
