@@ -34,6 +34,8 @@ pub view Dimension(from: Point, to: Point, label: Str, shift: F64 = 0.0) {
     <Line from={from} to={to}/>
     <Line from={from.moved(-5.0, 5.0)} to={from.moved(5.0, -5.0)}/>
     <Line from={to.moved(-5.0, 5.0)} to={to.moved(5.0, -5.0)}/>
-    <text x={shift} y="-8" transform="translate({@middle.x} {@middle.y}) rotate({@degrees})">{label}</text>
+    <text x={shift} y="-8" transform="translate({@middle.x} {@middle.y}) rotate({@degrees})">
+      {label}
+    </text>
   </g>
 }

@@ -146,5 +146,6 @@ view Extents(frame: Frame, corner: Point, gap: F64, out: Str, side: Str) {
   (from, to) = if frame.hand > 0.0 { (bottom, top) } else { (top, bottom) }
 
   drop = max(160.0 - (bottom.y - top.y) / 2.0, 0.0)
+
   <Dimension from={from} to={to} label={side} shift={-frame.hand * drop}/>
 }
