@@ -67,14 +67,17 @@ The form refuses a length that can't be read or is out of range, a maximum that'
 
 ### A turn
 
-- It goes left or right as one climbs. The example is straight, and so is a saved job or a link that names no shape. Only a turn has "Stair width", "Side space" and "Side opening". The last two run along the lower flight, from the wall on the upper flight's outer side. The side opening can't be less than the width, and is ignored with no ceiling.
-- The landing is one of the steps, numbered from the bottom. Each flight has at least two steps, counting its last, so no count under four is listed, though a rise that suits a single step is still noted. The step heights are the straight stair's, in the same order, and both flights have one depth.
-- The landing is a square of the stair's width, which starts at the upper flight's first nosing. It's boarded with tread stock, on a deck whose top is at that step's notch height. The lower stringer meets the deck's edge a width from the wall, and the upper one stands on the deck. So the deck's length is width + riser thickness + nosing + the upper stringer's exact foot, rounded up to a mark.
+- It goes left or right as one climbs. The example is straight, and so is a saved job or a link that names no shape. Only a turn has "Landing flooring", "Stair width", "Side space" and "Side opening". The last two run along the lower flight, from the wall on the upper flight's outer side. The side opening can't be less than the width, and is ignored with no ceiling.
+- The landing is one of the steps, numbered from the bottom. Each flight has at least two steps, counting its last, so no count under four is listed, though a rise that suits a single step is still noted. The step heights are the straight stair's, in the same order, unless the landing's flooring changes them as below. Both flights have one depth.
+- The landing is a square of the stair's width, which starts at the upper flight's first nosing. The lower stringer meets its deck's edge a width from the wall, and the upper one stands on the deck, with the flooring laid round it. So the deck's length is width + riser thickness + nosing + the upper stringer's exact foot, rounded up to a mark.
+- "Landing flooring" is the whole thickness that's laid on the deck, from 0 to 80 mm. Blank means tread stock, and it's blank in the example and in a saved job or a link that lacks it. With tread stock, the deck's top is at that step's notch height. Other flooring moves it by the difference, to the nearest mark. The treads stay where they are, so the upper stringer's notch heights change by as much, and its foot with them. The lower stringer is cut as it would be for tread stock.
+- If that difference isn't a whole number of marks, setting the deck to a mark moves the finished landing by up to half of one. The steps onto it and off it are shown, and held to the limits, as they then are.
+- That can leave two steps more than a mark apart, which is never allowed. Only then, one mark is taken from the tallest step and given to the shortest, choosing those nearest the landing, and the working says so. Where they're the landing's own two steps, the deck just goes to its other neighboring mark. Otherwise the treads between them move by a mark, and so does the deck if it's between them.
 - A flight's length is its treads' depths, plus riser thickness and nosing. "Floor space" has to hold the upper flight and a width, and "Side space" the lower flight and a width.
 - If the ceiling opening ends short of the landing's far edge, headroom is measured under that end, from the upper nosings' line carried down to the landing, and from the landing beyond that. Otherwise it's measured under the end of the side opening, from the lower flight.
 - Each stringer is held to the limits on throat and foot by its own flight's steps and run, and the worse figure counts. Its notch heights are from what it stands on, while step numbers and levels run through the whole stair. The note on a hanger board is about the upper stringer. The lower one's instructions say to check the deck's edge.
 - Each count gets the most comfortable depth that suits with some landing, and then the suitable landing that's nearest to half the count, the lower on a tie. If nothing suits, it gets the least depth, and the landing whose shortfalls, as shown, total least, with ties settled likewise. A broken limit that shows no amount, such as "Stringer foot", adds nothing to that total.
-- Each flight is drawn from its own side, with the landing, and the tightest headroom is marked on the one that has it. The deck is drawn as a plain box, since its framing isn't designed here. In the plan, a space or an opening that's over twice as long as the stair may run off the picture.
+- Each flight is drawn from its own side, with the landing, and the tightest headroom is marked on the one that has it. The deck is drawn as a plain box, since its framing isn't designed here. In the plan, a space or an opening that's over twice as long as the stair may run off the picture, and "↑ Up" moves aside from any line that would cross it.
 - Moving either slider fixes both the depth and the landing as they're shown, until a card is picked. They're saved and linked, with the shape. A landing that the count can't have is passed over.
 
 ## The code
