@@ -12,6 +12,10 @@ const tallest_picture = 460.0
 // This is fixed, so that the sliders under the picture stay put as they're moved.
 const height = margin + tallest_picture + 50.0
 
+// The room that "↑ Up" takes on a phone, where it's largest.
+const way_up_width = 96.0
+const way_up_height = 46.0
+
 // Places the stair in the picture. `origin` is where the wall meets the upper floor's edge, and
 // `hand` is -1 for a mirror image.
 type Frame { origin: Point, scale: F64, hand: F64 }
@@ -52,6 +56,29 @@ fn Frame.step(self, stair: Stair, turn: Turn, step: Int) -> (Point, Point) {
   (@at(upper.length(), back), @at(stair.floor_needed(), turn.width + lower.nosing_out(step)))
 }
 
+// The middle of the top of "↑ Up", as near to the first step as the lines allow. Two lines meet at
+// the far corner of the space, and two at that of the opening.
+fn Frame.way_up(self, stair: Stair, turn: Turn) -> Point {
+  var corners: List<Point> = [@at(stair.job.room, turn.side_room)]
+  if stair.job.ceiling is some(ceiling) { corners.push(@at(ceiling.opening, turn.side_opening)) }
+  foot = @at(stair.floor_needed() - turn.width / 2, stair.side_needed(turn))
+
+  var y = foot.y
+  for corner in corners.sorted_by(it => it.y) {
+    if y < corner.y < y + way_up_height { y = corner.y }
+  }
+
+  // It goes beside any that run on down past it, on the stair's side of the upper floor's edge.
+  half = way_up_width / 2.0
+  uprights = corners.filter(it => it.y > y).map(it => it.x) + [@origin.x]
+  places = [foot.x] + uprights.flat_map(line => [line - half, line + half])
+  x = places
+    .filter(x => half <= x <= drawing.width - half and @hand * (x - @origin.x) > 0.0)
+    .filter(x => uprights.all(line => x <= line - half or line + half <= x))
+    .min_by(x => (x - foot.x).abs())
+  Point { x: x else panic("three lines can't fill the picture"), y }
+}
+
 pub view PlanView(stair: Stair, turn: Turn) {
   live frame = Frame(stair, turn)
 
@@ -83,6 +110,8 @@ pub view PlanView(stair: Stair, turn: Turn) {
     }
     <Space stair={stair} turn={turn} frame={@frame}/>
     <Numbers stair={stair} turn={turn} frame={@frame}/>
+    label = @frame.way_up(stair, turn)
+    <text class="way-up" x={label.x} y={label.y} dy="1.1em">"↑ Up"</text>
   </svg>
 }
 
@@ -107,10 +136,6 @@ view Numbers(stair: Stair, turn: Turn, frame: Frame) {
       "{step}"
     </text>
   }
-
-  foot = frame.at(stair.floor_needed() - turn.width / 2, stair.side_needed(turn))
-
-  <text class="way-up" x={foot.x} y={foot.y} dy="1.1em">"↑ Up"</text>
 }
 
 view Space(stair: Stair, turn: Turn, frame: Frame) {

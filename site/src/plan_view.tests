@@ -1,4 +1,4 @@
-import test_tabs { BrowserTab, css }
+import test_tabs { BoundingBox, BrowserTab, css }
 import ./visits { number, open_turn }
 
 with test_tabs
@@ -53,5 +53,41 @@ test "a right turn's plan is the mirror image" {
     right = edges(tab, selectors[index])
     expect (left[0] + right[2]).is_near(drawing.width, 0.01) and left[1] == right[1]
     expect (left[2] + right[0]).is_near(drawing.width, 0.01) and left[3] == right[3]
+  }
+}
+
+// The plan's lines and the opening's sides. Each is given a thickness, or it would overlap nothing.
+fn boundaries(tab: BrowserTab) -> List<BoundingBox> {
+  opening = tab.bounding_box(css(".opening rect"))
+  lines = tab.bounding_boxes(css(".plan-view line")) + [
+    BoundingBox { ..opening, width: 0.0 },
+    BoundingBox { ..opening, x: opening.x + opening.width, width: 0.0 },
+    BoundingBox { ..opening, y: opening.y + opening.height, height: 0.0 },
+  ]
+  lines.map(line => BoundingBox {
+    ..line,
+    width: max(line.width, 0.1),
+    height: max(line.height, 0.1),
+  })
+}
+
+test "the way up is clear of the plan's lines and steps, wherever the spaces and the opening end" {
+  set_time_limit(4m)
+  (shape, width) = each(("Turn left", 1280), ("Turn right", 390))
+  tab = open_turn([("Floor space", "10'"), ("Landing", "7")])
+  tab.click(shape)
+  tab.resize(width, 800)
+
+  // The first step is from 77 7/8" to 113 7/8" out, and ends 103" from the wall.
+  for (label, text) in [
+    ("Side space", "108"), ("Side opening", "114"), ("Side space", "103"), ("Side space", "160"),
+    ("Side opening", "150"), ("Floor space", "96"), ("Ceiling opening", "104"),
+    ("Stair width", "12"), ("Floor space", "90"), ("Ceiling opening", "80"), ("Side space", "30 m"),
+  ] {
+    tab.type(label, text)
+    (way_up, plan) = (tab.bounding_box(css(".way-up")), tab.bounding_box(css(".plan-view")))
+    drawn = boundaries(tab) + tab.bounding_boxes(css(".step rect"))
+    expect not drawn.any(it => it.overlaps(way_up))
+    expect plan.x <= way_up.x and way_up.x + way_up.width <= plan.x + plan.width
   }
 }
