@@ -118,11 +118,12 @@ pub spec fn stands_for(stair: Stair, front: Int, height: Int) -> Bool {
     and ends_in_board(front, stair.job.min_foot_length, height, stair.depth, stair.job.board_width)
 }
 
-// A landing is boarded with tread stock, which takes the place of the flooring.
+// A landing that has no flooring of its own is boarded with tread stock.
 pub spec fn front_cut(stair: Stair, bottom: Int) -> Int {
   require 0 <= bottom < stair.steps.heights.size
 
-  flooring = if bottom == 0 { stair.job.lower_flooring } else { stair.job.tread_thickness }
+  on_deck = stair.job.turn?.flooring else stair.job.tread_thickness
+  flooring = if bottom == 0 { stair.job.lower_flooring } else { on_deck }
   flooring + stair.steps.heights[bottom] - stair.job.tread_thickness
 }
 

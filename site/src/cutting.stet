@@ -7,9 +7,7 @@ import ./flight { Flight }
 import ./job { Turn }
 import ./stair { Stair }
 import ./steps { most_steps }
-import ./stringer {
-  board_length, deck_height, deck_length, marks_for, misses_upper_floor, top_cut_above,
-}
+import ./stringer { board_length, deck_length, marks_for, misses_upper_floor, top_cut_above }
 import ./wording
 
 // The table has no buttons for paging, so its one page has to hold the longest stair.
@@ -28,7 +26,7 @@ view Deck(stair: Stair, turn: Turn) {
     <Warning stair={stair}/>
     <ol class="instructions">
       <li>
-        "Build a deck with its top " <b>{tape.show(deck_height(stair))}</b>
+        "Build a deck with its top " <b>{tape.show(stair.deck_height())}</b>
         " above the lower subfloor, " <b>{tape.show(turn.width)}</b> " wide and "
         <b>{tape.show(deck_length(stair, turn))}</b> " long."
       </li>
@@ -71,7 +69,7 @@ view Instructions(flight: Flight) {
   (stair, role) = (flight.stair, flight.role())
   (job, tape) = (stair.job, stair.job.tape)
   (edge, edge_height) = if role == :lower {
-    ("deck", deck_height(stair))
+    ("deck", stair.deck_height())
   } else {
     ("upper subfloor", job.floor_height())
   }

@@ -14,9 +14,11 @@ part proofs/flight
 // It climbs from step `bottom`, where 0 is the lower floor, to step `top`.
 pub type Flight { pub readonly stair: Stair, pub readonly bottom: Int, pub readonly top: Int }
   claim 0 <= @bottom and @bottom + 2 <= @top <= @stair.steps.heights.size
+  claim (@bottom == 0 and @top == @stair.landing) or @bottom == @stair.landing
 
 pub fn Flight.new(stair: Stair, bottom: Int, top: Int) -> Flight {
   require 0 <= bottom <= top - 2 and top <= stair.count()
+  require (bottom == 0 and top == stair.landing) or bottom == stair.landing
 
   Flight { stair, bottom, top }
 }
@@ -122,10 +124,9 @@ pub fn Flight.throat(self) -> Int {
   @stair.job.board_width - across_board(tallest, tallest, depth)
 }
 
-// A stringer stands on the lower subfloor, or else on a deck, whose top is where the notch for its
-// step would be.
+// A stringer stands on the lower subfloor, or else on the deck.
 pub fn Flight.base_height(self) -> Int {
-  if @bottom == 0 { 0 } else { @stair.notch_height(@bottom) }
+  if @bottom == 0 { 0 } else { @stair.deck_height() }
 }
 
 // How high the level cut for a tread is above what the stringer stands on.

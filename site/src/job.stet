@@ -9,9 +9,12 @@ pub const greatest_step = 1000 * mm
 pub const narrowest = 300 * mm
 pub const widest = 3000 * mm
 
+pub const thickest_flooring = 80 * mm
+
 pub type Rise = Int where lowest_rise <= it <= highest_rise
 pub type StepLimit = Int where least_step <= it <= greatest_step
 pub type Width = Int where narrowest <= it <= widest
+pub type LandingFlooring = Int where 0 <= it <= thickest_flooring
 
 pub data Job {
   tape: Tape,
@@ -46,8 +49,15 @@ pub data Ceiling { opening: Length, thickness: Length, min_headroom: Length }
 
 // A quarter turn at a square landing. `side_room` and `side_opening` run along the lower flight,
 // from the wall on the upper flight's outer side.
-pub data Turn { goes_left: Bool, width: Width, side_room: Length, side_opening: Length }
-  where width <= side_opening
+pub data Turn {
+  goes_left: Bool,
+  width: Width,
+  side_room: Length,
+  side_opening: Length,
+
+  // With none, the landing is boarded with tread stock.
+  flooring: LandingFlooring? = none,
+} where width <= side_opening
 
 // Each flight has at least two steps.
 pub fn Job.fewest_steps(self) -> Int {
@@ -63,6 +73,11 @@ pub fn Job.height_of(self, ceiling: Ceiling) -> Int { @rise - @upper_flooring - 
 // How much is cut off the stringer's foot. Each tread will raise its step, and the flooring will
 // raise the floor round the stringer, which stands on the subfloor.
 pub fn Job.drop(self) -> Int { @tread_thickness - @lower_flooring }
+
+// The whole thickness that's laid on a landing's deck.
+pub fn Job.landing_thickness(self) -> Length {
+  if @turn?.flooring is some(flooring) { flooring } else { @tread_thickness }
+}
 
 // How far a nosing stands out from the upright cut of its notch.
 pub fn Job.overhang(self) -> Int { @riser_thickness + @nosing }

@@ -91,9 +91,12 @@ fn board_could_work(stair: Stair) -> Bool {
   claim result == board_could_suit(stair)
   claim never panics
 
+  job = stair.job
   not breaks(stair, :throat)
     and could_stand(stair, stair.first_flight().first_notch(), stair.steps.heights[0])
-    and stair.steps.distinct.any(height => could_stand(stair, height, height))
+    and stair.steps.distinct.any(
+      height => could_stand(stair, height + job.landing_thickness() - job.tread_thickness, height)
+    )
 }
 
 fn works_between(stair: Stair, from: Int, to: Int) -> Bool {

@@ -6,7 +6,7 @@
 import ./job { Ceiling, Job }
 import ./limits { Limit }
 import ./stair { Stair }
-import ./stringer { deck_height, layout_marks }
+import ./stringer { layout_marks }
 import ./tape { inch, mm }
 
 // `surfaces` has the finished lower floor, each tread or landing, and the finished upper floor.
@@ -16,12 +16,19 @@ pub fn Model.new(stair: Stair) -> Model {
   job = stair.job
   var surfaces: List<Int> = [job.lower_flooring], standing_on = 0, landing: Int? = none
   for mark in layout_marks(stair)[..stair.count() - 1] {
-    if mark.notch_height is none { (standing_on, landing) = (deck_height(stair), mark.step) }
-    surfaces.push(standing_on + (mark.notch_height else 0) + job.tread_thickness)
+    if mark.notch_height is none { (standing_on, landing) = (stair.deck_height(), mark.step) }
+    surfaces.push(
+      standing_on + match mark.notch_height {
+        some(height) => height + job.tread_thickness
+        none => on_deck(job)
+      }
+    )
   }
 
   Model { job, surfaces: surfaces + [job.lower_flooring + job.rise], depth: stair.depth, landing }
 }
+
+fn on_deck(job: Job) -> Int { job.turn?.flooring else job.tread_thickness }
 
 pub fn Model.count(self) -> Int { @surfaces.size - 1 }
 
@@ -32,7 +39,7 @@ fn Model.heights(self) -> List<Int> {
 // Each flight as a straight stair, whose heights are from what its stringer stands on.
 pub fn Model.flights(self) -> List<Model> {
   landing = @landing else return [self]
-  deck = @surfaces[landing] - @job.tread_thickness
+  deck = @surfaces[landing] - on_deck(@job)
   [
     Model { job: @job, surfaces: @surfaces[..landing + 1], depth: @depth },
     Model { job: @job, surfaces: @surfaces[landing..].map(it => it - deck), depth: @depth },

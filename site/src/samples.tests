@@ -1,7 +1,7 @@
 // Jobs for the other tests to share.
 import ./entries { Entries }
 import ./field { Field }
-import ./job { Ceiling, Job, Turn }
+import ./job { Ceiling, Job, LandingFlooring, Turn }
 import ./tape { mm }
 
 pub const ceiling = Ceiling { opening: 3000 * mm, thickness: 250 * mm, min_headroom: 2000 * mm }
@@ -35,6 +35,11 @@ pub const left_turn = Turn {
 }
 
 pub const turned_house = Job { ..house, turn: left_turn }
+
+// The turned house, with this much flooring on its landing.
+pub fn floored_house(flooring: LandingFlooring) -> Job {
+  Job { ..house, turn: Turn { ..left_turn, flooring } }
+}
 
 pub fn house_entries() -> Entries {
   lengths: [(Field, Int)] = [

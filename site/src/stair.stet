@@ -128,6 +128,11 @@ pub fn Stair.headroom(self, ceiling: Ceiling) -> Int {
 // How high the level cut for a tread is above the lower subfloor.
 pub fn Stair.notch_height(self, tread: Int) -> Int { @steps.level(tread) - @job.drop() }
 
+// From the lower subfloor to the top of a turn's deck, before anything is laid on it.
+pub fn Stair.deck_height(self) -> Int {
+  @job.lower_flooring + @steps.level(@landing) - @job.landing_thickness()
+}
+
 pub fn Stair.throat(self) -> Int { @worst(flight => flight.throat()) }
 
 pub fn Stair.foot_length(self) -> Int { @worst(flight => flight.foot_length()) }

@@ -106,9 +106,10 @@ spec fn underfoot(stair: Stair, mark: LayoutMark) -> Int {
 
   job = stair.job
   match mark.notch_height {
-    some(height) if mark.step > stair.landing => deck_height(stair) + height + job.tread_thickness
+    some(height) if mark.step > stair.landing => stair.deck_height() + height + job.tread_thickness
     some(height) => height + job.tread_thickness
-    none if mark.step < stair.count() => deck_height(stair) + job.tread_thickness
+    none if mark.step < stair.count() =>
+      stair.deck_height() + (job.turn?.flooring else job.tread_thickness)
     none => job.floor_height() + job.upper_flooring
   }
 }
@@ -119,9 +120,6 @@ spec fn built_step(stair: Stair, marks: [LayoutMark], index: Int) -> Int {
   below = if index == 0 { stair.job.lower_flooring } else { underfoot(stair, marks[index - 1]) }
   underfoot(stair, marks[index]) - below
 }
-
-// From the lower subfloor to the top of the deck, before it's boarded.
-pub fn deck_height(stair: Stair) -> Int { stair.notch_height(stair.landing) }
 
 // From the landing's far edge toward the upper floor.
 pub fn deck_length(stair: Stair, turn: Turn) -> Int {

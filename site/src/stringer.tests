@@ -1,6 +1,6 @@
 import ./job { Job }
 import ./model { Model }
-import ./samples { house, left_turn, turned_house }
+import ./samples { floored_house, house, left_turn, turned_house }
 import ./steps { Count }
 import ./tape { mm }
 import ./variations { Variation }
@@ -115,7 +115,22 @@ test "the marks and the deck for a turn of five steps" {
   expect marks.map(mark => mark.finished_level / mm) == [180, 360, 540, 720, 900]
 
   // The upper foot is 226.7 long.
-  expect (deck_height(stair), deck_length(stair, left_turn)) == (330 * mm, 1167 * mm)
+  expect (stair.deck_height(), deck_length(stair, left_turn)) == (330 * mm, 1167 * mm)
+}
+
+test "a landing's own flooring moves the deck, and the upper stringer's cuts with it" {
+  // The treads are 40 thick. The upper foot is (280 × 300 − first notch × 240) ÷ 180.
+  (flooring, deck, length, notches, along_edge) = each(
+    (10, 360, 1207, [150, 150, 330], [90, 390, 90, 390, 690]),
+    (40, 330, 1167, [150, 180, 360], [90, 390, 108, 408, 708]),
+    (70, 300, 1127, [150, 210, 390], [90, 390, 126, 426, 726]),
+  )
+  stair = Stair(Job { ..floored_house(flooring * mm), rise: 900 * mm }, 5, 240 * mm)
+  marks = layout_marks(stair)
+  expect (stair.deck_height(), deck_length(stair, left_turn)) == (deck * mm, length * mm)
+  expect marks.filter_map(mark => (try mark.notch_height) / mm) == notches
+  expect marks.map(mark => mark.along_edge / mm) == along_edge
+  expect marks.map(mark => mark.finished_level / mm) == [180, 360, 540, 720, 900]
 }
 
 test "a turn that's built from its marks and its deck has the straight stair's steps" (

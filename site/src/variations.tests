@@ -81,6 +81,7 @@ pub fn Variation.turned_job(self) -> Job {
     width,
     side_room: width + dice.length(rise / 3, rise + 400),
     side_opening: width + dice.length_or_zero(rise + 100),
+    flooring: if @is_on_marks and dice.rng.chance(0.7) { dice.length_or_zero(80) } else { none },
   }
 
   job

@@ -70,7 +70,8 @@ pub fn total_shortfall(stair: Stair) -> Int {
 // Says how a stair misses a limit that it breaks.
 pub fn shortfall(stair: Stair, limit: Limit) -> Text {
   made = check(stair, limit) else {
-    return if stair.notch_height(1) <= 0 { "tread too thick" } else { "board too narrow" }
+    is_buried = stair.flights().any(flight => flight.first_notch() <= 0)
+    return if is_buried { "tread too thick" } else { "board too narrow" }
   }
 
   if limit == :throat and made.margin() == 0 { return "no wood left" }

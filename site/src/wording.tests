@@ -1,4 +1,7 @@
+import ./job { Job }
 import ./limits { broken_by }
+import ./samples { floored_house }
+import ./tape { mm }
 import ./variations { Variation }
 
 test "no margin is made to look better than it is, or a whole mark worse" (variation: Variation) {
@@ -16,4 +19,20 @@ test "no margin is made to look better than it is, or a whole mark worse" (varia
       expect spare(tape, made.margin()) == "{tape.show(gap - gap % tape.mark)} to spare"
     }
   }
+}
+
+test "an upper stringer that can't stand is blamed on its tread or on its board" {
+  // The steps are 180 high.
+  (flooring, tread_thickness, board_width, reason) =
+    each((0, 180, 280, "tread too thick"), (80, 100, 120, "board too narrow"))
+  job = Job {
+    ..floored_house(flooring * mm),
+    lower_flooring: 20 * mm,
+    tread_thickness: tread_thickness * mm,
+    board_width: board_width * mm,
+  }
+
+  stair = Stair(job, 15, 240 * mm)
+  expect stair.flights().map(flight => flight.has_foot()) == [true, false]
+  expect shortfall(stair, :foot) == reason
 }

@@ -199,7 +199,7 @@ fn deck_height(stair: Stair) -> Sum {
   Sum {
     title: "Deck height",
     figures: "{tape.show(stair.steps.level(stair.landing))} − {tape.show(job.tread_thickness)}"
-      + " + {tape.show(job.lower_flooring)} = {tape.show(stringer.deck_height(stair))}",
+      + " + {tape.show(job.lower_flooring)} = {tape.show(stair.deck_height())}",
     reason: "The landing's level, less its tread stock, plus the flooring below.",
   }
 }

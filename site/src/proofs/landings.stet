@@ -17,7 +17,9 @@ spec fn is_covered(stair: Stair, landing: Int) -> Bool {
 spec fn board_could_suit(stair: Stair) -> Bool {
   keeps(stair, :throat)
     and stands_for(stair, front_cut(stair, 0), stair.steps.heights[0])
-    and any height in stair.steps.distinct { stands_for(stair, height, height) }
+    and any height in stair.steps.distinct {
+      stands_for(stair, height + stair.job.landing_thickness() - stair.job.tread_thickness, height)
+    }
 }
 
 proof fn has_room_and_run(stair: Stair, turn: Turn) {
