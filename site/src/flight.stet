@@ -6,7 +6,7 @@ import ./clearances {
   can_stand, ends_in_board, front_cut, has_foot_length, has_throat, point_height_times_depth,
   point_out, reaches_at_most, stands_for, stays_under,
 }
-import ./stair { Depth, Stair }
+import ./stair { Depth, Stair, straight_steps }
 import ./tape { Length, Mark, longest }
 
 part proofs/flight
@@ -63,8 +63,20 @@ pub fn Flight.length(self) -> Int { @nosing_out(@bottom + 1) }
 // The nosings' line is carried on, and comes down one depth in front of the first nosing.
 pub fn Flight.line_end(self) -> Int { @nosing_out(@bottom) }
 
+// The height that a step is marked out for. A lower stringer is cut as for a landing of tread
+// stock, wherever setting the deck to a mark leaves the finished one.
+pub fn Flight.marked_height(self, step: Int) -> Int {
+  if step == @top and @role() == :lower {
+    return straight_steps(@stair.job, @stair.count()).heights[step - 1]
+  }
+
+  @stair.steps.heights[step - 1]
+}
+
 // In radians above the level.
-pub fn Flight.pitch(self) -> F64 { F64(@heights().sum()).atan2(F64(@count() * @stair.depth)) }
+pub fn Flight.pitch(self) -> F64 {
+  F64(@heights()[..@treads()].sum() + @marked_height(@top)).atan2(F64(@count() * @stair.depth))
+}
 
 // The level of the line that joins the nosings, rounded up to a tick. Beyond its end, it's the
 // level that the flight starts from.

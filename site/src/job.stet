@@ -79,5 +79,11 @@ pub fn Job.landing_thickness(self) -> Length {
   if @turn?.flooring is some(flooring) { flooring } else { @tread_thickness }
 }
 
+// How far the finished landing goes up when its deck is set to the nearest mark.
+pub fn Job.landing_lift(self) -> Int {
+  shift = @tread_thickness - @landing_thickness()
+  @tape.round(shift) - shift
+}
+
 // How far a nosing stands out from the upright cut of its notch.
 pub fn Job.overhang(self) -> Int { @riser_thickness + @nosing }

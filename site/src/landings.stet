@@ -5,7 +5,7 @@ import ./clearances {
   point_out, reaches_at_most, stands_for, stays_under,
 }
 import ./flight { could_stand }
-import ./job { Ceiling, Turn }
+import ./job { Ceiling, Job, Turn }
 import ./limits { Limit, breaks, keeps }
 import ./stair { Stair, can_land_at }
 import ./tape { Length }
@@ -86,17 +86,21 @@ fn lowest_landing_within(stair: Stair, turn: Turn, out: Length) -> Int {
   stair.count() - 1 - (out - turn.width - stair.job.overhang()).floor_div(stair.depth)
 }
 
-// Wherever the landing is, one of the stringers has the tallest step, and each has its own first.
+// Wherever the landing is, the stair has the same heights in some order. One of the stringers has
+// the tallest, and each starts with one of them.
 fn board_could_work(stair: Stair) -> Bool {
   claim result == board_could_suit(stair)
   claim never panics
 
-  job = stair.job
   not breaks(stair, :throat)
-    and could_stand(stair, stair.first_flight().first_notch(), stair.steps.heights[0])
-    and stair.steps.distinct.any(
-      height => could_stand(stair, height + job.landing_thickness() - job.tread_thickness, height)
-    )
+    and could_start(stair, stair.job.lower_flooring)
+    and could_start(stair, stair.job.landing_thickness())
+}
+
+fn could_start(stair: Stair, flooring: Length) -> Bool {
+  stair.steps.distinct.any(height => {
+    could_stand(stair, height + flooring - stair.job.tread_thickness, height)
+  })
 }
 
 fn works_between(stair: Stair, from: Int, to: Int) -> Bool {
@@ -110,8 +114,8 @@ fn works_between(stair: Stair, from: Int, to: Int) -> Bool {
   for landing in from..to {
     placed = stair.landing_at(landing)
 
-    // A higher landing only makes these worse.
-    if breaks(placed, :side_room) or breaks(placed, :headroom) {
+    // A higher landing can't mend these.
+    if breaks(placed, :side_room) or is_well_short_of_headroom(placed) {
       prove every higher in landing..to { not suits_at(stair, higher) } by {
         lower_landing_is_clearer(placed, stair.landing_at(higher))
       }
@@ -123,6 +127,16 @@ fn works_between(stair: Stair, from: Int, to: Int) -> Bool {
   }
 
   false
+}
+
+fn is_well_short_of_headroom(stair: Stair) -> Bool {
+  stair.job.ceiling is some(ceiling)
+    and stair.headroom(ceiling) < ceiling.min_headroom - most_drift(stair.job)
+}
+
+// The most that moving the landing can change a step's level.
+fn most_drift(job: Job) -> Int {
+  if job.landing_lift() == 0 { 0 } else { 3 * job.tape.mark }
 }
 
 pub spec fn depth_suits(stair: Stair) -> Bool {

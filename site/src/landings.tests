@@ -22,7 +22,7 @@ test "the widest turn is planned, with every count and depth" {
     tape: :thirty_second,
     rise: highest_rise,
     room: longest,
-    turn: Turn { ..left_turn, side_room: longest },
+    turn: Turn { ..left_turn, side_room: longest, flooring: each(none, some(18 * mm)) },
     min_height: least_step,
     max_height: greatest_step,
     min_depth: least_step,

@@ -134,13 +134,47 @@ pub fn Model.discomfort(self) -> Int {
   (height + height + @depth - pace).abs() + (height - step).abs()
 }
 
-// The same steps with each landing, from the nearest to halfway, and the lower of two first.
+// The stair with the same count and no turn.
+pub fn Model.straightened(self) -> Model {
+  Model { ..Model(Stair(Job { ..@job, turn: none }, @count(), mm)), job: @job, depth: @depth }
+}
+
+// Makes one step of a straight stair into a landing, on a deck that's set to the nearest mark.
+pub fn Model.with_nearest_deck(self, landing: Int) -> Model {
+  var model = Model { ..self, landing }
+  marks = F64(@surfaces[landing] - on_deck(@job)) / F64(@job.tape.mark)
+  model.surfaces[landing] = (marks + 0.5).floor().to_int_clamped() * @job.tape.mark + on_deck(@job)
+  model
+}
+
+pub fn Model.is_even(self) -> Bool {
+  heights = @heights().sorted()
+  heights[heights.size - 1] - heights[0] <= @job.tape.mark
+}
+
+// If the steps are uneven, this moves everything between the tallest and the shortest by a mark.
+fn Model.evened(self, landing: Int) -> Model {
+  if @is_even() { return self }
+  heights = @heights()
+  steps = List
+    .filled_by(@count(), index => index + 1)
+    .sorted_by(step => ((2 * step - 2 * landing - 1).abs(), -step))
+  tall = steps.max_by(step => heights[step - 1]) else panic("a stair has steps")
+  short = steps.min_by(step => heights[step - 1]) else panic("a stair has steps")
+  var model = copy self
+  for step in tall..short { model.surfaces[step] -= @job.tape.mark }
+  for step in short..tall { model.surfaces[step] += @job.tape.mark }
+  model
+}
+
+// The same count with each landing, from the nearest to halfway, and the lower of two first.
 pub fn Model.with_each_landing(self) -> List<Model> {
   if @landing is none { return [self] }
+  straight = @straightened()
   List
     .filled_by(@count() - 3, index => index + 2)
     .sorted_by(step => ((2 * step - @count()).abs(), step))
-    .map(landing => Model { ..self, landing })
+    .map(landing => straight.with_nearest_deck(landing).evened(landing))
 }
 
 // In marks. The limits on height and depth are left out, since the landing doesn't change them.
@@ -165,10 +199,10 @@ pub fn all_that_fit(job: Job) -> List<Model> {
   for count in (if job.turn is none { 2 } else { 4 })..=200 {
     // This only saves time, by passing over the counts whose steps are an inch out.
     if not (job.min_height - inch <= job.rise / count <= job.max_height + inch) { continue }
-    var model = Model(Stair(job, count, mm))
+    var placings = Model(Stair(job, count, mm)).with_each_landing()
     for marks in job.min_depth / job.tape.mark - 2..=job.max_depth / job.tape.mark + 2 {
-      model.depth = marks * job.tape.mark
-      if model.with_each_landing().first_where(it => it.broken().is_empty()) is some(fitting) {
+      for edit model in placings { model.depth = marks * job.tape.mark }
+      if placings.first_where(it => it.broken().is_empty()) is some(fitting) {
         found.push(fitting)
       }
     }

@@ -100,7 +100,8 @@ test "a turn that nothing suits has the least depth, and the landing that falls 
 test "a turn has the straight stair's steps, for each count of four or more" (
   variation: Variation,
 ) {
-  turned = Plan(variation.turned_job()).options.map(stair => stair.steps)
+  job = if variation.is_on_marks { variation.turned_job() } else { variation.boarded_job() }
+  turned = Plan(job).options.map(stair => stair.steps)
   straight = Plan(variation.job()).options.map(stair => stair.steps).filter(it => it.count() >= 4)
   if straight.is_empty() {
     expect turned.map(it => it.count()) == [4]

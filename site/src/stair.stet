@@ -29,12 +29,14 @@ pub type Stair {
     every b in @steps.heights { a - b <= @job.tape.mark }
   }
 
-  // Every tread's underside is a whole number of marks above the subfloor.
-  claim every tread in 1..@steps.heights.size {
-    (@job.lower_flooring + @steps.heights[..tread].sum() - @job.tread_thickness).floor_mod(
-      @job.tape.mark
-    ) == 0
+  // Every tread's underside is a whole number of marks above the subfloor, and so is any deck's
+  // top.
+  claim every step in 1..@steps.heights.size {
+    thickness = if step == @landing { @job.landing_thickness() } else { @job.tread_thickness }
+    @job.tape.has_mark_at(@job.lower_flooring + @steps.heights[..step].sum() - thickness)
   }
+
+  claim @steps == steps_for(@job, @steps.heights.size, @landing)
 
 pub spec fn can_land_at(job: Job, count: Int, step: Int) -> Bool {
   if job.turn is none { step == count } else { step >= 2 and count - step >= 2 }
@@ -48,7 +50,17 @@ pub fn Stair.new(job: Job, count: Count, depth: Depth) -> Stair {
   claim terminates
 
   landing = if job.turn is none { count } else { count / 2 }
-  Stair { job, steps: divide(job.rise, count, job.tape.mark, job.drop()), depth, landing }
+  Stair { job, steps: steps_for(job, count, landing), depth, landing }
+}
+
+// These are a turn's steps too, if its landing is boarded with tread stock.
+pub fn straight_steps(job: Job, count: Count) -> Steps {
+  divide(job.rise, count, job.tape.mark, job.drop())
+}
+
+fn steps_for(job: Job, count: Count, landing: Int) -> Steps {
+  (steps, lift) = (straight_steps(job, count), job.landing_lift())
+  if lift == 0 { steps } else { steps.lifted(landing, lift, job.tape.mark) }
 }
 
 pub spec fn Stair.at_depth(self, depth: Depth) -> Stair { Stair { ..self, depth } }
@@ -61,7 +73,8 @@ pub fn Stair.landing_range(self) -> (Int, Int) {
 pub fn Stair.landing_at(self, landing: Int) -> Stair {
   proved require can_land_at(@job, @steps.heights.size, landing)
 
-  Stair { ..copy self, landing }
+  if @job.landing_lift() == 0 { return Stair { ..copy self, landing } }
+  Stair { job: @job, steps: steps_for(@job, @count(), landing), depth: @depth, landing }
 }
 
 pub fn Stair.count(self) -> Count { @steps.count() }

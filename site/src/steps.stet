@@ -66,6 +66,37 @@ pub fn divide(rise: Length, count: Count, mark: Mark, drop: Int) -> Steps {
   }
 
   prove every height in heights { height <= rise }
+  Steps(heights)
+}
+
+// Raises the top of one step by up to half a mark, or lowers it. The treads stay where they are,
+// unless that would leave two steps more than a mark apart.
+pub fn Steps.lifted(self, step: Int, lift: Int, mark: Mark) -> Steps {
+  require 1 <= step < @heights.size and 2 * lift.abs() <= mark
+
+  var heights = copy @heights
+  heights[step - 1] += lift
+  heights[step] -= lift
+
+  // Passing on a whole mark keeps every notch on one, and the nearest steps move the fewest treads.
+  var tall = step, short = step
+  for index, height in heights {
+    if (-height, distance(index, step)) < (-heights[tall], distance(tall, step)) { tall = index }
+    if (height, distance(index, step)) < (heights[short], distance(short, step)) { short = index }
+  }
+
+  if heights[tall] - heights[short] > mark {
+    heights[tall] -= mark
+    heights[short] += mark
+  }
+
+  Steps(heights)
+}
+
+// This is measured from just above the top of `step`, so that the upper of two is the nearer.
+fn distance(index: Int, step: Int) -> Int { (4 * (index - step) + 1).abs() }
+
+fn Steps.new(take heights: List<Int>) -> Steps {
   shortest = heights.min() else panic("a stair has steps")
   tallest = heights.max() else panic("a stair has steps")
   var distinct = List<Int>()

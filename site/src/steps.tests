@@ -1,3 +1,4 @@
+import ./job { Rise }
 import ./tape { Tape, inch, mm }
 
 test "spare marks are spread up the stair" {
@@ -35,5 +36,21 @@ test "any rise is shared out exactly and evenly" (
 
     // The treads don't drift from the straight line up the stair.
     expect (steps.level(tread) - rise * tread / count).abs() < 2 * tape.mark
+  }
+}
+
+test "wherever a step is lifted, the steps stay even, and are the same ones in some order" (
+  rise: Rise,
+  count: Count,
+  tape: Tape,
+  drop: i32,
+  part: i32,
+) {
+  (steps, lift) = (divide(rise, count, tape.mark, drop), tape.round(part) - part)
+  for step in 2..count - 1 {
+    lifted = steps.lifted(step, lift, tape.mark)
+    expect lifted.heights.sum() == rise and lifted.tallest - lifted.shortest <= tape.mark
+    expect lifted.heights.sorted() == steps.lifted(2, lift, tape.mark).heights.sorted()
+    expect (lifted.level(step) - lift - drop) % tape.mark == 0
   }
 }

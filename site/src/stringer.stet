@@ -80,7 +80,7 @@ pub fn layout_marks(stair: Stair) -> List<LayoutMark> {
       // The front corner of a stringer's foot lies on its board's lower end.
       along_edge = F64(flight.first_notch()) * flight.pitch().sin()
     } else {
-      along_edge += F64(step_height).hypot(F64(stair.depth))
+      along_edge += F64(flight.marked_height(step)).hypot(F64(stair.depth))
     }
 
     marks.push(LayoutMark {

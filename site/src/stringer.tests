@@ -54,7 +54,15 @@ test "rounding doesn't build up along the edge" {
 test "each tick along the edge is at the tip of its notch" (variation: Variation) {
   (stair, at) =
     each((variation.stair(), 0), (variation.turned_stair(), 0), (variation.turned_stair(), 1))
-  (flight, surfaces) = (stair.flights()[at], Model(stair).flights()[at].surfaces)
+  flight = stair.flights()[at]
+  var surfaces = copy Model(stair).flights()[at].surfaces
+
+  // A lower stringer's last step is marked out as the straight stair's.
+  if flight.role() == :lower {
+    (usual, last) = (Model(stair).straightened().surfaces, stair.landing)
+    surfaces[last] = surfaces[last - 1] + usual[last] - usual[last - 1]
+  }
+
   (job, marks) = (stair.job, marks_for(flight))
   (rise, run) = (F64(surfaces[marks.size] - surfaces[0]), F64(marks.size * stair.depth))
 
@@ -136,7 +144,49 @@ test "a landing's own flooring moves the deck, and the upper stringer's cuts wit
 test "a turn that's built from its marks and its deck has the straight stair's steps" (
   variation: Variation,
 ) {
-  turned = variation.turned_stair()
+  given = variation.turned_stair()
+  job = if variation.is_on_marks { given.job } else { variation.boarded_job() }
+  turned = Stair(job, given.count(), given.depth).landing_at(given.landing)
   straight = Stair(variation.job(), turned.count(), turned.depth)
   expect Model(turned).surfaces == Model(straight).surfaces
+}
+
+fn cuts(flight: Flight) -> List<(Int, Int?)> {
+  marks_for(flight).map(mark => (mark.along_edge, mark.notch_height))
+}
+
+test "a deck is at the nearest mark and the treads stay put, unless that makes the steps uneven" (
+  variation: Variation,
+) {
+  stair = variation.turned_stair()
+  (built, mark) = (Model(stair), stair.job.tape.mark)
+  expect built.is_even() and stair.deck_height() % mark == 0
+  expect layout_marks(stair).all(it => (it.notch_height else 0) % mark == 0)
+
+  usual = built.straightened()
+  for step, surface in usual.surfaces {
+    if step != stair.landing { expect (built.surfaces[step] - surface).abs() <= mark }
+  }
+
+  asked = usual.with_nearest_deck(stair.landing)
+  if asked.is_even() {
+    boarded = Stair(variation.boarded_job(), stair.count(), stair.depth).landing_at(stair.landing)
+    expect built == asked and cuts(stair.first_flight()) == cuts(boarded.first_flight())
+  }
+}
+
+test "flooring that's between two marks still gives even steps, from a deck that's on one" {
+  // With tread stock, the steps are 180, 180, 181, 180, 180, 181, 180 and 180.
+  (flooring, landing, deck, tenths) = each(
+    // The nearest mark suits.
+    (183, 2, 352, [1800, 1803, 1807, 1800, 1800, 1810, 1800, 1800]),
+    // It would give 181.3 and 179.7, so the deck goes to the mark below.
+    (183, 3, 532, [1800, 1800, 1803, 1807, 1800, 1810, 1800, 1800]),
+    // Either mark would give a step under 180, so the tread of step 5 goes up.
+    (183, 4, 713, [1800, 1800, 1810, 1803, 1807, 1800, 1800, 1800]),
+  )
+  stair = Stair(Job { ..floored_house(flooring * mm / 10), rise: 1442 * mm }, 8, 240 * mm)
+    .landing_at(landing)
+  expect stair.deck_height() == deck * mm
+  expect layout_marks(stair).map(mark => mark.step_height) == tenths.map(it => it * mm / 10)
 }

@@ -81,13 +81,20 @@ pub fn Variation.turned_job(self) -> Job {
     width,
     side_room: width + dice.length(rise / 3, rise + 400),
     side_opening: width + dice.length_or_zero(rise + 100),
-    flooring: if @is_on_marks and dice.rng.chance(0.7) { dice.length_or_zero(80) } else { none },
+    flooring: if dice.rng.chance(0.7) { dice.length_or_zero(80) } else { none },
   }
 
   job
 }
 
-// A stair for that job, with its landing anywhere.
+// That job, with its landing boarded with tread stock.
+pub fn Variation.boarded_job(self) -> Job {
+  var job = @turned_job()
+  if edit job.turn is some(turn) { turn.flooring = none }
+  job
+}
+
+// A stair for the turned job, with its landing anywhere.
 pub fn Variation.turned_stair(self) -> Stair {
   straight = @stair()
   stair = Stair(@turned_job(), max(straight.count(), 4), straight.depth)
@@ -123,6 +130,8 @@ test "the generated turns often fit, with landings high and low, and miss each l
   expect 45 <= solved.size <= 255
   expect solved.any(it => 2 * it.landing < it.count() - 1)
   expect solved.any(it => 2 * it.landing > it.count() + 1)
+  expect solved.any(it => it.job.turn?.flooring is none)
+  expect solved.any(it => it.job.landing_lift() < 0) and solved.any(it => it.job.landing_lift() > 0)
   for is_covered in [true, false] {
     expect solved.any(
       it => it.job.ceiling is some(above) and (above.opening < it.floor_needed()) == is_covered
