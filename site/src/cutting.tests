@@ -2,7 +2,7 @@ import test_tabs { BrowserTab, css }
 import ./reading { read_length }
 import ./samples { house }
 import ./tape { mm }
-import ./visits { corners, number, open_house, open_turn, rows }
+import ./visits { corners, notches, number, open_house, open_turn, rows }
 
 with test_tabs
 
@@ -141,10 +141,6 @@ test "a turn has a deck, and marks and instructions for each stringer" {
   expect tab.has_text(css(".flight-upper"), "Stand the stringer on the deck.")
   expect tab.texts(css(".reading")) == tab.texts(css("td.along-edge"))
   expect tab.texts(css(".flight-upper .dimension")) == [`7"`, `10 7/8"`, `7 1/16"`, `5 5/16"`]
-}
-
-fn notches(tab: BrowserTab, flight: Str) -> List<Text> {
-  tab.texts(css(".flight-{flight} tbody tr > :nth-child(3)"))
 }
 
 test "with the landing at step 2, the lower stringer has one notch" {

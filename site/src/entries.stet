@@ -3,8 +3,8 @@ import json { Json }
 import unicode
 import ./field { Field, Shape }
 import ./job {
-  Ceiling, Job, Rise, StepLimit, Turn, Width, greatest_step, highest_rise, least_step, lowest_rise,
-  narrowest, widest,
+  Ceiling, Job, LandingFlooring, Rise, StepLimit, Turn, Width, greatest_step, highest_rise,
+  least_step, lowest_rise, narrowest, thickest_flooring, widest,
 }
 import ./reading { read_length }
 import ./tape { Length, Tape, longest }
@@ -28,7 +28,7 @@ fn Entries.length(self, field: Field) -> Length? { read_length(@text(field), @ta
 
 // The form leaves out a field that the shape doesn't have.
 pub fn Entries.has(self, field: Field) -> Bool {
-  @shape != :straight or field is not :width | :side_room | :side_opening
+  @shape != :straight or field is not :landing_flooring | :width | :side_room | :side_opening
 }
 
 // The form disables a field that isn't needed.
@@ -69,7 +69,8 @@ pub fn Entries.outcome(self) -> Outcome {
     job.tape == @tape and every field: Field {
       is_unused = (job.ceiling is none
           and field is :side_opening | :floor_thickness | :min_headroom)
-        or (@shape == :straight and field is :width | :side_room | :side_opening)
+        or (@shape == :straight
+          and field is :landing_flooring | :width | :side_room | :side_opening)
       is_unused or read_length(@text(field), @tape.unit) == length_in(job, field)
     }
   }
@@ -83,6 +84,11 @@ pub fn Entries.outcome(self) -> Outcome {
 
   // Headroom goes unchecked only if the opening was left blank, and not if it was mistyped.
   claim if result is :job(job) and job.ceiling is none { @text(:opening).is_blank() }
+
+  // Likewise, the landing is taken to be tread stock only if its flooring was left blank.
+  claim if result is :job(job) and job.turn is some(turn) and turn.flooring is none {
+    @text(:landing_flooring).is_blank()
+  }
 
   unreadable = Field.all.filter_map(field => Mistake { field, message: try @complaint(field) })
   if not unreadable.is_empty() { return :mistakes(unreadable) }
@@ -102,6 +108,7 @@ spec fn length_in(job: Job, field: Field) -> Int? {
     :floor_height => job.lower_flooring + job.rise - job.upper_flooring
     :lower_flooring => job.lower_flooring
     :upper_flooring => job.upper_flooring
+    :landing_flooring => try (try job.turn).flooring
     :room => job.room
     :side_room => (try job.turn).side_room
     :opening => (try job.ceiling).opening
@@ -123,8 +130,12 @@ spec fn length_in(job: Job, field: Field) -> Int? {
 }
 
 fn Entries.complaint(self, field: Field) -> Text? {
-  if not @needs(field) or (field == :opening and @text(field).is_blank()) { return none }
-  length = @length(field) else return "Enter a length, such as {field.example(@tape.unit)}."
+  is_optional = field is :opening | :landing_flooring
+  if not @needs(field) or (is_optional and @text(field).is_blank()) { return none }
+
+  // The landing flooring's own example is blank.
+  like = if field == :landing_flooring { Field.upper_flooring } else { field }
+  length = @length(field) else return "Enter a length, such as {like.example(@tape.unit)}."
   is_step_limit = field is :min_height | :max_height | :min_depth | :max_depth
   if is_step_limit and StepLimit.of(length) is none {
     return "This has to be {@range_text(least_step, greatest_step)}."
@@ -132,6 +143,10 @@ fn Entries.complaint(self, field: Field) -> Text? {
 
   if field == :width and Width.of(length) is none {
     return "This has to be {@range_text(narrowest, widest)}."
+  }
+
+  if field == :landing_flooring and LandingFlooring.of(length) is none {
+    return "This has to be {@range_text(0, thickest_flooring)}."
   }
 
   if field == :side_opening and length < (try Width.of(try @length(:width))) {
@@ -187,6 +202,7 @@ fn Entries.turn(self) -> Turn? {
   claim if result is some(turn) {
     turn.goes_left == (@shape == :turn_left)
       and @length(:width) == turn.width
+      and @length(:landing_flooring) == turn.flooring
       and @length(:side_room) == turn.side_room
       and (@length(:opening) is none or @length(:side_opening) == turn.side_opening)
   }
@@ -199,5 +215,6 @@ fn Entries.turn(self) -> Turn? {
 
     // With no ceiling, it's open all the way.
     side_opening: if @length(:opening) is none { longest } else { @known(:side_opening) },
+    flooring: @length(:landing_flooring).map(length => LandingFlooring(length)),
   }
 }

@@ -1,4 +1,5 @@
-import ./samples { house, house_entries, turned_house, turned_house_entries }
+import ./samples { floored_house, house, house_entries, turned_house, turned_house_entries }
+import ./tape { mm }
 
 fn mistakes_with(field: Field, text: Str) -> List<(Field, Text)> {
   var entries = if house_entries().has(field) { house_entries() } else { turned_house_entries() }
@@ -19,9 +20,9 @@ test "every tape's example is a job" (tape: Tape, shape: Shape) {
 // Saved jobs and links leave out the fields that weren't typed in, so they rely on these lengths.
 test "a field that was saved untouched keeps its length" {
   expect Field.all.map(field => Entries { tape: :millimeter }.text(field)).join(", ")
-    == "2650, 10, 18, 4000, 2700, 3300, 2400, 250, 900, 32, 12, 20, 295, 160, 200, 240, 300, 2000, 125, 90"
+    == "2650, 10, 18, , 4000, 2700, 3300, 2400, 250, 900, 32, 12, 20, 295, 160, 200, 240, 300, 2000, 125, 90"
   expect Field.all.map(field => Entries {}.text(field)).join(", ")
-    == `8' 9 1/2", 1/2, 3/4, 13', 9', 10' 11", 8', 10, 36, 1, 3/4, 1, 11 1/4, 6 1/2, 7 3/4, 10`
+    == `8' 9 1/2", 1/2, 3/4, , 13', 9', 10' 11", 8', 10, 36, 1, 3/4, 1, 11 1/4, 6 1/2, 7 3/4, 10`
       + `, 12, 6' 8", 5, 3 1/2`
 }
 
@@ -29,8 +30,8 @@ test "a field that can't be read is named" (field: Field) {
   expect mistakes_with(field, "tall").map(it => it.0) == [field]
 }
 
-test "only the opening may be left blank" (field: Field) {
-  expect mistakes_with(field, " ").is_empty() == (field == :opening)
+test "only the opening and the landing flooring may be left blank" (field: Field) {
+  expect mistakes_with(field, " ").is_empty() == (field is :opening | :landing_flooring)
 }
 
 test "with no opening, the ceiling's other fields aren't read" {
@@ -56,9 +57,26 @@ test "a turn's width has a range, and has to fit in the side opening" {
   expect mistakes_with(field, text) == [(:side_opening, "This is less than the stair's width.")]
 }
 
+test "a landing's flooring may be from 0 to 80 mm, and is kept when the tape is changed" {
+  (text, flooring) = each(("0", 0), ("80", 80 * mm), (`3/4"`, 1905 * mm / 100))
+  var entries = turned_house_entries()
+  entries.typed[:landing_flooring] = text
+  expect entries.outcome() == :job(floored_house(flooring))
+  entries.change_tape(:eighth)
+  expect entries.outcome() == :job(Job { ..floored_house(flooring), tape: :eighth })
+}
+
+test "a landing's flooring that's too thick, or isn't a length, is explained" {
+  expect mistakes_with(:landing_flooring, "80.001")
+    == [(:landing_flooring, "This has to be from 0 mm to 80 mm.")]
+  expect mistakes_with(:landing_flooring, each("tile", "-1"))
+    == [(:landing_flooring, "Enter a length, such as 18.")]
+}
+
 test "a straight stair doesn't read a turn's fields" {
   var entries = house_entries()
-  entries.typed[each(Field.width, Field.side_room, Field.side_opening)] = "wide"
+  entries.typed[each(Field.landing_flooring, Field.width, Field.side_room, Field.side_opening)] =
+    "wide"
   expect entries.outcome() == :job(house)
 }
 

@@ -22,6 +22,7 @@ pub table Field   | group: Group | label: Str              | in_inches: Str | in
   floor_height    | :floors      | "Height between floors" | `8' 9 1/2"`    | "2650"
   lower_flooring  | :floors      | "Flooring below"        | "1/2"          | "10"
   upper_flooring  | :floors      | "Flooring above"        | "3/4"          | "18"
+  landing_flooring | :floors     | "Landing flooring"      | ""             | ""
   room            | :space       | "Floor space"           | "13'"          | "4000"
   side_room       | :space       | "Side space"            | "9'"           | "2700"
   opening         | :space       | "Ceiling opening"       | `10' 11"`      | "3300"
@@ -53,6 +54,7 @@ pub fn Field.example(self, unit: Unit) -> Str {
 pub table hint(field: Field) -> Str? {
   :floor_height                      => "Subfloor to subfloor"
   :lower_flooring or :upper_flooring => "0 if there's none to lay"
+  :landing_flooring                  => "All that's laid on the deck. Blank means tread stock"
   :room                              => "Out from the edge of the upper floor"
   :side_room                         => "Along the lower flight, from the upper flight's outer wall"
   :side_opening                      => "From that same wall"

@@ -37,6 +37,6 @@ small { font-size: 0.75rem; line-height: 1.3; }
   .job-form:not(.turning) { position: sticky; top: 1rem; }
 }
 
-@media screen and (min-width: 900px) and (min-height: 95rem) {
+@media screen and (min-width: 900px) and (min-height: 100rem) {
   .job-form { position: sticky; top: 1rem; }
 }

@@ -61,7 +61,7 @@ view LengthField(field: Field) {
     :job(_) => none
   }
 
-  <div class="field" class.full={field is :floor_height | :room | :side_room}>
+  <div class="field" class.full={field is :floor_height | :landing_flooring | :room | :side_room}>
     <label for="field-{field.name}">{field.label}</label>
     <input
       id="field-{field.name}"

@@ -4,8 +4,15 @@ with test_tabs
 
 test "scrolling the page brings every field into view, whatever the window's size" {
   set_time_limit(2m)
-  (width, height) =
-    each((1280, 800), (900, 400), (1920, 1080), (2560, 1440), (1920, 1312), (2560, 1520))
+  (width, height) = each(
+    (1280, 800),
+    (900, 400),
+    (1920, 1080),
+    (2560, 1440),
+    (1920, 1312),
+    (2560, 1520),
+    (2560, 1600),
+  )
   tab = open_tab("/")
   tab.click(each("Straight", "Turn left"))
   tab.resize(width, height)

@@ -53,6 +53,7 @@ pub fn house_entries() -> Entries {
 
 pub fn turned_house_entries() -> Entries {
   var entries = Entries { ..house_entries(), shape: :turn_left }
+  entries.typed[:landing_flooring] = ""
   entries.typed[:width] = "900"
   entries.typed[:side_room] = "2600"
   entries.typed[:side_opening] = "2200"

@@ -1,18 +1,8 @@
 // A stair that turns at a landing, as the page shows it. The figures are the owner's.
-import test_tabs { BrowserTab, css, open_blank_tab, open_tab }
-import ./visits { link_from, open_turn, rows }
+import test_tabs { css, open_blank_tab, open_tab }
+import ./visits { card, figure, link_from, open_turn, rows }
 
 with test_tabs
-
-// A step count's depth and landing, and then what's said of it.
-fn card(tab: BrowserTab, count: Int) -> Text {
-  tab.texts(css("#steps-{count} :is(.size + .size, .outcome > *)")).join(" | ")
-}
-
-// The chosen stair's figure in the table of limits.
-fn figure(tab: BrowserTab, limit: Str) -> Text? {
-  (try rows(tab, ".checks").first_where(row => row.starts_with(limit))).split_text(" | ").list()[2]
-}
 
 test "a turn fits in 10' of floor, where a straight stair doesn't" {
   tab = open_turn([("Floor space", "10'")])

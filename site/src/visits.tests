@@ -41,6 +41,20 @@ pub fn corners(tab: BrowserTab, selector: Str) -> List<(F64, F64)> {
   })
 }
 
+// A step count's depth and landing, and then what's said of it.
+pub fn card(tab: BrowserTab, count: Int) -> Text {
+  tab.texts(css("#steps-{count} :is(.size + .size, .outcome > *)")).join(" | ")
+}
+
+// The chosen stair's figure in the table of limits.
+pub fn figure(tab: BrowserTab, limit: Str) -> Text? {
+  (try rows(tab, ".checks").first_where(row => row.starts_with(limit))).split_text(" | ").list()[2]
+}
+
+pub fn notches(tab: BrowserTab, flight: Str) -> List<Text> {
+  tab.texts(css(".flight-{flight} tbody tr > :nth-child(3)"))
+}
+
 // Each row of a table, with bars between its cells.
 pub fn rows(tab: BrowserTab, selector: Str) -> List<Text> {
   cells = tab.texts(css("{selector} tbody tr > *"))

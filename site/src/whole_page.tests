@@ -37,6 +37,7 @@ fn enter(tab: BrowserTab, job: Job) {
     tab.click(if turn.goes_left { "Turn left" } else { "Turn right" })
     lengths.push(("Stair width", turn.width))
     lengths.push(("Side space", turn.side_room))
+    if turn.flooring is some(flooring) { lengths.push(("Landing flooring", flooring)) }
     if job.ceiling is not none { lengths.push(("Side opening", turn.side_opening)) }
   }
 
@@ -118,8 +119,8 @@ test "a turn that's built from the page's deck and marks is the model's best" {
 
   deck =
     Int(read_length(tab.texts(css(".deck b"))[0], :inches) else panic("the deck has no height"))
-  cuts = column(tab, ".flight-lower", 3)
-    + [deck]
-    + column(tab, ".flight-upper", 3).map(notch => deck + notch)
-  expect cuts.map(cut => cut + job.tread_thickness) == best.surfaces[1..best.count()]
+  built = column(tab, ".flight-lower", 3).map(notch => notch + job.tread_thickness)
+    + [deck + (job.turn?.flooring else job.tread_thickness)]
+    + column(tab, ".flight-upper", 3).map(notch => deck + notch + job.tread_thickness)
+  expect built == best.surfaces[1..best.count()]
 }

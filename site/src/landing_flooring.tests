@@ -1,0 +1,137 @@
+// A landing with its own flooring, as the page shows it. The numbered cases are the owner's.
+import test_tabs { BrowserTab, css, open_blank_tab, open_tab }
+import ./visits { card, figure, link_from, notches, open_turn, rows }
+
+with test_tabs
+
+fn open_with_flooring(flooring: Str) -> BrowserTab {
+  open_turn([("Floor space", "10'"), ("Landing flooring", flooring)])
+}
+
+// Its height and its length.
+fn deck(tab: BrowserTab) -> (Text, Text) {
+  sizes = tab.texts(css(".deck b"))
+  (sizes[0], sizes[2])
+}
+
+// The lower stringer's, and then the upper's.
+fn feet(tab: BrowserTab) -> List<Text> {
+  sums = tab.texts(css(".working :is(dt, .figures)")).chunks(2)
+  sums
+    .filter(sum => sum[0].starts_with("Foot"))
+    .filter_map(sum => Text(try sum[1].cut_text(" = ").1))
+}
+
+test "1: thinner flooring raises the deck and lowers the upper notches, and a link has it too" {
+  sent = open_with_flooring("3/4")
+  tab = if each(false, true) { open_tab(link_from(sent), browser: "phone") } else { sent }
+  expect tab.value("Landing flooring") == "3/4"
+  expect card(tab, 15) == `10 7/8" deep | Landing at step 7 | Recommended`
+  expect figure(tab, "Min headroom") == `83 7/16"`
+  expect deck(tab) == (`49 1/8"`, `48 1/16"`)
+  upper = rows(tab, ".flight-upper")
+  expect upper[0] == `8 | 3 11/16" | 6 3/4" | 0" | 7" | 56 3/8"`
+  expect notches(tab, "upper")[6] == `49 1/8"` and upper[7].starts_with(`15 | 94 3/8" |`)
+  expect feet(tab) == [`10 5/8"`, `10 1/4"`] and figure(tab, "Min foot length") == `10 1/4"`
+  lower = rows(tab, ".flight-lower")
+  expect notches(tab, "lower")[0] == `6 1/2"` and notches(tab, "lower")[5] == `41 13/16"`
+  expect lower[6].ends_with(`| 49 3/8"`)
+  expect tab.has_text(css(".flight-lower"), `should be 7 5/16" below the top of the deck.`)
+  tab.type("Landing flooring", "")
+  expect rows(tab, ".flight-lower") == lower
+}
+
+test "2: no flooring isn't the same as a blank, which is the same as a tread" {
+  (flooring, size, notch) = each(
+    ("0", (`49 7/8"`, `49 3/16"`), `6"`),
+    ("", (`48 7/8"`, `47 11/16"`), `7"`),
+    ("1", (`48 7/8"`, `47 11/16"`), `7"`),
+  )
+  tab = open_with_flooring(flooring)
+  expect card(tab, 15) == `10 7/8" deep | Landing at step 7 | Recommended`
+  expect deck(tab) == (Text(size.0), Text(size.1)) and notches(tab, "upper")[0] == notch
+}
+
+test "3: thin flooring lengthens the upper foot, so the steps needn't be deeper" {
+  tab = open_turn([("Min foot length", "10"), ("Landing flooring", "1/2")])
+  expect card(tab, 15) == `10 7/8" deep | Landing at step 7 | Recommended`
+  expect feet(tab) == [`10 5/8"`, `10 5/8"`]
+  tab.type("Landing flooring", "")
+  expect card(tab, 15) == `11 1/4" deep | Landing at step 7 | Recommended`
+}
+
+test "4: thick flooring shortens the upper foot, until no stair fits" {
+  tab = open_with_flooring("2")
+  tab.type("Min foot length", "9")
+  expect tab.is_visible("No stair fits")
+  expect card(tab, 15) == `10" deep | Landing at step 7 | Min foot length: 7/8" under`
+  expect card(tab, 16) == `10" deep | Landing at step 8 | Min foot length: 3/16" under`
+}
+
+test "5: 18 mm of flooring in the millimeter example" {
+  tab = open_turn([])
+  tab.click("1 mm")
+  tab.type("Floor space", "2400")
+  tab.type("Landing flooring", "18")
+  expect card(tab, 14) == "247 mm deep | Landing at step 8 | Recommended"
+  expect deck(tab) == ("1511 mm", "1188 mm")
+  expect notches(tab, "lower")[0] == "167 mm" and notches(tab, "upper")[0] == "176 mm"
+}
+
+test "6: flooring that's thicker than the treads, with open risers" {
+  tab = open_turn([
+    ("Height between floors", "42"),
+    ("Ceiling opening", ""),
+    ("Riser thickness", "0"),
+    ("Floor space", "60"),
+    ("Landing flooring", "1 1/2"),
+  ])
+  expect card(tab, 6) == `10 15/16" deep | Landing at step 3 | Recommended`
+  expect deck(tab) == (`20 1/8"`, `46 1/16"`)
+  expect notches(tab, "upper") == [`7 9/16"`, `14 5/8"`, "upper floor"]
+}
+
+test "7: flooring that's too thick or isn't a length is refused, but only for a turn" {
+  tab = open_with_flooring("3 1/8")
+  expect card(tab, 15).ends_with("Recommended") and deck(tab).0 == `46 3/4"`
+  (text, message) =
+    each(("3 1/4", `This has to be from 0" to 3 1/8".`), ("tile", "Enter a length, such as 3/4."))
+  tab.type("Landing flooring", text)
+  expect tab.texts(css(".mistakes li")) == ["Landing flooring: {message}"]
+  expect tab.count(css("#field-landing_flooring")) == 1
+  tab.click("Straight")
+  expect tab.count(css(".mistakes, #field-landing_flooring")) == 0
+    and tab.is_visible("No stair fits")
+}
+
+test "it's blank in the example and in an older job or link, and stays so on another tape" {
+  older = `{"entries":{"shape":"turn_left","typed":[["room","10'"]]}}`
+  tab = open_blank_tab()
+  match each("example", "saved", "link") {
+    "example" => tab.visit("/")
+    "saved" => {
+      tab.store(:local, "stairs-that-fit", older)
+      tab.visit("/")
+      expect deck(tab) == (`48 7/8"`, `47 11/16"`)
+    }
+    else => {
+      link: Href = "/?job={older}"
+      tab.visit("{link}")
+      expect deck(tab) == (`48 7/8"`, `47 11/16"`)
+    }
+  }
+
+  tab.click("Turn right")
+  for tape in [`1/16"`, "1 mm", `1/8"`] {
+    tab.click(tape)
+    expect tab.value("Landing flooring") == "" and tab.count(css(".deck")) == 1
+  }
+
+  expect tab.has_text(css("#note-landing_flooring"), "Blank means tread stock")
+}
+
+test "the flooring is still there after a reload" {
+  tab = open_with_flooring("3/4")
+  tab.reload()
+  expect tab.value("Landing flooring") == "3/4" and deck(tab) == (`49 1/8"`, `48 1/16"`)
+}
