@@ -33,8 +33,15 @@ view Deck(stair: Stair, turn: Turn) {
       <li>
         "Set it lengthwise along the wall, with its far end "
         <b>{tape.show(stair.floor_needed())}</b>
-        " out from the upper floor's edge. Board it with tread stock, round the upper stringer, "
-        "to make step {stair.landing}."
+        " out from the upper floor's edge. "
+        match turn.flooring {
+          none => "Board it with tread stock, round the upper stringer, to make step {stair.landing}."
+          some(0) => "With no landing flooring, its top is step {stair.landing}."
+          some(flooring) => {
+            "Lay " <b>{tape.show(flooring)}</b> " of landing flooring on it, "
+            "round the upper stringer, to make step {stair.landing}."
+          }
+        }
       </li>
     </ol>
   </section>
@@ -89,7 +96,7 @@ view Instructions(flight: Flight) {
     </li>
     <li>
       "Go down " <b>{tape.show(flight.first_notch())}</b> " from the first tick, and cut the foot "
-      "level there. That already allows for the tread and the {role.covering}, so take no more off."
+      "level there. That already allows for the tread and the {wording.covering(flight)}, so take no more off."
     </li>
     <li>
       "Stand the stringer on the {role.base}. Its top level cut should be "

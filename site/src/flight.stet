@@ -23,12 +23,11 @@ pub fn Flight.new(stair: Stair, bottom: Int, top: Int) -> Flight {
   Flight { stair, bottom, top }
 }
 
-// The words for a flight's stringer, for what it stands on and what's laid over that, and for where
-// it arrives.
-pub table Role | stringer: Str    | base: Str  | covering: Str | arrival: Str {
-  only         | "stringer"       | "subfloor" | "flooring"    | "upper floor"
-  lower        | "lower stringer" | "subfloor" | "flooring"    | "landing"
-  upper        | "upper stringer" | "deck"     | "boarding"    | "upper floor"
+// The words for a flight's stringer, for what it stands on, and for where it arrives.
+pub table Role | stringer: Str    | base: Str  | arrival: Str {
+  only         | "stringer"       | "subfloor" | "upper floor"
+  lower        | "lower stringer" | "subfloor" | "landing"
+  upper        | "upper stringer" | "deck"     | "upper floor"
 }
 
 pub fn Flight.role(self) -> Role {

@@ -1,5 +1,7 @@
 // A landing with its own flooring, as the page shows it. The numbered cases are the owner's.
 import test_tabs { BrowserTab, css, open_blank_tab, open_tab }
+import ./reading { read_length }
+import ./tape { inch, mm }
 import ./visits { card, figure, link_from, notches, open_turn, rows }
 
 with test_tabs
@@ -10,7 +12,7 @@ fn open_with_flooring(flooring: Str) -> BrowserTab {
 
 // Its height and its length.
 fn deck(tab: BrowserTab) -> (Text, Text) {
-  sizes = tab.texts(css(".deck b"))
+  sizes = tab.texts(css(".deck li b"))
   (sizes[0], sizes[2])
 }
 
@@ -134,4 +136,42 @@ test "the flooring is still there after a reload" {
   tab = open_with_flooring("3/4")
   tab.reload()
   expect tab.value("Landing flooring") == "3/4" and deck(tab) == (`49 1/8"`, `48 1/16"`)
+}
+
+test "the instructions name the flooring once it's entered, and then don't speak of tread stock" {
+  (flooring, words) = each(
+    ("", "Board it with tread stock, round the upper stringer, to make step 7."),
+    ("1", `Lay 1" of landing flooring on it, round the upper stringer, to make step 7.`),
+    ("0", "With no landing flooring, its top is step 7."),
+  )
+  tab = open_with_flooring(flooring)
+  expect tab.has_text(css(".deck"), words)
+  for old_words in ["tread stock", "boarding"] {
+    expect tab.has_text(css("main"), old_words) == flooring.is_empty()
+  }
+
+  expect tab.has_text(css(".flight-upper"), "the landing flooring") == not flooring.is_empty()
+}
+
+test "built as printed, flooring that's between marks gives steps that are within a mark" {
+  (tape, mark) = each((`1/8"`, inch / 8), (`1/16"`, inch / 16))
+  (flooring, thickness) = each(("23/32", inch * 23 / 32), ("18 mm", 18 * mm))
+  tab = open_with_flooring(flooring)
+  tab.click(tape)
+  for landing in 5..=9 {
+    tab.type("Landing", "{landing}")
+    height = lengths([deck(tab).0])[0]
+    cuts = lengths(notches(tab, "lower")) + lengths(notches(tab, "upper")).map(it => height + it)
+    expect height % mark == 0 and cuts.all(cut => cut % mark == 0)
+
+    // From the subfloor. The treads are 1" thick.
+    var surfaces = [inch / 2] + cuts.map(cut => cut + inch) + [106 * inch + inch / 4]
+    surfaces.insert(landing, height + thickness)
+    steps = List.filled_by(surfaces.size - 1, below => surfaces[below + 1] - surfaces[below])
+    expect steps.size == 15 and steps.all(a => steps.all(b => a - b <= mark))
+  }
+}
+
+fn lengths(texts: [Text]) -> List<Int> {
+  texts.filter_map(text => Int(try read_length(text, :inches)))
 }

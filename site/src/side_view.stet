@@ -162,7 +162,7 @@ view Landing(flight: Flight, turn: Turn, frame: Frame) {
       (stair.floor_needed() - stringer.deck_length(stair, turn), stair.floor_needed(), 0)
     }
 
-    corner = frame.at(near, level - job.tread_thickness)
+    corner = frame.at(near, level - job.landing_thickness())
     <Block class="platform" from={corner} to={frame.at(far, -job.lower_flooring)}/>
     <Block class="flooring" from={corner} to={frame.at(far + overhang, level)}/>
     if F64(far - near) * frame.scale > 110.0 {

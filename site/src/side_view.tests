@@ -151,11 +151,13 @@ test "each flight of a turn has its own space and opening, and the tighter has t
 
 test "a turn's deck and tightest headroom are drawn to scale" {
   // In inches, back and up from the stringer's toe: the deck's top corner, and the marker's foot.
-  (landing, flight, wanted) = each(
-    ("7", "lower", [(65.25, 48.875), (5.25, 12.05)]),
-    ("5", "upper", [(-37.75, 0.0), (-33.125, 1.0)]),
+  (landing, flooring, flight, wanted) = each(
+    ("7", "", "lower", [(65.25, 48.875), (5.25, 12.05)]),
+    ("5", "", "upper", [(-37.75, 0.0), (-33.125, 1.0)]),
+    ("7", "3", "lower", [(65.25, 46.875), (5.25, 12.05)]),
+    ("5", "3", "upper", [(-37.75, 0.0), (-33.125, 3.0)]),
   )
-  tab = open_turn([("Landing", landing)])
+  tab = open_turn([("Landing", landing), ("Landing flooring", flooring)])
   outline = corners(tab, ".side-{flight} .stringer")
   (toe, scale) = (outline[0], (outline[12].0 - outline[0].0) / (6.0 * 10.875))
   (deck, marker) = (".side-{flight} .platform", ".side-{flight} .headroom line")
@@ -167,4 +169,7 @@ test "a turn's deck and tightest headroom are drawn to scale" {
     expect ((x - toe.0) / scale).is_near(wanted[index].0, 0.02)
     expect ((toe.1 - y) / scale).is_near(wanted[index].1, 0.02)
   }
+
+  laid = number(tab, "{deck} + .flooring", "height") / scale
+  expect laid.is_near(if flooring.is_empty() { 1.0 } else { 3.0 }, 0.02)
 }

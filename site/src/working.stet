@@ -3,9 +3,9 @@ import ./flight { Flight }
 import ./job { Ceiling, Turn }
 import ./plan { ideal_height, ideal_stride }
 import ./prose { Prose }
-import ./stair { Stair }
+import ./stair { Stair, straight_steps }
 import ./stringer
-import ./wording { shown_foot_length, shown_headroom, shown_throat, titled }
+import ./wording { covering, shown_foot_length, shown_headroom, shown_throat, titled }
 
 data Sum { key title: Text, figures: Text, reason: Text }
 
@@ -149,12 +149,12 @@ fn headroom_reason(stair: Stair, ceiling: Ceiling) -> Text {
 
 fn first_cut(flight: Flight) -> Sum {
   (job, tape) = (flight.stair.job, flight.stair.job.tape)
-  thickness = if flight.role() == :upper { job.tread_thickness } else { job.lower_flooring }
+  thickness = if flight.role() == :upper { job.landing_thickness() } else { job.lower_flooring }
   Sum {
     title: "First notch",
     figures: "{tape.show(flight.heights()[0])} − {tape.show(job.tread_thickness)}"
       + " + {tape.show(thickness)} = {tape.show(flight.first_notch())}",
-    reason: "The first step, less its tread, plus the {flight.role().covering} that's laid round the stringer.",
+    reason: "The first step, less its tread, plus the {covering(flight)} that's laid round the stringer.",
   }
 }
 
@@ -198,9 +198,29 @@ fn deck_height(stair: Stair) -> Sum {
   (job, tape) = (stair.job, stair.job.tape)
   Sum {
     title: "Deck height",
-    figures: "{tape.show(stair.steps.level(stair.landing))} − {tape.show(job.tread_thickness)}"
+    figures: "{tape.show(stair.steps.level(stair.landing))} − {tape.show(job.landing_thickness())}"
       + " + {tape.show(job.lower_flooring)} = {tape.show(stair.deck_height())}",
-    reason: "The landing's level, less its tread stock, plus the flooring below.",
+    reason: deck_height_reason(stair),
+  }
+}
+
+fn deck_height_reason(stair: Stair) -> Text {
+  job = stair.job
+  laid = if job.turn?.flooring is none { "tread stock" } else { "flooring" }
+  sum = "The landing's level, less its {laid}, plus the flooring below."
+  if job.landing_lift() == 0 { return sum }
+
+  rounded = "{sum} That level is set so that the deck is on a mark."
+  usual = straight_steps(job, stair.count())
+  moved = List
+    .filled_by(stair.count(), step => step)
+    .count(step => step != stair.landing and stair.steps.level(step) != usual.level(step))
+  if moved > 0 {
+    "{rounded} To keep the steps even, {moved.with_noun("tread is", "treads are")} moved by a mark."
+  } else if stair.steps.level(stair.landing) != usual.level(stair.landing) + job.landing_lift() {
+    "{rounded} The other neighboring mark would make the steps uneven."
+  } else {
+    rounded
   }
 }
 

@@ -74,6 +74,31 @@ test "a turn's working has both spaces, both stringers and the deck" {
   ]
 }
 
+test "the working uses the landing's own flooring" {
+  sums = titled_sums(open_turn([("Floor space", "10'"), ("Landing flooring", "3/4")]))
+  expect sums[10..] == [
+    `First notch, upper flight: 7" − 1" + 3/4" = 6 3/4"`,
+    `Throat, upper flight: 11 1/4" − 5 15/16" = 5 5/16"`,
+    `Foot length, upper flight: (11 1/4" × √((7 1/16")² + (10 7/8")²) − 6 3/4" × 10 7/8")`
+      + ` ÷ 7 1/16" = 10 1/4"`,
+    `Deck height: 49 3/8" − 3/4" + 1/2" = 49 1/8"`,
+    `Deck length: 36" + 3/4" + 1" + 10 5/16" = 48 1/16"`,
+  ]
+}
+
+test "the working says what was done to put the deck on a mark" {
+  // With tread stock, steps 1, 8 and 15 are 7" high, and the rest are 7 1/16".
+  (flooring, landing, figures, words) = each(
+    ("3/4", "7", `49 3/8" − 3/4" + 1/2" = 49 1/8"`, "less its flooring, plus the flooring below."),
+    ("47/64", "7", `49 23/64" − 47/64" + 1/2" = 49 1/8"`, "so that the deck is on a mark."),
+    ("49/64", "7", `49 21/64" − 49/64" + 1/2" = 49 1/16"`, "would make the steps uneven."),
+    ("49/64", "6", `42 17/64" − 49/64" + 1/2" = 42"`, "1 tread is moved by a mark."),
+  )
+  tab = open_turn([("Landing", landing), ("Landing flooring", flooring)])
+  expect titled_sums(tab)[13] == "Deck height: {figures}"
+  expect tab.texts(css(".reason"))[13].ends_with(words)
+}
+
 test "a least foot of 10 leaves the lower one longer" {
   feet = titled_sums(open_turn([("Min foot length", "10")])).filter(it => it.starts_with("Foot"))
   expect feet.size == 2 and feet[0].ends_with(`= 10 3/4"`) and feet[1].ends_with(`= 10"`)
