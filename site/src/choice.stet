@@ -22,7 +22,8 @@ pub fn stair_to_show(plan: Plan, choice: Choice?) -> Stair {
         and plan.job.tape.has_mark_at(own)
         and plan.job.min_depth <= own <= plan.job.max_depth
       can_land = picked.landing is some(step) and can_land_at(plan.job, picked.count, step)
-      result.steps == option.steps
+      result.count() == option.count()
+        and result.steps == option.landing_at(result.landing).steps
         and if is_allowed { picked.depth == result.depth } else { result.depth == option.depth }
         and if can_land {
           picked.landing == result.landing

@@ -18,28 +18,28 @@ pub table Group | title: Str {
   limits        | "Your limits"
 }
 
-pub table Field   | group: Group | label: Str              | in_inches: Str | in_millimeters: Str {
-  floor_height    | :floors      | "Height between floors" | `8' 9 1/2"`    | "2650"
-  lower_flooring  | :floors      | "Flooring below"        | "1/2"          | "10"
-  upper_flooring  | :floors      | "Flooring above"        | "3/4"          | "18"
-  landing_flooring | :floors     | "Landing flooring"      | ""             | ""
-  room            | :space       | "Floor space"           | "13'"          | "4000"
-  side_room       | :space       | "Side space"            | "9'"           | "2700"
-  opening         | :space       | "Ceiling opening"       | `10' 11"`      | "3300"
-  side_opening    | :space       | "Side opening"          | "8'"           | "2400"
-  floor_thickness | :space       | "Upper floor depth"     | "10"           | "250"
-  width           | :space       | "Stair width"           | "36"           | "900"
-  tread_thickness | :materials   | "Tread thickness"       | "1"            | "32"
-  riser_thickness | :materials   | "Riser thickness"       | "3/4"          | "12"
-  nosing          | :materials   | "Nosing"                | "1"            | "20"
-  board_width     | :materials   | "Stringer width"        | "11 1/4"       | "295"
-  min_height      | :limits      | "Min step height"       | "6 1/2"        | "160"
-  max_height      | :limits      | "Max step height"       | "7 3/4"        | "200"
-  min_depth       | :limits      | "Min step depth"        | "10"           | "240"
-  max_depth       | :limits      | "Max step depth"        | "12"           | "300"
-  min_headroom    | :limits      | "Min headroom"          | `6' 8"`        | "2000"
-  min_throat      | :limits      | "Min throat"            | "5"            | "125"
-  min_foot_length | :limits      | "Min foot length"       | "3 1/2"        | "90"
+pub table Field    | group: Group | label: Str              | in_inches: Str | in_millimeters: Str {
+  floor_height     | :floors      | "Height between floors" | `8' 9 1/2"`    | "2650"
+  lower_flooring   | :floors      | "Flooring below"        | "1/2"          | "10"
+  upper_flooring   | :floors      | "Flooring above"        | "3/4"          | "18"
+  landing_flooring | :floors      | "Landing flooring"      | ""             | ""
+  room             | :space       | "Floor space"           | "13'"          | "4000"
+  side_room        | :space       | "Side space"            | "9'"           | "2700"
+  opening          | :space       | "Ceiling opening"       | `10' 11"`      | "3300"
+  side_opening     | :space       | "Side opening"          | "8'"           | "2400"
+  floor_thickness  | :space       | "Upper floor depth"     | "10"           | "250"
+  width            | :space       | "Stair width"           | "36"           | "900"
+  tread_thickness  | :materials   | "Tread thickness"       | "1"            | "32"
+  riser_thickness  | :materials   | "Riser thickness"       | "3/4"          | "12"
+  nosing           | :materials   | "Nosing"                | "1"            | "20"
+  board_width      | :materials   | "Stringer width"        | "11 1/4"       | "295"
+  min_height       | :limits      | "Min step height"       | "6 1/2"        | "160"
+  max_height       | :limits      | "Max step height"       | "7 3/4"        | "200"
+  min_depth        | :limits      | "Min step depth"        | "10"           | "240"
+  max_depth        | :limits      | "Max step depth"        | "12"           | "300"
+  min_headroom     | :limits      | "Min headroom"          | `6' 8"`        | "2000"
+  min_throat       | :limits      | "Min throat"            | "5"            | "125"
+  min_foot_length  | :limits      | "Min foot length"       | "3 1/2"        | "90"
 }
 
 pub Field is Json

@@ -6,7 +6,7 @@ import ./clearances {
   can_stand, ends_in_board, front_cut, has_foot_length, has_throat, point_height_times_depth,
   point_out, reaches_at_most, stands_for, stays_under,
 }
-import ./stair { Depth, Stair, straight_steps }
+import ./stair { Depth, Stair, rests_on_mark, straight_steps }
 import ./tape { Length, Mark, longest }
 
 part proofs/flight
@@ -142,9 +142,19 @@ pub fn Flight.base_height(self) -> Int {
 
 // How high the level cut for a tread is above what the stringer stands on.
 pub fn Flight.notch_height(self, step: Int) -> Int {
-  claim if @bottom < step < @top { @stair.job.tape.has_mark_at(result) }
+  require @bottom < step <= @top
+  claim if step < @top { @stair.job.tape.has_mark_at(result) }
+  claim never panics
 
   (height, base) = (@stair.notch_height(step), @base_height())
+  prove if step < @top {
+    rests_on_mark(@stair.job, @stair.steps, @stair.landing, step)
+  }
+
+  prove if @bottom > 0 {
+    rests_on_mark(@stair.job, @stair.steps, @stair.landing, @bottom)
+  }
+
   proof whole_marks_subtract(height, base, @stair.job.tape.mark)
   height - base
 }

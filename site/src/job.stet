@@ -81,6 +81,9 @@ pub fn Job.landing_thickness(self) -> Length {
 
 // How far the finished landing goes up when its deck is set to the nearest mark.
 pub fn Job.landing_lift(self) -> Int {
+  claim 2 * result.abs() <= @tape.mark
+  claim if @turn?.flooring is none { result == 0 }
+
   shift = @tread_thickness - @landing_thickness()
   @tape.round(shift) - shift
 }

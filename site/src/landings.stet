@@ -5,9 +5,9 @@ import ./clearances {
   point_out, reaches_at_most, stands_for, stays_under,
 }
 import ./flight { could_stand }
-import ./job { Ceiling, Job, Turn }
+import ./job { Ceiling, Turn }
 import ./limits { Limit, breaks, keeps }
-import ./stair { Stair, can_land_at }
+import ./stair { Stair, can_land_at, landings_agree, most_drift }
 import ./tape { Length }
 import ./wording { total_shortfall }
 
@@ -98,6 +98,9 @@ fn board_could_work(stair: Stair) -> Bool {
 }
 
 fn could_start(stair: Stair, flooring: Length) -> Bool {
+  claim result == starts_in(stair, flooring)
+  claim never panics
+
   stair.steps.distinct.any(height => {
     could_stand(stair, height + flooring - stair.job.tread_thickness, height)
   })
@@ -130,13 +133,11 @@ fn works_between(stair: Stair, from: Int, to: Int) -> Bool {
 }
 
 fn is_well_short_of_headroom(stair: Stair) -> Bool {
+  claim result == not nearly_has_headroom(stair)
+  claim never panics
+
   stair.job.ceiling is some(ceiling)
     and stair.headroom(ceiling) < ceiling.min_headroom - most_drift(stair.job)
-}
-
-// The most that moving the landing can change a step's level.
-fn most_drift(job: Job) -> Int {
-  if job.landing_lift() == 0 { 0 } else { 3 * job.tape.mark }
 }
 
 pub spec fn depth_suits(stair: Stair) -> Bool {

@@ -202,9 +202,7 @@ pub fn all_that_fit(job: Job) -> List<Model> {
     var placings = Model(Stair(job, count, mm)).with_each_landing()
     for marks in job.min_depth / job.tape.mark - 2..=job.max_depth / job.tape.mark + 2 {
       for edit model in placings { model.depth = marks * job.tape.mark }
-      if placings.first_where(it => it.broken().is_empty()) is some(fitting) {
-        found.push(fitting)
-      }
+      if placings.first_where(it => it.broken().is_empty()) is some(fitting) { found.push(fitting) }
     }
   }
 

@@ -2,7 +2,7 @@
 import ./job { Job }
 import ./landings { place_landing, some_landing_suits, some_landing_works, suits_at }
 import ./limits { broken_by, fits }
-import ./stair { Depth, Stair, can_land_at }
+import ./stair { Depth, Stair, can_land_at, landings_agree }
 import ./steps { Count }
 import ./tape { Unit, inch, mm }
 
@@ -56,7 +56,7 @@ pub type Plan {
         or any stair in @options { stair.count() == count }
     }
   }
-  // Any other stair with the same count differs only in its depth and its landing.
+  // Any other stair with the same count and landing differs only in its depth.
   claim every stair in @options { has_usual_steps(stair) }
   // If any depth on the tape would make a count fit with any landing, it's listed with the best of
   // them.
@@ -75,31 +75,16 @@ pub proof fn no_stair_is_missed(plan: Plan, count: Count, depth: Depth, landing:
     }
   }
 
-  prove every other: Stair {
-    if fits(other) {
-      other.count() * other.job.min_height <= other.job.rise <= other.count() * other.job.max_height
-    }
-  } by {
-    sum_bounds(other.steps.heights, height => height, other.job.min_height, other.job.max_height)
-  }
-
-  prove every stair in plan.options {
-    every other: Stair {
-      if other.job == stair.job
-          and other.steps == stair.steps
-          and other.depth == depth
-          and fits(other) {
-        is_as_good(stair, other)
-      }
-    }
-  } by {
-    prove stair.at_depth(depth).landing_at(other.landing) == other
+  if Stair(plan.job, count, depth) returns made and fits(made.landing_at(landing)) {
+    fitting_count_is_listed(plan, made.landing_at(landing))
   }
 }
 
 spec fn has_usual_steps(stair: Stair) -> Bool {
   every depth: Depth {
-    if Stair(stair.job, stair.count(), depth) returns other { other.steps == stair.steps }
+    if Stair(stair.job, stair.count(), depth) returns other {
+      other.landing_at(stair.landing).steps == stair.steps
+    }
   }
 }
 
@@ -204,7 +189,7 @@ fn design(job: Job, count: Count) -> Stair {
   best = place_landing(stair)
   prove every other: Stair {
     if other.job == job
-        and other.steps == best.steps
+        and other.count() == count
         and job.tape.has_mark_at(other.depth)
         and fits(other) {
       is_as_good(best, other)
@@ -213,6 +198,7 @@ fn design(job: Job, count: Count) -> Stair {
     prove first.at_depth(other.depth).landing_at(other.landing) == other
     prove suits_at(first.at_depth(other.depth), other.landing)
     prove some_landing_suits(stair)
+    landings_agree(best, other)
   }
 
   best

@@ -6,7 +6,10 @@ import ./clearances {
 }
 import ./flight { Flight }
 import ./job { Ceiling, Job, Turn }
-import ./steps { Count, Steps, divide }
+import ./steps {
+  Count, Steps, divide, is_a_mark_or_none, is_even, lifted_alone, lifts_share_heights,
+  whole_marks_add,
+}
 import ./tape { longest }
 
 part proofs/stair
@@ -31,11 +34,9 @@ pub type Stair {
 
   // Every tread's underside is a whole number of marks above the subfloor, and so is any deck's
   // top.
-  claim every step in 1..@steps.heights.size {
-    thickness = if step == @landing { @job.landing_thickness() } else { @job.tread_thickness }
-    @job.tape.has_mark_at(@job.lower_flooring + @steps.heights[..step].sum() - thickness)
-  }
+  claim every step in 1..@steps.heights.size { rests_on_mark(@job, @steps, @landing, step) }
 
+  // The job, the count and the landing settle the steps.
   claim @steps == steps_for(@job, @steps.heights.size, @landing)
 
 pub spec fn can_land_at(job: Job, count: Int, step: Int) -> Bool {
@@ -55,12 +56,76 @@ pub fn Stair.new(job: Job, count: Count, depth: Depth) -> Stair {
 
 // These are a turn's steps too, if its landing is boarded with tread stock.
 pub fn straight_steps(job: Job, count: Count) -> Steps {
+  claim never panics
+
   divide(job.rise, count, job.tape.mark, job.drop())
 }
 
 fn steps_for(job: Job, count: Count, landing: Int) -> Steps {
+  proved require can_land_at(job, count, landing)
+  claim result.heights.size == count and result.heights.sum() == job.rise
+  claim is_even(result.heights, job.tape.mark)
+  claim every step in 1..count { rests_on_mark(job, result, landing, step) }
+  claim never panics
+  claim terminates
+
   (steps, lift) = (straight_steps(job, count), job.landing_lift())
-  if lift == 0 { steps } else { steps.lifted(landing, lift, job.tape.mark) }
+  if lift == 0 { return steps }
+  lifted = steps.lifted(landing, lift, job.tape.mark)
+  prove every step in 1..count { rests_on_mark(job, lifted, landing, step) } by {
+    stays_on_mark(job, steps, lifted, landing, step)
+  }
+
+  lifted
+}
+
+pub spec fn rests_on_mark(job: Job, steps: Steps, landing: Int, step: Int) -> Bool {
+  require 0 <= step <= steps.heights.size
+
+  thickness = if step == landing { job.landing_thickness() } else { job.tread_thickness }
+  job.tape.has_mark_at(job.lower_flooring + steps.heights[..step].sum() - thickness)
+}
+
+// The deck is at the nearest mark to where its flooring calls for, and the treads are the straight
+// stair's, whenever that gives even steps. No tread is ever more than a mark from there.
+pub proof fn deck_is_at_nearest_mark(stair: Stair, turn: Turn, deck: Int) {
+  spec job = stair.job
+  spec usual = straight_steps(job, stair.count()).heights
+  spec lift = deck
+    + (turn.flooring else job.tread_thickness)
+    - job.lower_flooring
+    - usual[..stair.landing].sum()
+  spec asked = lifted_alone(usual, stair.landing, lift)
+
+  require job.turn == turn
+    and job.tape.has_mark_at(deck)
+    and -job.tape.mark < 2 * lift <= job.tape.mark
+
+  claim if is_even(asked, job.tape.mark) { stair.deck_height() == deck }
+  claim every tread in 1..usual.size {
+    moved = stair.steps.heights[..tread].sum() - usual[..tread].sum()
+    tread == stair.landing
+      or moved == 0
+      or (moved.abs() == job.tape.mark and not is_even(asked, job.tape.mark))
+  }
+
+  claim if turn.flooring is none { stair.steps.heights == usual }
+
+  prove lift == job.landing_lift() by {
+    is_landing_lift(
+      job,
+      job.lower_flooring + usual[..stair.landing].sum() - job.tread_thickness,
+      deck,
+      lift,
+    )
+  }
+
+  prove asked == lifted_alone(usual, stair.landing, job.landing_lift())
+}
+
+// The most that moving the landing can change a step's level.
+pub fn most_drift(job: Job) -> Int {
+  if job.landing_lift() == 0 { 0 } else { 3 * job.tape.mark }
 }
 
 pub spec fn Stair.at_depth(self, depth: Depth) -> Stair { Stair { ..self, depth } }
@@ -72,6 +137,11 @@ pub fn Stair.landing_range(self) -> (Int, Int) {
 
 pub fn Stair.landing_at(self, landing: Int) -> Stair {
   proved require can_land_at(@job, @steps.heights.size, landing)
+  claim result.job == @job
+    and result.count() == @count()
+    and result.depth == @depth
+    and result.landing == landing
+  claim never panics
 
   if @job.landing_lift() == 0 { return Stair { ..copy self, landing } }
   Stair { job: @job, steps: steps_for(@job, @count(), landing), depth: @depth, landing }
@@ -143,6 +213,9 @@ pub fn Stair.notch_height(self, tread: Int) -> Int { @steps.level(tread) - @job.
 
 // From the lower subfloor to the top of a turn's deck, before anything is laid on it.
 pub fn Stair.deck_height(self) -> Int {
+  claim if @job.turn is not none { @job.tape.has_mark_at(result) }
+
+  prove if @job.turn is not none { rests_on_mark(@job, @steps, @landing, @landing) }
   @job.lower_flooring + @steps.level(@landing) - @job.landing_thickness()
 }
 

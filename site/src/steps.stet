@@ -1,6 +1,8 @@
 // Shares a rise among a number of steps.
 import ./tape { Length, Mark, longest }
 
+part proofs/steps
+
 pub const most_steps = 200
 
 // A count includes the last step, onto the upper floor, so a stair has one tread fewer.
@@ -44,6 +46,14 @@ pub fn divide(rise: Length, count: Count, mark: Mark, drop: Int) -> Steps {
   // Every notch falls on a mark, so no rounding at the bench can spoil the two claims above.
   claim every tread in 1..count { (result.heights[..tread].sum() - drop).floor_mod(mark) == 0 }
 
+  claim every a in 1..count - 1 {
+    every b in 1..count - 1 {
+      is_a_mark_or_none(result.heights[a] - result.heights[b], mark)
+    }
+  }
+
+  claim if rise >= 3 * mark { result.tallest >= mark }
+
   // Any part of a mark has to go in the first or the last step, as the rest lie between notches.
   first_part = drop.floor_mod(mark)
   last_part = (rise - first_part) % mark
@@ -72,31 +82,93 @@ pub fn divide(rise: Length, count: Count, mark: Mark, drop: Int) -> Steps {
 // Raises the top of one step by up to half a mark, or lowers it. The treads stay where they are,
 // unless that would leave two steps more than a mark apart.
 pub fn Steps.lifted(self, step: Int, lift: Int, mark: Mark) -> Steps {
+  spec asked = lifted_alone(@heights, step, lift)
+
   require 1 <= step < @heights.size and 2 * lift.abs() <= mark
+  proved require is_even(@heights, mark) and @tallest >= mark and @heights.sum() <= longest
+
+  claim result.heights.size == @heights.size and result.heights.sum() == @heights.sum()
+  claim is_even(result.heights, mark)
+  claim every climbed in 0..=@heights.size {
+    moved = result.heights[..climbed].sum()
+      - @heights[..climbed].sum()
+      - if climbed == step { lift } else { 0 }
+    is_a_mark_or_none(moved, mark) and (moved == 0 or not is_even(asked, mark))
+  }
+
+  claim every index, height in result.heights {
+    is_a_mark_or_none(height - @heights[index] - gain(index, step, lift), mark)
+  }
+
+  claim never panics
 
   var heights = copy @heights
-  heights[step - 1] += lift
-  heights[step] -= lift
+  pass_on(edit heights, lift, step, step - 1)
+  prove every index in 0..heights.size { heights[index] == asked[index] }
+  prove heights == asked
 
   // Passing on a whole mark keeps every notch on one, and the nearest steps move the fewest treads.
   var tall = step, short = step
   for index, height in heights {
+    invariant 0 <= tall < heights.size and 0 <= short < heights.size
+    invariant every other in heights[..index] { heights[short] <= other <= heights[tall] }
+
     if (-height, distance(index, step)) < (-heights[tall], distance(tall, step)) { tall = index }
     if (height, distance(index, step)) < (heights[short], distance(short, step)) { short = index }
   }
 
-  if heights[tall] - heights[short] > mark {
-    heights[tall] -= mark
-    heights[short] += mark
+  if heights[tall] - heights[short] > mark { pass_on(edit heights, mark, tall, short) }
+  prove is_even(heights, mark)
+  prove every height in heights { height >= 0 }
+  prove every height in heights { height <= heights.sum() }
+  Steps(heights)
+}
+
+// Takes some height from the step at one index, and gives it to another.
+fn pass_on(edit heights: List<Int>, amount: Int, from: Int, to: Int) {
+  require 0 <= from < heights.size and 0 <= to < heights.size and from != to
+  proved require amount.abs() <= longest and every height in heights { height.abs() <= 2 * longest }
+  claim heights == (old heights)
+    .with_item_at(from, old heights[from] - amount)
+    .with_item_at(to, old heights[to] + amount)
+  claim every size in 0..=heights.size {
+    heights[..size].sum() - (old heights)[..size].sum()
+      == (if to < size { amount } else { 0 }) - (if from < size { amount } else { 0 })
   }
 
-  Steps(heights)
+  heights[from] -= amount
+  heights[to] += amount
+}
+
+pub spec fn is_even(heights: [Int], mark: Int) -> Bool {
+  every a in heights {
+    every b in heights { a - b <= mark }
+  }
+}
+
+pub spec fn is_a_mark_or_none(change: Int, mark: Int) -> Bool {
+  change == 0 or change.abs() == mark
+}
+
+// The heights if the top of one step is lifted, and every other stays where it is.
+pub spec fn lifted_alone(heights: [Int], step: Int, lift: Int) -> [Int] {
+  range_list(0, heights.size).map(index => heights[index] + gain(index, step, lift))
+}
+
+// How much taller the step at `index` gets when only the top of `step` is lifted.
+pub spec fn gain(index: Int, step: Int, lift: Int) -> Int {
+  if index == step - 1 { lift } else if index == step { -lift } else { 0 }
 }
 
 // This is measured from just above the top of `step`, so that the upper of two is the nearer.
 fn distance(index: Int, step: Int) -> Int { (4 * (index - step) + 1).abs() }
 
 fn Steps.new(take heights: List<Int>) -> Steps {
+  proved require 2 <= heights.size <= most_steps
+    and every height in heights { 0 <= height <= longest }
+  claim result.heights == heights
+  claim never panics
+
   shortest = heights.min() else panic("a stair has steps")
   tallest = heights.max() else panic("a stair has steps")
   var distinct = List<Int>()
@@ -108,7 +180,7 @@ fn Steps.new(take heights: List<Int>) -> Steps {
 fn spread(count: Size, base: Int, mark: Mark, spare: Size) -> List<Int> {
   require spare <= count and base % mark == 0
   claim result.size == count and result.sum() == base * count + spare * mark
-  claim every height in result { base <= height <= base + mark }
+  claim every height in result { height == base or height == base + mark }
   claim if spare == count {
     every height in result { height == base + mark }
   }
@@ -137,9 +209,4 @@ fn spread(count: Size, base: Int, mark: Mark, spare: Size) -> List<Int> {
   }
 
   heights
-}
-
-proof fn whole_marks_add(a: Int, b: Int, mark: Mark) {
-  require a.floor_mod(mark) == 0 and b.floor_mod(mark) == 0
-  claim (a + b).floor_mod(mark) == 0
 }

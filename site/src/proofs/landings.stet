@@ -1,7 +1,7 @@
 part of landings
 
 spec fn differ_in_landing(stair: Stair, other: Stair) -> Bool {
-  stair.job == other.job and stair.steps == other.steps and stair.depth == other.depth
+  stair.job == other.job and stair.count() == other.count() and stair.depth == other.depth
 }
 
 spec fn far_edge(stair: Stair, turn: Turn, landing: Int) -> Int {
@@ -16,10 +16,22 @@ spec fn is_covered(stair: Stair, landing: Int) -> Bool {
 
 spec fn board_could_suit(stair: Stair) -> Bool {
   keeps(stair, :throat)
-    and stands_for(stair, front_cut(stair, 0), stair.steps.heights[0])
-    and any height in stair.steps.distinct {
-      stands_for(stair, height + stair.job.landing_thickness() - stair.job.tread_thickness, height)
-    }
+    and starts_in(stair, stair.job.lower_flooring)
+    and starts_in(stair, stair.job.landing_thickness())
+}
+
+spec fn starts_in(stair: Stair, flooring: Int) -> Bool {
+  any height in stair.steps.distinct {
+    stands_for(stair, height + flooring - stair.job.tread_thickness, height)
+  }
+}
+
+spec fn nearly_has_headroom(stair: Stair) -> Bool {
+  if stair.job.ceiling is some(ceiling) {
+    has_headroom(stair, ceiling, ceiling.min_headroom - most_drift(stair.job))
+  } else {
+    true
+  }
 }
 
 proof fn has_room_and_run(stair: Stair, turn: Turn) {
@@ -33,7 +45,7 @@ proof fn has_room_and_run(stair: Stair, turn: Turn) {
 }
 
 proof fn board_suits_anywhere(suited: Stair, stair: Stair) {
-  spec heights = stair.steps.heights
+  spec heights = suited.steps.heights
   spec wood = max(stair.job.min_throat, 1)
 
   require differ_in_landing(suited, stair) and stair.job.turn is not none and depth_suits(suited)
@@ -41,8 +53,12 @@ proof fn board_suits_anywhere(suited: Stair, stair: Stair) {
   claim board_could_suit(stair)
 
   prove keeps(suited, :throat) and keeps(suited, :foot) and keeps(suited, :foot_length)
+  landings_agree(suited, stair)
   throats_join(suited, suited.landing, wood)
+  throats_join(stair, stair.landing, wood)
+  stands_for_first_step(suited, 0, suited.landing)
   stands_for_first_step(suited, suited.landing, heights.size)
+  prove stair.steps.distinct.has(heights[0])
   prove stair.steps.distinct.has(heights[suited.landing])
 }
 
@@ -64,12 +80,12 @@ proof fn stands_for_first_step(stair: Stair, bottom: Int, top: Int) {
   claim stands_for(stair, front_cut(stair, bottom), stair.steps.heights[bottom])
 }
 
-// A lower landing needs less side space. It has more headroom too, unless it's under the ceiling
-// and the higher one isn't.
+// A lower landing needs less side space. It has about as much headroom too, or more, unless it's
+// under the ceiling and the higher one isn't.
 proof fn lower_landing_is_clearer(low: Stair, high: Stair) {
   require differ_in_landing(low, high) and low.landing <= high.landing
   require low.job.turn is not none and is_covered(low, low.landing) == is_covered(low, high.landing)
-  claim if depth_suits(high) { keeps(low, :side_room) and keeps(low, :headroom) }
+  claim if depth_suits(high) { keeps(low, :side_room) and nearly_has_headroom(low) }
 
   if depth_suits(high) and low.job.turn is some(turn) and low.job.ceiling is some(ceiling) {
     lower_landing_has_headroom(low, high, turn, ceiling)
@@ -81,22 +97,26 @@ proof fn lower_landing_has_headroom(low: Stair, high: Stair, turn: Turn, ceiling
   require (ceiling.opening < far_edge(low, turn, low.landing))
     == (ceiling.opening < far_edge(high, turn, high.landing))
   require has_headroom(high, ceiling, ceiling.min_headroom)
-  claim has_headroom(low, ceiling, ceiling.min_headroom)
+  claim has_headroom(low, ceiling, ceiling.min_headroom - most_drift(low.job))
 
   highest = low.job.rise - low.job.upper_flooring - ceiling.thickness - ceiling.min_headroom
   shorter_flight_stays_under(low, high, turn.side_opening - turn.width, highest)
   if ceiling.opening < far_edge(low, turn, low.landing) {
     longer_flight_stays_under(low, high, ceiling.opening, highest)
-    prove low.steps.heights[..low.landing].sum() <= low.steps.heights[..high.landing].sum()
+    shorter_flight_stays_under(low, high, 0, highest)
+    landings_agree(low, high)
+    prove high.steps.heights[..low.landing].sum() <= high.steps.heights[..high.landing].sum()
   }
 }
 
 proof fn shorter_flight_stays_under(low: Stair, high: Stair, out: Int, highest: Int) {
   require differ_in_landing(low, high) and low.landing <= high.landing
   require stays_under(high, 0, high.landing, out, highest)
-  claim stays_under(low, 0, low.landing, out, highest)
+  claim stays_under(low, 0, low.landing, out, highest + most_drift(low.job))
 
   mul_monotonic(low.landing, high.landing, low.depth)
+  prove stays_under(high, 0, low.landing, out, highest)
+  line_drifts(low, high, 0, low.landing, out, highest)
 }
 
 // The steps that the upper flight gains were in the lower one.
@@ -107,13 +127,51 @@ proof fn longer_flight_stays_under(low: Stair, high: Stair, out: Int, highest: I
   require stays_under(high, 0, high.landing, 0, highest)
   require stays_under(high, high.landing, count, out, highest)
 
-  claim stays_under(low, low.landing, count, out, highest)
+  claim stays_under(low, low.landing, count, out, highest + most_drift(low.job))
 
   prove every tread in low.landing..count {
-    every back in 0..=low.depth {
-      if point_out(low, count, tread, back) >= out {
-        point_height_times_depth(low, tread, back) <= highest * low.depth
+    every back in 0..=high.depth {
+      if point_out(high, count, tread, back) >= out {
+        point_height_times_depth(high, tread, back) <= highest * high.depth
       }
     }
   }
+
+  line_drifts(low, high, low.landing, count, out, highest)
+}
+
+proof fn line_drifts(one: Stair, other: Stair, bottom: Int, top: Int, out: Int, highest: Int) {
+  require differ_in_landing(one, other) and 0 <= bottom < top <= one.count()
+  require stays_under(other, bottom, top, out, highest)
+  claim stays_under(one, bottom, top, out, highest + most_drift(one.job))
+
+  prove every tread in bottom..top {
+    every back in 0..=one.depth {
+      if point_out(one, top, tread, back) >= out {
+        point_height_times_depth(one, tread, back) <= (highest + most_drift(one.job)) * one.depth
+      }
+    }
+  } by {
+    point_drifts(one, other, tread, back)
+  }
+}
+
+// A point of the nosings' line lies between two levels, and moves no further than they do.
+proof fn point_drifts(one: Stair, other: Stair, tread: Int, back: Int) {
+  spec drift = most_drift(one.job)
+
+  require differ_in_landing(one, other) and 0 <= tread < one.count() and 0 <= back <= one.depth
+
+  claim point_height_times_depth(one, tread, back)
+    <= point_height_times_depth(other, tread, back) + drift * one.depth
+
+  landings_agree(one, other)
+  (own, others) = (one.steps.heights, other.steps.heights)
+  prove own[..tread + 1].sum() <= others[..tread + 1].sum() + drift
+  mul_monotonic(own[..tread].sum(), others[..tread].sum() + drift, one.depth - back)
+  mul_monotonic(
+    own[..tread].sum() + own[tread],
+    others[..tread].sum() + others[tread] + drift,
+    back,
+  )
 }

@@ -9,3 +9,16 @@ proof fn fitting_depth_is_in_range(stair: Stair, shallowest: Int, deepest: Int) 
 
   claim shallowest <= stair.depth <= deepest
 }
+
+proof fn fitting_count_is_listed(plan: Plan, other: Stair) {
+  require other.job == plan.job and plan.job.tape.has_mark_at(other.depth) and fits(other)
+  claim any stair in plan.options { stair.count() == other.count() and is_as_good(stair, other) }
+
+  sum_bounds(other.steps.heights, height => height, other.job.min_height, other.job.max_height)
+  prove any stair in plan.options { stair.count() == other.count() }
+  prove every stair in plan.options {
+    if stair.count() == other.count() { is_as_good(stair, other) }
+  } by {
+    prove stair.at_depth(other.depth).landing_at(other.landing) == other
+  }
+}

@@ -58,3 +58,55 @@ proof fn stays_under_top(stair: Stair, top: Int, out: Int, highest: Int) {
     }
   }
 }
+
+proof fn stays_on_mark(job: Job, usual: Steps, lifted: Steps, landing: Int, step: Int) {
+  spec notch = usual.heights[..step].sum() - job.drop()
+  spec moved = lifted.heights[..step].sum()
+    - usual.heights[..step].sum()
+    - if step == landing { job.landing_lift() } else { 0 }
+
+  require 0 <= step <= usual.heights.size == lifted.heights.size
+  require job.tape.has_mark_at(notch) and is_a_mark_or_none(moved, job.tape.mark)
+
+  claim rests_on_mark(job, lifted, landing, step)
+
+  whole_marks_add(notch, moved, job.tape.mark)
+  whole_marks_add(
+    notch + moved,
+    job.tape.round(job.tread_thickness - job.landing_thickness()),
+    job.tape.mark,
+  )
+}
+
+proof fn is_landing_lift(job: Job, notch: Int, deck: Int, lift: Int) {
+  require job.tape.has_mark_at(notch) and job.tape.has_mark_at(deck)
+  require lift == deck - notch + job.landing_thickness() - job.tread_thickness
+  require -job.tape.mark < 2 * lift <= job.tape.mark
+  claim lift == job.landing_lift()
+}
+
+// Moving the landing can only reorder the heights, and hardly changes the levels.
+pub proof fn landings_agree(one: Stair, other: Stair) {
+  spec job = one.job
+
+  require one.job == other.job and one.count() == other.count()
+
+  claim every height: Int {
+    one.steps.heights.has(height) == other.steps.heights.has(height)
+  }
+
+  claim every climbed in 0..=one.count() {
+    one.steps.heights[..climbed].sum() <= other.steps.heights[..climbed].sum() + most_drift(job)
+  }
+
+  if job.landing_lift() != 0 and one.landing != other.landing {
+    (low, high) = (min(one.landing, other.landing), max(one.landing, other.landing))
+    lifts_share_heights(
+      straight_steps(job, one.count()),
+      low,
+      high,
+      job.landing_lift(),
+      job.tape.mark,
+    )
+  }
+}
