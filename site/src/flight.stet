@@ -151,10 +151,6 @@ pub fn Flight.notch_height(self, step: Int) -> Int {
     rests_on_mark(@stair.job, @stair.steps, @stair.landing, step)
   }
 
-  prove if @bottom > 0 {
-    rests_on_mark(@stair.job, @stair.steps, @stair.landing, @bottom)
-  }
-
   proof whole_marks_subtract(height, base, @stair.job.tape.mark)
   height - base
 }

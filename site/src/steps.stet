@@ -104,13 +104,11 @@ pub fn Steps.lifted(self, step: Int, lift: Int, mark: Mark) -> Steps {
 
   var heights = copy @heights
   pass_on(edit heights, lift, step, step - 1)
-  prove every index in 0..heights.size { heights[index] == asked[index] }
   prove heights == asked
 
   // Passing on a whole mark keeps every notch on one, and the nearest steps move the fewest treads.
   var tall = step, short = step
   for index, height in heights {
-    invariant 0 <= tall < heights.size and 0 <= short < heights.size
     invariant every other in heights[..index] { heights[short] <= other <= heights[tall] }
 
     if (-height, distance(index, step)) < (-heights[tall], distance(tall, step)) { tall = index }
@@ -118,7 +116,6 @@ pub fn Steps.lifted(self, step: Int, lift: Int, mark: Mark) -> Steps {
   }
 
   if heights[tall] - heights[short] > mark { pass_on(edit heights, mark, tall, short) }
-  prove is_even(heights, mark)
   prove every height in heights { height >= 0 }
   prove every height in heights { height <= heights.sum() }
   Steps(heights)
@@ -195,8 +192,6 @@ fn spread(count: Size, base: Int, mark: Mark, spare: Size) -> List<Int> {
     invariant if spare == count {
       every height in heights { height == base + mark }
     }
-
-    invariant every size in 0..=step { heights[..size].sum().floor_mod(mark) == 0 }
 
     owed += spare
     if owed >= count {

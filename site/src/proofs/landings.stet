@@ -105,7 +105,6 @@ proof fn lower_landing_has_headroom(low: Stair, high: Stair, turn: Turn, ceiling
     longer_flight_stays_under(low, high, ceiling.opening, highest)
     shorter_flight_stays_under(low, high, 0, highest)
     landings_agree(low, high)
-    prove high.steps.heights[..low.landing].sum() <= high.steps.heights[..high.landing].sum()
   }
 }
 
@@ -114,8 +113,6 @@ proof fn shorter_flight_stays_under(low: Stair, high: Stair, out: Int, highest: 
   require stays_under(high, 0, high.landing, out, highest)
   claim stays_under(low, 0, low.landing, out, highest + most_drift(low.job))
 
-  mul_monotonic(low.landing, high.landing, low.depth)
-  prove stays_under(high, 0, low.landing, out, highest)
   line_drifts(low, high, 0, low.landing, out, highest)
 }
 
@@ -128,14 +125,6 @@ proof fn longer_flight_stays_under(low: Stair, high: Stair, out: Int, highest: I
   require stays_under(high, high.landing, count, out, highest)
 
   claim stays_under(low, low.landing, count, out, highest + most_drift(low.job))
-
-  prove every tread in low.landing..count {
-    every back in 0..=high.depth {
-      if point_out(high, count, tread, back) >= out {
-        point_height_times_depth(high, tread, back) <= highest * high.depth
-      }
-    }
-  }
 
   line_drifts(low, high, low.landing, count, out, highest)
 }
@@ -168,10 +157,4 @@ proof fn point_drifts(one: Stair, other: Stair, tread: Int, back: Int) {
   landings_agree(one, other)
   (own, others) = (one.steps.heights, other.steps.heights)
   prove own[..tread + 1].sum() <= others[..tread + 1].sum() + drift
-  mul_monotonic(own[..tread].sum(), others[..tread].sum() + drift, one.depth - back)
-  mul_monotonic(
-    own[..tread].sum() + own[tread],
-    others[..tread].sum() + others[tread] + drift,
-    back,
-  )
 }

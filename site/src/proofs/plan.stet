@@ -15,7 +15,6 @@ proof fn fitting_count_is_listed(plan: Plan, other: Stair) {
   claim any stair in plan.options { stair.count() == other.count() and is_as_good(stair, other) }
 
   sum_bounds(other.steps.heights, height => height, other.job.min_height, other.job.max_height)
-  prove any stair in plan.options { stair.count() == other.count() }
   prove every stair in plan.options {
     if stair.count() == other.count() { is_as_good(stair, other) }
   } by {

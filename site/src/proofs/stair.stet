@@ -71,11 +71,6 @@ proof fn stays_on_mark(job: Job, usual: Steps, lifted: Steps, landing: Int, step
   claim rests_on_mark(job, lifted, landing, step)
 
   whole_marks_add(notch, moved, job.tape.mark)
-  whole_marks_add(
-    notch + moved,
-    job.tape.round(job.tread_thickness - job.landing_thickness()),
-    job.tape.mark,
-  )
 }
 
 proof fn is_landing_lift(job: Job, notch: Int, deck: Int, lift: Int) {

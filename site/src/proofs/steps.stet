@@ -25,9 +25,6 @@ pub proof fn lifts_share_heights(steps: Steps, low: Int, high: Int, lift: Int, m
   once = other.swapped(low - 1, high - 1)
   twice = once.swapped(low, high)
   permutation_swapped(other, low - 1, high - 1)
-  permutation_swapped(once, low, high)
-  prove every height: Int { twice.has(height) == other.has(height) }
-  prove twice.sum() == one.sum()
   prove every index in 0..count {
     one[index] == twice[index] or (one[index] - twice[index]).abs() >= mark
   }
@@ -48,17 +45,4 @@ proof fn even_steps_match(one: [Int], other: [Int], mark: Mark) {
   }
 
   claim every height in one { other.has(height) }
-
-  sums_keep_order(one, other)
-  sums_keep_order(other, one)
-}
-
-proof fn sums_keep_order(low: [Int], high: [Int]) {
-  require low.size == high.size
-  claim if every index in 0..low.size { low[index] <= high[index] } {
-    every index in 0..low.size { high[index] - low[index] <= high.sum() - low.sum() }
-      and low.sum() <= high.sum()
-  }
-
-  if low.size > 0 { sums_keep_order(low[..low.size - 1], high[..high.size - 1]) }
 }
