@@ -22,14 +22,15 @@ Lengths are held in ticks of 25 nanometers, and "exact" below means to the tick.
 
 | What's proved | Where the proof stops |
 |-|-|
-| The shape and each length in the form reach their own places in the job, and the rise allows for both floorings. Headroom goes unchecked only if the opening is blank. | Reading a length from its text is only tested. So is that a good form is accepted, and that a change of tape keeps what's in it. |
-| Cut the notches in the tables of marks, build any deck to its height, and lay the treads and flooring. The steps add up exactly to the rise, differ by at most one mark, and are the ones that were held to the limits. Every notch height is on a mark, even if the rise or a thickness is between two. | The marks along the board's edge, the board's length and the outline use floats, and are only tested. |
+| The shape and each length in the form reach their own places in the job, and the rise allows for both floorings. Headroom goes unchecked only if the opening is blank, and a landing is taken to be tread stock only if its flooring is. | Reading a length from its text is only tested. So is that a good form is accepted, and that a change of tape keeps what's in it. |
+| Cut the notches in the tables of marks, build any deck to its height, and lay the treads and each flooring, the landing's included. The steps add up exactly to the rise, differ by at most one mark, and are the ones that were held to the limits. Every notch height is on a mark, and so is the deck's, even if the rise or a thickness is between two. | The marks along the board's edge, the board's length and the outline use floats, and are only tested. |
 | The recommended stair keeps every limit. A stair's list of broken limits has just those that it breaks. The limits on height apply to each step, and not to the average. A stair that fits has stringers that can be cut. A turn that fits has every step, and its whole landing, inside both spaces. | The amounts that are shown as over, under or to spare are only tested. |
+| A deck is at the nearest mark for its flooring, and the treads are where the straight stair's are, whenever that leaves the steps within a mark of each other. No tread is ever more than a mark from there. With the flooring blank, every step is the straight stair's. | Which steps trade a mark otherwise is only tested. So is that the lower stringer's edge marks stay as they were. |
 | The deck's length is on a mark. It reaches from the landing's far edge to the back of the upper stringer's foot, and less than a mark further. | The deck's width, and the instruction that places it, are only tested. |
 | Rounding the headroom, the throat or the foot never overstates it, or puts it on the other side of its limit. | Writing the figure, and that the views use it, are only tested. |
 | The headroom is exactly the least under the ceiling, over the floor, over any landing, and over every point of each flight's line of nosings, between two nosings and right down to the floor or the landing. | It's measured as "What it assumes" says. |
 | Each stringer's throat is exactly the wood that's left by a notch for its own tallest step. It's given a foot just when its first notch clears what it stands on and its front cut ends inside the board. | Each notch is taken to have both tips on the board's edge. The throat is measured to the other edge, even at a low notch where cutting the foot takes some of that wood away. |
-| The foot's length is exactly what the formula under "What it assumes" gives, rounded down. So a stair with a foot that's shorter than "Min foot length" is never recommended, and that limit is named. | The foot in the drawings is for the average step, uses floats, and is only tested. |
+| The foot's length is exactly what the formula under "What it assumes" gives, rounded down, and an upper stringer's allows for the landing's flooring. So a stair with a foot that's shorter than "Min foot length" is never recommended, and that limit is named. | The foot in the drawings is for the average step, uses floats, and is only tested. |
 | A stringer is found to miss the upper floor just when its top level cut is at or under the ceiling. | That the page then says so, and the distance that it gives, are only tested. |
 | No stair that fits is missed. If a step count fits with any depth on the tape and any landing, it's listed with the most comfortable such depth, and with the landing nearest halfway that fits there, the lower on a tie. The most comfortable of them all is recommended. A rise that suits a single step is noted. | This is for the page's own way of sharing the rise. Putting the taller steps elsewhere in the flight, or a notch or a depth between two marks, isn't tried. A single step is held only to the limits on height. The depth and the landing of a count that doesn't fit are only tested. |
 | The stair that's picked to be shown is for the current job, with a depth on its tape and at least two steps in each flight, whatever choice was saved or sent. With no choice, it's the recommended one. | No proof says what a view draws. |
@@ -37,9 +38,9 @@ Lengths are held in ticks of 25 nanometers, and "exact" below means to the tick.
 
 ### Only tested
 
-- **Generated jobs** have rises from 100 mm to 8 m, on every tape, and every length varies. They include open risers, and flooring that's thicker than the tread. Straight and turned, their plans, landings, limits, headroom, throats and feet are compared with a plain model, which takes only the heights of the notches and the deck from the real code. Some of these jobs are also typed into the page and read back.
+- **Generated jobs** have rises from 100 mm to 8 m, on every tape, and every length varies. They include open risers, flooring that's thicker than the tread, and landing flooring that's blank, on a mark or between two. Straight and turned, their plans, landings, limits, headroom, throats and feet are compared with a plain model, which takes only the heights of the notches and the deck from the real code. Some of these jobs are also typed into the page and read back.
 - **What the page shows** is compared with figures that were worked out apart from it, in inches and in millimeters: the cards, the limits, the headroom, the working and the marks. That includes writing lengths and which way each is rounded. The drawings' scale is tested on one straight job and one turn, whose plan has to mirror when it turns the other way.
-- **The layout** is measured in Chromium at a few sizes. Scrolling the page reaches the last field, "End of floor space" is clear of the steps, the zoom buttons are clear of the drawings, and the lower end's figures and the example's plan can be read on a phone. No length in the working, a card or a warning takes two lines there.
+- **The layout** is measured in Chromium at a few sizes. Scrolling the page reaches the last field, "End of floor space" is clear of the steps, "↑ Up" is clear of the plan's lines, the zoom buttons are clear of the drawings, and the lower end's figures and the example's plan can be read on a phone. No length in the working, a card or a warning takes two lines there.
 - **The printed sheet** has every mark with none cut off, keeps a stair's warning above its marks, says when a hanger board is needed, and shows a zoomed drawing whole. A turn's has its plan, its deck and both stringers. This is tested with Chromium's print styles at the width of A4. Where the pages break isn't tested.
 - **Saving, links and two tabs** have page tests, and the page is tried with absurd lengths and random use.
 
@@ -53,7 +54,7 @@ The form refuses a length that can't be read or is out of range, a maximum that'
 - The height between floors is from subfloor to subfloor. Floor space and the opening are measured out from the upper floor's edge. The floor that a stair needs ends at its first nosing, so take any room for stepping off it out of the space yourself.
 - Headroom is measured plumb from the line of the nosings to the end of the opening. That line runs on from the first nosing to the finished floor, one step depth further out, and only beyond that is headroom measured from the floor. A roof or a flight above isn't checked, and nor are strength, rails or whether the stair is wide enough. The example limits aren't a building code.
 - Each count gets the allowed depth on the tape that brings two heights and a depth nearest to 25" (630 mm). Stairs that fit are ranked by that, and by how near a step is to 7" (175 mm). A count that no depth suits is shown with the least one, and with the limits that it breaks there. About one count on each side of the allowed heights is listed too, to show why it fails.
-- Notches stay on marks, and the taller steps are spread evenly. No other way of sharing the rise is tried before "No stair fits". So 14 steps of exactly 7 3/4" break a maximum of 7 3/4" if the treads are 23/32" and the tape is in sixteenths.
+- Notches stay on marks, and the taller steps are spread evenly, but for any mark that a landing's flooring moves. No other way of sharing the rise is tried before "No stair fits". So 14 steps of exactly 7 3/4" break a maximum of 7 3/4" if the treads are 23/32" and the tape is in sixteenths.
 - The notch heights govern. The marks along the edge are rounded, which can leave a notch up to a mark out, so the sheet says to trim or shim each one to its height.
 - The throat is measured for the tallest step, and whether the stringer stands for a board that's pitched for the shortest, wherever in the flight those come. Both err on the safe side.
 - The foot is the level cut that stands on the subfloor. For a step height h, it's (stringer width × √(h² + depth²) − first notch height × depth) ÷ h. The least over the stair's step heights is taken, and never more than the stringer's whole run. "Min foot length" may be 0, and a saved job or a link that lacks it gets the example's. No limit covers how much wood is left under the first tread.
@@ -62,7 +63,7 @@ The form refuses a length that can't be read or is out of range, a maximum that'
 - No entry is rounded, even when the tape is changed. One that can't be held exactly, such as 7 1/3, is refused. Clearances are shown rounded down, though not past a limit that they keep. Shortfalls are rounded up, and marks along the board's edge to the nearest mark.
 - In the table of marks and the sum of step heights, a length that would need decimal inches is written as "≈" and the nearest mark. The sum counts together the steps that show the same figure, with "≈" if any of them isn't exact.
 - A length is never split across lines.
-- A rise can be from 100 mm to 8 m, a limit on a step from 50 mm to 1 m, a stair's width from 300 mm to 3 m, and any other length up to 30 m.
+- A rise can be from 100 mm to 8 m, a limit on a step from 50 mm to 1 m, a stair's width from 300 mm to 3 m, a landing's flooring up to 80 mm, and any other length up to 30 m.
 - A link carries no checksum, so one with a changed digit opens as another job.
 
 ### A turn
@@ -70,7 +71,7 @@ The form refuses a length that can't be read or is out of range, a maximum that'
 - It goes left or right as one climbs. The example is straight, and so is a saved job or a link that names no shape. Only a turn has "Landing flooring", "Stair width", "Side space" and "Side opening". The last two run along the lower flight, from the wall on the upper flight's outer side. The side opening can't be less than the width, and is ignored with no ceiling.
 - The landing is one of the steps, numbered from the bottom. Each flight has at least two steps, counting its last, so no count under four is listed, though a rise that suits a single step is still noted. The step heights are the straight stair's, in the same order, unless the landing's flooring changes them as below. Both flights have one depth.
 - The landing is a square of the stair's width, which starts at the upper flight's first nosing. The lower stringer meets its deck's edge a width from the wall, and the upper one stands on the deck, with the flooring laid round it. So the deck's length is width + riser thickness + nosing + the upper stringer's exact foot, rounded up to a mark.
-- "Landing flooring" is the whole thickness that's laid on the deck, from 0 to 80 mm. Blank means tread stock, and it's blank in the example and in a saved job or a link that lacks it. With tread stock, the deck's top is at that step's notch height. Other flooring moves it by the difference, to the nearest mark. The treads stay where they are, so the upper stringer's notch heights change by as much, and its foot with them. The lower stringer is cut as it would be for tread stock.
+- "Landing flooring" is the whole thickness that's laid on the deck, from 0 to 80 mm. Blank means tread stock, and it's blank in the example and in a saved job or a link that lacks it. With tread stock, the deck's top is at that step's notch height. Other flooring moves it by the difference, to the nearest mark. The treads stay where they are, so the upper stringer's notch heights change by as much, and its foot with them. The lower stringer is cut as it would be for tread stock, unless one of its treads has to move as below.
 - If that difference isn't a whole number of marks, setting the deck to a mark moves the finished landing by up to half of one. The steps onto it and off it are shown, and held to the limits, as they then are.
 - That can leave two steps more than a mark apart, which is never allowed. Only then, one mark is taken from the tallest step and given to the shortest, choosing those nearest the landing, and the working says so. Where they're the landing's own two steps, the deck just goes to its other neighboring mark. Otherwise the treads between them move by a mark, and so does the deck if it's between them.
 - A flight's length is its treads' depths, plus riser thickness and nosing. "Floor space" has to hold the upper flight and a width, and "Side space" the lower flight and a width.
