@@ -171,6 +171,7 @@ pub fn Flight.has_foot(self) -> Bool {
   shortest = @distinct_heights().min() else panic("a flight has steps")
 
   // The cut reaches furthest when the board is pitched for the shortest step.
+  prove every height in @heights() { 0 <= shortest <= height }
   prove every height in @heights() {
     if reaches_at_most(front, shortest, depth, width - 1) {
       reaches_at_most(front, height, depth, width - 1)
