@@ -18,23 +18,25 @@ It's written in Stet, whose pages are experimental. It has been tried only in Ch
 
 ### Proved
 
-Lengths are held in ticks of 25 nanometers, and "exact" below means to the tick.
+The proofs cover the figures that the page works out. How it then writes and draws them is only tested, and so are the amounts that it shows as over, under or to spare.
+
+A "mark" is the smallest one on your tape, and "exact" means to 25 nanometers. The deck is the platform under a landing's flooring. A stringer's throat is the wood behind a notch, and its foot is the level cut that it stands on.
 
 | What's proved | Where the proof stops |
 |-|-|
-| The shape and each length in the form reach their own places in the job, and the rise allows for both floorings. Headroom goes unchecked only if the opening is blank, and a landing is taken to be tread stock only if its flooring is. | Reading a length from its text is only tested. So is that a good form is accepted, and that a change of tape keeps what's in it. |
-| Cut the notches in the tables of marks, build any deck to its height, and lay the treads and each flooring, the landing's included. The steps add up exactly to the rise, differ by at most one mark, and are the ones that were held to the limits. Every notch height is on a mark, and so is the deck's, even if the rise or a thickness is between two. | The marks along the board's edge, the board's length and the outline use floats, and are only tested. |
-| The recommended stair keeps every limit. A stair's list of broken limits has just those that it breaks. The limits on height apply to each step, and not to the average. A stair that fits has stringers that can be cut. A turn that fits has every step, and its whole landing, inside both spaces. | The amounts that are shown as over, under or to spare are only tested. |
-| A deck is at the nearest mark for its flooring, and the treads are where the straight stair's are, whenever that leaves the steps within a mark of each other. No tread is ever more than a mark from there. With the flooring blank, every step is the straight stair's. | Which steps trade a mark otherwise is only tested. So is that the lower stringer's edge marks stay as they were. |
-| The deck's length is on a mark. It reaches from the landing's far edge to the back of the upper stringer's foot, and less than a mark further. | The deck's width, and the instruction that places it, are only tested. |
-| Rounding the headroom, the throat or the foot never overstates it, or puts it on the other side of its limit. | Writing the figure, and that the views use it, are only tested. |
-| The headroom is exactly the least under the ceiling, over the floor, over any landing, and over every point of each flight's line of nosings, between two nosings and right down to the floor or the landing. | It's measured as "What it assumes" says. |
-| Each stringer's throat is exactly the wood that's left by a notch for its own tallest step. It's given a foot just when its first notch clears what it stands on and its front cut ends inside the board. | Each notch is taken to have both tips on the board's edge. The throat is measured to the other edge, even at a low notch where cutting the foot takes some of that wood away. |
-| The foot's length is exactly what the formula under "What it assumes" gives, rounded down, and an upper stringer's allows for the landing's flooring. So a stair with a foot that's shorter than "Min foot length" is never recommended, and that limit is named. | The foot in the drawings is for the average step, uses floats, and is only tested. |
-| A stringer is found to miss the upper floor just when its top level cut is at or under the ceiling. | That the page then says so, and the distance that it gives, are only tested. |
-| No stair that fits is missed. If a step count fits with any depth on the tape and any landing, it's listed with the most comfortable such depth, and with the landing nearest halfway that fits there, the lower on a tie. The most comfortable of them all is recommended. A rise that suits a single step is noted. | This is for the page's own way of sharing the rise. Putting the taller steps elsewhere in the flight, or a notch or a depth between two marks, isn't tried. A single step is held only to the limits on height. The depth and the landing of a count that doesn't fit are only tested. |
-| The stair that's picked to be shown is for the current job, with a depth on its tape and at least two steps in each flight, whatever choice was saved or sent. With no choice, it's the recommended one. | No proof says what a view draws. |
-| Planning always ends, and never panics, for any job. | That reading the form, laying out the marks and drawing don't panic is only tested. No proof covers running out of memory. |
+| The shape and the lengths that you enter are the ones that are used, and the rise allows for the flooring above and below. Headroom goes unchecked only if the opening is blank. A landing is taken to be tread stock only if its flooring is blank. | Reading a length from its text is only tested. So is that a good form is accepted, and that changing the tape keeps your lengths. |
+| If you cut each notch and build any deck to its height, the finished steps add up exactly to the rise, and differ by at most one mark. They're the steps that were held to your limits. Each of those heights is on a mark. | The marks along the board's edge and the board's length are only tested. Those marks are rounded, so cutting by them alone can leave a notch up to a mark out. |
+| The recommended stair keeps every limit, and any other is listed with just the limits that it breaks. Each step is held to the limits on height. A stair that fits has stringers that stand and aren't cut through. A turn that fits has every step, and its whole landing, inside both spaces. | See the throat and the foot below for how those are measured. |
+| With "Landing flooring" blank, a turn has the straight stair's steps. With it filled in, the deck goes to the nearest mark and the treads stay put, unless that would leave two steps more than a mark apart. Even then, no tread moves by more than a mark. | That exception is common if the flooring and a tread differ by part of a mark. Which treads then move, and which mark the deck gets, are only tested. |
+| The deck reaches from the landing's far edge to the back of the upper stringer's foot, and less than a mark further. Its length is on a mark. | Its width is only tested. |
+| The headroom is exactly the least that there is under the ceiling, measured from the floor, any landing and the whole line of the nosings. | A roof or a flight above isn't checked. |
+| A stringer's throat is exactly the wood between the board's back edge and a notch for its flight's tallest step. | Cutting the foot can leave less than that under the first tread, and no limit covers it. |
+| A stringer is said to stand just when its first notch is above what it stands on, and its front cut ends inside the board. Its foot is exactly what the formula under "What it assumes" gives, and an upper stringer's allows for the landing's flooring. | The formula uses the finished step heights. Landing flooring can change the step onto the landing without changing the lower stringer, so the same cuts can pass or fail "Min foot length" by part of a mark. REVIEWS.md has that bug. |
+| Rounding the headroom, the throat or the foot never overstates it, or puts it on the other side of its limit. | |
+| A stringer is found to miss the upper floor just when its top level cut is at or under the ceiling. | With no ceiling, it isn't checked. Nor is whether a lower stringer meets the deck's edge. |
+| No depth on your tape and no landing is missed. A step count that can fit is listed with its most comfortable depth, and then the landing nearest halfway, the lower on a tie. The most comfortable of them all is recommended. A rise that suits a single step is noted. | Only one way of sharing the rise is tried, with the notches and the deck on marks. So "No stair fits" can be shown where another way would just fit. The depth and the landing of a count that doesn't fit are only tested. |
+| Whatever choice was saved or sent, the stair that's shown is for the current job, with a depth on its tape and at least two steps in each flight. With no choice, it's the recommended one, if there is one. | |
+| The search for stairs always ends, and never crashes. | No proof covers its time or memory. That reading the form, laying out the marks and drawing don't crash is only tested. |
 
 ### Only tested
 
