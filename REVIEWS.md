@@ -24,7 +24,7 @@ The ticket says that the lower stringer is cut as before, and that the foot that
 **A stair that fits is refused.** Turn left, height 103 7/8, Min step height 6 3/4, Max step depth 11 1/8, Min foot length 10 15/16, landing flooring 10 mm.
 
 - Right answer: 15 steps, 11 1/8" deep, with the landing at step 7. That's recommended with a flooring of 3/8, where the lower foot is 10 15/16", and 10 mm leaves that stringer's cuts as they are.
-- The page: gives that foot as 10 7/8", and says "No stair fits".
+- The page: says "No stair fits", and shows 15 steps at the least depth. At 11 1/8" deep, it gives that foot as 10 7/8".
 
 ### For the owner to decide
 
