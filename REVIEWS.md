@@ -36,3 +36,52 @@ README.md names each of these, so I haven't counted them as bugs.
 4. **A stringer that barely meets the upper floor gets no warning.** With an upper floor depth of 7 13/16, it has 1/16" of that floor's edge to bear on. The instructions give the figure, but don't mention a hanger board.
 5. **A link with a changed digit opens as another job,** with no warning.
 6. **An absurd job can freeze the page.** It took 24 s with the 1 mm tape, a turn, an 8 m rise, 30 m spaces and openings, step limits of 50 to 1000, no flooring on the floors, landing flooring 18.5 and Min headroom 7751. The example's rise with step limits of 2" to 39" took 0.3 s.
+
+## 2027-01-08, a second look
+
+I found two small bugs, both under one mark. The second is akin to the foot's bug above. Each input starts from the untouched example, on the 1/16" tape unless it says otherwise.
+
+### What I tried
+
+All of it was on the released page, in Chromium. The first review held the page to README.md's rules, so I also held it to the stringer that the printed marks give.
+
+- About 2,300 ordinary turns, comparing the deck with the upper stringer as cut, and the throats of stringers that are cut alike. That found both bugs.
+- About 4,500 random jobs, redoing every sum in the working from its printed figures. None was out by more than a mark. Of 6,400 stringers cut by their edge marks, the worst had a notch 1.02 marks out, and the rest were within one.
+- About 9,400 jobs with extreme lengths, of which 3,000 were accepted, with no crash. A 20' turn with loose limits took 0.6 s at a quarter of the machine's speed.
+- Several tabs at once, including a frozen one, one brought back by Back, and an edit while a link's question was open. They kept in step. Through about 900 random clicks, edits and changes of tape, the sliders, figures and drawings matched a freshly loaded tab.
+- Undo, an input method, odd characters and extra parameters in links, an older saved job, and storage that's denied.
+- Real PDFs of 33 steps on Letter, landscape and A5, where no mark was lost at a page break.
+
+### Bug 1: the deck can stop short of the back of the upper stringer's foot
+
+The ticket says that the deck must reach it, README.md calls that proved, and the working says that "all of it is on the deck". It didn't in 73 of 358 recommended turns whose upper notches were evenly spaced, so that the board's pitch is in no doubt.
+
+**On the 1/8" tape.** Turn left, height 104 7/8, landing flooring 0. Fifteen steps are recommended, 11" deep, with the landing at step 7.
+
+- Right answer: a deck that's 49 1/8" long. The upper stringer's first notch is 6 1/8", and every one after it rises 7". So its foot is (11 1/4 × √(7² + 11²) − 6 1/8 × 11) ÷ 7 = 11.33", and ends 49.08" from the deck's far end.
+- The page: gives 49", which is 5/64" short.
+
+**With tread stock.** Turn left, height 108 13/16. Sixteen steps are recommended, 11 3/8" deep, with the landing at step 7.
+
+- Right answer: 48 3/16". The first notch is 6 7/8" and the rest rise 6 13/16", so the foot is 10.42", and ends at 48.17".
+- The page: gives 48 1/8".
+
+### Bug 2: the landing's flooring changes the throat of a lower stringer that's cut the same
+
+The ticket says that the lower stringer is cut as before. In each pair below, the deck's height and both stringers' edge marks, notch heights and runs are the same, but the verdict on "Min throat" isn't. README.md warns of this only for the foot.
+
+**A stair that breaks a limit is recommended.** Turn left, height 96 1/16, side opening 120, Min step depth 11 1/8, Min throat 5 3/8, landing flooring 12 mm.
+
+- Right answer: "No stair fits". Fourteen steps, 11 1/8" deep, with the landing at step 7, have a lower throat of 5 5/16", which is 1/16" under. The page says just that with a flooring of 1/2, or with the field blank.
+- The page: gives that throat as 5 3/8", and recommends the stair.
+
+**A stair that fits is refused.** Turn left, height 102 7/8, Min step height 6 3/4, Min step depth 11 1/4, Min throat 5 3/8, landing flooring 10 mm.
+
+- Right answer: 15 steps, 11 1/4" deep, with the landing at step 6. Every notch of the lower stringer rises 6 7/8", which leaves 5.38" of wood. That stair is recommended with a flooring of 3/8.
+- The page: gives the lower throat as 5 5/16", and says "No stair fits".
+
+### For the owner to decide
+
+The six questions above are still open, and I have one more.
+
+7. **A link can't be looked at without giving up one's own job.** The page asks first, but "Replace them" also replaces the job in every other open tab, and nothing brings it back unless its link was copied beforehand. Should there be a way back?
