@@ -2,7 +2,7 @@
 import test_tabs { BrowserTab, css, open_blank_tab, open_tab }
 import ./reading { read_length }
 import ./tape { inch, mm }
-import ./visits { card, figure, link_from, notches, open_turn, rows }
+import ./visits { answers, card, figure, link_from, notches, open_turn, rows }
 
 with test_tabs
 
@@ -17,12 +17,7 @@ fn deck(tab: BrowserTab) -> (Text, Text) {
 }
 
 // The lower stringer's, and then the upper's.
-fn feet(tab: BrowserTab) -> List<Text> {
-  sums = tab.texts(css(".working :is(dt, .figures)")).chunks(2)
-  sums
-    .filter(sum => sum[0].starts_with("Foot"))
-    .filter_map(sum => Text(try sum[1].cut_text(" = ").1))
-}
+fn feet(tab: BrowserTab) -> List<Text> { answers(tab, "Foot") }
 
 test "1: thinner flooring raises the deck and lowers the upper notches, and a link has it too" {
   sent = open_with_flooring("3/4")

@@ -51,6 +51,14 @@ pub fn figure(tab: BrowserTab, limit: Str) -> Text? {
   (try rows(tab, ".checks").first_where(row => row.starts_with(limit))).split_text(" | ").list()[2]
 }
 
+// What each sum in the working comes to, if its title starts like this.
+pub fn answers(tab: BrowserTab, title: Str) -> List<Text> {
+  sums = tab.texts(css(".working :is(dt, .figures)")).chunks(2)
+  sums
+    .filter(sum => sum[0].starts_with(title))
+    .filter_map(sum => Text(try sum[1].cut_text(" = ").1))
+}
+
 pub fn notches(tab: BrowserTab, flight: Str) -> List<Text> {
   tab.texts(css(".flight-{flight} tbody tr > :nth-child(3)"))
 }
