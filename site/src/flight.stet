@@ -225,6 +225,18 @@ pub fn Flight.foot_length_for(self, height: Length) -> Int {
   level_cut(@first_notch(), height, @stair.depth, @stair.job.board_width, @run())
 }
 
+// Nothing counts but the board and what's marked on it, whichever stairs two stringers are from.
+pub proof fn same_cuts_measure_alike(one: Flight, other: Flight) {
+  require one.stair.job.board_width == other.stair.job.board_width
+  require one.stair.depth == other.stair.depth and one.first_notch() == other.first_notch()
+  require one.count() == other.count() and every tick in 2..=one.count() {
+    one.marked_height(one.bottom + tick) == other.marked_height(other.bottom + tick)
+  }
+
+  claim one.throat() == other.throat()
+  claim one.has_foot() == other.has_foot() and one.foot_length() == other.foot_length()
+}
+
 // Marks are given only for a stringer that stands, and is still in one piece.
 pub fn Flight.can_be_cut(self) -> Bool { @has_foot() and @throat() > 0 }
 

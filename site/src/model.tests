@@ -10,7 +10,15 @@ import ./stringer { layout_marks }
 import ./tape { inch, mm }
 
 // `surfaces` has the finished lower floor, each tread or landing, and the finished upper floor.
-pub data Model { job: Job, surfaces: List<Int>, depth: Int, landing: Int? = none }
+pub data Model {
+  job: Job,
+  surfaces: List<Int>,
+  depth: Int,
+  landing: Int? = none,
+
+  // The height that a turn's step onto its landing has in the straight stair.
+  usual_step: Int = 0,
+}
 
 pub fn Model.new(stair: Stair) -> Model {
   job = stair.job
@@ -25,7 +33,10 @@ pub fn Model.new(stair: Stair) -> Model {
     )
   }
 
-  Model { job, surfaces: surfaces + [job.lower_flooring + job.rise], depth: stair.depth, landing }
+  surfaces.push(job.lower_flooring + job.rise)
+  var model = Model { job, surfaces, depth: stair.depth, landing }
+  if landing is some(step) { model.usual_step = model.straightened().heights()[step - 1] }
+  model
 }
 
 fn on_deck(job: Job) -> Int { job.turn?.flooring else job.tread_thickness }
@@ -45,6 +56,16 @@ pub fn Model.flights(self) -> List<Model> {
     Model { job: @job, surfaces: @surfaces[landing..].map(it => it - deck), depth: @depth },
   ]
 }
+
+// Each flight as its stringer is marked out. A lower one's last step is the straight stair's.
+pub fn Model.stringers(self) -> List<Model> {
+  var flights = @flights()
+  if @landing is some(step) { flights[0].surfaces[step] = @surfaces[step - 1] + @usual_step }
+  flights
+}
+
+// From each of a stringer's ticks to the next.
+fn Model.rises(self) -> List<Int> { @heights()[1..] }
 
 fn Model.first_nosing(self) -> Int { (@count() - 1) * @depth + @job.riser_thickness + @job.nosing }
 
@@ -85,20 +106,20 @@ fn Model.reach(self, cut: Int, height: Int) -> F64 {
 
 pub fn Model.throat(self) -> F64 {
   var deepest = 0.0
-  for height in @heights() { deepest = max(deepest, @reach(height, height)) }
+  for height in @rises() { deepest = max(deepest, @reach(height, height)) }
   F64(@job.board_width) - deepest
 }
 
 fn Model.has_foot(self) -> Bool {
   front = @surfaces[1] - @job.tread_thickness
-  front > 0 and @heights().all(height => F64(@job.board_width) - @reach(front, height) >= 1.0)
+  front > 0 and @rises().all(height => F64(@job.board_width) - @reach(front, height) >= 1.0)
 }
 
 pub fn Model.foot_length(self) -> F64 {
   if not @has_foot() { return 0.0 }
   front = @surfaces[1] - @job.tread_thickness
   var least = F64((@count() - 1) * @depth)
-  for height in @heights() {
+  for height in @rises() {
     slope = F64(height * height + @depth * @depth).sqrt()
     least = min(least, (F64(@job.board_width) * slope - F64(front * @depth)) / F64(height))
   }
@@ -113,7 +134,7 @@ pub fn Model.ends_under_ceiling(self) -> Bool {
 }
 
 pub fn Model.broken(self) -> List<Limit> {
-  (job, flights, spaces) = (@job, @flights(), @spaces())
+  (job, stringers, spaces) = (@job, @stringers(), @spaces())
   Limit.all.filter(limit => match limit {
     :min_height => @heights().any(height => height < job.min_height)
     :max_height => @heights().any(height => height > job.max_height)
@@ -122,9 +143,9 @@ pub fn Model.broken(self) -> List<Limit> {
     :room => spaces[0] > job.room
     :side_room => job.turn is some(turn) and spaces[1] > turn.side_room
     :headroom => job.ceiling is some(ceiling) and @headroom(ceiling) < F64(ceiling.min_headroom)
-    :throat => flights.any(it => it.throat() < F64(max(job.min_throat, 1)))
-    :foot_length => flights.any(it => it.foot_length() < F64(job.min_foot_length))
-    :foot => flights.any(it => not it.has_foot())
+    :throat => stringers.any(it => it.throat() < F64(max(job.min_throat, 1)))
+    :foot_length => stringers.any(it => it.foot_length() < F64(job.min_foot_length))
+    :foot => stringers.any(it => not it.has_foot())
   })
 }
 
@@ -141,7 +162,7 @@ pub fn Model.straightened(self) -> Model {
 
 // Makes one step of a straight stair into a landing, on a deck that's set to the nearest mark.
 pub fn Model.with_nearest_deck(self, landing: Int) -> Model {
-  var model = Model { ..self, landing }
+  var model = Model { ..self, landing, usual_step: @heights()[landing - 1] }
   marks = F64(@surfaces[landing] - on_deck(@job)) / F64(@job.tape.mark)
   model.surfaces[landing] = (marks + 0.5).floor().to_int_clamped() * @job.tape.mark + on_deck(@job)
   model
@@ -181,7 +202,7 @@ pub fn Model.with_each_landing(self) -> List<Model> {
 pub fn Model.total_shortfall(self) -> Int {
   job = @job
   var throat = 0.0, foot = 0.0
-  for flight in @flights() {
+  for flight in @stringers() {
     throat = max(throat, F64(job.min_throat) - flight.throat())
     foot = max(foot, F64(job.min_foot_length) - flight.foot_length())
   }

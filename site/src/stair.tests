@@ -77,8 +77,8 @@ test "the headroom, the throat and the foot are the built stair's, to a tick" (
   varied = each(variation.stair(), variation.turned_stair())
   model = Model(varied)
   for index, flight in varied.flights() {
-    expect F64(flight.throat()).is_near(model.flights()[index].throat(), 1.0)
-    expect F64(flight.foot_length()).is_near(model.flights()[index].foot_length(), 1.0)
+    expect F64(flight.throat()).is_near(model.stringers()[index].throat(), 1.0)
+    expect F64(flight.foot_length()).is_near(model.stringers()[index].foot_length(), 1.0)
   }
 
   if varied.job.ceiling is some(above) {

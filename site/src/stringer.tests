@@ -55,14 +55,7 @@ test "each tick along the edge is at the tip of its notch" (variation: Variation
   (stair, at) =
     each((variation.stair(), 0), (variation.turned_stair(), 0), (variation.turned_stair(), 1))
   flight = stair.flights()[at]
-  var surfaces = copy Model(stair).flights()[at].surfaces
-
-  // A lower stringer's last step is marked out as the straight stair's.
-  if flight.role() == :lower {
-    (usual, last) = (Model(stair).straightened().surfaces, stair.landing)
-    surfaces[last] = surfaces[last - 1] + usual[last] - usual[last - 1]
-  }
-
+  surfaces = Model(stair).stringers()[at].surfaces
   (job, marks) = (stair.job, marks_for(flight))
   (rise, run) = (F64(surfaces[marks.size] - surfaces[0]), F64(marks.size * stair.depth))
 
