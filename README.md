@@ -20,7 +20,7 @@ It's written in Stet, whose pages are experimental. It has been tried only in Ch
 
 The proofs cover the figures that the page works out. How it then writes and draws them is only tested, and so are the amounts that it shows as over, under or to spare.
 
-A "mark" is the smallest one on your tape, and "exact" means to 25 nanometers. The deck is the platform under a landing's flooring. A stringer's throat is the wood behind a notch, and its foot is the level cut that it stands on.
+A "mark" is the smallest one on your tape, and "exact" means to 25 nanometers. The deck is the platform under a landing's flooring. A stringer's throat is the wood behind a notch, and its foot is the level cut that it stands on. Its rises are the heights that are marked on it, from each tick to the next.
 
 | What's proved | Where the proof stops |
 |-|-|
@@ -30,8 +30,9 @@ A "mark" is the smallest one on your tape, and "exact" means to 25 nanometers. T
 | With "Landing flooring" blank, a turn has the straight stair's steps. With it filled in, the deck goes to the nearest mark and the treads stay put, unless that would leave two steps more than a mark apart. Even then, no tread moves by more than a mark. | That exception is common if the flooring and a tread differ by part of a mark. Which treads then move, and which mark the deck gets, are only tested. |
 | The deck reaches from the landing's far edge to the back of the upper stringer's foot, and less than a mark further. Its length is on a mark. | Its width is only tested. |
 | The headroom is exactly the least that there is under the ceiling, measured from the floor, any landing and the whole line of the nosings. | A roof or a flight above isn't checked. |
-| A stringer's throat is exactly the wood between the board's back edge and a notch for its flight's tallest step. | Cutting the foot can leave less than that under the first tread, and no limit covers it. |
-| A stringer is said to stand just when its first notch is above what it stands on, and its front cut ends inside the board. Its foot is exactly what the formula under "What it assumes" gives, and an upper stringer's allows for the landing's flooring. | The formula uses the finished step heights. Landing flooring can change the step onto the landing without changing the lower stringer, so the same cuts can pass or fail "Min foot length" by part of a mark. REVIEWS.md has that bug. |
+| A stringer's throat is exactly the wood between the board's back edge and a notch for its tallest rise. | Cutting the foot can leave less than that under the first tread, and no limit covers it. |
+| A stringer is said to stand just when its first notch is above what it stands on, and its front cut ends inside the board. Its foot is exactly what the formula under "What it assumes" gives, and an upper stringer's allows for the landing's flooring. | |
+| Two stringers with the same board, depth, first notch and rises have the same throat and foot, and both stand or neither does. Those are what's held to your limits. Each rise but the last is the difference between two notch heights. | That the marks along the edge are spaced for those rises is only tested. |
 | Rounding the headroom, the throat or the foot never overstates it, or puts it on the other side of its limit. | |
 | A stringer is found to miss the upper floor just when its top level cut is at or under the ceiling. | With no ceiling, it isn't checked. Nor is whether a lower stringer meets the deck's edge. |
 | No depth on your tape and no landing is missed. A step count that can fit is listed with its most comfortable depth, and then the landing nearest halfway, the lower on a tie. The most comfortable of them all is recommended. A rise that suits a single step is noted. | Only one way of sharing the rise is tried, with the notches and the deck on marks. So "No stair fits" can be shown where another way would just fit. The depth and the landing of a count that doesn't fit are only tested. |
@@ -58,8 +59,8 @@ The form refuses a length that can't be read or is out of range, a maximum that'
 - Each count gets the allowed depth on the tape that brings two heights and a depth nearest to 25" (630 mm). Stairs that fit are ranked by that, and by how near a step is to 7" (175 mm). A count that no depth suits is shown with the least one, and with the limits that it breaks there. About one count on each side of the allowed heights is listed too, to show why it fails.
 - Notches stay on marks, and the taller steps are spread evenly, but for any mark that a landing's flooring moves. No other way of sharing the rise is tried before "No stair fits". So 14 steps of exactly 7 3/4" break a maximum of 7 3/4" if the treads are 23/32" and the tape is in sixteenths.
 - The notch heights govern. The marks along the edge are rounded, which can leave a notch up to a mark out, so the sheet says to trim or shim each one to its height.
-- The throat is measured for the tallest step, and whether the stringer stands for a board that's pitched for the shortest, wherever in the flight those come. Both err on the safe side.
-- The foot is the level cut that stands on the subfloor. For a step height h, it's (stringer width × √(h² + depth²) − first notch height × depth) ÷ h. The least over the stair's step heights is taken, and never more than the stringer's whole run. "Min foot length" may be 0, and a saved job or a link that lacks it gets the example's. No limit covers how much wood is left under the first tread.
+- A stringer is judged by its first notch and its rises. Those are its flight's steps after the first, except that a lower stringer's last is the straight stair's step there. The throat is measured for the tallest rise, and whether the stringer stands for a board that's pitched for the shortest, wherever in the flight those come. Both err on the safe side.
+- The foot is the level cut that stands on the subfloor. For a rise h, it's (stringer width × √(h² + depth²) − first notch height × depth) ÷ h. The least over its rises is taken, and never more than the stringer's whole run. "Min foot length" may be 0, and a saved job or a link that lacks it gets the example's. No limit covers how much wood is left under the first tread.
 - A stringer that couldn't stand, because its tread is thicker than its first step or its foot runs off the board, has a foot of 0. It also breaks a limit of its own, "Stringer foot". One that's cut right through breaks "Min throat", even if that's 0.
 - If the top level cut is level with the ceiling or below it, the stringer misses the upper floor's edge. The page and the sheet then say that it needs a hanger board or a post, by the side view and in the instructions. That isn't a limit, and changes no recommendation. With no ceiling, the instructions say to check the edge.
 - No entry is rounded, even when the tape is changed. One that can't be held exactly, such as 7 1/3, is refused. Clearances are shown rounded down, though not past a limit that they keep. Shortfalls are rounded up, and marks along the board's edge to the nearest mark.
@@ -78,7 +79,7 @@ The form refuses a length that can't be read or is out of range, a maximum that'
 - That can leave two steps more than a mark apart, which is never allowed. Only then, one mark is taken from the tallest step and given to the shortest, choosing those nearest the landing, and the working says so. Where they're the landing's own two steps, the deck just goes to its other neighboring mark. Otherwise the treads between them move by a mark, and so does the deck if it's between them.
 - A flight's length is its treads' depths, plus riser thickness and nosing. "Floor space" has to hold the upper flight and a width, and "Side space" the lower flight and a width.
 - If the ceiling opening ends short of the landing's far edge, headroom is measured under that end, from the upper nosings' line carried down to the landing, and from the landing beyond that. Otherwise it's measured under the end of the side opening, from the lower flight.
-- Each stringer is held to the limits on throat and foot by its own flight's steps and run, and the worse figure counts. Its notch heights are from what it stands on, while step numbers and levels run through the whole stair. The note on a hanger board is about the upper stringer. The lower one's instructions say to check the deck's edge.
+- Each stringer is held to the limits on throat and foot by its own first notch, rises and run, and the worse figure counts. Its notch heights are from what it stands on, while step numbers and levels run through the whole stair. The note on a hanger board is about the upper stringer. The lower one's instructions say to check the deck's edge.
 - Each count gets the most comfortable depth that suits with some landing, and then the suitable landing that's nearest to half the count, the lower on a tie. If nothing suits, it gets the least depth, and the landing whose shortfalls, as shown, total least, with ties settled likewise. A broken limit that shows no amount, such as "Stringer foot", adds nothing to that total.
 - Each flight is drawn from its own side, with the landing, and the tightest headroom is marked on the one that has it. The deck is drawn as a plain box, since its framing isn't designed here. In the plan, a space or an opening that's over twice as long as the stair may run off the picture, and "↑ Up" moves aside from any line that would cross it.
 - Moving either slider fixes both the depth and the landing as they're shown, until a card is picked. They're saved and linked, with the shape. A landing that the count can't have is passed over.

@@ -69,3 +69,11 @@ test "a taller first step doesn't count as one of the rises" {
   expect answers(tab, "Foot length, upper") == [`10 3/8"`]
   expect answers(tab, "Throat, upper") == [`5 3/8"`]
 }
+
+test "the one landing that keeps a taller step off both stringers' rises is found" {
+  tab = open_turn([("Height between floors", "108 13/16"), ("Min throat", "5 3/8")])
+  expect card(tab, 16) == `11 3/8" deep | Landing at step 7 | Recommended`
+  expect tab.has_text(css(".working"), `the tallest rise that's marked on it, 6 13/16".`)
+  tab.type("Landing", "6")
+  expect answers(tab, "Throat") == [`5 3/8"`, `5 5/16"`]
+}

@@ -70,48 +70,58 @@ pub spec fn point_height_times_depth(stair: Stair, tread: Int, back: Int) -> Int
   stair.steps.heights[..tread].sum() * stair.depth + stair.steps.heights[tread] * back
 }
 
-// The notch for any of the steps leaves this much wood behind it.
+// The rises that are marked on a stringer, from each tick to the next. They're the steps after the
+// first, but a lower stringer's last is the straight stair's.
+pub spec fn marked_rises(stair: Stair, bottom: Int, top: Int) -> [Int] {
+  require 0 <= bottom and bottom + 2 <= top <= stair.steps.heights.size
+
+  is_lower = bottom == 0 and top < stair.steps.heights.size
+  last = if is_lower { stair.usual.heights[top - 1] } else { stair.steps.heights[top - 1] }
+  stair.steps.heights[bottom + 1..top - 1] + [last]
+}
+
+// The notch for any of the rises leaves this much wood behind it.
 pub spec fn has_throat(stair: Stair, bottom: Int, top: Int, wood: Int) -> Bool {
   opaque
 
-  require 0 <= bottom < top <= stair.steps.heights.size
+  require 0 <= bottom and bottom + 2 <= top <= stair.steps.heights.size
 
-  every height in stair.steps.heights[bottom..top] {
-    reaches_at_most(height, height, stair.depth, stair.job.board_width - wood)
+  every rise in marked_rises(stair, bottom, top) {
+    reaches_at_most(rise, rise, stair.depth, stair.job.board_width - wood)
   }
 }
 
 // The first tread clears the subfloor, and the cut down from it ends inside the board, whichever of
-// the steps the board is pitched for.
+// the rises the board is pitched for.
 pub spec fn can_stand(stair: Stair, bottom: Int, top: Int) -> Bool {
   opaque
 
-  require 0 <= bottom < top <= stair.steps.heights.size
+  require 0 <= bottom and bottom + 2 <= top <= stair.steps.heights.size
 
   front = front_cut(stair, bottom)
-  front > 0 and every height in stair.steps.heights[bottom..top] {
-    reaches_at_most(front, height, stair.depth, stair.job.board_width - 1)
+  front > 0 and every rise in marked_rises(stair, bottom, top) {
+    reaches_at_most(front, rise, stair.depth, stair.job.board_width - 1)
   }
 }
 
-// The stringer stands on a level cut that's at least this long, whichever of the steps the board is
+// The stringer stands on a level cut that's at least this long, whichever of the rises the board is
 // pitched for.
 pub spec fn has_foot_length(stair: Stair, bottom: Int, top: Int, length: Int) -> Bool {
   opaque
 
-  require 0 <= bottom < top <= stair.steps.heights.size
+  require 0 <= bottom and bottom + 2 <= top <= stair.steps.heights.size
 
   if length <= 0 { return true }
   front = front_cut(stair, bottom)
   run = (top - bottom - 1) * stair.depth
   can_stand(stair, bottom, top)
     and length <= run
-    and every height in stair.steps.heights[bottom..top] {
-      ends_in_board(front, length, height, stair.depth, stair.job.board_width)
+    and every rise in marked_rises(stair, bottom, top) {
+      ends_in_board(front, length, rise, stair.depth, stair.job.board_width)
     }
 }
 
-// What `can_stand` and the least foot length ask of the board for just one step height.
+// What `can_stand` and the least foot length ask of the board for just one rise.
 pub spec fn stands_for(stair: Stair, front: Int, height: Int) -> Bool {
   front > 0
     and reaches_at_most(front, height, stair.depth, stair.job.board_width - 1)

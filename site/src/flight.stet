@@ -3,10 +3,10 @@
 // Steps are numbered, and levels are measured, through the whole stair. A distance "out" is from
 // the edge that the stringer's top meets, toward the foot of the flight.
 import ./clearances {
-  can_stand, ends_in_board, front_cut, has_foot_length, has_throat, point_height_times_depth,
-  point_out, reaches_at_most, stands_for, stays_under,
+  can_stand, ends_in_board, front_cut, has_foot_length, has_throat, marked_rises,
+  point_height_times_depth, point_out, reaches_at_most, stands_for, stays_under,
 }
-import ./stair { Depth, Stair, rests_on_mark, straight_steps }
+import ./stair { Depth, Stair, rests_on_mark }
 import ./tape { Length, Mark, longest }
 
 part proofs/flight
@@ -36,16 +36,6 @@ pub fn Flight.role(self) -> Role {
 
 pub fn Flight.heights(self) -> [Int] { @stair.steps.heights[@bottom..@top] }
 
-// Each height once.
-pub fn Flight.distinct_heights(self) -> List<Int> {
-  claim every height: Int { result.has(height) == @heights().has(height) }
-  claim not result.is_empty() and every height in result { 0 <= height <= longest }
-  claim never panics
-
-  prove @heights().has(@heights()[0])
-  @stair.steps.distinct.filter(height => @heights().has(height))
-}
-
 pub fn Flight.count(self) -> Int { @top - @bottom }
 
 pub fn Flight.treads(self) -> Int { @count() - 1 }
@@ -65,11 +55,36 @@ pub fn Flight.line_end(self) -> Int { @nosing_out(@bottom) }
 // The height that a step is marked out for. A lower stringer is cut as for a landing of tread
 // stock, wherever setting the deck to a mark leaves the finished one.
 pub fn Flight.marked_height(self, step: Int) -> Int {
-  if step == @top and @role() == :lower {
-    return straight_steps(@stair.job, @stair.count()).heights[step - 1]
+  claim if @bottom + 1 < step < @top { result == @notch_height(step) - @notch_height(step - 1) }
+
+  steps = if step == @top and @role() == :lower { @stair.usual } else { @stair.steps }
+  steps.heights[step - 1]
+}
+
+// The heights that are marked from each tick to the next, each once. The first step isn't one of
+// them, since it only settles the first notch.
+pub fn Flight.rises(self) -> List<Int> {
+  claim every rise: Int {
+    result.has(rise) == marked_rises(@stair, @bottom, @top).has(rise)
   }
 
-  @stair.steps.heights[step - 1]
+  claim not result.is_empty() and every rise in result { 0 <= rise <= longest }
+  claim never panics
+  claim terminates
+
+  between = @heights()[1..@treads()]
+  var rises = @stair.steps.distinct.filter(height => between.has(height))
+  rises.push_unique(@marked_height(@top))
+  rises
+}
+
+pub fn Flight.tallest_rise(self) -> Length {
+  claim marked_rises(@stair, @bottom, @top).has(result)
+  claim every rise in marked_rises(@stair, @bottom, @top) { 0 <= rise <= result }
+  claim never panics
+  claim terminates
+
+  @rises().max() else panic("a flight has a rise")
 }
 
 // In radians above the level.
@@ -120,16 +135,17 @@ pub fn Flight.throat(self) -> Int {
   claim every wood: Length { has_throat(@stair, @bottom, @top, wood) == (wood <= result) }
   claim never panics
 
-  tallest = @distinct_heights().max() else panic("a flight has steps")
-  depth = @stair.depth
+  (tallest, depth) = (@tallest_rise(), @stair.depth)
 
-  // The tallest step has the deepest notch.
+  // The tallest rise has the deepest notch.
   prove every reach: Length {
-    every height in @heights() {
+    every rise in marked_rises(@stair, @bottom, @top) {
       if reaches_at_most(tallest, tallest, depth, reach) {
-        reaches_at_most(height, height, depth, reach)
+        reaches_at_most(rise, rise, depth, reach)
       }
     }
+  } by {
+    lower_rise_reaches_less(rise, tallest, depth, reach)
   }
 
   @stair.job.board_width - across_board(tallest, tallest, depth)
@@ -168,16 +184,16 @@ pub fn Flight.has_foot(self) -> Bool {
   claim never panics
 
   (front, depth, width) = (@first_notch(), @stair.depth, @stair.job.board_width)
-  shortest = @distinct_heights().min() else panic("a flight has steps")
+  shortest = @rises().min() else panic("a flight has a rise")
 
-  // The cut reaches furthest when the board is pitched for the shortest step.
-  prove every height in @heights() { 0 <= shortest <= height }
-  prove every height in @heights() {
+  // The cut reaches furthest when the board is pitched for the shortest rise.
+  prove every rise in marked_rises(@stair, @bottom, @top) { 0 <= shortest <= rise }
+  prove every rise in marked_rises(@stair, @bottom, @top) {
     if reaches_at_most(front, shortest, depth, width - 1) {
-      reaches_at_most(front, height, depth, width - 1)
+      reaches_at_most(front, rise, depth, width - 1)
     }
   } by {
-    steeper_cut_reaches_less(front, shortest, height, depth, width - 1)
+    steeper_cut_reaches_less(front, shortest, rise, depth, width - 1)
   }
 
   front > 0 and across_board(front, shortest, depth) < width
@@ -194,35 +210,35 @@ pub fn Flight.foot_length(self) -> Int {
 
   if not @has_foot() { return 0 }
 
-  // A taller step shortens the foot in thin flooring, but lengthens it in deep.
+  // A taller rise shortens the foot in thin flooring, but lengthens it in deep.
   var least = @run()
-  distinct = @distinct_heights()
-  for at, height in distinct {
+  rises = @rises()
+  for at, rise in rises {
     invariant 0 <= least <= @run()
-    invariant every other in distinct[..at] { reaches_back(self, other, least) }
+    invariant every other in rises[..at] { reaches_back(self, other, least) }
 
     invariant every length: Int {
       if has_foot_length(@stair, @bottom, @top, length) { length <= least }
     }
 
-    least = min(least, @foot_length_for(height))
+    least = min(least, @foot_length_for(rise))
   }
 
   proof foot_is_at_least(self, least)
   least
 }
 
-// The foot's length if the board is pitched for a step of this height.
-pub fn Flight.foot_length_for(self, height: Length) -> Int {
-  proved require can_stand(@stair, @bottom, @top) and @heights().has(height)
-  claim 0 <= result <= @run() and reaches_back(self, height, result)
+// The foot's length if the board is pitched for this rise.
+pub fn Flight.foot_length_for(self, rise: Length) -> Int {
+  proved require can_stand(@stair, @bottom, @top) and marked_rises(@stair, @bottom, @top).has(rise)
+  claim 0 <= result <= @run() and reaches_back(self, rise, result)
   claim every length: Int {
     if has_foot_length(@stair, @bottom, @top, length) { length <= result }
   }
 
   claim never panics
 
-  level_cut(@first_notch(), height, @stair.depth, @stair.job.board_width, @run())
+  level_cut(@first_notch(), rise, @stair.depth, @stair.job.board_width, @run())
 }
 
 // Nothing counts but the board and what's marked on it, whichever stairs two stringers are from.
@@ -235,13 +251,25 @@ pub proof fn same_cuts_measure_alike(one: Flight, other: Flight) {
 
   claim one.throat() == other.throat()
   claim one.has_foot() == other.has_foot() and one.foot_length() == other.foot_length()
+
+  own = marked_rises(one.stair, one.bottom, one.top)
+  others = marked_rises(other.stair, other.bottom, other.top)
+  prove every at in 0..one.treads() {
+    own[at] == one.marked_height(one.bottom + at + 2) == others[at]
+  }
+
+  prove own == others
+  prove one.tallest_rise() == other.tallest_rise()
+  prove can_stand(one.stair, one.bottom, one.top) == can_stand(other.stair, other.bottom, other.top)
+  prove has_foot_length(other.stair, other.bottom, other.top, one.foot_length())
+  prove has_foot_length(one.stair, one.bottom, one.top, other.foot_length())
 }
 
 // Marks are given only for a stringer that stands, and is still in one piece.
 pub fn Flight.can_be_cut(self) -> Bool { @has_foot() and @throat() > 0 }
 
 // Whether a stringer with this first notch would have a long enough foot, if it were pitched for a
-// step of this height and had the run.
+// rise of this height and had the run.
 pub fn could_stand(stair: Stair, front: Int, height: Length) -> Bool {
   require front <= 2 * longest
   claim result == stands_for(stair, front, height)

@@ -1,10 +1,10 @@
 // Finds where a landing can go, once the steps have a depth. A straight stair's one "landing" is
 // the upper floor.
 import ./clearances {
-  can_stand, front_cut, has_foot_length, has_headroom, has_throat, point_height_times_depth,
-  point_out, reaches_at_most, stands_for, stays_under,
+  can_stand, front_cut, has_foot_length, has_headroom, has_throat, marked_rises,
+  point_height_times_depth, point_out, reaches_at_most, stands_for, stays_under,
 }
-import ./flight { could_stand }
+import ./flight { Flight, could_stand, lower_rise_reaches_less }
 import ./job { Ceiling, Turn }
 import ./limits { Limit, breaks, keeps }
 import ./stair { Stair, can_land_at, landings_agree, most_drift }
@@ -25,14 +25,43 @@ pub fn place_landing(stair: Stair) -> Stair {
 
   claim never panics
 
+  placings = with_each_landing(stair)
+  if placings.filter(depth_works).min_by(off_center) is some(best) { return best }
+  placings.min_by(it => (total_shortfall(it), off_center(it))) else panic("a stair has a landing")
+}
+
+// Moves the landing to where it leaves the most throat. That's the same place at every depth.
+pub fn with_most_throat(stair: Stair) -> Stair {
+  claim differ_in_landing(stair, result) and has_gentlest_rises(result)
+  claim never panics
+
+  with_each_landing(stair).min_by(it => it.tallest_rise()) else panic("a stair has a landing")
+}
+
+// No other landing makes the tallest rise any lower.
+pub spec fn has_gentlest_rises(stair: Stair) -> Bool {
+  every landing: Int {
+    if can_land_at(stair.job, stair.count(), landing) {
+      is_as_gentle(stair, stair.landing_at(landing))
+    }
+  }
+}
+
+fn with_each_landing(stair: Stair) -> List<Stair> {
+  claim not result.is_empty() and every other in result { differ_in_landing(stair, other) }
+  claim every landing: Int {
+    if can_land_at(stair.job, stair.count(), landing) { result.has(stair.landing_at(landing)) }
+  }
+
+  claim never panics
+
   (lowest, highest) = stair.landing_range()
   placings = List.filled_by(highest - lowest + 1, index => stair.landing_at(lowest + index))
   prove every landing in lowest..=highest {
     placings[landing - lowest] == stair.landing_at(landing)
   }
 
-  if placings.filter(depth_works).min_by(off_center) is some(best) { return best }
-  placings.min_by(it => (total_shortfall(it), off_center(it))) else panic("a stair has a landing")
+  placings
 }
 
 // This is measured from a quarter of a step under halfway, so that the lower one wins a tie.
@@ -48,6 +77,7 @@ pub spec fn suits_at(stair: Stair, landing: Int) -> Bool {
 
 // The widest job has millions of depths and landings, so this tries only those that stand a chance.
 pub fn some_landing_works(stair: Stair) -> Bool {
+  proved require has_gentlest_rises(stair)
   claim result == some_landing_suits(stair)
   claim never panics
 
@@ -86,10 +116,11 @@ fn lowest_landing_within(stair: Stair, turn: Turn, out: Length) -> Int {
   stair.count() - 1 - (out - turn.width - stair.job.overhang()).floor_div(stair.depth)
 }
 
-// Wherever the landing is, the stair has the same heights in some order. One of the stringers has
-// the tallest, and each starts with one of them.
+// No other landing leaves more throat. Wherever it is, the stair has the same heights in some
+// order, and each stringer starts with one of them. Its rises are among those or the straight
+// stair's.
 fn board_could_work(stair: Stair) -> Bool {
-  claim result == board_could_suit(stair)
+  claim if board_could_suit(stair) { result }
   claim never panics
 
   not breaks(stair, :throat)
@@ -98,12 +129,24 @@ fn board_could_work(stair: Stair) -> Bool {
 }
 
 fn could_start(stair: Stair, flooring: Length) -> Bool {
-  claim result == starts_in(stair, flooring)
+  claim if starts_in(stair, flooring) { result }
   claim never panics
 
-  stair.steps.distinct.any(height => {
-    could_stand(stair, height + flooring - stair.job.tread_thickness, height)
-  })
+  // The lowest first notch leaves the longest foot.
+  drop = stair.job.tread_thickness - flooring
+  first = stair.steps.distinct.filter(height => height > drop).min() else return false
+  prove every height in stair.steps.distinct {
+    every rise: Length {
+      if stands_for(stair, height - drop, rise) { stands_for(stair, first - drop, rise) }
+    }
+  } by {
+    lower_notch_stands(stair, first - drop, height - drop, rise)
+  }
+
+  stair.steps.distinct.any(rise => could_stand(stair, first - drop, rise))
+    or stair.usual.distinct.any(rise => {
+      not stair.steps.distinct.has(rise) and could_stand(stair, first - drop, rise)
+    })
 }
 
 fn works_between(stair: Stair, from: Int, to: Int) -> Bool {

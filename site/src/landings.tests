@@ -6,7 +6,7 @@ import ./tape { longest, mm }
 import ./variations { Variation }
 
 test "no landing that suits is passed over" (variation: Variation) {
-  var stair = variation.turned_stair()
+  var stair = with_most_throat(variation.turned_stair())
   for depth in 50..500 by 15 {
     stair.depth = depth * mm
     expect some_landing_works(stair) == Model(stair)

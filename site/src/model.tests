@@ -60,7 +60,10 @@ pub fn Model.flights(self) -> List<Model> {
 // Each flight as its stringer is marked out. A lower one's last step is the straight stair's.
 pub fn Model.stringers(self) -> List<Model> {
   var flights = @flights()
-  if @landing is some(step) { flights[0].surfaces[step] = @surfaces[step - 1] + @usual_step }
+  if @landing is some(step) {
+    flights[0].surfaces[step] = @surfaces[step - 1] + @usual_step
+  }
+
   flights
 }
 

@@ -1,6 +1,9 @@
 // Finds the stairs that are worth considering for a job, and recommends one.
 import ./job { Job }
-import ./landings { place_landing, some_landing_suits, some_landing_works, suits_at }
+import ./landings {
+  has_gentlest_rises, place_landing, some_landing_suits, some_landing_works, suits_at,
+  with_most_throat,
+}
 import ./limits { broken_by, fits }
 import ./stair { Depth, Stair, can_land_at, landings_agree }
 import ./steps { Count }
@@ -183,7 +186,7 @@ fn design(job: Job, count: Count) -> Stair {
   claim has_best_landing(result)
   claim never panics
 
-  var stair = Stair(job, count, job.min_depth)
+  var stair = with_most_throat(Stair(job, count, job.min_depth))
   spec first = stair
   stair.depth = best_depth(stair)
   best = place_landing(stair)
@@ -207,6 +210,7 @@ fn design(job: Job, count: Count) -> Stair {
 // The most comfortable depth that there's room for. If there's none, it's the least that's allowed,
 // which shows by how little the stair misses.
 fn best_depth(given: Stair) -> Depth {
+  proved require has_gentlest_rises(given)
   claim given.job.tape.has_mark_at(result)
   claim every depth: Depth {
     (best, other) = (given.at_depth(result), given.at_depth(depth))

@@ -24,6 +24,9 @@ pub type Stair {
 
   // The step that the first flight ends on. With no turn, that's the upper floor.
   pub readonly landing: Int,
+
+  // The straight stair's steps. They're a turn's too, if its landing is boarded with tread stock.
+  pub readonly usual: Steps,
 }
   claim can_land_at(@job, @steps.heights.size, @landing)
   // The finished steps add up exactly to the rise, and differ by at most one mark on the tape.
@@ -37,7 +40,9 @@ pub type Stair {
   claim every step in 1..@steps.heights.size { rests_on_mark(@job, @steps, @landing, step) }
 
   // The job, the count and the landing settle the steps.
-  claim @steps == steps_for(@job, @steps.heights.size, @landing)
+  claim @usual.heights.size == @steps.heights.size
+  claim @usual == straight_steps(@job, @steps.heights.size)
+  claim @steps == steps_for(@job, @usual, @landing)
 
 pub spec fn can_land_at(job: Job, count: Int, step: Int) -> Bool {
   if job.turn is none { step == count } else { step >= 2 and count - step >= 2 }
@@ -51,29 +56,32 @@ pub fn Stair.new(job: Job, count: Count, depth: Depth) -> Stair {
   claim terminates
 
   landing = if job.turn is none { count } else { count / 2 }
-  Stair { job, steps: steps_for(job, count, landing), depth, landing }
+  usual = straight_steps(job, count)
+  Stair { job, steps: steps_for(job, usual, landing), depth, landing, usual }
 }
 
-// These are a turn's steps too, if its landing is boarded with tread stock.
-pub fn straight_steps(job: Job, count: Count) -> Steps {
+fn straight_steps(job: Job, count: Count) -> Steps {
   claim never panics
 
   divide(job.rise, count, job.tape.mark, job.drop())
 }
 
-fn steps_for(job: Job, count: Count, landing: Int) -> Steps {
-  proved require can_land_at(job, count, landing)
+fn steps_for(job: Job, usual: Steps, landing: Int) -> Steps {
+  spec count = usual.count()
+
+  proved require usual == straight_steps(job, count) and can_land_at(job, count, landing)
+
   claim result.heights.size == count and result.heights.sum() == job.rise
   claim is_even(result.heights, job.tape.mark)
   claim every step in 1..count { rests_on_mark(job, result, landing, step) }
   claim never panics
   claim terminates
 
-  (steps, lift) = (straight_steps(job, count), job.landing_lift())
-  if lift == 0 { return steps }
-  lifted = steps.lifted(landing, lift, job.tape.mark)
+  lift = job.landing_lift()
+  if lift == 0 { return usual }
+  lifted = usual.lifted(landing, lift, job.tape.mark)
   prove every step in 1..count { rests_on_mark(job, lifted, landing, step) } by {
-    stays_on_mark(job, steps, lifted, landing, step)
+    stays_on_mark(job, usual, lifted, landing, step)
   }
 
   lifted
@@ -144,7 +152,13 @@ pub fn Stair.landing_at(self, landing: Int) -> Stair {
   claim never panics
 
   if @job.landing_lift() == 0 { return Stair { ..copy self, landing } }
-  Stair { job: @job, steps: steps_for(@job, @count(), landing), depth: @depth, landing }
+  Stair {
+    job: @job,
+    steps: steps_for(@job, @usual, landing),
+    depth: @depth,
+    landing,
+    usual: copy @usual,
+  }
 }
 
 pub fn Stair.count(self) -> Count { @steps.count() }
@@ -217,6 +231,14 @@ pub fn Stair.deck_height(self) -> Int {
 
   prove if @job.turn is not none { rests_on_mark(@job, @steps, @landing, @landing) }
   @job.lower_flooring + @steps.level(@landing) - @job.landing_thickness()
+}
+
+// Of those that are marked on any of its stringers.
+pub fn Stair.tallest_rise(self) -> Int {
+  claim never panics
+  claim terminates
+
+  max(@first_flight().tallest_rise(), @top_flight().tallest_rise())
 }
 
 pub fn Stair.throat(self) -> Int { @worst(flight => flight.throat()) }

@@ -21,6 +21,7 @@ pub type Steps {
   claim every height in @heights { @shortest <= height <= @tallest }
   claim @heights.has(@shortest) and @heights.has(@tallest)
   claim every height: Int { @distinct.has(height) == @heights.has(height) }
+  claim @distinct.size <= @heights.size
 
 pub fn Steps.count(self) -> Count { @heights.size }
 

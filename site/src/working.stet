@@ -3,7 +3,7 @@ import ./flight { Flight }
 import ./job { Ceiling, Turn }
 import ./plan { ideal_height, ideal_stride }
 import ./prose { Prose }
-import ./stair { Stair, straight_steps }
+import ./stair { Stair }
 import ./stringer
 import ./wording { covering, shown_foot_length, shown_headroom, shown_throat, titled }
 
@@ -162,7 +162,8 @@ fn throat(flight: Flight) -> Sum {
   Sum {
     title: "Throat",
     figures: clearance(flight.stair, flight.stair.job.board_width, shown_throat(flight)),
-    reason: "The stringer's width, less the deepest notch square to its edge, rounded down.",
+    reason: "The stringer's width, less the deepest notch square to its edge, rounded down. "
+      + "That's for the tallest rise that's marked on it, {flight.stair.job.tape.show(flight.tallest_rise())}.",
   }
 }
 
@@ -182,15 +183,14 @@ fn foot_length(flight: Flight) -> Sum {
     }
   }
 
-  worst = flight.distinct_heights().min_by(it => flight.foot_length_for(it))
-    else panic("a flight has steps")
+  worst = flight.rises().min_by(it => flight.foot_length_for(it)) else panic("a flight has a rise")
   height = tape.show(worst)
   Sum {
     title,
     figures: "({tape.show(stair.job.board_width)} × √(({height})² + ({depth})²)"
       + " − {tape.show(flight.first_notch())} × {depth}) ÷ {height} = {length}",
     reason: "The level cut on the {flight.role().base}, from the stringer's width and its first notch. "
-      + "It's for the step height that makes it shortest, rounded down.",
+      + "It's for the marked rise that makes it shortest, rounded down.",
   }
 }
 
@@ -211,7 +211,7 @@ fn deck_height_reason(stair: Stair) -> Text {
   if job.landing_lift() == 0 { return sum }
 
   rounded = "{sum} That level is set so that the deck is on a mark."
-  usual = straight_steps(job, stair.count())
+  usual = stair.usual
   moved = List
     .filled_by(stair.count(), step => step)
     .count(step => step != stair.landing and stair.steps.level(step) != usual.level(step))

@@ -17,6 +17,11 @@ proof fn steeper_cut_reaches_less(cut: Int, low: Int, high: Int, depth: Int, rea
   claim reaches_at_most(cut, high, depth, reach)
 }
 
+pub proof fn lower_rise_reaches_less(low: Int, high: Int, depth: Int, reach: Int) {
+  require 0 <= low <= high and depth > 0
+  claim if reaches_at_most(high, high, depth, reach) { reaches_at_most(low, low, depth, reach) }
+}
+
 proof fn shorter_cut_ends_in_board(
   down: Int,
   short: Int,
@@ -109,7 +114,10 @@ spec fn reaches_back(flight: Flight, height: Int, most: Int) -> Bool {
 
 proof fn foot_is_at_least(flight: Flight, least: Int) {
   require can_stand(flight.stair, flight.bottom, flight.top) and least <= flight.run()
-  require every height in flight.heights() { reaches_back(flight, height, least) }
+  require every rise in marked_rises(flight.stair, flight.bottom, flight.top) {
+    reaches_back(flight, rise, least)
+  }
+
   claim every length: Int {
     if length <= least {
       has_foot_length(flight.stair, flight.bottom, flight.top, length)

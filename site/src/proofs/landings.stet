@@ -4,6 +4,10 @@ spec fn differ_in_landing(stair: Stair, other: Stair) -> Bool {
   stair.job == other.job and stair.count() == other.count() and stair.depth == other.depth
 }
 
+spec fn is_as_gentle(stair: Stair, other: Stair) -> Bool {
+  stair.tallest_rise() <= other.tallest_rise()
+}
+
 spec fn far_edge(stair: Stair, turn: Turn, landing: Int) -> Int {
   point_out(stair, stair.steps.heights.size, landing + 1, 0) + turn.width
 }
@@ -22,7 +26,14 @@ spec fn board_could_suit(stair: Stair) -> Bool {
 
 spec fn starts_in(stair: Stair, flooring: Int) -> Bool {
   any height in stair.steps.distinct {
-    stands_for(stair, height + flooring - stair.job.tread_thickness, height)
+    stands_for_some_rise(stair, height + flooring - stair.job.tread_thickness)
+  }
+}
+
+spec fn stands_for_some_rise(stair: Stair, front: Int) -> Bool {
+  any rise: Int {
+    (stair.steps.distinct.has(rise) or stair.usual.distinct.has(rise))
+      and stands_for(stair, front, rise)
   }
 }
 
@@ -46,38 +57,69 @@ proof fn has_room_and_run(stair: Stair, turn: Turn) {
 
 proof fn board_suits_anywhere(suited: Stair, stair: Stair) {
   spec heights = suited.steps.heights
-  spec wood = max(stair.job.min_throat, 1)
 
   require differ_in_landing(suited, stair) and stair.job.turn is not none and depth_suits(suited)
+  require has_gentlest_rises(stair)
 
   claim board_could_suit(stair)
 
   prove keeps(suited, :throat) and keeps(suited, :foot) and keeps(suited, :foot_length)
+  prove stair.landing_at(suited.landing) == suited
+  gentler_rises_keep_throat(stair, suited)
   landings_agree(suited, stair)
-  throats_join(suited, suited.landing, wood)
-  throats_join(stair, stair.landing, wood)
-  stands_for_first_step(suited, 0, suited.landing)
-  stands_for_first_step(suited, suited.landing, heights.size)
-  prove stair.steps.distinct.has(heights[0])
-  prove stair.steps.distinct.has(heights[suited.landing])
+  starts_flight(suited, stair, 0, suited.landing, stair.job.lower_flooring)
+  starts_flight(suited, stair, suited.landing, heights.size, stair.job.landing_thickness())
 }
 
-proof fn throats_join(stair: Stair, landing: Int, wood: Int) {
-  spec heights = stair.steps.heights
+proof fn gentler_rises_keep_throat(gentle: Stair, steep: Stair) {
+  spec reach = gentle.job.board_width - max(gentle.job.min_throat, 1)
 
-  require 0 < landing < heights.size
+  require differ_in_landing(gentle, steep) and is_as_gentle(gentle, steep)
+  require keeps(steep, :throat)
 
-  claim (has_throat(stair, 0, landing, wood) and has_throat(stair, landing, heights.size, wood))
-    == every height in heights {
-      reaches_at_most(height, height, stair.depth, stair.job.board_width - wood)
-    }
+  claim keeps(gentle, :throat)
+
+  tallest = steep.tallest_rise()
+  prove reaches_at_most(tallest, tallest, steep.depth, reach)
+  has_throat_under(gentle.first_flight(), tallest, max(gentle.job.min_throat, 1))
+  has_throat_under(gentle.top_flight(), tallest, max(gentle.job.min_throat, 1))
 }
 
-proof fn stands_for_first_step(stair: Stair, bottom: Int, top: Int) {
-  require 0 <= bottom < top <= stair.steps.heights.size
-  require can_stand(stair, bottom, top)
-  require has_foot_length(stair, bottom, top, stair.job.min_foot_length)
-  claim stands_for(stair, front_cut(stair, bottom), stair.steps.heights[bottom])
+proof fn has_throat_under(flight: Flight, tallest: Int, wood: Int) {
+  spec stair = flight.stair
+
+  require flight.tallest_rise() <= tallest
+  require reaches_at_most(tallest, tallest, stair.depth, stair.job.board_width - wood)
+
+  claim has_throat(stair, flight.bottom, flight.top, wood)
+
+  prove every rise in marked_rises(stair, flight.bottom, flight.top) {
+    reaches_at_most(rise, rise, stair.depth, stair.job.board_width - wood)
+  } by {
+    lower_rise_reaches_less(rise, tallest, stair.depth, stair.job.board_width - wood)
+  }
+}
+
+proof fn starts_flight(suited: Stair, stair: Stair, bottom: Int, top: Int, flooring: Int) {
+  require 0 <= bottom and bottom + 2 <= top <= suited.steps.heights.size
+  require differ_in_landing(suited, stair)
+  require front_cut(suited, bottom)
+    == suited.steps.heights[bottom] + flooring - suited.job.tread_thickness
+  require can_stand(suited, bottom, top)
+  require has_foot_length(suited, bottom, top, suited.job.min_foot_length)
+  claim starts_in(stair, flooring)
+
+  landings_agree(suited, stair)
+  rise = marked_rises(suited, bottom, top)[top - bottom - 2]
+  prove stands_for(stair, front_cut(suited, bottom), rise)
+  prove stair.steps.distinct.has(suited.steps.heights[bottom])
+  prove stair.steps.distinct.has(rise) or stair.usual.distinct.has(rise)
+}
+
+proof fn lower_notch_stands(stair: Stair, low: Int, high: Int, rise: Int) {
+  claim if 0 < low <= high and rise >= 0 and stands_for(stair, high, rise) {
+    stands_for(stair, low, rise)
+  }
 }
 
 // A lower landing needs less side space. It has about as much headroom too, or more, unless it's
