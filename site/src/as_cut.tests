@@ -1,5 +1,5 @@
 // Each stringer is judged as it's cut, as the page shows it. The figures are the owner's.
-import test_tabs { css }
+import test_tabs { BrowserTab, css }
 import ./visits { answers, card, notches, open_turn }
 
 with test_tabs
@@ -68,6 +68,7 @@ test "a taller first step doesn't count as one of the rises" {
   expect notches(tab, "upper")[0] == `6 7/8"`
   expect answers(tab, "Foot length, upper") == [`10 3/8"`]
   expect answers(tab, "Throat, upper") == [`5 3/8"`]
+  expect deck_length(tab) == `48 3/16"`
 }
 
 test "the one landing that keeps a taller step off both stringers' rises is found" {
@@ -76,4 +77,33 @@ test "the one landing that keeps a taller step off both stringers' rises is foun
   expect tab.has_text(css(".working"), `the tallest rise that's marked on it, 6 13/16".`)
   tab.type("Landing", "6")
   expect answers(tab, "Throat") == [`5 3/8"`, `5 5/16"`]
+}
+
+test "the deck reaches the back of the upper foot, where every rise is the same" {
+  tab = open_turn([])
+  tab.click(`1/8"`)
+  tab.type("Height between floors", "104 7/8")
+  tab.type("Landing flooring", "0")
+  expect card(tab, 15) == `11" deep | Landing at step 7 | Recommended`
+  expect notches(tab, "upper")[0] == `6 1/8"` and upper_rises(tab) == [`7"`]
+  expect deck_length(tab) == `49 1/8"`
+}
+
+test "where the rises differ, the deck is for the longest foot, and the limit for the shortest" {
+  tab = open_turn([("Floor space", "10'"), ("Landing flooring", "0")])
+  expect upper_rises(tab) == [`7 1/16"`, `7"`]
+  expect answers(tab, "Foot length, upper") == [`11 3/8"`]
+  expect deck_length(tab) == `49 1/4"`
+}
+
+fn deck_length(tab: BrowserTab) -> Text { tab.texts(css(".deck li b"))[2] }
+
+// Each once, from the bottom up.
+fn upper_rises(tab: BrowserTab) -> List<Text> {
+  var rises = List<Text>()
+  for rise in tab.texts(css(".flight-upper tbody tr > :nth-child(5)"))[1..] {
+    rises.push_unique(rise)
+  }
+
+  rises
 }
