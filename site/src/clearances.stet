@@ -121,6 +121,26 @@ pub spec fn has_foot_length(stair: Stair, bottom: Int, top: Int, length: Int) ->
     }
 }
 
+// The stringer's foot ends within this far of its front, whichever of the rises the board is
+// pitched for. One that can't stand has no foot.
+pub spec fn foot_ends_within(stair: Stair, bottom: Int, top: Int, length: Int) -> Bool {
+  opaque
+
+  require 0 <= bottom and bottom + 2 <= top <= stair.steps.heights.size
+
+  if length < 0 { return false }
+  if not can_stand(stair, bottom, top) or length >= (top - bottom - 1) * stair.depth { return true }
+  every rise in marked_rises(stair, bottom, top) {
+    not ends_in_board(
+      front_cut(stair, bottom),
+      length + 1,
+      rise,
+      stair.depth,
+      stair.job.board_width,
+    )
+  }
+}
+
 // What `can_stand` and the least foot length ask of the board for just one rise.
 pub spec fn stands_for(stair: Stair, front: Int, height: Int) -> Bool {
   front > 0

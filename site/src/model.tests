@@ -118,17 +118,17 @@ fn Model.has_foot(self) -> Bool {
   front > 0 and @rises().all(height => F64(@job.board_width) - @reach(front, height) >= 1.0)
 }
 
-pub fn Model.foot_length(self) -> F64 {
-  if not @has_foot() { return 0.0 }
-  front = @surfaces[1] - @job.tread_thickness
-  var least = F64((@count() - 1) * @depth)
-  for height in @rises() {
-    slope = F64(height * height + @depth * @depth).sqrt()
-    least = min(least, (F64(@job.board_width) * slope - F64(front * @depth)) / F64(height))
-  }
-
-  least
+// The foot's length for each rise that the board could be pitched for.
+pub fn Model.feet(self) -> List<F64> {
+  if not @has_foot() { return [0.0] }
+  (front, run) = (@surfaces[1] - @job.tread_thickness, F64((@count() - 1) * @depth))
+  @rises().map(rise => {
+    slope = F64(rise * rise + @depth * @depth).sqrt()
+    min((F64(@job.board_width) * slope - F64(front * @depth)) / F64(rise), run)
+  })
 }
+
+pub fn Model.foot_length(self) -> F64 { @feet().min() else panic("a stringer has a rise") }
 
 pub fn Model.ends_under_ceiling(self) -> Bool {
   ceiling = @job.ceiling else return false

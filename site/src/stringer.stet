@@ -1,5 +1,6 @@
 // Lays out the notched boards that carry a stair's treads, and the deck that carries its landing.
 import fields
+import ./clearances { foot_ends_within }
 import ./flight { Flight }
 import ./job { Ceiling, Turn }
 import ./stair { Stair }
@@ -124,9 +125,11 @@ spec fn built_step(stair: Stair, marks: [LayoutMark], index: Int) -> Int {
 // From the landing's far edge toward the upper floor.
 pub fn deck_length(stair: Stair, turn: Turn) -> Int {
   // It's under the whole landing and the upper stringer's whole foot, with less than a mark over.
-  spec heel = stair.top_flight().run() - stair.top_flight().foot_length()
+  spec upper = stair.top_flight()
+  spec under_foot = upper.run() - (stair.floor_needed() - result)
   claim if stair.job.turn == turn {
-    heel - stair.job.tape.mark < stair.floor_needed() - result <= heel
+    foot_ends_within(stair, upper.bottom, upper.top, under_foot)
+      and not foot_ends_within(stair, upper.bottom, upper.top, under_foot - stair.job.tape.mark)
   }
 
   claim stair.job.tape.has_mark_at(result)

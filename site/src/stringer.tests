@@ -119,6 +119,18 @@ test "the marks and the deck for a turn of five steps" {
   expect (stair.deck_height(), deck_length(stair, left_turn)) == (330 * mm, 1167 * mm)
 }
 
+test "the deck ends at the first mark that's past every foot that the upper stringer could have" (
+  variation: Variation,
+) {
+  stair = variation.turned_stair()
+  (job, turn) = (stair.job, stair.job.turn else panic("the stair has a turn"))
+  front = F64(turn.width + job.riser_thickness + job.nosing)
+  heels = Model(stair).stringers()[1].feet().map(foot => (front + foot).floor().to_int_clamped())
+  length = deck_length(stair, turn)
+  expect length % job.tape.mark == 0
+  expect heels.all(heel => heel <= length) and heels.any(heel => heel > length - job.tape.mark)
+}
+
 test "a landing's own flooring moves the deck, and the upper stringer's cuts with it" {
   // The treads are 40 thick. The upper foot is (280 × 300 − first notch × 240) ÷ 180.
   (flooring, deck, length, notches, along_edge) = each(
