@@ -28,7 +28,7 @@ A "mark" is the smallest one on your tape, and "exact" means to 25 nanometers. T
 | If you cut each notch and build any deck to its height, the finished steps add up exactly to the rise, and differ by at most one mark. They're the steps that were held to your limits. Each of those heights is on a mark. | The marks along the board's edge and the board's length are only tested. Those marks are rounded, so cutting by them alone can leave a notch up to a mark out. |
 | The recommended stair keeps every limit, and any other is listed with just the limits that it breaks. Each step is held to the limits on height. A stair that fits has stringers that stand and aren't cut through. A turn that fits has every step, and its whole landing, inside both spaces. | See the throat and the foot below for how those are measured. |
 | With "Landing flooring" blank, a turn has the straight stair's steps. With it filled in, the deck goes to the nearest mark and the treads stay put, unless that would leave two steps more than a mark apart. Even then, no tread moves by more than a mark. | That exception is common if the flooring and a tread differ by part of a mark. Which treads then move, and which mark the deck gets, are only tested. |
-| The deck reaches from the landing's far edge to the back of the upper stringer's foot, and less than a mark further. Its length is on a mark. | Its width is only tested. |
+| The deck reaches from the landing's far edge to the back of the upper stringer's foot, whichever of its rises the board is pitched for, and less than a mark past the longest such foot. Its length is on a mark. | Its width is only tested. |
 | The headroom is exactly the least that there is under the ceiling, measured from the floor, any landing and the whole line of the nosings. | A roof or a flight above isn't checked. |
 | A stringer's throat is exactly the wood between the board's back edge and a notch for its tallest rise. | Cutting the foot can leave less than that under the first tread, and no limit covers it. |
 | A stringer is said to stand just when its first notch is above what it stands on, and its front cut ends inside the board. Its foot is exactly what the formula under "What it assumes" gives, and an upper stringer's allows for the landing's flooring. | |
@@ -41,7 +41,7 @@ A "mark" is the smallest one on your tape, and "exact" means to 25 nanometers. T
 
 ### Only tested
 
-- **Generated jobs** have rises from 100 mm to 8 m, on every tape, and every length varies. They include open risers, flooring that's thicker than the tread, and landing flooring that's blank, on a mark or between two. Straight and turned, their plans, landings, limits, headroom, throats and feet are compared with a plain model, which takes only the heights of the notches and the deck from the real code. Some of these jobs are also typed into the page and read back.
+- **Generated jobs** have rises from 100 mm to 8 m, on every tape, and every length varies. They include open risers, flooring that's thicker than the tread, and landing flooring that's blank, on a mark or between two. Straight and turned, their plans, landings, limits, headroom, throats, feet and decks' lengths are compared with a plain model, which takes only the heights of the notches and the deck from the real code. Some of these jobs are also typed into the page and read back.
 - **What the page shows** is compared with figures that were worked out apart from it, in inches and in millimeters: the cards, the limits, the headroom, the working and the marks. That includes writing lengths and which way each is rounded. The drawings' scale is tested on one straight job and one turn, whose plan has to mirror when it turns the other way.
 - **The layout** is measured in Chromium at a few sizes. Scrolling the page reaches the last field, "End of floor space" is clear of the steps, "↑ Up" is clear of the plan's lines, the zoom buttons are clear of the drawings, and the lower end's figures and the example's plan can be read on a phone. No length in the working, a card or a warning takes two lines there.
 - **The printed sheet** has every mark with none cut off, keeps a stair's warning above its marks, says when a hanger board is needed, and shows a zoomed drawing whole. A turn's has its plan, its deck and both stringers. This is tested with Chromium's print styles at the width of A4. Where the pages break isn't tested.
@@ -60,7 +60,7 @@ The form refuses a length that can't be read or is out of range, a maximum that'
 - Notches stay on marks, and the taller steps are spread evenly, but for any mark that a landing's flooring moves. No other way of sharing the rise is tried before "No stair fits". So 14 steps of exactly 7 3/4" break a maximum of 7 3/4" if the treads are 23/32" and the tape is in sixteenths.
 - The notch heights govern. The marks along the edge are rounded, which can leave a notch up to a mark out, so the sheet says to trim or shim each one to its height.
 - A stringer is judged by its first notch and its rises. Those are its flight's steps after the first, except that a lower stringer's last is the straight stair's step there. The throat is measured for the tallest rise, and whether the stringer stands for a board that's pitched for the shortest, wherever in the flight those come. Both err on the safe side.
-- The foot is the level cut that stands on the subfloor. For a rise h, it's (stringer width × √(h² + depth²) − first notch height × depth) ÷ h. The least over its rises is taken, and never more than the stringer's whole run. "Min foot length" may be 0, and a saved job or a link that lacks it gets the example's. No limit covers how much wood is left under the first tread.
+- The foot is the level cut that stands on the subfloor. For a rise h, it's (stringer width × √(h² + depth²) − first notch height × depth) ÷ h. It's never more than the stringer's whole run. The foot that's shown and held to "Min foot length" is the shortest that any of its rises gives. That limit may be 0, and a saved job or a link that lacks it gets the example's. No limit covers how much wood is left under the first tread.
 - A stringer that couldn't stand, because its tread is thicker than its first step or its foot runs off the board, has a foot of 0. It also breaks a limit of its own, "Stringer foot". One that's cut right through breaks "Min throat", even if that's 0.
 - If the top level cut is level with the ceiling or below it, the stringer misses the upper floor's edge. The page and the sheet then say that it needs a hanger board or a post, by the side view and in the instructions. That isn't a limit, and changes no recommendation. With no ceiling, the instructions say to check the edge.
 - No entry is rounded, even when the tape is changed. One that can't be held exactly, such as 7 1/3, is refused. Clearances are shown rounded down, though not past a limit that they keep. Shortfalls are rounded up, and marks along the board's edge to the nearest mark.
@@ -73,7 +73,7 @@ The form refuses a length that can't be read or is out of range, a maximum that'
 
 - It goes left or right as one climbs. The example is straight, and so is a saved job or a link that names no shape. Only a turn has "Landing flooring", "Stair width", "Side space" and "Side opening". The last two run along the lower flight, from the wall on the upper flight's outer side. The side opening can't be less than the width, and is ignored with no ceiling.
 - The landing is one of the steps, numbered from the bottom. Each flight has at least two steps, counting its last, so no count under four is listed, though a rise that suits a single step is still noted. The step heights are the straight stair's, in the same order, unless the landing's flooring changes them as below. Both flights have one depth.
-- The landing is a square of the stair's width, which starts at the upper flight's first nosing. The lower stringer meets its deck's edge a width from the wall, and the upper one stands on the deck, with the flooring laid round it. So the deck's length is width + riser thickness + nosing + the upper stringer's exact foot, rounded up to a mark.
+- The landing is a square of the stair's width, which starts at the upper flight's first nosing. The lower stringer meets its deck's edge a width from the wall, and the upper one stands on the deck, with the flooring laid round it. So the deck's length is width + riser thickness + nosing + the longest exact foot that any of the upper stringer's rises gives, rounded up to a mark.
 - "Landing flooring" is the whole thickness that's laid on the deck, from 0 to 80 mm. Blank means tread stock, and it's blank in the example and in a saved job or a link that lacks it. With tread stock, the deck's top is at that step's notch height. Other flooring moves it by the difference, to the nearest mark. The treads stay where they are, so the upper stringer's notch heights change by as much, and its foot with them. The lower stringer is cut as it would be for tread stock, unless one of its treads has to move as below.
 - If that difference isn't a whole number of marks, setting the deck to a mark moves the finished landing by up to half of one. The steps onto it and off it are shown, and held to the limits, as they then are.
 - That can leave two steps more than a mark apart, which is never allowed. Only then, one mark is taken from the tallest step and given to the shortest, choosing those nearest the landing, and the working says so. Where they're the landing's own two steps, the deck just goes to its other neighboring mark. Otherwise the treads between them move by a mark, and so does the deck if it's between them.

@@ -94,6 +94,10 @@ test "where the rises differ, the deck is for the longest foot, and the limit fo
   expect upper_rises(tab) == [`7 1/16"`, `7"`]
   expect answers(tab, "Foot length, upper") == [`11 3/8"`]
   expect deck_length(tab) == `49 1/4"`
+  expect tab.texts(css(".figures")).last() == `36" + 3/4" + 1" + 11 1/2" = 49 1/4"`
+  reasons = tab.texts(css(".reason"))
+  expect reasons[12].contains("Your limit takes the shortest foot")
+  expect reasons[14].contains("The deck takes the longest foot")
 }
 
 fn deck_length(tab: BrowserTab) -> Text { tab.texts(css(".deck li b"))[2] }

@@ -153,7 +153,7 @@ test "a turn's deck and first notches in millimeters" {
   tab = open_turn([])
   tab.click("1 mm")
   tab.type("Floor space", "2400")
-  expect tab.texts(css(".deck b"))[..3] == ["1497 mm", "900 mm", "1169 mm"]
+  expect tab.texts(css(".deck b"))[..3] == ["1497 mm", "900 mm", "1170 mm"]
   expect notches(tab, "lower")[0] == "167 mm" and notches(tab, "upper")[0] == "190 mm"
 }
 
@@ -164,7 +164,7 @@ test "the deck for a turn with open risers" {
     ("Riser thickness", "0"),
     ("Floor space", "60"),
   ])
-  expect tab.texts(css(".deck b"))[..3] == [`20 5/8"`, `36"`, `46 13/16"`]
+  expect tab.texts(css(".deck b"))[..3] == [`20 5/8"`, `36"`, `46 7/8"`]
 }
 
 test "only the upper stringer can need a hanger board, and the lower one checks the deck's edge" {

@@ -3,7 +3,7 @@
 // Steps are numbered, and levels are measured, through the whole stair. A distance "out" is from
 // the edge that the stringer's top meets, toward the foot of the flight.
 import ./clearances {
-  can_stand, ends_in_board, front_cut, has_foot_length, has_throat, marked_rises,
+  can_stand, ends_in_board, foot_ends_within, front_cut, has_foot_length, has_throat, marked_rises,
   point_height_times_depth, point_out, reaches_at_most, stands_for, stays_under,
 }
 import ./stair { Depth, Stair, rests_on_mark }
@@ -199,7 +199,7 @@ pub fn Flight.has_foot(self) -> Bool {
   front > 0 and across_board(front, shortest, depth) < width
 }
 
-// The level cut that stands on the subfloor or the deck, rounded down to a tick.
+// The level cut that stands on the subfloor or the deck, at its shortest, rounded down to a tick.
 pub fn Flight.foot_length(self) -> Int {
   claim every length: Int {
     has_foot_length(@stair, @bottom, @top, length) == (length <= result)
@@ -228,10 +228,38 @@ pub fn Flight.foot_length(self) -> Int {
   least
 }
 
+// The same cut at its longest, which is what a deck has to be under.
+pub fn Flight.longest_foot(self) -> Int {
+  claim every length: Int {
+    foot_ends_within(@stair, @bottom, @top, length) == (result <= length)
+  }
+
+  if not @has_foot() { return 0 }
+  var most = 0
+  rises = @rises()
+  for at, rise in rises {
+    invariant 0 <= most <= @run()
+    invariant every other in rises[..at] { leaves_board(self, other, most) }
+    invariant every length: Int {
+      if foot_ends_within(@stair, @bottom, @top, length) { most <= length }
+    }
+
+    most = max(most, @foot_length_for(rise))
+  }
+
+  proof foot_is_at_most(self, most)
+  most
+}
+
 // The foot's length if the board is pitched for this rise.
 pub fn Flight.foot_length_for(self, rise: Length) -> Int {
   proved require can_stand(@stair, @bottom, @top) and marked_rises(@stair, @bottom, @top).has(rise)
   claim 0 <= result <= @run() and reaches_back(self, rise, result)
+  claim leaves_board(self, rise, result)
+  claim every length: Int {
+    if foot_ends_within(@stair, @bottom, @top, length) { result <= length }
+  }
+
   claim every length: Int {
     if has_foot_length(@stair, @bottom, @top, length) { length <= result }
   }
@@ -251,6 +279,7 @@ pub proof fn same_cuts_measure_alike(one: Flight, other: Flight) {
 
   claim one.throat() == other.throat()
   claim one.has_foot() == other.has_foot() and one.foot_length() == other.foot_length()
+  claim one.longest_foot() == other.longest_foot()
 
   own = marked_rises(one.stair, one.bottom, one.top)
   others = marked_rises(other.stair, other.bottom, other.top)
@@ -263,6 +292,8 @@ pub proof fn same_cuts_measure_alike(one: Flight, other: Flight) {
   prove can_stand(one.stair, one.bottom, one.top) == can_stand(other.stair, other.bottom, other.top)
   prove has_foot_length(other.stair, other.bottom, other.top, one.foot_length())
   prove has_foot_length(one.stair, one.bottom, one.top, other.foot_length())
+  prove foot_ends_within(other.stair, other.bottom, other.top, one.longest_foot())
+  prove foot_ends_within(one.stair, one.bottom, one.top, other.longest_foot())
 }
 
 // Marks are given only for a stringer that stands, and is still in one piece.

@@ -40,7 +40,7 @@ test "1: thinner flooring raises the deck and lowers the upper notches, and a li
 
 test "2: no flooring isn't the same as a blank, which is the same as a tread" {
   (flooring, size, notch) = each(
-    ("0", (`49 7/8"`, `49 3/16"`), `6"`),
+    ("0", (`49 7/8"`, `49 1/4"`), `6"`),
     ("", (`48 7/8"`, `47 11/16"`), `7"`),
     ("1", (`48 7/8"`, `47 11/16"`), `7"`),
   )

@@ -134,7 +134,7 @@ pub fn deck_length(stair: Stair, turn: Turn) -> Int {
 
   claim stair.job.tape.has_mark_at(result)
 
-  stair.job.tape.round_up(turn.width + stair.job.overhang() + stair.top_flight().foot_length())
+  stair.job.tape.round_up(turn.width + stair.job.overhang() + stair.top_flight().longest_foot())
 }
 
 // How far the top level cut is above the ceiling, which is the underside of the upper floor.

@@ -190,7 +190,7 @@ fn foot_length(flight: Flight) -> Sum {
     figures: "({tape.show(stair.job.board_width)} × √(({height})² + ({depth})²)"
       + " − {tape.show(flight.first_notch())} × {depth}) ÷ {height} = {length}",
     reason: "The level cut on the {flight.role().base}, from the stringer's width and its first notch. "
-      + "It's for the marked rise that makes it shortest, rounded down.",
+      + "Your limit takes the shortest foot that any marked rise gives, rounded down.",
   }
 }
 
@@ -232,7 +232,7 @@ fn deck_length(stair: Stair, turn: Turn) -> Sum {
     figures: "{tape.show(turn.width)} + {tape.show(job.riser_thickness)} + {tape.show(job.nosing)}"
       + " + {tape.show(length - turn.width - job.overhang())} = {tape.show(length)}",
     reason: "The landing, a riser, a nosing and the upper stringer's foot. "
-      + "The foot is rounded up here, so that all of it is on the deck.",
+      + "The deck takes the longest foot that any marked rise gives, rounded up, so that all of it is on the deck.",
   }
 }
 
