@@ -1,4 +1,5 @@
 import test_tabs { BrowserTab, css, open_tab }
+import ./visits { corners, number }
 
 with test_tabs
 
@@ -33,4 +34,44 @@ test "on a phone, the lower end's figures are large, whole and apart for other s
   tab.click(tape)
   tab.type(label, text)
   expect_readable_on_a_phone(tab)
+}
+
+const throat = ".lower-end .dimension:nth-of-type(4)"
+
+// Each corner of the lower end's drawing that's at the back of a tread, from the bottom up.
+fn notch_corners(tab: BrowserTab) -> List<(F64, F64)> {
+  outline = corners(tab, ".lower-end .stringer")
+  List.filled_by((outline.size - 3) / 2, index => outline[2 * index + 2])
+}
+
+// The notch that the throat is drawn from, counting from 1.
+fn notch_with_throat(tab: BrowserTab) -> Int? {
+  if tab.count(css(throat)) == 0 { return none }
+  line = "{throat} line:first-child"
+  (x, y) = (number(tab, line, "x2"), number(tab, line, "y2"))
+  index = notch_corners(tab).find_where(it => it.0.is_near(x, 0.01) and it.1.is_near(y, 0.01))
+  (index else panic("the throat isn't at a notch")) + 1
+}
+
+fn open_with_thick_treads() -> BrowserTab {
+  tab = open_tab("/")
+  tab.type("Tread thickness", "6")
+  tab.type("Flooring below", "0")
+  tab.type("Upper floor depth", "14")
+  tab
+}
+
+test "the throat is drawn at the first notch, or at the second if the foot cuts that wood away" {
+  expect notch_with_throat(open_tab("/")) == 1
+  tab = open_with_thick_treads()
+  expect tab.texts(css("#steps-14 .outcome, {throat}")) == ["Recommended", `5 1/8"`]
+  expect notch_with_throat(tab) == 2
+}
+
+test "a stringer of two steps has no throat to draw" {
+  tab = open_tab("/")
+  tab.type("Height between floors", "14")
+  tab.type("Ceiling opening", "")
+  expect tab.texts(css("#steps-2 .outcome")) == ["Recommended"]
+  expect tab.count(css(".lower-end .dimension")) == 3
 }
