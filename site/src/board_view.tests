@@ -75,3 +75,41 @@ test "a stringer of two steps has no throat to draw" {
   expect tab.texts(css("#steps-2 .outcome")) == ["Recommended"]
   expect tab.count(css(".lower-end .dimension")) == 3
 }
+
+// A point is inside an outline if a level line from it crosses the outline an odd number of times.
+fn is_inside(outline: [(F64, F64)], x: F64, y: F64) -> Bool {
+  var crossings = 0
+  for index, (x1, y1) in outline {
+    (x2, y2) = outline[(index + 1) % outline.size]
+    if (y1 > y) != (y2 > y) and x < x1 + (y - y1) * (x2 - x1) / (y2 - y1) { crossings += 1 }
+  }
+
+  crossings % 2 == 1
+}
+
+test "the throat is drawn at the first notch where all of it is on the cut stringer, if any is" {
+  set_time_limit(4m)
+  tab = open_tab("/")
+  tab.type("Ceiling opening", "")
+  tab.type("Height between floors", each("14", "21", "28", "42"))
+  for width in ["9 1/4", "11 1/4", "16", "24", "36"] {
+    tab.type("Stringer width", width)
+    for tread in ["0", "3", "6"] {
+      tab.type("Tread thickness", tread)
+      outline = corners(tab, ".lower-end .stringer")
+      edge = number(tab, ".lower-end .waste", "y") + number(tab, ".lower-end .waste", "height")
+
+      // A throat runs straight down the picture, from a notch's corner to the board's back edge.
+      first = notch_corners(tab).find_where(((x, y)) => {
+        [0.001, 0.25, 0.5, 0.75, 0.999].all(part => is_inside(outline, x, y + part * (edge - y)))
+      })
+
+      expect notch_with_throat(tab) == first.map(index => index + 1)
+      if first is not none {
+        line = "{throat} line:first-child"
+        expect number(tab, line, "x1") == number(tab, line, "x2")
+        expect number(tab, line, "y1").is_near(edge, 0.01)
+      }
+    }
+  }
+}
