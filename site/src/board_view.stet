@@ -1,7 +1,7 @@
 // The stringer as it's marked out on its board, whole and with the lower end enlarged.
 import ./drawing { Block, Dimension, Line, Point, points_text }
 import ./flight { Flight }
-import ./stringer { board_length, marks_for, outline }
+import ./stringer { board_length, marks_for, notch_for_throat, outline }
 import ./wording { shown_throat }
 
 const margin = 40.0
@@ -54,18 +54,22 @@ view WholeBoard(flight: Flight) {
 }
 
 view LowerEnd(flight: Flight) {
-  // The figures end at the second mark. That stays in the left half, which is all that a phone
-  // shows.
-  length = max(flight.stair.depth * 3, marks_for(flight)[1].along_edge * 21 / 10)
-  bench = Bench(flight, 55.0, length, 230.0)
+  (marks, depth, notch) = (marks_for(flight), flight.stair.depth, notch_for_throat(flight))
+
+  // The figures end at the second mark, or at a throat beyond it. They stay in the left half, which
+  // is all that a phone shows.
+  end = max(marks[1].along_edge, marks[(notch else 1) - 1].along_edge + depth)
+  length = max(depth * 3, end * 21 / 10)
+  bench = Bench(flight, 75.0, length, 230.0)
 
   <svg
     class="lower-end"
     viewBox="0 0 {drawing.width} {bench.at(0, flight.stair.job.board_width).y + 40.0}"
   >
-    <text class="caption" x={margin} y="38">"The lower end, enlarged"</text>
+    <text class="caption" x={margin} y="32">"The lower end, enlarged"</text>
     <Board flight={flight} bench={bench}/>
     <FirstCuts flight={flight} bench={bench}/>
+    if notch is some(at) { <Throat flight={flight} notch={at} bench={bench}/> }
   </svg>
 }
 
@@ -115,9 +119,15 @@ view FirstCuts(flight: Flight, bench: Bench) {
     to={bench.laid(flight, flight.stair.depth, first + second)}
     label={tape.show(second)}
   />
+}
+
+view Throat(flight: Flight, notch: Int, bench: Bench) {
+  (job, height) = (flight.stair.job, flight.notch_height(flight.bottom + notch))
+  corner = bench.laid(flight, notch * flight.stair.depth, height)
+
   <Dimension
-    from={Point { ..corner, y: bench.at(0, flight.stair.job.board_width).y }}
+    from={Point { ..corner, y: bench.at(0, job.board_width).y }}
     to={corner}
-    label={tape.show(shown_throat(flight))}
+    label={job.tape.show(shown_throat(flight))}
   />
 }

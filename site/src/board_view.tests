@@ -3,17 +3,18 @@ import ./visits { corners, number }
 
 with test_tabs
 
-fn expect_readable_on_a_phone(tab: BrowserTab) {
+fn expect_readable_on_a_phone(tab: BrowserTab, has_throat: Bool = true) {
   tab.resize(390, 800)
 
   // The throat's figure is upright, so its box is as wide as a line of the figures is high. Text of
   // 13 px, which is the table's size, has a line of 15.
   figures = tab.bounding_boxes(css(".board-view .dimension text"))
-  expect figures.size == 4 and figures[3].width >= 15.0
+  expect if has_throat { figures.size == 4 and figures[3].width >= 15.0 } else { figures.size == 3 }
+  caption = tab.bounding_box(css(".lower-end .caption"))
   sheet = tab.bounding_box(css(".cutting .sheet"))
   for index, box in figures {
     expect sheet.x <= box.x and box.x + box.width <= sheet.x + sheet.width
-    expect not figures[..index].any(other => other.overlaps(box))
+    expect not figures[..index].any(other => other.overlaps(box)) and not caption.overlaps(box)
   }
 }
 
@@ -29,11 +30,12 @@ test "on a phone, the lower end's figures are large, whole and apart for other s
     ("1 mm", "Stringer width", "200"),
     (`1/16"`, "Min step depth", "11 15/16"),
     (`1/32"`, "Height between floors", "14 1/16"),
+    (`1/32"`, "Height between floors", "21 1/16"),
   )
   tab = open_tab("/")
   tab.click(tape)
   tab.type(label, text)
-  expect_readable_on_a_phone(tab)
+  expect_readable_on_a_phone(tab, has_throat: tab.count(css(".cutting tbody tr")) > 2)
 }
 
 const throat = ".lower-end .dimension:nth-of-type(4)"
@@ -112,4 +114,9 @@ test "the throat is drawn at the first notch where all of it is on the cut strin
       }
     }
   }
+}
+
+test "on a phone, a throat that's at a later notch is still in the picture" {
+  set_time_limit(2m)
+  expect_readable_on_a_phone(open_with_thick_treads())
 }

@@ -179,3 +179,19 @@ pub fn outline(flight: Flight) -> List<(Int, Int)> {
   heel = (below_front / pitch.tan()).round().to_int_clamped(0, run)
   corners + [(run, back), (heel, 0)]
 }
+
+// The first notch, counting from 1, whose throat lies wholly on the cut stringer. The foot can cut
+// across a low notch's, and the last upright cut across a high one's.
+pub fn notch_for_throat(flight: Flight) -> Int? {
+  (sine, cosine) = (flight.pitch().sin(), flight.pitch().cos())
+  for notch in 1..flight.treads() {
+    (run, height) = (notch * flight.stair.depth, flight.notch_height(flight.bottom + notch))
+    reach = F64(run) * sine + F64(flight.first_notch() - height) * cosine
+    wood = F64(flight.stair.job.board_width) - reach
+    if wood > 0.0 and wood * cosine <= F64(height) and wood * sine <= F64(flight.run() - run) {
+      return notch
+    }
+  }
+
+  none
+}
