@@ -30,7 +30,8 @@ A "mark" is the smallest one on your tape, and "exact" means to 25 nanometers. T
 | With "Landing flooring" blank, a turn has the straight stair's steps. With it filled in, the deck goes to the nearest mark and the treads stay put, unless that would leave two steps more than a mark apart. Even then, no tread moves by more than a mark. | That exception is common if the flooring and a tread differ by part of a mark. Which treads then move, and which mark the deck gets, are only tested. |
 | The deck reaches from the landing's far edge to the back of the upper stringer's foot, whichever of its rises the board is pitched for, and less than a mark past the longest such foot. Its length is on a mark. | Its width is only tested. |
 | The headroom is exactly the least that there is under the ceiling, measured from the floor, any landing and the whole line of the nosings. | A roof or a flight above isn't checked. |
-| A stringer's throat is exactly the wood between the board's back edge and a notch for its tallest rise. | Cutting the foot can leave less than that under the first tread, and no limit covers it. |
+| A stringer's throat is exactly the wood between the board's back edge and a notch for its tallest rise. | Cutting the foot can leave less than that under the first tread, which gets a note and isn't a limit. |
+| A stringer is found to be thin under its first tread just when it stands, isn't cut through, and has a first notch that's lower than "Min throat". | Showing the note is only tested. |
 | A stringer is said to stand just when its first notch is above what it stands on, and its front cut ends inside the board. Its foot is exactly what the formula under "What it assumes" gives, and an upper stringer's allows for the landing's flooring. | |
 | Two stringers with the same board, depth, first notch and rises have the same throat and foot, and both stand or neither does. Those are what's held to your limits. Each rise but the last is the difference between two notch heights. | That the marks along the edge are spaced for those rises is only tested. |
 | Rounding the headroom, the throat or the foot never overstates it, or puts it on the other side of its limit. | |
@@ -44,7 +45,7 @@ A "mark" is the smallest one on your tape, and "exact" means to 25 nanometers. T
 - **Generated jobs** have rises from 100 mm to 8 m, on every tape, and every length varies. They include open risers, flooring that's thicker than the tread, and landing flooring that's blank, on a mark or between two. Straight and turned, their plans, landings, limits, headroom, throats, feet and decks' lengths are compared with a plain model, which takes only the heights of the notches and the deck from the real code. Some of these jobs are also typed into the page and read back.
 - **What the page shows** is compared with figures that were worked out apart from it, in inches and in millimeters: the cards, the limits, the headroom, the working and the marks. That includes writing lengths and which way each is rounded. The drawings' scale is tested on one straight job and one turn, whose plan has to mirror when it turns the other way. The drawn throat is compared with the drawn stringer for 60 jobs.
 - **The layout** is measured in Chromium at a few sizes. Scrolling the page reaches the last field, "End of floor space" is clear of the steps, "↑ Up" is clear of the plan's lines, the zoom buttons are clear of the drawings, and the lower end's figures and the example's plan can be read on a phone. No length in the working, a card or a warning takes two lines there.
-- **The printed sheet** has every mark with none cut off, keeps a stair's warning above its marks, says when a hanger board is needed, and shows a zoomed drawing whole. A turn's has its plan, its deck and both stringers. This is tested with Chromium's print styles at the width of A4. Where the pages break isn't tested.
+- **The printed sheet** has every mark with none cut off, keeps a stair's warning above its marks, says when a hanger board is needed or little wood is under a first tread, and shows a zoomed drawing whole. A turn's has its plan, its deck and both stringers. This is tested with Chromium's print styles at the width of A4. Where the pages break isn't tested.
 - **Saving, links and two tabs** have page tests, and the page is tried with absurd lengths and random use.
 
 ### Checked as it runs
@@ -61,7 +62,8 @@ The form refuses a length that can't be read or is out of range, a maximum that'
 - The notch heights govern. The marks along the edge are rounded, which can leave a notch up to a mark out, so the sheet says to trim or shim each one to its height.
 - A stringer is judged by its first notch and its rises. Those are its flight's steps after the first, except that a lower stringer's last is the straight stair's step there. The throat is measured for the tallest rise, and whether the stringer stands for a board that's pitched for the shortest, wherever in the flight those come. Both err on the safe side.
 - The throat is drawn at the first notch where all of it lies on the cut stringer. If there's no such notch, as with two steps, it isn't drawn.
-- The foot is the level cut that stands on the subfloor. For a rise h, it's (stringer width × √(h² + depth²) − first notch height × depth) ÷ h. It's never more than the stringer's whole run. The foot that's shown and held to "Min foot length" is the shortest that any of its rises gives. That limit may be 0, and a saved job or a link that lacks it gets the example's. No limit covers how much wood is left under the first tread.
+- The foot is the level cut that stands on the subfloor. For a rise h, it's (stringer width × √(h² + depth²) − first notch height × depth) ÷ h. It's never more than the stringer's whole run. The foot that's shown and held to "Min foot length" is the shortest that any of its rises gives. That limit may be 0, and a saved job or a link that lacks it gets the example's.
+- If a stringer can be cut and its first notch is lower than "Min throat", a note says how much wood is left under the first tread. It's by that flight's side view, and in the instruction that cuts the foot. That wood rests on the floor or the deck, so it isn't a limit.
 - A stringer that couldn't stand, because its tread is thicker than its first step or its foot runs off the board, has a foot of 0. It also breaks a limit of its own, "Stringer foot". One that's cut right through breaks "Min throat", even if that's 0.
 - If the top level cut is level with the ceiling or below it, the stringer misses the upper floor's edge. The page and the sheet then say that it needs a hanger board or a post, by the side view and in the instructions. That isn't a limit, and changes no recommendation. With no ceiling, the instructions say to check the edge.
 - No entry is rounded, even when the tape is changed. One that can't be held exactly, such as 7 1/3, is refused. Clearances are shown rounded down, though not past a limit that they keep. Shortfalls are rounded up, and marks along the board's edge to the nearest mark.

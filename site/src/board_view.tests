@@ -1,5 +1,5 @@
 import test_tabs { BrowserTab, css, open_tab }
-import ./visits { corners, number }
+import ./visits { corners, number, open_with_thick_treads }
 
 with test_tabs
 
@@ -53,14 +53,6 @@ fn notch_with_throat(tab: BrowserTab) -> Int? {
   (x, y) = (number(tab, line, "x2"), number(tab, line, "y2"))
   index = notch_corners(tab).find_where(it => it.0.is_near(x, 0.01) and it.1.is_near(y, 0.01))
   (index else panic("the throat isn't at a notch")) + 1
-}
-
-fn open_with_thick_treads() -> BrowserTab {
-  tab = open_tab("/")
-  tab.type("Tread thickness", "6")
-  tab.type("Flooring below", "0")
-  tab.type("Upper floor depth", "14")
-  tab
 }
 
 test "the throat is drawn at the first notch, or at the second if the foot cuts that wood away" {

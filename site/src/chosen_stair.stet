@@ -32,6 +32,9 @@ pub view ChosenStair(plan: Plan, stair: Stair) {
       <Zoomable label={title} class="sheet">
         <SideView flight={flight}/>
       </Zoomable>
+      if wording.first_tread_note(flight) is some(note) {
+        <p class="alert warning"><span><Prose text={note}/></span></p>
+      }
     }
     if misses_upper_floor(stair) { <p class="alert warning">{wording.missed_floor}</p> }
     if stair.job.ceiling is not none {

@@ -5,6 +5,7 @@ import ./board_view { BoardView }
 import ./chosen_stair { Warning }
 import ./flight { Flight }
 import ./job { Turn }
+import ./prose { Prose }
 import ./stair { Stair }
 import ./steps { most_steps }
 import ./stringer { board_length, deck_length, marks_for, misses_upper_floor, top_cut_above }
@@ -97,6 +98,9 @@ view Instructions(flight: Flight) {
     <li>
       "Go down " <b>{tape.show(flight.first_notch())}</b> " from the first tick, and cut the foot "
       "level there. That already allows for the tread and the {wording.covering(flight)}, so take no more off."
+      if wording.first_tread_note(flight) is some(note) {
+        " " <strong><Prose text={note}/></strong>
+      }
     </li>
     <li>
       "Stand the stringer on the {role.base}. Its top level cut should be "

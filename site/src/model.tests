@@ -130,6 +130,10 @@ pub fn Model.feet(self) -> List<F64> {
 
 pub fn Model.foot_length(self) -> F64 { @feet().min() else panic("a stringer has a rise") }
 
+pub fn Model.is_thin_under_first_tread(self) -> Bool {
+  @has_foot() and @throat() >= 1.0 and @surfaces[1] - @job.tread_thickness < @job.min_throat
+}
+
 pub fn Model.ends_under_ceiling(self) -> Bool {
   ceiling = @job.ceiling else return false
   @surfaces[@count() - 1] - @job.tread_thickness

@@ -1,7 +1,7 @@
 // The printed sheet, which is what goes to the saw. These run in Chromium, with its print styles.
 import test_tabs { BrowserTab, css, open_tab, wait }
 import ./samples { example_marks }
-import ./visits { open_house, open_turn, rows }
+import ./visits { open_house, open_turn, open_with_thick_treads, rows }
 
 with test_tabs
 
@@ -96,6 +96,17 @@ test "a stringer that misses the upper floor says so by the side view, and in th
   put_on_paper(tab)
   expect tab.has_text(css(".chosen"), "needs a hanger board or a post")
   expect tab.has_text(css(".instructions"), "needs a hanger board or a post")
+}
+
+test "the note on the wood under the first tread is by the side view, and in the instructions" {
+  set_time_limit(2m)
+  tab = open_with_thick_treads()
+  put_on_paper(tab)
+  for place in [".chosen", ".instructions"] {
+    expect tab.has_text(css(place), `Only 1 9/16" of wood is left under the first tread.`)
+  }
+
+  expect_no_mark_cut_off(tab)
 }
 
 test "a drawing that was zoomed in on is printed whole" {

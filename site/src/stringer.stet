@@ -1,6 +1,6 @@
 // Lays out the notched boards that carry a stair's treads, and the deck that carries its landing.
 import fields
-import ./clearances { foot_ends_within }
+import ./clearances { can_stand, foot_ends_within, front_cut, has_throat }
 import ./flight { Flight }
 import ./job { Ceiling, Turn }
 import ./stair { Stair }
@@ -151,6 +151,17 @@ pub fn misses_upper_floor(stair: Stair) -> Bool {
     == (job.ceiling is some(ceiling) and job.upper_flooring + ceiling.thickness <= to_stringer)
 
   stair.job.ceiling is some(ceiling) and top_cut_above(stair, ceiling) <= 0
+}
+
+// That wood rests on the floor or the deck, so it's no limit.
+pub fn is_thin_under_first_tread(flight: Flight) -> Bool {
+  spec stair = flight.stair
+  claim result
+    == (can_stand(stair, flight.bottom, flight.top)
+      and has_throat(stair, flight.bottom, flight.top, 1)
+      and front_cut(stair, flight.bottom) < stair.job.min_throat)
+
+  flight.can_be_cut() and flight.first_notch() < flight.stair.job.min_throat
 }
 
 pub fn marks_for(flight: Flight) -> List<LayoutMark> {

@@ -19,6 +19,15 @@ pub fn open_turn(changes: [(Str, Str)]) -> BrowserTab {
   tab
 }
 
+// The example, with a first notch that's only 1 9/16" high.
+pub fn open_with_thick_treads() -> BrowserTab {
+  tab = open_tab("/")
+  tab.type("Tread thickness", "6")
+  tab.type("Flooring below", "0")
+  tab.type("Upper floor depth", "14")
+  tab
+}
+
 pub fn link_from(tab: BrowserTab) -> Text {
   tab.click("Copy link")
   link = tab.copied() else panic("nothing was copied")

@@ -4,10 +4,16 @@ import ./flight { Flight }
 import ./job { Ceiling, Turn }
 import ./limits { Check, Limit, check }
 import ./stair { Stair }
+import ./stringer { is_thin_under_first_tread }
 import ./tape { Tape, longest }
 
 pub const missed_floor =
   "The stringer misses the upper floor's edge, and needs a hanger board or a post."
+
+pub fn first_tread_note(flight: Flight) -> Text? {
+  if not is_thin_under_first_tread(flight) { return none }
+  "Only {flight.stair.job.tape.show(flight.first_notch())} of wood is left under the first tread."
+}
 
 pub fn step_heights(stair: Stair) -> Text {
   tape = stair.job.tape
