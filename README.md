@@ -35,7 +35,7 @@ A "mark" is the smallest one on your tape, and "exact" means to 25 nanometers. T
 | A stringer is said to stand just when its first notch is above what it stands on, and its front cut ends inside the board. Its foot is exactly what the formula under "What it assumes" gives, and an upper stringer's allows for the landing's flooring. | |
 | Two stringers with the same board, depth, first notch and rises have the same throat and foot, and both stand or neither does. Those are what's held to your limits. Each rise but the last is the difference between two notch heights. | That the marks along the edge are spaced for those rises is only tested. |
 | Rounding the headroom, the throat or the foot never overstates it, or puts it on the other side of its limit. | |
-| A stringer is found to miss the upper floor just when its top level cut is at or under the ceiling. | With no ceiling, it isn't checked. Nor is whether a lower stringer meets the deck's edge. |
+| A stringer is found to miss the upper floor just when its top level cut is at or under the ceiling, and to barely meet it just when that cut is above the ceiling by less than 1 1/2" (38 mm). | With no ceiling, it isn't checked. Nor is whether a lower stringer meets the deck's edge. |
 | No depth on your tape and no landing is missed. A step count that can fit is listed with its most comfortable depth, and then the landing nearest halfway, the lower on a tie. The most comfortable of them all is recommended. A rise that suits a single step is noted. | Only one way of sharing the rise is tried, with the notches and the deck on marks. So "No stair fits" can be shown where another way would just fit. The depth and the landing of a count that doesn't fit are only tested. |
 | Whatever choice was saved or sent, the stair that's shown is for the current job, with a depth on its tape and at least two steps in each flight. With no choice, it's the recommended one, if there is one. | |
 | The search for stairs always ends, and never crashes. | No proof covers its time or memory. That reading the form, laying out the marks and drawing don't crash is only tested. |
@@ -65,7 +65,7 @@ The form refuses a length that can't be read or is out of range, a maximum that'
 - The foot is the level cut that stands on the subfloor. For a rise h, it's (stringer width × √(h² + depth²) − first notch height × depth) ÷ h. It's never more than the stringer's whole run. The foot that's shown and held to "Min foot length" is the shortest that any of its rises gives. That limit may be 0, and a saved job or a link that lacks it gets the example's.
 - If a stringer can be cut and its first notch is lower than "Min throat", a note says how much wood is left under the first tread. It's by that flight's side view, and in the instruction that cuts the foot. That wood rests on the floor or the deck, so it isn't a limit.
 - A stringer that couldn't stand, because its tread is thicker than its first step or its foot runs off the board, has a foot of 0. It also breaks a limit of its own, "Stringer foot". One that's cut right through breaks "Min throat", even if that's 0.
-- If the top level cut is level with the ceiling or below it, the stringer misses the upper floor's edge. The page and the sheet then say that it needs a hanger board or a post, by the side view and in the instructions. That isn't a limit, and changes no recommendation. With no ceiling, the instructions say to check the edge.
+- If the top level cut is level with the ceiling or below it, the stringer misses the upper floor's edge. The page and the sheet then say that it needs a hanger board or a post, by the side view and in the instructions. If the cut is above the ceiling by less than 1 1/2", or 38 mm on the millimeter tape, they say in the same places that it barely meets the edge, and needs the same. Neither is a limit, or changes a recommendation. With no ceiling, the instructions say to check the edge.
 - No entry is rounded, even when the tape is changed. One that can't be held exactly, such as 7 1/3, is refused. Clearances are shown rounded down, though not past a limit that they keep. Shortfalls are rounded up, and marks along the board's edge to the nearest mark.
 - In the table of marks and the sum of step heights, a length that would need decimal inches is written as "≈" and the nearest mark. The sum counts together the steps that show the same figure, with "≈" if any of them isn't exact.
 - A length is never split across lines.

@@ -8,7 +8,6 @@ import ./prose { Prose }
 import ./session
 import ./side_view { SideView }
 import ./stair { Stair }
-import ./stringer { misses_upper_floor }
 import ./wording
 
 pub view ChosenStair(plan: Plan, stair: Stair) {
@@ -36,7 +35,7 @@ pub view ChosenStair(plan: Plan, stair: Stair) {
         <p class="alert warning"><span><Prose text={note}/></span></p>
       }
     }
-    if misses_upper_floor(stair) { <p class="alert warning">{wording.missed_floor}</p> }
+    if wording.upper_edge_note(stair) is some(note) { <p class="alert warning">{note}</p> }
     if stair.job.ceiling is not none {
       <p class="footnote muted">
         "The shaded band is the headroom that you asked for. It's checked against the ceiling "

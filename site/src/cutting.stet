@@ -8,7 +8,7 @@ import ./job { Turn }
 import ./prose { Prose }
 import ./stair { Stair }
 import ./steps { most_steps }
-import ./stringer { board_length, deck_length, marks_for, misses_upper_floor, top_cut_above }
+import ./stringer { board_length, deck_length, marks_for, top_cut_above }
 import ./wording
 
 // The table has no buttons for paging, so its one page has to hold the longest stair.
@@ -128,7 +128,7 @@ view UpperEdge(stair: Stair) {
       "That's " <b>{stair.job.tape.show(gap.abs())}</b>
       " {if gap > 0 { "above" } else { "below" }} the ceiling."
     }
-    if misses_upper_floor(stair) { " " <strong>{wording.missed_floor}</strong> }
+    if wording.upper_edge_note(stair) is some(note) { " " <strong>{note}</strong> }
   } else {
     "Check that the upper floor's edge reaches down to the stringer."
   }

@@ -168,7 +168,7 @@ test "the deck for a turn with open risers" {
 }
 
 test "only the upper stringer can need a hanger board, and the lower one checks the deck's edge" {
-  tab = open_turn([("Upper floor depth", "6 1/4")])
+  tab = open_turn([("Upper floor depth", each("6 1/4", "8"))])
   for flight in ["lower", "upper"] {
     section = css(".flight-{flight}")
     expect tab.has_text(section, "hanger board") == (flight == "upper")

@@ -134,10 +134,16 @@ pub fn Model.is_thin_under_first_tread(self) -> Bool {
   @has_foot() and @throat() >= 1.0 and @surfaces[1] - @job.tread_thickness < @job.min_throat
 }
 
-pub fn Model.ends_under_ceiling(self) -> Bool {
-  ceiling = @job.ceiling else return false
-  @surfaces[@count() - 1] - @job.tread_thickness
-    <= @surfaces[@count()] - @job.upper_flooring - ceiling.thickness
+// How far the top level cut is above any ceiling.
+fn Model.bearing(self) -> Int? {
+  underside = @surfaces[@count()] - @job.upper_flooring - (try @job.ceiling).thickness
+  @surfaces[@count() - 1] - @job.tread_thickness - underside
+}
+
+pub fn Model.ends_under_ceiling(self) -> Bool { @bearing() is some(gap) and gap <= 0 }
+
+pub fn Model.needs_hanger(self) -> Bool {
+  @bearing() is some(gap) and gap < if @job.tape == :millimeter { 38 * mm } else { 3 * inch / 2 }
 }
 
 pub fn Model.broken(self) -> List<Limit> {

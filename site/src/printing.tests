@@ -98,6 +98,16 @@ test "a stringer that misses the upper floor says so by the side view, and in th
   expect tab.has_text(css(".instructions"), "needs a hanger board or a post")
 }
 
+test "a stringer that barely meets the upper floor says so in both places too" {
+  set_time_limit(2m)
+  tab = open_tab("/")
+  tab.type("Upper floor depth", each("7 13/16", "9 3/16"))
+  put_on_paper(tab)
+  for place in [".chosen", ".instructions"] {
+    expect tab.has_text(css(place), "The stringer barely meets the upper floor's edge")
+  }
+}
+
 test "the note on the wood under the first tread is by the side view, and in the instructions" {
   set_time_limit(2m)
   tab = open_with_thick_treads()

@@ -4,6 +4,13 @@ import ./clearances { can_stand, foot_ends_within, front_cut, has_throat }
 import ./flight { Flight }
 import ./job { Ceiling, Turn }
 import ./stair { Stair }
+import ./tape { Unit, inch, mm }
+
+// A stringer that has less than this of the upper floor's edge to bear on needs other support.
+table least_bearing(unit: Unit) -> Int {
+  :millimeters => 38 * mm
+  :inches      => inch * 3 / 2
+}
 
 // Where to mark one step. All but `step_height` are running totals, so that errors don't build up.
 pub data LayoutMark {
@@ -151,6 +158,19 @@ pub fn misses_upper_floor(stair: Stair) -> Bool {
     == (job.ceiling is some(ceiling) and job.upper_flooring + ceiling.thickness <= to_stringer)
 
   stair.job.ceiling is some(ceiling) and top_cut_above(stair, ceiling) <= 0
+}
+
+pub fn barely_meets_upper_floor(stair: Stair) -> Bool {
+  // Going down from the finished upper floor, its edge ends soon after the stringer is reached.
+  spec job = stair.job
+  spec to_stringer = stair.steps.heights[stair.steps.heights.size - 1] + job.tread_thickness
+  spec enough = if job.tape == :millimeter { 38 * mm } else { inch + inch / 2 }
+  claim result
+    == (job.ceiling is some(ceiling)
+      and to_stringer < job.upper_flooring + ceiling.thickness < to_stringer + enough)
+
+  stair.job.ceiling is some(ceiling)
+    and 0 < top_cut_above(stair, ceiling) < least_bearing(stair.job.tape.unit)
 }
 
 // That wood rests on the floor or the deck, so it's no limit.

@@ -6,6 +6,9 @@ with test_tabs
 
 const warning = "The stringer misses the upper floor's edge, and needs a hanger board or a post."
 
+const caution =
+  "The stringer barely meets the upper floor's edge, and needs a hanger board or a post."
+
 fn placing(tab: BrowserTab) -> Text { tab.texts(css(".instructions li"))[3] }
 
 test "the example's top cut is above the ceiling, and needs no hanger board" {
@@ -26,9 +29,27 @@ test "a stringer that misses the upper floor says so, and is still recommended" 
   expect placing(tab).ends_with("subfloor. That's {place} the ceiling. {warning}")
 }
 
+test "a stringer that barely meets the upper floor says so, and is still recommended" {
+  (tape, floor_depth, gap, is_barely) = each(
+    (`1/16"`, "7 13/16", `1/16"`, true),
+    (`1/16"`, "9 3/16", `1 7/16"`, true),
+    (`1/16"`, "9.249", `1.499"`, true),
+    (`1/16"`, "9 1/4", `1 1/2"`, false),
+    ("1 mm", "240", "37 mm", true),
+    ("1 mm", "241", "38 mm", false),
+  )
+  tab = open_tab("/")
+  tab.click(tape)
+  tab.type("Upper floor depth", floor_depth)
+  expect tab.texts(css("#steps-14 .outcome")) == ["Recommended"]
+  expect tab.texts(css(".chosen .alert")) == if is_barely { [caution] } else { [] }
+  ending = if is_barely { " {caution}" } else { "" }
+  expect placing(tab).ends_with("That's {gap} above the ceiling.{ending}")
+}
+
 test "with no ceiling, the carpenter is told to check the edge" {
   tab = open_tab("/")
-  tab.type("Upper floor depth", "6 1/4")
+  tab.type("Upper floor depth", each("6 1/4", "7 13/16"))
   tab.type("Ceiling opening", "")
   expect placing(tab)
     .ends_with("subfloor. Check that the upper floor's edge reaches down to the stringer.")
@@ -41,19 +62,21 @@ fn top_notch(tab: BrowserTab) -> Int {
   cell.strip_suffix(" mm")?.to_int() else panic("{cell} can't be measured")
 }
 
-test "there's a warning just when the top notch is no higher than the ceiling" {
+test "there's a warning just when the top notch is no higher than the ceiling, or barely higher" {
   set_time_limit(2m)
   tab = open_house()
   tab.type("Flooring below", each("0", "70"))
   tab.type("Flooring above", each("0", "90"))
   tab.type("Tread thickness", each("18", "60"))
-  for gap in [-50, -1, 0, 1, 50] {
+  for gap in [-50, -1, 0, 1, 37, 38, 50] {
     // With a count picked, the notches stay where they are as the ceiling moves.
     tab.click(css(".option:last-child"))
     ceiling = top_notch(tab) - gap
     tab.type("Upper floor depth", "{2690 - ceiling}")
-    place = if gap > 0 {
+    place = if gap >= 38 {
       "{gap} mm above the ceiling."
+    } else if gap > 0 {
+      "{gap} mm above the ceiling. {caution}"
     } else if gap < 0 {
       "{-gap} mm below the ceiling. {warning}"
     } else {
@@ -62,5 +85,6 @@ test "there's a warning just when the top notch is no higher than the ceiling" {
 
     expect placing(tab).ends_with("That's {place}")
     expect tab.has_text(css(".chosen"), warning) == (top_notch(tab) <= ceiling)
+    expect tab.has_text(css(".chosen"), caution) == (ceiling < top_notch(tab) < ceiling + 38)
   }
 }

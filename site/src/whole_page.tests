@@ -54,11 +54,12 @@ fn expect_to_show(tab: BrowserTab, model: Model) {
   (job, count) = (model.job, model.count())
   expect tab.texts(css("#steps-{count} .outcome")) == ["Recommended"]
   expect tab.count(css(".alert.danger, .checks .danger, .broken")) == 0
-  notes = [model.ends_under_ceiling(), model.is_thin_under_first_tread()]
+  notes = [model.needs_hanger(), model.is_thin_under_first_tread()]
   expect tab.count(css(".alert")) == notes.count(it => it)
   expect tab.has_text(css(".instructions"), "under the first tread")
     == model.is_thin_under_first_tread()
-  expect tab.has_text(css(".instructions"), "hanger board") == model.ends_under_ceiling()
+  expect tab.has_text(css(".instructions"), "hanger board") == model.needs_hanger()
+  expect tab.has_text(css(".instructions"), "stringer misses") == model.ends_under_ceiling()
   treads = column(tab, ".cutting", 3).map(notch => notch + job.tread_thickness)
   expect treads == model.surfaces[1..count]
   expect column(tab, ".cutting", 4) == List.filled_by(count, index => index * model.depth)

@@ -4,11 +4,14 @@ import ./flight { Flight }
 import ./job { Ceiling, Turn }
 import ./limits { Check, Limit, check }
 import ./stair { Stair }
-import ./stringer { is_thin_under_first_tread }
+import ./stringer { barely_meets_upper_floor, is_thin_under_first_tread, misses_upper_floor }
 import ./tape { Tape, longest }
 
-pub const missed_floor =
-  "The stringer misses the upper floor's edge, and needs a hanger board or a post."
+pub fn upper_edge_note(stair: Stair) -> Text? {
+  remedy = "the upper floor's edge, and needs a hanger board or a post."
+  if misses_upper_floor(stair) { return "The stringer misses {remedy}" }
+  if barely_meets_upper_floor(stair) { "The stringer barely meets {remedy}" } else { none }
+}
 
 pub fn first_tread_note(flight: Flight) -> Text? {
   if not is_thin_under_first_tread(flight) { return none }
