@@ -35,6 +35,7 @@ A "mark" is the smallest one on your tape, and "exact" means to 25 nanometers. T
 | A stringer is said to stand just when its first notch is above what it stands on, and its front cut ends inside the board. Its foot is exactly what the formula under "What it assumes" gives, and an upper stringer's allows for the landing's flooring. | |
 | Two stringers with the same board, depth, first notch and rises have the same throat and foot, and both stand or neither does. Those are what's held to your limits. Each rise but the last is the difference between two notch heights. | That the marks along the edge are spaced for those rises is only tested. |
 | Rounding the headroom, the throat or the foot never overstates it, or puts it on the other side of its limit. | |
+| Rounding a step height for a card or the table of limits moves it by less than a mark, and never makes a broken limit look kept. | That it's the nearest such mark, where a limit is broken, is only tested. |
 | A stringer is found to miss the upper floor just when its top level cut is at or under the ceiling, and to barely meet it just when that cut is above the ceiling by less than 1 1/2" (38 mm). | With no ceiling, it isn't checked. Nor is whether a lower stringer meets the deck's edge. |
 | No depth on your tape and no landing is missed. A step count that can fit is listed with its most comfortable depth, and then the landing nearest halfway, the lower on a tie. The most comfortable of them all is recommended. A rise that suits a single step is noted. | Only one way of sharing the rise is tried, with the notches and the deck on marks. So "No stair fits" can be shown where another way would just fit. The depth and the landing of a count that doesn't fit are only tested. |
 | Whatever choice was saved or sent, the stair that's shown is for the current job, with a depth on its tape and at least two steps in each flight. With no choice, it's the recommended one, if there is one. | |
@@ -67,7 +68,9 @@ The form refuses a length that can't be read or is out of range, a maximum that'
 - A stringer that couldn't stand, because its tread is thicker than its first step or its foot runs off the board, has a foot of 0. It also breaks a limit of its own, "Stringer foot". One that's cut right through breaks "Min throat", even if that's 0.
 - If the top level cut is level with the ceiling or below it, the stringer misses the upper floor's edge. The page and the sheet then say that it needs a hanger board or a post, by the side view and in the instructions. If the cut is above the ceiling by less than 1 1/2", or 38 mm on the millimeter tape, they say in the same places that it barely meets the edge, and needs the same. Neither is a limit, or changes a recommendation. With no ceiling, the instructions say to check the edge.
 - No entry is rounded, even when the tape is changed. One that can't be held exactly, such as 7 1/3, is refused. Clearances are shown rounded down, though not past a limit that they keep. Shortfalls are rounded up, and marks along the board's edge to the nearest mark.
-- In the table of marks and the sum of step heights, a length that would need decimal inches is written as "≈" and the nearest mark. The sum counts together the steps that show the same figure, with "≈" if any of them isn't exact.
+- In the table of marks and the sum of step heights, a length that would need decimal inches is written as "≈" and the nearest mark. The sum counts together the steps that show the same figure, with "≈" if any of them isn't exact. The rest of the working keeps its decimals.
+- A step height is written that way on the cards, in the table of limits and in the drawings too. On the cards and in that table, it goes to the next mark out if the nearest would make a broken limit look kept. A kept limit that's between marks can look broken, so go by the margin. Your limits themselves aren't rounded to marks. A card's range has its lower figure first, and if both ends show the same one, it's given once, with "≈" unless both are exact.
+- The landing's instructions give its flooring in millimeters if it would need "≈" in inches.
 - A length is never split across lines.
 - A rise can be from 100 mm to 8 m, a limit on a step from 50 mm to 1 m, a stair's width from 300 mm to 3 m, a landing's flooring up to 80 mm, and any other length up to 30 m.
 - A link carries no checksum, so one with a changed digit opens as another job.

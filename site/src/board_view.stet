@@ -117,7 +117,7 @@ view FirstCuts(flight: Flight, bench: Bench) {
   <Dimension
     from={corner}
     to={bench.laid(flight, flight.stair.depth, first + second)}
-    label={tape.show(second)}
+    label={tape.show_readable(second)}
   />
 }
 

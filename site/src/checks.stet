@@ -14,8 +14,10 @@ fn row_for(stair: Stair, made: Check) -> CheckRow {
   tape = stair.job.tape
   is_broken = breaks(stair, made.limit)
   actual = match made.limit {
-    :headroom | :throat | :foot_length => wording.shown_clearance(tape, made.actual, made.allowed)
-    else => made.actual
+    :min_height | :max_height => tape.show_as(made.actual, wording.shown_step_height(tape, made))
+    :headroom | :throat | :foot_length =>
+      tape.show(wording.shown_clearance(tape, made.actual, made.allowed))
+    else => tape.show(made.actual)
   }
 
   verdict = if is_broken {
@@ -24,13 +26,7 @@ fn row_for(stair: Stair, made: Check) -> CheckRow {
     wording.spare(tape, made.margin())
   }
 
-  CheckRow {
-    limit: made.limit.label,
-    allowed: tape.show(made.allowed),
-    actual: tape.show(actual),
-    verdict,
-    is_broken,
-  }
+  CheckRow { limit: made.limit.label, allowed: tape.show(made.allowed), actual, verdict, is_broken }
 }
 
 pub view Checks(stair: Stair) {

@@ -39,7 +39,7 @@ view Deck(stair: Stair, turn: Turn) {
           none => "Board it with tread stock, round the upper stringer, to make step {stair.landing}."
           some(0) => "With no landing flooring, its top is step {stair.landing}."
           some(flooring) => {
-            "Lay " <b>{tape.show(flooring)}</b> " of landing flooring on it, "
+            "Lay " <b>{wording.stock_size(tape, flooring)}</b> " of landing flooring on it, "
             "round the upper stringer, to make step {stair.landing}."
           }
         }

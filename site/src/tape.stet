@@ -64,8 +64,10 @@ pub fn Tape.readable(self, length: Int) -> Int {
   if @unit == :inches and length % (inch / 64) != 0 { @round(length) } else { length }
 }
 
-pub fn Tape.show_readable(self, length: Int) -> Text {
-  figure = @readable(length)
+pub fn Tape.show_readable(self, length: Int) -> Text { @show_as(length, @readable(length)) }
+
+// Writes a figure that stands for a length, with "≈" unless they're the same.
+pub fn Tape.show_as(self, length: Int, figure: Int) -> Text {
   if figure == length { @show(length) } else { "≈{@show(figure)}" }
 }
 

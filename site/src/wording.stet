@@ -5,7 +5,7 @@ import ./job { Ceiling, Turn }
 import ./limits { Check, Limit, check }
 import ./stair { Stair }
 import ./stringer { barely_meets_upper_floor, is_thin_under_first_tread, misses_upper_floor }
-import ./tape { Tape, longest }
+import ./tape { Tape, inch, longest }
 
 pub fn upper_edge_note(stair: Stair) -> Text? {
   remedy = "the upper floor's edge, and needs a hanger board or a post."
@@ -20,9 +20,39 @@ pub fn first_tread_note(flight: Flight) -> Text? {
 
 pub fn step_heights(stair: Stair) -> Text {
   tape = stair.job.tape
-  (shortest, tallest) = (tape.show(stair.steps.shortest), tape.show(stair.steps.tallest))
-  if shortest == tallest { return tallest }
-  "{shortest.strip_suffix(tape.unit.suffix) else shortest} to {tallest}"
+
+  // Rounding one end can take it past another that's between marks.
+  ends = [Limit.min_height, :max_height]
+    .filter_map(limit => check(stair, limit))
+    .sorted_by(made => shown_step_height(tape, made))
+    .map(made => tape.show_as(made.actual, shown_step_height(tape, made)))
+  (low, high) = (ends[0], ends[1])
+  if high == low or high == "≈{low}" { return high }
+  if low == "≈{high}" { return low }
+  "{low.strip_suffix(tape.unit.suffix) else low} to {high}"
+}
+
+// A step height that would need decimal inches goes to the nearest mark, or to the next one out if
+// that would make its limit look kept.
+pub fn shown_step_height(tape: Tape, made: Check) -> Int {
+  spec needs_decimals = tape != :millimeter and made.actual % (inch / 64) != 0
+  claim if needs_decimals { tape.has_mark_at(result) } else { result == made.actual }
+  claim (result - made.actual).abs() < tape.mark
+  claim made.margin() < 0 or 2 * (result - made.actual).abs() <= tape.mark
+
+  // Whoever compares the figure with a broken limit sees that it's broken.
+  claim if made.limit == :max_height and made.actual > made.allowed { result > made.allowed }
+  claim if made.limit == :min_height and made.actual < made.allowed { result < made.allowed }
+
+  nearest = Check { ..made, actual: tape.readable(made.actual) }
+  if made.margin() >= 0 or nearest.margin() < 0 { return nearest.actual }
+  if made.limit.is_maximum { tape.round_up(made.actual) } else { tape.round_down(made.actual) }
+}
+
+// Metric stock is better known by its own size than by a rounded one in inches.
+pub fn stock_size(tape: Tape, thickness: Int) -> Text {
+  shown = tape.show(thickness)
+  if shown.starts_with("≈") { Tape.millimeter.show(thickness) } else { shown }
 }
 
 pub fn pitch(stair: Stair) -> Text { "{stair.pitch().to_degrees().to_fixed(1)}°" }

@@ -1,0 +1,76 @@
+// Stock that's between the marks of an inch tape, as the page shows it.
+import test_tabs { BrowserTab, css, open_tab }
+import ./visits { open_turn, rows }
+
+with test_tabs
+
+fn heights(tab: BrowserTab, count: Int) -> Text { tab.texts(css("#steps-{count} .size"))[0] }
+
+fn open_with_metric_stock() -> BrowserTab {
+  open_turn([("Floor space", "10'"), ("Landing flooring", "18 mm"), ("Tread thickness", "27 mm")])
+}
+
+test "the cards and the limits give step heights as marks, and the working keeps its decimals" {
+  tab = open_with_metric_stock()
+  expect heights(tab, 13) == `8 1/8 to ≈8 3/16" high`
+  expect heights(tab, 14) == `≈7 1/2 to 7 9/16" high`
+  tab.click(css("#steps-14"))
+  expect rows(tab, ".checks")[0] == `Min step height | 6 1/2" | ≈7 1/2" | 1" to spare`
+  expect not tab.has_text(css(".option-list"), ".")
+  expect tab.has_text(css(".working"), `≈0.709"`)
+}
+
+test "a step that's just over the maximum isn't rounded down to it" {
+  tab = open_with_metric_stock()
+  tab.type("Tread thickness", "1")
+  tab.type("Height between floors", "108 1/4")
+  tab.type("Min step height", "7 1/2")
+  tab.type("Max step depth", "10")
+  expect tab.is_visible("No stair fits") and heights(tab, 14) == `≈7 3/4 to ≈7 13/16" high`
+  tab.click(css("#steps-14"))
+  expect rows(tab, ".checks")[1] == `Max step height | 7 3/4" | ≈7 13/16" | 1/16" over`
+
+  // The steps onto and off the landing are 7.729" and 7.771" high.
+  tab.type("Max step height", "8")
+  expect heights(tab, 14) == `≈7 3/4" high`
+  tab.type("Min step height", "7 3/4")
+  expect heights(tab, 14) == `≈7 11/16 to ≈7 3/4" high`
+  expect rows(tab, ".checks")[0] == `Min step height | 7 3/4" | ≈7 11/16" | 1/16" under`
+}
+
+test "a range is given once if its ends show the same figure, and never runs backward" {
+  // With the first tread's thickness, the first of two steps is 7" high, and with the other 7
+  // 3/32".
+  (tread, height, shown) = each(
+    ("1", "13 3/4", `7" high`),
+    ("1", "13.76", `≈7" high`),
+    ("1", "13.74", `≈7" high`),
+    ("23/32", "13.93", `7 3/32 to ≈7 1/8" high`),
+  )
+  tab = open_tab("/")
+  tab.click(`1/8"`)
+  tab.type("Tread thickness", tread)
+  tab.type("Height between floors", height)
+  expect heights(tab, 2) == shown
+}
+
+test "the drawing gives a rise as a mark" {
+  // The second of two steps is 7.26" high.
+  tab = open_tab("/")
+  tab.type("Height between floors", "14.26")
+  expect tab.texts(css(".lower-end .dimension"))[2] == `≈7 1/4"`
+}
+
+test "landing flooring that inches can't give exactly is given in millimeters" {
+  (tape, flooring, shown) = each(
+    (`1/16"`, "18 mm", "18 mm"),
+    (`1/16"`, "12.7 mm", `1/2"`),
+    (`1/16"`, "0.7", `0.7"`),
+    (`1/8"`, "23/32", `23/32"`),
+    ("1 mm", `23/32"`, "≈18.26 mm"),
+  )
+  tab = open_with_metric_stock()
+  tab.click(tape)
+  tab.type("Landing flooring", flooring)
+  expect tab.has_text(css(".deck"), "Lay {shown} of landing flooring")
+}
