@@ -7,7 +7,7 @@ import ./clearances {
   point_height_times_depth, point_out, reaches_at_most, stands_for, stays_under,
 }
 import ./stair { Depth, Stair, rests_on_mark }
-import ./tape { Length, Mark, longest }
+import ./tape { Length, longest }
 
 part proofs/flight
 
@@ -145,6 +145,7 @@ pub fn Flight.throat(self) -> Int {
       }
     }
   } by {
+    // A notch's upright cut grows faster than its slope does.
     lower_rise_reaches_less(rise, tallest, depth, reach)
   }
 
@@ -167,7 +168,6 @@ pub fn Flight.notch_height(self, step: Int) -> Int {
     rests_on_mark(@stair.job, @stair.steps, @stair.landing, step)
   }
 
-  proof whole_marks_subtract(height, base, @stair.job.tape.mark)
   height - base
 }
 
@@ -193,6 +193,7 @@ pub fn Flight.has_foot(self) -> Bool {
       reaches_at_most(front, rise, depth, width - 1)
     }
   } by {
+    // A steeper board has a longer slope to divide the cut by.
     steeper_cut_reaches_less(front, shortest, rise, depth, width - 1)
   }
 

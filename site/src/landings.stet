@@ -56,12 +56,7 @@ fn with_each_landing(stair: Stair) -> List<Stair> {
   claim never panics
 
   (lowest, highest) = stair.landing_range()
-  placings = List.filled_by(highest - lowest + 1, index => stair.landing_at(lowest + index))
-  prove every landing in lowest..=highest {
-    placings[landing - lowest] == stair.landing_at(landing)
-  }
-
-  placings
+  List.filled_by(highest - lowest + 1, index => stair.landing_at(lowest + index))
 }
 
 // This is measured from a quarter of a step under halfway, so that the lower one wins a tie.

@@ -155,6 +155,9 @@ pub fn Plan.new(job: Job) -> Plan {
 
   prove every count in first..=most { options[count - first].count() == count }
   fitting = options.filter(stair => broken_by(stair).is_empty())
+
+  // So the best of those is the best of all that fit.
+  prove every stair in options { fits(stair) == fitting.has(stair) }
   allows_one_step = job.min_height <= job.rise <= job.max_height
   Plan { job, options, recommended: fitting.min_by(discomfort), allows_one_step }
 }

@@ -152,7 +152,3 @@ proof fn foot_is_at_most(flight: Flight, most: Int) {
     }
   }
 }
-
-proof fn whole_marks_subtract(a: Int, b: Int, mark: Mark) {
-  claim if a.floor_mod(mark) == 0 and b.floor_mod(mark) == 0 { (a - b).floor_mod(mark) == 0 }
-}

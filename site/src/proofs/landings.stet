@@ -63,24 +63,19 @@ proof fn board_suits_anywhere(suited: Stair, stair: Stair) {
 
   claim board_could_suit(stair)
 
-  prove keeps(suited, :throat) and keeps(suited, :foot) and keeps(suited, :foot_length)
   prove stair.landing_at(suited.landing) == suited
   gentler_rises_keep_throat(stair, suited)
-  landings_agree(suited, stair)
   starts_flight(suited, stair, 0, suited.landing, stair.job.lower_flooring)
   starts_flight(suited, stair, suited.landing, heights.size, stair.job.landing_thickness())
 }
 
 proof fn gentler_rises_keep_throat(gentle: Stair, steep: Stair) {
-  spec reach = gentle.job.board_width - max(gentle.job.min_throat, 1)
-
   require differ_in_landing(gentle, steep) and is_as_gentle(gentle, steep)
   require keeps(steep, :throat)
 
   claim keeps(gentle, :throat)
 
   tallest = steep.tallest_rise()
-  prove reaches_at_most(tallest, tallest, steep.depth, reach)
   has_throat_under(gentle.first_flight(), tallest, max(gentle.job.min_throat, 1))
   has_throat_under(gentle.top_flight(), tallest, max(gentle.job.min_throat, 1))
 }
