@@ -115,7 +115,7 @@ fn lowest_landing_within(stair: Stair, turn: Turn, out: Length) -> Int {
 // order, and each stringer starts with one of them. Its rises are among those or the straight
 // stair's.
 fn board_could_work(stair: Stair) -> Bool {
-  claim if board_could_suit(stair) { result }
+  claim result == board_could_suit(stair)
   claim never panics
 
   not breaks(stair, :throat)
@@ -124,7 +124,7 @@ fn board_could_work(stair: Stair) -> Bool {
 }
 
 fn could_start(stair: Stair, flooring: Length) -> Bool {
-  claim if starts_in(stair, flooring) { result }
+  claim result == starts_in(stair, flooring)
   claim never panics
 
   // The lowest first notch leaves the longest foot.
