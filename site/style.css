@@ -166,6 +166,7 @@ td.along-edge { background: color-mix(in srgb, var(--tape) 22%, transparent); fo
   main > *, main section > * + * { margin-top: 1rem; }
   .sheet, .checks, .deck { break-inside: avoid; }
   .cutting { break-before: page; }
+  .sheet + .alert { break-before: avoid; }
 
   /* A drawing that's zoomed in on the screen would otherwise lose its figures on paper. */
   .sheet .zoomable-picture { translate: none !important; scale: none !important; transition: none; }
