@@ -28,14 +28,14 @@ A "mark" is the smallest one on your tape, and "exact" means to 25 nanometers. T
 | If you cut each notch and build any deck to its height, the finished steps add up exactly to the rise, and differ by at most one mark. They're the steps that were held to your limits. Each of those heights is on a mark. | The marks along the board's edge and the board's length are only tested. Those marks are rounded, so cutting by them alone can leave a notch up to a mark out. |
 | The recommended stair keeps every limit, and any other is listed with just the limits that it breaks. Each step is held to the limits on height. A stair that fits has stringers that stand and aren't cut through. A turn that fits has every step, and its whole landing, inside both spaces. | See the throat and the foot below for how those are measured. |
 | With "Landing flooring" blank, a turn has the straight stair's steps. With it filled in, the deck goes to the nearest mark and the treads stay put, unless that would leave two steps more than a mark apart. Even then, no tread moves by more than a mark. | That exception is common if the flooring and a tread differ by part of a mark. Which treads then move, and which mark the deck gets, are only tested. |
-| The deck reaches from the landing's far edge to the back of the upper stringer's foot, whichever of its rises the board is pitched for, and less than a mark past the longest such foot. Its length is on a mark. | Its width is only tested. |
+| The deck reaches from the landing's far edge to the back of the upper stringer's foot, whichever of its rises the board is pitched for. It ends less than a mark past the longest such foot. Its length is on a mark. | A stringer that can't stand has no foot, so the deck allows for none. The deck's width is only tested. |
 | The headroom is exactly the least that there is under the ceiling, measured from the floor, any landing and the whole line of the nosings. | A roof or a flight above isn't checked. |
 | A stringer's throat is exactly the wood between the board's back edge and a notch for its tallest rise. | Cutting the foot can leave less than that under the first tread, which gets a note and isn't a limit. |
 | A stringer is found to be thin under its first tread just when it stands, isn't cut through, and has a first notch that's lower than "Min throat". | Showing the note is only tested. |
 | A stringer is said to stand just when its first notch is above what it stands on, and its front cut ends inside the board. Its foot is exactly what the formula under "What it assumes" gives, and an upper stringer's allows for the landing's flooring. | |
 | Two stringers with the same board, depth, first notch and rises have the same throat and foot, and both stand or neither does. Those are what's held to your limits. Each rise but the last is the difference between two notch heights. | That the marks along the edge are spaced for those rises is only tested. |
 | Rounding the headroom, the throat or the foot never overstates it, or puts it on the other side of its limit. | |
-| Rounding a step height for a card or the table of limits moves it by less than a mark, and never makes a broken limit look kept. | That it's the nearest such mark, where a limit is broken, is only tested. |
+| Rounding a step height for a card or the table of limits moves it by less than a mark, and never makes a broken limit look kept. | That it's the nearest such mark, where a limit is broken, is only tested. So is putting two of them together as a card's range. |
 | A stringer is found to miss the upper floor just when its top level cut is at or under the ceiling, and to barely meet it just when that cut is above the ceiling by less than 1 1/2" (38 mm). | With no ceiling, it isn't checked. Nor is whether a lower stringer meets the deck's edge. |
 | No depth on your tape and no landing is missed. A step count that can fit is listed with its most comfortable depth, and then the landing nearest halfway, the lower on a tie. The most comfortable of them all is recommended. A rise that suits a single step is noted. | Only one way of sharing the rise is tried, with the notches and the deck on marks. So "No stair fits" can be shown where another way would just fit. The depth and the landing of a count that doesn't fit are only tested. |
 | Whatever choice was saved or sent, the stair that's shown is for the current job, with a depth on its tape and at least two steps in each flight. With no choice, it's the recommended one, if there is one. | |

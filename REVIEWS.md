@@ -1,5 +1,7 @@
 # Reviews
 
+The bugs below have been fixed, and the questions are settled as README.md has them.
+
 ## 2027-01-08, after "Give the landing its own flooring"
 
 I found one small bug. Each input below starts from the untouched example, on the 1/16" tape.
