@@ -1,6 +1,6 @@
 import test_tabs { css, open_tab }
 import ./samples { house_entries, turned_house_entries }
-import ./visits { open_house }
+import ./visits { open_house, open_straight }
 
 with test_tabs
 
@@ -52,9 +52,7 @@ test "a rise that suits a single step isn't said to suit no count" {
 }
 
 test "a half-typed length hides the answer, and says what to mend" {
-  tab = open_tab("/")
-  tab.type("Max step height", "7 3/")
-  tab.type("Nosing", "")
+  tab = open_straight([("Max step height", "7 3/"), ("Nosing", "")])
   expect tab.is_visible("Waiting for 2 measurements") and tab.count(css(".option")) == 0
   expect tab.attribute("Max step height", "aria-invalid") == "true"
   tab.click("Max step height:")

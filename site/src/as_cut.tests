@@ -80,10 +80,7 @@ test "the one landing that keeps a taller step off both stringers' rises is foun
 }
 
 test "the deck reaches the back of the upper foot, where every rise is the same" {
-  tab = open_turn([])
-  tab.click(`1/8"`)
-  tab.type("Height between floors", "104 7/8")
-  tab.type("Landing flooring", "0")
+  tab = open_turn([("Height between floors", "104 7/8"), ("Landing flooring", "0")], tape: `1/8"`)
   expect card(tab, 15) == `11" deep | Landing at step 7 | Recommended`
   expect notches(tab, "upper")[0] == `6 1/8"` and upper_rises(tab) == [`7"`]
   expect deck_length(tab) == `49 1/8"`

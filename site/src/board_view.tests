@@ -1,5 +1,6 @@
 import test_tabs { BrowserTab, css, open_tab }
-import ./visits { corners, number, open_with_thick_treads }
+import ./samples { thick_treads }
+import ./visits { corners, number, open_straight }
 
 with test_tabs
 
@@ -32,9 +33,7 @@ test "on a phone, the lower end's figures are large, whole and apart for other s
     (`1/32"`, "Height between floors", "14 1/16"),
     (`1/32"`, "Height between floors", "21 1/16"),
   )
-  tab = open_tab("/")
-  tab.click(tape)
-  tab.type(label, text)
+  tab = open_straight([(label, text)], tape: tape)
   expect_readable_on_a_phone(tab, has_throat: tab.count(css(".cutting tbody tr")) > 2)
 }
 
@@ -57,15 +56,13 @@ fn notch_with_throat(tab: BrowserTab) -> Int? {
 
 test "the throat is drawn at the first notch, or at the second if the foot cuts that wood away" {
   expect notch_with_throat(open_tab("/")) == 1
-  tab = open_with_thick_treads()
+  tab = open_straight(thick_treads)
   expect tab.texts(css("#steps-14 .outcome, {throat}")) == ["Recommended", `5 1/8"`]
   expect notch_with_throat(tab) == 2
 }
 
 test "a stringer of two steps has no throat to draw" {
-  tab = open_tab("/")
-  tab.type("Height between floors", "14")
-  tab.type("Ceiling opening", "")
+  tab = open_straight([("Height between floors", "14"), ("Ceiling opening", "")])
   expect tab.texts(css("#steps-2 .outcome")) == ["Recommended"]
   expect tab.count(css(".lower-end .dimension")) == 3
 }
@@ -83,9 +80,10 @@ fn is_inside(outline: [(F64, F64)], x: F64, y: F64) -> Bool {
 
 test "the throat is drawn at the first notch where all of it is on the cut stringer, if any is" {
   set_time_limit(4m)
-  tab = open_tab("/")
-  tab.type("Ceiling opening", "")
-  tab.type("Height between floors", each("14", "21", "28", "42"))
+  tab = open_straight([
+    ("Ceiling opening", ""),
+    ("Height between floors", each("14", "21", "28", "42")),
+  ])
   for width in ["9 1/4", "11 1/4", "16", "24", "36"] {
     tab.type("Stringer width", width)
     for tread in ["0", "3", "6"] {
@@ -110,5 +108,5 @@ test "the throat is drawn at the first notch where all of it is on the cut strin
 
 test "on a phone, a throat that's at a later notch is still in the picture" {
   set_time_limit(2m)
-  expect_readable_on_a_phone(open_with_thick_treads())
+  expect_readable_on_a_phone(open_straight(thick_treads))
 }

@@ -150,9 +150,7 @@ test "with the landing at step 2, the lower stringer has one notch" {
 }
 
 test "a turn's deck and first notches in millimeters" {
-  tab = open_turn([])
-  tab.click("1 mm")
-  tab.type("Floor space", "2400")
+  tab = open_turn([("Floor space", "2400")], tape: "1 mm")
   expect tab.texts(css(".deck b"))[..3] == ["1497 mm", "900 mm", "1170 mm"]
   expect notches(tab, "lower")[0] == "167 mm" and notches(tab, "upper")[0] == "190 mm"
 }

@@ -1,6 +1,7 @@
 // The note on how little wood is left under a stringer's first tread.
 import test_tabs { BrowserTab, css, open_tab }
-import ./visits { card, open_turn, open_with_thick_treads }
+import ./samples { thick_treads }
+import ./visits { card, open_straight, open_turn }
 
 with test_tabs
 
@@ -18,7 +19,7 @@ test "the example has wood enough, on either tape" {
 }
 
 test "a low first notch gets a note, and the stair is still recommended" {
-  tab = open_with_thick_treads()
+  tab = open_straight(thick_treads)
   expect card(tab, 14) == `10" deep | Recommended`
   expect tab.texts(css(".chosen .sheet + .alert")) == [note(`1 9/16"`)]
   expect by_the_cut(tab, "only") == [note(`1 9/16"`)]
@@ -43,7 +44,7 @@ test "each of a turn's stringers has its own note, unless its first notch is as 
 }
 
 test "a stringer that can't be cut has no such note" {
-  tab = open_with_thick_treads()
+  tab = open_straight(thick_treads)
   tab.click(css("#steps-14"))
   expect tab.has_text(css("main"), "under the first tread")
   (label, text) = each(("Tread thickness", "8"), ("Stringer width", "5"))

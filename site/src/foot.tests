@@ -1,23 +1,11 @@
 // The limit on the length of the stringer's foot, as the page shows it.
-import test_tabs { BrowserTab, css, open_blank_tab, open_tab }
-import ./visits { rows }
+import test_tabs { css, open_blank_tab }
+import ./visits { card, open_straight, rows }
 
 with test_tabs
 
-fn open_in_flooring(thickness: Str) -> BrowserTab {
-  tab = open_tab("/")
-  tab.click("1 mm")
-  tab.type("Flooring below", thickness)
-  tab
-}
-
-// A step count's depth, and then what's said of it.
-fn card(tab: BrowserTab, count: Int) -> Text {
-  tab.texts(css("#steps-{count} :is(.size + .size, .outcome > *)")).join(" | ")
-}
-
 test "a stringer that would stand on a sliver isn't recommended" {
-  tab = open_in_flooring("220")
+  tab = open_straight([("Flooring below", "220")], tape: "1 mm")
   expect tab.is_visible("No stair fits")
   expect card(tab, 14) == "240 mm deep | Min foot length: 87 mm under"
   expect card(tab, 13)
@@ -27,23 +15,21 @@ test "a stringer that would stand on a sliver isn't recommended" {
 }
 
 test "in deep flooring, the steps are made shallower to lengthen the foot" {
-  tab = open_in_flooring("150")
+  tab = open_straight([("Flooring below", "150")], tape: "1 mm")
   expect card(tab, 14) == "256 mm deep | Recommended"
   expect card(tab, 13) == "240 mm deep | Min foot length: 6 mm under"
   expect rows(tab, ".checks").last() == "Min foot length | 90 mm | 90 mm | at the limit"
 }
 
 test "with a minimum of 0, any foot will do, but there has to be one" {
-  tab = open_in_flooring("220")
+  tab = open_straight([("Flooring below", "220")], tape: "1 mm")
   tab.type("Min foot length", "0")
   expect card(tab, 14) == "244 mm deep | Recommended"
   expect card(tab, 13) == "240 mm deep | Stringer foot: board too narrow"
 }
 
 test "in thin flooring, the steps are made deeper to lengthen the foot, if there's room" {
-  tab = open_tab("/")
-  tab.type("Min foot length", "9 1/2")
-  tab.type("Floor space", "140")
+  tab = open_straight([("Min foot length", "9 1/2"), ("Floor space", "140")])
   expect card(tab, 14) == `10 7/16" deep | Recommended`
   tab.type("Floor space", "135")
   expect tab.is_visible("No stair fits")

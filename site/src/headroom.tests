@@ -1,19 +1,14 @@
 // Headroom where the opening ends in front of the first nosing.
-import test_tabs { BrowserTab, css, open_tab }
-import ./visits { corners, number, open_house, rows }
+import test_tabs { css, open_tab }
+import ./visits { corners, number, open_house, open_straight, rows }
 
 with test_tabs
 
-// Twelve steps that are 10" deep have their first nosing 111 3/4" out.
-fn open_low_house(opening: Str) -> BrowserTab {
-  tab = open_tab("/")
-  tab.type("Height between floors", "91")
-  tab.type("Ceiling opening", opening)
-  tab
-}
+// This gives twelve steps that are 10" deep, with their first nosing 111 3/4" out.
+const low_house: (Str, Str) = ("Height between floors", "91")
 
 test "an opening that only just clears the first nosing leaves too little room to step off" {
-  tab = open_low_house("111 13/16")
+  tab = open_straight([low_house, ("Ceiling opening", "111 13/16")])
   expect tab.is_visible("No stair fits")
   tab.click(css("#steps-12"))
   expect tab.texts(css("output")) == [`10"`]
@@ -29,7 +24,7 @@ test "the headroom grows with the opening, until the line meets the floor" {
     ("121 1/8", `80"`, "Recommended"),
     ("121 3/4", `80 1/2"`, "Recommended"),
   )
-  tab = open_low_house(opening)
+  tab = open_straight([low_house, ("Ceiling opening", opening)])
   expect tab.is_visible("No stair fits") == (outcome != "Recommended")
   tab.click(css("#steps-12"))
   expect tab.texts(css("#steps-12 .outcome, .headroom, output"))
@@ -44,7 +39,7 @@ test "the millimeter example's opening ends over the line, 18 mm past the first 
 }
 
 test "the working says whether the line or the floor is under the end of the opening" {
-  tab = open_low_house("111 13/16")
+  tab = open_straight([low_house, ("Ceiling opening", "111 13/16")])
   expect tab.texts(css(".figures"))[5] == `80 1/2" − 7 9/16" = 72 15/16"`
   expect tab.texts(css(".reason"))[5].contains("The line runs on to the floor")
   tab.type("Ceiling opening", "121 3/4")

@@ -1,7 +1,7 @@
 // The page on an inch tape, which is how it opens. The figures were worked out apart from it.
-import test_tabs { BrowserTab, css, open_tab }
+import test_tabs { css, open_tab }
 import ./samples { example_marks }
-import ./visits { rows }
+import ./visits { open_straight, rows }
 
 with test_tabs
 
@@ -80,19 +80,16 @@ test "the example's marks and instructions" {
 }
 
 // Three open steps that rise 21 1/4, from paving that's 25/32 thicker than their treads.
-fn open_porch(tape: Str) -> BrowserTab {
-  tab = open_tab("/")
-  tab.click(tape)
-  tab.type("Height between floors", `1' 10"`)
-  tab.type("Flooring below", "1 1/2")
-  tab.type("Tread thickness", "23/32")
-  tab.type("Riser thickness", "0")
-  tab.type("Ceiling opening", "")
-  tab
-}
+const porch: [(Str, Str)] = [
+  ("Height between floors", `1' 10"`),
+  ("Flooring below", "1 1/2"),
+  ("Tread thickness", "23/32"),
+  ("Riser thickness", "0"),
+  ("Ceiling opening", ""),
+]
 
 test "porch steps are notched on eighths, though their treads are between two" {
-  expect rows(open_porch(`1/8"`), ".cutting") == [
+  expect rows(open_straight(porch, tape: `1/8"`), ".cutting") == [
     `1 | 4 1/4" | 7 7/8" | 0" | 7 3/32" | 7 3/32"`,
     `2 | 17 1/4" | 15" | 10 7/8" | 7 1/8" | 14 7/32"`,
     `3 | 30 1/4" | upper floor | 21 3/4" | 7 1/32" | 21 1/4"`,
@@ -100,7 +97,7 @@ test "porch steps are notched on eighths, though their treads are between two" {
 }
 
 test "the same porch steps, to a thirty-second" {
-  expect rows(open_porch(`1/32"`), ".cutting") == [
+  expect rows(open_straight(porch, tape: `1/32"`), ".cutting") == [
     `1 | 4 5/16" | 7 7/8" | 0" | 7 3/32" | 7 3/32"`,
     `2 | 17 1/4" | 14 31/32" | 10 27/32" | 7 3/32" | 14 3/16"`,
     `3 | 30 7/32" | upper floor | 21 11/16" | 7 1/16" | 21 1/4"`,
@@ -109,10 +106,9 @@ test "the same porch steps, to a thirty-second" {
 
 test "a clearance that keeps a limit between two marks isn't shown as under it" {
   // The example has 86.933 of headroom, 5.218 of throat and 9.395 of foot.
-  tab = open_tab("/")
-  tab.type("Min headroom", "86 29/32")
-  tab.type("Min throat", "132 mm")
-  tab.type("Min foot length", "9 25/64")
+  tab = open_straight([
+    ("Min headroom", "86 29/32"), ("Min throat", "132 mm"), ("Min foot length", "9 25/64"),
+  ])
   expect rows(tab, ".checks")[5..] == [
     `Min headroom | 86 29/32" | 86 29/32" | at the limit`,
     `Min throat | ≈5.197" | ≈5.197" | at the limit`,
@@ -125,15 +121,9 @@ test "a clearance that keeps a limit between two marks isn't shown as under it" 
   expect tab.texts(css(".figures"))[8].ends_with(` = 9 25/64"`)
 }
 
-fn open_with_metric_treads() -> BrowserTab {
-  tab = open_tab("/")
-  tab.type("Tread thickness", "27 mm")
-  tab.click(css("#steps-14"))
-  tab
-}
-
 test "with 27 mm treads, the marks and the sum of the steps are still in fractions" {
-  tab = open_with_metric_treads()
+  tab = open_straight([("Tread thickness", "27 mm")])
+  tab.click(css("#steps-14"))
   expect rows(tab, ".cutting")[..2] == [
     `1 | 4 3/16" | 6 15/16" | 0" | ≈7 1/2" | ≈7 1/2"`,
     `2 | 16 3/4" | 14 1/2" | 10" | 7 9/16" | ≈15 1/16"`,
@@ -156,7 +146,8 @@ test "no inch tape has a decimal in its marks or its sum, or the same figure twi
 }
 
 test "steps that only show the same figure aren't said to be the same" {
-  tab = open_with_metric_treads()
+  tab = open_straight([("Tread thickness", "27 mm")])
+  tab.click(css("#steps-14"))
   tab.type("Height between floors", "104.76")
   expect tab.texts(css(".figures"))[1] == `14 × ≈7 1/2" = ≈105"`
   expect tab.texts(css(".reason"))[1].ends_with(`no two steps differ by more than 1/16".`)
@@ -164,7 +155,8 @@ test "steps that only show the same figure aren't said to be the same" {
 
 test "the table of marks still fits a phone when its figures are approximate" {
   set_time_limit(2m)
-  tab = open_with_metric_treads()
+  tab = open_straight([("Tread thickness", "27 mm")])
+  tab.click(css("#steps-14"))
   tab.resize(390, 800)
   expect not tab.overflows_horizontally(css("html"))
   expect not tab.overflows_horizontally(css(".cutting .ledger"))

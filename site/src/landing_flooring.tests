@@ -6,10 +6,6 @@ import ./visits { answers, card, figure, link_from, notches, open_turn, rows }
 
 with test_tabs
 
-fn open_with_flooring(flooring: Str) -> BrowserTab {
-  open_turn([("Floor space", "10'"), ("Landing flooring", flooring)])
-}
-
 // Its height and its length.
 fn deck(tab: BrowserTab) -> (Text, Text) {
   sizes = tab.texts(css(".deck li b"))
@@ -20,7 +16,7 @@ fn deck(tab: BrowserTab) -> (Text, Text) {
 fn feet(tab: BrowserTab) -> List<Text> { answers(tab, "Foot") }
 
 test "1: thinner flooring raises the deck and lowers the upper notches, and a link has it too" {
-  sent = open_with_flooring("3/4")
+  sent = open_turn([("Floor space", "10'"), ("Landing flooring", "3/4")])
   tab = if each(false, true) { open_tab(link_from(sent), browser: "phone") } else { sent }
   expect tab.value("Landing flooring") == "3/4"
   expect card(tab, 15) == `10 7/8" deep | Landing at step 7 | Recommended`
@@ -44,7 +40,7 @@ test "2: no flooring isn't the same as a blank, which is the same as a tread" {
     ("", (`48 7/8"`, `47 11/16"`), `7"`),
     ("1", (`48 7/8"`, `47 11/16"`), `7"`),
   )
-  tab = open_with_flooring(flooring)
+  tab = open_turn([("Floor space", "10'"), ("Landing flooring", flooring)])
   expect card(tab, 15) == `10 7/8" deep | Landing at step 7 | Recommended`
   expect deck(tab) == (Text(size.0), Text(size.1)) and notches(tab, "upper")[0] == notch
 }
@@ -58,7 +54,7 @@ test "3: thin flooring lengthens the upper foot, so the steps needn't be deeper"
 }
 
 test "4: thick flooring shortens the upper foot, until no stair fits" {
-  tab = open_with_flooring("2")
+  tab = open_turn([("Floor space", "10'"), ("Landing flooring", "2")])
   tab.type("Min foot length", "9")
   expect tab.is_visible("No stair fits")
   expect card(tab, 15) == `10" deep | Landing at step 7 | Min foot length: 7/8" under`
@@ -66,10 +62,7 @@ test "4: thick flooring shortens the upper foot, until no stair fits" {
 }
 
 test "5: 18 mm of flooring in the millimeter example" {
-  tab = open_turn([])
-  tab.click("1 mm")
-  tab.type("Floor space", "2400")
-  tab.type("Landing flooring", "18")
+  tab = open_turn([("Floor space", "2400"), ("Landing flooring", "18")], tape: "1 mm")
   expect card(tab, 14) == "247 mm deep | Landing at step 8 | Recommended"
   expect deck(tab) == ("1511 mm", "1188 mm")
   expect notches(tab, "lower")[0] == "167 mm" and notches(tab, "upper")[0] == "176 mm"
@@ -89,7 +82,7 @@ test "6: flooring that's thicker than the treads, with open risers" {
 }
 
 test "7: flooring that's too thick or isn't a length is refused, but only for a turn" {
-  tab = open_with_flooring("3 1/8")
+  tab = open_turn([("Floor space", "10'"), ("Landing flooring", "3 1/8")])
   expect card(tab, 15).ends_with("Recommended") and deck(tab).0 == `46 3/4"`
   (text, message) =
     each(("3 1/4", `This has to be from 0" to 3 1/8".`), ("tile", "Enter a length, such as 3/4."))
@@ -128,7 +121,7 @@ test "it's blank in the example and in an older job or link, and stays so on ano
 }
 
 test "the flooring is still there after a reload" {
-  tab = open_with_flooring("3/4")
+  tab = open_turn([("Floor space", "10'"), ("Landing flooring", "3/4")])
   tab.reload()
   expect tab.value("Landing flooring") == "3/4" and deck(tab) == (`49 1/8"`, `48 1/16"`)
 }
@@ -139,7 +132,7 @@ test "the instructions name the flooring once it's entered, and then don't speak
     ("1", `Lay 1" of landing flooring on it, round the upper stringer, to make step 7.`),
     ("0", "With no landing flooring, its top is step 7."),
   )
-  tab = open_with_flooring(flooring)
+  tab = open_turn([("Floor space", "10'"), ("Landing flooring", flooring)])
   expect tab.has_text(css(".deck"), words)
   for old_words in ["tread stock", "boarding"] {
     expect tab.has_text(css("main"), old_words) == flooring.is_empty()
@@ -151,7 +144,7 @@ test "the instructions name the flooring once it's entered, and then don't speak
 test "built as printed, flooring that's between marks gives steps that are within a mark" {
   (tape, mark) = each((`1/8"`, inch / 8), (`1/16"`, inch / 16))
   (flooring, thickness) = each(("23/32", inch * 23 / 32), ("18 mm", 18 * mm))
-  tab = open_with_flooring(flooring)
+  tab = open_turn([("Floor space", "10'"), ("Landing flooring", flooring)])
   tab.click(tape)
   for landing in 5..=9 {
     tab.type("Landing", "{landing}")

@@ -1,17 +1,17 @@
 // Stock that's between the marks of an inch tape, as the page shows it.
-import test_tabs { BrowserTab, css, open_tab }
-import ./visits { open_turn, rows }
+import test_tabs { BrowserTab, css }
+import ./visits { open_straight, open_turn, rows }
 
 with test_tabs
 
+const metric_stock: [(Str, Str)] = [
+  ("Floor space", "10'"), ("Landing flooring", "18 mm"), ("Tread thickness", "27 mm"),
+]
+
 fn heights(tab: BrowserTab, count: Int) -> Text { tab.texts(css("#steps-{count} .size"))[0] }
 
-fn open_with_metric_stock() -> BrowserTab {
-  open_turn([("Floor space", "10'"), ("Landing flooring", "18 mm"), ("Tread thickness", "27 mm")])
-}
-
 test "the cards and the limits give step heights as marks, and the working keeps its decimals" {
-  tab = open_with_metric_stock()
+  tab = open_turn(metric_stock)
   expect heights(tab, 13) == `8 1/8 to ≈8 3/16" high`
   expect heights(tab, 14) == `≈7 1/2 to 7 9/16" high`
   tab.click(css("#steps-14"))
@@ -21,7 +21,7 @@ test "the cards and the limits give step heights as marks, and the working keeps
 }
 
 test "a step that's just over the maximum isn't rounded down to it" {
-  tab = open_with_metric_stock()
+  tab = open_turn(metric_stock)
   tab.type("Tread thickness", "1")
   tab.type("Height between floors", "108 1/4")
   tab.type("Min step height", "7 1/2")
@@ -47,17 +47,13 @@ test "a range is given once if its ends show the same figure, and never runs bac
     ("1", "13.74", `≈7" high`),
     ("23/32", "13.93", `7 3/32 to ≈7 1/8" high`),
   )
-  tab = open_tab("/")
-  tab.click(`1/8"`)
-  tab.type("Tread thickness", tread)
-  tab.type("Height between floors", height)
+  tab = open_straight([("Tread thickness", tread), ("Height between floors", height)], tape: `1/8"`)
   expect heights(tab, 2) == shown
 }
 
 test "the drawing gives a rise as a mark" {
   // The second of two steps is 7.26" high.
-  tab = open_tab("/")
-  tab.type("Height between floors", "14.26")
+  tab = open_straight([("Height between floors", "14.26")])
   expect tab.texts(css(".lower-end .dimension"))[2] == `≈7 1/4"`
 }
 
@@ -69,7 +65,7 @@ test "landing flooring that inches can't give exactly is given in millimeters" {
     (`1/8"`, "23/32", `23/32"`),
     ("1 mm", `23/32"`, "≈18.26 mm"),
   )
-  tab = open_with_metric_stock()
+  tab = open_turn(metric_stock)
   tab.click(tape)
   tab.type("Landing flooring", flooring)
   expect tab.has_text(css(".deck"), "Lay {shown} of landing flooring")

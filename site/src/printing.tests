@@ -1,7 +1,7 @@
 // The printed sheet, which is what goes to the saw. These run in Chromium, with its print styles.
 import test_tabs { BrowserTab, css, open_tab, wait }
-import ./samples { example_marks }
-import ./visits { open_house, open_turn, open_with_thick_treads, rows }
+import ./samples { example_marks, thick_treads }
+import ./visits { open_house, open_straight, open_turn, rows }
 
 with test_tabs
 
@@ -43,9 +43,7 @@ test "the sheet has every mark, limit and instruction, and no controls" {
 
 test "a tall flight in thirty-seconds, whose figures are the widest, fits the paper" {
   set_time_limit(2m)
-  tab = open_tab("/")
-  tab.click(`1/32"`)
-  tab.type("Height between floors", "300 1/32")
+  tab = open_straight([("Height between floors", "300 1/32")], tape: `1/32"`)
   on_screen = rows(tab, ".cutting")
   put_on_paper(tab)
   expect rows(tab, ".cutting") == on_screen and on_screen.size == 40
@@ -91,8 +89,7 @@ test "a depth that was slid too far keeps its warning, though the slider isn't p
 
 test "a stringer that misses the upper floor says so by the side view, and in the instructions" {
   set_time_limit(2m)
-  tab = open_tab("/")
-  tab.type("Upper floor depth", each("6 1/4", "7 3/4"))
+  tab = open_straight([("Upper floor depth", each("6 1/4", "7 3/4"))])
   put_on_paper(tab)
   expect tab.has_text(css(".chosen"), "needs a hanger board or a post")
   expect tab.has_text(css(".instructions"), "needs a hanger board or a post")
@@ -100,8 +97,7 @@ test "a stringer that misses the upper floor says so by the side view, and in th
 
 test "a stringer that barely meets the upper floor says so in both places too" {
   set_time_limit(2m)
-  tab = open_tab("/")
-  tab.type("Upper floor depth", each("7 13/16", "9 3/16"))
+  tab = open_straight([("Upper floor depth", each("7 13/16", "9 3/16"))])
   put_on_paper(tab)
   for place in [".chosen", ".instructions"] {
     expect tab.has_text(css(place), "The stringer barely meets the upper floor's edge")
@@ -110,7 +106,7 @@ test "a stringer that barely meets the upper floor says so in both places too" {
 
 test "the note on the wood under the first tread is by the side view, and in the instructions" {
   set_time_limit(2m)
-  tab = open_with_thick_treads()
+  tab = open_straight(thick_treads)
   put_on_paper(tab)
   for place in [".chosen", ".instructions"] {
     expect tab.has_text(css(place), `Only 1 9/16" of wood is left under the first tread.`)

@@ -60,6 +60,11 @@ pub fn turned_house_entries() -> Entries {
   entries
 }
 
+// These changes leave the example with a first notch that's only 1 9/16" high.
+pub const thick_treads: [(Str, Str)] = [
+  ("Tread thickness", "6"), ("Flooring below", "0"), ("Upper floor depth", "14"),
+]
+
 // The table of marks for the example that the page opens on.
 pub const example_marks: List<Text> = [
   `1 | 4 1/4" | 7" | 0" | 7 1/2" | 7 1/2"`,

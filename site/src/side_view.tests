@@ -1,5 +1,5 @@
 import test_tabs { BrowserTab, css, open_blank_tab, open_tab }
-import ./visits { corners, number, open_house, open_turn }
+import ./visits { corners, number, open_house, open_straight, open_turn }
 
 with test_tabs
 
@@ -97,8 +97,7 @@ fn overlap(tab: BrowserTab, selector: Str, other: Str) -> Bool {
 
 test "the end of a floor space that's overrun isn't drawn across the steps" {
   set_time_limit(2m)
-  tab = open_tab("/")
-  tab.type("Floor space", "110")
+  tab = open_straight([("Floor space", "110")])
   expect not overlap(tab, ".room-end > *", ".tread")
 }
 

@@ -1,6 +1,6 @@
 // Whether the stringer's top meets the edge of the upper floor.
 import test_tabs { BrowserTab, css, open_tab }
-import ./visits { open_house }
+import ./visits { open_house, open_straight }
 
 with test_tabs
 
@@ -22,8 +22,7 @@ test "the example's top cut is above the ceiling, and needs no hanger board" {
 test "a stringer that misses the upper floor says so, and is still recommended" {
   (floor_depth, count, depth, place) =
     each(("6 1/4", 15, `10 7/16"`, `1" below`), ("7 3/4", 14, `10"`, "level with"))
-  tab = open_tab("/")
-  tab.type("Upper floor depth", floor_depth)
+  tab = open_straight([("Upper floor depth", floor_depth)])
   expect tab.texts(css("#steps-{count} .outcome, output")) == ["Recommended", depth]
   expect tab.texts(css(".chosen .alert")) == [warning]
   expect placing(tab).ends_with("subfloor. That's {place} the ceiling. {warning}")
@@ -38,9 +37,7 @@ test "a stringer that barely meets the upper floor says so, and is still recomme
     ("1 mm", "240", "37 mm", true),
     ("1 mm", "241", "38 mm", false),
   )
-  tab = open_tab("/")
-  tab.click(tape)
-  tab.type("Upper floor depth", floor_depth)
+  tab = open_straight([("Upper floor depth", floor_depth)], tape: tape)
   expect tab.texts(css("#steps-14 .outcome")) == ["Recommended"]
   expect tab.texts(css(".chosen .alert")) == if is_barely { [caution] } else { [] }
   ending = if is_barely { " {caution}" } else { "" }
@@ -48,9 +45,7 @@ test "a stringer that barely meets the upper floor says so, and is still recomme
 }
 
 test "with no ceiling, the carpenter is told to check the edge" {
-  tab = open_tab("/")
-  tab.type("Upper floor depth", each("6 1/4", "7 13/16"))
-  tab.type("Ceiling opening", "")
+  tab = open_straight([("Upper floor depth", each("6 1/4", "7 13/16")), ("Ceiling opening", "")])
   expect placing(tab)
     .ends_with("subfloor. Check that the upper floor's edge reaches down to the stringer.")
   expect not placing(tab).contains("ceiling") and not tab.screen().contains("hanger board")

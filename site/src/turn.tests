@@ -71,9 +71,7 @@ test "the upper stringer's foot can decide the depth" {
 }
 
 test "the millimeter example turns in 2400 of floor" {
-  tab = open_turn([])
-  tab.click("1 mm")
-  tab.type("Floor space", "2400")
+  tab = open_turn([("Floor space", "2400")], tape: "1 mm")
   expect card(tab, 14) == "247 mm deep | Landing at step 8 | Recommended"
   expect figure(tab, "Floor space") == "2167 mm" and figure(tab, "Side space") == "2661 mm"
   expect figure(tab, "Min headroom") == "2000 mm"

@@ -3,28 +3,31 @@ import json
 import test_tabs { BrowserTab, css, open_blank_tab, open_tab }
 import ./samples { house_entries }
 
+// Opens the example on a tape, and types each text into the field with that label.
+pub fn open_straight(changes: [(Str, Str)], tape: Str? = none) -> BrowserTab {
+  tab = open_tab("/")
+  fill_in(tab, changes, tape)
+  tab
+}
+
+// The same, with a left turn.
+pub fn open_turn(changes: [(Str, Str)], tape: Str? = none) -> BrowserTab {
+  tab = open_tab("/")
+  tab.click("Turn left")
+  fill_in(tab, changes, tape)
+  tab
+}
+
+fn fill_in(tab: BrowserTab, changes: [(Str, Str)], tape: Str?) {
+  if tape is some(label) { tab.click(label) }
+  for (label, text) in changes { tab.type(label, text) }
+}
+
 // Opens the page with the house from samples.tests already entered.
 pub fn open_house() -> BrowserTab {
   tab = open_blank_tab()
   tab.store(:local, "stairs-that-fit", "\{\"entries\": {json.encode(house_entries())}}")
   tab.visit("/")
-  tab
-}
-
-// Opens the example with a left turn, and types each text into the field with that label.
-pub fn open_turn(changes: [(Str, Str)]) -> BrowserTab {
-  tab = open_tab("/")
-  tab.click("Turn left")
-  for (label, text) in changes { tab.type(label, text) }
-  tab
-}
-
-// The example, with a first notch that's only 1 9/16" high.
-pub fn open_with_thick_treads() -> BrowserTab {
-  tab = open_tab("/")
-  tab.type("Tread thickness", "6")
-  tab.type("Flooring below", "0")
-  tab.type("Upper floor depth", "14")
   tab
 }
 

@@ -1,5 +1,5 @@
 import test_tabs { BrowserTab, css, open_tab }
-import ./visits { open_house, open_turn }
+import ./visits { open_house, open_straight, open_turn }
 
 with test_tabs
 
@@ -45,9 +45,7 @@ test "the foot is worked from the step that makes it shortest, unless it's the w
     ("Height between floors", "352", "1 × 240 mm = 240 mm"),
     ("Tread thickness", "400", "0 mm"),
   )
-  tab = open_tab("/")
-  tab.click("1 mm")
-  tab.type(label, text)
+  tab = open_straight([(label, text)], tape: "1 mm")
   expect tab.texts(css(".figures")).last() == figures
 }
 
