@@ -1,6 +1,6 @@
 // Each stringer is judged as it's cut, as the page shows it. The figures are the owner's.
-import test_tabs { BrowserTab, css }
-import ./visits { answers, card, notches, open_turn }
+import test_tabs { css }
+import ./visits { answers, card, column, deck, notches, open_turn }
 
 with test_tabs
 
@@ -68,7 +68,7 @@ test "a taller first step doesn't count as one of the rises" {
   expect notches(tab, "upper")[0] == `6 7/8"`
   expect answers(tab, "Foot length, upper") == [`10 3/8"`]
   expect answers(tab, "Throat, upper") == [`5 3/8"`]
-  expect deck_length(tab) == `48 3/16"`
+  expect deck(tab).length == `48 3/16"`
 }
 
 test "the one landing that keeps a taller step off both stringers' rises is found" {
@@ -82,29 +82,19 @@ test "the one landing that keeps a taller step off both stringers' rises is foun
 test "the deck reaches the back of the upper foot, where every rise is the same" {
   tab = open_turn([("Height between floors", "104 7/8"), ("Landing flooring", "0")], tape: `1/8"`)
   expect card(tab, 15) == `11" deep | Landing at step 7 | Recommended`
-  expect notches(tab, "upper")[0] == `6 1/8"` and upper_rises(tab) == [`7"`]
-  expect deck_length(tab) == `49 1/8"`
+  expect notches(tab, "upper")[0] == `6 1/8"`
+  expect column(tab, ".flight-upper", "Step height")[1..] == List.filled(7, Text(`7"`))
+  expect deck(tab).length == `49 1/8"`
 }
 
 test "where the rises differ, the deck is for the longest foot, and the limit for the shortest" {
   tab = open_turn([("Floor space", "10'"), ("Landing flooring", "0")])
-  expect upper_rises(tab) == [`7 1/16"`, `7"`]
+  expect column(tab, ".flight-upper", "Step height")[1..]
+    == List.filled(6, Text(`7 1/16"`)) + [`7"`]
   expect answers(tab, "Foot length, upper") == [`11 3/8"`]
-  expect deck_length(tab) == `49 1/4"`
+  expect deck(tab).length == `49 1/4"`
   expect tab.texts(css(".figures")).last() == `36" + 3/4" + 1" + 11 1/2" = 49 1/4"`
   reasons = tab.texts(css(".reason"))
   expect reasons[12].contains("Your limit takes the shortest foot")
   expect reasons[14].contains("The deck takes the longest foot")
-}
-
-fn deck_length(tab: BrowserTab) -> Text { tab.texts(css(".deck li b"))[2] }
-
-// Each once, from the bottom up.
-fn upper_rises(tab: BrowserTab) -> List<Text> {
-  var rises = List<Text>()
-  for rise in tab.texts(css(".flight-upper tbody tr > :nth-child(5)"))[1..] {
-    rises.push_unique(rise)
-  }
-
-  rises
 }

@@ -1,8 +1,9 @@
-import test_tabs { BrowserTab, css }
-import ./reading { read_length }
+import test_tabs { css }
 import ./samples { house }
 import ./tape { mm }
-import ./visits { corners, notches, number, open_house, open_turn, rows }
+import ./visits {
+  DeckSize, column, corners, deck, lengths, notches, number, open_house, open_turn, rows,
+}
 
 with test_tabs
 
@@ -92,19 +93,14 @@ test "a stringer that's placed as instructed gives the top step that's in the ta
   tab.type("Tread thickness", "{tread_thickness}")
   tab.type("Riser thickness", "{riser}")
 
-  gap = lengths(tab, ".instructions b")[4]
+  sizes = lengths(tab.texts(css(".instructions b")))
+  gap = sizes[4]
   top_cut = if tab.has_text(css(".instructions"), "above the top") { gap } else { -gap }
-  expect lengths(tab, ".cutting tbody tr > :nth-child(5)").last()
+  expect lengths(column(tab, ".cutting", "Step height")).last()
     == (upper_flooring - tread_thickness) * mm - top_cut
 
   // Its top tread is as deep as the rest if the floor's nosing stands out as far as theirs do.
-  expect lengths(tab, ".instructions b").last() == Int(riser) * mm + house.nosing
-}
-
-fn lengths(tab: BrowserTab, selector: Str) -> List<Int> {
-  tab.texts(css(selector)).map(text => {
-    Int(read_length(text, :millimeters) else panic("{text} can't be measured"))
-  })
+  expect sizes.last() == Int(riser) * mm + house.nosing
 }
 
 test "the instructions say where the upper floor's nosing goes" {
@@ -145,13 +141,13 @@ test "a turn has a deck, and marks and instructions for each stringer" {
 
 test "with the landing at step 2, the lower stringer has one notch" {
   tab = open_turn([("Side opening", "36"), ("Min headroom", "79")])
-  expect tab.texts(css(".deck b"))[0] == `14 9/16"`
+  expect deck(tab).height == `14 9/16"`
   expect notches(tab, "lower") == [`7"`, "landing"]
 }
 
 test "a turn's deck and first notches in millimeters" {
   tab = open_turn([("Floor space", "2400")], tape: "1 mm")
-  expect tab.texts(css(".deck b"))[..3] == ["1497 mm", "900 mm", "1170 mm"]
+  expect deck(tab) == DeckSize { height: "1497 mm", width: "900 mm", length: "1170 mm" }
   expect notches(tab, "lower")[0] == "167 mm" and notches(tab, "upper")[0] == "190 mm"
 }
 
@@ -162,7 +158,7 @@ test "the deck for a turn with open risers" {
     ("Riser thickness", "0"),
     ("Floor space", "60"),
   ])
-  expect tab.texts(css(".deck b"))[..3] == [`20 5/8"`, `36"`, `46 7/8"`]
+  expect deck(tab) == DeckSize { height: `20 5/8"`, width: `36"`, length: `46 7/8"` }
 }
 
 test "only the upper stringer can need a hanger board, and the lower one checks the deck's edge" {
@@ -176,6 +172,6 @@ test "only the upper stringer can need a hanger board, and the lower one checks 
 
 test "a stringer that can't be cut has no marks, and the other's come with a warning" {
   tab = open_turn([("Tread thickness", "9")])
-  expect notches(tab, "lower").is_empty() and not notches(tab, "upper").is_empty()
+  expect tab.count(css(".flight-lower tbody tr")) == 0 and not notches(tab, "upper").is_empty()
   expect tab.has_text(css(".flight-upper .alert"), "Stringer foot: tread too thick.")
 }

@@ -1,16 +1,11 @@
 // A landing with its own flooring, as the page shows it. The numbered cases are the owner's.
 import test_tabs { BrowserTab, css, open_blank_tab, open_tab }
-import ./reading { read_length }
 import ./tape { inch, mm }
-import ./visits { answers, card, figure, link_from, notches, open_turn, rows }
+import ./visits {
+  answers, card, deck, figure, length, link_from, notch_lengths, notches, open_turn, rows,
+}
 
 with test_tabs
-
-// Its height and its length.
-fn deck(tab: BrowserTab) -> (Text, Text) {
-  sizes = tab.texts(css(".deck li b"))
-  (sizes[0], sizes[2])
-}
 
 // The lower stringer's, and then the upper's.
 fn feet(tab: BrowserTab) -> List<Text> { answers(tab, "Foot") }
@@ -21,7 +16,7 @@ test "1: thinner flooring raises the deck and lowers the upper notches, and a li
   expect tab.value("Landing flooring") == "3/4"
   expect card(tab, 15) == `10 7/8" deep | Landing at step 7 | Recommended`
   expect figure(tab, "Min headroom") == `83 7/16"`
-  expect deck(tab) == (`49 1/8"`, `48 1/16"`)
+  expect deck(tab).height == `49 1/8"` and deck(tab).length == `48 1/16"`
   upper = rows(tab, ".flight-upper")
   expect upper[0] == `8 | 3 11/16" | 6 3/4" | 0" | 7" | 56 3/8"`
   expect notches(tab, "upper")[6] == `49 1/8"` and upper[7].starts_with(`15 | 94 3/8" |`)
@@ -35,14 +30,15 @@ test "1: thinner flooring raises the deck and lowers the upper notches, and a li
 }
 
 test "2: no flooring isn't the same as a blank, which is the same as a tread" {
-  (flooring, size, notch) = each(
-    ("0", (`49 7/8"`, `49 1/4"`), `6"`),
-    ("", (`48 7/8"`, `47 11/16"`), `7"`),
-    ("1", (`48 7/8"`, `47 11/16"`), `7"`),
+  (flooring, height, long, notch) = each(
+    ("0", `49 7/8"`, `49 1/4"`, `6"`),
+    ("", `48 7/8"`, `47 11/16"`, `7"`),
+    ("1", `48 7/8"`, `47 11/16"`, `7"`),
   )
   tab = open_turn([("Floor space", "10'"), ("Landing flooring", flooring)])
   expect card(tab, 15) == `10 7/8" deep | Landing at step 7 | Recommended`
-  expect deck(tab) == (Text(size.0), Text(size.1)) and notches(tab, "upper")[0] == notch
+  expect deck(tab).height == height and deck(tab).length == long
+  expect notches(tab, "upper")[0] == notch
 }
 
 test "3: thin flooring lengthens the upper foot, so the steps needn't be deeper" {
@@ -64,7 +60,7 @@ test "4: thick flooring shortens the upper foot, until no stair fits" {
 test "5: 18 mm of flooring in the millimeter example" {
   tab = open_turn([("Floor space", "2400"), ("Landing flooring", "18")], tape: "1 mm")
   expect card(tab, 14) == "247 mm deep | Landing at step 8 | Recommended"
-  expect deck(tab) == ("1511 mm", "1188 mm")
+  expect deck(tab).height == "1511 mm" and deck(tab).length == "1188 mm"
   expect notches(tab, "lower")[0] == "167 mm" and notches(tab, "upper")[0] == "176 mm"
 }
 
@@ -77,13 +73,13 @@ test "6: flooring that's thicker than the treads, with open risers" {
     ("Landing flooring", "1 1/2"),
   ])
   expect card(tab, 6) == `10 15/16" deep | Landing at step 3 | Recommended`
-  expect deck(tab) == (`20 1/8"`, `46 1/16"`)
+  expect deck(tab).height == `20 1/8"` and deck(tab).length == `46 1/16"`
   expect notches(tab, "upper") == [`7 9/16"`, `14 5/8"`, "upper floor"]
 }
 
 test "7: flooring that's too thick or isn't a length is refused, but only for a turn" {
   tab = open_turn([("Floor space", "10'"), ("Landing flooring", "3 1/8")])
-  expect card(tab, 15).ends_with("Recommended") and deck(tab).0 == `46 3/4"`
+  expect card(tab, 15).ends_with("Recommended") and deck(tab).height == `46 3/4"`
   (text, message) =
     each(("3 1/4", `This has to be from 0" to 3 1/8".`), ("tile", "Enter a length, such as 3/4."))
   tab.type("Landing flooring", text)
@@ -102,12 +98,12 @@ test "it's blank in the example and in an older job or link, and stays so on ano
     "saved" => {
       tab.store(:local, "stairs-that-fit", older)
       tab.visit("/")
-      expect deck(tab) == (`48 7/8"`, `47 11/16"`)
+      expect deck(tab).height == `48 7/8"` and deck(tab).length == `47 11/16"`
     }
     else => {
       link: Href = "/?job={older}"
       tab.visit("{link}")
-      expect deck(tab) == (`48 7/8"`, `47 11/16"`)
+      expect deck(tab).height == `48 7/8"` and deck(tab).length == `47 11/16"`
     }
   }
 
@@ -123,7 +119,8 @@ test "it's blank in the example and in an older job or link, and stays so on ano
 test "the flooring is still there after a reload" {
   tab = open_turn([("Floor space", "10'"), ("Landing flooring", "3/4")])
   tab.reload()
-  expect tab.value("Landing flooring") == "3/4" and deck(tab) == (`49 1/8"`, `48 1/16"`)
+  expect tab.value("Landing flooring") == "3/4"
+  expect deck(tab).height == `49 1/8"` and deck(tab).length == `48 1/16"`
 }
 
 test "the instructions name the flooring once it's entered, and then don't speak of tread stock" {
@@ -148,8 +145,8 @@ test "built as printed, flooring that's between marks gives steps that are withi
   tab.click(tape)
   for landing in 5..=9 {
     tab.type("Landing", "{landing}")
-    height = lengths([deck(tab).0])[0]
-    cuts = lengths(notches(tab, "lower")) + lengths(notches(tab, "upper")).map(it => height + it)
+    height = length(deck(tab).height)
+    cuts = notch_lengths(tab, "lower") + notch_lengths(tab, "upper").map(it => height + it)
     expect height % mark == 0 and cuts.all(cut => cut % mark == 0)
 
     // From the subfloor. The treads are 1" thick.
@@ -158,8 +155,4 @@ test "built as printed, flooring that's between marks gives steps that are withi
     steps = List.filled_by(surfaces.size - 1, below => surfaces[below + 1] - surfaces[below])
     expect steps.size == 15 and steps.all(a => steps.all(b => a - b <= mark))
   }
-}
-
-fn lengths(texts: [Text]) -> List<Int> {
-  texts.filter_map(text => Int(try read_length(text, :inches)))
 }

@@ -1,6 +1,7 @@
 // Whether the stringer's top meets the edge of the upper floor.
 import test_tabs { BrowserTab, css, open_tab }
-import ./visits { open_house, open_straight }
+import ./tape { mm }
+import ./visits { notch_lengths, open_house, open_straight }
 
 with test_tabs
 
@@ -51,12 +52,6 @@ test "with no ceiling, the carpenter is told to check the edge" {
   expect not placing(tab).contains("ceiling") and not tab.screen().contains("hanger board")
 }
 
-// The top notch in the table of marks, in millimeters above the lower subfloor.
-fn top_notch(tab: BrowserTab) -> Int {
-  cell = tab.texts(css(".cutting tbody tr:nth-last-child(2) > :nth-child(3)"))[0]
-  cell.strip_suffix(" mm")?.to_int() else panic("{cell} can't be measured")
-}
-
 test "there's a warning just when the top notch is no higher than the ceiling, or barely higher" {
   set_time_limit(2m)
   tab = open_house()
@@ -66,7 +61,7 @@ test "there's a warning just when the top notch is no higher than the ceiling, o
   for gap in [-50, -1, 0, 1, 37, 38, 50] {
     // With a count picked, the notches stay where they are as the ceiling moves.
     tab.click(css(".option:last-child"))
-    ceiling = top_notch(tab) - gap
+    ceiling = (notch_lengths(tab, "only").last() else panic("there's no notch")) / mm - gap
     tab.type("Upper floor depth", "{2690 - ceiling}")
     place = if gap >= 38 {
       "{gap} mm above the ceiling."
@@ -79,7 +74,8 @@ test "there's a warning just when the top notch is no higher than the ceiling, o
     }
 
     expect placing(tab).ends_with("That's {place}")
-    expect tab.has_text(css(".chosen"), warning) == (top_notch(tab) <= ceiling)
-    expect tab.has_text(css(".chosen"), caution) == (ceiling < top_notch(tab) < ceiling + 38)
+    expect notch_lengths(tab, "only").last() == (ceiling + gap) * mm
+    expect tab.has_text(css(".chosen"), warning) == (gap <= 0)
+    expect tab.has_text(css(".chosen"), caution) == (0 < gap < 38)
   }
 }

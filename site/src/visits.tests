@@ -1,6 +1,7 @@
 // Helpers for the page tests.
 import json
 import test_tabs { BrowserTab, css, open_blank_tab, open_tab }
+import ./reading { read_length }
 import ./samples { house_entries }
 
 // Opens the example on a tape, and types each text into the field with that label.
@@ -58,9 +59,46 @@ pub fn card(tab: BrowserTab, count: Int) -> Text {
   tab.texts(css("#steps-{count} :is(.size + .size, .outcome > *)")).join(" | ")
 }
 
+// Each row of a table, with bars between its cells.
+pub fn rows(tab: BrowserTab, section: Str) -> List<Text> {
+  cells = tab.texts(css("{section} tbody tr > *"))
+  width = tab.count(css("{section} thead th"))
+  List.filled_by(cells.size / width, row => cells[row * width..(row + 1) * width].join(" | "))
+}
+
+// The cells under one of a table's headings.
+pub fn column(tab: BrowserTab, section: Str, heading: Str) -> List<Text> {
+  index = tab.texts(css("{section} thead th")).find(heading) else panic("{heading} is no heading")
+  tab.texts(css("{section} tbody tr > :nth-child({index + 1})"))
+}
+
 // The chosen stair's figure in the table of limits.
 pub fn figure(tab: BrowserTab, limit: Str) -> Text? {
-  (try rows(tab, ".checks").first_where(row => row.starts_with(limit))).split_text(" | ").list()[2]
+  column(tab, ".checks", "This stair")[try column(tab, ".checks", "Limit").find(limit)]
+}
+
+// The notch heights of the "only", "lower" or "upper" flight, and then where it arrives.
+pub fn notches(tab: BrowserTab, flight: Str) -> List<Text> {
+  column(tab, ".flight-{flight}", "Notch height")
+}
+
+pub fn notch_lengths(tab: BrowserTab, flight: Str) -> List<Int> {
+  cells = notches(tab, flight)
+  lengths(cells[..cells.size - 1])
+}
+
+// Whatever the page shows has its unit, so the one that's given here makes no difference.
+pub fn length(shown: Str) -> Int {
+  read_length(shown, :inches) else panic("{shown} can't be measured")
+}
+
+pub fn lengths(shown: [Text]) -> List<Int> { shown.map(text => length(text)) }
+
+pub data DeckSize { height: Text, width: Text, length: Text }
+
+pub fn deck(tab: BrowserTab) -> DeckSize {
+  [height, width, long, ..] = tab.texts(css(".deck li b")) else panic("there's no deck")
+  DeckSize { height, width, length: long }
 }
 
 // What each sum in the working comes to, if its title starts like this.
@@ -69,15 +107,4 @@ pub fn answers(tab: BrowserTab, title: Str) -> List<Text> {
   sums
     .filter(sum => sum[0].starts_with(title))
     .filter_map(sum => Text(try sum[1].cut_text(" = ").1))
-}
-
-pub fn notches(tab: BrowserTab, flight: Str) -> List<Text> {
-  tab.texts(css(".flight-{flight} tbody tr > :nth-child(3)"))
-}
-
-// Each row of a table, with bars between its cells.
-pub fn rows(tab: BrowserTab, selector: Str) -> List<Text> {
-  cells = tab.texts(css("{selector} tbody tr > *"))
-  width = tab.count(css("{selector} thead th"))
-  List.filled_by(cells.size / width, row => cells[row * width..(row + 1) * width].join(" | "))
 }

@@ -2,14 +2,14 @@
 import test_tabs { BrowserTab, css, open_tab }
 import ./job { Job }
 import ./model { Model, all_that_fit }
-import ./reading { read_length }
 import ./tape { Tape }
 import ./variations { Flight, Variation }
+import ./visits { column, deck, length, lengths, notch_lengths }
 
 with test_tabs
 
 fn enter(tab: BrowserTab, job: Job) {
-  var lengths: List<(Str, Int)> = [
+  var entered: List<(Str, Int)> = [
     ("Height between floors", job.lower_flooring + job.rise - job.upper_flooring),
     ("Flooring below", job.lower_flooring),
     ("Flooring above", job.upper_flooring),
@@ -26,28 +26,22 @@ fn enter(tab: BrowserTab, job: Job) {
     ("Max step depth", job.max_depth),
   ]
   if job.ceiling is some(ceiling) {
-    lengths.push(("Ceiling opening", ceiling.opening))
-    lengths.push(("Upper floor depth", ceiling.thickness))
-    lengths.push(("Min headroom", ceiling.min_headroom))
+    entered.push(("Ceiling opening", ceiling.opening))
+    entered.push(("Upper floor depth", ceiling.thickness))
+    entered.push(("Min headroom", ceiling.min_headroom))
   } else {
     tab.type("Ceiling opening", "")
   }
 
   if job.turn is some(turn) {
     tab.click(if turn.goes_left { "Turn left" } else { "Turn right" })
-    lengths.push(("Stair width", turn.width))
-    lengths.push(("Side space", turn.side_room))
-    if turn.flooring is some(flooring) { lengths.push(("Landing flooring", flooring)) }
-    if job.ceiling is not none { lengths.push(("Side opening", turn.side_opening)) }
+    entered.push(("Stair width", turn.width))
+    entered.push(("Side space", turn.side_room))
+    if turn.flooring is some(flooring) { entered.push(("Landing flooring", flooring)) }
+    if job.ceiling is not none { entered.push(("Side opening", turn.side_opening)) }
   }
 
-  for (label, length) in lengths { tab.type(label, job.tape.show(length)) }
-}
-
-// The lengths in one column of a table, counting from 1.
-fn column(tab: BrowserTab, section: Str, number: Int) -> List<Int> {
-  cells = tab.texts(css("{section} tbody tr > :nth-child({number})"))
-  cells.filter_map(text => Int(try read_length(text, :inches)))
+  for (label, size) in entered { tab.type(label, job.tape.show(size)) }
 }
 
 fn expect_to_show(tab: BrowserTab, model: Model) {
@@ -60,13 +54,14 @@ fn expect_to_show(tab: BrowserTab, model: Model) {
     == model.is_thin_under_first_tread()
   expect tab.has_text(css(".instructions"), "hanger board") == model.needs_hanger()
   expect tab.has_text(css(".instructions"), "stringer misses") == model.ends_under_ceiling()
-  treads = column(tab, ".cutting", 3).map(notch => notch + job.tread_thickness)
+  treads = notch_lengths(tab, "only").map(notch => notch + job.tread_thickness)
   expect treads == model.surfaces[1..count]
-  expect column(tab, ".cutting", 4) == List.filled_by(count, index => index * model.depth)
+  expect lengths(column(tab, ".cutting", "Run"))
+    == List.filled_by(count, index => index * model.depth)
 
   var clearances: List<F64> = [model.throat(), model.foot_length()]
   if job.ceiling is some(ceiling) { clearances.insert(0, model.headroom(ceiling)) }
-  expect column(tab, ".checks", 3)[5..]
+  expect lengths(column(tab, ".checks", "This stair"))[5..]
     == clearances.map(exact => exact.floor().to_int_clamped() / job.tape.mark * job.tape.mark)
 }
 
@@ -119,12 +114,11 @@ test "a turn that's built from the page's deck and marks is the model's best" {
   enter(tab, job)
   expect tab.texts(css("#steps-{best.count()} .outcome")) == ["Recommended"]
   expect tab.count(css(".alert.danger, .checks .danger, .broken")) == 0
-  expect column(tab, ".checks", 3)[4..6] == best.spaces()
+  expect lengths(column(tab, ".checks", "This stair"))[4..6] == best.spaces()
 
-  deck =
-    Int(read_length(tab.texts(css(".deck b"))[0], :inches) else panic("the deck has no height"))
-  built = column(tab, ".flight-lower", 3).map(notch => notch + job.tread_thickness)
-    + [deck + (job.turn?.flooring else job.tread_thickness)]
-    + column(tab, ".flight-upper", 3).map(notch => deck + notch + job.tread_thickness)
+  base = length(deck(tab).height)
+  built = notch_lengths(tab, "lower").map(notch => notch + job.tread_thickness)
+    + [base + (job.turn?.flooring else job.tread_thickness)]
+    + notch_lengths(tab, "upper").map(notch => base + notch + job.tread_thickness)
   expect built == best.surfaces[1..best.count()]
 }
