@@ -1,6 +1,6 @@
 // Each stringer is judged as it's cut, as the page shows it. The figures are the owner's.
 import test_tabs { css }
-import ./visits { answers, card, column, deck, notches, open_turn }
+import ./visits { answers, card, column, deck, notches, open_turn, sum }
 
 with test_tabs
 
@@ -93,8 +93,7 @@ test "where the rises differ, the deck is for the longest foot, and the limit fo
     == List.filled(6, Text(`7 1/16"`)) + [`7"`]
   expect answers(tab, "Foot length, upper") == [`11 3/8"`]
   expect deck(tab).length == `49 1/4"`
-  expect tab.texts(css(".figures")).last() == `36" + 3/4" + 1" + 11 1/2" = 49 1/4"`
-  reasons = tab.texts(css(".reason"))
-  expect reasons[12].contains("Your limit takes the shortest foot")
-  expect reasons[14].contains("The deck takes the longest foot")
+  expect sum(tab, "Deck length").figures == `36" + 3/4" + 1" + 11 1/2" = 49 1/4"`
+  expect sum(tab, "Foot length, upper flight").reason.contains("Your limit takes the shortest foot")
+  expect sum(tab, "Deck length").reason.contains("The deck takes the longest foot")
 }

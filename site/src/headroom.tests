@@ -1,6 +1,6 @@
 // Headroom where the opening ends in front of the first nosing.
 import test_tabs { css, open_tab }
-import ./visits { corners, number, open_house, open_straight, rows }
+import ./visits { corners, number, open_house, open_straight, rows, sum }
 
 with test_tabs
 
@@ -40,11 +40,11 @@ test "the millimeter example's opening ends over the line, 18 mm past the first 
 
 test "the working says whether the line or the floor is under the end of the opening" {
   tab = open_straight([low_house, ("Ceiling opening", "111 13/16")])
-  expect tab.texts(css(".figures"))[5] == `80 1/2" − 7 9/16" = 72 15/16"`
-  expect tab.texts(css(".reason"))[5].contains("The line runs on to the floor")
+  expect sum(tab, "Tightest headroom").figures == `80 1/2" − 7 9/16" = 72 15/16"`
+  expect sum(tab, "Tightest headroom").reason.contains("The line runs on to the floor")
   tab.type("Ceiling opening", "121 3/4")
-  expect tab.texts(css(".figures"))[5] == `80 1/2" − 0" = 80 1/2"`
-  expect tab.texts(css(".reason"))[5].contains("only over the floor")
+  expect sum(tab, "Tightest headroom").figures == `80 1/2" − 0" = 80 1/2"`
+  expect sum(tab, "Tightest headroom").reason.contains("only over the floor")
 }
 
 test "the band and the marker follow the line down to the floor, and then the floor" {

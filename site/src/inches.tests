@@ -1,7 +1,7 @@
 // The page on an inch tape, which is how it opens. The figures were worked out apart from it.
 import test_tabs { css, open_tab }
 import ./samples { example_marks }
-import ./visits { open_straight, rows }
+import ./visits { open_straight, rows, sum }
 
 with test_tabs
 
@@ -116,9 +116,9 @@ test "a clearance that keeps a limit between two marks isn't shown as under it" 
   ]
   expect tab.texts(css(".headroom")) == [`86 29/32" headroom`]
   expect tab.texts(css(".board-view .dimension"))[3] == `≈5.197"`
-  expect tab.texts(css(".figures"))[5] == `95" − 8 3/32" = 86 29/32"`
-  expect tab.texts(css(".figures"))[7] == `11 1/4" − ≈6.053" = ≈5.197"`
-  expect tab.texts(css(".figures"))[8].ends_with(` = 9 25/64"`)
+  expect sum(tab, "Tightest headroom").figures == `95" − 8 3/32" = 86 29/32"`
+  expect sum(tab, "Throat").figures == `11 1/4" − ≈6.053" = ≈5.197"`
+  expect sum(tab, "Foot length").figures.ends_with(` = 9 25/64"`)
 }
 
 test "with 27 mm treads, the marks and the sum of the steps are still in fractions" {
@@ -130,17 +130,17 @@ test "with 27 mm treads, the marks and the sum of the steps are still in fractio
   ]
 
   // In each term, just one of the steps is off its mark.
-  expect tab.texts(css(".figures"))[1] == `2 × ≈7 1/2" + 12 × ≈7 9/16" = 105 3/4"`
+  expect sum(tab, "Step heights").figures == `2 × ≈7 1/2" + 12 × ≈7 9/16" = 105 3/4"`
 }
 
 test "no inch tape has a decimal in its marks or its sum, or the same figure twice in the sum" {
   tab = open_tab("/")
   tab.click(each(`1/8"`, `1/16"`, `1/32"`))
   tab.type(each("Tread thickness", "Flooring below", "Flooring above"), each("18 mm", "1.1"))
-  sum = tab.texts(css(".figures"))[1]
-  expect sum.contains("≈") and not sum.contains(".")
+  shown = sum(tab, "Step heights").figures
+  expect shown.contains("≈") and not shown.contains(".")
   expect tab.has_text(css(".cutting tbody"), "≈") and not tab.has_text(css(".cutting tbody"), ".")
-  terms = sum.cut_text(" = ").0.replace("≈", "")
+  terms = shown.cut_text(" = ").0.replace("≈", "")
   figures = terms.split_text(" + ").list().map(term => term.cut_text(" × ").1)
   expect figures.all(figure => figures.count(other => other == figure) == 1)
 }
@@ -149,8 +149,8 @@ test "steps that only show the same figure aren't said to be the same" {
   tab = open_straight([("Tread thickness", "27 mm")])
   tab.click(css("#steps-14"))
   tab.type("Height between floors", "104.76")
-  expect tab.texts(css(".figures"))[1] == `14 × ≈7 1/2" = ≈105"`
-  expect tab.texts(css(".reason"))[1].ends_with(`no two steps differ by more than 1/16".`)
+  expect sum(tab, "Step heights").figures == `14 × ≈7 1/2" = ≈105"`
+  expect sum(tab, "Step heights").reason.ends_with(`no two steps differ by more than 1/16".`)
 }
 
 test "the table of marks still fits a phone when its figures are approximate" {

@@ -1,14 +1,11 @@
 // A landing with its own flooring, as the page shows it. The numbered cases are the owner's.
-import test_tabs { BrowserTab, css, open_blank_tab, open_tab }
+import test_tabs { css, open_blank_tab, open_tab }
 import ./tape { inch, mm }
 import ./visits {
   answers, card, deck, figure, length, link_from, notch_lengths, notches, open_turn, rows,
 }
 
 with test_tabs
-
-// The lower stringer's, and then the upper's.
-fn feet(tab: BrowserTab) -> List<Text> { answers(tab, "Foot") }
 
 test "1: thinner flooring raises the deck and lowers the upper notches, and a link has it too" {
   sent = open_turn([("Floor space", "10'"), ("Landing flooring", "3/4")])
@@ -20,7 +17,8 @@ test "1: thinner flooring raises the deck and lowers the upper notches, and a li
   upper = rows(tab, ".flight-upper")
   expect upper[0] == `8 | 3 11/16" | 6 3/4" | 0" | 7" | 56 3/8"`
   expect notches(tab, "upper")[6] == `49 1/8"` and upper[7].starts_with(`15 | 94 3/8" |`)
-  expect feet(tab) == [`10 5/8"`, `10 1/4"`] and figure(tab, "Min foot length") == `10 1/4"`
+  expect answers(tab, "Foot length") == [`10 5/8"`, `10 1/4"`]
+    and figure(tab, "Min foot length") == `10 1/4"`
   lower = rows(tab, ".flight-lower")
   expect notches(tab, "lower")[0] == `6 1/2"` and notches(tab, "lower")[5] == `41 13/16"`
   expect lower[6].ends_with(`| 49 3/8"`)
@@ -44,7 +42,7 @@ test "2: no flooring isn't the same as a blank, which is the same as a tread" {
 test "3: thin flooring lengthens the upper foot, so the steps needn't be deeper" {
   tab = open_turn([("Min foot length", "10"), ("Landing flooring", "1/2")])
   expect card(tab, 15) == `10 7/8" deep | Landing at step 7 | Recommended`
-  expect feet(tab) == [`10 5/8"`, `10 5/8"`]
+  expect answers(tab, "Foot length") == [`10 5/8"`, `10 5/8"`]
   tab.type("Landing flooring", "")
   expect card(tab, 15) == `11 1/4" deep | Landing at step 7 | Recommended`
 }

@@ -101,10 +101,21 @@ pub fn deck(tab: BrowserTab) -> DeckSize {
   DeckSize { height, width, length: long }
 }
 
-// What each sum in the working comes to, if its title starts like this.
+// One of the sums in the working.
+pub data Sum { title: Text, figures: Text, reason: Text }
+
+pub fn shown_sums(tab: BrowserTab) -> List<Sum> {
+  parts = tab.texts(css(".working :is(dt, .figures, .reason)"))
+  parts.chunks(3).map(part => Sum { title: part[0], figures: part[1], reason: part[2] })
+}
+
+pub fn sum(tab: BrowserTab, title: Str) -> Sum {
+  shown_sums(tab).first_where(it => it.title == title) else panic("the working has no {title}")
+}
+
+// What each sum comes to, if its title starts like this.
 pub fn answers(tab: BrowserTab, title: Str) -> List<Text> {
-  sums = tab.texts(css(".working :is(dt, .figures)")).chunks(2)
-  sums
-    .filter(sum => sum[0].starts_with(title))
-    .filter_map(sum => Text(try sum[1].cut_text(" = ").1))
+  shown_sums(tab)
+    .filter(it => it.title.starts_with(title))
+    .filter_map(it => Text(try it.figures.cut_text(" = ").1))
 }

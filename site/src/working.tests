@@ -1,5 +1,5 @@
 import test_tabs { BrowserTab, css, open_tab }
-import ./visits { open_house, open_straight, open_turn }
+import ./visits { answers, open_house, open_straight, open_turn, shown_sums, sum }
 
 with test_tabs
 
@@ -22,12 +22,12 @@ test "the working for 15 steps of 180 by 240" {
 
 test "the step heights add up to the rise on each inch tape" {
   tab = open_tab("/")
-  expect tab.texts(css(".figures"))[1] == `2 × 7 1/2" + 12 × 7 9/16" = 105 3/4"`
+  expect sum(tab, "Step heights").figures == `2 × 7 1/2" + 12 × 7 9/16" = 105 3/4"`
   tab.click(`1/8"`)
   tab.click(css("#steps-15"))
-  expect tab.texts(css(".figures"))[1] == `9 × 7" + 6 × 7 1/8" = 105 3/4"`
+  expect sum(tab, "Step heights").figures == `9 × 7" + 6 × 7 1/8" = 105 3/4"`
   tab.click(`1/32"`)
-  expect tab.texts(css(".figures"))[1] == `6 × 7 1/32" + 9 × 7 1/16" = 105 3/4"`
+  expect sum(tab, "Step heights").figures == `6 × 7 1/32" + 9 × 7 1/16" = 105 3/4"`
 }
 
 test "the foot is worked from the step that makes it shortest, unless it's the whole run or none" {
@@ -46,15 +46,20 @@ test "the foot is worked from the step that makes it shortest, unless it's the w
     ("Tread thickness", "400", "0 mm"),
   )
   tab = open_straight([(label, text)], tape: "1 mm")
-  expect tab.texts(css(".figures")).last() == figures
+  expect sum(tab, "Foot length").figures == figures
 }
 
-fn titled_sums(tab: BrowserTab) -> List<Text> {
-  tab.texts(css(".working :is(dt, .figures)")).chunks(2).map(pair => pair.join(": "))
+// The rest of the working, from the sum with this title.
+fn working_from(tab: BrowserTab, title: Str) -> List<Text> {
+  all = shown_sums(tab)
+  first = all.find_where(it => it.title == title) else panic("the working has no {title}")
+  all[first..].map(it => "{it.title}: {it.figures}")
 }
 
 test "a turn's working has both spaces, both stringers and the deck" {
-  expect titled_sums(open_turn([("Floor space", "10'")]))[3..] == [
+  tab = open_turn([("Floor space", "10'")])
+  expect shown_sums(tab).size == 15
+  expect working_from(tab, "Floor needed") == [
     `Floor needed: 7 × 10 7/8" + 3/4" + 1" + 36" = 113 7/8"`,
     `Side space needed: 6 × 10 7/8" + 3/4" + 1" + 36" = 103"`,
     `Ceiling height: 105 1/2" − 10" − 1/2" = 95"`,
@@ -73,8 +78,8 @@ test "a turn's working has both spaces, both stringers and the deck" {
 }
 
 test "the working uses the landing's own flooring" {
-  sums = titled_sums(open_turn([("Floor space", "10'"), ("Landing flooring", "3/4")]))
-  expect sums[10..] == [
+  tab = open_turn([("Floor space", "10'"), ("Landing flooring", "3/4")])
+  expect working_from(tab, "First notch, upper flight") == [
     `First notch, upper flight: 7" − 1" + 3/4" = 6 3/4"`,
     `Throat, upper flight: 11 1/4" − 5 15/16" = 5 5/16"`,
     `Foot length, upper flight: (11 1/4" × √((7 1/16")² + (10 7/8")²) − 6 3/4" × 10 7/8")`
@@ -93,13 +98,12 @@ test "the working says what was done to put the deck on a mark" {
     ("49/64", "6", `42 17/64" − 49/64" + 1/2" = 42"`, "1 tread is moved by a mark."),
   )
   tab = open_turn([("Landing", landing), ("Landing flooring", flooring)])
-  expect titled_sums(tab)[13] == "Deck height: {figures}"
-  expect tab.texts(css(".reason"))[13].ends_with(words)
+  expect sum(tab, "Deck height").figures == figures
+  expect sum(tab, "Deck height").reason.ends_with(words)
 }
 
 test "a least foot of 10 leaves the lower one longer" {
-  feet = titled_sums(open_turn([("Min foot length", "10")])).filter(it => it.starts_with("Foot"))
-  expect feet.size == 2 and feet[0].ends_with(`= 10 3/4"`) and feet[1].ends_with(`= 10"`)
+  expect answers(open_turn([("Min foot length", "10")]), "Foot length") == [`10 3/4"`, `10"`]
 }
 
 test "the working says where a turn's headroom is tightest" {
@@ -112,6 +116,6 @@ test "the working says where a turn's headroom is tightest" {
     ("120", "under the end of the side opening, rounded down."),
   ] {
     tab.type("Ceiling opening", opening)
-    expect tab.texts(css(".reason"))[6].ends_with(words)
+    expect sum(tab, "Tightest headroom").reason.ends_with(words)
   }
 }
