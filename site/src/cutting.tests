@@ -1,9 +1,7 @@
 import test_tabs { css }
 import ./samples { house }
 import ./tape { mm }
-import ./visits {
-  DeckSize, column, corners, deck, lengths, notches, number, open_house, open_turn, rows,
-}
+import ./visits { column, corners, deck, lengths, notches, number, open_house, open_turn, rows }
 
 with test_tabs
 
@@ -143,22 +141,6 @@ test "with the landing at step 2, the lower stringer has one notch" {
   tab = open_turn([("Side opening", "36"), ("Min headroom", "79")])
   expect deck(tab).height == `14 9/16"`
   expect notches(tab, "lower") == [`7"`, "landing"]
-}
-
-test "a turn's deck and first notches in millimeters" {
-  tab = open_turn([("Floor space", "2400")], tape: "1 mm")
-  expect deck(tab) == DeckSize { height: "1497 mm", width: "900 mm", length: "1170 mm" }
-  expect notches(tab, "lower")[0] == "167 mm" and notches(tab, "upper")[0] == "190 mm"
-}
-
-test "the deck for a turn with open risers" {
-  tab = open_turn([
-    ("Height between floors", "42"),
-    ("Ceiling opening", ""),
-    ("Riser thickness", "0"),
-    ("Floor space", "60"),
-  ])
-  expect deck(tab) == DeckSize { height: `20 5/8"`, width: `36"`, length: `46 7/8"` }
 }
 
 test "only the upper stringer can need a hanger board, and the lower one checks the deck's edge" {

@@ -1,6 +1,6 @@
 // The limit on the length of the stringer's foot, as the page shows it.
 import test_tabs { css, open_blank_tab }
-import ./visits { card, open_straight, rows }
+import ./visits { answers, card, deck, notches, open_straight, open_turn, rows }
 
 with test_tabs
 
@@ -51,4 +51,41 @@ test "a job that was saved or linked before there was this limit gets the exampl
 
   expect tab.value("Min foot length") == "90"
   expect card(tab, 14) == "256 mm deep | Recommended"
+}
+
+test "a lower foot that's too short breaks its limit, whatever flooring gives those cuts" {
+  tab = open_turn([
+    ("Height between floors", "98 1/4"),
+    ("Floor space", "98"),
+    ("Side opening", "120"),
+    ("Max step depth", "10"),
+    ("Min foot length", "11 1/4"),
+    ("Landing flooring", each("10 mm", "3/8")),
+  ])
+  expect tab.is_visible("No stair fits")
+  expect card(tab, 15) == `10" deep | Landing at step 8 | Min foot length: 1/16" under`
+  tab.click(css("#steps-15"))
+  expect answers(tab, "Foot length, lower") == [`11 3/16"`]
+}
+
+test "a lower foot that's just long enough is recommended, whatever flooring gives those cuts" {
+  tab = open_turn([
+    ("Height between floors", "103 7/8"),
+    ("Min step height", "6 3/4"),
+    ("Max step depth", "11 1/8"),
+    ("Min foot length", "10 15/16"),
+    ("Landing flooring", each("10 mm", "3/8")),
+  ])
+  expect card(tab, 15) == `11 1/8" deep | Landing at step 7 | Recommended`
+  expect answers(tab, "Foot length, lower") == [`10 15/16"`]
+}
+
+test "a taller first step doesn't count as one of the rises" {
+  // The upper flight's other steps are all 6 13/16" high.
+  tab = open_turn([("Height between floors", "108 13/16")])
+  expect card(tab, 16) == `11 3/8" deep | Landing at step 7 | Recommended`
+  expect notches(tab, "upper")[0] == `6 7/8"`
+  expect answers(tab, "Foot length, upper") == [`10 3/8"`]
+  expect answers(tab, "Throat, upper") == [`5 3/8"`]
+  expect deck(tab).length == `48 3/16"`
 }

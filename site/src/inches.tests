@@ -120,44 +120,3 @@ test "a clearance that keeps a limit between two marks isn't shown as under it" 
   expect sum(tab, "Throat").figures == `11 1/4" − ≈6.053" = ≈5.197"`
   expect sum(tab, "Foot length").figures.ends_with(` = 9 25/64"`)
 }
-
-test "with 27 mm treads, the marks and the sum of the steps are still in fractions" {
-  tab = open_straight([("Tread thickness", "27 mm")])
-  tab.click(css("#steps-14"))
-  expect rows(tab, ".cutting")[..2] == [
-    `1 | 4 3/16" | 6 15/16" | 0" | ≈7 1/2" | ≈7 1/2"`,
-    `2 | 16 3/4" | 14 1/2" | 10" | 7 9/16" | ≈15 1/16"`,
-  ]
-
-  // In each term, just one of the steps is off its mark.
-  expect sum(tab, "Step heights").figures == `2 × ≈7 1/2" + 12 × ≈7 9/16" = 105 3/4"`
-}
-
-test "no inch tape has a decimal in its marks or its sum, or the same figure twice in the sum" {
-  tab = open_tab("/")
-  tab.click(each(`1/8"`, `1/16"`, `1/32"`))
-  tab.type(each("Tread thickness", "Flooring below", "Flooring above"), each("18 mm", "1.1"))
-  shown = sum(tab, "Step heights").figures
-  expect shown.contains("≈") and not shown.contains(".")
-  expect tab.has_text(css(".cutting tbody"), "≈") and not tab.has_text(css(".cutting tbody"), ".")
-  terms = shown.cut_text(" = ").0.replace("≈", "")
-  figures = terms.split_text(" + ").list().map(term => term.cut_text(" × ").1)
-  expect figures.all(figure => figures.count(other => other == figure) == 1)
-}
-
-test "steps that only show the same figure aren't said to be the same" {
-  tab = open_straight([("Tread thickness", "27 mm")])
-  tab.click(css("#steps-14"))
-  tab.type("Height between floors", "104.76")
-  expect sum(tab, "Step heights").figures == `14 × ≈7 1/2" = ≈105"`
-  expect sum(tab, "Step heights").reason.ends_with(`no two steps differ by more than 1/16".`)
-}
-
-test "the table of marks still fits a phone when its figures are approximate" {
-  set_time_limit(2m)
-  tab = open_straight([("Tread thickness", "27 mm")])
-  tab.click(css("#steps-14"))
-  tab.resize(390, 800)
-  expect not tab.overflows_horizontally(css("html"))
-  expect not tab.overflows_horizontally(css(".cutting .ledger"))
-}

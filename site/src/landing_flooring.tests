@@ -1,4 +1,4 @@
-// A landing with its own flooring, as the page shows it. The numbered cases are the owner's.
+// A landing with its own flooring, as the page shows it.
 import test_tabs { css, open_blank_tab, open_tab }
 import ./tape { inch, mm }
 import ./visits {
@@ -7,7 +7,7 @@ import ./visits {
 
 with test_tabs
 
-test "1: thinner flooring raises the deck and lowers the upper notches, and a link has it too" {
+test "thinner flooring raises the deck and lowers the upper notches, and a link has it too" {
   sent = open_turn([("Floor space", "10'"), ("Landing flooring", "3/4")])
   tab = if each(false, true) { open_tab(link_from(sent), browser: "phone") } else { sent }
   expect tab.value("Landing flooring") == "3/4"
@@ -27,7 +27,7 @@ test "1: thinner flooring raises the deck and lowers the upper notches, and a li
   expect rows(tab, ".flight-lower") == lower
 }
 
-test "2: no flooring isn't the same as a blank, which is the same as a tread" {
+test "no flooring isn't the same as a blank, which is the same as a tread" {
   (flooring, height, long, notch) = each(
     ("0", `49 7/8"`, `49 1/4"`, `6"`),
     ("", `48 7/8"`, `47 11/16"`, `7"`),
@@ -39,7 +39,7 @@ test "2: no flooring isn't the same as a blank, which is the same as a tread" {
   expect notches(tab, "upper")[0] == notch
 }
 
-test "3: thin flooring lengthens the upper foot, so the steps needn't be deeper" {
+test "thin flooring lengthens the upper foot, so the steps needn't be deeper" {
   tab = open_turn([("Min foot length", "10"), ("Landing flooring", "1/2")])
   expect card(tab, 15) == `10 7/8" deep | Landing at step 7 | Recommended`
   expect answers(tab, "Foot length") == [`10 5/8"`, `10 5/8"`]
@@ -47,7 +47,7 @@ test "3: thin flooring lengthens the upper foot, so the steps needn't be deeper"
   expect card(tab, 15) == `11 1/4" deep | Landing at step 7 | Recommended`
 }
 
-test "4: thick flooring shortens the upper foot, until no stair fits" {
+test "thick flooring shortens the upper foot, until no stair fits" {
   tab = open_turn([("Floor space", "10'"), ("Landing flooring", "2")])
   tab.type("Min foot length", "9")
   expect tab.is_visible("No stair fits")
@@ -55,14 +55,14 @@ test "4: thick flooring shortens the upper foot, until no stair fits" {
   expect card(tab, 16) == `10" deep | Landing at step 8 | Min foot length: 3/16" under`
 }
 
-test "5: 18 mm of flooring in the millimeter example" {
+test "18 mm of flooring in the millimeter example" {
   tab = open_turn([("Floor space", "2400"), ("Landing flooring", "18")], tape: "1 mm")
   expect card(tab, 14) == "247 mm deep | Landing at step 8 | Recommended"
   expect deck(tab).height == "1511 mm" and deck(tab).length == "1188 mm"
   expect notches(tab, "lower")[0] == "167 mm" and notches(tab, "upper")[0] == "176 mm"
 }
 
-test "6: flooring that's thicker than the treads, with open risers" {
+test "flooring that's thicker than the treads, with open risers" {
   tab = open_turn([
     ("Height between floors", "42"),
     ("Ceiling opening", ""),
@@ -75,7 +75,7 @@ test "6: flooring that's thicker than the treads, with open risers" {
   expect notches(tab, "upper") == [`7 9/16"`, `14 5/8"`, "upper floor"]
 }
 
-test "7: flooring that's too thick or isn't a length is refused, but only for a turn" {
+test "flooring that's too thick or isn't a length is refused, but only for a turn" {
   tab = open_turn([("Floor space", "10'"), ("Landing flooring", "3 1/8")])
   expect card(tab, 15).ends_with("Recommended") and deck(tab).height == `46 3/4"`
   (text, message) =
