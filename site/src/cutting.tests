@@ -1,7 +1,10 @@
 import test_tabs { css }
 import ./samples { house }
 import ./tape { mm }
-import ./visits { column, corners, deck, lengths, notches, number, open_house, open_turn, rows }
+import ./visits {
+  card, column, corners, deck, figure, instructions, lengths, notches, number, open_house,
+  open_straight, open_turn, rows,
+}
 
 with test_tabs
 
@@ -156,4 +159,34 @@ test "a stringer that can't be cut has no marks, and the other's come with a war
   tab = open_turn([("Tread thickness", "9")])
   expect tab.count(css(".flight-lower tbody tr")) == 0 and not notches(tab, "upper").is_empty()
   expect tab.has_text(css(".flight-upper .alert"), "Stringer foot: tread too thick.")
+}
+
+test "each of a turn's stringers is told what's laid round it, and where it arrives" {
+  tab = open_turn([("Height between floors", "110 13/32"), ("Floor space", "10'")], tape: `1/32"`)
+  tab.click("Turn right")
+  expect card(tab, 15) == `10 1/4" deep | Landing at step 7 | Recommended`
+  expect figure(tab, "Min headroom") == `90 3/16"`
+  expect deck(tab).height == `51 1/8"` and deck(tab).length == `46 3/4"`
+  for (flight, notch, covering, arrival) in [
+    ("lower", `6 7/8"`, "flooring", "landing"),
+    ("upper", `7 13/32"`, "boarding", "upper floor"),
+  ] {
+    [_, _, foot, _, finish] = instructions(tab, flight) else panic("there are five instructions")
+    expect notches(tab, flight)[0] == notch and foot.starts_with("Go down {notch} from")
+    expect foot.contains("allows for the tread and the {covering},")
+    expect finish.starts_with("Finish the {arrival} with")
+    expect tab.has_text(css(".flight-{flight} .footnote"), "Levels are from the lower floor.")
+      == (flight == "upper")
+  }
+}
+
+test "the millimeter example's marks, first notch and top cut" {
+  tab = open_straight([], tape: "1 mm")
+  marks = [101, 415, 729, 1043, 1357, 1671, 1985, 2299, 2613, 2927, 3241, 3555, 3869, 4182]
+  expect column(tab, ".cutting", "Along the edge") == marks.map(mark => "{mark} mm")
+  expect notches(tab, "only")[0] == "167 mm"
+  expect tab.has_text(
+    css(".instructions"),
+    "203 mm below the top of the upper subfloor. That's 47 mm above the ceiling.",
+  )
 }

@@ -1,7 +1,7 @@
 // The note on how little wood is left under a stringer's first tread.
 import test_tabs { BrowserTab, css, open_tab }
 import ./samples { thick_treads }
-import ./visits { card, open_straight, open_turn }
+import ./visits { answers, card, deck, notches, open_straight, open_turn, sum }
 
 with test_tabs
 
@@ -51,4 +51,22 @@ test "a stringer that can't be cut has no such note" {
   tab.type(label, text)
   expect tab.has_text(css(".cutting"), "can't be cut")
   expect not tab.has_text(css("main"), "under the first tread")
+}
+
+test "an upper stringer that can't stand has no marks, note or foot, and the lower keeps its own" {
+  tab = open_turn([
+    ("Tread thickness", "7 1/8"), ("Flooring below", "3"), ("Landing flooring", "0"),
+  ])
+  tab.click(css("#steps-15"))
+  expect tab.texts(css("#steps-15 .breach"))
+    == [`Min foot length: 3 1/2" under`, "Stringer foot: tread too thick"]
+  expect notches(tab, "lower")[0] == `2 3/4"` and by_the_cut(tab, "lower") == [note(`2 3/4"`)]
+  expect tab.count(css(".flight-upper tbody tr")) == 0
+  expect tab.texts(css(".chosen .sheet + .alert, .instructions strong"))
+      .filter(text => text.contains("first tread"))
+    == [note(`2 3/4"`), note(`2 3/4"`)]
+  expect answers(tab, "First notch, upper") == [`−1/4"`]
+  expect sum(tab, "Foot length, upper flight").reason
+    == "This stringer can't stand, so it has no foot."
+  expect deck(tab).height == `51 3/16"` and deck(tab).length == `37 3/4"`
 }

@@ -1,6 +1,6 @@
 // The limit on the length of the stringer's foot, as the page shows it.
 import test_tabs { css, open_blank_tab }
-import ./visits { answers, card, deck, notches, open_straight, open_turn, rows }
+import ./visits { answers, card, card_heights, deck, notches, open_straight, open_turn, rows, sum }
 
 with test_tabs
 
@@ -88,4 +88,24 @@ test "a taller first step doesn't count as one of the rises" {
   expect answers(tab, "Foot length, upper") == [`10 3/8"`]
   expect answers(tab, "Throat, upper") == [`5 3/8"`]
   expect deck(tab).length == `48 3/16"`
+}
+
+test "each stringer of a four-step turn can stand on its whole run" {
+  tab = open_turn([
+    ("Height between floors", "28"),
+    ("Ceiling opening", ""),
+    ("Stringer width", "15 1/4"),
+    ("Min step depth", "11"),
+    ("Max step depth", "11"),
+  ])
+  expect card_heights(tab, 4) == `7 1/16" high`
+  expect card(tab, 4) == `11" deep | Landing at step 2 | Recommended`
+  expect tab.count(css(".slider")) == 0
+  for (flight, base) in [("lower", "subfloor"), ("upper", "deck")] {
+    foot = sum(tab, "Foot length, {flight} flight")
+    expect foot.figures == `1 × 11" = 11"`
+    expect foot.reason == "The stringer's whole run stands on the {base}."
+  }
+
+  expect deck(tab).height == `13 5/8"` and deck(tab).length == `48 3/4"`
 }

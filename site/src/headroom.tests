@@ -1,6 +1,6 @@
 // Headroom where the opening ends in front of the first nosing.
 import test_tabs { css, open_tab }
-import ./visits { corners, number, open_house, open_straight, rows, sum }
+import ./visits { card, corners, figure, number, open_house, open_straight, open_turn, rows, sum }
 
 with test_tabs
 
@@ -68,4 +68,18 @@ test "the band and the marker follow the line down to the floor, and then the fl
   expect drawn[..4] == [(40, 4700), (3400, 2180), (3640, 2000), (end, 2000)]
   expect drawn[4..8] == [(end, 0), (3640, 0), (3400, 180), (40, 2700)]
   expect drawn[8..] == [(opening, line)]
+}
+
+test "the working says whether the line or the floor is under the end of a side opening" {
+  (side_opening, headroom, words) = each(
+    (
+      "120",
+      `95"`,
+      "The side opening clears the whole line of the nosings, so the ceiling is only over the floor.",
+    ),
+    ("108", `91 3/16"`, "The line runs on to the floor, one step depth past the first nosing."),
+  )
+  tab = open_turn([("Side opening", side_opening)])
+  expect card(tab, 15).ends_with("Recommended") and figure(tab, "Min headroom") == headroom
+  expect sum(tab, "Tightest headroom").reason.ends_with(words)
 }

@@ -2,7 +2,7 @@
 import test_tabs { css, open_blank_tab, open_tab }
 import ./tape { inch, mm }
 import ./visits {
-  answers, card, deck, figure, length, link_from, notch_lengths, notches, open_turn, rows,
+  answers, card, deck, figure, length, link_from, notch_lengths, notches, open_turn, rows, sum,
 }
 
 with test_tabs
@@ -153,4 +153,14 @@ test "built as printed, flooring that's between marks gives steps that are withi
     steps = List.filled_by(surfaces.size - 1, below => surfaces[below + 1] - surfaces[below])
     expect steps.size == 15 and steps.all(a => steps.all(b => a - b <= mark))
   }
+}
+
+test "flooring that's between marks can move two treads of a low landing's flight" {
+  tab = open_turn([("Landing", "3"), ("Landing flooring", "49/64")])
+  expect notches(tab, "lower") == [`6 9/16"`, `13 5/8"`, "landing"]
+  expect deck(tab).height == `20 7/8"` and deck(tab).length == `48"`
+  expect sum(tab, "Deck height").reason
+    .ends_with("To keep the steps even, 2 treads are moved by a mark.")
+  expect tab.texts(css(".chosen .alert"))
+    == [`This stair doesn't fit. Floor space: 1 3/8" over. Min headroom: 7" under.`]
 }

@@ -1,6 +1,6 @@
-// Stock that's between the marks of an inch tape, as the page shows it.
-import test_tabs { BrowserTab, css, open_tab }
-import ./visits { open_straight, open_turn, rows, sum }
+// Metric stock on an inch tape, and other lengths that are between marks, as the page shows them.
+import test_tabs { css, open_tab }
+import ./visits { card, card_heights, notches, open_straight, open_turn, rows, sum }
 
 with test_tabs
 
@@ -8,12 +8,10 @@ const metric_stock: [(Str, Str)] = [
   ("Floor space", "10'"), ("Landing flooring", "18 mm"), ("Tread thickness", "27 mm"),
 ]
 
-fn heights(tab: BrowserTab, count: Int) -> Text { tab.texts(css("#steps-{count} .size"))[0] }
-
 test "the cards and the limits give step heights as marks, and the working keeps its decimals" {
   tab = open_turn(metric_stock)
-  expect heights(tab, 13) == `8 1/8 to ≈8 3/16" high`
-  expect heights(tab, 14) == `≈7 1/2 to 7 9/16" high`
+  expect card_heights(tab, 13) == `8 1/8 to ≈8 3/16" high`
+  expect card_heights(tab, 14) == `≈7 1/2 to 7 9/16" high`
   tab.click(css("#steps-14"))
   expect rows(tab, ".checks")[0] == `Min step height | 6 1/2" | ≈7 1/2" | 1" to spare`
   expect not tab.has_text(css(".option-list"), ".")
@@ -26,15 +24,15 @@ test "a step that's just over the maximum isn't rounded down to it" {
   tab.type("Height between floors", "108 1/4")
   tab.type("Min step height", "7 1/2")
   tab.type("Max step depth", "10")
-  expect tab.is_visible("No stair fits") and heights(tab, 14) == `≈7 3/4 to ≈7 13/16" high`
+  expect tab.is_visible("No stair fits") and card_heights(tab, 14) == `≈7 3/4 to ≈7 13/16" high`
   tab.click(css("#steps-14"))
   expect rows(tab, ".checks")[1] == `Max step height | 7 3/4" | ≈7 13/16" | 1/16" over`
 
   // The steps onto and off the landing are 7.729" and 7.771" high.
   tab.type("Max step height", "8")
-  expect heights(tab, 14) == `≈7 3/4" high`
+  expect card_heights(tab, 14) == `≈7 3/4" high`
   tab.type("Min step height", "7 3/4")
-  expect heights(tab, 14) == `≈7 11/16 to ≈7 3/4" high`
+  expect card_heights(tab, 14) == `≈7 11/16 to ≈7 3/4" high`
   expect rows(tab, ".checks")[0] == `Min step height | 7 3/4" | ≈7 11/16" | 1/16" under`
 }
 
@@ -48,7 +46,7 @@ test "a range is given once if its ends show the same figure, and never runs bac
     ("23/32", "13.93", `7 3/32 to ≈7 1/8" high`),
   )
   tab = open_straight([("Tread thickness", tread), ("Height between floors", height)], tape: `1/8"`)
-  expect heights(tab, 2) == shown
+  expect card_heights(tab, 2) == shown
 }
 
 test "the drawing gives a rise as a mark" {
@@ -110,4 +108,16 @@ test "the table of marks still fits a phone when its figures are approximate" {
   tab.resize(390, 800)
   expect not tab.overflows_horizontally(css("html"))
   expect not tab.overflows_horizontally(css(".cutting .ledger"))
+}
+
+test "inch lengths are kept on the millimeter tape, and the page says so" {
+  tab = open_straight([("Nosing", "1 1/4")])
+  tab.click("1 mm")
+  expect tab.is_visible(
+    "Your lengths are kept as you measured them. Start over for an example in millimeters."
+  )
+  expect card_heights(tab, 15) == "179 to 179.7 mm high"
+  expect card(tab, 15) == "254 mm deep | Recommended"
+  expect notches(tab, "only")[0] == "167 mm"
+  expect tab.has_text(css(".instructions"), "Finish the upper floor with its nosing 50.8 mm out")
 }

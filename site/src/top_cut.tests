@@ -1,7 +1,7 @@
 // Whether the stringer's top meets the edge of the upper floor.
 import test_tabs { BrowserTab, css, open_tab }
 import ./tape { mm }
-import ./visits { notch_lengths, open_house, open_straight }
+import ./visits { instructions, notch_lengths, open_house, open_straight }
 
 with test_tabs
 
@@ -10,7 +10,7 @@ const warning = "The stringer misses the upper floor's edge, and needs a hanger 
 const caution =
   "The stringer barely meets the upper floor's edge, and needs a hanger board or a post."
 
-fn placing(tab: BrowserTab) -> Text { tab.texts(css(".instructions li"))[3] }
+fn placing(tab: BrowserTab) -> Text { instructions(tab, "only")[3] }
 
 test "the example's top cut is above the ceiling, and needs no hanger board" {
   tab = open_tab("/")

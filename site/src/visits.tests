@@ -54,6 +54,10 @@ pub fn corners(tab: BrowserTab, selector: Str) -> List<(F64, F64)> {
   })
 }
 
+pub fn card_heights(tab: BrowserTab, count: Int) -> Text {
+  tab.texts(css("#steps-{count} .size"))[0]
+}
+
 // A step count's depth and landing, and then what's said of it.
 pub fn card(tab: BrowserTab, count: Int) -> Text {
   tab.texts(css("#steps-{count} :is(.size + .size, .outcome > *)")).join(" | ")
@@ -118,4 +122,9 @@ pub fn answers(tab: BrowserTab, title: Str) -> List<Text> {
   shown_sums(tab)
     .filter(it => it.title.starts_with(title))
     .filter_map(it => Text(try it.figures.cut_text(" = ").1))
+}
+
+// The instructions for marking the "only", "lower" or "upper" flight's stringer.
+pub fn instructions(tab: BrowserTab, flight: Str) -> List<Text> {
+  tab.texts(css(".flight-{flight} .instructions li"))
 }
