@@ -26,7 +26,7 @@ pub view ChosenStair(plan: Plan, stair: Stair) {
       }
     </header>
     for flight in stair.flights() key flight.role().name {
-      title = wording.titled("Side view", flight)
+      title = flight.role().titled("Side view")
       if stair.job.turn is not none { <h3>{title}</h3> }
       <Zoomable label={title} class="sheet">
         <SideView flight={flight}/>

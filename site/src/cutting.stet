@@ -6,9 +6,10 @@ import ./chosen_stair { Warning }
 import ./flight { Flight }
 import ./job { Turn }
 import ./prose { Prose }
+import ./role { Covering }
 import ./stair { Stair }
 import ./steps { most_steps }
-import ./stringer { board_length, deck_length, marks_for, top_cut_above }
+import ./stringer { bearing, board_length, deck_length, marks_for, top_cut }
 import ./wording
 
 // The table has no buttons for paging, so its one page has to hold the longest stair.
@@ -56,16 +57,16 @@ view Stringer(flight: Flight) {
     <Warning stair={flight.stair}/>
     if flight.can_be_cut() {
       <Instructions flight={flight}/>
-      <Zoomable label={wording.titled("Stringer", flight)} class="sheet">
+      <Zoomable label={flight.role().titled("Stringer")} class="sheet">
         <BoardView flight={flight}/>
       </Zoomable>
       <MarkTable flight={flight}/>
       <p class="footnote muted">
         "Marks along the edge are rounded to your tape, and can leave a notch up to a mark out, "
         "so trim or shim each one to its height. "
-        "Notch height and run check the cut stringer as it stands, up from the {role.base} and back "
+        "Notch height and run check the cut stringer as it stands, up from the {role.start.base} and back "
         "from its front. Step height and level are finished sizes, with the treads and flooring laid."
-        if role == :upper { " Levels are from the lower floor." }
+        if role.start.levels_note is some(note) { " {note}" }
       </p>
     } else {
       <p>"This stringer can't be cut from this board, so there are no marks to give."</p>
@@ -76,13 +77,7 @@ view Stringer(flight: Flight) {
 view Instructions(flight: Flight) {
   (stair, role) = (flight.stair, flight.role())
   (job, tape) = (stair.job, stair.job.tape)
-  (edge, edge_height) = if role == :lower {
-    ("deck", stair.deck_height())
-  } else {
-    ("upper subfloor", job.floor_height())
-  }
-
-  top_cut = stair.notch_height(flight.top - 1) - edge_height
+  top = top_cut(flight)
 
   <ol class="instructions">
     <li>
@@ -97,31 +92,28 @@ view Instructions(flight: Flight) {
     </li>
     <li>
       "Go down " <b>{tape.show(flight.first_notch())}</b> " from the first tick, and cut the foot "
-      "level there. That already allows for the tread and the {wording.covering(flight)}, so take no more off."
+      "level there. That already allows for the tread and the {Covering(flight).name}, so take no more off."
       if wording.first_tread_note(flight) is some(note) {
         " " <strong><Prose text={note}/></strong>
       }
     </li>
     <li>
-      "Stand the stringer on the {role.base}. Its top level cut should be "
-      <b>{tape.show(top_cut.abs())}</b>
-      " {if top_cut > 0 { "above" } else { "below" }} the top of the {edge}. "
-      if role == :lower {
-        "Check that the deck's edge reaches down to the stringer."
-      } else {
-        <UpperEdge stair={stair}/>
-      }
+      "Stand the stringer on the {role.start.base}. Its top level cut should be "
+      <b>{tape.show(top.abs())}</b>
+      " {if top > 0 { "above" } else { "below" }} the top of the {role.arrival.base}. "
+      <Bearing flight={flight}/>
     </li>
     <li>
-      "Finish the {role.arrival} with its nosing " <b>{tape.show(job.overhang())}</b>
+      "Finish the {role.arrival.surface} with its nosing " <b>{tape.show(job.overhang())}</b>
       " out from the edge that the stringer meets, so that the top tread is as deep as the rest."
     </li>
   </ol>
 }
 
-view UpperEdge(stair: Stair) {
-  if stair.job.ceiling is some(ceiling) {
-    gap = top_cut_above(stair, ceiling)
+view Bearing(flight: Flight) {
+  stair = flight.stair
+
+  if bearing(flight) is some(gap) {
     if gap == 0 {
       "That's level with the ceiling."
     } else {
@@ -130,7 +122,7 @@ view UpperEdge(stair: Stair) {
     }
     if wording.upper_edge_note(stair) is some(note) { " " <strong>{note}</strong> }
   } else {
-    "Check that the upper floor's edge reaches down to the stringer."
+    "Check that the {flight.role().arrival.structure}'s edge reaches down to the stringer."
   }
 }
 
@@ -147,7 +139,7 @@ view MarkTable(flight: Flight) {
 
   <data_table.Table
     table={@table}
-    label={wording.titled("Layout marks", flight)}
+    label={flight.role().titled("Layout marks")}
     cards={false}
     class="ledger pin-first"
   >
@@ -158,7 +150,7 @@ view MarkTable(flight: Flight) {
         "notch_height" => if mark.notch_height is some(height) {
           {tape.show(height)}
         } else {
-          {flight.role().arrival}
+          {flight.role().arrival.surface}
         }
         "run" => "{tape.show(mark.run)}"
         "step_height" => "{tape.show_readable(mark.step_height)}"

@@ -6,6 +6,7 @@ import ./clearances {
   can_stand, ends_in_board, foot_ends_within, front_cut, has_foot_length, has_throat, marked_rises,
   point_height_times_depth, point_out, reaches_at_most, stands_for, stays_under,
 }
+import ./role { Role }
 import ./stair { Depth, Stair, rests_on_mark }
 import ./tape { Length, longest }
 
@@ -21,13 +22,6 @@ pub fn Flight.new(stair: Stair, bottom: Int, top: Int) -> Flight {
   require (bottom == 0 and top == stair.landing) or bottom == stair.landing
 
   Flight { stair, bottom, top }
-}
-
-// The words for a flight's stringer, for what it stands on, and for where it arrives.
-pub table Role | stringer: Str    | base: Str  | arrival: Str {
-  only         | "stringer"       | "subfloor" | "upper floor"
-  lower        | "lower stringer" | "subfloor" | "landing"
-  upper        | "upper stringer" | "deck"     | "upper floor"
 }
 
 pub fn Flight.role(self) -> Role {

@@ -75,13 +75,12 @@ pub view SideView(flight: Flight) {
   live from_top = Frame { ..@frame, origin: @frame.at(Span(flight).start, 0) }
 
   stair = flight.stair
-  subject = if flight.role() == :only { "stair" } else { "landing and {flight.role().name} flight" }
 
   <svg
     class="drawing side-view side-{flight.role().name}"
     viewBox="0 0 {drawing.width} {@frame.at(0, -stair.job.lower_flooring).y + space_below}"
     role="img"
-    aria-label="The {subject} of {flight.count()} steps, from the side"
+    aria-label="The {flight.role().subject} of {flight.count()} steps, from the side"
   >
     if flight.bottom == 0 { <Hatching/> }
     if stair.job.ceiling is some(ceiling) {

@@ -2,7 +2,8 @@
 import fields
 import ./clearances { can_stand, foot_ends_within, front_cut, has_throat }
 import ./flight { Flight }
-import ./job { Ceiling, Turn }
+import ./job { Turn }
+import ./role { Edge }
 import ./stair { Stair }
 import ./tape { Unit, inch, mm }
 
@@ -144,10 +145,13 @@ pub fn deck_length(stair: Stair, turn: Turn) -> Int {
   stair.job.tape.round_up(turn.width + stair.job.overhang() + stair.top_flight().longest_foot())
 }
 
-// How far the top level cut is above the ceiling, which is the underside of the upper floor.
-pub fn top_cut_above(stair: Stair, ceiling: Ceiling) -> Int {
-  stair.notch_height(stair.count() - 1) - (stair.job.floor_height() - ceiling.thickness)
+// How far the top level cut is above the top of the edge that it meets, which is usually negative.
+pub fn top_cut(flight: Flight) -> Int {
+  flight.stair.notch_height(flight.top - 1) - Edge(flight).height
 }
+
+// How far that cut is above the edge's underside, which is the ceiling, if there's one to go by.
+pub fn bearing(flight: Flight) -> Int? { top_cut(flight) + try Edge(flight).depth }
 
 // With no ceiling, the upper floor's depth isn't known, so this is false.
 pub fn misses_upper_floor(stair: Stair) -> Bool {
@@ -157,7 +161,7 @@ pub fn misses_upper_floor(stair: Stair) -> Bool {
   claim result
     == (job.ceiling is some(ceiling) and job.upper_flooring + ceiling.thickness <= to_stringer)
 
-  stair.job.ceiling is some(ceiling) and top_cut_above(stair, ceiling) <= 0
+  bearing(stair.top_flight()) is some(gap) and gap <= 0
 }
 
 pub fn barely_meets_upper_floor(stair: Stair) -> Bool {
@@ -169,8 +173,7 @@ pub fn barely_meets_upper_floor(stair: Stair) -> Bool {
     == (job.ceiling is some(ceiling)
       and to_stringer < job.upper_flooring + ceiling.thickness < to_stringer + enough)
 
-  stair.job.ceiling is some(ceiling)
-    and 0 < top_cut_above(stair, ceiling) < least_bearing(stair.job.tape.unit)
+  bearing(stair.top_flight()) is some(gap) and 0 < gap < least_bearing(stair.job.tape.unit)
 }
 
 // That wood rests on the floor or the deck, so it's no limit.

@@ -61,17 +61,6 @@ pub fn direction(turn: Turn) -> Str {
   if turn.goes_left { "left" } else { "right" }
 }
 
-// Tells a turn's two flights apart.
-pub fn titled(title: Str, flight: Flight) -> Text {
-  if flight.role() == :only { title } else { "{title}, {flight.role().name} flight" }
-}
-
-// What's laid round a flight's stringer.
-pub fn covering(flight: Flight) -> Str {
-  if flight.role() != :upper { return "flooring" }
-  if flight.stair.job.turn?.flooring is none { "boarding" } else { "landing flooring" }
-}
-
 pub fn shown_headroom(stair: Stair, ceiling: Ceiling) -> Int {
   shown_clearance(stair.job.tape, stair.headroom(ceiling), ceiling.min_headroom)
 }

@@ -3,9 +3,10 @@ import ./flight { Flight }
 import ./job { Ceiling, Turn }
 import ./plan { ideal_height, ideal_stride }
 import ./prose { Prose }
+import ./role { Covering }
 import ./stair { Stair }
 import ./stringer
-import ./wording { covering, shown_foot_length, shown_headroom, shown_throat, titled }
+import ./wording { shown_foot_length, shown_headroom, shown_throat }
 
 data Sum { key title: Text, figures: Text, reason: Text }
 
@@ -33,7 +34,7 @@ fn sums(stair: Stair) -> List<Sum> {
 
   for flight in stair.flights() {
     for sum in [first_cut(flight), throat(flight), foot_length(flight)] {
-      all.push(Sum { ..sum, title: titled(sum.title, flight) })
+      all.push(Sum { ..sum, title: flight.role().titled(sum.title) })
     }
   }
 
@@ -143,18 +144,18 @@ fn headroom_reason(stair: Stair, ceiling: Ceiling) -> Text {
 
   under = "The ceiling, less the line of the nosings under the end of the {opening}, rounded down."
   if out <= flight.length() { return under }
-  below = if flight.role() == :upper { "landing" } else { "floor" }
+  below = flight.role().start.surface
   "{under} The line runs on to the {below}, one step depth past the first nosing."
 }
 
 fn first_cut(flight: Flight) -> Sum {
   (job, tape) = (flight.stair.job, flight.stair.job.tape)
-  thickness = if flight.role() == :upper { job.landing_thickness() } else { job.lower_flooring }
+  covering = Covering(flight)
   Sum {
     title: "First notch",
     figures: "{tape.show(flight.heights()[0])} − {tape.show(job.tread_thickness)}"
-      + " + {tape.show(thickness)} = {tape.show(flight.first_notch())}",
-    reason: "The first step, less its tread, plus the {covering(flight)} that's laid round the stringer.",
+      + " + {tape.show(covering.thickness)} = {tape.show(flight.first_notch())}",
+    reason: "The first step, less its tread, plus the {covering.name} that's laid round the stringer.",
   }
 }
 
@@ -179,7 +180,7 @@ fn foot_length(flight: Flight) -> Sum {
     return Sum {
       title,
       figures: "{flight.treads()} × {depth} = {length}",
-      reason: "The stringer's whole run stands on the {flight.role().base}.",
+      reason: "The stringer's whole run stands on the {flight.role().start.base}.",
     }
   }
 
@@ -189,7 +190,7 @@ fn foot_length(flight: Flight) -> Sum {
     title,
     figures: "({tape.show(stair.job.board_width)} × √(({height})² + ({depth})²)"
       + " − {tape.show(flight.first_notch())} × {depth}) ÷ {height} = {length}",
-    reason: "The level cut on the {flight.role().base}, from the stringer's width and its first notch. "
+    reason: "The level cut on the {flight.role().start.base}, from the stringer's width and its first notch. "
       + "Your limit takes the shortest foot that any marked rise gives, rounded down.",
   }
 }
