@@ -1,8 +1,9 @@
 // A flight and any landing from the side, to scale, climbing from left to right.
 import ./drawing { Block, Dimension, Line, Point, points_text }
 import ./flight { Flight }
-import ./job { Ceiling, Turn }
-import ./limits { Limit, breaks }
+import ./job { Ceiling }
+import ./limits { breaks }
+import ./role { DeckSpan, Span }
 import ./stair { Stair }
 import ./stringer
 import ./tape { mm }
@@ -14,33 +15,13 @@ const space_above = 100.0
 const space_below = 96.0
 const tallest_picture = 430.0
 
-// What lies along a flight, measured out from the upper floor's edge, or for a lower flight, from
-// the wall. `start` is where the stringer's top is.
-data Span { start: Int, needed: Int, room: Int, opening: Int?, limit: Limit }
-
-fn Span.new(flight: Flight) -> Span {
-  (stair, job) = (flight.stair, flight.stair.job)
-  if job.turn is some(turn) and flight.role() == :lower {
-    return Span {
-      start: turn.width,
-      needed: stair.side_needed(turn),
-      room: turn.side_room,
-      opening: job.ceiling.map(_ => Int(turn.side_opening)),
-      limit: :side_room,
-    }
-  }
-
-  opening = job.ceiling.map(ceiling => Int(ceiling.opening))
-  Span { start: 0, needed: stair.floor_needed(), room: job.room, opening, limit: :room }
-}
-
-// How much of that has to be in the picture.
+// How much of a flight's span has to be in the picture.
 fn extent(flight: Flight) -> Int {
   span = Span(flight)
 
   // The end of a much longer room is left out, or the stair would be tiny.
   room = span.room.clamp(span.needed, span.needed * 3 / 2)
-  max(max(span.start + flight.line_end(), room), span.opening else 0)
+  max(max(span.stringer_top + flight.line_end(), room), span.opening else 0)
 }
 
 // Places a flight in the picture. `origin` is on the finished lower floor, where its span begins.
@@ -69,10 +50,11 @@ fn Frame.left(self, height: Int) -> Point { Point { ..@at(0, height), x: -2.0 } 
 fn Frame.right(self, height: Int) -> Point { Point { ..@at(0, height), x: drawing.width + 2.0 } }
 
 pub view SideView(flight: Flight) {
+  live span = Span(flight)
   live frame = Frame(flight.stair)
 
   // This one measures out from the stringer's top, as the flight does.
-  live from_top = Frame { ..@frame, origin: @frame.at(Span(flight).start, 0) }
+  live from_top = Frame { ..@frame, origin: @frame.at(@span.stringer_top, 0) }
 
   stair = flight.stair
 
@@ -84,12 +66,12 @@ pub view SideView(flight: Flight) {
   >
     if flight.bottom == 0 { <Hatching/> }
     if stair.job.ceiling is some(ceiling) {
-      <ClearSpace flight={flight} ceiling={ceiling} frame={@from_top}/>
+      <ClearSpace flight={flight} span={@span} ceiling={ceiling} frame={@from_top}/>
     }
-    <Floors flight={flight} frame={@frame}/>
-    if stair.job.turn is some(turn) { <Landing flight={flight} turn={turn} frame={@frame}/> }
+    <Floors stair={stair} span={@span} frame={@frame}/>
+    if @span.deck is some(deck) { <Landing stair={stair} deck={deck} frame={@frame}/> }
     <Steps flight={flight} frame={@from_top}/>
-    <Dimensions flight={flight} frame={@frame}/>
+    <Dimensions stair={stair} span={@span} frame={@frame}/>
     if stair.job.ceiling is some(ceiling) and tightest_along(flight, ceiling) is some(out) {
       <Headroom flight={flight} ceiling={ceiling} out={out} frame={@from_top}/>
     }
@@ -116,9 +98,9 @@ view Hatching() {
   </pattern>
 }
 
-view Floors(flight: Flight, frame: Frame) {
+view Floors(stair: Stair, span: Span, frame: Frame) {
   <g>
-    job = flight.stair.job
+    job = stair.job
     subfloor = frame.left(-job.lower_flooring)
     <Block
       class="structure"
@@ -133,11 +115,11 @@ view Floors(flight: Flight, frame: Frame) {
     } else {
       -job.lower_flooring
     }
-    if Span(flight).opening is some(opening) {
+    if span.opening is some(opening) {
       <Block class="structure ceiling" from={frame.left(top)} to={frame.at(opening, underside)}/>
       <Block class="flooring" from={frame.left(top)} to={frame.at(opening, job.rise)}/>
     }
-    if flight.role() == :lower {
+    if span.space.is_from_wall {
       <Block
         class="structure"
         from={frame.at(0, job.rise).moved(16.0, 0.0)}
@@ -151,16 +133,10 @@ view Floors(flight: Flight, frame: Frame) {
 }
 
 // How the deck is framed is up to the carpenter, so it's drawn as a plain box.
-view Landing(flight: Flight, turn: Turn, frame: Frame) {
+view Landing(stair: Stair, deck: DeckSpan, frame: Frame) {
   <g class="landing">
-    (stair, job) = (flight.stair, flight.stair.job)
-    level = stair.steps.level(stair.landing)
-    (near, far, overhang): (Int, Int, Int) = if flight.role() == :lower {
-      (0, turn.width, job.overhang())
-    } else {
-      (stair.floor_needed() - stringer.deck_length(stair, turn), stair.floor_needed(), 0)
-    }
-
+    (job, level) = (stair.job, stair.steps.level(stair.landing))
+    DeckSpan { near, far, overhang } = deck
     corner = frame.at(near, level - job.landing_thickness())
     <Block class="platform" from={corner} to={frame.at(far, -job.lower_flooring)}/>
     <Block class="flooring" from={corner} to={frame.at(far + overhang, level)}/>
@@ -203,14 +179,9 @@ view Steps(flight: Flight, frame: Frame) {
   </g>
 }
 
-view Dimensions(flight: Flight, frame: Frame) {
+view Dimensions(stair: Stair, span: Span, frame: Frame) {
   <g>
-    (job, span) = (flight.stair.job, Span(flight))
-    (space, hole) = if flight.role() == :lower {
-      ("side space", "side opening")
-    } else {
-      ("floor", "opening")
-    }
+    job = stair.job
     top = frame.at(0, job.rise)
     <Dimension
       from={frame.origin.moved(55.0, 0.0)}
@@ -220,23 +191,23 @@ view Dimensions(flight: Flight, frame: Frame) {
     <Dimension
       from={frame.at(span.needed, -job.lower_flooring).moved(0.0, 84.0)}
       to={frame.at(0, -job.lower_flooring).moved(0.0, 84.0)}
-      label="{job.tape.show(span.needed)} of {space}"
+      label="{job.tape.show(span.needed)} of {span.space.label}"
     />
     if span.opening is some(opening) {
       <Dimension
         from={frame.at(opening, job.rise).moved(0.0, -40.0)}
         to={top.moved(0.0, -40.0)}
-        label="{job.tape.show(opening)} {hole}"
+        label="{job.tape.show(opening)} {span.space.opening}"
       />
     }
-    <RoomEnd stair={flight.stair} span={span} frame={frame}/>
+    <RoomEnd stair={stair} span={span} frame={frame}/>
   </g>
 }
 
 view RoomEnd(stair: Stair, span: Span, frame: Frame) {
-  (end, label) = (frame.at(span.room, 0), "End of {span.limit.label.lower_ascii()}")
+  (end, label) = (frame.at(span.room, 0), "End of {span.space.limit.label.lower_ascii()}")
 
-  if breaks(stair, span.limit) {
+  if breaks(stair, span.space.limit) {
     // The steps are in the way, so it's marked under the floor.
     under = frame.at(span.room, -stair.job.lower_flooring).moved(0.0, 25.0)
     <g class="room-end broken">
@@ -252,10 +223,11 @@ view RoomEnd(stair: Stair, span: Span, frame: Frame) {
 }
 
 // The space over the nosings that has to stay clear, and someone passing through it, for scale.
-view ClearSpace(flight: Flight, ceiling: Ceiling, frame: Frame) {
+view ClearSpace(flight: Flight, span: Span, ceiling: Ceiling, frame: Frame) {
   <g>
     stair = flight.stair
-    underfoot = walking_line(flight).map(((out, step)) => frame.at(out, stair.steps.level(step)))
+    underfoot =
+      walking_line(flight, span).map(((out, step)) => frame.at(out, stair.steps.level(step)))
     overhead = underfoot.map(point => point.moved(0.0, -F64(ceiling.min_headroom) * frame.scale))
     <g class="clear-space" class.broken={breaks(stair, :headroom)}>
       <polygon points={points_text(overhead.reversed() + underfoot)}/>
@@ -274,18 +246,15 @@ view ClearSpace(flight: Flight, ceiling: Ceiling, frame: Frame) {
 }
 
 // The corners of the line that's underfoot, each as how far out it is and the step it's level with.
-fn walking_line(flight: Flight) -> List<(Int, Int)> {
-  span = Span(flight)
-
-  // It crosses a landing. It goes on over the floor if the opening does, so that it always reaches
-  // the tightest place.
-  end = if flight.role() == :upper { span.needed } else { (span.opening else 0) - span.start }
+fn walking_line(flight: Flight, span: Span) -> List<(Int, Int)> {
+  end = span.approach - span.stringer_top
   var corners: List<(Int, Int)> = [(max(end, flight.line_end()), flight.bottom)]
   for step in [flight.bottom, flight.bottom + 1, flight.top] {
     corners.push((flight.nosing_out(step), step))
   }
 
-  if flight.role() == :lower { corners.push((-span.start, flight.top)) }
+  // It goes on across the landing to the wall.
+  if span.space.is_from_wall { corners.push((-span.stringer_top, flight.top)) }
   corners
 }
 

@@ -3,7 +3,7 @@ import ./flight { Flight }
 import ./job { Ceiling, Turn }
 import ./plan { ideal_height, ideal_stride }
 import ./prose { Prose }
-import ./role { Covering }
+import ./role { Covering, Span, beyond_the_line }
 import ./stair { Stair }
 import ./stringer
 import ./wording { shown_foot_length, shown_headroom, shown_throat }
@@ -133,15 +133,8 @@ fn headroom(stair: Stair, ceiling: Ceiling) -> Sum {
 
 fn headroom_reason(stair: Stair, ceiling: Ceiling) -> Text {
   (flight, out) = stair.tightest_place(ceiling)
-  opening = if flight.role() == :lower { "side opening" } else { "opening" }
-  if out >= flight.line_end() {
-    return if flight.role() == :upper {
-      "The opening ends short of the landing's far edge, so this is the ceiling, less the landing."
-    } else {
-      "The {opening} clears the whole line of the nosings, so the ceiling is only over the floor."
-    }
-  }
-
+  if out >= flight.line_end() { return beyond_the_line(flight) }
+  opening = Span(flight).space.opening
   under = "The ceiling, less the line of the nosings under the end of the {opening}, rounded down."
   if out <= flight.length() { return under }
   below = flight.role().start.surface
