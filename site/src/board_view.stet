@@ -108,7 +108,7 @@ view TapeMarks(flight: Flight, bench: Bench) {
 
 view FirstCuts(flight: Flight, bench: Bench) {
   tape = flight.stair.job.tape
-  (first, second) = (flight.first_notch(), flight.marked_height(flight.bottom + 2))
+  (first, second) = (flight.first_notch(), flight.marked_rise(flight.bottom + 2))
   tip = bench.laid(flight, 0, first)
   corner = bench.laid(flight, flight.stair.depth, first)
 

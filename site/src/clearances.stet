@@ -13,7 +13,7 @@ pub spec fn has_headroom(stair: Stair, ceiling: Ceiling, room: Int) -> Bool {
   opaque
 
   (count, landing) = (stair.steps.heights.size, stair.landing)
-  highest = stair.job.rise - stair.job.upper_flooring - ceiling.thickness - room
+  highest = stair.job.total_rise - stair.job.upper_flooring - ceiling.thickness - room
   if highest < 0 { return false }
   turn = stair.job.turn else return stays_under(stair, 0, count, ceiling.opening, highest)
 
@@ -142,10 +142,10 @@ pub spec fn foot_ends_within(stair: Stair, bottom: Int, top: Int, length: Int) -
 }
 
 // What `can_stand` and the least foot length ask of the board for just one rise.
-pub spec fn stands_for(stair: Stair, front: Int, height: Int) -> Bool {
+pub spec fn stands_for(stair: Stair, front: Int, rise: Int) -> Bool {
   front > 0
-    and reaches_at_most(front, height, stair.depth, stair.job.board_width - 1)
-    and ends_in_board(front, stair.job.min_foot_length, height, stair.depth, stair.job.board_width)
+    and reaches_at_most(front, rise, stair.depth, stair.job.board_width - 1)
+    and ends_in_board(front, stair.job.min_foot_length, rise, stair.depth, stair.job.board_width)
 }
 
 // A landing that has no flooring of its own is boarded with tread stock.
@@ -158,14 +158,14 @@ pub spec fn front_cut(stair: Stair, bottom: Int) -> Int {
 }
 
 // Going `down` from the board's edge and then `back` on the level reaches
-// (down × depth + back × height) ÷ √(height² + depth²) across it. Both sides are squared here.
-pub spec fn ends_in_board(down: Int, back: Int, height: Int, depth: Int, width: Int) -> Bool {
-  area = down * depth + back * height
-  area * area <= width * width * (height * height + depth * depth)
+// (down × depth + back × rise) ÷ √(rise² + depth²) across it. Both sides are squared here.
+pub spec fn ends_in_board(down: Int, back: Int, rise: Int, depth: Int, width: Int) -> Bool {
+  area = down * depth + back * rise
+  area * area <= width * width * (rise * rise + depth * depth)
 }
 
-// An upright cut reaches cut × depth ÷ √(height² + depth²) across a board that slopes by `height`
+// An upright cut reaches cut × depth ÷ √(rise² + depth²) across a board that slopes by `rise`
 // in each `depth`. Both sides are squared here.
-pub spec fn reaches_at_most(cut: Int, height: Int, depth: Int, reach: Int) -> Bool {
-  reach >= 0 and (cut * depth) * (cut * depth) <= reach * reach * (height * height + depth * depth)
+pub spec fn reaches_at_most(cut: Int, rise: Int, depth: Int, reach: Int) -> Bool {
+  reach >= 0 and (cut * depth) * (cut * depth) <= reach * reach * (rise * rise + depth * depth)
 }

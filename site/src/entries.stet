@@ -3,8 +3,8 @@ import json { Json }
 import unicode
 import ./field { Field, Shape }
 import ./job {
-  Ceiling, Job, LandingFlooring, Rise, StepLimit, Turn, Width, greatest_step, highest_rise,
-  least_step, lowest_rise, narrowest, thickest_flooring, widest,
+  Ceiling, Job, LandingFlooring, StepLimit, TotalRise, Turn, Width, greatest_step,
+  highest_total_rise, least_step, lowest_total_rise, narrowest, thickest_flooring, widest,
 }
 import ./reading { read_length }
 import ./tape { Length, Tape, longest }
@@ -94,18 +94,19 @@ pub fn Entries.outcome(self) -> Outcome {
   if not unreadable.is_empty() { return :mistakes(unreadable) }
 
   total = @known(:floor_height) + @known(:upper_flooring) - @known(:lower_flooring)
-  rise = Rise.of(total) else {
-    message = "With the flooring, the rise has to be {@range_text(lowest_rise, highest_rise)}."
+  total_rise = TotalRise.of(total) else {
+    message =
+      "With the flooring, the rise has to be {@range_text(lowest_total_rise, highest_total_rise)}."
     return :mistakes([Mistake { field: :floor_height, message }])
   }
 
-  :job(@job(rise))
+  :job(@job(total_rise))
 }
 
 // Where each field's length should end up, stated apart from the code that puts it there.
 spec fn length_in(job: Job, field: Field) -> Int? {
   match field {
-    :floor_height => job.lower_flooring + job.rise - job.upper_flooring
+    :floor_height => job.lower_flooring + job.total_rise - job.upper_flooring
     :lower_flooring => job.lower_flooring
     :upper_flooring => job.upper_flooring
     :landing_flooring => try (try job.turn).flooring
@@ -171,10 +172,10 @@ fn Entries.known(self, field: Field) -> Length {
   @length(field) else panic("the field was checked")
 }
 
-fn Entries.job(self, rise: Rise) -> Job {
+fn Entries.job(self, total_rise: TotalRise) -> Job {
   Job {
     tape: @tape,
-    rise,
+    total_rise,
     lower_flooring: @known(:lower_flooring),
     upper_flooring: @known(:upper_flooring),
     room: @known(:room),

@@ -46,16 +46,16 @@ pub fn Flight.length(self) -> Int { @nosing_out(@bottom + 1) }
 // The nosings' line is carried on, and comes down one depth in front of the first nosing.
 pub fn Flight.line_end(self) -> Int { @nosing_out(@bottom) }
 
-// The height that a step is marked out for. A lower stringer is cut as for a landing of tread
+// The rise that a step is marked out for. A lower stringer is cut as for a landing of tread
 // stock, wherever setting the deck to a mark leaves the finished one.
-pub fn Flight.marked_height(self, step: Int) -> Int {
+pub fn Flight.marked_rise(self, step: Int) -> Int {
   claim if @bottom + 1 < step < @top { result == @notch_height(step) - @notch_height(step - 1) }
 
   steps = if step == @top and @role() == :lower { @stair.usual } else { @stair.steps }
   steps.heights[step - 1]
 }
 
-// The heights that are marked from each tick to the next, each once. The first step isn't one of
+// The rises that are marked from each tick to the next, each once. The first step isn't one of
 // them, since it only settles the first notch.
 pub fn Flight.rises(self) -> List<Int> {
   claim every rise: Int {
@@ -68,7 +68,7 @@ pub fn Flight.rises(self) -> List<Int> {
 
   between = @heights()[1..@treads()]
   var rises = @stair.steps.distinct.filter(height => between.has(height))
-  rises.push_unique(@marked_height(@top))
+  rises.push_unique(@marked_rise(@top))
   rises
 }
 
@@ -83,7 +83,7 @@ pub fn Flight.tallest_rise(self) -> Length {
 
 // In radians above the level.
 pub fn Flight.pitch(self) -> F64 {
-  F64(@heights()[..@treads()].sum() + @marked_height(@top)).atan2(F64(@count() * @stair.depth))
+  F64(@heights()[..@treads()].sum() + @marked_rise(@top)).atan2(F64(@count() * @stair.depth))
 }
 
 // The level of the line that joins the nosings, rounded up to a tick. Beyond its end, it's the
@@ -269,7 +269,7 @@ pub proof fn same_cuts_measure_alike(one: Flight, other: Flight) {
   require one.stair.job.board_width == other.stair.job.board_width
   require one.stair.depth == other.stair.depth and one.first_notch() == other.first_notch()
   require one.count() == other.count() and every tick in 2..=one.count() {
-    one.marked_height(one.bottom + tick) == other.marked_height(other.bottom + tick)
+    one.marked_rise(one.bottom + tick) == other.marked_rise(other.bottom + tick)
   }
 
   claim one.throat() == other.throat()
@@ -279,7 +279,7 @@ pub proof fn same_cuts_measure_alike(one: Flight, other: Flight) {
   own = marked_rises(one.stair, one.bottom, one.top)
   others = marked_rises(other.stair, other.bottom, other.top)
   prove every at in 0..one.treads() {
-    own[at] == one.marked_height(one.bottom + at + 2) == others[at]
+    own[at] == one.marked_rise(one.bottom + at + 2) == others[at]
   }
 
   prove own == others
@@ -294,34 +294,34 @@ pub proof fn same_cuts_measure_alike(one: Flight, other: Flight) {
 // Marks are given only for a stringer that stands, and is still in one piece.
 pub fn Flight.can_be_cut(self) -> Bool { @has_foot() and @throat() > 0 }
 
-// Whether a stringer with this first notch would have a long enough foot, if it were pitched for a
-// rise of this height and had the run.
-pub fn could_stand(stair: Stair, front: Int, height: Length) -> Bool {
+// Whether a stringer with this first notch would have a long enough foot, if it were pitched for
+// this rise and had the run.
+pub fn could_stand(stair: Stair, front: Int, rise: Length) -> Bool {
   require front <= 2 * longest
-  claim result == stands_for(stair, front, height)
+  claim result == stands_for(stair, front, rise)
   claim never panics
 
   (depth, width, least) = (stair.depth, stair.job.board_width, stair.job.min_foot_length)
   front > 0
-    and across_board(front, height, depth) < width
-    and level_cut(front, height, depth, width, least) == least
+    and across_board(front, rise, depth) < width
+    and level_cut(front, rise, depth, width, least) == least
 }
 
-// How far an upright cut reaches across a board that slopes by `height` in each `depth`.
-fn across_board(cut: Size, height: Length, depth: Depth) -> Int {
+// How far an upright cut reaches across a board that slopes by `rise` in each `depth`.
+fn across_board(cut: Size, rise: Length, depth: Depth) -> Int {
   require cut <= 2 * longest
   claim 0 <= result <= cut
   claim never panics
 
   // By Pythagoras, it's never less than the true reach, so the wood that's left isn't overstated.
-  claim result * result * (height * height + depth * depth) >= (cut * depth) * (cut * depth)
+  claim result * result * (rise * rise + depth * depth) >= (cut * depth) * (cut * depth)
 
   // Nor is it a whole tick more.
   claim every other: Int {
-    reaches_at_most(cut, height, depth, other) == (result <= other)
+    reaches_at_most(cut, rise, depth, other) == (result <= other)
   }
 
-  (area, slope_squared) = (cut * depth, height * height + depth * depth)
+  (area, slope_squared) = (cut * depth, rise * rise + depth * depth)
   slope = slope_squared.isqrt()
   var reach = area.ceil_div(slope)
   prove slope >= depth
@@ -335,10 +335,8 @@ fn across_board(cut: Size, height: Length, depth: Depth) -> Int {
     reach -= 1
   }
 
-  prove every other: Int {
-    reaches_at_most(cut, height, depth, other) == (reach <= other)
-  } by {
-    is_least_reach(cut, height, depth, reach, other)
+  prove every other: Int { reaches_at_most(cut, rise, depth, other) == (reach <= other) } by {
+    is_least_reach(cut, rise, depth, reach, other)
   }
 
   reach
@@ -346,37 +344,37 @@ fn across_board(cut: Size, height: Length, depth: Depth) -> Int {
 
 // How far a level cut that starts `down` from a board's edge goes before it leaves the board, up to
 // `most`.
-fn level_cut(down: Size, height: Length, depth: Depth, width: Length, most: Size) -> Int {
+fn level_cut(down: Size, rise: Length, depth: Depth, width: Length, most: Size) -> Int {
   require down <= 2 * longest
-  proved require reaches_at_most(down, height, depth, width - 1)
+  proved require reaches_at_most(down, rise, depth, width - 1)
   claim 0 <= result <= most
   claim every other in 0..=most {
-    ends_in_board(down, other, height, depth, width) == (other <= result)
+    ends_in_board(down, other, rise, depth, width) == (other <= result)
   }
 
   claim never panics
 
-  if height == 0 { return most }
-  slope_squared = height * height + depth * depth
+  if rise == 0 { return most }
+  slope_squared = rise * rise + depth * depth
   slope = slope_squared.isqrt() + 1
-  proof rounded_slope_overshoots(down, height, depth, width, slope)
-  var length = min((width * slope - down * depth) / height, most)
+  proof rounded_slope_overshoots(down, rise, depth, width, slope)
+  var length = min((width * slope - down * depth) / rise, most)
 
   // The slope was rounded up, which can make that a tick or so too long.
   while length > 0 {
-    invariant 0 <= length <= most and down * depth + length * height <= width * slope
-    invariant length == most or not ends_in_board(down, length + 1, height, depth, width)
+    invariant 0 <= length <= most and down * depth + length * rise <= width * slope
+    invariant length == most or not ends_in_board(down, length + 1, rise, depth, width)
 
-    area = down * depth + length * height
+    area = down * depth + length * rise
     if i128(area) * area <= i128(width * width) * slope_squared { break }
     length -= 1
   }
 
   prove every other in 0..=most {
-    ends_in_board(down, other, height, depth, width) == (other <= length)
+    ends_in_board(down, other, rise, depth, width) == (other <= length)
   } by {
-    shorter_cut_ends_in_board(down, other, length, height, depth, width)
-    shorter_cut_ends_in_board(down, length + 1, other, height, depth, width)
+    shorter_cut_ends_in_board(down, other, length, rise, depth, width)
+    shorter_cut_ends_in_board(down, length + 1, other, rise, depth, width)
   }
 
   length

@@ -2,8 +2,8 @@
 import ./tape { Length, Tape, mm }
 
 // These ranges are far wider than any real stair needs. They keep the search for one short.
-pub const lowest_rise = 100 * mm
-pub const highest_rise = 8000 * mm
+pub const lowest_total_rise = 100 * mm
+pub const highest_total_rise = 8000 * mm
 pub const least_step = 50 * mm
 pub const greatest_step = 1000 * mm
 pub const narrowest = 300 * mm
@@ -11,7 +11,7 @@ pub const widest = 3000 * mm
 
 pub const thickest_flooring = 80 * mm
 
-pub type Rise = Int where lowest_rise <= it <= highest_rise
+pub type TotalRise = Int where lowest_total_rise <= it <= highest_total_rise
 pub type StepLimit = Int where least_step <= it <= greatest_step
 pub type Width = Int where narrowest <= it <= widest
 pub type LandingFlooring = Int where 0 <= it <= thickest_flooring
@@ -19,8 +19,8 @@ pub type LandingFlooring = Int where 0 <= it <= thickest_flooring
 pub data Job {
   tape: Tape,
 
-  // From the finished lower floor to the finished upper one.
-  rise: Rise,
+  // From the finished lower floor to the finished upper one. Elsewhere, a rise is a single step's.
+  total_rise: TotalRise,
   lower_flooring: Length,
   upper_flooring: Length,
 
@@ -65,10 +65,12 @@ pub fn Job.fewest_steps(self) -> Int {
 }
 
 // From one subfloor to the other.
-pub fn Job.floor_height(self) -> Int { @rise + @lower_flooring - @upper_flooring }
+pub fn Job.floor_height(self) -> Int { @total_rise + @lower_flooring - @upper_flooring }
 
 // How far the ceiling is above the finished lower floor.
-pub fn Job.height_of(self, ceiling: Ceiling) -> Int { @rise - @upper_flooring - ceiling.thickness }
+pub fn Job.height_of(self, ceiling: Ceiling) -> Int {
+  @total_rise - @upper_flooring - ceiling.thickness
+}
 
 // How much is cut off the stringer's foot. Each tread will raise its step, and the flooring will
 // raise the floor round the stringer, which stands on the subfloor.

@@ -1,4 +1,4 @@
-import ./job { Job, greatest_step, highest_rise, least_step }
+import ./job { Job, greatest_step, highest_total_rise, least_step }
 import ./model { Model }
 import ./plan { Plan }
 import ./samples { house, left_turn }
@@ -20,7 +20,7 @@ test "the widest turn is planned, with every count and depth" {
   plan = Plan(Job {
     ..house,
     tape: :thirty_second,
-    rise: highest_rise,
+    total_rise: highest_total_rise,
     room: longest,
     turn: Turn { ..left_turn, side_room: longest, flooring: each(none, some(18 * mm)) },
     min_height: least_step,

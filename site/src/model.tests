@@ -33,7 +33,7 @@ pub fn Model.new(stair: Stair) -> Model {
     )
   }
 
-  surfaces.push(job.lower_flooring + job.rise)
+  surfaces.push(job.lower_flooring + job.total_rise)
   var model = Model { job, surfaces, depth: stair.depth, landing }
   if landing is some(step) { model.usual_step = model.straightened().heights()[step - 1] }
   model
@@ -102,20 +102,20 @@ pub fn Model.headroom(self, ceiling: Ceiling) -> F64 {
   }
 }
 
-// How far an upright cut goes into a board that's pitched for a step of this height.
-fn Model.reach(self, cut: Int, height: Int) -> F64 {
-  F64(cut) * F64(@depth) / F64(height * height + @depth * @depth).sqrt()
+// How far an upright cut goes into a board that's pitched for this rise.
+fn Model.reach(self, cut: Int, rise: Int) -> F64 {
+  F64(cut) * F64(@depth) / F64(rise * rise + @depth * @depth).sqrt()
 }
 
 pub fn Model.throat(self) -> F64 {
   var deepest = 0.0
-  for height in @rises() { deepest = max(deepest, @reach(height, height)) }
+  for rise in @rises() { deepest = max(deepest, @reach(rise, rise)) }
   F64(@job.board_width) - deepest
 }
 
 fn Model.has_foot(self) -> Bool {
   front = @surfaces[1] - @job.tread_thickness
-  front > 0 and @rises().all(height => F64(@job.board_width) - @reach(front, height) >= 1.0)
+  front > 0 and @rises().all(rise => F64(@job.board_width) - @reach(front, rise) >= 1.0)
 }
 
 // The foot's length for each rise that the board could be pitched for.
@@ -232,7 +232,7 @@ pub fn all_that_fit(job: Job) -> List<Model> {
   var found = List<Model>()
   for count in (if job.turn is none { 2 } else { 4 })..=200 {
     // This only saves time, by passing over the counts whose steps are an inch out.
-    if not (job.min_height - inch <= job.rise / count <= job.max_height + inch) { continue }
+    if not (job.min_height - inch <= job.total_rise / count <= job.max_height + inch) { continue }
     var placings = Model(Stair(job, count, mm)).with_each_landing()
     for marks in job.min_depth / job.tape.mark - 2..=job.max_depth / job.tape.mark + 2 {
       for edit model in placings { model.depth = marks * job.tape.mark }

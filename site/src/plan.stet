@@ -53,7 +53,7 @@ pub type Plan {
   // Every count that could share the rise within the limits on height is accounted for, unless it's
   // too few for a turn.
   claim every count: Int {
-    if count * @job.min_height <= @job.rise <= count * @job.max_height {
+    if count * @job.min_height <= @job.total_rise <= count * @job.max_height {
       (count == 1 and @allows_one_step)
         or (@job.turn is not none and 2 <= count <= 3)
         or any stair in @options { stair.count() == count }
@@ -124,7 +124,7 @@ spec fn distance_from_ideal(stair: Stair) -> Int {
     (25 * inch, 7 * inch)
   }
 
-  height = stair.job.rise / stair.steps.heights.size
+  height = stair.job.total_rise / stair.steps.heights.size
   (2 * height + stair.depth - pace).abs() + (height - step).abs()
 }
 
@@ -134,8 +134,8 @@ pub fn Plan.new(job: Job) -> Plan {
   claim terminates
 
   // The counts whose steps could be of an allowed height, and one more each way to show why not.
-  fewest = (job.rise - 1) / max(job.min_height, job.max_height)
-  most = job.rise / min(job.min_height, job.max_height) + 1
+  fewest = (job.total_rise - 1) / max(job.min_height, job.max_height)
+  most = job.total_rise / min(job.min_height, job.max_height) + 1
   first = max(fewest, job.fewest_steps())
 
   var options = List<Stair>()
@@ -150,7 +150,9 @@ pub fn Plan.new(job: Job) -> Plan {
   }
 
   prove every count: Int {
-    if count * job.min_height <= job.rise <= count * job.max_height { fewest <= count <= most }
+    if count * job.min_height <= job.total_rise <= count * job.max_height {
+      fewest <= count <= most
+    }
   }
 
   prove every count in first..=most { options[count - first].count() == count }
@@ -158,7 +160,7 @@ pub fn Plan.new(job: Job) -> Plan {
 
   // So the best of those is the best of all that fit.
   prove every stair in options { fits(stair) == fitting.has(stair) }
-  allows_one_step = job.min_height <= job.rise <= job.max_height
+  allows_one_step = job.min_height <= job.total_rise <= job.max_height
   Plan { job, options, recommended: fitting.min_by(discomfort), allows_one_step }
 }
 

@@ -1,4 +1,4 @@
-import ./job { greatest_step, highest_rise, least_step, lowest_rise }
+import ./job { greatest_step, highest_total_rise, least_step, lowest_total_rise }
 import ./model { Model, all_that_fit }
 import ./samples { house, turned_house }
 import ./variations { Variation }
@@ -32,7 +32,7 @@ test "the extreme jobs have options" {
   step = each(least_step, greatest_step)
   job = Job {
     ..each(house, turned_house),
-    rise: each(lowest_rise, highest_rise),
+    total_rise: each(lowest_total_rise, highest_total_rise),
     min_height: step,
     max_height: step,
   }

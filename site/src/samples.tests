@@ -10,7 +10,7 @@ pub const ceiling = Ceiling { opening: 3000 * mm, thickness: 250 * mm, min_headr
 // by hand. No two thicknesses are alike, so that mixing them up changes an answer.
 pub const house = Job {
   tape: :millimeter,
-  rise: 2700 * mm,
+  total_rise: 2700 * mm,
   lower_flooring: 10 * mm,
   upper_flooring: 20 * mm,
   room: 4000 * mm,

@@ -30,12 +30,12 @@ type Frame { origin: Point, scale: F64 }
 // Both flights of a turn are drawn to one scale.
 fn Frame.new(stair: Stair) -> Frame {
   across = F64(max(extent(stair.first_flight()), extent(stair.top_flight())))
-  up = F64(stair.job.rise + stair.job.lower_flooring)
+  up = F64(stair.job.total_rise + stair.job.lower_flooring)
   scale = min((drawing.width - 2.0 * least_margin) / across, tallest_picture / up)
   Frame {
     origin: Point {
       x: (drawing.width + across * scale) / 2.0,
-      y: space_above + F64(stair.job.rise) * scale,
+      y: space_above + F64(stair.job.total_rise) * scale,
     },
     scale,
   }
@@ -109,7 +109,7 @@ view Floors(stair: Stair, span: Span, frame: Frame) {
     />
     <Block class="flooring" from={subfloor} to={frame.right(0)}/>
 
-    top = job.rise - job.upper_flooring
+    top = job.total_rise - job.upper_flooring
     underside = if job.ceiling is some(ceiling) {
       job.height_of(ceiling)
     } else {
@@ -117,17 +117,21 @@ view Floors(stair: Stair, span: Span, frame: Frame) {
     }
     if span.opening is some(opening) {
       <Block class="structure ceiling" from={frame.left(top)} to={frame.at(opening, underside)}/>
-      <Block class="flooring" from={frame.left(top)} to={frame.at(opening, job.rise)}/>
+      <Block class="flooring" from={frame.left(top)} to={frame.at(opening, job.total_rise)}/>
     }
     if span.space.is_from_wall {
       <Block
         class="structure"
-        from={frame.at(0, job.rise).moved(16.0, 0.0)}
+        from={frame.at(0, job.total_rise).moved(16.0, 0.0)}
         to={frame.at(0, -job.lower_flooring)}
       />
     } else {
       <Block class="structure" from={frame.right(top)} to={frame.at(0, underside)}/>
-      <Block class="flooring" from={frame.right(top)} to={frame.at(job.overhang(), job.rise)}/>
+      <Block
+        class="flooring"
+        from={frame.right(top)}
+        to={frame.at(job.overhang(), job.total_rise)}
+      />
     }
   </g>
 }
@@ -182,11 +186,11 @@ view Steps(flight: Flight, frame: Frame) {
 view Dimensions(stair: Stair, span: Span, frame: Frame) {
   <g>
     job = stair.job
-    top = frame.at(0, job.rise)
+    top = frame.at(0, job.total_rise)
     <Dimension
       from={frame.origin.moved(55.0, 0.0)}
       to={top.moved(55.0, 0.0)}
-      label="{job.tape.show(job.rise)} rise"
+      label="{job.tape.show(job.total_rise)} rise"
     />
     <Dimension
       from={frame.at(span.needed, -job.lower_flooring).moved(0.0, 84.0)}
@@ -195,7 +199,7 @@ view Dimensions(stair: Stair, span: Span, frame: Frame) {
     />
     if span.opening is some(opening) {
       <Dimension
-        from={frame.at(opening, job.rise).moved(0.0, -40.0)}
+        from={frame.at(opening, job.total_rise).moved(0.0, -40.0)}
         to={top.moved(0.0, -40.0)}
         label="{job.tape.show(opening)} {span.space.opening}"
       />

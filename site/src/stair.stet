@@ -30,7 +30,7 @@ pub type Stair {
 }
   claim can_land_at(@job, @steps.heights.size, @landing)
   // The finished steps add up exactly to the rise, and differ by at most one mark on the tape.
-  claim @steps.heights.sum() == @job.rise
+  claim @steps.heights.sum() == @job.total_rise
   claim every a in @steps.heights {
     every b in @steps.heights { a - b <= @job.tape.mark }
   }
@@ -63,7 +63,7 @@ pub fn Stair.new(job: Job, count: Count, depth: Depth) -> Stair {
 fn straight_steps(job: Job, count: Count) -> Steps {
   claim never panics
 
-  divide(job.rise, count, job.tape.mark, job.drop())
+  divide(job.total_rise, count, job.tape.mark, job.drop())
 }
 
 fn steps_for(job: Job, usual: Steps, landing: Int) -> Steps {
@@ -71,7 +71,7 @@ fn steps_for(job: Job, usual: Steps, landing: Int) -> Steps {
 
   proved require usual == straight_steps(job, count) and can_land_at(job, count, landing)
 
-  claim result.heights.size == count and result.heights.sum() == job.rise
+  claim result.heights.size == count and result.heights.sum() == job.total_rise
   claim is_even(result.heights, job.tape.mark)
   claim every step in 1..count { rests_on_mark(job, result, landing, step) }
   claim never panics
@@ -181,13 +181,13 @@ pub fn Stair.floor_needed(self) -> Int { @top_flight().length() + (@job.turn?.wi
 // From the wall to the lower flight's first nosing.
 pub fn Stair.side_needed(self, turn: Turn) -> Int { @first_flight().length() + turn.width }
 
-pub fn Stair.average_height(self) -> Int { @job.rise / @count() }
+pub fn Stair.average_height(self) -> Int { @job.total_rise / @count() }
 
 // Two step heights and a depth, which should come to about one walking pace.
 pub fn Stair.stride(self) -> Int { 2 * @average_height() + @depth }
 
 // In radians above the level.
-pub fn Stair.pitch(self) -> F64 { F64(@job.rise).atan2(F64(@count() * @depth)) }
+pub fn Stair.pitch(self) -> F64 { F64(@job.total_rise).atan2(F64(@count() * @depth)) }
 
 // The stair falls away under a level ceiling, so the tightest place is where it first passes under
 // an end of the opening. This gives the flight there, and how far out along it that end is.
@@ -204,7 +204,8 @@ pub fn Stair.headroom(self, ceiling: Ceiling) -> Int {
   // this.
   claim every step in 1..=@count() {
     if is_under_ceiling(self, ceiling, step) {
-      @steps.heights[..step].sum() + result + ceiling.thickness + @job.upper_flooring <= @job.rise
+      @steps.heights[..step].sum() + result + ceiling.thickness + @job.upper_flooring
+        <= @job.total_rise
     }
   }
 

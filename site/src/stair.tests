@@ -31,7 +31,7 @@ test "a notch of 180 by 240 reaches 144 into the board" {
 
 test "the throat is rounded only once" {
   // A notch of 146 by 342 reaches 5,371,050.9 ticks into the board.
-  shallow = Stair(Job { ..house, rise: 1460 * mm }, 10, 342 * mm)
+  shallow = Stair(Job { ..house, total_rise: 1460 * mm }, 10, 342 * mm)
   expect shallow.throat() == 280 * mm - 5_371_051
 }
 
@@ -47,7 +47,7 @@ test "a stringer has no foot under a very thick tread, or in very deep flooring"
 }
 
 test "a foot is no longer than the stringer's run, and is 0 if the stringer can't stand" {
-  expect Stair(Job { ..house, rise: 360 * mm }, 2, 240 * mm).foot_length() == 240 * mm
+  expect Stair(Job { ..house, total_rise: 360 * mm }, 2, 240 * mm).foot_length() == 240 * mm
   expect Stair(Job { ..house, tread_thickness: 190 * mm }, 15, 240 * mm).foot_length() == 0
   expect Stair(Job { ..house, lower_flooring: 207 * mm }, 15, 240 * mm).foot_length() == 4 * mm
   expect Stair(Job { ..house, lower_flooring: 213 * mm }, 15, 240 * mm).foot_length() == 0

@@ -1,4 +1,4 @@
-// Shares a rise among a number of steps.
+// Shares the total rise among a number of steps.
 import ./tape { Length, Mark, longest }
 
 part proofs/steps
@@ -36,10 +36,10 @@ pub fn Steps.level(self, climbed: Int) -> Int {
 }
 
 // `drop` is how much less a notch's height is than the finished level of its tread.
-pub fn divide(rise: Length, count: Count, mark: Mark, drop: Int) -> Steps {
-  require rise >= mark
+pub fn divide(total_rise: Length, count: Count, mark: Mark, drop: Int) -> Steps {
+  require total_rise >= mark
   claim result.count() == count
-  claim result.heights.sum() == rise
+  claim result.heights.sum() == total_rise
   claim every a in result.heights {
     every b in result.heights { a - b <= mark }
   }
@@ -53,12 +53,12 @@ pub fn divide(rise: Length, count: Count, mark: Mark, drop: Int) -> Steps {
     }
   }
 
-  claim if rise >= 3 * mark { result.tallest >= mark }
+  claim if total_rise >= 3 * mark { result.tallest >= mark }
 
   // Any part of a mark has to go in the first or the last step, as the rest lie between notches.
   first_part = drop.floor_mod(mark)
-  last_part = (rise - first_part) % mark
-  whole_marks = (rise - first_part) / mark
+  last_part = (total_rise - first_part) % mark
+  whole_marks = (total_rise - first_part) / mark
   base = whole_marks / count * mark
   var first = base + first_part, last = base + last_part, spare = whole_marks % count
 
@@ -76,7 +76,7 @@ pub fn divide(rise: Length, count: Count, mark: Mark, drop: Int) -> Steps {
     whole_marks_add(first - drop, between[..tread - 1].sum(), mark)
   }
 
-  prove every height in heights { height <= rise }
+  prove every height in heights { height <= total_rise }
   Steps(heights)
 }
 

@@ -1,4 +1,4 @@
-import ./job { Rise }
+import ./job { TotalRise }
 import ./tape { Tape, inch, mm }
 
 test "spare marks are spread up the stair" {
@@ -40,7 +40,7 @@ test "any rise is shared out exactly and evenly" (
 }
 
 test "wherever a step is lifted, the steps stay even, and are the same ones in some order" (
-  rise: Rise,
+  rise: TotalRise,
   count: Count,
   tape: Tape,
   drop: i32,

@@ -58,7 +58,7 @@ pub fn layout_marks(stair: Stair) -> List<LayoutMark> {
   }
 
   // So they add up to the rise, and differ by at most one mark.
-  claim range_list(0, result.size).sum(index => built_step(stair, result, index)) == job.rise
+  claim range_list(0, result.size).sum(index => built_step(stair, result, index)) == job.total_rise
   claim every a in 0..result.size {
     every b in 0..result.size {
       built_step(stair, result, a) - built_step(stair, result, b) <= job.tape.mark
@@ -89,7 +89,7 @@ pub fn layout_marks(stair: Stair) -> List<LayoutMark> {
       // The front corner of a stringer's foot lies on its board's lower end.
       along_edge = F64(flight.first_notch()) * flight.pitch().sin()
     } else {
-      along_edge += F64(flight.marked_height(step)).hypot(F64(stair.depth))
+      along_edge += F64(flight.marked_rise(step)).hypot(F64(stair.depth))
     }
 
     marks.push(LayoutMark {

@@ -5,7 +5,7 @@ import ./steps { Count }
 import ./tape { mm }
 import ./variations { Variation }
 
-const three_steps = Stair(Job { ..house, rise: 540 * mm }, 3, 240 * mm)
+const three_steps = Stair(Job { ..house, total_rise: 540 * mm }, 3, 240 * mm)
 
 test "the marks for three steps of 180 by 240" {
   marks = layout_marks(three_steps)
@@ -93,7 +93,7 @@ test "a stringer that's cut through its ticks has each notch within a mark of it
 test "a stringer that's given marks lies within its board" (variation: Variation) {
   stair = variation.stair()
   if not stair.top_flight().can_be_cut() { return }
-  (rise, run) = (F64(stair.job.rise), F64(stair.count() * stair.depth))
+  (rise, run) = (F64(stair.job.total_rise), F64(stair.count() * stair.depth))
   slope = (rise * rise + run * run).sqrt()
 
   // The outline has one pitch, and steps.tests lets each tread be two marks off that either way.
@@ -107,7 +107,7 @@ test "a stringer that's given marks lies within its board" (variation: Variation
 }
 
 test "the marks and the deck for a turn of five steps" {
-  stair = Stair(Job { ..turned_house, rise: 900 * mm }, 5, 240 * mm)
+  stair = Stair(Job { ..turned_house, total_rise: 900 * mm }, 5, 240 * mm)
   marks = layout_marks(stair)
   expect marks.map(mark => mark.along_edge / mm) == [90, 390, 108, 408, 708]
   expect marks.map(mark => mark.run / mm) == [0, 240, 0, 240, 480]
@@ -138,7 +138,7 @@ test "a landing's own flooring moves the deck, and the upper stringer's cuts wit
     (40, 330, 1167, [150, 180, 360], [90, 390, 108, 408, 708]),
     (70, 300, 1127, [150, 210, 390], [90, 390, 126, 426, 726]),
   )
-  stair = Stair(Job { ..floored_house(flooring * mm), rise: 900 * mm }, 5, 240 * mm)
+  stair = Stair(Job { ..floored_house(flooring * mm), total_rise: 900 * mm }, 5, 240 * mm)
   marks = layout_marks(stair)
   expect (stair.deck_height(), deck_length(stair, left_turn)) == (deck * mm, length * mm)
   expect marks.filter_map(mark => (try mark.notch_height) / mm) == notches
@@ -190,7 +190,7 @@ test "flooring that's between two marks still gives even steps, from a deck that
     // Either mark would give a step under 180, so the tread of step 5 goes up.
     (183, 4, 713, [1800, 1800, 1810, 1803, 1807, 1800, 1800, 1800]),
   )
-  stair = Stair(Job { ..floored_house(flooring * mm / 10), rise: 1442 * mm }, 8, 240 * mm)
+  stair = Stair(Job { ..floored_house(flooring * mm / 10), total_rise: 1442 * mm }, 8, 240 * mm)
     .landing_at(landing)
   expect stair.deck_height() == deck * mm
   expect layout_marks(stair).map(mark => mark.step_height) == tenths.map(it => it * mm / 10)

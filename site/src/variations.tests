@@ -6,16 +6,16 @@ import ./plan { Plan }
 import ./stair { Stair }
 import ./tape { Tape, mm }
 
-// The rises are in millimeters.
-pub table Flight | lowest: Int | highest: Int {
-  porch          | 100         | 900
-  split_level    | 900         | 2400
-  storey         | 2400        | 3100
-  tall           | 3100        | 8000
+// A range of total rises, in millimeters.
+pub table RiseRange | lowest: Int | highest: Int {
+  porch             | 100         | 900
+  split_level       | 900         | 2400
+  storey            | 2400        | 3100
+  tall              | 3100        | 8000
 }
 
 // Lengths that are on marks often meet a limit exactly, and the others test the rounding.
-pub data Variation { flight: Flight, tape: Tape, is_on_marks: Bool, seed: u32 }
+pub data Variation { rise_range: RiseRange, tape: Tape, is_on_marks: Bool, seed: u32 }
 
 type Dice { rng: Rng, grain: Int }
 
@@ -30,23 +30,24 @@ fn Dice.length_or_zero(edit self, high: Int) -> Int {
   if @rng.chance(0.25) { 0 } else { @length(0, high) }
 }
 
-// The space and the limits are near to what the rise needs, so that each of them often decides.
+// The space and the limits are near to what the total rise needs, so that each of them often
+// decides.
 pub fn Variation.job(self) -> Job {
   var dice = Dice { rng: random.new(@seed), grain: if @is_on_marks { @tape.mark } else { 1 } }
-  rise = dice.length(@flight.lowest, @flight.highest)
+  total_rise = dice.length(@rise_range.lowest, @rise_range.highest)
   (min_height, min_depth) = (dice.length(110, 185), dice.length(180, 300))
   ceiling = Ceiling {
-    opening: dice.length(0, min(rise / mm * 2, 5000)),
-    thickness: dice.length(0, min(rise / mm / 3, 400)),
-    min_headroom: dice.length(0, min(rise / mm, 2200)),
+    opening: dice.length(0, min(total_rise / mm * 2, 5000)),
+    thickness: dice.length(0, min(total_rise / mm / 3, 400)),
+    min_headroom: dice.length(0, min(total_rise / mm, 2200)),
   }
 
   Job {
     tape: @tape,
-    rise,
+    total_rise,
     lower_flooring: dice.length_or_zero(80),
     upper_flooring: dice.length_or_zero(80),
-    room: dice.length(rise / mm, rise / mm * 2 + 400),
+    room: dice.length(total_rise / mm, total_rise / mm * 2 + 400),
     ceiling: if dice.rng.chance(0.6) { ceiling } else { none },
     tread_thickness: if dice.rng.chance(0.1) { dice.length(130, 250) } else { dice.length(0, 60) },
     riser_thickness: dice.length_or_zero(25),
@@ -65,22 +66,22 @@ pub fn Variation.job(self) -> Job {
 pub fn Variation.stair(self) -> Stair {
   job = @job()
   var dice = Dice { rng: random.stream(@seed, 1), grain: @tape.mark }
-  Stair(job, max(job.rise / dice.length(120, 230), 2), dice.length(170, 460))
+  Stair(job, max(job.total_rise / dice.length(120, 230), 2), dice.length(170, 460))
 }
 
-// The same job with a turn, in spaces that are near to what half of its rise needs.
+// The same job with a turn, in spaces that are near to what half of its total rise needs.
 pub fn Variation.turned_job(self) -> Job {
   var job = @job()
   var dice = Dice { rng: random.stream(@seed, 2), grain: if @is_on_marks { @tape.mark } else { 1 } }
   width = dice.length(300, if dice.rng.chance(0.1) { 3000 } else { 1100 })
-  rise = job.rise / mm
-  job.room = width + dice.length(rise / 2, rise + 400)
+  total_rise = job.total_rise / mm
+  job.room = width + dice.length(total_rise / 2, total_rise + 400)
   if edit job.ceiling is some(ceiling) { ceiling.opening += width / 2 }
   job.turn = Turn {
     goes_left: dice.rng.chance(0.5),
     width,
-    side_room: width + dice.length(rise / 3, rise + 400),
-    side_opening: width + dice.length_or_zero(rise + 100),
+    side_room: width + dice.length(total_rise / 3, total_rise + 400),
+    side_opening: width + dice.length_or_zero(total_rise + 100),
     flooring: if dice.rng.chance(0.7) { dice.length_or_zero(80) } else { none },
   }
 
@@ -103,10 +104,10 @@ pub fn Variation.turned_stair(self) -> Stair {
 
 // Without this, the tests on generated jobs could pass by never meeting a stair that fits.
 test "the generated jobs have every kind of stair, and miss each limit" {
-  flight = each(Flight.porch, Flight.split_level, Flight.storey, Flight.tall)
+  rise_range = each(RiseRange.porch, RiseRange.split_level, RiseRange.storey, RiseRange.tall)
   plans = List.filled_by(200, seed => {
     tape = Tape.all[seed % Tape.all.size]
-    Plan(Variation { flight, tape, is_on_marks: seed % 3 == 0, seed: u32(seed) }.job())
+    Plan(Variation { rise_range, tape, is_on_marks: seed % 3 == 0, seed: u32(seed) }.job())
   })
 
   solved = plans.filter_map(plan => plan.recommended?.job)
@@ -122,8 +123,9 @@ test "the generated jobs have every kind of stair, and miss each limit" {
 
 test "the generated turns often fit, with landings high and low, and miss each limit" {
   plans = List.filled_by(300, seed => {
-    (flight, tape) = (Flight.all[seed / 4 % Flight.all.size], Tape.all[seed % Tape.all.size])
-    Plan(Variation { flight, tape, is_on_marks: seed % 3 == 0, seed: u32(seed) }.turned_job())
+    (rise_range, tape) =
+      (RiseRange.all[seed / 4 % RiseRange.all.size], Tape.all[seed % Tape.all.size])
+    Plan(Variation { rise_range, tape, is_on_marks: seed % 3 == 0, seed: u32(seed) }.turned_job())
   })
 
   solved = plans.filter_map(plan => plan.recommended)

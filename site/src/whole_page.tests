@@ -3,14 +3,14 @@ import test_tabs { BrowserTab, css, open_tab }
 import ./job { Job }
 import ./model { Model, all_that_fit }
 import ./tape { Tape }
-import ./variations { Flight, Variation }
+import ./variations { RiseRange, Variation }
 import ./visits { column, deck, length, lengths, notch_lengths }
 
 with test_tabs
 
 fn enter(tab: BrowserTab, job: Job) {
   var entered: List<(Str, Int)> = [
-    ("Height between floors", job.lower_flooring + job.rise - job.upper_flooring),
+    ("Height between floors", job.lower_flooring + job.total_rise - job.upper_flooring),
     ("Flooring below", job.lower_flooring),
     ("Flooring above", job.upper_flooring),
     ("Floor space", job.room),
@@ -67,15 +67,15 @@ fn expect_to_show(tab: BrowserTab, model: Model) {
 
 test "the page shows the model's stairs, for each kind of flight on each tape" {
   set_time_limit(8m)
-  (flight, tape) = (each(0..Flight.all.size), each(0..Tape.all.size))
+  (rise_range, tape) = (each(0..RiseRange.all.size), each(0..Tape.all.size))
   tab = open_tab("/")
   tab.click(Tape.all[tape].show(Tape.all[tape].mark))
 
   // Jobs are tried until one has a stair that fits.
-  var seed = u32(100 * (flight * Tape.all.size + tape))
+  var seed = u32(100 * (rise_range * Tape.all.size + tape))
   loop {
     job = Variation {
-      flight: Flight.all[flight],
+      rise_range: RiseRange.all[rise_range],
       tape: Tape.all[tape],
       is_on_marks: true,
       seed,
@@ -85,7 +85,7 @@ test "the page shows the model's stairs, for each kind of flight on each tape" {
     found = all_that_fit(job)
     expect Set.of(tab.texts(css(".option:not(.misfit) .count")))
       == Set.of(found.map(model => "{model.count()} steps"))
-    is_one_step = job.min_height <= job.rise <= job.max_height
+    is_one_step = job.min_height <= job.total_rise <= job.max_height
     expect tab.has_text(css(".options"), "A single step would") == is_one_step
     refusal = if is_one_step { "No stair of two or more steps fits" } else { "No stair fits" }
     expect tab.is_visible(refusal) == found.is_empty()
@@ -101,11 +101,11 @@ test "the page shows the model's stairs, for each kind of flight on each tape" {
 
 test "a turn that's built from the page's deck and marks is the model's best" {
   set_time_limit(8m)
-  kind = each(0..Flight.all.size)
-  (flight, tape) = (Flight.all[kind], Tape.all[kind])
+  kind = each(0..RiseRange.all.size)
+  (rise_range, tape) = (RiseRange.all[kind], Tape.all[kind])
   jobs = List.filled_by(
     50,
-    seed => Variation { flight, tape, is_on_marks: true, seed: u32(seed) }.turned_job(),
+    seed => Variation { rise_range, tape, is_on_marks: true, seed: u32(seed) }.turned_job(),
   )
   job = jobs.first_where(it => not all_that_fit(it).is_empty()) else panic("no turn fits")
   best = all_that_fit(job).min_by(model => model.discomfort()) else panic("no turn fits")

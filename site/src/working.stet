@@ -47,7 +47,7 @@ fn total_rise(stair: Stair) -> Sum {
   Sum {
     title: "Total rise",
     figures: "{tape.show(job.floor_height())} + {tape.show(job.upper_flooring)}"
-      + " − {tape.show(job.lower_flooring)} = {tape.show(job.rise)}",
+      + " − {tape.show(job.lower_flooring)} = {tape.show(job.total_rise)}",
     reason: "The height between floors, plus the flooring above, less the flooring below.",
   }
 }
@@ -66,7 +66,7 @@ fn step_heights(stair: Stair) -> Sum {
 
   Sum {
     title: "Step heights",
-    figures: "{terms.join(" + ")} = {tape.show_readable(stair.job.rise)}",
+    figures: "{terms.join(" + ")} = {tape.show_readable(stair.job.total_rise)}",
     reason: if stair.steps.distinct.size == 1 {
       "The rise divides evenly, so every step is the same."
     } else {
@@ -79,7 +79,7 @@ fn stride(stair: Stair) -> Sum {
   tape = stair.job.tape
   Sum {
     title: "Stride",
-    figures: "2 × {tape.show(stair.job.rise)} ÷ {stair.count()} + {tape.show(stair.depth)}"
+    figures: "2 × {tape.show(stair.job.total_rise)} ÷ {stair.count()} + {tape.show(stair.depth)}"
       + " ≈ {tape.show(tape.round(stair.stride()))}",
     reason: "Two heights and a depth. Stairs that fit are ranked by how near this is to "
       + "{tape.show(ideal_stride(tape.unit))}, and a step to {tape.show(ideal_height(tape.unit))} high.",
@@ -178,11 +178,11 @@ fn foot_length(flight: Flight) -> Sum {
   }
 
   worst = flight.rises().min_by(it => flight.foot_length_for(it)) else panic("a flight has a rise")
-  height = tape.show(worst)
+  rise = tape.show(worst)
   Sum {
     title,
-    figures: "({tape.show(stair.job.board_width)} × √(({height})² + ({depth})²)"
-      + " − {tape.show(flight.first_notch())} × {depth}) ÷ {height} = {length}",
+    figures: "({tape.show(stair.job.board_width)} × √(({rise})² + ({depth})²)"
+      + " − {tape.show(flight.first_notch())} × {depth}) ÷ {rise} = {length}",
     reason: "The level cut on the {flight.role().start.base}, from the stringer's width and its first notch. "
       + "Your limit takes the shortest foot that any marked rise gives, rounded down.",
   }

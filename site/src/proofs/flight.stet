@@ -6,10 +6,10 @@ proof fn squares_keep_order(small: Int, large: Int) {
 }
 
 // A reach that's enough, where a tick less isn't, is the least that's enough.
-proof fn is_least_reach(cut: Int, height: Int, depth: Int, least: Int, other: Int) {
-  require reaches_at_most(cut, height, depth, least)
-  require not reaches_at_most(cut, height, depth, least - 1)
-  claim reaches_at_most(cut, height, depth, other) == (least <= other)
+proof fn is_least_reach(cut: Int, rise: Int, depth: Int, least: Int, other: Int) {
+  require reaches_at_most(cut, rise, depth, least)
+  require not reaches_at_most(cut, rise, depth, least - 1)
+  claim reaches_at_most(cut, rise, depth, other) == (least <= other)
 }
 
 proof fn steeper_cut_reaches_less(cut: Int, low: Int, high: Int, depth: Int, reach: Int) {
@@ -26,26 +26,26 @@ proof fn shorter_cut_ends_in_board(
   down: Int,
   short: Int,
   long: Int,
-  height: Int,
+  rise: Int,
   depth: Int,
   width: Int,
 ) {
-  require down >= 0 and height >= 0 and depth >= 0
-  claim if 0 <= short <= long and ends_in_board(down, long, height, depth, width) {
-    ends_in_board(down, short, height, depth, width)
+  require down >= 0 and rise >= 0 and depth >= 0
+  claim if 0 <= short <= long and ends_in_board(down, long, rise, depth, width) {
+    ends_in_board(down, short, rise, depth, width)
   }
 }
 
 // A level cut that's worked out from too long a slope is no shorter than the true one.
-proof fn rounded_slope_overshoots(down: Int, height: Int, depth: Int, width: Int, slope: Int) {
-  require down >= 0 and height > 0 and depth > 0 and slope > 0
-  require slope * slope >= height * height + depth * depth
-  require reaches_at_most(down, height, depth, width - 1)
-  claim ends_in_board(down, 0, height, depth, width) and down * depth <= width * slope
-  claim not ends_in_board(down, (width * slope - down * depth) / height + 1, height, depth, width)
+proof fn rounded_slope_overshoots(down: Int, rise: Int, depth: Int, width: Int, slope: Int) {
+  require down >= 0 and rise > 0 and depth > 0 and slope > 0
+  require slope * slope >= rise * rise + depth * depth
+  require reaches_at_most(down, rise, depth, width - 1)
+  claim ends_in_board(down, 0, rise, depth, width) and down * depth <= width * slope
+  claim not ends_in_board(down, (width * slope - down * depth) / rise + 1, rise, depth, width)
 
-  length = (width * slope - down * depth) / height + 1
-  squares_keep_order(width * slope + 1, down * depth + length * height)
+  length = (width * slope - down * depth) / rise + 1
+  squares_keep_order(width * slope + 1, down * depth + length * rise)
 }
 
 // Of the points that are at least `out`, the one that's nearest to the top is the highest.
@@ -98,17 +98,11 @@ proof fn line_climbs(
   }
 }
 
-// Each level cut up to this long ends inside a board that's pitched for this height.
-spec fn reaches_back(flight: Flight, height: Int, most: Int) -> Bool {
+// Each level cut up to this long ends inside a board that's pitched for this rise.
+spec fn reaches_back(flight: Flight, rise: Int, most: Int) -> Bool {
   stair = flight.stair
   every length in 0..=most {
-    ends_in_board(
-      front_cut(stair, flight.bottom),
-      length,
-      height,
-      stair.depth,
-      stair.job.board_width,
-    )
+    ends_in_board(front_cut(stair, flight.bottom), length, rise, stair.depth, stair.job.board_width)
   }
 }
 

@@ -136,7 +136,7 @@ proof fn lower_landing_has_headroom(low: Stair, high: Stair, turn: Turn, ceiling
   require has_headroom(high, ceiling, ceiling.min_headroom)
   claim has_headroom(low, ceiling, ceiling.min_headroom - most_drift(low.job))
 
-  highest = low.job.rise - low.job.upper_flooring - ceiling.thickness - ceiling.min_headroom
+  highest = low.job.total_rise - low.job.upper_flooring - ceiling.thickness - ceiling.min_headroom
   shorter_flight_stays_under(low, high, turn.side_opening - turn.width, highest)
   if ceiling.opening < far_edge(low, turn, low.landing) {
     longer_flight_stays_under(low, high, ceiling.opening, highest)

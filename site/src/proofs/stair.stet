@@ -11,7 +11,7 @@ proof fn is_tightest(
   room: Int,
 ) {
   spec count = stair.steps.heights.size
-  spec highest = stair.job.rise - stair.job.upper_flooring - ceiling.thickness - room
+  spec highest = stair.job.total_rise - stair.job.upper_flooring - ceiling.thickness - room
 
   require match stair.job.turn {
     none => bottom == 0 and top == count and out == ceiling.opening
