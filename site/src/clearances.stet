@@ -76,7 +76,7 @@ pub spec fn marked_rises(stair: Stair, bottom: Int, top: Int) -> [Int] {
   require 0 <= bottom and bottom + 2 <= top <= stair.steps.heights.size
 
   is_lower = bottom == 0 and top < stair.steps.heights.size
-  last = if is_lower { stair.usual.heights[top - 1] } else { stair.steps.heights[top - 1] }
+  last = if is_lower { stair.straight.heights[top - 1] } else { stair.steps.heights[top - 1] }
   stair.steps.heights[bottom + 1..top - 1] + [last]
 }
 

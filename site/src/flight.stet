@@ -51,7 +51,7 @@ pub fn Flight.line_end(self) -> Int { @nosing_out(@bottom) }
 pub fn Flight.marked_rise(self, step: Int) -> Int {
   claim if @bottom + 1 < step < @top { result == @notch_height(step) - @notch_height(step - 1) }
 
-  steps = if step == @top and @role() == :lower { @stair.usual } else { @stair.steps }
+  steps = if step == @top and @role() == :lower { @stair.straight } else { @stair.steps }
   steps.heights[step - 1]
 }
 
@@ -172,8 +172,8 @@ pub fn Flight.first_notch(self) -> Int {
   @notch_height(@bottom + 1)
 }
 
-// Whether the cut down the front of the stringer reaches its foot before it leaves the board.
-pub fn Flight.has_foot(self) -> Bool {
+// A stringer stands if the cut down its front reaches its foot before it leaves the board.
+pub fn Flight.stands(self) -> Bool {
   claim result == can_stand(@stair, @bottom, @top)
   claim never panics
 
@@ -195,7 +195,7 @@ pub fn Flight.has_foot(self) -> Bool {
 }
 
 // The level cut that stands on the subfloor or the deck, at its shortest, rounded down to a tick.
-pub fn Flight.foot_length(self) -> Int {
+pub fn Flight.shortest_foot(self) -> Int {
   claim every length: Int {
     has_foot_length(@stair, @bottom, @top, length) == (length <= result)
   }
@@ -203,7 +203,7 @@ pub fn Flight.foot_length(self) -> Int {
   claim 0 <= result <= @run()
   claim never panics
 
-  if not @has_foot() { return 0 }
+  if not @stands() { return 0 }
 
   // A taller rise shortens the foot in thin flooring, but lengthens it in deep.
   var least = @run()
@@ -216,7 +216,7 @@ pub fn Flight.foot_length(self) -> Int {
       if has_foot_length(@stair, @bottom, @top, length) { length <= least }
     }
 
-    least = min(least, @foot_length_for(rise))
+    least = min(least, @foot_for(rise))
   }
 
   proof foot_is_at_least(self, least)
@@ -229,7 +229,7 @@ pub fn Flight.longest_foot(self) -> Int {
     foot_ends_within(@stair, @bottom, @top, length) == (result <= length)
   }
 
-  if not @has_foot() { return 0 }
+  if not @stands() { return 0 }
   var most = 0
   rises = @rises()
   for at, rise in rises {
@@ -239,7 +239,7 @@ pub fn Flight.longest_foot(self) -> Int {
       if foot_ends_within(@stair, @bottom, @top, length) { most <= length }
     }
 
-    most = max(most, @foot_length_for(rise))
+    most = max(most, @foot_for(rise))
   }
 
   proof foot_is_at_most(self, most)
@@ -247,7 +247,7 @@ pub fn Flight.longest_foot(self) -> Int {
 }
 
 // The foot's length if the board is pitched for this rise.
-pub fn Flight.foot_length_for(self, rise: Length) -> Int {
+pub fn Flight.foot_for(self, rise: Length) -> Int {
   proved require can_stand(@stair, @bottom, @top) and marked_rises(@stair, @bottom, @top).has(rise)
   claim 0 <= result <= @run() and reaches_back(self, rise, result)
   claim leaves_board(self, rise, result)
@@ -273,7 +273,7 @@ pub proof fn same_cuts_measure_alike(one: Flight, other: Flight) {
   }
 
   claim one.throat() == other.throat()
-  claim one.has_foot() == other.has_foot() and one.foot_length() == other.foot_length()
+  claim one.stands() == other.stands() and one.shortest_foot() == other.shortest_foot()
   claim one.longest_foot() == other.longest_foot()
 
   own = marked_rises(one.stair, one.bottom, one.top)
@@ -285,14 +285,14 @@ pub proof fn same_cuts_measure_alike(one: Flight, other: Flight) {
   prove own == others
   prove one.tallest_rise() == other.tallest_rise()
   prove can_stand(one.stair, one.bottom, one.top) == can_stand(other.stair, other.bottom, other.top)
-  prove has_foot_length(other.stair, other.bottom, other.top, one.foot_length())
-  prove has_foot_length(one.stair, one.bottom, one.top, other.foot_length())
+  prove has_foot_length(other.stair, other.bottom, other.top, one.shortest_foot())
+  prove has_foot_length(one.stair, one.bottom, one.top, other.shortest_foot())
   prove foot_ends_within(other.stair, other.bottom, other.top, one.longest_foot())
   prove foot_ends_within(one.stair, one.bottom, one.top, other.longest_foot())
 }
 
 // Marks are given only for a stringer that stands, and is still in one piece.
-pub fn Flight.can_be_cut(self) -> Bool { @has_foot() and @throat() > 0 }
+pub fn Flight.can_be_cut(self) -> Bool { @stands() and @throat() > 0 }
 
 // Whether a stringer with this first notch would have a long enough foot, if it were pitched for
 // this rise and had the run.

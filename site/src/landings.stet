@@ -139,7 +139,7 @@ fn could_start(stair: Stair, flooring: Length) -> Bool {
   }
 
   stair.steps.distinct.any(rise => could_stand(stair, first - drop, rise))
-    or stair.usual.distinct.any(rise => {
+    or stair.straight.distinct.any(rise => {
       not stair.steps.distinct.has(rise) and could_stand(stair, first - drop, rise)
     })
 }

@@ -14,8 +14,8 @@ pub table Limit | label: Str        | is_maximum: Bool | depends_on_depth: Bool 
   throat        | "Min throat"      | false            | true
   foot_length   | "Min foot length" | false            | true
 
-  // Nobody enters this one, but a stringer with no foot can't be built.
-  foot          | "Stringer foot"   | false            | true
+  // Nobody enters this one, but a stringer that can't stand can't be built.
+  standing      | "Stringer foot"   | false            | true
 }
 
 pub data Check { limit: Limit, actual: Int, allowed: Int }
@@ -49,8 +49,8 @@ pub fn check(stair: Stair, limit: Limit) -> Check? {
       (stair.headroom(ceiling), ceiling.min_headroom)
     }
     :throat => (stair.throat(), job.min_throat)
-    :foot_length => (stair.foot_length(), job.min_foot_length)
-    :foot => return none
+    :foot_length => (stair.shortest_foot(), job.min_foot_length)
+    :standing => return none
   }
 
   Check { limit, actual, allowed }
@@ -60,7 +60,7 @@ pub fn breaks(stair: Stair, limit: Limit) -> Bool {
   claim result == not keeps(stair, limit)
   claim never panics
 
-  if limit == :foot { return not stair.has_foot() }
+  if limit == :standing { return not stair.stands() }
 
   // Some wood has to be left, even if none was asked for.
   if limit == :throat and stair.job.min_throat == 0 { return stair.throat() <= 0 }
@@ -113,7 +113,8 @@ pub spec fn keeps(stair: Stair, limit: Limit) -> Bool {
       and (job.turn is none or has_throat(stair, landing, count, max(job.min_throat, 1)))
     :foot_length => has_foot_length(stair, 0, landing, job.min_foot_length)
       and (job.turn is none or has_foot_length(stair, landing, count, job.min_foot_length))
-    :foot => can_stand(stair, 0, landing) and (job.turn is none or can_stand(stair, landing, count))
+    :standing =>
+      can_stand(stair, 0, landing) and (job.turn is none or can_stand(stair, landing, count))
   }
 }
 

@@ -18,7 +18,7 @@ fn tightened(limit: Limit, excess: Int) -> Job {
     :throat => Job { ..house, min_throat: 136 * mm + excess }
     // The foot is (280 × 300 − 150 × 240) ÷ 180.
     :foot_length => Job { ..house, min_foot_length: 800 * mm / 3 + excess }
-    :foot => Job { ..house, tread_thickness: (189 + excess) * mm, min_foot_length: 0 }
+    :standing => Job { ..house, tread_thickness: (189 + excess) * mm, min_foot_length: 0 }
   }
 }
 

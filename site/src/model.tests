@@ -17,7 +17,7 @@ pub data Model {
   landing: Int? = none,
 
   // The height that a turn's step onto its landing has in the straight stair.
-  usual_step: Int = 0,
+  straight_step: Int = 0,
 }
 
 pub fn Model.new(stair: Stair) -> Model {
@@ -35,7 +35,10 @@ pub fn Model.new(stair: Stair) -> Model {
 
   surfaces.push(job.lower_flooring + job.total_rise)
   var model = Model { job, surfaces, depth: stair.depth, landing }
-  if landing is some(step) { model.usual_step = model.straightened().heights()[step - 1] }
+  if landing is some(step) {
+    model.straight_step = model.straightened().heights()[step - 1]
+  }
+
   model
 }
 
@@ -61,7 +64,7 @@ pub fn Model.flights(self) -> List<Model> {
 pub fn Model.stringers(self) -> List<Model> {
   var flights = @flights()
   if @landing is some(step) {
-    flights[0].surfaces[step] = @surfaces[step - 1] + @usual_step
+    flights[0].surfaces[step] = @surfaces[step - 1] + @straight_step
   }
 
   flights
@@ -113,14 +116,14 @@ pub fn Model.throat(self) -> F64 {
   F64(@job.board_width) - deepest
 }
 
-fn Model.has_foot(self) -> Bool {
+fn Model.stands(self) -> Bool {
   front = @surfaces[1] - @job.tread_thickness
   front > 0 and @rises().all(rise => F64(@job.board_width) - @reach(front, rise) >= 1.0)
 }
 
 // The foot's length for each rise that the board could be pitched for.
 pub fn Model.feet(self) -> List<F64> {
-  if not @has_foot() { return [0.0] }
+  if not @stands() { return [0.0] }
   (front, run) = (@surfaces[1] - @job.tread_thickness, F64((@count() - 1) * @depth))
   @rises().map(rise => {
     slope = F64(rise * rise + @depth * @depth).sqrt()
@@ -128,10 +131,10 @@ pub fn Model.feet(self) -> List<F64> {
   })
 }
 
-pub fn Model.foot_length(self) -> F64 { @feet().min() else panic("a stringer has a rise") }
+pub fn Model.shortest_foot(self) -> F64 { @feet().min() else panic("a stringer has a rise") }
 
 pub fn Model.is_thin_under_first_tread(self) -> Bool {
-  @has_foot() and @throat() >= 1.0 and @surfaces[1] - @job.tread_thickness < @job.min_throat
+  @stands() and @throat() >= 1.0 and @surfaces[1] - @job.tread_thickness < @job.min_throat
 }
 
 // How far the top level cut is above any ceiling.
@@ -157,8 +160,8 @@ pub fn Model.broken(self) -> List<Limit> {
     :side_room => job.turn is some(turn) and spaces[1] > turn.side_room
     :headroom => job.ceiling is some(ceiling) and @headroom(ceiling) < F64(ceiling.min_headroom)
     :throat => stringers.any(it => it.throat() < F64(max(job.min_throat, 1)))
-    :foot_length => stringers.any(it => it.foot_length() < F64(job.min_foot_length))
-    :foot => stringers.any(it => not it.has_foot())
+    :foot_length => stringers.any(it => it.shortest_foot() < F64(job.min_foot_length))
+    :standing => stringers.any(it => not it.stands())
   })
 }
 
@@ -175,7 +178,7 @@ pub fn Model.straightened(self) -> Model {
 
 // Makes one step of a straight stair into a landing, on a deck that's set to the nearest mark.
 pub fn Model.with_nearest_deck(self, landing: Int) -> Model {
-  var model = Model { ..self, landing, usual_step: @heights()[landing - 1] }
+  var model = Model { ..self, landing, straight_step: @heights()[landing - 1] }
   marks = F64(@surfaces[landing] - on_deck(@job)) / F64(@job.tape.mark)
   model.surfaces[landing] = (marks + 0.5).floor().to_int_clamped() * @job.tape.mark + on_deck(@job)
   model
@@ -217,7 +220,7 @@ pub fn Model.total_shortfall(self) -> Int {
   var throat = 0.0, foot = 0.0
   for flight in @stringers() {
     throat = max(throat, F64(job.min_throat) - flight.throat())
-    foot = max(foot, F64(job.min_foot_length) - flight.foot_length())
+    foot = max(foot, F64(job.min_foot_length) - flight.shortest_foot())
   }
 
   var gaps: List<F64> = [throat, foot, F64(@spaces()[0] - job.room)]

@@ -60,7 +60,7 @@ pub type Plan {
     }
   }
   // Any other stair with the same count and landing differs only in its depth.
-  claim every stair in @options { has_usual_steps(stair) }
+  claim every stair in @options { has_same_steps_at_any_depth(stair) }
   // If any depth on the tape would make a count fit with any landing, it's listed with the best of
   // them.
   claim every stair in @options { has_best_depth(stair) }
@@ -83,7 +83,7 @@ pub proof fn no_stair_is_missed(plan: Plan, count: Count, depth: Depth, landing:
   }
 }
 
-spec fn has_usual_steps(stair: Stair) -> Bool {
+spec fn has_same_steps_at_any_depth(stair: Stair) -> Bool {
   every depth: Depth {
     if Stair(stair.job, stair.count(), depth) returns other {
       other.landing_at(stair.landing).steps == stair.steps
@@ -143,7 +143,10 @@ pub fn Plan.new(job: Job) -> Plan {
     invariant options.size == count - first
     invariant every index, stair in options { stair.count() == first + index }
     invariant every stair in options { stair.job == job and job.tape.has_mark_at(stair.depth) }
-    invariant every stair in options { has_usual_steps(stair) and has_best_depth(stair) }
+    invariant every stair in options {
+      has_same_steps_at_any_depth(stair) and has_best_depth(stair)
+    }
+
     invariant every stair in options { has_best_landing(stair) }
 
     options.push(design(job, count))
@@ -186,7 +189,7 @@ fn design(job: Job, count: Count) -> Stair {
   require count >= job.fewest_steps()
   claim result.job == job and result.count() == count
   claim job.tape.has_mark_at(result.depth)
-  claim has_usual_steps(result)
+  claim has_same_steps_at_any_depth(result)
   claim has_best_depth(result)
   claim has_best_landing(result)
   claim never panics

@@ -26,7 +26,7 @@ pub type Stair {
   pub readonly landing: Int,
 
   // The straight stair's steps. They're a turn's too, if its landing is boarded with tread stock.
-  pub readonly usual: Steps,
+  pub readonly straight: Steps,
 }
   claim can_land_at(@job, @steps.heights.size, @landing)
   // The finished steps add up exactly to the rise, and differ by at most one mark on the tape.
@@ -40,9 +40,9 @@ pub type Stair {
   claim every step in 1..@steps.heights.size { rests_on_mark(@job, @steps, @landing, step) }
 
   // The job, the count and the landing settle the steps.
-  claim @usual.heights.size == @steps.heights.size
-  claim @usual == straight_steps(@job, @steps.heights.size)
-  claim @steps == steps_for(@job, @usual, @landing)
+  claim @straight.heights.size == @steps.heights.size
+  claim @straight == straight_steps(@job, @steps.heights.size)
+  claim @steps == steps_for(@job, @straight, @landing)
 
 pub spec fn can_land_at(job: Job, count: Int, step: Int) -> Bool {
   if job.turn is none { step == count } else { step >= 2 and count - step >= 2 }
@@ -56,8 +56,8 @@ pub fn Stair.new(job: Job, count: Count, depth: Depth) -> Stair {
   claim terminates
 
   landing = if job.turn is none { count } else { count / 2 }
-  usual = straight_steps(job, count)
-  Stair { job, steps: steps_for(job, usual, landing), depth, landing, usual }
+  straight = straight_steps(job, count)
+  Stair { job, steps: steps_for(job, straight, landing), depth, landing, straight }
 }
 
 fn straight_steps(job: Job, count: Count) -> Steps {
@@ -66,10 +66,10 @@ fn straight_steps(job: Job, count: Count) -> Steps {
   divide(job.total_rise, count, job.tape.mark, job.drop())
 }
 
-fn steps_for(job: Job, usual: Steps, landing: Int) -> Steps {
-  spec count = usual.count()
+fn steps_for(job: Job, straight: Steps, landing: Int) -> Steps {
+  spec count = straight.count()
 
-  proved require usual == straight_steps(job, count) and can_land_at(job, count, landing)
+  proved require straight == straight_steps(job, count) and can_land_at(job, count, landing)
 
   claim result.heights.size == count and result.heights.sum() == job.total_rise
   claim is_even(result.heights, job.tape.mark)
@@ -78,10 +78,10 @@ fn steps_for(job: Job, usual: Steps, landing: Int) -> Steps {
   claim terminates
 
   lift = job.landing_lift()
-  if lift == 0 { return usual }
-  lifted = usual.lifted(landing, lift, job.tape.mark)
+  if lift == 0 { return straight }
+  lifted = straight.lifted(landing, lift, job.tape.mark)
   prove every step in 1..count { rests_on_mark(job, lifted, landing, step) } by {
-    stays_on_mark(job, usual, lifted, landing, step)
+    stays_on_mark(job, straight, lifted, landing, step)
   }
 
   lifted
@@ -98,37 +98,37 @@ pub spec fn rests_on_mark(job: Job, steps: Steps, landing: Int, step: Int) -> Bo
 // stair's, whenever that gives even steps. No tread is ever more than a mark from there.
 pub proof fn deck_is_at_nearest_mark(stair: Stair, turn: Turn, deck: Int) {
   spec job = stair.job
-  spec usual = straight_steps(job, stair.count()).heights
+  spec straight = straight_steps(job, stair.count()).heights
   spec lift = deck
     + (turn.flooring else job.tread_thickness)
     - job.lower_flooring
-    - usual[..stair.landing].sum()
-  spec asked = lifted_alone(usual, stair.landing, lift)
+    - straight[..stair.landing].sum()
+  spec asked = lifted_alone(straight, stair.landing, lift)
 
   require job.turn == turn
     and job.tape.has_mark_at(deck)
     and -job.tape.mark < 2 * lift <= job.tape.mark
 
   claim if is_even(asked, job.tape.mark) { stair.deck_height() == deck }
-  claim every tread in 1..usual.size {
-    moved = stair.steps.heights[..tread].sum() - usual[..tread].sum()
+  claim every tread in 1..straight.size {
+    moved = stair.steps.heights[..tread].sum() - straight[..tread].sum()
     tread == stair.landing
       or moved == 0
       or (moved.abs() == job.tape.mark and not is_even(asked, job.tape.mark))
   }
 
-  claim if turn.flooring is none { stair.steps.heights == usual }
+  claim if turn.flooring is none { stair.steps.heights == straight }
 
   prove lift == job.landing_lift() by {
     is_landing_lift(
       job,
-      job.lower_flooring + usual[..stair.landing].sum() - job.tread_thickness,
+      job.lower_flooring + straight[..stair.landing].sum() - job.tread_thickness,
       deck,
       lift,
     )
   }
 
-  prove asked == lifted_alone(usual, stair.landing, job.landing_lift())
+  prove asked == lifted_alone(straight, stair.landing, job.landing_lift())
 }
 
 // The most that moving the landing can change a step's level.
@@ -154,10 +154,10 @@ pub fn Stair.landing_at(self, landing: Int) -> Stair {
   if @job.landing_lift() == 0 { return Stair { ..copy self, landing } }
   Stair {
     job: @job,
-    steps: steps_for(@job, @usual, landing),
+    steps: steps_for(@job, @straight, landing),
     depth: @depth,
     landing,
-    usual: copy @usual,
+    straight: copy @straight,
   }
 }
 
@@ -244,9 +244,9 @@ pub fn Stair.tallest_rise(self) -> Int {
 
 pub fn Stair.throat(self) -> Int { @worst(flight => flight.throat()) }
 
-pub fn Stair.foot_length(self) -> Int { @worst(flight => flight.foot_length()) }
+pub fn Stair.shortest_foot(self) -> Int { @worst(flight => flight.shortest_foot()) }
 
-pub fn Stair.has_foot(self) -> Bool { @flights().all(flight => flight.has_foot()) }
+pub fn Stair.stands(self) -> Bool { @flights().all(flight => flight.stands()) }
 
 // Of two stringers, the one with the lower figure counts.
 fn Stair.worst(self, figure: fn(Flight) -> Int) -> Int {

@@ -40,17 +40,17 @@ test "notches are lowered by the tread and raised by the lower flooring" {
 }
 
 test "a stringer has no foot under a very thick tread, or in very deep flooring" {
-  expect stair.has_foot()
-  expect not Stair(Job { ..house, tread_thickness: 190 * mm }, 15, 240 * mm).has_foot()
-  expect Stair(Job { ..house, lower_flooring: 209 * mm }, 15, 240 * mm).has_foot()
-  expect not Stair(Job { ..house, lower_flooring: 210 * mm }, 15, 240 * mm).has_foot()
+  expect stair.stands()
+  expect not Stair(Job { ..house, tread_thickness: 190 * mm }, 15, 240 * mm).stands()
+  expect Stair(Job { ..house, lower_flooring: 209 * mm }, 15, 240 * mm).stands()
+  expect not Stair(Job { ..house, lower_flooring: 210 * mm }, 15, 240 * mm).stands()
 }
 
 test "a foot is no longer than the stringer's run, and is 0 if the stringer can't stand" {
-  expect Stair(Job { ..house, total_rise: 360 * mm }, 2, 240 * mm).foot_length() == 240 * mm
-  expect Stair(Job { ..house, tread_thickness: 190 * mm }, 15, 240 * mm).foot_length() == 0
-  expect Stair(Job { ..house, lower_flooring: 207 * mm }, 15, 240 * mm).foot_length() == 4 * mm
-  expect Stair(Job { ..house, lower_flooring: 213 * mm }, 15, 240 * mm).foot_length() == 0
+  expect Stair(Job { ..house, total_rise: 360 * mm }, 2, 240 * mm).shortest_foot() == 240 * mm
+  expect Stair(Job { ..house, tread_thickness: 190 * mm }, 15, 240 * mm).shortest_foot() == 0
+  expect Stair(Job { ..house, lower_flooring: 207 * mm }, 15, 240 * mm).shortest_foot() == 4 * mm
+  expect Stair(Job { ..house, lower_flooring: 213 * mm }, 15, 240 * mm).shortest_foot() == 0
 }
 
 test "nowhere under the ceiling is tighter than the headroom" (variation: Variation) {
@@ -78,7 +78,7 @@ test "the headroom, the throat and the foot are the built stair's, to a tick" (
   model = Model(varied)
   for index, flight in varied.flights() {
     expect F64(flight.throat()).is_near(model.stringers()[index].throat(), 1.0)
-    expect F64(flight.foot_length()).is_near(model.stringers()[index].foot_length(), 1.0)
+    expect F64(flight.shortest_foot()).is_near(model.stringers()[index].shortest_foot(), 1.0)
   }
 
   if varied.job.ceiling is some(above) {
@@ -121,10 +121,10 @@ test "a side opening may end over the landing's nosing, or beyond the lower line
 
 test "either stringer may have the shorter foot, and each is held to its own run" {
   // The upper one's first notch is a whole step, so its foot is (280 × 300 − 180 × 240) ÷ 180.
-  expect Stair(turned_house, 15, 240 * mm).foot_length() / mm == 226
-  expect Stair(Job { ..turned_house, lower_flooring: 207 * mm }, 15, 240 * mm).foot_length()
+  expect Stair(turned_house, 15, 240 * mm).shortest_foot() / mm == 226
+  expect Stair(Job { ..turned_house, lower_flooring: 207 * mm }, 15, 240 * mm).shortest_foot()
     == 4 * mm
   wide = Stair(Job { ..turned_house, board_width: 360 * mm }, 15, 240 * mm)
-  expect wide.landing_at(2).flights().map(it => it.foot_length() / mm) == [240, 360]
-  expect wide.landing_at(13).flights().map(it => it.foot_length() / mm) == [400, 240]
+  expect wide.landing_at(2).flights().map(it => it.shortest_foot() / mm) == [240, 360]
+  expect wide.landing_at(13).flights().map(it => it.shortest_foot() / mm) == [400, 240]
 }

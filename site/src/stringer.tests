@@ -168,12 +168,12 @@ test "a deck is at the nearest mark and the treads stay put, unless that makes t
   expect built.is_even() and stair.deck_height() % mark == 0
   expect layout_marks(stair).all(it => (it.notch_height else 0) % mark == 0)
 
-  usual = built.straightened()
-  for step, surface in usual.surfaces {
+  straight = built.straightened()
+  for step, surface in straight.surfaces {
     if step != stair.landing { expect (built.surfaces[step] - surface).abs() <= mark }
   }
 
-  asked = usual.with_nearest_deck(stair.landing)
+  asked = straight.with_nearest_deck(stair.landing)
   if asked.is_even() {
     boarded = Stair(variation.boarded_job(), stair.count(), stair.depth).landing_at(stair.landing)
     expect built == asked and cuts(stair.first_flight()) == cuts(boarded.first_flight())

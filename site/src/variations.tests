@@ -116,7 +116,7 @@ test "the generated jobs have every kind of stair, and miss each limit" {
   expect solved.any(job => job.lower_flooring > job.tread_thickness)
   expect solved.any(job => job.upper_flooring > job.tread_thickness)
   expect solved.any(job => job.ceiling is none) and solved.any(job => job.ceiling is not none)
-  for limit in [Limit.min_height, :max_height, :room, :headroom, :throat, :foot_length, :foot] {
+  for limit in [Limit.min_height, :max_height, :room, :headroom, :throat, :foot_length, :standing] {
     expect plans.any(plan => plan.options.any(stair => broken_by(stair) == [limit]))
   }
 }
@@ -140,7 +140,7 @@ test "the generated turns often fit, with landings high and low, and miss each l
     )
   }
 
-  for limit in [Limit.room, :side_room, :headroom, :throat, :foot_length, :foot] {
+  for limit in [Limit.room, :side_room, :headroom, :throat, :foot_length, :standing] {
     expect plans.any(plan => plan.options.any(stair => broken_by(stair) == [limit]))
   }
 }

@@ -59,7 +59,7 @@ fn expect_to_show(tab: BrowserTab, model: Model) {
   expect lengths(column(tab, ".cutting", "Run"))
     == List.filled_by(count, index => index * model.depth)
 
-  var clearances: List<F64> = [model.throat(), model.foot_length()]
+  var clearances: List<F64> = [model.throat(), model.shortest_foot()]
   if job.ceiling is some(ceiling) { clearances.insert(0, model.headroom(ceiling)) }
   expect lengths(column(tab, ".checks", "This stair"))[5..]
     == clearances.map(exact => exact.floor().to_int_clamped() / job.tape.mark * job.tape.mark)

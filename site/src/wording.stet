@@ -70,7 +70,7 @@ pub fn shown_throat(flight: Flight) -> Int {
 }
 
 pub fn shown_foot_length(flight: Flight) -> Int {
-  shown_clearance(flight.stair.job.tape, flight.foot_length(), flight.stair.job.min_foot_length)
+  shown_clearance(flight.stair.job.tape, flight.shortest_foot(), flight.stair.job.min_foot_length)
 }
 
 // Rounds down to the tape, but not past a limit that's kept.

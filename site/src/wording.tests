@@ -52,6 +52,6 @@ test "an upper stringer that can't stand is blamed on its tread or on its board"
   }
 
   stair = Stair(job, 15, 240 * mm)
-  expect stair.flights().map(flight => flight.has_foot()) == [true, false]
-  expect shortfall(stair, :foot) == reason
+  expect stair.flights().map(flight => flight.stands()) == [true, false]
+  expect shortfall(stair, :standing) == reason
 }

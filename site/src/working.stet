@@ -165,11 +165,11 @@ fn foot_length(flight: Flight) -> Sum {
   stair = flight.stair
   (title, tape) = ("Foot length", stair.job.tape)
   (depth, length) = (tape.show(stair.depth), tape.show(shown_foot_length(flight)))
-  if not flight.has_foot() {
+  if not flight.stands() {
     return Sum { title, figures: length, reason: "This stringer can't stand, so it has no foot." }
   }
 
-  if flight.foot_length() == flight.run() {
+  if flight.shortest_foot() == flight.run() {
     return Sum {
       title,
       figures: "{flight.treads()} × {depth} = {length}",
@@ -177,7 +177,7 @@ fn foot_length(flight: Flight) -> Sum {
     }
   }
 
-  worst = flight.rises().min_by(it => flight.foot_length_for(it)) else panic("a flight has a rise")
+  worst = flight.rises().min_by(it => flight.foot_for(it)) else panic("a flight has a rise")
   rise = tape.show(worst)
   Sum {
     title,
@@ -205,13 +205,13 @@ fn deck_height_reason(stair: Stair) -> Text {
   if job.landing_lift() == 0 { return sum }
 
   rounded = "{sum} That level is set so that the deck is on a mark."
-  usual = stair.usual
+  straight = stair.straight
   moved = List
     .filled_by(stair.count(), step => step)
-    .count(step => step != stair.landing and stair.steps.level(step) != usual.level(step))
+    .count(step => step != stair.landing and stair.steps.level(step) != straight.level(step))
   if moved > 0 {
     "{rounded} To keep the steps even, {moved.with_noun("tread is", "treads are")} moved by a mark."
-  } else if stair.steps.level(stair.landing) != usual.level(stair.landing) + job.landing_lift() {
+  } else if stair.steps.level(stair.landing) != straight.level(stair.landing) + job.landing_lift() {
     "{rounded} The other neighboring mark would make the steps uneven."
   } else {
     rounded

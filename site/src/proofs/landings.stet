@@ -32,7 +32,7 @@ spec fn starts_in(stair: Stair, flooring: Int) -> Bool {
 
 spec fn stands_for_some_rise(stair: Stair, front: Int) -> Bool {
   any rise: Int {
-    (stair.steps.distinct.has(rise) or stair.usual.distinct.has(rise))
+    (stair.steps.distinct.has(rise) or stair.straight.distinct.has(rise))
       and stands_for(stair, front, rise)
   }
 }
@@ -108,7 +108,7 @@ proof fn starts_flight(suited: Stair, stair: Stair, bottom: Int, top: Int, floor
   rise = marked_rises(suited, bottom, top)[top - bottom - 2]
   prove stands_for(stair, front_cut(suited, bottom), rise)
   prove stair.steps.distinct.has(suited.steps.heights[bottom])
-  prove stair.steps.distinct.has(rise) or stair.usual.distinct.has(rise)
+  prove stair.steps.distinct.has(rise) or stair.straight.distinct.has(rise)
 }
 
 proof fn lower_notch_stands(stair: Stair, low: Int, high: Int, rise: Int) {

@@ -59,13 +59,13 @@ proof fn stays_under_top(stair: Stair, top: Int, out: Int, highest: Int) {
   }
 }
 
-proof fn stays_on_mark(job: Job, usual: Steps, lifted: Steps, landing: Int, step: Int) {
-  spec notch = usual.heights[..step].sum() - job.drop()
+proof fn stays_on_mark(job: Job, straight: Steps, lifted: Steps, landing: Int, step: Int) {
+  spec notch = straight.heights[..step].sum() - job.drop()
   spec moved = lifted.heights[..step].sum()
-    - usual.heights[..step].sum()
+    - straight.heights[..step].sum()
     - if step == landing { job.landing_lift() } else { 0 }
 
-  require 0 <= step <= usual.heights.size == lifted.heights.size
+  require 0 <= step <= straight.heights.size == lifted.heights.size
   require job.tape.has_mark_at(notch) and is_a_mark_or_none(moved, job.tape.mark)
 
   claim rests_on_mark(job, lifted, landing, step)
