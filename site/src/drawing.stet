@@ -1,4 +1,4 @@
-// What the two drawings share.
+// What the side view, the plan and the drawing of the board share.
 
 pub const width = 960.0
 

@@ -1,5 +1,9 @@
 // Finds where a landing can go, once the steps have a depth. A straight stair's one "landing" is
 // the upper floor.
+//
+// A depth or a landing "suits" if it keeps every limit but those on step height. The functions with
+// that word are the spec, and never run. Those that say "works" are the code, and each claims to
+// give the same answer as its spec.
 import ./clearances {
   can_stand, front_cut, has_foot_length, has_headroom, has_throat, marked_rises,
   point_height_times_depth, point_out, reaches_at_most, stands_for, stays_under,
@@ -111,9 +115,12 @@ fn lowest_landing_within(stair: Stair, turn: Turn, out: Length) -> Int {
   stair.count() - 1 - (out - turn.width - stair.job.overhang()).floor_div(stair.depth)
 }
 
-// No other landing leaves more throat. Wherever it is, the stair has the same heights in some
-// order, and each stringer starts with one of them. Its rises are among those or the straight
-// stair's.
+// Whether the board might give enough throat and foot with some landing. If not, none need be
+// tried.
+//
+// One landing is enough to tell. The stair that's given has the one that leaves the most throat.
+// With any other, it has the same heights in some order, and each stringer starts with one of them.
+// Its rises are among those or the straight stair's.
 fn board_could_work(stair: Stair) -> Bool {
   claim result == board_could_suit(stair)
   claim never panics
@@ -123,6 +130,7 @@ fn board_could_work(stair: Stair) -> Bool {
     and could_start(stair, stair.job.landing_thickness())
 }
 
+// Whether any of the steps could be the first of a stringer that has this flooring laid round it.
 fn could_start(stair: Stair, flooring: Length) -> Bool {
   claim result == starts_in(stair, flooring)
   claim never panics

@@ -131,7 +131,10 @@ pub proof fn deck_is_at_nearest_mark(stair: Stair, turn: Turn, deck: Int) {
   prove asked == lifted_alone(straight, stair.landing, job.landing_lift())
 }
 
-// The most that moving the landing can change a step's level.
+// The most that moving the landing can change a step's level. Setting the deck to a mark moves the
+// landing by up to half of one, and evening the steps can then move any of them by a whole one. So
+// a level is within a mark and a half of the straight stair's, either way, and within three marks
+// of where another landing leaves it. `landings_agree` proves that.
 pub fn most_drift(job: Job) -> Int {
   if job.landing_lift() == 0 { 0 } else { 3 * job.tape.mark }
 }
