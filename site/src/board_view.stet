@@ -1,21 +1,22 @@
 // The stringer as it's marked out on its board, whole and with the lower end enlarged.
 import ./drawing { Block, Dimension, Line, Point, points_text }
 import ./flight { Flight }
-import ./stringer { board_length, marks_for, notch_for_throat, outline }
+import ./marks { board_length, marks_for }
+import ./outline { Tilt, notch_for_throat, outline }
 import ./wording { shown_throat }
 
 const margin = 40.0
 const tape_width = 18.0
 
 // Places a board in the picture. `origin` is where its lower end meets its top edge.
-type Bench { origin: Point, scale: F64 }
+type Bench { origin: Point, scale: F64, tilt: Tilt }
 
 // Makes the board as large as it can be, with `length` of it in the picture.
 fn Bench.new(flight: Flight, top: F64, length: Int, tallest: F64) -> Bench {
   by_length = (drawing.width - 2.0 * margin) / F64(max(length, flight.stair.depth))
   scale =
     min(by_length, tallest / F64(max(flight.stair.job.board_width, flight.stair.steps.tallest)))
-  Bench { origin: Point { x: margin, y: top }, scale }
+  Bench { origin: Point { x: margin, y: top }, scale, tilt: Tilt(flight) }
 }
 
 fn Bench.at(self, along: Int, across: Int) -> Point {
@@ -23,11 +24,8 @@ fn Bench.at(self, along: Int, across: Int) -> Point {
 }
 
 // Where a point of the standing stringer is once the board is laid flat.
-fn Bench.laid(self, flight: Flight, run: Int, height: Int) -> Point {
-  (sine, cosine) = (flight.pitch().sin(), flight.pitch().cos())
-  along = F64(run) * cosine + F64(height) * sine
-  across = F64(run) * sine + F64(flight.first_notch() - height) * cosine
-  @origin.moved(along * @scale, across * @scale)
+fn Bench.laid(self, run: Int, height: Int) -> Point {
+  @origin.moved(@tilt.along(run, height) * @scale, @tilt.across(run, height) * @scale)
 }
 
 pub view BoardView(flight: Flight) {
@@ -74,7 +72,7 @@ view LowerEnd(flight: Flight) {
 }
 
 view Board(flight: Flight, bench: Bench) {
-  corners = outline(flight).map(((run, height)) => bench.laid(flight, run, height))
+  corners = outline(flight).map(((run, height)) => bench.laid(run, height))
 
   <Block
     class="waste"
@@ -109,21 +107,21 @@ view TapeMarks(flight: Flight, bench: Bench) {
 view FirstCuts(flight: Flight, bench: Bench) {
   tape = flight.stair.job.tape
   (first, second) = (flight.first_notch(), flight.marked_rise(flight.bottom + 2))
-  tip = bench.laid(flight, 0, first)
-  corner = bench.laid(flight, flight.stair.depth, first)
+  tip = bench.laid(0, first)
+  corner = bench.laid(flight.stair.depth, first)
 
-  <Dimension from={bench.laid(flight, 0, 0)} to={tip} label={tape.show(first)}/>
+  <Dimension from={bench.laid(0, 0)} to={tip} label={tape.show(first)}/>
   <Dimension from={tip} to={corner} label={tape.show(flight.stair.depth)}/>
   <Dimension
     from={corner}
-    to={bench.laid(flight, flight.stair.depth, first + second)}
+    to={bench.laid(flight.stair.depth, first + second)}
     label={tape.show_readable(second)}
   />
 }
 
 view Throat(flight: Flight, notch: Int, bench: Bench) {
   (job, height) = (flight.stair.job, flight.notch_height(flight.bottom + notch))
-  corner = bench.laid(flight, notch * flight.stair.depth, height)
+  corner = bench.laid(notch * flight.stair.depth, height)
 
   <Dimension
     from={Point { ..corner, y: bench.at(0, job.board_width).y }}

@@ -5,11 +5,12 @@ import ./board_view { BoardView }
 import ./chosen_stair { Warning }
 import ./flight { Flight }
 import ./job { Turn }
+import ./marks { board_length, marks_for }
 import ./prose { Prose }
 import ./role { Covering }
 import ./stair { Stair }
 import ./steps { most_steps }
-import ./stringer { bearing, board_length, deck_length, marks_for, top_cut }
+import ./stringer { bearing, top_cut }
 import ./wording
 
 // The table has no buttons for paging, so its one page has to hold the longest stair.
@@ -30,7 +31,7 @@ view Deck(stair: Stair, turn: Turn) {
       <li>
         "Build a deck with its top " <b>{tape.show(stair.deck_height())}</b>
         " above the lower subfloor, " <b>{tape.show(turn.width)}</b> " wide and "
-        <b>{tape.show(deck_length(stair, turn))}</b> " long."
+        <b>{tape.show(stair.deck_length(turn))}</b> " long."
       </li>
       <li>
         "Set it lengthwise along the wall, with its far end "

@@ -5,8 +5,8 @@
 // from the lower subfloor.
 import ./job { Ceiling, Job }
 import ./limits { Limit }
+import ./marks { layout_marks }
 import ./stair { Stair }
-import ./stringer { layout_marks }
 import ./tape { inch, mm }
 
 // `surfaces` has the finished lower floor, each tread or landing, and the finished upper floor.

@@ -2,7 +2,6 @@
 // upper ones. The views ask here, and don't tell them apart for themselves.
 import ./flight { Flight }
 import ./limits { Limit }
-import ./stringer { deck_length }
 
 pub table Role | start: Start | arrival: Arrival | stringer: Str    | subject: Str {
   only         | :floor       | :upper_floor     | "stringer"       | "stair"
@@ -98,7 +97,7 @@ pub fn Span.new(flight: Flight) -> Span {
   match flight.role().arrival {
     :upper_floor => Span {
       ..straight,
-      deck: DeckSpan { near: needed - deck_length(stair, turn), far: needed, overhang: 0 },
+      deck: DeckSpan { near: needed - stair.deck_length(turn), far: needed, overhang: 0 },
       approach: needed,
     }
     :landing => {

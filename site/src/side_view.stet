@@ -3,9 +3,9 @@ import ./drawing { Block, Dimension, Line, Point, points_text }
 import ./flight { Flight }
 import ./job { Ceiling }
 import ./limits { breaks }
+import ./outline { outline }
 import ./role { DeckSpan, Span }
 import ./stair { Stair }
-import ./stringer
 import ./tape { mm }
 import ./wording { shown_headroom }
 
@@ -154,8 +154,7 @@ view Steps(flight: Flight, frame: Frame) {
   <g>
     (stair, job) = (flight.stair, flight.stair.job)
     base = flight.base_height() - job.lower_flooring
-    corners =
-      stringer.outline(flight).map(((run, height)) => frame.at(flight.run() - run, base + height))
+    corners = outline(flight).map(((run, height)) => frame.at(flight.run() - run, base + height))
     <polygon class="stringer" points={points_text(corners)}/>
     for step in flight.bottom + 1..=flight.top {
       cut = flight.nosing_out(step) - job.overhang()

@@ -2,7 +2,8 @@
 //
 // Heights are above the finished lower floor.
 import ./clearances {
-  has_headroom, is_under_ceiling, point_height_times_depth, point_out, stays_under,
+  foot_ends_within, has_headroom, is_under_ceiling, point_height_times_depth, point_out,
+  stays_under,
 }
 import ./flight { Flight }
 import ./job { Ceiling, Job, Turn }
@@ -235,6 +236,21 @@ pub fn Stair.deck_height(self) -> Int {
 
   prove if @job.turn is not none { rests_on_mark(@job, @steps, @landing, @landing) }
   @job.lower_flooring + @steps.level(@landing) - @job.landing_thickness()
+}
+
+// From the landing's far edge toward the upper floor.
+pub fn Stair.deck_length(self, turn: Turn) -> Int {
+  // It's under the whole landing and the upper stringer's whole foot, with less than a mark over.
+  spec upper = @top_flight()
+  spec under_foot = upper.run() - (@floor_needed() - result)
+  claim if @job.turn == turn {
+    foot_ends_within(self, upper.bottom, upper.top, under_foot)
+      and not foot_ends_within(self, upper.bottom, upper.top, under_foot - @job.tape.mark)
+  }
+
+  claim @job.tape.has_mark_at(result)
+
+  @job.tape.round_up(turn.width + @job.overhang() + @top_flight().longest_foot())
 }
 
 // Of those that are marked on any of its stringers.

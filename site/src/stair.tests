@@ -128,3 +128,15 @@ test "either stringer may have the shorter foot, and each is held to its own run
   expect wide.landing_at(2).flights().map(it => it.shortest_foot() / mm) == [240, 360]
   expect wide.landing_at(13).flights().map(it => it.shortest_foot() / mm) == [400, 240]
 }
+
+test "the deck ends at the first mark that's past every foot that the upper stringer could have" (
+  variation: Variation,
+) {
+  varied = variation.turned_stair()
+  (job, turn) = (varied.job, varied.job.turn else panic("the stair has a turn"))
+  front = F64(turn.width + job.riser_thickness + job.nosing)
+  heels = Model(varied).stringers()[1].feet().map(foot => (front + foot).floor().to_int_clamped())
+  length = varied.deck_length(turn)
+  expect length % job.tape.mark == 0
+  expect heels.all(heel => heel <= length) and heels.any(heel => heel > length - job.tape.mark)
+}

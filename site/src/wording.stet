@@ -3,8 +3,8 @@
 import ./flight { Flight }
 import ./job { Ceiling, Turn }
 import ./limits { Check, Limit, check }
+import ./notes { barely_meets_upper_floor, is_thin_under_first_tread, misses_upper_floor }
 import ./stair { Stair }
-import ./stringer { barely_meets_upper_floor, is_thin_under_first_tread, misses_upper_floor }
 import ./tape { Tape, inch, longest }
 
 pub fn upper_edge_note(stair: Stair) -> Text? {

@@ -5,7 +5,6 @@ import ./plan { ideal_height, ideal_stride }
 import ./prose { Prose }
 import ./role { Covering, Span, beyond_the_line }
 import ./stair { Stair }
-import ./stringer
 import ./wording { shown_foot_length, shown_headroom, shown_throat }
 
 data Sum { key title: Text, figures: Text, reason: Text }
@@ -220,7 +219,7 @@ fn deck_height_reason(stair: Stair) -> Text {
 
 fn deck_length(stair: Stair, turn: Turn) -> Sum {
   (job, tape) = (stair.job, stair.job.tape)
-  length = stringer.deck_length(stair, turn)
+  length = stair.deck_length(turn)
   Sum {
     title: "Deck length",
     figures: "{tape.show(turn.width)} + {tape.show(job.riser_thickness)} + {tape.show(job.nosing)}"

@@ -16,12 +16,6 @@ test "the marks for three steps of 180 by 240" {
   expect board_length(three_steps.top_flight()) == 690 * mm
 }
 
-test "the outline of three steps" {
-  corners = [(0, 0), (0, 150), (240, 150), (240, 330), (480, 330), (480, 160), (266, 0)]
-  expect outline(three_steps.top_flight()).map(((run, height)) => (run / mm, height / mm))
-    == corners
-}
-
 test "a stair that's built from the marks has even steps" (variation: Variation, count: Count) {
   job = variation.job()
   marks = layout_marks(each(variation.stair(), Stair(job, count, job.tape.round(250 * mm))))
@@ -90,22 +84,6 @@ test "a stringer that's cut through its ticks has each notch within a mark of it
   }
 }
 
-test "a stringer that's given marks lies within its board" (variation: Variation) {
-  stair = variation.stair()
-  if not stair.top_flight().can_be_cut() { return }
-  (rise, run) = (F64(stair.job.total_rise), F64(stair.count() * stair.depth))
-  slope = (rise * rise + run * run).sqrt()
-
-  // The outline has one pitch, and steps.tests lets each tread be two marks off that either way.
-  drift = F64(4 * stair.job.tape.mark)
-  for (back, up) in outline(stair.top_flight()) {
-    along = (F64(back) * run + F64(up) * rise) / slope
-    across = (F64(back) * rise + F64(stair.notch_height(1) - up) * run) / slope
-    expect 0.0 <= along <= F64(board_length(stair.top_flight()) + stair.job.tape.mark / 2 + 1)
-    expect -drift <= across <= F64(stair.job.board_width) + drift
-  }
-}
-
 test "the marks and the deck for a turn of five steps" {
   stair = Stair(Job { ..turned_house, total_rise: 900 * mm }, 5, 240 * mm)
   marks = layout_marks(stair)
@@ -116,19 +94,7 @@ test "the marks and the deck for a turn of five steps" {
   expect marks.map(mark => mark.finished_level / mm) == [180, 360, 540, 720, 900]
 
   // The upper foot is 226.7 long.
-  expect (stair.deck_height(), deck_length(stair, left_turn)) == (330 * mm, 1167 * mm)
-}
-
-test "the deck ends at the first mark that's past every foot that the upper stringer could have" (
-  variation: Variation,
-) {
-  stair = variation.turned_stair()
-  (job, turn) = (stair.job, stair.job.turn else panic("the stair has a turn"))
-  front = F64(turn.width + job.riser_thickness + job.nosing)
-  heels = Model(stair).stringers()[1].feet().map(foot => (front + foot).floor().to_int_clamped())
-  length = deck_length(stair, turn)
-  expect length % job.tape.mark == 0
-  expect heels.all(heel => heel <= length) and heels.any(heel => heel > length - job.tape.mark)
+  expect (stair.deck_height(), stair.deck_length(left_turn)) == (330 * mm, 1167 * mm)
 }
 
 test "a landing's own flooring moves the deck, and the upper stringer's cuts with it" {
@@ -140,7 +106,7 @@ test "a landing's own flooring moves the deck, and the upper stringer's cuts wit
   )
   stair = Stair(Job { ..floored_house(flooring * mm), total_rise: 900 * mm }, 5, 240 * mm)
   marks = layout_marks(stair)
-  expect (stair.deck_height(), deck_length(stair, left_turn)) == (deck * mm, length * mm)
+  expect (stair.deck_height(), stair.deck_length(left_turn)) == (deck * mm, length * mm)
   expect marks.filter_map(mark => (try mark.notch_height) / mm) == notches
   expect marks.map(mark => mark.along_edge / mm) == along_edge
   expect marks.map(mark => mark.finished_level / mm) == [180, 360, 540, 720, 900]
