@@ -3,6 +3,7 @@ import ./drawing { Block, Dimension, Line, Point, points_text }
 import ./flight { Flight }
 import ./marks { board_length, marks_for }
 import ./outline { Tilt, notch_for_throat, outline }
+import ./stringer
 import ./wording { shown_throat }
 
 const margin = 40.0
@@ -106,7 +107,7 @@ view TapeMarks(flight: Flight, bench: Bench) {
 
 view FirstCuts(flight: Flight, bench: Bench) {
   tape = flight.stair.job.tape
-  (first, second) = (flight.first_notch(), flight.marked_rise(flight.bottom + 2))
+  (first, second) = (stringer.first_notch(flight), stringer.marked_rise(flight, flight.bottom + 2))
   tip = bench.laid(0, first)
   corner = bench.laid(flight.stair.depth, first)
 
@@ -120,7 +121,7 @@ view FirstCuts(flight: Flight, bench: Bench) {
 }
 
 view Throat(flight: Flight, notch: Int, bench: Bench) {
-  (job, height) = (flight.stair.job, flight.notch_height(flight.bottom + notch))
+  (job, height) = (flight.stair.job, stringer.notch_height(flight, flight.bottom + notch))
   corner = bench.laid(notch * flight.stair.depth, height)
 
   <Dimension

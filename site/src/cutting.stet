@@ -56,7 +56,7 @@ view Stringer(flight: Flight) {
   <section class="cutting flight-{role.name}">
     <h2>"Marking the {role.stringer}"</h2>
     <Warning stair={flight.stair}/>
-    if flight.can_be_cut() {
+    if stringer.can_be_cut(flight) {
       <Instructions flight={flight}/>
       <Zoomable label={flight.role().titled("Stringer")} class="sheet">
         <BoardView flight={flight}/>
@@ -92,7 +92,9 @@ view Instructions(flight: Flight) {
       "Carry the last upright line right across the board."
     </li>
     <li>
-      "Go down " <b>{tape.show(flight.first_notch())}</b> " from the first tick, and cut the foot "
+      "Go down "
+      <b>{tape.show(stringer.first_notch(flight))}</b>
+      " from the first tick, and cut the foot "
       "level there. That already allows for the tread and the {Covering(flight).name}, so take no more off."
       if wording.first_tread_note(flight) is some(note) {
         " " <strong><Prose text={note}/></strong>

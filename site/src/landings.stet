@@ -4,15 +4,17 @@
 // A depth or a landing "suits" if it keeps every limit but those on step height. The functions with
 // that word are the spec, and never run. Those that say "works" are the code, and each claims to
 // give the same answer as its spec.
+import ./board { across_board, level_cut, lower_rise_reaches_less }
 import ./clearances {
   can_stand, front_cut, has_foot_length, has_headroom, has_throat, marked_rises,
   point_height_times_depth, point_out, reaches_at_most, stands_for, stays_under,
 }
-import ./flight { Flight, could_stand, lower_rise_reaches_less }
+import ./flight { Flight }
 import ./job { Ceiling, Turn }
 import ./limits { Limit, breaks, keeps }
 import ./stair { Stair, can_land_at, landings_agree, most_drift }
-import ./tape { Length }
+import ./stringer
+import ./tape { Length, longest }
 import ./wording { total_shortfall }
 
 part proofs/landings
@@ -150,6 +152,19 @@ fn could_start(stair: Stair, flooring: Length) -> Bool {
     or stair.straight.distinct.any(rise => {
       not stair.steps.distinct.has(rise) and could_stand(stair, first - drop, rise)
     })
+}
+
+// Whether a stringer with this first notch would have a long enough foot, if it were pitched for
+// this rise and had the run.
+fn could_stand(stair: Stair, front: Int, rise: Length) -> Bool {
+  require front <= 2 * longest
+  claim result == stands_for(stair, front, rise)
+  claim never panics
+
+  (depth, width, least) = (stair.depth, stair.job.board_width, stair.job.min_foot_length)
+  front > 0
+    and across_board(front, rise, depth) < width
+    and level_cut(front, rise, depth, width, least) == least
 }
 
 fn works_between(stair: Stair, from: Int, to: Int) -> Bool {

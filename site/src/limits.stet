@@ -1,6 +1,7 @@
 // Holds a stair to the carpenter's limits.
 import ./clearances { can_stand, far_corner, has_foot_length, has_headroom, has_throat }
 import ./stair { Stair }
+import ./stringer
 import ./tape { longest }
 
 pub table Limit | label: Str        | is_maximum: Bool | depends_on_depth: Bool {
@@ -74,7 +75,7 @@ pub fn broken_by(stair: Stair) -> List<Limit> {
 
   // However loose the limits are, a stair that's said to fit has marks to cut it by.
   claim if result.is_empty() {
-    stair.first_flight().can_be_cut() and stair.top_flight().can_be_cut()
+    stringer.can_be_cut(stair.first_flight()) and stringer.can_be_cut(stair.top_flight())
   }
 
   // No step of a turn that's said to fit is outside the space, and nor is any of its landing.

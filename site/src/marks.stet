@@ -2,6 +2,7 @@
 import fields
 import ./flight { Flight }
 import ./stair { Stair }
+import ./stringer
 
 // Where to mark one step. All but `step_height` are running totals, so that errors don't build up.
 pub data LayoutMark {
@@ -77,16 +78,16 @@ pub fn layout_marks(stair: Stair) -> List<LayoutMark> {
     flight = if index < stair.landing { stair.first_flight() } else { stair.top_flight() }
     if index == flight.bottom {
       // The front corner of a stringer's foot lies on its board's lower end.
-      along_edge = F64(flight.first_notch()) * flight.pitch().sin()
+      along_edge = F64(stringer.first_notch(flight)) * stringer.pitch(flight).sin()
     } else {
-      along_edge += F64(flight.marked_rise(step)).hypot(F64(stair.depth))
+      along_edge += F64(stringer.marked_rise(flight, step)).hypot(F64(stair.depth))
     }
 
     marks.push(LayoutMark {
       step,
       along_edge: stair.job.tape.round(along_edge.to_int_clamped()),
       run: (index - flight.bottom) * stair.depth,
-      notch_height: if step < flight.top { flight.notch_height(step) } else { none },
+      notch_height: if step < flight.top { stringer.notch_height(flight, step) } else { none },
       step_height,
       finished_level: stair.steps.level(step),
     })

@@ -42,5 +42,5 @@ pub fn is_thin_under_first_tread(flight: Flight) -> Bool {
       and has_throat(stair, flight.bottom, flight.top, 1)
       and front_cut(stair, flight.bottom) < stair.job.min_throat)
 
-  flight.can_be_cut() and flight.first_notch() < flight.stair.job.min_throat
+  stringer.can_be_cut(flight) and stringer.first_notch(flight) < flight.stair.job.min_throat
 }

@@ -2,6 +2,7 @@ import ./job { Job }
 import ./marks { board_length }
 import ./samples { house }
 import ./stair { Stair }
+import ./stringer
 import ./tape { mm }
 import ./variations { Variation }
 
@@ -14,7 +15,7 @@ test "the outline of three steps" {
 
 test "a stringer that's given marks lies within its board" (variation: Variation) {
   stair = variation.stair()
-  if not stair.top_flight().can_be_cut() { return }
+  if not stringer.can_be_cut(stair.top_flight()) { return }
   (rise, run) = (F64(stair.job.total_rise), F64(stair.count() * stair.depth))
   slope = (rise * rise + run * run).sqrt()
 

@@ -6,6 +6,7 @@ import ./limits { breaks }
 import ./outline { outline }
 import ./role { DeckSpan, Span }
 import ./stair { Stair }
+import ./stringer
 import ./tape { mm }
 import ./wording { shown_headroom }
 
@@ -153,7 +154,7 @@ view Landing(stair: Stair, deck: DeckSpan, frame: Frame) {
 view Steps(flight: Flight, frame: Frame) {
   <g>
     (stair, job) = (flight.stair, flight.stair.job)
-    base = flight.base_height() - job.lower_flooring
+    base = stringer.base_height(flight) - job.lower_flooring
     corners = outline(flight).map(((run, height)) => frame.at(flight.run() - run, base + height))
     <polygon class="stringer" points={points_text(corners)}/>
     for step in flight.bottom + 1..=flight.top {

@@ -11,6 +11,7 @@ import ./steps {
   Count, Steps, divide, is_a_mark_or_none, is_even, lifted_alone, lifts_share_heights,
   whole_marks_add,
 }
+import ./stringer
 import ./tape { longest }
 
 part proofs/stair
@@ -250,7 +251,7 @@ pub fn Stair.deck_length(self, turn: Turn) -> Int {
 
   claim @job.tape.has_mark_at(result)
 
-  @job.tape.round_up(turn.width + @job.overhang() + @top_flight().longest_foot())
+  @job.tape.round_up(turn.width + @job.overhang() + stringer.longest_foot(@top_flight()))
 }
 
 // Of those that are marked on any of its stringers.
@@ -258,14 +259,14 @@ pub fn Stair.tallest_rise(self) -> Int {
   claim never panics
   claim terminates
 
-  max(@first_flight().tallest_rise(), @top_flight().tallest_rise())
+  max(stringer.tallest_rise(@first_flight()), stringer.tallest_rise(@top_flight()))
 }
 
-pub fn Stair.throat(self) -> Int { @worst(flight => flight.throat()) }
+pub fn Stair.throat(self) -> Int { @worst(flight => stringer.throat(flight)) }
 
-pub fn Stair.shortest_foot(self) -> Int { @worst(flight => flight.shortest_foot()) }
+pub fn Stair.shortest_foot(self) -> Int { @worst(flight => stringer.shortest_foot(flight)) }
 
-pub fn Stair.stands(self) -> Bool { @flights().all(flight => flight.stands()) }
+pub fn Stair.stands(self) -> Bool { @flights().all(flight => stringer.stands(flight)) }
 
 // Of two stringers, the one with the lower figure counts.
 fn Stair.worst(self, figure: fn(Flight) -> Int) -> Int {

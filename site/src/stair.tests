@@ -1,5 +1,6 @@
 import ./model { Model }
 import ./samples { ceiling, house, left_turn, turned_house }
+import ./stringer
 import ./tape { mm }
 import ./variations { Variation }
 
@@ -77,8 +78,9 @@ test "the headroom, the throat and the foot are the built stair's, to a tick" (
   varied = each(variation.stair(), variation.turned_stair())
   model = Model(varied)
   for index, flight in varied.flights() {
-    expect F64(flight.throat()).is_near(model.stringers()[index].throat(), 1.0)
-    expect F64(flight.shortest_foot()).is_near(model.stringers()[index].shortest_foot(), 1.0)
+    expect F64(stringer.throat(flight)).is_near(model.stringers()[index].throat(), 1.0)
+    expect F64(stringer.shortest_foot(flight))
+      .is_near(model.stringers()[index].shortest_foot(), 1.0)
   }
 
   if varied.job.ceiling is some(above) {
@@ -125,8 +127,8 @@ test "either stringer may have the shorter foot, and each is held to its own run
   expect Stair(Job { ..turned_house, lower_flooring: 207 * mm }, 15, 240 * mm).shortest_foot()
     == 4 * mm
   wide = Stair(Job { ..turned_house, board_width: 360 * mm }, 15, 240 * mm)
-  expect wide.landing_at(2).flights().map(it => it.shortest_foot() / mm) == [240, 360]
-  expect wide.landing_at(13).flights().map(it => it.shortest_foot() / mm) == [400, 240]
+  expect wide.landing_at(2).flights().map(it => stringer.shortest_foot(it) / mm) == [240, 360]
+  expect wide.landing_at(13).flights().map(it => stringer.shortest_foot(it) / mm) == [400, 240]
 }
 
 test "the deck ends at the first mark that's past every foot that the upper stringer could have" (

@@ -5,6 +5,7 @@ import ./job { Ceiling, Turn }
 import ./limits { Check, Limit, check }
 import ./notes { barely_meets_upper_floor, is_thin_under_first_tread, misses_upper_floor }
 import ./stair { Stair }
+import ./stringer
 import ./tape { Tape, inch, longest }
 
 pub fn upper_edge_note(stair: Stair) -> Text? {
@@ -15,7 +16,7 @@ pub fn upper_edge_note(stair: Stair) -> Text? {
 
 pub fn first_tread_note(flight: Flight) -> Text? {
   if not is_thin_under_first_tread(flight) { return none }
-  "Only {flight.stair.job.tape.show(flight.first_notch())} of wood is left under the first tread."
+  "Only {flight.stair.job.tape.show(stringer.first_notch(flight))} of wood is left under the first tread."
 }
 
 pub fn step_heights(stair: Stair) -> Text {
@@ -66,11 +67,15 @@ pub fn shown_headroom(stair: Stair, ceiling: Ceiling) -> Int {
 }
 
 pub fn shown_throat(flight: Flight) -> Int {
-  shown_clearance(flight.stair.job.tape, flight.throat(), flight.stair.job.min_throat)
+  shown_clearance(flight.stair.job.tape, stringer.throat(flight), flight.stair.job.min_throat)
 }
 
 pub fn shown_foot_length(flight: Flight) -> Int {
-  shown_clearance(flight.stair.job.tape, flight.shortest_foot(), flight.stair.job.min_foot_length)
+  shown_clearance(
+    flight.stair.job.tape,
+    stringer.shortest_foot(flight),
+    flight.stair.job.min_foot_length,
+  )
 }
 
 // Rounds down to the tape, but not past a limit that's kept.
@@ -104,7 +109,7 @@ pub fn total_shortfall(stair: Stair) -> Int {
 // Says how a stair misses a limit that it breaks.
 pub fn shortfall(stair: Stair, limit: Limit) -> Text {
   made = check(stair, limit) else {
-    is_buried = stair.flights().any(flight => flight.first_notch() <= 0)
+    is_buried = stair.flights().any(flight => stringer.first_notch(flight) <= 0)
     return if is_buried { "tread too thick" } else { "board too narrow" }
   }
 

@@ -1,6 +1,7 @@
 import ./job { Job }
 import ./limits { broken_by }
 import ./samples { floored_house }
+import ./stringer
 import ./tape { mm }
 import ./variations { Variation }
 
@@ -52,6 +53,6 @@ test "an upper stringer that can't stand is blamed on its tread or on its board"
   }
 
   stair = Stair(job, 15, 240 * mm)
-  expect stair.flights().map(flight => flight.stands()) == [true, false]
+  expect stair.flights().map(flight => stringer.stands(flight)) == [true, false]
   expect shortfall(stair, :standing) == reason
 }

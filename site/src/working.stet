@@ -5,6 +5,7 @@ import ./plan { ideal_height, ideal_stride }
 import ./prose { Prose }
 import ./role { Covering, Span, beyond_the_line }
 import ./stair { Stair }
+import ./stringer
 import ./wording { shown_foot_length, shown_headroom, shown_throat }
 
 data Sum { key title: Text, figures: Text, reason: Text }
@@ -146,7 +147,7 @@ fn first_cut(flight: Flight) -> Sum {
   Sum {
     title: "First notch",
     figures: "{tape.show(flight.heights()[0])} − {tape.show(job.tread_thickness)}"
-      + " + {tape.show(covering.thickness)} = {tape.show(flight.first_notch())}",
+      + " + {tape.show(covering.thickness)} = {tape.show(stringer.first_notch(flight))}",
     reason: "The first step, less its tread, plus the {covering.name} that's laid round the stringer.",
   }
 }
@@ -156,7 +157,7 @@ fn throat(flight: Flight) -> Sum {
     title: "Throat",
     figures: clearance(flight.stair, flight.stair.job.board_width, shown_throat(flight)),
     reason: "The stringer's width, less the deepest notch square to its edge, rounded down. "
-      + "That's for the tallest rise that's marked on it, {flight.stair.job.tape.show(flight.tallest_rise())}.",
+      + "That's for the tallest rise that's marked on it, {flight.stair.job.tape.show(stringer.tallest_rise(flight))}.",
   }
 }
 
@@ -164,11 +165,11 @@ fn foot_length(flight: Flight) -> Sum {
   stair = flight.stair
   (title, tape) = ("Foot length", stair.job.tape)
   (depth, length) = (tape.show(stair.depth), tape.show(shown_foot_length(flight)))
-  if not flight.stands() {
+  if not stringer.stands(flight) {
     return Sum { title, figures: length, reason: "This stringer can't stand, so it has no foot." }
   }
 
-  if flight.shortest_foot() == flight.run() {
+  if stringer.shortest_foot(flight) == flight.run() {
     return Sum {
       title,
       figures: "{flight.treads()} × {depth} = {length}",
@@ -176,12 +177,13 @@ fn foot_length(flight: Flight) -> Sum {
     }
   }
 
-  worst = flight.rises().min_by(it => flight.foot_for(it)) else panic("a flight has a rise")
+  worst = stringer.rises(flight).min_by(it => stringer.foot_for(flight, it))
+    else panic("a flight has a rise")
   rise = tape.show(worst)
   Sum {
     title,
     figures: "({tape.show(stair.job.board_width)} × √(({rise})² + ({depth})²)"
-      + " − {tape.show(flight.first_notch())} × {depth}) ÷ {rise} = {length}",
+      + " − {tape.show(stringer.first_notch(flight))} × {depth}) ÷ {rise} = {length}",
     reason: "The level cut on the {flight.role().start.base}, from the stringer's width and its first notch. "
       + "Your limit takes the shortest foot that any marked rise gives, rounded down.",
   }

@@ -83,7 +83,7 @@ proof fn gentler_rises_keep_throat(gentle: Stair, steep: Stair) {
 proof fn has_throat_under(flight: Flight, tallest: Int, wood: Int) {
   spec stair = flight.stair
 
-  require flight.tallest_rise() <= tallest
+  require stringer.tallest_rise(flight) <= tallest
   require reaches_at_most(tallest, tallest, stair.depth, stair.job.board_width - wood)
 
   claim has_throat(stair, flight.bottom, flight.top, wood)
