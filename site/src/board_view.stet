@@ -3,8 +3,8 @@ import ./drawing { Block, Dimension, Line, Point, points_text }
 import ./flight { Flight }
 import ./marks { board_length, marks_for }
 import ./outline { Tilt, notch_for_throat, outline }
+import ./rounding { shown_throat }
 import ./stringer
-import ./wording { shown_throat }
 
 const margin = 40.0
 const tape_width = 18.0

@@ -4,6 +4,7 @@ import icons { Icon }
 import extra/data_table
 import ./limits { Check, Limit, breaks, check }
 import ./prose { Prose }
+import ./rounding { shown_clearance, shown_step_height }
 import ./stair { Stair }
 import ./wording
 
@@ -14,9 +15,9 @@ fn row_for(stair: Stair, made: Check) -> CheckRow {
   tape = stair.job.tape
   is_broken = breaks(stair, made.limit)
   actual = match made.limit {
-    :min_height | :max_height => tape.show_as(made.actual, wording.shown_step_height(tape, made))
+    :min_height | :max_height => tape.show_as(made.actual, shown_step_height(tape, made))
     :headroom | :throat | :foot_length =>
-      tape.show(wording.shown_clearance(tape, made.actual, made.allowed))
+      tape.show(shown_clearance(tape, made.actual, made.allowed))
     else => tape.show(made.actual)
   }
 

@@ -12,10 +12,10 @@ import ./clearances {
 import ./flight { Flight }
 import ./job { Ceiling, Turn }
 import ./limits { Limit, breaks, keeps }
+import ./rounding { total_shortfall }
 import ./stair { Stair, can_land_at, landings_agree, most_drift }
 import ./stringer
 import ./tape { Length, longest }
-import ./wording { total_shortfall }
 
 part proofs/landings
 

@@ -5,10 +5,10 @@ import ./job { Ceiling }
 import ./limits { breaks }
 import ./outline { outline }
 import ./role { DeckSpan, Span }
+import ./rounding { shown_headroom }
 import ./stair { Stair }
 import ./stringer
 import ./tape { mm }
-import ./wording { shown_headroom }
 
 const person_height = 1800 * mm
 const least_margin = 90.0

@@ -4,9 +4,9 @@ import ./job { Ceiling, Turn }
 import ./plan { ideal_height, ideal_stride }
 import ./prose { Prose }
 import ./role { Covering, Span, beyond_the_line }
+import ./rounding { shown_foot_length, shown_headroom, shown_throat }
 import ./stair { Stair }
 import ./stringer
-import ./wording { shown_foot_length, shown_headroom, shown_throat }
 
 data Sum { key title: Text, figures: Text, reason: Text }
 
