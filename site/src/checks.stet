@@ -4,7 +4,7 @@ import icons { Icon }
 import extra/data_table
 import ./limits { Check, Limit, breaks, check }
 import ./prose { Prose }
-import ./rounding { shown_clearance, shown_step_height }
+import ./rounding { shown_clearance }
 import ./stair { Stair }
 import ./wording
 
@@ -15,7 +15,7 @@ fn row_for(stair: Stair, made: Check) -> CheckRow {
   tape = stair.job.tape
   is_broken = breaks(stair, made.limit)
   actual = match made.limit {
-    :min_height | :max_height => tape.show_as(made.actual, shown_step_height(tape, made))
+    :min_height | :max_height => tape.write(wording.step_height(tape, made))
     :headroom | :throat | :foot_length =>
       tape.show(shown_clearance(tape, made.actual, made.allowed))
     else => tape.show(made.actual)

@@ -46,29 +46,48 @@ pub fn Tape.round(self, length: Int) -> Int {
   @round_down(length + @mark / 2)
 }
 
-// Writes a length in the tape's unit. One that can't be written exactly begins with "≈".
-pub fn Tape.show(self, length: Int) -> Text {
+// A length as it's written, without its unit.
+pub data Figure { number: Text, is_exact: Bool }
+
+pub fn Figure.text(self) -> Text {
+  if @is_exact { @number } else { "≈{@number}" }
+}
+
+// Inches are written as fractions, down to 64ths.
+fn Tape.needs_decimal_inches(self, length: Int) -> Bool {
+  @unit == :inches and length % (inch / 64) != 0
+}
+
+pub fn Tape.figure(self, length: Int) -> Figure {
   sign = if length < 0 { "−" } else { "" }
-  if @unit == :inches and length % (inch / 64) == 0 {
-    return "{sign}{mixed_fraction(length.abs() / (inch / 64))}{@unit.suffix}"
+  if @unit == :inches and not @needs_decimal_inches(length) {
+    return Figure { number: "{sign}{mixed_fraction(length.abs() / (inch / 64))}", is_exact: true }
   }
 
   scaled = length.abs() * Int(10).pow(@unit.places)
-  about = if scaled % @unit.ticks == 0 { "" } else { "≈" }
   digits = (scaled + @unit.ticks / 2) / @unit.ticks
-  "{about}{sign}{decimal(digits, @unit.places)}{@unit.suffix}"
+  Figure { number: "{sign}{decimal(digits, @unit.places)}", is_exact: scaled % @unit.ticks == 0 }
 }
 
-// No tape has decimal inches, so a length that `show` would write in them goes to the nearest mark.
+// The figure for a length that's been rounded, which is exact only if that didn't move it.
+pub fn Tape.rounded_figure(self, length: Int, rounded: Int) -> Figure {
+  var figure = @figure(rounded)
+  if rounded != length { figure.is_exact = false }
+  figure
+}
+
+pub fn Tape.write(self, figure: Figure) -> Text { "{figure.text()}{@unit.suffix}" }
+
+// Writes a length in the tape's unit. One that can't be written exactly begins with "≈".
+pub fn Tape.show(self, length: Int) -> Text { @write(@figure(length)) }
+
+// No tape has decimal inches, so a length that needs them goes to the nearest mark.
 pub fn Tape.readable(self, length: Int) -> Int {
-  if @unit == :inches and length % (inch / 64) != 0 { @round(length) } else { length }
+  if @needs_decimal_inches(length) { @round(length) } else { length }
 }
 
-pub fn Tape.show_readable(self, length: Int) -> Text { @show_as(length, @readable(length)) }
-
-// Writes a figure that stands for a length, with "≈" unless they're the same.
-pub fn Tape.show_as(self, length: Int, figure: Int) -> Text {
-  if figure == length { @show(length) } else { "≈{@show(figure)}" }
+pub fn Tape.show_readable(self, length: Int) -> Text {
+  @write(@rounded_figure(length, @readable(length)))
 }
 
 fn mixed_fraction(sixty_fourths: Int) -> Text {

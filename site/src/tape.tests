@@ -33,3 +33,10 @@ test "rounding finds the marks on either side" (tape: Tape, ticks: i32) {
   expect length - tape.mark < below <= length <= above < length + tape.mark
   expect (tape.round(length) - length).abs() == min(length - below, above - length)
 }
+
+test "a figure says whether it's exact" {
+  expect Tape.eighth.figure(inch * 73 / 10) == Figure { number: "7.3", is_exact: true }
+  expect Tape.eighth.figure(18 * mm) == Figure { number: "0.709", is_exact: false }
+  expect Tape.eighth.rounded_figure(inch, inch) == Figure { number: "1", is_exact: true }
+  expect Tape.eighth.rounded_figure(inch + 1, inch) == Figure { number: "1", is_exact: false }
+}

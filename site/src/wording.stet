@@ -1,12 +1,12 @@
 // Puts a stair's figures into words.
 import ./flight { Flight }
 import ./job { Turn }
-import ./limits { Limit, check }
+import ./limits { Check, Limit, check }
 import ./notes { barely_meets_upper_floor, is_thin_under_first_tread, misses_upper_floor }
 import ./rounding { shown_shortfall, shown_step_height }
 import ./stair { Stair }
 import ./stringer
-import ./tape { Tape }
+import ./tape { Figure, Tape }
 
 pub fn upper_edge_note(stair: Stair) -> Text? {
   remedy = "the upper floor's edge, and needs a hanger board or a post."
@@ -26,17 +26,23 @@ pub fn step_heights(stair: Stair) -> Text {
   ends = [Limit.min_height, :max_height]
     .filter_map(limit => check(stair, limit))
     .sorted_by(made => shown_step_height(tape, made))
-    .map(made => tape.show_as(made.actual, shown_step_height(tape, made)))
+    .map(made => step_height(tape, made))
   (low, high) = (ends[0], ends[1])
-  if high == low or high == "≈{low}" { return high }
-  if low == "≈{high}" { return low }
-  "{low.strip_suffix(tape.unit.suffix) else low} to {high}"
+  if low.number != high.number { return "{low.text()} to {tape.write(high)}" }
+  tape.write(if low.is_exact { high } else { low })
+}
+
+pub fn step_height(tape: Tape, made: Check) -> Figure {
+  tape.rounded_figure(made.actual, shown_step_height(tape, made))
 }
 
 // Metric stock is better known by its own size than by a rounded one in inches.
 pub fn stock_size(tape: Tape, thickness: Int) -> Text {
-  shown = tape.show(thickness)
-  if shown.starts_with("≈") { Tape.millimeter.show(thickness) } else { shown }
+  if tape.figure(thickness).is_exact {
+    tape.show(thickness)
+  } else {
+    Tape.millimeter.show(thickness)
+  }
 }
 
 pub fn pitch(stair: Stair) -> Text { "{stair.pitch().to_degrees().to_fixed(1)}°" }

@@ -1,6 +1,6 @@
 import ./job { Job }
 import ./limits { broken_by }
-import ./samples { floored_house }
+import ./samples { floored_house, house }
 import ./stringer
 import ./tape { mm }
 import ./variations { Variation }
@@ -36,4 +36,11 @@ test "an upper stringer that can't stand is blamed on its tread or on its board"
   stair = Stair(job, 15, 240 * mm)
   expect stair.flights().map(flight => stringer.stands(flight)) == [true, false]
   expect shortfall(stair, :standing) == reason
+}
+
+test "millimeter heights that differ by less than is written are given once" {
+  // The first of two steps is 180 high, and the second takes the rest.
+  (extra, shown) = each((0, "180 mm"), (mm / 1000, "≈180 mm"), (mm / 100, "180 to 180.01 mm"))
+  job = Job { ..house, total_rise: 360 * mm + extra }
+  expect step_heights(Stair(job, 2, 240 * mm)) == shown
 }

@@ -7,6 +7,7 @@ import ./role { Covering, Span, beyond_the_line }
 import ./rounding { shown_foot_length, shown_headroom, shown_throat }
 import ./stair { Stair }
 import ./stringer
+import ./tape { Figure }
 
 data Sum { key title: Text, figures: Text, reason: Text }
 
@@ -59,9 +60,9 @@ fn step_heights(stair: Stair) -> Sum {
     groups.get_or_insert(tape.readable(height), []).push(height)
   }
 
-  terms = groups.map((figure, heights) => {
-    about = if heights.all(height => height == figure) { "" } else { "≈" }
-    "{heights.size} × {about}{tape.show(figure)}"
+  terms = groups.map((rounded, heights) => {
+    is_exact = heights.all(height => tape.rounded_figure(height, rounded).is_exact)
+    "{heights.size} × {tape.write(Figure { ..tape.figure(rounded), is_exact })}"
   })
 
   Sum {
