@@ -1,10 +1,9 @@
 // What has been typed into the form, and how it becomes a job.
 import json { Json }
 import unicode
-import ./field { Field, Shape }
+import ./field { Field, Shape, traits }
 import ./job {
-  Ceiling, Job, LandingFlooring, StepLimit, TotalRise, Turn, Width, greatest_step,
-  highest_total_rise, least_step, lowest_total_rise, narrowest, thickest_flooring, widest,
+  Ceiling, Job, LandingFlooring, TotalRise, Turn, highest_total_rise, lowest_total_rise,
 }
 import ./reading { read_length }
 import ./tape { Length, Tape, longest }
@@ -28,7 +27,7 @@ fn Entries.length(self, field: Field) -> Length? { read_length(@text(field), @ta
 
 // The form leaves out a field that the shape doesn't have.
 pub fn Entries.has(self, field: Field) -> Bool {
-  @shape != :straight or field is not :landing_flooring | :width | :side_room | :side_opening
+  @shape != :straight or not traits(field).is_for_turn
 }
 
 // The form disables a field that isn't needed.
@@ -36,8 +35,7 @@ pub fn Entries.needs(self, field: Field) -> Bool {
   // The opening can always be typed in, and that brings back the rest.
   claim if field == :opening or (@has(field) and not @text(:opening).is_blank()) { result }
 
-  is_for_ceiling = field is :side_opening | :floor_thickness | :min_headroom
-  @has(field) and not (is_for_ceiling and @text(:opening).is_blank())
+  @has(field) and not (traits(field).needs_ceiling and @text(:opening).is_blank())
 }
 
 // An untouched example gives way to the new tape's own. Otherwise every length stays exactly as it
@@ -131,37 +129,18 @@ spec fn length_in(job: Job, field: Field) -> Int? {
 }
 
 fn Entries.complaint(self, field: Field) -> Text? {
-  is_optional = field is :opening | :landing_flooring
-  if not @needs(field) or (is_optional and @text(field).is_blank()) { return none }
-
-  // The landing flooring's own example is blank.
-  like = if field == :landing_flooring { Field.upper_flooring } else { field }
-  length = @length(field) else return "Enter a length, such as {like.example(@tape.unit)}."
-  is_step_limit = field is :min_height | :max_height | :min_depth | :max_depth
-  if is_step_limit and StepLimit.of(length) is none {
-    return "This has to be {@range_text(least_step, greatest_step)}."
+  own = traits(field)
+  if not @needs(field) or (own.may_be_blank and @text(field).is_blank()) { return none }
+  example = (own.written_like else field).example(@tape.unit)
+  length = @length(field) else return "Enter a length, such as {example}."
+  if own.range is some((low, high)) and not field.allows(length) {
+    return "This has to be {@range_text(low, high)}."
   }
 
-  if field == :width and Width.of(length) is none {
-    return "This has to be {@range_text(narrowest, widest)}."
-  }
-
-  if field == :landing_flooring and LandingFlooring.of(length) is none {
-    return "This has to be {@range_text(0, thickest_flooring)}."
-  }
-
-  if field == :side_opening and length < (try Width.of(try @length(:width))) {
-    return "This is less than the stair's width."
-  }
-
-  minimum = try @length(try minimum_for(field))
-  if length < minimum { "This is less than your minimum." } else { none }
-}
-
-table minimum_for(field: Field) -> Field? {
-  :max_height => :min_height
-  :max_depth  => :min_depth
-  else        => none
+  bound = try own.at_least
+  least = try @length(bound.field)
+  counts = bound.even_out_of_range or bound.field.allows(least)
+  if counts and length < least { "This is less than {bound.name}." } else { none }
 }
 
 fn Entries.range_text(self, low: Int, high: Int) -> Text {

@@ -49,6 +49,13 @@ test "lengths that make no stair are explained" {
   expect mistakes_with(:min_depth, "300").is_empty()
 }
 
+test "a maximum is held to its minimum even while that's out of range" {
+  expect mistakes_with(:min_depth, "1001") == [
+    (:min_depth, "This has to be from 50 mm to 1000 mm."),
+    (:max_depth, "This is less than your minimum."),
+  ]
+}
+
 test "a turn's width has a range, and has to fit in the side opening" {
   expect mistakes_with(:width, each("299.999", "3000.001"))
     == [(:width, "This has to be from 300 mm to 3000 mm.")]

@@ -1,5 +1,6 @@
-// The measurements that the page asks for.
+// The measurements that the page asks for, and all that the form knows about each.
 import json { Json }
+import ./job { greatest_step, least_step, narrowest, thickest_flooring, widest }
 import ./tape { Unit }
 
 // A turn goes left or right as one climbs.
@@ -68,4 +69,59 @@ pub table hint(field: Field) -> Str? {
   :min_throat                        => "Wood behind a notch"
   :min_foot_length                   => "Level cut on the subfloor"
   else                               => none
+}
+
+// How a field differs from a plain length that's always asked for.
+pub data Traits {
+  is_for_turn: Bool = false,
+  needs_ceiling: Bool = false,
+  may_be_blank: Bool = false,
+  takes_whole_row: Bool = false,
+  range: (Int, Int)? = none,
+  at_least: LowerBound? = none,
+
+  // A field whose own example is blank suggests this one's.
+  written_like: Field? = none,
+}
+
+// Another field that this one can't be less than. If that one is out of its own range, it still
+// counts only if `even_out_of_range`.
+pub data LowerBound { field: Field, name: Text, even_out_of_range: Bool }
+
+const step_range: (Int, Int) = (least_step, greatest_step)
+
+fn maximum_over(minimum: Field) -> Traits {
+  Traits {
+    range: step_range,
+    at_least: LowerBound { field: minimum, name: "your minimum", even_out_of_range: true },
+  }
+}
+
+pub table traits(field: Field) -> Traits {
+  :floor_height or :room            => Traits { takes_whole_row: true }
+  :landing_flooring                 => Traits {
+    is_for_turn: true,
+    may_be_blank: true,
+    takes_whole_row: true,
+    range: (0, thickest_flooring),
+    written_like: :upper_flooring,
+  }
+  :side_room                        => Traits { is_for_turn: true, takes_whole_row: true }
+  :opening                          => Traits { may_be_blank: true }
+  :side_opening                     => Traits {
+    is_for_turn: true,
+    needs_ceiling: true,
+    at_least: LowerBound { field: :width, name: "the stair's width", even_out_of_range: false },
+  }
+  :floor_thickness or :min_headroom => Traits { needs_ceiling: true }
+  :width                            => Traits { is_for_turn: true, range: (narrowest, widest) }
+  :min_height or :min_depth         => Traits { range: step_range }
+  :max_height                       => maximum_over(:min_height)
+  :max_depth                        => maximum_over(:min_depth)
+  else                              => Traits {}
+}
+
+pub fn Field.allows(self, length: Int) -> Bool {
+  (low, high) = traits(self).range else return true
+  low <= length <= high
 }

@@ -1,4 +1,4 @@
-import ./field { Field, Group, Shape, hint }
+import ./field { Field, Group, Shape, hint, traits }
 import ./prose { Prose }
 import ./session
 import ./tape { Tape }
@@ -61,7 +61,7 @@ view LengthField(field: Field) {
     :job(_) => none
   }
 
-  <div class="field" class.full={field is :floor_height | :landing_flooring | :room | :side_room}>
+  <div class="field" class.full={traits(field).takes_whole_row}>
     <label for="field-{field.name}">{field.label}</label>
     <input
       id="field-{field.name}"

@@ -1,4 +1,5 @@
 import test_tabs { css, open_tab }
+import ./visits { open_turn }
 
 with test_tabs
 
@@ -22,4 +23,9 @@ test "scrolling the page brings every field into view, whatever the window's siz
   tab.scroll_by(css("html"), 0.0, max(tab.bounding_box(last).y + 100.0 - F64(height), 0.0))
   (form, field) = (tab.bounding_box(css(".job-form")), tab.bounding_box(last))
   expect 0.0 <= field.y and field.y + field.height <= min(form.y + form.height, F64(height))
+}
+
+test "the height, the spaces and the landing flooring each take a whole row" {
+  expect open_turn([]).texts(css(".field.full label"))
+    == ["Height between floors", "Landing flooring", "Floor space", "Side space"]
 }
