@@ -1,3 +1,4 @@
+// The page: the form on one side, and the stair or what the form lacks on the other.
 import icons { Icon }
 import widgets/dialog
 import widgets/toasts

@@ -1,6 +1,6 @@
 import test_tabs { css, open_tab }
 import ./samples { house_entries, turned_house_entries }
-import ./visits { open_house, open_straight }
+import ./visits { card, card_heights, figure, instructions, open_house, open_straight, rows }
 
 with test_tabs
 
@@ -8,6 +8,21 @@ test "the page opens on an example that fits, whichever tape is chosen" {
   tab = open_tab("/")
   tab.click(each(`1/8"`, `1/16"`, `1/32"`, "1 mm"))
   expect tab.count(css(".option .best")) == 1
+}
+
+test "README.md's example gives what it says" {
+  tab = open_straight([("Height between floors", "9'"), ("Floor space", "12'")])
+  expect tab.is_visible("2 step counts fit") and card(tab, 14) == `10" deep | Fits`
+  expect card_heights(tab, 15) == `7 3/16 to 7 1/4" high`
+  expect card(tab, 15) == `10 1/8" deep | Recommended` and figure(tab, "Min headroom") == `81 3/8"`
+  expect card(tab, 16) == `10" deep | Floor space: 7 3/4" over | Min headroom: 3 3/8" under`
+  expect instructions(tab, "only")[0]
+    .starts_with(`Take a board 11 1/4" wide and at least 178" long.`)
+  expect rows(tab, ".cutting")[..3] == [
+    `1 | 3 7/8" | 6 11/16" | 0" | 7 3/16" | 7 3/16"`,
+    `2 | 16 5/16" | 13 15/16" | 10 1/8" | 7 1/4" | 14 7/16"`,
+    `3 | 28 3/4" | 21 1/8" | 20 1/4" | 7 3/16" | 21 5/8"`,
+  ]
 }
 
 test "each step count is listed with its size, and with any limit that it breaks" {

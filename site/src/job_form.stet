@@ -1,3 +1,4 @@
+// The form that the measurements are typed into.
 import ./field { Field, Group, Shape, hint, traits }
 import ./prose { Prose }
 import ./session

@@ -71,9 +71,8 @@ pub data Span {
   opening: Int?,
   deck: DeckSpan?,
 
-  // Where the line that's underfoot begins. That's a landing's far edge, or for a flight that
-  // starts on the floor, the end of the opening, so that the line always reaches the tightest
-  // place.
+  // Where the line that's underfoot begins, so that it always reaches the tightest place. That's a
+  // landing's far edge, or on the floor, the end of the opening.
   approach: Int,
 }
 
