@@ -72,7 +72,7 @@ A proof holds for every job that the form accepts. The proofs cover the figures 
 - Stet's pages are experimental, and this one has been tried only in Chromium.
 - "No stair fits" can be shown where a stair with its notches or deck between marks would just fit. For instance, 14 steps of exactly 7 3/4" break a maximum of 7 3/4" on the 1/16" tape, if the treads are 23/32" or the landing's flooring is 18 mm.
 - A landing's flooring that differs from a tread by part of a mark often moves some treads, and only the working says so. That could spoil a stringer that's already cut, so enter the flooring first.
-- An absurd job can freeze the page for ten seconds or more. One is an 8 m turn with 30 m of space, step limits of 50 mm to 1 m, and nearly 8 m of headroom to find.
+- An absurd job can freeze the page for 25 seconds or so. One is an 8 m turn with 30 m of space, step limits of 50 mm to 1 m, and nearly 8 m of headroom to find.
 - A link has no checksum, so one with a changed digit opens as another job.
 - Opening a link replaces your job in every open tab. The page asks first if you've typed anything, but there's no way back, so copy your own link beforehand.
 
